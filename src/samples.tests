@@ -1,0 +1,31 @@
+// Short ways for tests to write their inputs. A name is its id in capitals.
+import ./price { Amount, Price }
+import ./tree { Design, School, Technique }
+
+pub fn price(points: Amount, scrolls: Amount = 0) -> Price {
+  Price { points, manuals: if scrolls == 0 { Map() } else { Map.of_pairs([("scroll", scrolls)]) } }
+}
+
+pub fn technique(
+  id: Str,
+  points: Amount,
+  requires: Str = "",
+  school: Str = "tiger",
+  scrolls: Amount = 0,
+) -> (Text, Technique) {
+  cost = price(points, scrolls)
+  (id, Technique { name: id.upper_ascii(), school, cost, requires: ids(requires) })
+}
+
+// The schools are tiger, crane and snake. Each exclusion is a pair, such as "tiger crane".
+pub fn design(take techniques: List<(Text, Technique)>, exclusions: [Str] = []) -> Design {
+  var schools = Map.of(ids("tiger crane snake"), id => (id, School { name: id.upper_ascii() }))
+  for exclusion in exclusions {
+    [school, excluded] = ids(exclusion) else panic("an exclusion names two schools")
+    schools[school].excludes.push(excluded)
+  }
+
+  Design { schools, techniques: Map.of_pairs(techniques) }
+}
+
+pub fn ids(words: Str) -> List<Text> { words.words().map(word => "{word}") }

@@ -1,0 +1,136 @@
+// A skill tree: its schools and techniques, and what makes a build legal in it.
+import graph
+import json { Json }
+import ./price { Price, checked_total }
+
+pub type SchoolId = Text
+pub type TechniqueId = Text
+
+// An exclusion works both ways, whichever of the two schools lists it.
+pub data School is Json { name: Text, excludes: List<SchoolId> = [] }
+
+pub data Technique is Json {
+  name: Text,
+  school: SchoolId,
+  cost: Price,
+  requires: List<TechniqueId> = [],
+}
+
+// A tree as its designers wrote it, which may have mistakes.
+pub data Design is Json { schools: Map<SchoolId, School>, techniques: Map<TechniqueId, Technique> }
+
+pub type TreeError =
+  | unknown_school(technique: TechniqueId, school: SchoolId)
+  | unknown_prerequisite(technique: TechniqueId, prerequisite: TechniqueId)
+  | unknown_exclusion(school: SchoolId, excluded: SchoolId)
+  | excludes_itself(SchoolId)
+  | cycle(List<TechniqueId>)
+  | costs_too_large
+
+pub TreeError is Shown {
+  fn text(self) -> Text {
+    match self {
+      :unknown_school(id, school) => "technique {id} is in {school}, which isn't a school"
+      :unknown_prerequisite(id, other) => "technique {id} requires {other}, which isn't a technique"
+      :unknown_exclusion(id, other) => "school {id} excludes {other}, which isn't a school"
+      :excludes_itself(id) => "school {id} excludes itself"
+      :cycle(ids) => "the prerequisites form a cycle: {ids.join(", ")}"
+      :costs_too_large => "the costs add up to more than {Int.max_value()}"
+    }
+  }
+}
+
+// A design that has been checked.
+pub type Tree {
+  pub readonly schools: Map<SchoolId, School>,
+  pub readonly techniques: Map<TechniqueId, Technique>,
+  // Every technique, each after its prerequisites.
+  pub readonly learning_order: Set<TechniqueId>,
+}
+
+pub fn Tree.new(take design: Design) -> Tree {
+  claim if succeeds {
+    result.schools == old design.schools and result.techniques == old design.techniques
+  }
+
+  check_exclusions(design.schools)
+  check_references(design)
+  if checked_total(design.techniques.map((_, technique) => technique.cost)) is none {
+    fail TreeError.costs_too_large
+  }
+
+  learning_order = Set.of(prerequisites_first(design.techniques))
+  Tree { schools: design.schools, techniques: design.techniques, learning_order }
+}
+
+fn check_exclusions(schools: Map<SchoolId, School>) {
+  for id, school in schools {
+    for excluded in school.excludes {
+      if excluded == id { fail TreeError.excludes_itself(id) }
+      if not schools.has(excluded) { fail TreeError.unknown_exclusion(id, excluded) }
+    }
+  }
+}
+
+fn check_references(design: Design) {
+  for id, technique in design.techniques {
+    if not design.schools.has(technique.school) {
+      fail TreeError.unknown_school(id, technique.school)
+    }
+
+    if technique.requires.first_where(other => not design.techniques.has(other)) is some(unknown) {
+      fail TreeError.unknown_prerequisite(id, unknown)
+    }
+  }
+}
+
+fn prerequisites_first(techniques: Map<TechniqueId, Technique>) -> List<TechniqueId> {
+  var edges = List<(TechniqueId, TechniqueId)>()
+  for id, technique in techniques {
+    for prerequisite in technique.requires { edges.push((id, prerequisite)) }
+  }
+
+  match graph.dependency_order(techniques.keys(), edges) {
+    :sorted(ids) => ids
+    :cycle(ids) => fail TreeError.cycle(ids)
+  }
+}
+
+// Whether nobody may belong to both schools.
+pub fn Tree.excludes(self, first: Str, second: Str) -> Bool {
+  claim result == (@forbids(first, second) or @forbids(second, first))
+
+  (@schools.get(first) is some(a) and a.excludes.any(id => id == second))
+    or (@schools.get(second) is some(b) and b.excludes.any(id => id == first))
+}
+
+// Whether the first school lists the second among its exclusions.
+pub spec fn Tree.forbids(self, first: Str, second: Str) -> Bool {
+  @schools.get(first) is some(school) and any id in school.excludes { id == second }
+}
+
+// Two schools that exclude each other, one from each set, if there are any.
+pub fn Tree.find_clash(self, these: Set<SchoolId>, those: Set<SchoolId>) -> (SchoolId, SchoolId)? {
+  claim if result is some((a, b)) {
+    these.has(a) and those.has(b) and @excludes(a, b)
+  } else {
+    every a in these {
+      every b in those { not @excludes(a, b) }
+    }
+  }
+
+  for a in these {
+    for b in those {
+      if @excludes(a, b) { return (a, b) }
+    }
+  }
+
+  none
+}
+
+// The techniques in an order in which they could be learned.
+pub fn Tree.in_learning_order(self, ids: Set<TechniqueId>) -> List<TechniqueId> {
+  claim is_permutation(result, ids.keys())
+
+  ids.keys().sorted_by(id => @learning_order.position(id) else panic("ids come from this tree"))
+}
