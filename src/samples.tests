@@ -1,6 +1,7 @@
 // Short ways for tests to write their inputs. A name is its id in capitals.
 import ./price { Amount, Price }
-import ./tree { Design, School, Technique }
+import ./tree { Design, School, Technique, Tree }
+import ./update { Mapping, Update }
 
 pub fn price(points: Amount, scrolls: Amount = 0) -> Price {
   Price { points, manuals: if scrolls == 0 { Map() } else { Map.of_pairs([("scroll", scrolls)]) } }
@@ -29,3 +30,18 @@ pub fn design(take techniques: List<(Text, Technique)>, exclusions: [Str] = []) 
 }
 
 pub fn ids(words: Str) -> List<Text> { words.words().map(word => "{word}") }
+
+// "a>b c>" turns a into b, and retires c.
+pub fn mapping(words: Str) -> Mapping {
+  var entries: Mapping = Map()
+  for word in words.words() {
+    (source, some(target)) = word.cut('>') else panic("an entry has a >")
+    entries[source] = if target.is_empty() { none } else { "{target}" }
+  }
+
+  entries
+}
+
+pub fn update(before: Design, after: Design, entries: Str = "") -> Update {
+  Update(Tree(before), Tree(after), mapping(entries))
+}

@@ -1,0 +1,72 @@
+// An update: the old tree, the new one, and what each old technique becomes.
+import ./tree { SchoolId, TechniqueId, Tree }
+
+// What each old technique becomes, or none if it's retired. Several may become the same one, which
+// merges them. A technique that isn't listed keeps its id.
+pub type Mapping = Map<TechniqueId, TechniqueId?>
+
+pub type UpdateError =
+  | unknown_source(TechniqueId)
+  | unknown_target(source: TechniqueId, target: TechniqueId)
+  | unmapped(TechniqueId)
+  | unlearnable(technique: TechniqueId, school: SchoolId, excluded: SchoolId)
+
+pub UpdateError is Shown {
+  fn text(self) -> Text {
+    match self {
+      :unknown_source(id) => "the mapping lists {id}, which isn't in the old tree"
+      :unknown_target(id, target) => "{id} is mapped to {target}, which isn't in the new tree"
+      :unmapped(id) => "{id} isn't in the new tree: map it to a technique, or to null to retire it"
+      :unlearnable(id, a, b) => "{id} needs the schools {a} and {b}, which exclude each other"
+    }
+  }
+}
+
+pub type Update {
+  pub readonly old_tree: Tree,
+  pub readonly new_tree: Tree,
+  pub readonly mapping: Mapping,
+}
+
+pub fn Update.new(take old_tree: Tree, take new_tree: Tree, take mapping: Mapping) -> Update {
+  claim if succeeds {
+    identical(result.old_tree, old old_tree)
+      and identical(result.new_tree, old new_tree)
+      and identical(result.mapping, old mapping)
+  }
+
+  for source, target in mapping {
+    if not old_tree.techniques.has(source) { fail UpdateError.unknown_source(source) }
+    if target is some(id) and not new_tree.techniques.has(id) {
+      fail UpdateError.unknown_target(source, id)
+    }
+  }
+
+  // Retiring has to be explicit, or a misspelled id would take a technique from every player.
+  for id, _ in old_tree.techniques {
+    if not mapping.has(id) and not new_tree.techniques.has(id) { fail UpdateError.unmapped(id) }
+  }
+
+  check_learnable(new_tree)
+  Update { old_tree, new_tree, mapping }
+}
+
+// A technique whose own prerequisites exclude each other would be taken from every player too. The
+// old tree may have one, since that may be what the update mends.
+fn check_learnable(tree: Tree) {
+  var schools_needed = Map<TechniqueId, Set<SchoolId>>()
+  for id in tree.learning_order {
+    technique = tree.techniques[id]
+    var schools = Set.of([technique.school])
+    for prerequisite in technique.requires { schools.add_all(schools_needed[prerequisite]) }
+    if tree.find_clash(schools, schools) is some((a, b)) { fail UpdateError.unlearnable(id, a, b) }
+    schools_needed[id] = schools
+  }
+}
+
+// What an old technique becomes, or none if it's retired.
+pub fn Update.successor(self, old_id: TechniqueId) -> TechniqueId? {
+  claim result == if @mapping.has(old_id) { @mapping[old_id] } else { some(old_id) }
+
+  if @mapping.get(old_id) is some(target) { target } else { old_id }
+}
