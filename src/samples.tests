@@ -1,4 +1,5 @@
 // Short ways for tests to write their inputs. A name is its id in capitals.
+import ./character { Character, Purchase }
 import ./price { Amount, Price }
 import ./tree { Design, School, Technique, Tree }
 import ./update { Mapping, Update }
@@ -45,3 +46,9 @@ pub fn mapping(words: Str) -> Mapping {
 pub fn update(before: Design, after: Design, entries: Str = "") -> Update {
   Update(Tree(before), Tree(after), mapping(entries))
 }
+
+pub fn bought(id: Str, points: Amount, scrolls: Amount = 0) -> Purchase {
+  Purchase { technique: id, paid: price(points, scrolls) }
+}
+
+pub fn player(take history: List<Purchase>) -> Character { Character { id: "mei", history } }

@@ -1,0 +1,65 @@
+// What a purchase history is worth in the new tree.
+import ./character { CharacterError, Purchase }
+import ./price { Currency, Price }
+import ./tree { TechniqueId }
+import ./update { Update }
+
+pub spec fn total_paid(purchases: [Purchase], currency: Currency) -> Int {
+  purchases.sum(purchase => purchase.paid.amount(currency))
+}
+
+// Whether the history has a technique that becomes `id`.
+pub spec fn has_learned(update: Update, history: [Purchase], id: TechniqueId) -> Bool {
+  any purchase in history { update.successor(purchase.technique) == id }
+}
+
+// What the player paid for the techniques that become `id`.
+pub spec fn paid_toward(
+  update: Update,
+  history: [Purchase],
+  id: TechniqueId,
+  currency: Currency,
+) -> Int {
+  history.sum(purchase => {
+    if update.successor(purchase.technique) == id { purchase.paid.amount(currency) } else { 0 }
+  })
+}
+
+pub type Holdings {
+  // Each learned technique by its new id, with all that was paid toward it, in order of purchase.
+  pub readonly learned: Map<TechniqueId, Price>,
+  // All that was paid, even for techniques that are retired.
+  pub readonly budget: Price,
+}
+
+pub fn Holdings.of(update: Update, history: [Purchase]) -> Holdings {
+  claim if succeeds { result.agrees_with(update, history) }
+
+  var learned = Map<TechniqueId, Price>(), budget = Price {}
+  for at, purchase in history {
+    invariant Holdings { learned, budget }.agrees_with(update, history[..at])
+
+    budget = budget.checked_plus(purchase.paid) else fail CharacterError.payments_too_large
+    id = update.successor(purchase.technique) else continue
+    learned[id] = (learned.get(id) else Price {}).plus(purchase.paid)
+  }
+
+  Holdings { learned, budget }
+}
+
+pub spec fn Holdings.agrees_with(self, update: Update, history: [Purchase]) -> Bool {
+  (every currency: Currency { @budget.amount(currency) == total_paid(history, currency) })
+    and (every id: TechniqueId { @learned.has(id) == has_learned(update, history, id) })
+    and every id: TechniqueId {
+      every currency: Currency {
+        paid_toward(update, history, id, currency)
+          == if @learned.get(id) is some(paid) { paid.amount(currency) } else { 0 }
+      }
+    }
+}
+
+// How much of the budget a technique takes up in the new build, if it's listed at `cost`. One that
+// the player has learned takes what they paid for it or its new cost, whichever is less.
+pub fn Holdings.charge(self, id: TechniqueId, cost: Price) -> Price {
+  if @learned.get(id) is some(paid) { paid.capped_at(cost) } else { cost }
+}

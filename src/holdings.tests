@@ -1,0 +1,23 @@
+import ./samples { bought, design, price, technique }
+
+fn holdings_of(history: [Purchase]) -> Holdings {
+  before = design([technique("a", 2), technique("b", 3), technique("c", 4)])
+  Holdings.of(samples.update(before, design([technique("ab", 4)]), "a>ab b>ab c>"), history)
+}
+
+test "a merge adds up what was paid, and a retired technique still counts in the budget" {
+  holdings = holdings_of([bought("a", 2, scrolls: 1), bought("c", 4), bought("b", 1)])
+  expect holdings.learned == Map.of_pairs([("ab", price(3, scrolls: 1))])
+  expect holdings.budget == price(7, scrolls: 1)
+}
+
+test "a learned technique takes the lesser of its cost and what was paid, and a new one its cost" {
+  holdings = holdings_of([bought("a", 2, scrolls: 1)])
+  expect holdings.charge("ab", price(9)) == price(2)
+  expect holdings.charge("ab", price(1, scrolls: 5)) == price(1, scrolls: 1)
+  expect holdings.charge("step", price(9, scrolls: 5)) == price(9, scrolls: 5)
+}
+
+test "the payments have to fit in an Int together" {
+  expect holdings_of([bought("a", Int.max_value()), bought("c", 1)]) fails :payments_too_large
+}
