@@ -134,3 +134,27 @@ pub fn Tree.in_learning_order(self, ids: Set<TechniqueId>) -> List<TechniqueId> 
 
   ids.keys().sorted_by(id => @learning_order.position(id) else panic("ids come from this tree"))
 }
+
+// Whether these are all in the tree, and include all of their own prerequisites.
+pub spec fn Tree.is_complete(self, ids: Set<TechniqueId>) -> Bool {
+  every id in ids {
+    @techniques.get(id) is some(technique) and every other in technique.requires { ids.has(other) }
+  }
+}
+
+// Whether none of these is in a school that another one's school excludes.
+pub spec fn Tree.is_compatible(self, ids: Set<TechniqueId>) -> Bool {
+  every first in ids {
+    every second in ids { not @are_rivals(first, second) }
+  }
+}
+
+pub spec fn Tree.are_rivals(self, first: TechniqueId, second: TechniqueId) -> Bool {
+  @techniques.get(first) is some(a)
+    and @techniques.get(second) is some(b)
+    and @excludes(a.school, b.school)
+}
+
+pub spec fn Tree.is_legal(self, ids: Set<TechniqueId>) -> Bool {
+  @is_complete(ids) and @is_compatible(ids)
+}
