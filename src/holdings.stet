@@ -1,7 +1,7 @@
 // What a purchase history is worth in the new tree.
 import ./character { CharacterError, Purchase }
 import ./price { Currency, Price }
-import ./tree { TechniqueId }
+import ./tree { TechniqueId, Tree }
 import ./update { Update }
 
 pub spec fn total_paid(purchases: [Purchase], currency: Currency) -> Int {
@@ -58,8 +58,57 @@ pub spec fn Holdings.agrees_with(self, update: Update, history: [Purchase]) -> B
     }
 }
 
-// How much of the budget a technique takes up in the new build, if it's listed at `cost`. One that
-// the player has learned takes what they paid for it or its new cost, whichever is less.
-pub fn Holdings.charge(self, id: TechniqueId, cost: Price) -> Price {
+// How much of the budget a technique takes up in the new build. One that the player has learned
+// takes what they paid for it or its new cost, whichever is less.
+pub fn Holdings.charge(self, tree: Tree, id: TechniqueId) -> Price {
+  claim every currency: Currency { result.amount(currency) == @charge_in(tree, id, currency) }
+
+  cost = tree.techniques[id].cost
   if @learned.get(id) is some(paid) { paid.capped_at(cost) } else { cost }
+}
+
+pub spec fn Holdings.charge_in(self, tree: Tree, id: TechniqueId, currency: Currency) -> Int {
+  claim result >= 0
+
+  technique = tree.techniques.get(id) else return 0
+  cost = technique.cost.amount(currency)
+  if @learned.get(id) is some(paid) { min(paid.amount(currency), cost) } else { cost }
+}
+
+pub fn Holdings.total_charge(self, tree: Tree, ids: Set<TechniqueId>) -> Price {
+  claim every currency: Currency {
+    result.amount(currency) == @total_charge_in(tree, ids.keys(), currency)
+  }
+
+  var total = Price {}
+  for at in 0..ids.size {
+    invariant every currency: Currency {
+      total.amount(currency) == @total_charge_in(tree, ids.keys()[..at], currency)
+    }
+
+    total = total.plus(@charge(tree, ids.key_at(at)))
+  }
+
+  total
+}
+
+pub spec fn Holdings.total_charge_in(
+  self,
+  tree: Tree,
+  ids: [TechniqueId],
+  currency: Currency,
+) -> Int {
+  ids.sum(id => @charge_in(tree, id, currency))
+}
+
+// Whether having the technique in the new build takes a purchase.
+pub fn Holdings.must_buy(self, tree: Tree, id: TechniqueId) -> Bool {
+  not @learned.has(id)
+    and not (tree.techniques.get(id) is some(technique) and technique.cost.is_free())
+}
+
+pub spec fn Holdings.can_afford(self, tree: Tree, ids: Set<TechniqueId>) -> Bool {
+  every currency: Currency {
+    @total_charge_in(tree, ids.keys(), currency) <= @budget.amount(currency)
+  }
 }

@@ -13,9 +13,12 @@ test "a merge adds up what was paid, and a retired technique still counts in the
 
 test "a learned technique takes the lesser of its cost and what was paid, and a new one its cost" {
   holdings = holdings_of([bought("a", 2, scrolls: 1)])
-  expect holdings.charge("ab", price(9)) == price(2)
-  expect holdings.charge("ab", price(1, scrolls: 5)) == price(1, scrolls: 1)
-  expect holdings.charge("step", price(9, scrolls: 5)) == price(9, scrolls: 5)
+  dearer = Tree(design([technique("ab", 9), technique("step", 9, scrolls: 5)]))
+  cheaper = Tree(design([technique("ab", 1, scrolls: 5)]))
+  expect holdings.charge(dearer, "ab") == price(2)
+  expect holdings.charge(cheaper, "ab") == price(1, scrolls: 1)
+  expect holdings.charge(dearer, "step") == price(9, scrolls: 5)
+  expect holdings.total_charge(dearer, Set.of(dearer.techniques.keys())) == price(11, scrolls: 5)
 }
 
 test "the payments have to fit in an Int together" {

@@ -1,0 +1,120 @@
+// Chooses the new build, and spends the refunds on the steps that it needs.
+part proofs/plan
+
+import ./build { Build }
+import ./holdings { Holdings }
+import ./price { Currency, Price }
+import ./tree { TechniqueId, Tree }
+
+pub data Plan { build: Build, refund: Price }
+
+// `ranked` has the learned techniques, with the most wanted first.
+pub fn Plan.choose(tree: Tree, holdings: Holdings, ranked: [TechniqueId]) -> Plan {
+  claim result.is_fair(tree, holdings, ranked)
+
+  Plan.grow(Build.empty(tree), holdings, ranked)
+    else panic("a learned technique is never charged more than was paid for it")
+}
+
+// Adds all that fits to a build. Returns none if the budget can't cover the build along with the
+// techniques that need nothing bought, since those are never sold to pay for others.
+fn Plan.grow(take build: Build, holdings: Holdings, ranked: [TechniqueId]) -> Plan? {
+  proved require is_lean(build, ranked)
+  claim if result is some(plan) { plan.is_fair((old build).tree, holdings, ranked) }
+
+  keep_standing(edit build, holdings, ranked)
+  spent = holdings.total_charge(build.tree, build.techniques)
+  if not holdings.budget.covers(spent) { return none }
+
+  var refund = holdings.budget.excess_over(spent)
+  buy_steps(edit build, edit refund, holdings, ranked)
+  Plan { build, refund }
+}
+
+// Adds each technique that needs nothing bought, unless its schools clash with the build.
+fn keep_standing(edit build: Build, holdings: Holdings, ranked: [TechniqueId]) {
+  proved require is_lean(build, ranked)
+  claim identical(build.tree, (old build).tree) and is_lean(build, ranked)
+  claim has_all_standing(build, holdings, ranked)
+
+  for at, id in ranked {
+    invariant identical(build.tree, (old build).tree) and is_lean(build, ranked)
+    invariant has_all_standing(build, holdings, ranked[..at])
+
+    route = build.route_to(id)
+    if route.any(step => holdings.must_buy(build.tree, step)) { continue }
+    if build.find_clash(route) is none { build.add(route) }
+  }
+}
+
+// Adds each technique whose missing steps fit the build, while the refund can pay for them.
+fn buy_steps(edit build: Build, edit refund: Price, holdings: Holdings, ranked: [TechniqueId]) {
+  proved require is_lean(build, ranked) and is_balanced(build, refund, holdings)
+  claim identical(build.tree, (old build).tree) and build.techniques.has_all((old build).techniques)
+  claim is_lean(build, ranked) and is_balanced(build, refund, holdings)
+  claim has_all_affordable(build, holdings, ranked)
+
+  for at, id in ranked {
+    invariant has_all_affordable(build, holdings, ranked[..at])
+    invariant identical(build.tree, (old build).tree)
+      and build.techniques.has_all((old build).techniques)
+    invariant is_lean(build, ranked) and is_balanced(build, refund, holdings)
+
+    route = build.route_to(id)
+    cost = holdings.total_charge(build.tree, route)
+    proof refund_covers_route(build, refund, holdings, route, cost)
+    if refund.covers(cost) and build.find_clash(route) is none {
+      build.add(route)
+      refund = refund.excess_over(cost)
+    }
+  }
+}
+
+pub spec fn Plan.is_fair(self, tree: Tree, holdings: Holdings, ranked: [TechniqueId]) -> Bool {
+  identical(@build.tree, tree)
+    and is_balanced(@build, @refund, holdings)
+    and is_lean(@build, ranked)
+    and has_all_standing(@build, holdings, ranked)
+    and has_all_affordable(@build, holdings, ranked)
+}
+
+// Whether all of the budget is in the build or in the refund.
+pub spec fn is_balanced(build: Build, refund: Price, holdings: Holdings) -> Bool {
+  every currency: Currency {
+    holdings.total_charge_in(build.tree, build.techniques.keys(), currency)
+        + refund.amount(currency)
+      == holdings.budget.amount(currency)
+  }
+}
+
+// Whether the build has only what its goals require: no smaller build has the same ones.
+pub spec fn is_lean(build: Build, goals: [TechniqueId]) -> Bool {
+  every other: Set<TechniqueId> {
+    if build.tree.is_complete(other)
+        and (every id in goals { other.has(id) or not build.techniques.has(id) }) {
+      other.has_all(build.techniques)
+    }
+  }
+}
+
+// Whether the build has each goal that needs nothing bought, unless a school clashes with it.
+pub spec fn has_all_standing(build: Build, holdings: Holdings, goals: [TechniqueId]) -> Bool {
+  every other: Set<TechniqueId> {
+    if build.tree.is_complete(other)
+        and build.admits(other)
+        and (every id in other { not holdings.must_buy(build.tree, id) }) {
+      every id in goals { build.techniques.has(id) or not other.has(id) }
+    }
+  }
+}
+
+// Whether no goal could be added: each larger legal build that has another one is over the budget.
+pub spec fn has_all_affordable(build: Build, holdings: Holdings, goals: [TechniqueId]) -> Bool {
+  every other: Set<TechniqueId> {
+    if build.tree.is_legal(other)
+        and other.has_all(build.techniques)
+        and holdings.can_afford(build.tree, other) {
+      every id in goals { build.techniques.has(id) or not other.has(id) }
+    }
+  }
+}

@@ -1,0 +1,64 @@
+part of plan
+
+// No charge is negative, so a part of a build never costs more than all of it.
+proof fn part_costs_no_more(
+  tree: Tree,
+  holdings: Holdings,
+  part: [TechniqueId],
+  whole: [TechniqueId],
+  currency: Currency,
+) {
+  require every id in part { whole.has(id) }
+  require every j in 0..part.size {
+    every i in 0..j { part[i] != part[j] }
+  }
+
+  claim holdings.total_charge_in(tree, part, currency)
+    <= holdings.total_charge_in(tree, whole, currency)
+  decreases part.size
+
+  last = part.last() else return
+  at = whole.find(last) else return
+  sum_without(whole, at, id => holdings.charge_in(tree, id, currency))
+  part_costs_no_more(tree, holdings, part[..part.size - 1], whole.without(at), currency)
+}
+
+// If any affordable build has both this build and the route, the refund covers the route.
+proof fn refund_covers_route(
+  build: Build,
+  refund: Price,
+  holdings: Holdings,
+  route: Set<TechniqueId>,
+  cost: Price,
+) {
+  require is_balanced(build, refund, holdings) and build.can_complete(route)
+  require every currency: Currency {
+    cost.amount(currency) == holdings.total_charge_in(build.tree, route.keys(), currency)
+  }
+
+  claim every other: Set<TechniqueId> {
+    if other.has_all(build.techniques)
+        and other.has_all(route)
+        and holdings.can_afford(build.tree, other) {
+      every currency: Currency { cost.amount(currency) <= refund.amount(currency) }
+    }
+  }
+
+  prove every other: Set<TechniqueId> {
+    if other.has_all(build.techniques)
+        and other.has_all(route)
+        and holdings.can_afford(build.tree, other) {
+      every currency: Currency { cost.amount(currency) <= refund.amount(currency) }
+    }
+  } by {
+    prove every currency: Currency { cost.amount(currency) <= refund.amount(currency) } by {
+      part_costs_no_more(
+        build.tree,
+        holdings,
+        build.techniques.keys() + route.keys(),
+        other.keys(),
+        currency,
+      )
+    }
+  }
+}
