@@ -12,18 +12,60 @@ pub data Plan { build: Build, refund: Price }
 pub fn Plan.choose(tree: Tree, holdings: Holdings, ranked: [TechniqueId]) -> Plan {
   claim result.is_fair(tree, holdings, ranked)
 
-  Plan.grow(Build.empty(tree), holdings, ranked)
+  var best = Plan.around([], tree, holdings, ranked)
     else panic("a learned technique is never charged more than was paid for it")
+
+  // That plan favors the techniques that need nothing bought. One that does need steps may still
+  // win its school's place from lower priorities, but only if it can then be paid for. Otherwise
+  // the player would lose both sides.
+  var winners = List<TechniqueId>()
+  for at, id in ranked {
+    invariant best.is_fair(tree, holdings, ranked)
+    invariant every winner in winners { ranked.has(winner) }
+
+    if best.build.find_clash(best.build.route_to(id)) is none { continue }
+    kept_above = ranked[..at].filter(other => best.keeps(other))
+    best = Plan.around(kept_above + [id], tree, holdings, ranked) else continue
+
+    // The losers' refunds may now pay for a higher priority in place of one that was kept above.
+    winners.push(id)
+    respent = Plan.around(winners, tree, holdings, ranked) else continue
+    if respent.keeps_higher_than(best, ranked) { best = respent }
+  }
+
+  best
 }
 
-// Adds all that fits to a build. Returns none if the budget can't cover the build along with the
-// techniques that need nothing bought, since those are never sold to pay for others.
-fn Plan.grow(take build: Build, holdings: Holdings, ranked: [TechniqueId]) -> Plan? {
-  proved require is_lean(build, ranked)
-  claim if result is some(plan) { plan.is_fair((old build).tree, holdings, ranked) }
+// Whether the highest priority that only one of the two plans keeps is in this one.
+fn Plan.keeps_higher_than(self, other: Plan, ranked: [TechniqueId]) -> Bool {
+  ranked.first_where(id => @keeps(id) != other.keeps(id)) is some(id) and @keeps(id)
+}
+
+pub fn Plan.keeps(self, id: TechniqueId) -> Bool { @build.techniques.has(id) }
+
+// The plan that has the `fixed` techniques, and all else that fits. It's none if they clash, or if
+// the budget can't cover them along with the techniques that need nothing bought, since those are
+// never sold to pay for others.
+fn Plan.around(
+  fixed: [TechniqueId],
+  tree: Tree,
+  holdings: Holdings,
+  ranked: [TechniqueId],
+) -> Plan? {
+  proved require every id in fixed { ranked.has(id) }
+  claim if result is some(plan) { plan.is_fair(tree, holdings, ranked) }
+
+  var build = Build.empty(tree)
+  for id in fixed {
+    invariant identical(build.tree, tree) and is_lean(build, ranked)
+
+    route = build.route_to(id)
+    if build.find_clash(route) is not none { return none }
+    build.add(route)
+  }
 
   keep_standing(edit build, holdings, ranked)
-  spent = holdings.total_charge(build.tree, build.techniques)
+  spent = holdings.total_charge(tree, build.techniques)
   if not holdings.budget.covers(spent) { return none }
 
   var refund = holdings.budget.excess_over(spent)

@@ -64,3 +64,37 @@ test "of two schools that exclude each other, the higher priority stays" {
   expect plan(after, [bought("claw", 2), bought("wing", 5)]) == ("claw", price(5))
   expect plan(after, [bought("wing", 5), bought("claw", 2)]) == ("wing", price(2))
 }
+
+// Tiger's claw has a new step that costs 4, and tiger now excludes crane.
+fn rivals(take more: List<(Text, tree.Technique)> = []) -> Design {
+  more.push(technique("step", 4))
+  more.push(technique("claw", 0, "step"))
+  more.push(technique("wing", 9, school: "crane"))
+  design(more, ["tiger crane"])
+}
+
+test "a higher priority takes its rival's place, and the rival's refund pays for its step" {
+  expect plan(rivals(), [bought("claw", 0), bought("wing", 5)]) == ("claw step", price(1))
+  expect plan(rivals(), [bought("wing", 5), bought("claw", 0)]) == ("wing", price(0))
+}
+
+test "a priority that can't be paid for doesn't take its rival with it" {
+  expect plan(rivals(), [bought("claw", 0), bought("wing", 3)]) == ("wing", price(0))
+}
+
+test "the refund of a school that loses goes to the highest priority that it can pay for" {
+  after = rivals([
+    technique("long", 6, school: "snake"),
+    technique("first", 0, "long", school: "snake"),
+    technique("short", 2, school: "snake"),
+    technique("second", 0, "short", school: "snake"),
+  ])
+  history = [
+    bought("first", 0),
+    bought("second", 0),
+    bought("claw", 0),
+    bought("wing", 8),
+    bought("gone", 2),
+  ]
+  expect plan(after, history) == ("claw first long step", price(0))
+}
