@@ -1,0 +1,59 @@
+// The library's main call, which converts one character.
+part guarantees, proofs/conversion
+
+import json { Json }
+import ./build { Build }
+import ./character { Character, Purchase }
+import ./holdings { Holdings, has_learned, paid_toward, total_paid }
+import ./plan { Plan }
+import ./price { Currency, Price }
+import ./tree { TechniqueId, Tree }
+import ./update { Update }
+
+pub data Conversion is Json {
+  character: Text,
+  // The new build, with prerequisites first, and what now counts as paid for each technique. It
+  // replaces the character's history, so that the next update doesn't refund anything twice.
+  build: List<Purchase>,
+  refund: Price,
+}
+
+pub fn convert(update: Update, character: Character) -> Conversion {
+  // guarantees.stet says what each of these means.
+  claim if succeeds { result.is_legal(update.new_tree) }
+  claim if succeeds { result.accounts_for(character.history) }
+  claim if succeeds { result.refunds_no_more_than(character.history) }
+  claim if succeeds { result.charges_fairly(update, character.history) }
+  claim if succeeds { result.keeps_what_stands(update, character.history) }
+  claim if succeeds { result.keeps_all_it_can(update, character.history) }
+  claim if succeeds { result.buys_only_what_is_needed(update, character.history) }
+
+  character.check_against(update.old_tree)
+  holdings = Holdings.of(update, character.history)
+  ranked = holdings.learned.keys()
+  plan = Plan.choose(update.new_tree, holdings, ranked)
+  spec chosen = plan
+  build = new_history(plan.build, holdings)
+  conversion = Conversion { character: character.id, build, refund: plan.refund }
+  proof charges_agree(update, character.history, holdings)
+  proof is_legal_too(conversion, chosen.build)
+  proof keeps_the_same(conversion, update, character.history, holdings, chosen, ranked)
+  conversion
+}
+
+fn new_history(build: Build, holdings: Holdings) -> List<Purchase> {
+  claim lists_once(result, build.techniques)
+  claim every purchase in result {
+    every currency: Currency {
+      purchase.paid.amount(currency) == holdings.charge_in(build.tree, purchase.technique, currency)
+    }
+  }
+
+  claim every currency: Currency {
+    total_paid(result, currency)
+      == holdings.total_charge_in(build.tree, build.techniques.keys(), currency)
+  }
+
+  ids = build.tree.in_learning_order(build.techniques)
+  ids.map(id => Purchase { technique: id, paid: holdings.charge(build.tree, id) })
+}

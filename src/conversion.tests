@@ -1,0 +1,59 @@
+import ./samples { bought, design, player, price, technique, update }
+
+test "the new build lists prerequisites first, with what now counts as paid" {
+  change = update(
+    design([technique("jab", 2), technique("cross", 3), technique("shout", 4)]),
+    design([technique("combo", 4, "stance"), technique("stance", 3)]),
+    "jab>combo cross>combo shout>",
+  )
+  expect convert(change, player([bought("jab", 2), bought("cross", 3), bought("shout", 4, 1)]))
+    == Conversion {
+      character: "mei",
+      build: [bought("stance", 3), bought("combo", 4)],
+      refund: price(2, scrolls: 1),
+    }
+}
+
+test "a refund is what was really paid, whatever the old tree's price" {
+  change = update(design([technique("shout", 10, scrolls: 3)]), design([]), "shout>")
+  paid = each(0, 7, 12)
+  expect convert(change, player([bought("shout", paid)])).refund == price(paid)
+}
+
+test "a price cut refunds only those who paid more than the new price" {
+  change = update(design([technique("jab", 10)]), design([technique("jab", 6)]))
+  (paid, refund) = each((0, 0), (5, 0), (6, 0), (7, 1), (10, 4))
+  expect convert(change, player([bought("jab", paid)])).refund == price(refund)
+}
+
+test "one part of a merged technique earns all of it, and other refunds don't go toward it" {
+  change = update(
+    design([technique("jab", 2), technique("cross", 3), technique("shout", 4)]),
+    design([technique("combo", 9)]),
+    "jab>combo cross>combo shout>",
+  )
+  conversion = convert(change, player([bought("jab", 2), bought("shout", 4)]))
+  expect conversion.build == [bought("combo", 2)] and conversion.refund == price(4)
+}
+
+test "two techniques may swap their ids" {
+  both = design([technique("a", 1), technique("b", 5)])
+  conversion = convert(update(both, both, "a>b b>a"), player([bought("b", 5)]))
+  expect conversion.build == [bought("a", 1)] and conversion.refund == price(4)
+}
+
+test "the largest amounts are converted exactly" {
+  most = Int.max_value()
+  change = update(
+    design([technique("a", most)]),
+    design([technique("step", most - 1), technique("a", 1, "step")]),
+  )
+  conversion = convert(change, player([bought("a", most, scrolls: most)]))
+  expect conversion.build == [bought("step", most - 1), bought("a", 1)]
+  expect conversion.refund == price(0, scrolls: most)
+}
+
+test "a record that doesn't fit the old tree is refused" {
+  change = update(design([]), design([technique("jab", 1)]))
+  expect convert(change, player([bought("jab", 1)])) fails :unknown_technique("jab")
+}

@@ -1,0 +1,132 @@
+// What is proved of every conversion, in terms of its inputs and its answer alone.
+part of conversion
+
+// The build has each technique once, with every prerequisite, and no two whose schools exclude each
+// other.
+pub spec fn Conversion.is_legal(self, tree: Tree) -> Bool {
+  every at, purchase in @build {
+    tree.techniques.get(purchase.technique) is some(technique)
+      and (every prerequisite in technique.requires { @has(prerequisite) })
+      and (every other in @build { not tree.are_rivals(purchase.technique, other.technique) })
+      and (every earlier in 0..at { @build[earlier].technique != purchase.technique })
+  }
+}
+
+// Each point and manual that was paid is in the build or in the refund, and no others are.
+pub spec fn Conversion.accounts_for(self, history: [Purchase]) -> Bool {
+  every currency: Currency {
+    total_paid(@build, currency) + @refund.amount(currency) == total_paid(history, currency)
+  }
+}
+
+// Nobody gets back more than they paid, or ends up owing.
+pub spec fn Conversion.refunds_no_more_than(self, history: [Purchase]) -> Bool {
+  every currency: Currency {
+    0 <= @refund.amount(currency) <= total_paid(history, currency)
+  }
+}
+
+// A kept technique takes the lesser of what was paid and its new cost. A new step takes its cost.
+pub spec fn Conversion.charges_fairly(self, update: Update, history: [Purchase]) -> Bool {
+  every purchase in @build {
+    every currency: Currency {
+      purchase.paid.amount(currency) == fair_charge(update, history, purchase.technique, currency)
+    }
+  }
+}
+
+// A technique that needs nothing bought is kept, unless its schools clash with the build.
+pub spec fn Conversion.keeps_what_stands(self, update: Update, history: [Purchase]) -> Bool {
+  every ids: Set<TechniqueId> {
+    if needs_nothing_bought(update, history, ids) and @has_no_rival_of(update.new_tree, ids) {
+      @has_all_learned(update, history, ids)
+    }
+  }
+}
+
+// No removed technique could be put back, even with new steps, legally and within what was paid.
+pub spec fn Conversion.keeps_all_it_can(self, update: Update, history: [Purchase]) -> Bool {
+  every ids: Set<TechniqueId> {
+    if update.new_tree.is_legal(ids) and @is_within(ids) and is_affordable(update, history, ids) {
+      @has_all_learned(update, history, ids)
+    }
+  }
+}
+
+// A step is only bought if the kept techniques can't do without it.
+pub spec fn Conversion.buys_only_what_is_needed(self, update: Update, history: [Purchase]) -> Bool {
+  every ids: Set<TechniqueId> {
+    if update.new_tree.is_complete(ids) and @keeps_only(update, history, ids) { @is_within(ids) }
+  }
+}
+
+pub spec fn Conversion.has(self, id: TechniqueId) -> Bool {
+  any purchase in @build { purchase.technique == id }
+}
+
+pub spec fn fair_charge(
+  update: Update,
+  history: [Purchase],
+  id: TechniqueId,
+  currency: Currency,
+) -> Int {
+  technique = update.new_tree.techniques.get(id) else return 0
+  cost = technique.cost.amount(currency)
+  if has_learned(update, history, id) {
+    min(paid_toward(update, history, id, currency), cost)
+  } else {
+    cost
+  }
+}
+
+// Whether these include all of their prerequisites, and each is either learned or free.
+pub spec fn needs_nothing_bought(
+  update: Update,
+  history: [Purchase],
+  ids: Set<TechniqueId>,
+) -> Bool {
+  update.new_tree.is_complete(ids) and every id in ids {
+    has_learned(update, history, id)
+      or (update.new_tree.techniques.get(id) is some(technique) and technique.cost.is_free())
+  }
+}
+
+pub spec fn is_affordable(update: Update, history: [Purchase], ids: Set<TechniqueId>) -> Bool {
+  every currency: Currency {
+    ids.keys().sum(id => fair_charge(update, history, id, currency))
+      <= total_paid(history, currency)
+  }
+}
+
+// Whether these exclude neither each other nor anything in the build.
+pub spec fn Conversion.has_no_rival_of(self, tree: Tree, ids: Set<TechniqueId>) -> Bool {
+  tree.is_compatible(ids) and every id in ids {
+    every purchase in @build { not tree.are_rivals(id, purchase.technique) }
+  }
+}
+
+// Whether each of these that the player had learned is in the build.
+pub spec fn Conversion.has_all_learned(
+  self,
+  update: Update,
+  history: [Purchase],
+  ids: Set<TechniqueId>,
+) -> Bool {
+  every id in ids { @has(id) or not has_learned(update, history, id) }
+}
+
+// Whether each technique in the build that the player had learned is among these.
+pub spec fn Conversion.keeps_only(
+  self,
+  update: Update,
+  history: [Purchase],
+  ids: Set<TechniqueId>,
+) -> Bool {
+  every purchase in @build {
+    ids.has(purchase.technique) or not has_learned(update, history, purchase.technique)
+  }
+}
+
+pub spec fn Conversion.is_within(self, ids: Set<TechniqueId>) -> Bool {
+  every purchase in @build { ids.has(purchase.technique) }
+}

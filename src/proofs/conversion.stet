@@ -1,0 +1,63 @@
+// Carries what is proved of a plan over to the conversion that is made from it.
+part of conversion
+
+spec fn lists_once(purchases: [Purchase], ids: Set<TechniqueId>) -> Bool {
+  (every purchase in purchases { ids.has(purchase.technique) })
+    and (every id in ids {
+      any purchase in purchases { purchase.technique == id }
+    })
+    and every at, purchase in purchases {
+      every earlier in 0..at { purchases[earlier].technique != purchase.technique }
+    }
+}
+
+proof fn charges_agree(update: Update, history: [Purchase], holdings: Holdings) {
+  require holdings.agrees_with(update, history)
+  claim every id: TechniqueId {
+    every currency: Currency {
+      holdings.charge_in(update.new_tree, id, currency)
+        == fair_charge(update, history, id, currency)
+    }
+  }
+}
+
+proof fn is_legal_too(conversion: Conversion, build: Build) {
+  require lists_once(conversion.build, build.techniques)
+  claim conversion.is_legal(build.tree)
+}
+
+proof fn keeps_the_same(
+  conversion: Conversion,
+  update: Update,
+  history: [Purchase],
+  holdings: Holdings,
+  plan: Plan,
+  ranked: [TechniqueId],
+) {
+  require holdings.agrees_with(update, history) and plan.is_fair(update.new_tree, holdings, ranked)
+  require every id: TechniqueId { ranked.has(id) == has_learned(update, history, id) }
+  require lists_once(conversion.build, plan.build.techniques)
+  claim conversion.keeps_what_stands(update, history)
+  claim conversion.keeps_all_it_can(update, history)
+  claim conversion.buys_only_what_is_needed(update, history)
+
+  charges_agree(update, history, holdings)
+  prove every id: TechniqueId { conversion.has(id) == plan.build.techniques.has(id) }
+  prove every ids: Set<TechniqueId> {
+    if needs_nothing_bought(update, history, ids) {
+      every id in ids { not holdings.must_buy(update.new_tree, id) }
+    }
+  }
+
+  prove every ids: Set<TechniqueId> {
+    if conversion.has_no_rival_of(update.new_tree, ids) { plan.build.admits(ids) }
+  }
+
+  prove every ids: Set<TechniqueId> {
+    if is_affordable(update, history, ids) { holdings.can_afford(update.new_tree, ids) }
+  }
+
+  prove every ids: Set<TechniqueId> {
+    conversion.is_within(ids) == ids.has_all(plan.build.techniques)
+  }
+}
