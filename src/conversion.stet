@@ -7,6 +7,7 @@ import ./character { Character, Purchase }
 import ./holdings { Holdings, has_learned, paid_toward, total_paid }
 import ./plan { Plan }
 import ./price { Currency, Price }
+import ./priorities { best_plan }
 import ./tree { TechniqueId, Tree }
 import ./update { Update }
 
@@ -30,14 +31,20 @@ pub fn convert(update: Update, character: Character) -> Conversion {
 
   character.check_against(update.old_tree)
   holdings = Holdings.of(update, character.history)
-  ranked = holdings.learned.keys()
-  plan = Plan.choose(update.new_tree, holdings, ranked)
+  plan = best_plan(update, character, holdings)
   spec chosen = plan
   build = new_history(plan.build, holdings)
   conversion = Conversion { character: character.id, build, refund: plan.refund }
   proof charges_agree(update, character.history, holdings)
   proof is_legal_too(conversion, chosen.build)
-  proof keeps_the_same(conversion, update, character.history, holdings, chosen, ranked)
+  proof keeps_the_same(
+    conversion,
+    update,
+    character.history,
+    holdings,
+    chosen,
+    holdings.learned.keys(),
+  )
   conversion
 }
 

@@ -10,6 +10,7 @@ pub data Plan { build: Build, refund: Price }
 
 // `ranked` has the learned techniques, with the most wanted first.
 pub fn Plan.choose(tree: Tree, holdings: Holdings, ranked: [TechniqueId]) -> Plan {
+  from tree
   claim result.is_fair(tree, holdings, ranked)
 
   var best = Plan.around([], tree, holdings, ranked)
@@ -52,6 +53,7 @@ fn Plan.around(
   holdings: Holdings,
   ranked: [TechniqueId],
 ) -> Plan? {
+  from tree
   proved require every id in fixed { ranked.has(id) }
   claim if result is some(plan) { plan.is_fair(tree, holdings, ranked) }
 

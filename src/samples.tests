@@ -1,5 +1,5 @@
 // Short ways for tests to write their inputs. A name is its id in capitals.
-import ./character { Character, Purchase }
+import ./character { Character, Priority, Purchase }
 import ./price { Amount, Price }
 import ./tree { Design, School, Technique, Tree }
 import ./update { Mapping, Update }
@@ -51,4 +51,6 @@ pub fn bought(id: Str, points: Amount, scrolls: Amount = 0) -> Purchase {
   Purchase { technique: id, paid: price(points, scrolls) }
 }
 
-pub fn player(take history: List<Purchase>) -> Character { Character { id: "mei", history } }
+pub fn player(take history: List<Purchase>, take priorities: List<Priority> = []) -> Character {
+  Character { id: "mei", history, priorities }
+}

@@ -1,0 +1,69 @@
+import ./samples { bought, design, player, technique, update }
+import ./character { Purchase }
+
+// The ids in the new build, in alphabetical order.
+fn kept(
+  change: Update,
+  take history: List<Purchase>,
+  take priorities: List<Priority> = [],
+) -> Text {
+  character = player(history, priorities)
+  plan = best_plan(change, character, Holdings.of(change, character.history))
+  plan.build.techniques.keys().sorted().join(" ")
+}
+
+fn styles() -> List<(Text, tree.Technique)> {
+  [
+    technique("claw", 5),
+    technique("pounce", 5, "claw"),
+    technique("wing", 5, school: "crane"),
+    technique("beak", 5, school: "crane"),
+  ]
+}
+
+fn feud() -> Update { update(design(styles()), design(styles(), ["tiger crane"])) }
+
+test "with no priorities, the larger school wins, then the dearer one, then the earlier one" {
+  expect kept(feud(), [bought("claw", 5), bought("wing", 1), bought("beak", 1)]) == "beak wing"
+  expect kept(feud(), [bought("claw", 1), bought("wing", 2)]) == "wing"
+  expect kept(feud(), [bought("claw", 1), bought("wing", 1)]) == "claw"
+  expect kept(feud(), [bought("wing", 1), bought("claw", 1)]) == "wing"
+}
+
+test "a stated priority beats a larger school, and an earlier one beats a later one" {
+  history: List<Purchase> = [bought("wing", 1), bought("beak", 1), bought("claw", 1)]
+  expect kept(feud(), history, [:technique("claw")]) == "claw"
+  expect kept(feud(), history, [:school("tiger"), :technique("wing"), :school("tiger")]) == "claw"
+  expect kept(feud(), history, [:technique("wing"), :school("tiger")]) == "beak wing"
+}
+
+test "a priority that the player never learned has no effect" {
+  history: List<Purchase> = [bought("wing", 1), bought("beak", 1), bought("claw", 1)]
+  expect kept(feud(), history, [:technique("pounce"), :school("snake")]) == "beak wing"
+}
+
+test "a merged technique has the best priority of its parts" {
+  after = design([technique("maul", 5), technique("wing", 5, school: "crane")], ["tiger crane"])
+  change = update(design(styles()), after, "claw>maul pounce>maul beak>")
+  history: List<Purchase> = [bought("wing", 5), bought("claw", 1), bought("pounce", 1)]
+  expect kept(change, history, [:technique("pounce"), :technique("wing"), :technique("claw")])
+    == "maul"
+}
+
+test "one technique that moves to a rival school doesn't cost the player the rest of their style" {
+  before = design(["a", "b", "c"].map(id => technique(id, 1)), ["tiger snake"])
+  after = design(
+    [technique("a", 1, school: "snake"), technique("b", 1), technique("c", 1)],
+    ["tiger snake"],
+  )
+  history = before.techniques.keys().map(id => bought(id, 1))
+  expect kept(update(before, after), history, [:school("tiger")]) == "b c"
+}
+
+test "to pay for a school's new root, one dear technique goes before several cheap ones" {
+  before = design(["a", "b", "c", "d"].map(id => technique(id, 5)))
+  after = design([technique("root", 3)] + ["a", "b", "c", "d"].map(id => technique(id, 5, "root")))
+  history: List<Purchase> = [bought("a", 5), bought("b", 1), bought("c", 1), bought("d", 1)]
+  expect kept(update(before, after), history) == "b c d root"
+  expect kept(update(before, after), history, [:technique("a")]) == "a root"
+}
