@@ -13,7 +13,8 @@ pub fn Plan.choose(tree: Tree, holdings: Holdings, ranked: [TechniqueId]) -> Pla
   from tree
   claim result.is_fair(tree, holdings, ranked)
 
-  var best = Plan.around([], tree, holdings, ranked)
+  standing = find_standing(tree, holdings, ranked)
+  var best = Plan.around([], tree, holdings, ranked, standing)
     else panic("a learned technique is never charged more than was paid for it")
 
   // That plan favors the techniques that need nothing bought. One that does need steps may still
@@ -26,11 +27,11 @@ pub fn Plan.choose(tree: Tree, holdings: Holdings, ranked: [TechniqueId]) -> Pla
 
     if best.build.find_clash(best.build.route_to(id)) is none { continue }
     kept_above = ranked[..at].filter(other => best.keeps(other))
-    best = Plan.around(kept_above + [id], tree, holdings, ranked) else continue
+    best = Plan.around(kept_above + [id], tree, holdings, ranked, standing) else continue
 
     // The losers' refunds may now pay for a higher priority in place of one that was kept above.
     winners.push(id)
-    respent = Plan.around(winners, tree, holdings, ranked) else continue
+    respent = Plan.around(winners, tree, holdings, ranked, standing) else continue
     if respent.keeps_higher_than(best, ranked) { best = respent }
   }
 
@@ -52,9 +53,11 @@ fn Plan.around(
   tree: Tree,
   holdings: Holdings,
   ranked: [TechniqueId],
+  standing: [TechniqueId],
 ) -> Plan? {
   from tree
   proved require every id in fixed { ranked.has(id) }
+  proved require lists_standing(standing, tree, holdings, ranked)
   claim if result is some(plan) { plan.is_fair(tree, holdings, ranked) }
 
   var build = Build.empty(tree)
@@ -66,7 +69,7 @@ fn Plan.around(
     build.add(route)
   }
 
-  keep_standing(edit build, holdings, ranked)
+  keep_standing(edit build, standing)
   spent = holdings.total_charge(tree, build.techniques)
   if not holdings.budget.covers(spent) { return none }
 
@@ -75,18 +78,44 @@ fn Plan.around(
   Plan { build, refund }
 }
 
-// Adds each technique that needs nothing bought, unless its schools clash with the build.
-fn keep_standing(edit build: Build, holdings: Holdings, ranked: [TechniqueId]) {
-  proved require is_lean(build, ranked)
-  claim identical(build.tree, (old build).tree) and is_lean(build, ranked)
-  claim has_all_standing(build, holdings, ranked)
+// The techniques that need nothing bought. This looks at all of their prerequisites, and not just
+// those that some build lacks, since sharing another's new step doesn't make a technique stand.
+fn find_standing(tree: Tree, holdings: Holdings, ranked: [TechniqueId]) -> List<TechniqueId> {
+  claim lists_standing(result, tree, holdings, ranked)
 
+  nothing = Build.empty(tree)
+  var standing = List<TechniqueId>()
   for at, id in ranked {
-    invariant identical(build.tree, (old build).tree) and is_lean(build, ranked)
-    invariant has_all_standing(build, holdings, ranked[..at])
+    invariant lists_standing(standing, tree, holdings, ranked[..at])
+
+    if not nothing.route_to(id).any(step => holdings.must_buy(tree, step)) { standing.push(id) }
+  }
+
+  standing
+}
+
+// Adds each standing technique, unless its schools clash with the build.
+fn keep_standing(edit build: Build, standing: [TechniqueId]) {
+  claim identical(build.tree, (old build).tree)
+  claim every goals: List<TechniqueId> {
+    if is_lean(old build, goals) and (every id in standing { goals.has(id) }) {
+      is_lean(build, goals)
+    }
+  }
+
+  claim has_all_admitted(build, standing)
+
+  for at, id in standing {
+    invariant identical(build.tree, (old build).tree)
+    invariant every goals: List<TechniqueId> {
+      if is_lean(old build, goals) and (every each in standing { goals.has(each) }) {
+        is_lean(build, goals)
+      }
+    }
+
+    invariant has_all_admitted(build, standing[..at])
 
     route = build.route_to(id)
-    if route.any(step => holdings.must_buy(build.tree, step)) { continue }
     if build.find_clash(route) is none { build.add(route) }
   }
 }

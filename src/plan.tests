@@ -98,3 +98,23 @@ test "the refund of a school that loses goes to the highest priority that it can
   ]
   expect plan(after, history) == ("claw first long step", price(0))
 }
+
+test "a lower priority that shares a winner's new step needn't be kept for it to win" {
+  after = rivals([technique("maul", 3, "step")])
+  history = [bought("claw", 0), bought("wing", 1), bought("maul", 3)]
+  expect plan(after, history) == ("claw step", price(0))
+}
+
+test "a clash isn't handed to the lower priority just to free the other's refund" {
+  after = design(
+    [
+      technique("step", 3, school: "snake"),
+      technique("favorite", 0, "step", school: "snake"),
+      technique("claw", 3),
+      technique("wing", 0, school: "crane"),
+    ],
+    ["tiger crane"],
+  )
+  history = [bought("favorite", 0), bought("claw", 3), bought("wing", 0)]
+  expect plan(after, history) == ("claw", price(0))
+}

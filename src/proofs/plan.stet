@@ -62,3 +62,26 @@ proof fn refund_covers_route(
     }
   }
 }
+
+// Whether `standing` has only goals, and has each one that needs nothing bought.
+spec fn lists_standing(
+  standing: [TechniqueId],
+  tree: Tree,
+  holdings: Holdings,
+  goals: [TechniqueId],
+) -> Bool {
+  (every id in standing { goals.has(id) }) and every other: Set<TechniqueId> {
+    if tree.is_complete(other) and (every id in other { not holdings.must_buy(tree, id) }) {
+      every id in goals { standing.has(id) or not other.has(id) }
+    }
+  }
+}
+
+// Whether the build has each goal whose schools don't clash with it.
+spec fn has_all_admitted(build: Build, goals: [TechniqueId]) -> Bool {
+  every other: Set<TechniqueId> {
+    if build.tree.is_complete(other) and build.admits(other) {
+      every id in goals { build.techniques.has(id) or not other.has(id) }
+    }
+  }
+}

@@ -1,0 +1,62 @@
+// Small random updates and characters, crowded enough that merges, steps and exclusions meet.
+import random
+import ./character { Character, Priority, Purchase }
+import ./samples { bought, design, technique }
+import ./tree { Design, Tree }
+import ./update { Mapping, Update }
+
+pub data World { before: Design, after: Design, mapping: Mapping, character: Character }
+
+const old_count = 7
+const new_count = 8
+
+// The character ranks every purchase.
+pub fn World.new(seed: u64, has_exclusions: Bool = true) -> World {
+  var rng = random.new(seed)
+  var exclusions = List<Str>()
+  for pair in ["tiger crane", "crane snake", "snake tiger"] {
+    if has_exclusions and rng.below(2) == 0 { exclusions.push(pair) }
+  }
+
+  var before = design([]), mapping: Mapping = Map(), history = List<Purchase>()
+  for index in 0..old_count {
+    (id, old_technique) = technique("o{index}", rng.below(6), school: draw_school(edit rng))
+    before.techniques[id] = old_technique
+    mapping[id] = if rng.below(8) == 0 { none } else { "n{rng.below(new_count)}" }
+    if rng.below(5) > 0 {
+      history.push(bought(id, rng.below(5), scrolls: rng.below(4) / 3))
+    }
+  }
+
+  var priorities = history.map(purchase => Priority.technique(purchase.technique))
+  rng.shuffle(edit priorities)
+  character = Character { id: "mei", history, priorities }
+  World { before, after: draw_tree(edit rng, exclusions), mapping, character }
+}
+
+fn draw_school(edit rng: random.Rng) -> Str { ["tiger", "crane", "snake"][rng.below(3)] }
+
+// A prerequisite is left out if it would make a technique that nobody can learn.
+fn draw_tree(edit rng: random.Rng, exclusions: [Str]) -> Design {
+  var techniques = List<(Text, tree.Technique)>(), schools_needed = List<List<Text>>()
+  for index in 0..new_count {
+    school = draw_school(edit rng)
+    var requires = "", schools: List<Text> = [school]
+    for earlier in 0..index {
+      joined = schools + schools_needed[earlier]
+      is_learnable = joined.all(a => joined.all(b => not exclusions.has("{a} {b}")))
+      if rng.below(4) == 0 and is_learnable {
+        requires.add(" n{earlier}")
+        schools = joined
+      }
+    }
+
+    techniques.push(technique("n{index}", rng.below(6), requires, school, rng.below(8) / 7))
+    schools_needed.push(schools)
+  }
+
+  rng.shuffle(edit techniques)
+  design(techniques, exclusions)
+}
+
+pub fn World.update(self) -> Update { Update(Tree(@before), Tree(@after), @mapping) }
