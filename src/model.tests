@@ -101,9 +101,14 @@ test "with refunds to spare, the build is the best that the priorities allow" (s
   expect world.converted() == world.fair_builds()[0]
 }
 
-test "with both in play, the build is a fair one" (seed: u64) {
-  world = World(seed)
-  expect world.fair_builds().has(world.converted())
+test "with both in play, the build is a fair one, however few priorities are stated" (
+  seed: u64,
+  stated: u8,
+) {
+  var world = World(seed)
+  fair_builds = world.fair_builds()
+  world.character.priorities.truncate(stated % 8)
+  expect fair_builds.has(world.converted())
 }
 
 // With both in play, the library doesn't search every build, and NOTES.md says when it settles for

@@ -15,13 +15,25 @@ type Candidate {
   points: Amount,  // What it takes to keep it, with all of its prerequisites.
 }
 
-// The plan that best serves the character's priorities.
+// The plan that best serves the character's priorities. Within a tier, the main style goes first,
+// unless taking the cheapest techniques first would keep more of them.
 pub fn best_plan(update: Update, character: Character, holdings: Holdings) -> Plan {
   claim result.is_fair(update.new_tree, holdings, holdings.learned.keys())
 
   candidates = list_candidates(update, character, holdings)
   by_school = candidates.sorted_by(each => (each.tier, each.school_rank, each.points))
-  plan_for(update.new_tree, holdings, by_school)
+  main_style_first = plan_for(update.new_tree, holdings, by_school)
+  if candidates.all(each => main_style_first.keeps(each.id)) { return main_style_first }
+
+  by_price = candidates.sorted_by(each => (each.tier, each.points, each.school_rank))
+  cheapest_first = plan_for(update.new_tree, holdings, by_price)
+  keeps_more = count_by_tier(cheapest_first, by_price) > count_by_tier(main_style_first, by_price)
+  if keeps_more { cheapest_first } else { main_style_first }
+}
+
+// How many techniques the plan keeps in each tier, starting with the best.
+fn count_by_tier(plan: Plan, ranked: [Candidate]) -> List<Int> {
+  ranked.chunks_by(each => each.tier).map(tier => tier.count(each => plan.keeps(each.id)))
 }
 
 fn plan_for(tree: Tree, holdings: Holdings, ranked: [Candidate]) -> Plan {

@@ -67,3 +67,25 @@ test "to pay for a school's new root, one dear technique goes before several che
   expect kept(update(before, after), history) == "b c d root"
   expect kept(update(before, after), history, [:technique("a")]) == "a root"
 }
+
+test "one costly step in the main style doesn't sink more of a second style, unless it's asked for" {
+  after = design([
+    technique("claw", 0),
+    technique("fist", 0),
+    technique("long", 5),
+    technique("pounce", 0, "long"),
+    technique("short", 1, school: "crane"),
+    technique("wing", 2, "short", school: "crane"),
+    technique("beak", 2, "short", school: "crane"),
+  ])
+  change = update(after, after)
+  history: List<Purchase> = [
+    bought("claw", 1),
+    bought("fist", 0),
+    bought("pounce", 0),
+    bought("wing", 2),
+    bought("beak", 2),
+  ]
+  expect kept(change, history) == "beak claw fist short wing"
+  expect kept(change, history, [:school("tiger")]) == "claw fist long pounce"
+}
