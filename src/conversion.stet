@@ -3,6 +3,7 @@ part guarantees, proofs/conversion
 
 import json { Json }
 import ./build { Build }
+import ./changes { Change, list_changes }
 import ./character { Character, Purchase }
 import ./holdings { Holdings, has_learned, paid_toward, total_paid }
 import ./plan { Plan }
@@ -16,7 +17,8 @@ pub data Conversion is Json {
   // The new build, with prerequisites first, and what now counts as paid for each technique. It
   // replaces the character's history, so that the next update doesn't refund anything twice.
   build: List<Purchase>,
-  refund: Price,
+  refund: Price,  // What the player gets back, after paying for new steps.
+  changes: List<Change>,
 }
 
 pub fn convert(update: Update, character: Character) -> Conversion {
@@ -34,7 +36,8 @@ pub fn convert(update: Update, character: Character) -> Conversion {
   plan = best_plan(update, character, holdings)
   spec chosen = plan
   build = new_history(plan.build, holdings)
-  conversion = Conversion { character: character.id, build, refund: plan.refund }
+  changes = list_changes(update, character.history, holdings, plan)
+  conversion = Conversion { character: character.id, build, refund: plan.refund, changes }
   proof charges_agree(update, character.history, holdings)
   proof is_legal_too(conversion, chosen.build)
   proof keeps_the_same(

@@ -6,12 +6,11 @@ test "the new build lists prerequisites first, with what now counts as paid" {
     design([technique("combo", 4, "stance"), technique("stance", 3)]),
     "jab>combo cross>combo shout>",
   )
-  expect convert(change, player([bought("jab", 2), bought("cross", 3), bought("shout", 4, 1)]))
-    == Conversion {
-      character: "mei",
-      build: [bought("stance", 3), bought("combo", 4)],
-      refund: price(2, scrolls: 1),
-    }
+  history: List<Purchase> = [bought("jab", 2), bought("cross", 3), bought("shout", 4, scrolls: 1)]
+  conversion = convert(change, player(history))
+  expect conversion.character == "mei"
+  expect conversion.build == [bought("stance", 3), bought("combo", 4)]
+  expect conversion.refund == price(2, scrolls: 1)
 }
 
 test "a refund is what was really paid, whatever the old tree's price" {
