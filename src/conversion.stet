@@ -6,6 +6,7 @@ import ./build { Build }
 import ./changes { Change, list_changes }
 import ./character { Character, Purchase }
 import ./holdings { Holdings, has_learned, paid_toward, total_paid }
+import ./notice { write_notice }
 import ./plan { Plan }
 import ./price { Currency, Price }
 import ./priorities { best_plan }
@@ -19,6 +20,7 @@ pub data Conversion is Json {
   build: List<Purchase>,
   refund: Price,  // What the player gets back, after paying for new steps.
   changes: List<Change>,
+  notice: Text,  // The same changes, in English, for the player.
 }
 
 pub fn convert(update: Update, character: Character) -> Conversion {
@@ -37,7 +39,8 @@ pub fn convert(update: Update, character: Character) -> Conversion {
   spec chosen = plan
   build = new_history(plan.build, holdings)
   changes = list_changes(update, character.history, holdings, plan)
-  conversion = Conversion { character: character.id, build, refund: plan.refund, changes }
+  notice = write_notice(update, changes, plan.refund)
+  conversion = Conversion { character: character.id, build, refund: plan.refund, changes, notice }
   proof charges_agree(update, character.history, holdings)
   proof is_legal_too(conversion, chosen.build)
   proof keeps_the_same(
