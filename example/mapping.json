@@ -1,0 +1,1 @@
+{"rake": "claw", "swipe": "claw", "roar": null}
