@@ -81,6 +81,21 @@ pub spec fn Build.can_complete(self, route: Set<TechniqueId>) -> Bool {
   }
 }
 
+// Whether the goal needs a school that the build excludes. This is much quicker than its route.
+pub fn Build.rules_out(self, goal: TechniqueId) -> Bool {
+  claim if result {
+    every ids: Set<TechniqueId> {
+      not (@tree.is_complete(ids) and ids.has(goal) and @admits(ids))
+    }
+  }
+
+  for school in @tree.schools_needed[goal] {
+    if not @schools.has(school) and rival_among(@tree, @schools, school) is not none { return true }
+  }
+
+  false
+}
+
 // The first technique on the route that the build, or the rest of the route, rules out.
 pub fn Build.find_clash(self, route: Set<TechniqueId>) -> Clash? {
   claim if result is some(clash) {

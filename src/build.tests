@@ -37,6 +37,7 @@ test "a prerequisite in an excluded school rules out what depends on it" {
   build.learn("coil")
   expect build.find_clash(build.route_to("claw")) is none
   expect build.find_clash(build.route_to("pounce")) == Clash { needed: "wing", rival: "coil" }
+  expect build.rules_out("pounce") and not build.rules_out("claw")
 }
 
 test "a route may rule itself out" {

@@ -25,7 +25,7 @@ pub fn Plan.choose(tree: Tree, holdings: Holdings, ranked: [TechniqueId]) -> Pla
     invariant best.is_fair(tree, holdings, ranked)
     invariant every winner in winners { ranked.has(winner) }
 
-    if best.build.find_clash(best.build.route_to(id)) is none { continue }
+    if not best.build.rules_out(id) { continue }
     kept_above = ranked[..at].filter(other => best.keeps(other))
     best = Plan.around(kept_above + [id], tree, holdings, ranked, standing) else continue
 
@@ -115,6 +115,7 @@ fn keep_standing(edit build: Build, standing: [TechniqueId]) {
 
     invariant has_all_admitted(build, standing[..at])
 
+    if build.techniques.has(id) or build.rules_out(id) { continue }
     route = build.route_to(id)
     if build.find_clash(route) is none { build.add(route) }
   }
@@ -133,6 +134,7 @@ fn buy_steps(edit build: Build, edit refund: Price, holdings: Holdings, ranked: 
       and build.techniques.has_all((old build).techniques)
     invariant is_lean(build, ranked) and is_balanced(build, refund, holdings)
 
+    if build.techniques.has(id) or build.rules_out(id) { continue }
     route = build.route_to(id)
     cost = holdings.total_charge(build.tree, route)
     proof refund_covers_route(build, refund, holdings, route, cost)

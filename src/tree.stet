@@ -46,7 +46,10 @@ pub type Tree {
   pub readonly techniques: Map<TechniqueId, Technique>,
   // Every technique, each after its prerequisites.
   pub readonly learning_order: Set<TechniqueId>,
+  // For each technique, the schools that it and all of its prerequisites belong to.
+  pub readonly schools_needed: Map<TechniqueId, Set<SchoolId>>,
 }
+  claim every id, schools in @schools_needed { are_needed_for(@techniques, id, schools) }
 
 pub fn Tree.new(take design: Design) -> Tree {
   claim if succeeds {
@@ -60,7 +63,8 @@ pub fn Tree.new(take design: Design) -> Tree {
   }
 
   learning_order = Set.of(prerequisites_first(design.techniques))
-  Tree { schools: design.schools, techniques: design.techniques, learning_order }
+  schools_needed = find_schools_needed(design.techniques, learning_order)
+  Tree { schools: design.schools, techniques: design.techniques, learning_order, schools_needed }
 }
 
 fn check_exclusions(schools: Map<SchoolId, School>) {
@@ -93,6 +97,47 @@ fn prerequisites_first(techniques: Map<TechniqueId, Technique>) -> List<Techniqu
   match graph.dependency_order(techniques.keys(), edges) {
     :sorted(ids) => ids
     :cycle(ids) => fail TreeError.cycle(ids)
+  }
+}
+
+fn find_schools_needed(
+  techniques: Map<TechniqueId, Technique>,
+  learning_order: Set<TechniqueId>,
+) -> Map<TechniqueId, Set<SchoolId>> {
+  claim every id, schools in result { are_needed_for(techniques, id, schools) }
+
+  var needed = Map<TechniqueId, Set<SchoolId>>()
+  for id in learning_order {
+    invariant every done, schools in needed { are_needed_for(techniques, done, schools) }
+
+    var schools = Set<SchoolId>()
+    schools.add(techniques[id].school)
+    for prerequisite in techniques[id].requires {
+      invariant are_needed_for(techniques, id, schools)
+
+      schools.add_all(needed[prerequisite])
+    }
+
+    needed[id] = schools
+  }
+
+  needed
+}
+
+// Whether every build that has the goal, with its prerequisites, has a technique of each school.
+pub spec fn are_needed_for(
+  techniques: Map<TechniqueId, Technique>,
+  goal: TechniqueId,
+  schools: Set<SchoolId>,
+) -> Bool {
+  every ids: Set<TechniqueId> {
+    if has_prerequisites(techniques, ids) and ids.has(goal) {
+      every school in schools {
+        any id in ids {
+          techniques.get(id) is some(technique) and technique.school == school
+        }
+      }
+    }
   }
 }
 
@@ -137,8 +182,15 @@ pub fn Tree.in_learning_order(self, ids: Set<TechniqueId>) -> List<TechniqueId> 
 
 // Whether these are all in the tree, and include all of their own prerequisites.
 pub spec fn Tree.is_complete(self, ids: Set<TechniqueId>) -> Bool {
+  has_prerequisites(@techniques, ids)
+}
+
+pub spec fn has_prerequisites(
+  techniques: Map<TechniqueId, Technique>,
+  ids: Set<TechniqueId>,
+) -> Bool {
   every id in ids {
-    @techniques.get(id) is some(technique) and every other in technique.requires { ids.has(other) }
+    techniques.get(id) is some(technique) and every other in technique.requires { ids.has(other) }
   }
 }
 

@@ -54,13 +54,8 @@ pub fn Update.new(take old_tree: Tree, take new_tree: Tree, take mapping: Mappin
 // A technique whose own prerequisites exclude each other would be taken from every player too. The
 // old tree may have one, since that may be what the update mends.
 fn check_learnable(tree: Tree) {
-  var schools_needed = Map<TechniqueId, Set<SchoolId>>()
-  for id in tree.learning_order {
-    technique = tree.techniques[id]
-    var schools = Set.of([technique.school])
-    for prerequisite in technique.requires { schools.add_all(schools_needed[prerequisite]) }
+  for id, schools in tree.schools_needed {
     if tree.find_clash(schools, schools) is some((a, b)) { fail UpdateError.unlearnable(id, a, b) }
-    schools_needed[id] = schools
   }
 }
 

@@ -1,0 +1,107 @@
+#!/usr/bin/env python3
+"""Runs the built program, $PROGRAM, on large inputs, and checks each answer from the outside.
+
+An argument multiplies the sizes, for timing by hand.
+"""
+import json
+import os
+import random
+import subprocess
+import sys
+import time
+from collections import Counter
+
+SCALE = int(sys.argv[1]) if len(sys.argv) > 1 else 1
+
+
+def technique(name, school, points, requires, manuals=0):
+    cost = {"points": points, "manuals": {school: manuals}}
+    return {"name": name, "school": school, "cost": cost, "requires": requires}
+
+
+def tree(techniques, exclusions):
+    ids = sorted({each["school"] for each in techniques.values()})
+    schools = {id: {"name": id, "excludes": exclusions.get(id, [])} for id in ids}
+    return {"schools": schools, "techniques": techniques}
+
+
+def whole_game():
+    """Ten schools of 50 techniques, and players who know parts of three."""
+    rng = random.Random(1)
+    old, new, mapping = {}, {}, {}
+    for school in (f"school{n}" for n in range(10)):
+        survivors = []
+        for n in range(50):
+            id = f"{school}_{n}"
+            requires = [f"{school}_{k}" for k in rng.sample(range(n), min(n, 2))]
+            old[id] = technique(id, school, rng.randint(1, 9), requires, int(n % 10 == 9))
+            if survivors and rng.random() < 0.05:
+                mapping[id] = rng.choice([None, rng.choice(survivors)])
+                continue
+            requires = [other for other in requires if other in new]
+            if rng.random() < 0.1:
+                new[f"{id}_step"] = technique(f"{id} step", school, rng.randint(5, 30), [])
+                requires.append(f"{id}_step")
+            points = old[id]["cost"]["points"] + rng.randint(-1, 1)
+            new[id] = technique(id, school, points, requires, int(n % 10 == 9))
+            survivors.append(id)
+
+    characters = []
+    for number in range(2_000 * SCALE):
+        schools = [f"school{n}" for n in rng.sample(range(10), 3)]
+        ids = [f"{school}_{n}" for school in schools for n in range(rng.randint(10, 50))]
+        history = [{"technique": id, "paid": old[id]["cost"]} for id in ids]
+        priorities = [{"technique": id} for id in rng.sample(ids, 3)]
+        characters.append({"id": f"c{number}", "history": history, "priorities": priorities})
+
+    exclusions = {"school0": ["school1", "school2"], "school3": ["school4"]}
+    return tree(old, {}), tree(new, exclusions), mapping, characters
+
+
+def long_chains():
+    """Two long chains that become rivals. The favorite gets a root that nobody can pay for."""
+    def chain(school, root):
+        ids = [f"{school}{n}" for n in range(500 * SCALE)]
+        requires = [root] + [[id] for id in ids]
+        return {id: technique(id, school, 1, needs) for id, needs in zip(ids, requires)}
+
+    old = chain("a", []) | chain("b", [])
+    new = chain("a", ["root"]) | chain("b", []) | {"root": technique("root", "a", 10**9, [])}
+    history = [{"technique": id, "paid": {"points": 1}} for id in old]
+    character = {"id": "c", "history": history, "priorities": [{"school": "a"}]}
+    return tree(old, {}), tree(new, {"a": ["b"]}), {}, [character]
+
+
+def total(prices):
+    amounts = Counter()
+    for price in prices:
+        amounts.update(price.get("manuals", {}), points=price["points"])
+    return +amounts
+
+
+def check(new, character, answer):
+    assert answer["character"] == character["id"]
+    known = set()
+    for purchase in answer["build"]:
+        assert known.issuperset(new["techniques"][purchase["technique"]]["requires"])
+        known.add(purchase["technique"])
+    schools = {new["techniques"][id]["school"] for id in known}
+    assert known and all(schools.isdisjoint(new["schools"][id]["excludes"]) for id in schools)
+    paid = total(purchase["paid"] for purchase in character["history"])
+    assert paid == total([answer["refund"]] + [purchase["paid"] for purchase in answer["build"]])
+
+
+for make in (whole_game, long_chains):
+    old, new, mapping, characters = make()
+    files = {"old": [old], "new": [new], "mapping": [mapping], "characters": characters}
+    for name, values in files.items():
+        with open(name, "w") as file:
+            file.writelines(json.dumps(value) + "\n" for value in values)
+
+    start = time.monotonic()
+    with open("out", "w") as out:
+        subprocess.run([os.environ["PROGRAM"], *files], stdout=out, check=True)
+    print(f"{make.__name__}: {time.monotonic() - start:.2f} s")
+    with open("out") as out:
+        for character, line in zip(characters, out, strict=True):
+            check(new, character, json.loads(line))
