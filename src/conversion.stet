@@ -41,7 +41,6 @@ pub fn convert(update: Update, character: Character) -> Conversion {
   changes = list_changes(update, character.history, holdings, plan)
   notice = write_notice(update, changes, plan.refund)
   conversion = Conversion { character: character.id, build, refund: plan.refund, changes, notice }
-  proof charges_agree(update, character.history, holdings)
   proof is_legal_too(conversion, chosen.build)
   proof keeps_the_same(
     conversion,

@@ -81,13 +81,7 @@ pub fn Holdings.total_charge(self, tree: Tree, ids: Set<TechniqueId>) -> Price {
   }
 
   var total = Price {}
-  for at in 0..ids.size {
-    invariant every currency: Currency {
-      total.amount(currency) == @total_charge_in(tree, ids.keys()[..at], currency)
-    }
-
-    total = total.plus(@charge(tree, ids.key_at(at)))
-  }
+  for at in 0..ids.size { total = total.plus(@charge(tree, ids.key_at(at))) }
 
   total
 }

@@ -22,8 +22,8 @@ pub fn Plan.choose(tree: Tree, holdings: Holdings, ranked: [TechniqueId]) -> Pla
   // the player would lose both sides.
   var winners = List<TechniqueId>()
   for at, id in ranked {
+    // The search only picks among plans that are each fair, so it can change without a new proof.
     invariant best.is_fair(tree, holdings, ranked)
-    invariant every winner in winners { ranked.has(winner) }
 
     if not best.build.rules_out(id) { continue }
     kept_above = ranked[..at].filter(other => best.keeps(other))

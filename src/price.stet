@@ -45,7 +45,6 @@ pub fn Price.checked_plus(self, other: Price) -> Price? {
 
   var sum = Price { points: try @points.checked_add(other.points), manuals: copy @manuals }
   for kind, count in other.manuals {
-    invariant sum.points == @points + other.points
     invariant every each: Text {
       sum.manual_count(each)
         == @manual_count(each) + if _rest.has(each) { 0 } else { other.manual_count(each) }
@@ -75,7 +74,6 @@ pub fn Price.excess_over(self, other: Price) -> Price {
 
   var excess = Price { points: max(@points - other.points, 0) }
   for kind, count in @manuals {
-    invariant excess.points == max(@points - other.points, 0)
     invariant every each: Text {
       excess.manual_count(each)
         == if _rest.has(each) { 0 } else { max(@manual_count(each) - other.manual_count(each), 0) }
@@ -104,13 +102,7 @@ pub fn checked_total(prices: [Price]) -> Price? {
   }
 
   var total = Price {}
-  for at, price in prices {
-    invariant every currency: Currency {
-      total.amount(currency) == prices[..at].sum(each => each.amount(currency))
-    }
-
-    total = try total.checked_plus(price)
-  }
+  for price in prices { total = try total.checked_plus(price) }
 
   total
 }

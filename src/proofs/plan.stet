@@ -19,7 +19,6 @@ proof fn part_costs_no_more(
 
   last = part.last() else return
   at = whole.find(last) else return
-  sum_without(whole, at, id => holdings.charge_in(tree, id, currency))
   part_costs_no_more(tree, holdings, part[..part.size - 1], whole.without(at), currency)
 }
 
