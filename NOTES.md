@@ -4,7 +4,8 @@
 SPEC.md leaves these open. Each has the answer that the program gives today.
 
 1. **May a technique that still stands be sold to pay for a favorite's new step?** No. Only a school
-   exclusion removes a technique that needs nothing bought, however low the player ranks it.
+   exclusion removes a technique whose prerequisites are all learned or free, however low the player
+   ranks it. One that needs a step bought may be given up to pay for a higher priority's steps.
 2. **What if a technique only became dearer, but its school is excluded by one that a higher
    priority needs?** Both can't stay, so the priority wins, and the loser is refunded in full.
 3. **What if a new step costs manuals as well as points?** They have to come from the refunds too.
@@ -17,10 +18,35 @@ SPEC.md leaves these open. Each has the answer that the program gives today.
 1. My new build is legal: I have every prerequisite, and no two of my schools exclude each other.
 2. Every point and manual that I paid is either in my new build or back in my hands. I never get
    more than I paid, so a free technique refunds nothing, and I never end up owing.
-3. I'm never charged again for a technique that I keep, and if it now costs less than I paid, I get
-   the difference.
+3. I'm never charged again for a technique that I keep, and if it now costs less than I paid, the
+   difference goes into my refunds.
 4. A technique that needs nothing bought stays, unless its schools clash with my new build.
 5. I lose a technique only if it clashes with my new build or my refunds can't pay for it, and my
    priorities decide which ones stay.
 6. My refunds are only spent on steps that a technique I keep requires, at their listed price.
 7. My notice accounts for every technique that I lost or gained, and for my whole refund.
+
+## Other rules
+- Refunds go by what was paid, never by the old tree's price. Someone who paid above the new price
+  is refunded the difference, even if this update didn't change that price.
+- What was paid for the parts of a merged technique is added up, and set against its new price.
+- Points and each kind of manual are counted separately, and none stands in for another.
+- Steps are bought whenever refunds can pay for them. A player can't ask for the points instead.
+- A technique takes the first priority that names it or its old school, and a merged one takes the
+  best of its learned parts. A priority that the player never learned has no effect.
+- Techniques of equal priority, such as all those not ranked, go by school: first the new school
+  where the player knows the most, then the one where they paid the most points. Within a school,
+  the one that takes the fewest points with its prerequisites goes first, then the oldest. If going
+  by points alone would keep more techniques, that is done instead. This is a rule of thumb, and
+  some other choice may keep more.
+- A higher priority wins a clash between schools only if it can then be paid for. Otherwise the
+  lower one stays, so that the player doesn't lose both.
+- When exclusions and a shortage of refunds meet, not every build is tried, since their number grows
+  exponentially. So a priority may be lost that could have been paid for by letting some lower
+  priority push out another school. That happens in about 1 in 30,000 of the tests' random updates.
+- A history needn't be legal in the old tree. Its missing prerequisites count as new steps.
+- A tree is refused if it names an unknown school or prerequisite, has a cycle, or has a school that
+  excludes itself. The new tree is also refused if a technique needs schools that exclude each other.
+- A character is refused if their history or priorities name something that isn't in the old tree.
+- A tree's costs, and a character's payments, have to add up to less than 2^63 in each currency.
+- If a character's id comes up again in one run after it was converted, the later record is refused.
