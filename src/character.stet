@@ -34,8 +34,13 @@ pub CharacterError is Shown {
 
 // The history needn't be legal in the old tree, since a quest may have skipped a prerequisite.
 pub fn Character.check_against(self, old_tree: Tree) {
+  claim succeeds == @fits(old_tree)
+
   var seen = Set<TechniqueId>()
-  for purchase in @history {
+  for at, purchase in @history {
+    invariant is_history_in(old_tree, @history[..at])
+    invariant every id: TechniqueId { seen.has(id) == has_bought(@history[..at], id) }
+
     id = purchase.technique
     if not old_tree.techniques.has(id) { fail CharacterError.unknown_technique(id) }
     if not seen.add(id) { fail CharacterError.bought_twice(id) }
@@ -49,4 +54,25 @@ pub fn Character.check_against(self, old_tree: Tree) {
       :school(id) => if not old_tree.schools.has(id) { fail CharacterError.unknown_school(id) }
     }
   }
+}
+
+// Whether the record names only what the old tree has, and buys nothing twice.
+pub spec fn Character.fits(self, old_tree: Tree) -> Bool {
+  is_history_in(old_tree, @history) and every priority in @priorities {
+    match priority {
+      :technique(id) => old_tree.techniques.has(id)
+      :school(id) => old_tree.schools.has(id)
+    }
+  }
+}
+
+pub spec fn is_history_in(tree: Tree, history: [Purchase]) -> Bool {
+  every at, purchase in history {
+    tree.techniques.has(purchase.technique)
+      and every earlier in 0..at { history[earlier].technique != purchase.technique }
+  }
+}
+
+pub spec fn has_bought(history: [Purchase], old_id: TechniqueId) -> Bool {
+  any purchase in history { purchase.technique == old_id }
 }

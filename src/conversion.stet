@@ -5,7 +5,7 @@ import json { Json }
 import ./build { Build }
 import ./changes { Change, list_changes }
 import ./character { Character, Purchase }
-import ./holdings { Holdings, has_learned, paid_toward, total_paid }
+import ./holdings { Holdings, has_learned, is_countable, paid_toward, total_paid }
 import ./notice { write_notice }
 import ./plan { Plan }
 import ./price { Currency, Price }
@@ -24,6 +24,10 @@ pub data Conversion is Json {
 }
 
 pub fn convert(update: Update, character: Character) -> Conversion {
+  // A sound character is never refused, and any other always is.
+  claim succeeds == is_sound(update, character)
+  claim if succeeds { result.character == character.id }
+
   // guarantees.stet says what each of these means.
   claim if succeeds { result.is_legal(update.new_tree) }
   claim if succeeds { result.accounts_for(character.history) }

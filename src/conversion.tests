@@ -56,3 +56,21 @@ test "a record that doesn't fit the old tree is refused" {
   change = update(design([]), design([technique("jab", 1)]))
   expect convert(change, player([bought("jab", 1)])) fails :unknown_technique("jab")
 }
+
+test "a character who has learned nothing is converted, under their own id" {
+  change = update(design([technique("jab", 1)]), design([]), "jab>")
+  id = each("", "bao", "龍")
+  conversion = convert(change, Character { id, history: [], priorities: [:technique("jab")] })
+  expect conversion.character == id
+  expect conversion.build.is_empty() and conversion.refund == price(0)
+}
+
+test "payments are refused once they add up to 2^63 in one currency" {
+  change = update(design([technique("a", 1), technique("b", 1)]), design([]), "a> b>")
+  most = Int.max_value()
+  first = bought("a", most - 1, scrolls: most - 1)
+  expect convert(change, player([first, bought("b", 1, scrolls: 1)])).refund == price(most, most)
+
+  too_much = each(bought("b", 2), bought("b", 0, scrolls: 2))
+  expect convert(change, player([first, too_much])) fails :payments_too_large
+}

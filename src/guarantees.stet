@@ -1,6 +1,12 @@
 // What is proved of every conversion, in terms of its inputs and its answer alone.
 part of conversion
 
+// The record names only what the old tree has, buys nothing twice, and has payments that add up to
+// less than 2^63 in each currency.
+pub spec fn is_sound(update: Update, character: Character) -> Bool {
+  character.fits(update.old_tree) and is_countable(character.history)
+}
+
 // The build has each technique once, with every prerequisite, and no two whose schools exclude each
 // other.
 pub spec fn Conversion.is_legal(self, tree: Tree) -> Bool {

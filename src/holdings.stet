@@ -8,6 +8,11 @@ pub spec fn total_paid(purchases: [Purchase], currency: Currency) -> Int {
   purchases.sum(purchase => purchase.paid.amount(currency))
 }
 
+// Whether the payments add up to an Int, in each currency.
+pub spec fn is_countable(history: [Purchase]) -> Bool {
+  every currency: Currency { total_paid(history, currency) <= Int.max_value() }
+}
+
 // Whether the history has a technique that becomes `id`.
 pub spec fn has_learned(update: Update, history: [Purchase], id: TechniqueId) -> Bool {
   any purchase in history { update.successor(purchase.technique) == id }
@@ -33,6 +38,7 @@ pub type Holdings {
 }
 
 pub fn Holdings.of(update: Update, history: [Purchase]) -> Holdings {
+  claim succeeds == is_countable(history)
   claim if succeeds { result.agrees_with(update, history) }
 
   var learned = Map<TechniqueId, Price>(), budget = Price {}

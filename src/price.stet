@@ -41,7 +41,11 @@ pub fn Price.checked_plus(self, other: Price) -> Price? {
     every currency: Currency {
       sum.amount(currency) == @amount(currency) + other.amount(currency)
     }
+  } else {
+    any currency: Currency { @amount(currency) + other.amount(currency) > Int.max_value() }
   }
+
+  prove @amount(:points) == @points and other.amount(:points) == other.points
 
   var sum = Price { points: try @points.checked_add(other.points), manuals: copy @manuals }
   for kind, count in other.manuals {
@@ -50,6 +54,7 @@ pub fn Price.checked_plus(self, other: Price) -> Price? {
         == @manual_count(each) + if _rest.has(each) { 0 } else { other.manual_count(each) }
     }
 
+    prove other.amount(:manual(kind)) == count and @amount(:manual(kind)) == @manual_count(kind)
     if count > 0 {
       sum.manuals[kind] = try @manual_count(kind).checked_add(count)
     }
