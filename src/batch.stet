@@ -1,6 +1,6 @@
 // Converts many characters for one update, and none of them twice.
 import ./character { Character }
-import ./conversion { Conversion, convert }
+import ./conversion { Conversion, convert, is_sound }
 import ./update { Update }
 
 pub data AlreadyConverted { id: Text }
@@ -18,6 +18,15 @@ pub fn Batch.convert(edit self, update: Update, character: Character) -> Convers
   claim if (old @converted).has(character.id) { fails AlreadyConverted }
   claim if succeeds { @converted.has(character.id) }
   claim @converted.has_all(old @converted)
+
+  // Everyone else gets just what `convert` gives them, so all of its guarantees hold here too.
+  claim succeeds == (not (old @converted).has(character.id) and is_sound(update, character))
+  claim if succeeds { identical(result, convert(update, character)) }
+
+  // Nobody is taken for converted who wasn't, so a refused record can be mended and sent again.
+  claim if fails AlreadyConverted { (old @converted).has(character.id) }
+  claim if fails { identical(self, old self) }
+  claim every id in @converted { id == character.id or (old @converted).has(id) }
 
   if @converted.has(character.id) { fail AlreadyConverted { id: character.id } }
   conversion = convert(update, character)

@@ -67,6 +67,17 @@ test "a character who is listed twice is refunded once" with scenarios {
   })
 }
 
+test "a character whose record was refused is converted once it's mended" with scenarios {
+  with_tool(() => {
+    input = "{lin.replace("roar", "raor")}\n{lin}\n"
+    expect run_command("old new map --notices", input: input) == CommandResult {
+      exit_code: 1,
+      stdout: lin_notice,
+      stderr: "skill-refunds: line 1: raor isn't a technique in the old tree\n",
+    }
+  })
+}
+
 test "a mistake in the update stops the run before anyone is converted" with scenarios {
   (file, contents, message) = each(
     ("map", "\{}", "rake isn't in the new tree: map it to a technique, or to null to retire it"),
