@@ -35,15 +35,16 @@ SPEC.md leaves these open. Each has the answer that the program gives today.
 - A technique takes the first priority that names it or its old school, and a merged one takes the
   best of its learned parts. A priority that the player never learned has no effect.
 - Techniques of equal priority, such as all those not ranked, go by school: first the new school
-  where the player knows the most, then the one where they paid the most points. Within a school,
-  the one that takes the fewest points with its prerequisites goes first, then the oldest. If going
-  by points alone would keep more techniques, that is done instead. This is a rule of thumb, and
-  some other choice may keep more.
+  where the player knows the most, then the one where they paid the most points, then the one with
+  their oldest purchase. Within a school, the one that takes the fewest points with its
+  prerequisites goes first, then the oldest. If putting points before schools would keep more
+  techniques, at the highest priority where the two counts differ, that is done instead. This is a
+  rule of thumb, and some other choice may keep more, even of a school that the player named.
 - A higher priority wins a clash between schools only if it can then be paid for. Otherwise the
   lower one stays, so that the player doesn't lose both.
 - When exclusions and a shortage of refunds meet, not every build is tried, since their number grows
   exponentially. So a priority may be lost that could have been paid for by letting some lower
-  priority push out another school. That happens in about 1 in 30,000 of the tests' random updates.
+  priority push out another school. That happens in about 1 in 20,000 of the tests' random updates.
 - A history needn't be legal in the old tree. Its missing prerequisites count as new steps.
 - A tree is refused if it names an unknown school or prerequisite, has a cycle, or has a school that
   excludes itself. The new tree is also refused if a technique needs schools that exclude each other.

@@ -3,7 +3,7 @@ import ./character { Purchase }
 import ./conversion { convert }
 import ./price as prices
 import ./samples { player, price, update }
-import ./worlds { World }
+import ./worlds { Wishes, World }
 
 fn scrolls(paid: prices.Price) -> Int { paid.manuals.get("scroll") else 0 }
 
@@ -57,8 +57,7 @@ fn World.ranked(self) -> List<Text> {
 
 // Every build that is legal and paid for, and sells nothing that stands. One that keeps a higher
 // priority comes before one that doesn't.
-fn World.fair_builds(self) -> List<List<Text>> {
-  ranked = @ranked()
+fn World.fair_builds(self, ranked: [Text]) -> List<List<Text>> {
   var builds = List<List<Text>>()
   for choice in reverse 0..1 << ranked.size {
     var goals = List<Text>()
@@ -77,6 +76,62 @@ fn World.fair_builds(self) -> List<List<Text>> {
   builds
 }
 
+// The first priority that names a learned part of the technique, or that part's old school.
+fn World.tier(self, id: Text) -> Int {
+  old_ids = @sources(id).map(purchase => purchase.technique)
+  first = @character.priorities.find_where(priority => match priority {
+    :technique(named) => old_ids.has(named)
+    :school(named) => old_ids.any(old_id => @before.techniques[old_id].school == named)
+  })
+
+  first else @character.priorities.size
+}
+
+// The learned techniques, oldest first.
+fn World.learned(self) -> List<Text> {
+  Set.of(@character.history.filter_map(purchase => @mapping[purchase.technique])).keys()
+}
+
+// A key for the technique's new school, which is lowest for the player's main style.
+fn World.style(self, id: Text) -> (Int, Int, Int) {
+  learned = @learned()
+  known = learned.filter(other => @after.techniques[other].school == @after.techniques[id].school)
+  points = known.sum(other => @sources(other).sum(purchase => purchase.paid.points))
+  (-known.size, -points, learned.find(known[0]) else panic("it came from that list"))
+}
+
+fn World.points_to_keep(self, id: Text) -> Int {
+  @with_prerequisites([id]).sum(step => @charge(step).points)
+}
+
+// The build that NOTES.md promises when some techniques have equal priority.
+fn World.promised_build(self) -> List<Text> {
+  learned = @learned()
+  by_style = learned.sorted_by(id => (@tier(id), @style(id), @points_to_keep(id)))
+  by_points = learned.sorted_by(id => (@tier(id), @points_to_keep(id), @style(id)))
+  (usual, cheap) = (@fair_builds(by_style)[0], @fair_builds(by_points)[0])
+  for tier in 0..=@character.priorities.size {
+    peers = learned.filter(id => @tier(id) == tier)
+    gain = peers.count(id => cheap.has(id)) - peers.count(id => usual.has(id))
+    if gain != 0 {
+      return if gain > 0 { cheap } else { usual }
+    }
+  }
+
+  usual
+}
+
+// The fair builds that the player would plainly rather have, however ties are broken. Each gains a
+// technique, and gives up only lower priorities for it.
+fn World.builds_better_than(self, build: [Text]) -> List<List<Text>> {
+  learned = @learned()
+  @fair_builds(learned).filter(other => {
+    gained = learned.filter(id => other.has(id) and not build.has(id))
+    lost = learned.filter(id => build.has(id) and not other.has(id))
+    gained.any(gain => lost.all(loss => @tier(loss) > @tier(gain)))
+  })
+}
+
 // Converts the character, checks the money, and returns the build's ids in alphabetical order.
 fn World.converted(self) -> List<Text> {
   conversion = convert(@update(), @character)
@@ -92,13 +147,13 @@ fn World.converted(self) -> List<Text> {
 
 test "with no exclusions, the build is the best that the priorities allow" (seed: u64) {
   world = World(seed, has_exclusions: false)
-  expect world.converted() == world.fair_builds()[0]
+  expect world.converted() == world.fair_builds(world.ranked())[0]
 }
 
 test "with refunds to spare, the build is the best that the priorities allow" (seed: u64) {
   var world = World(seed)
   if edit world.character.history.first() is some(purchase) { purchase.paid = price(100, 100) }
-  expect world.converted() == world.fair_builds()[0]
+  expect world.converted() == world.fair_builds(world.ranked())[0]
 }
 
 test "with both in play, the build is a fair one, however few priorities are stated" (
@@ -106,16 +161,62 @@ test "with both in play, the build is a fair one, however few priorities are sta
   stated: u8,
 ) {
   var world = World(seed)
-  fair_builds = world.fair_builds()
+  fair_builds = world.fair_builds(world.ranked())
   world.character.priorities.truncate(stated % 8)
   expect fair_builds.has(world.converted())
 }
 
 // With both in play, the library doesn't search every build, and NOTES.md says when it settles for
-// another. That takes about one world in 30,000, and none of these.
+// another. That takes about one world in 20,000, and none of these.
 test "with both in play, the first 3,000 worlds get the best build" {
   world = World(u64(each(0..3_000)))
-  expect world.converted() == world.fair_builds()[0]
+  expect world.converted() == world.fair_builds(world.ranked())[0]
+}
+
+fn World.expect_promised_build(self) {
+  build = @converted()
+  expect @builds_better_than(build) == []
+  expect build == @promised_build()
+}
+
+test "with few priorities and no exclusions, the build is the promised one" (seed: u64) {
+  World.with_wishes(seed, each(Wishes.all), has_exclusions: false).expect_promised_build()
+}
+
+test "with few priorities and refunds to spare, the build is the promised one" (seed: u64) {
+  var world = World.with_wishes(seed, each(Wishes.all))
+  if edit world.character.history.first() is some(purchase) { purchase.paid = price(100, 100) }
+  world.expect_promised_build()
+}
+
+test "with few priorities and both in play, the first 2,000 worlds get the promised build" {
+  set_time_limit(120s)
+  World.with_wishes(u64(each(0..2_000)), each(Wishes.all)).expect_promised_build()
+}
+
+// NOTES.md allows the library to miss a better build in just this way: the gain is paid for by a
+// standing technique, which only some lower priority would have pushed out.
+fn World.needs_a_lower_rival(self, build: [Text], better: [Text]) -> Bool {
+  gained = @learned().filter(id => better.has(id) and not build.has(id))
+  best_tier = gained.map(id => @tier(id)).min() else return false
+  pushed_out = @learned().filter(id => build.has(id) and not better.has(id) and @stands(id))
+  wanted = gained.filter(id => @tier(id) == best_tier)
+  pushed_out.any(loser => wanted.any(id => not @has_clash(@with_prerequisites([id, loser]))))
+}
+
+test "with both in play, a better build is missed only if it needs a lower rival" (seed: u64) {
+  world = World.with_wishes(seed, each(Wishes.all))
+  build = world.converted()
+  expect world.fair_builds(world.learned()).has(build)
+  expect world.builds_better_than(build).all(better => world.needs_a_lower_rival(build, better))
+}
+
+// Drawn worlds seldom reach that case, so here are some that do.
+test "worlds where a better build needs a lower rival" {
+  (seed, wishes) = each((10_737, Wishes.one_technique), (34_102, :one_school), (8_783, :a_mix))
+  world = World.with_wishes(u64(seed), wishes)
+  build = world.converted()
+  expect world.builds_better_than(build) is [better] and world.needs_a_lower_rival(build, better)
 }
 
 test "an update that changes nothing leaves a converted character alone" (seed: u64) {

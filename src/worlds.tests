@@ -34,6 +34,28 @@ pub fn World.new(seed: u64, has_exclusions: Bool = true) -> World {
   World { before, after: draw_tree(edit rng, exclusions), mapping, character }
 }
 
+// What most players state, in place of a ranking of every purchase.
+pub type Wishes = nothing | one_school | one_technique | a_few_techniques | a_mix
+
+// A priority may be repeated, or name something that the character never learned.
+pub fn World.with_wishes(seed: u64, wishes: Wishes, has_exclusions: Bool = true) -> World {
+  var world = World(seed, has_exclusions), rng = random.new(~seed)
+  (schools, techniques) = match wishes {
+    :nothing => (0, 0)
+    :one_school => (1, 0)
+    :one_technique => (0, 1)
+    :a_few_techniques => (0, 2 + rng.below(2))
+    :a_mix => (1 + rng.below(2), 1 + rng.below(3))
+  }
+
+  var priorities = List<Priority>()
+  for _ in 0..schools { priorities.push(:school(draw_school(edit rng))) }
+  for _ in 0..techniques { priorities.push(:technique("o{rng.below(old_count)}")) }
+  rng.shuffle(edit priorities)
+  world.character.priorities = priorities
+  world
+}
+
 fn draw_school(edit rng: random.Rng) -> Str { ["tiger", "crane", "snake"][rng.below(3)] }
 
 // A prerequisite is left out if it would make a technique that nobody can learn.
