@@ -1,45 +1,7 @@
 // A slow model, which tries every set of techniques. It calls none of the library's logic.
-import ./character { Purchase }
 import ./conversion { convert }
-import ./price as prices
 import ./samples { player, price, update }
 import ./worlds { Wishes, World }
-
-fn scrolls(paid: prices.Price) -> Int { paid.manuals.get("scroll") else 0 }
-
-fn World.sources(self, id: Text) -> List<Purchase> {
-  @character.history.filter(purchase => @mapping[purchase.technique] == id)
-}
-
-fn World.has_learned(self, id: Text) -> Bool { not @sources(id).is_empty() }
-
-fn World.charge(self, id: Text) -> prices.Price {
-  (cost, sources) = (@after.techniques[id].cost, @sources(id))
-  if sources.is_empty() { return cost }
-  points = min(cost.points, sources.sum(purchase => purchase.paid.points))
-  price(points, min(scrolls(cost), sources.sum(purchase => scrolls(purchase.paid))))
-}
-
-// What's left of the payments after the build, or none if they don't cover it.
-fn World.refund(self, build: [Text]) -> prices.Price? {
-  history = @character.history
-  points = history.sum(each => each.paid.points) - build.sum(id => @charge(id).points)
-  manuals = history.sum(each => scrolls(each.paid)) - build.sum(id => scrolls(@charge(id)))
-  if points < 0 or manuals < 0 { none } else { price(points, manuals) }
-}
-
-fn World.with_prerequisites(self, goals: [Text]) -> List<Text> {
-  var all = copy goals
-  for id in goals { all += @with_prerequisites(@after.techniques[id].requires) }
-  all.sort()
-  all.dedup()
-  all
-}
-
-fn World.has_clash(self, build: [Text]) -> Bool {
-  schools = build.map(id => @after.techniques[id].school)
-  schools.any(school => @after.schools[school].excludes.any(other => schools.has(other)))
-}
 
 fn World.stands(self, id: Text) -> Bool {
   @with_prerequisites([id]).all(step => @has_learned(step) or @charge(step) == price(0))
@@ -85,11 +47,6 @@ fn World.tier(self, id: Text) -> Int {
   })
 
   first else @character.priorities.size
-}
-
-// The learned techniques, oldest first.
-fn World.learned(self) -> List<Text> {
-  Set.of(@character.history.filter_map(purchase => @mapping[purchase.technique])).keys()
 }
 
 // A key for the technique's new school, which is lowest for the player's main style.

@@ -1,7 +1,8 @@
 // Small random updates and characters, crowded enough that merges, steps and exclusions meet.
 import random
 import ./character { Character, Priority, Purchase }
-import ./samples { bought, design, technique }
+import ./price as prices
+import ./samples { bought, design, price, technique }
 import ./tree { Design, Tree }
 import ./update { Mapping, Update }
 
@@ -82,3 +83,46 @@ fn draw_tree(edit rng: random.Rng, exclusions: [Str]) -> Design {
 }
 
 pub fn World.update(self) -> Update { Update(Tree(@before), Tree(@after), @mapping) }
+
+// The rest are plain facts about a world, for the models. They call none of the library's logic.
+
+pub fn scrolls(paid: prices.Price) -> Int { paid.manuals.get("scroll") else 0 }
+
+pub fn World.sources(self, id: Text) -> List<Purchase> {
+  @character.history.filter(purchase => @mapping[purchase.technique] == id)
+}
+
+pub fn World.has_learned(self, id: Text) -> Bool { not @sources(id).is_empty() }
+
+pub fn World.charge(self, id: Text) -> prices.Price {
+  (cost, sources) = (@after.techniques[id].cost, @sources(id))
+  if sources.is_empty() { return cost }
+  points = min(cost.points, sources.sum(purchase => purchase.paid.points))
+  price(points, min(scrolls(cost), sources.sum(purchase => scrolls(purchase.paid))))
+}
+
+// What's left of the payments after the build, or none if they don't cover it.
+pub fn World.refund(self, build: [Text]) -> prices.Price? {
+  history = @character.history
+  points = history.sum(each => each.paid.points) - build.sum(id => @charge(id).points)
+  manuals = history.sum(each => scrolls(each.paid)) - build.sum(id => scrolls(@charge(id)))
+  if points < 0 or manuals < 0 { none } else { price(points, manuals) }
+}
+
+pub fn World.with_prerequisites(self, goals: [Text]) -> List<Text> {
+  var all = copy goals
+  for id in goals { all += @with_prerequisites(@after.techniques[id].requires) }
+  all.sort()
+  all.dedup()
+  all
+}
+
+pub fn World.has_clash(self, build: [Text]) -> Bool {
+  schools = build.map(id => @after.techniques[id].school)
+  schools.any(school => @after.schools[school].excludes.any(other => schools.has(other)))
+}
+
+// The learned techniques, oldest first.
+pub fn World.learned(self) -> List<Text> {
+  Set.of(@character.history.filter_map(purchase => @mapping[purchase.technique])).keys()
+}
