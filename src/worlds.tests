@@ -57,6 +57,29 @@ pub fn World.with_wishes(seed: u64, wishes: Wishes, has_exclusions: Bool = true)
   world
 }
 
+// Many techniques keep their ids and names, and some of those their schools or prices too. The
+// character states no priorities.
+pub fn World.with_few_renames(seed: u64) -> World {
+  var world = World.with_wishes(seed, :nothing), rng = random.new(~seed)
+  for old_id, target in copy world.mapping {
+    id = target else continue
+    if world.mapping.has(id) { continue }
+    var same = world.before.techniques[old_id]
+    now = world.after.techniques[id]
+    if rng.below(4) > 0 { same.name = now.name }
+    if rng.below(2) > 0 { same.school = now.school }
+    if rng.below(2) > 0 { same.cost = now.cost }
+    world.before.techniques[id] = same
+    world.mapping[id] = id
+    for edit purchase in world.character.history {
+      if purchase.technique == old_id { purchase.technique = id }
+    }
+  }
+
+  world.character.history.truncate(1 + rng.below(old_count))
+  world
+}
+
 fn draw_school(edit rng: random.Rng) -> Str { ["tiger", "crane", "snake"][rng.below(3)] }
 
 // A prerequisite is left out if it would make a technique that nobody can learn.

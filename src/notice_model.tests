@@ -1,0 +1,177 @@
+// Works out what a notice has to say from the inputs and the new build's ids alone, and compares
+// that with the whole text. It doesn't look at the list of changes.
+import ./conversion { convert }
+import ./price as prices
+import ./samples { price }
+import ./worlds { Wishes, World, scrolls }
+import ./tree
+
+// The wordings that would be true. There are several only if a technique has several rivals.
+type Line = List<Text>
+
+fn listed(items: [Text]) -> Text {
+  match items {
+    [] => ""
+    [only] => only
+    [first, second] => "{first} and {second}"
+    else => "{items[0]}, {listed(items[1..])}"
+  }
+}
+
+// It's empty for a price of nothing.
+fn spelled(amount: prices.Price) -> Text {
+  counts = [(amount.points, "point"), (scrolls(amount), "scroll manual")]
+  listed(counts.filter_map(((count, noun)) => match count {
+    0 => none
+    1 => "1 {noun}"
+    else => "{count} {noun}s"
+  }))
+}
+
+fn total(amounts: [prices.Price]) -> prices.Price {
+  price(amounts.sum(amount => amount.points), amounts.sum(scrolls))
+}
+
+fn beyond(amount: prices.Price, limit: prices.Price) -> prices.Price {
+  price(max(amount.points - limit.points, 0), max(scrolls(amount) - scrolls(limit), 0))
+}
+
+fn World.name(self, id: Text) -> Text { @after.techniques[id].name }
+
+fn World.school_name(self, id: Text) -> Text { @after.schools[@after.techniques[id].school].name }
+
+fn World.parts(self, id: Text) -> List<tree.Technique> {
+  @sources(id).map(purchase => @before.techniques[purchase.technique])
+}
+
+fn World.former_name(self, id: Text) -> Text { listed(@parts(id).map(part => part.name)) }
+
+fn World.paid_for(self, id: Text) -> prices.Price {
+  total(@sources(id).map(purchase => purchase.paid))
+}
+
+// It's none for a technique that the update left alone.
+fn World.kept_line(self, id: Text) -> Line? {
+  (now, parts) = (@after.techniques[id], @parts(id))
+  var news = if @former_name(id) == now.name { "." } else { ", now as {now.name}." }
+  if parts.any(part => part.school != now.school) {
+    news.add(" Its school is now {@school_name(id)}.")
+  }
+
+  if beyond(now.cost, total(parts.map(part => part.cost))) != price(0) {
+    news.add(" Its price has risen to {spelled(now.cost)}, but you pay nothing more.")
+  }
+
+  refund = spelled(beyond(@paid_for(id), now.cost))
+  if refund != "" {
+    news.add(" Refund: {refund} that you paid beyond its current price.")
+  }
+
+  if news == "." { none } else { ["You keep {@former_name(id)}{news}"] }
+}
+
+fn World.step_line(self, build: [Text], step: Text) -> Line {
+  goals = build.filter(id => @after.techniques[id].requires.has(step)).map(id => @name(id))
+  cost = spelled(@after.techniques[step].cost)
+  payment = if cost == "" { "It was free." } else { "Paid from your refunds: {cost}." }
+  ["You learn {@name(step)}, as a step toward {listed(goals)}. {payment}"]
+}
+
+fn World.lost_line(self, build: [Text], id: Text) -> Line {
+  renamed = if @former_name(id) == @name(id) { "" } else { " (now {@name(id)})" }
+  @reasons(build, id).map(reason => {
+    "You lose {@former_name(id)}{renamed}. {reason} {full_refund(@paid_for(id))}"
+  })
+}
+
+fn World.reasons(self, build: [Text], id: Text) -> List<Text> {
+  lacking = @with_prerequisites([id]).filter(step => not build.has(step))
+  steps = spelled(total(lacking.filter(step => not @has_learned(step)).map(step => @charge(step))))
+  also = if steps == "" { "" } else { " It would also take {steps} for new steps." }
+
+  var clashes = List<Text>()
+  for needed in lacking {
+    whose = if needed == id { "Its school" } else { "It needs {@name(needed)}, whose school" }
+    for rival in build.filter(other => @has_clash([needed, other])) {
+      known = "{@school_name(rival)}, where you know {@name(rival)}"
+      clashes.push("{whose}, {@school_name(needed)}, can't be combined with {known}.{also}")
+    }
+  }
+
+  if not clashes.is_empty() { return clashes }
+
+  missing = @after.techniques[id].requires.filter(step => not build.has(step))
+  if missing.is_empty() { return ["Its refund was needed to pay for your new steps."] }
+  shortfall = spelled(@shortfall(build, id))
+  [
+    "It needs {listed(missing.map(step => @name(step)))}, and your refunds fell short by {shortfall}.",
+  ]
+}
+
+// What the build would take with the technique put back, beyond all that was ever paid.
+fn World.shortfall(self, build: [Text], id: Text) -> prices.Price {
+  needed = total(@with_prerequisites(build + [id]).map(step => @charge(step)))
+  beyond(needed, total(@character.history.map(purchase => purchase.paid)))
+}
+
+fn full_refund(paid: prices.Price) -> Text {
+  if paid == price(0) { return "You paid nothing for it, so there's no refund." }
+  "Refund: {spelled(paid)}."
+}
+
+fn last_line(spent: prices.Price, refund: prices.Price) -> Text {
+  match (spent == price(0), refund == price(0)) {
+    (true, true) => "No refund is due."
+    (true, false) => "In all, you get back {spelled(refund)}."
+    (false, true) => "All of your refunds went on new steps."
+    (false, false) => "After {spelled(spent)} for new steps, you get back {spelled(refund)}."
+  }
+}
+
+fn World.notice(self, build: [Text]) -> List<Line> {
+  steps = build.filter(id => not @has_learned(id))
+  var lines = @learned().filter(id => build.has(id)).filter_map(id => @kept_line(id))
+  lines += steps.map(step => @step_line(build, step))
+  lines += @learned().filter(id => not build.has(id)).map(id => @lost_line(build, id))
+  for purchase in @character.history.filter(each => @mapping[each.technique] is none) {
+    name = @before.techniques[purchase.technique].name
+    lines.push(["{name} is no longer taught. {full_refund(purchase.paid)}"])
+  }
+
+  if lines.is_empty() { return [["None of your techniques were affected."]] }
+  refund = @refund(build) else panic("the build costs more than was paid")
+  lines.push([last_line(total(steps.map(step => @charge(step))), refund)])
+  lines
+}
+
+fn World.expect_true_notice(self) {
+  conversion = convert(@update(), @character)
+  build = conversion.build.map(purchase => purchase.technique)
+  (lines, expected) = (conversion.notice.lines(), @notice(build))
+  expect lines.size == expected.size
+  for at, line in lines { expect expected[at].has(line) }
+
+  // A loss isn't blamed on new steps unless some were paid for.
+  if conversion.notice.contains("was needed to pay for your new steps") {
+    expect conversion.notice.contains("Paid from your refunds")
+  }
+
+  // The list of changes gives a shortfall even where the text doesn't.
+  for change in conversion.changes {
+    if change is :removed(removed) and removed.reason is :unaffordable(why) {
+      expect why.shortfall == @shortfall(build, removed.technique)
+    }
+  }
+}
+
+test "every line of the notice is true, and none is missing" (seed: u64) {
+  World(seed).expect_true_notice()
+  World.with_few_renames(seed).expect_true_notice()
+  World.with_wishes(seed, each(Wishes.all)).expect_true_notice()
+}
+
+test "the first 1,000 worlds get true notices" {
+  seed = u64(each(0..1_000))
+  World(seed).expect_true_notice()
+  World.with_few_renames(seed).expect_true_notice()
+}
