@@ -1,10 +1,15 @@
 // What a conversion did to each technique, and why. `technique` is an id in the new tree, and `was`
 // has the ids in the old tree that the player had bought.
+part proofs/changes
+
 import json { Json }
+import ./account {
+  is_true, lists_every_gain, lists_every_loss, lists_removed, lists_retired, parts_bought,
+}
 import ./character { Purchase }
-import ./holdings { Holdings }
+import ./holdings { Holdings, has_learned }
 import ./plan { Plan }
-import ./price { Price }
+import ./price { Currency, Price }
 import ./tree { TechniqueId }
 import ./update { Update }
 
@@ -42,30 +47,78 @@ pub fn list_changes(
   holdings: Holdings,
   plan: Plan,
 ) -> List<Change> {
-  var sources = Map<TechniqueId, List<TechniqueId>>(), retired = List<Change>()
-  for purchase in history {
+  proved require holdings.agrees_with(update, history)
+  proved require plan.is_fair(update.new_tree, holdings, holdings.learned.keys())
+  spec build = plan.build.techniques.keys()
+  claim every change in result { is_true(change, update, history, build) }
+  claim lists_every_loss(result, update, history, build)
+  claim lists_every_gain(result, update, history, build)
+
+  outcome = Outcome { update, history, holdings, plan, sources: find_sources(update, history) }
+  changes = outcome.kept() + outcome.bought() + outcome.removed() + outcome.retired()
+  prove every id, _ in outcome.sources { plan.keeps(id) or lists_removed(changes, id) }
+  prove every purchase in history {
     if update.successor(purchase.technique) is some(id) {
-      sources.get_or_insert(id, []).push(purchase.technique)
+      has_learned(update, history, id) and outcome.sources.has(id)
     } else {
-      retired.push(:retired(Retired { was: [purchase.technique], refund: purchase.paid }))
+      lists_retired(changes, purchase.technique)
     }
   }
 
-  var kept = List<Change>(), removed = List<Change>()
-  for id, was in sources {
-    if not plan.keeps(id) {
-      reason = reason_for_removing(id, holdings, plan)
-      removed.push(:removed(Removed { technique: id, was, reason, refund: holdings.learned[id] }))
-    } else if describe_kept(update, id, was, holdings.learned[id]) is some(change) {
-      kept.push(:kept(change))
-    }
+  changes
+}
+
+// All that the changes are worked out from.
+type Outcome {
+  update: read Update,
+  history: [Purchase],
+  holdings: read Holdings,
+  plan: read Plan,
+  sources: Sources,
+}
+  claim @holdings.agrees_with(@update, @history) and are_sources(@sources, @update, @history)
+  claim @plan.is_fair(@update.new_tree, @holdings, @holdings.learned.keys())
+
+// For each learned technique, the old ones that the player had bought and that become it.
+type Sources = Map<TechniqueId, List<TechniqueId>>
+
+fn find_sources(update: Update, history: [Purchase]) -> Sources {
+  claim are_sources(result, update, history)
+
+  var sources: Sources = Map()
+  for at, purchase in history {
+    invariant are_sources(sources, update, history[..at])
+
+    id = update.successor(purchase.technique) else continue
+    sources.get_or_insert(id, []).push(purchase.technique)
   }
 
-  kept + list_bought(holdings, plan) + removed + retired
+  sources
+}
+
+fn Outcome.kept(self) -> List<Change> {
+  claim @are_true(result)
+
+  var changes = List<Change>()
+  for id in @sources.keys() {
+    invariant @are_true(changes)
+
+    if not @plan.keeps(id) { continue }
+    kept = describe_kept(@update, id, @sources[id], @holdings.learned[id]) else continue
+    changes.push(:kept(kept))
+  }
+
+  changes
 }
 
 // Returns none if there's nothing to tell.
 fn describe_kept(update: Update, id: TechniqueId, was: [TechniqueId], paid: Price) -> Kept? {
+  claim if result is some(kept) { kept.technique == id and kept.was == was }
+  claim every currency: Currency {
+    (if result is some(kept) { kept.refund.amount(currency) } else { 0 })
+      == max(paid.amount(currency) - update.new_tree.techniques[id].cost.amount(currency), 0)
+  }
+
   now = update.new_tree.techniques[id]
   var is_renamed = false, has_moved = false, old_cost = Price {}
   for old_id in was {
@@ -81,19 +134,41 @@ fn describe_kept(update: Update, id: TechniqueId, was: [TechniqueId], paid: Pric
   Kept { technique: id, was, has_moved, is_dearer, refund }
 }
 
-fn list_bought(holdings: Holdings, plan: Plan) -> List<Change> {
-  tree = plan.build.tree
-  var dependents = Map<TechniqueId, Set<TechniqueId>>()
-  for id in plan.build.techniques {
-    for step in tree.techniques[id].requires {
-      if not holdings.learned.has(step) { dependents.get_or_insert(step, Set()).add(id) }
-    }
-  }
+fn Outcome.bought(self) -> List<Change> {
+  claim @are_true(result)
+  claim lists_every_gain(result, @update, @history, @build())
 
-  tree.in_learning_order(Set.of(dependents.keys())).map(step => {
+  tree = @update.new_tree
+  dependents = @dependents_of_steps()
+  steps = tree.in_learning_order(@plan.build.techniques.filter(id => not @holdings.learned.has(id)))
+  steps.map(step => {
     needed_by = tree.in_learning_order(dependents[step])
     Change.bought(Bought { technique: step, needed_by, cost: tree.techniques[step].cost })
   })
+}
+
+// For each new step, the techniques in the build that require it directly.
+fn Outcome.dependents_of_steps(self) -> Map<TechniqueId, Set<TechniqueId>> {
+  var dependents = Map<TechniqueId, Set<TechniqueId>>()
+  for id in @plan.build.techniques {
+    for step in @update.new_tree.techniques[id].requires {
+      if not @holdings.learned.has(step) { dependents.get_or_insert(step, Set()).add(id) }
+    }
+  }
+
+  dependents
+}
+
+fn Outcome.removed(self) -> List<Change> {
+  claim @are_true(result)
+  claim every id, _ in @sources { @plan.keeps(id) or lists_removed(result, id) }
+
+  @sources.keys().filter(id => not @plan.keeps(id)).map(id => Change.removed(Removed {
+    technique: id,
+    was: @sources[id],
+    reason: reason_for_removing(id, @holdings, @plan),
+    refund: @holdings.learned[id],
+  }))
 }
 
 fn reason_for_removing(id: TechniqueId, holdings: Holdings, plan: Plan) -> Reason {
@@ -107,4 +182,15 @@ fn reason_for_removing(id: TechniqueId, holdings: Holdings, plan: Plan) -> Reaso
   missing = Set.of(tree.techniques[id].requires).filter(step => not plan.keeps(step)).keys()
   shortfall = holdings.total_charge(tree, route).excess_over(plan.refund)
   :unaffordable(Unaffordable { missing, shortfall })
+}
+
+fn Outcome.retired(self) -> List<Change> {
+  claim @are_true(result)
+  claim every purchase in @history {
+    @update.successor(purchase.technique) is not none or lists_retired(result, purchase.technique)
+  }
+
+  @history.filter(purchase => @update.successor(purchase.technique) is none).map(purchase => {
+    Change.retired(Retired { was: [purchase.technique], refund: purchase.paid })
+  })
 }

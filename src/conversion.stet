@@ -2,6 +2,7 @@
 part guarantees, proofs/conversion
 
 import json { Json }
+import ./account { is_true, lists_every_gain, lists_every_loss }
 import ./build { Build }
 import ./changes { Change, list_changes }
 import ./character { Character, Purchase }
@@ -36,6 +37,7 @@ pub fn convert(update: Update, character: Character) -> Conversion {
   claim if succeeds { result.keeps_what_stands(update, character.history) }
   claim if succeeds { result.keeps_all_it_can(update, character.history) }
   claim if succeeds { result.buys_only_what_is_needed(update, character.history) }
+  claim if succeeds { result.lists_what_changed(update, character.history) }
 
   character.check_against(update.old_tree)
   holdings = Holdings.of(update, character.history)
@@ -46,6 +48,7 @@ pub fn convert(update: Update, character: Character) -> Conversion {
   notice = write_notice(update, changes, plan.refund)
   conversion = Conversion { character: character.id, build, refund: plan.refund, changes, notice }
   proof is_legal_too(conversion, chosen.build)
+  proof lists_the_same(conversion, update, character.history, chosen.build.techniques)
   proof keeps_the_same(
     conversion,
     update,

@@ -66,6 +66,15 @@ pub spec fn Conversion.buys_only_what_is_needed(self, update: Update, history: [
   }
 }
 
+// Every technique that was lost or gained is among the changes, and each change is true.
+pub spec fn Conversion.lists_what_changed(self, update: Update, history: [Purchase]) -> Bool {
+  lists_every_loss(@changes, update, history, @ids())
+    and lists_every_gain(@changes, update, history, @ids())
+    and every change in @changes { is_true(change, update, history, @ids()) }
+}
+
+pub spec fn Conversion.ids(self) -> [TechniqueId] { @build.map(purchase => purchase.technique) }
+
 pub spec fn Conversion.has(self, id: TechniqueId) -> Bool {
   any purchase in @build { purchase.technique == id }
 }

@@ -61,3 +61,18 @@ proof fn keeps_the_same(
     conversion.is_within(ids) == ids.has_all(plan.build.techniques)
   }
 }
+
+proof fn lists_the_same(
+  conversion: Conversion,
+  update: Update,
+  history: [Purchase],
+  build: Set<TechniqueId>,
+) {
+  require lists_once(conversion.build, build)
+  require every change in conversion.changes { is_true(change, update, history, build.keys()) }
+  require lists_every_loss(conversion.changes, update, history, build.keys())
+  require lists_every_gain(conversion.changes, update, history, build.keys())
+  claim conversion.lists_what_changed(update, history)
+
+  prove every id: TechniqueId { conversion.ids().has(id) == build.keys().has(id) }
+}

@@ -1,0 +1,102 @@
+// What it means for a list of changes to be a true and full account of a conversion. Throughout,
+// `build` has the ids of the new build.
+import ./changes { Bought, Change, Kept, Removed, Retired }
+import ./character { Purchase }
+import ./holdings { has_learned, paid_toward }
+import ./price { Currency }
+import ./tree { TechniqueId }
+import ./update { Update }
+
+// Each purchase that the new build has nothing for is listed as removed or retired.
+pub spec fn lists_every_loss(
+  changes: [Change],
+  update: Update,
+  history: [Purchase],
+  build: [TechniqueId],
+) -> Bool {
+  every purchase in history {
+    if update.successor(purchase.technique) is some(id) {
+      build.has(id) or lists_removed(changes, id)
+    } else {
+      lists_retired(changes, purchase.technique)
+    }
+  }
+}
+
+pub spec fn lists_removed(changes: [Change], id: TechniqueId) -> Bool {
+  any change in changes { change is :removed(removed) and removed.technique == id }
+}
+
+pub spec fn lists_retired(changes: [Change], old_id: TechniqueId) -> Bool {
+  any change in changes { change is :retired(retired) and retired.was == [old_id] }
+}
+
+// Each technique in the build that the player hadn't learned is listed as bought.
+pub spec fn lists_every_gain(
+  changes: [Change],
+  update: Update,
+  history: [Purchase],
+  build: [TechniqueId],
+) -> Bool {
+  every id in build {
+    has_learned(update, history, id)
+      or any change in changes { change is :bought(step) and step.technique == id }
+  }
+}
+
+// The change really happened, to the purchases that it names, and its refund or cost is exact.
+pub spec fn is_true(
+  change: Change,
+  update: Update,
+  history: [Purchase],
+  build: [TechniqueId],
+) -> Bool {
+  match change {
+    :kept(kept) => is_true_of_kept(kept, update, history) and build.has(kept.technique)
+    :bought(step) => is_true_of_step(step, update, history) and build.has(step.technique)
+    :removed(removed) =>
+      is_true_of_removed(removed, update, history) and not build.has(removed.technique)
+    :retired(retired) => is_true_of_retired(retired, update, history)
+  }
+}
+
+pub spec fn is_true_of_kept(kept: Kept, update: Update, history: [Purchase]) -> Bool {
+  id = kept.technique
+  has_learned(update, history, id)
+    and kept.was == parts_bought(update, history, id)
+    and update.new_tree.techniques.get(id) is some(now)
+    and every currency: Currency {
+      kept.refund.amount(currency)
+        == max(paid_toward(update, history, id, currency) - now.cost.amount(currency), 0)
+    }
+}
+
+pub spec fn is_true_of_step(step: Bought, update: Update, history: [Purchase]) -> Bool {
+  not has_learned(update, history, step.technique)
+    and update.new_tree.techniques.get(step.technique) is some(technique)
+    and identical(step.cost, technique.cost)
+}
+
+pub spec fn is_true_of_removed(removed: Removed, update: Update, history: [Purchase]) -> Bool {
+  id = removed.technique
+  has_learned(update, history, id)
+    and removed.was == parts_bought(update, history, id)
+    and every currency: Currency {
+      removed.refund.amount(currency) == paid_toward(update, history, id, currency)
+    }
+}
+
+pub spec fn is_true_of_retired(retired: Retired, update: Update, history: [Purchase]) -> Bool {
+  any purchase in history {
+    update.successor(purchase.technique) is none
+      and retired.was == [purchase.technique]
+      and identical(retired.refund, purchase.paid)
+  }
+}
+
+// The old techniques in the history that become `id`, oldest first.
+pub spec fn parts_bought(update: Update, history: [Purchase], id: TechniqueId) -> [TechniqueId] {
+  history
+    .filter(purchase => update.successor(purchase.technique) == id)
+    .map(purchase => purchase.technique)
+}
