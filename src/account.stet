@@ -44,6 +44,20 @@ pub spec fn lists_every_gain(
   }
 }
 
+// The refunds of the changes, less what the new steps cost.
+pub spec fn net_refund(changes: [Change], currency: Currency) -> Int {
+  changes.sum(change => balance(change, currency))
+}
+
+pub spec fn balance(change: Change, currency: Currency) -> Int {
+  match change {
+    :kept(kept) => kept.refund.amount(currency)
+    :bought(step) => -step.cost.amount(currency)
+    :removed(removed) => removed.refund.amount(currency)
+    :retired(retired) => retired.refund.amount(currency)
+  }
+}
+
 // The change really happened, to the purchases that it names, and its refund or cost is exact.
 pub spec fn is_true(
   change: Change,

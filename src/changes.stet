@@ -4,11 +4,12 @@ part proofs/changes
 
 import json { Json }
 import ./account {
-  is_true, lists_every_gain, lists_every_loss, lists_removed, lists_retired, parts_bought,
+  is_true, lists_every_gain, lists_every_loss, lists_removed, lists_retired, balance, net_refund,
+  parts_bought,
 }
 import ./character { Purchase }
-import ./holdings { Holdings, has_learned }
-import ./plan { Plan }
+import ./holdings { Holdings, has_learned, paid_toward, total_paid }
+import ./plan { Plan, part_costs_no_more }
 import ./price { Currency, Price }
 import ./tree { TechniqueId }
 import ./update { Update }
@@ -53,9 +54,16 @@ pub fn list_changes(
   claim every change in result { is_true(change, update, history, build) }
   claim lists_every_loss(result, update, history, build)
   claim lists_every_gain(result, update, history, build)
+  claim every currency: Currency { net_refund(result, currency) == plan.refund.amount(currency) }
 
   outcome = Outcome { update, history, holdings, plan, sources: find_sources(update, history) }
   changes = outcome.kept() + outcome.bought() + outcome.removed() + outcome.retired()
+  prove every currency: Currency {
+    net_refund(changes, currency) == plan.refund.amount(currency)
+  } by {
+    shares_add_up(outcome, currency)
+  }
+
   prove every id, _ in outcome.sources { plan.keeps(id) or lists_removed(changes, id) }
   prove every purchase in history {
     if update.successor(purchase.technique) is some(id) {
@@ -98,10 +106,16 @@ fn find_sources(update: Update, history: [Purchase]) -> Sources {
 
 fn Outcome.kept(self) -> List<Change> {
   claim @are_true(result)
+  claim every currency: Currency {
+    net_refund(result, currency) == @overpaid(@sources.keys(), currency)
+  }
 
   var changes = List<Change>()
-  for id in @sources.keys() {
+  for at, id in @sources.keys() {
     invariant @are_true(changes)
+    invariant every currency: Currency {
+      net_refund(changes, currency) == @overpaid(@sources.keys()[..at], currency)
+    }
 
     if not @plan.keeps(id) { continue }
     kept = describe_kept(@update, id, @sources[id], @holdings.learned[id]) else continue
@@ -137,14 +151,30 @@ fn describe_kept(update: Update, id: TechniqueId, was: [TechniqueId], paid: Pric
 fn Outcome.bought(self) -> List<Change> {
   claim @are_true(result)
   claim lists_every_gain(result, @update, @history, @build())
+  claim every currency: Currency { net_refund(result, currency) == -@spent_on_steps(currency) }
+
+  dependents = @dependents_of_steps()
+  steps = @steps()
+  changes = steps.map(step => @describe_step(step, dependents[step]))
+  proof steps_are_listed(self, steps, changes)
+  changes
+}
+
+// The techniques in the build that the player hadn't learned, with prerequisites first.
+fn Outcome.steps(self) -> List<TechniqueId> {
+  claim @are_the_steps(result)
+
+  @update.new_tree.in_learning_order(
+    @plan.build.techniques.filter(id => not @holdings.learned.has(id))
+  )
+}
+
+fn Outcome.describe_step(self, step: TechniqueId, dependents: Set<TechniqueId>) -> Change {
+  claim @buys(result, step)
 
   tree = @update.new_tree
-  dependents = @dependents_of_steps()
-  steps = tree.in_learning_order(@plan.build.techniques.filter(id => not @holdings.learned.has(id)))
-  steps.map(step => {
-    needed_by = tree.in_learning_order(dependents[step])
-    Change.bought(Bought { technique: step, needed_by, cost: tree.techniques[step].cost })
-  })
+  needed_by = tree.in_learning_order(dependents)
+  :bought(Bought { technique: step, needed_by, cost: tree.techniques[step].cost })
 }
 
 // For each new step, the techniques in the build that require it directly.
@@ -162,6 +192,9 @@ fn Outcome.dependents_of_steps(self) -> Map<TechniqueId, Set<TechniqueId>> {
 fn Outcome.removed(self) -> List<Change> {
   claim @are_true(result)
   claim every id, _ in @sources { @plan.keeps(id) or lists_removed(result, id) }
+  claim every currency: Currency {
+    net_refund(result, currency) == @paid_for_removed(@sources.keys(), currency)
+  }
 
   @sources.keys().filter(id => not @plan.keeps(id)).map(id => Change.removed(Removed {
     technique: id,
@@ -188,6 +221,10 @@ fn Outcome.retired(self) -> List<Change> {
   claim @are_true(result)
   claim every purchase in @history {
     @update.successor(purchase.technique) is not none or lists_retired(result, purchase.technique)
+  }
+
+  claim every currency: Currency {
+    net_refund(result, currency) == paid_for_retired(@update, @history, currency)
   }
 
   @history.filter(purchase => @update.successor(purchase.technique) is none).map(purchase => {

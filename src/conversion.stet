@@ -2,7 +2,7 @@
 part guarantees, proofs/conversion
 
 import json { Json }
-import ./account { is_true, lists_every_gain, lists_every_loss }
+import ./account { is_true, lists_every_gain, lists_every_loss, net_refund }
 import ./build { Build }
 import ./changes { Change, list_changes }
 import ./character { Character, Purchase }
@@ -38,6 +38,7 @@ pub fn convert(update: Update, character: Character) -> Conversion {
   claim if succeeds { result.keeps_all_it_can(update, character.history) }
   claim if succeeds { result.buys_only_what_is_needed(update, character.history) }
   claim if succeeds { result.lists_what_changed(update, character.history) }
+  claim if succeeds { result.explains_its_refund() }
 
   character.check_against(update.old_tree)
   holdings = Holdings.of(update, character.history)

@@ -73,6 +73,12 @@ pub spec fn Conversion.lists_what_changed(self, update: Update, history: [Purcha
     and every change in @changes { is_true(change, update, history, @ids()) }
 }
 
+// The refunds in the changes, less the cost of the new steps, come to just what the player gets
+// back.
+pub spec fn Conversion.explains_its_refund(self) -> Bool {
+  every currency: Currency { net_refund(@changes, currency) == @refund.amount(currency) }
+}
+
 pub spec fn Conversion.ids(self) -> [TechniqueId] { @build.map(purchase => purchase.technique) }
 
 pub spec fn Conversion.has(self, id: TechniqueId) -> Bool {

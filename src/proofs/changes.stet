@@ -16,3 +16,148 @@ spec fn Outcome.build(self) -> [TechniqueId] { @plan.build.techniques.keys() }
 spec fn Outcome.are_true(self, changes: [Change]) -> Bool {
   every change in changes { is_true(change, @update, @history, @build()) }
 }
+
+// These four are what each kind of change adds up to.
+
+spec fn Outcome.overpaid(self, ids: [TechniqueId], currency: Currency) -> Int {
+  ids.sum(id => if @plan.keeps(id) {
+    paid_toward(@update, @history, id, currency)
+      - @holdings.charge_in(@update.new_tree, id, currency)
+  } else {
+    0
+  })
+}
+
+spec fn Outcome.spent_on_steps(self, currency: Currency) -> Int {
+  steps = @build().filter(id => not @holdings.learned.has(id))
+  @holdings.total_charge_in(@update.new_tree, steps, currency)
+}
+
+spec fn Outcome.paid_for_removed(self, ids: [TechniqueId], currency: Currency) -> Int {
+  removed = ids.filter(id => not @plan.keeps(id))
+  removed.sum(id => paid_toward(@update, @history, id, currency))
+}
+
+spec fn paid_for_retired(update: Update, history: [Purchase], currency: Currency) -> Int {
+  total_paid(history.filter(purchase => update.successor(purchase.technique) is none), currency)
+}
+
+proof fn shares_add_up(outcome: Outcome, currency: Currency) {
+  claim outcome.overpaid(outcome.sources.keys(), currency)
+      - outcome.spent_on_steps(currency)
+      + outcome.paid_for_removed(outcome.sources.keys(), currency)
+      + paid_for_retired(outcome.update, outcome.history, currency)
+    == outcome.plan.refund.amount(currency)
+
+  (tree, holdings, learned) = (outcome.update.new_tree, outcome.holdings, outcome.sources.keys())
+  payments_add_up(outcome.update, outcome.history, learned, currency)
+
+  // The kept techniques cost the same in order of purchase as in the build's order.
+  kept = learned.filter(id => outcome.plan.keeps(id))
+  in_build = outcome.build().filter(id => holdings.learned.has(id))
+  part_costs_no_more(tree, holdings, kept, in_build, currency)
+  part_costs_no_more(tree, holdings, in_build, kept, currency)
+  prove holdings.total_charge_in(tree, outcome.build(), currency)
+    == holdings.total_charge_in(tree, in_build, currency) + outcome.spent_on_steps(currency)
+  payments_split(outcome, learned, currency)
+}
+
+// What was paid toward a learned technique is refunded or stays in the build.
+proof fn payments_split(outcome: Outcome, ids: [TechniqueId], currency: Currency) {
+  spec kept = ids.filter(id => outcome.plan.keeps(id))
+  claim outcome.overpaid(ids, currency)
+      + outcome.paid_for_removed(ids, currency)
+      + outcome.holdings.total_charge_in(outcome.update.new_tree, kept, currency)
+    == ids.sum(id => paid_toward(outcome.update, outcome.history, id, currency))
+
+  decreases ids.size
+
+  if ids.size > 0 { payments_split(outcome, ids[..ids.size - 1], currency) }
+}
+
+// Each payment was for a retired technique, or toward just one of the learned ones.
+proof fn payments_add_up(
+  update: Update,
+  history: [Purchase],
+  ids: [TechniqueId],
+  currency: Currency,
+) {
+  require ids.all_distinct(id => id)
+  require every id: TechniqueId {
+    if has_learned(update, history, id) { ids.has(id) }
+  }
+
+  claim ids.sum(id => paid_toward(update, history, id, currency))
+      + paid_for_retired(update, history, currency)
+    == total_paid(history, currency)
+  decreases history.size
+
+  last = history.last() else return
+  earlier = history[..history.size - 1]
+  prove every id: TechniqueId {
+    if has_learned(update, earlier, id) { has_learned(update, history, id) }
+  }
+
+  payments_add_up(update, earlier, ids, currency)
+  prove if update.successor(last.technique) is some(id) { has_learned(update, history, id) }
+  if update.successor(last.technique) is some(target) and ids.find(target) is some(at) {
+    sum_differs_at(
+      ids,
+      at,
+      id => paid_toward(update, history, id, currency),
+      id => paid_toward(update, earlier, id, currency),
+    )
+  } else {
+    sum_same(
+      ids,
+      id => paid_toward(update, history, id, currency),
+      id => paid_toward(update, earlier, id, currency),
+    )
+  }
+}
+
+spec fn Outcome.are_the_steps(self, steps: [TechniqueId]) -> Bool {
+  (every id: TechniqueId {
+    steps.has(id) == (@plan.keeps(id) and not @holdings.learned.has(id))
+  })
+    and every currency: Currency {
+      @holdings.total_charge_in(@update.new_tree, steps, currency) == @spent_on_steps(currency)
+    }
+}
+
+spec fn Outcome.buys(self, change: Change, id: TechniqueId) -> Bool {
+  change is :bought(step)
+    and step.technique == id
+    and @update.new_tree.techniques.get(id) is some(technique)
+    and identical(step.cost, technique.cost)
+}
+
+proof fn steps_are_listed(outcome: Outcome, steps: [TechniqueId], changes: [Change]) {
+  require outcome.are_the_steps(steps) and changes.size == steps.size
+  require every at, step in steps { outcome.buys(changes[at], step) }
+  claim outcome.are_true(changes)
+  claim lists_every_gain(changes, outcome.update, outcome.history, outcome.build())
+  claim every currency: Currency {
+    net_refund(changes, currency) == -outcome.spent_on_steps(currency)
+  } by {
+    steps_cost(outcome, steps, changes, currency)
+  }
+
+  prove every step in steps { steps.has(step) }
+}
+
+proof fn steps_cost(outcome: Outcome, steps: [TechniqueId], changes: [Change], currency: Currency) {
+  require changes.size == steps.size
+  require every at, step in steps {
+    outcome.buys(changes[at], step) and not outcome.holdings.learned.has(step)
+  }
+
+  claim net_refund(changes, currency)
+    == -outcome.holdings.total_charge_in(outcome.update.new_tree, steps, currency)
+  decreases steps.size
+
+  last = steps.size - 1
+  if last >= 0 {
+    steps_cost(outcome, steps[..last], changes[..last], currency)
+  }
+}

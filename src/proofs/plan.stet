@@ -1,7 +1,7 @@
 part of plan
 
 // No charge is negative, so a part of a build never costs more than all of it.
-proof fn part_costs_no_more(
+pub proof fn part_costs_no_more(
   tree: Tree,
   holdings: Holdings,
   part: [TechniqueId],
