@@ -1,10 +1,11 @@
 // What it means for a list of changes to be a true and full account of a conversion. Throughout,
 // `build` has the ids of the new build.
+import ./build { is_needed_for }
 import ./changes { Bought, Change, Kept, Removed, Retired }
 import ./character { Purchase }
-import ./holdings { has_learned, paid_toward }
-import ./price { Currency }
-import ./tree { TechniqueId }
+import ./holdings { fair_charge, has_learned, paid_toward }
+import ./price { Currency, Price }
+import ./tree { TechniqueId, Tree }
 import ./update { Update }
 
 // Each purchase that the new build has nothing for is listed as removed or retired.
@@ -105,6 +106,55 @@ pub spec fn is_true_of_retired(retired: Retired, update: Update, history: [Purch
     update.successor(purchase.technique) is none
       and retired.was == [purchase.technique]
       and identical(retired.refund, purchase.paid)
+  }
+}
+
+// A removed technique's reason is true of the techniques that the build lacks for it.
+pub spec fn has_true_reason(
+  change: Change,
+  update: Update,
+  history: [Purchase],
+  build: [TechniqueId],
+  refund: Price,
+) -> Bool {
+  :removed(removed) = change else return true
+  any route: Set<TechniqueId> {
+    is_lacking(update.new_tree, build, removed.technique, route) and match removed.reason {
+      :excluded(why) => route.has(why.needed)
+        and build.has(why.rival)
+        and update.new_tree.are_rivals(why.needed, why.rival)
+      :unaffordable(why) => is_shortfall(why.shortfall, update, history, route, refund)
+    }
+  }
+}
+
+// Whether the route has just those of the goal and all its prerequisites that the build hasn't.
+pub spec fn is_lacking(
+  tree: Tree,
+  build: [TechniqueId],
+  goal: TechniqueId,
+  route: Set<TechniqueId>,
+) -> Bool {
+  route.has(goal) and is_needed_for(tree, goal, route) and every id in route {
+    not build.has(id)
+      and tree.techniques.get(id) is some(technique)
+      and every other in technique.requires { route.has(other) or build.has(other) }
+  }
+}
+
+// Whether it's what the route would take beyond the refund, and that's more than nothing.
+pub spec fn is_shortfall(
+  shortfall: Price,
+  update: Update,
+  history: [Purchase],
+  route: Set<TechniqueId>,
+  refund: Price,
+) -> Bool {
+  (any currency: Currency { shortfall.amount(currency) > 0 }) and every currency: Currency {
+    shortfall.amount(currency) == max(
+      route.keys().sum(id => fair_charge(update, history, id, currency)) - refund.amount(currency),
+      0,
+    )
   }
 }
 

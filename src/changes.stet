@@ -4,15 +4,15 @@ part proofs/changes
 
 import json { Json }
 import ./account {
-  is_true, lists_every_gain, lists_every_loss, lists_removed, lists_retired, balance, net_refund,
-  parts_bought,
+  has_true_reason, is_lacking, is_shortfall, is_true, lists_every_gain, lists_every_loss,
+  lists_removed, lists_retired, net_refund, parts_bought,
 }
 import ./character { Purchase }
-import ./holdings { Holdings, has_learned, paid_toward, total_paid }
-import ./plan { Plan, part_costs_no_more }
+import ./holdings { Holdings, charges_agree, fair_charge, has_learned, paid_toward, total_paid }
+import ./plan { Plan, part_costs_no_more, route_is_over_budget }
 import ./price { Currency, Price }
 import ./tree { TechniqueId }
-import ./update { Update }
+import ./update { Update, route_is_compatible }
 
 pub type Change = kept(Kept) | bought(Bought) | removed(Removed) | retired(Retired)
 pub Change is Json { tag = :member("change") }
@@ -52,6 +52,7 @@ pub fn list_changes(
   proved require plan.is_fair(update.new_tree, holdings, holdings.learned.keys())
   spec build = plan.build.techniques.keys()
   claim every change in result { is_true(change, update, history, build) }
+  claim every change in result { has_true_reason(change, update, history, build, plan.refund) }
   claim lists_every_loss(result, update, history, build)
   claim lists_every_gain(result, update, history, build)
   claim every currency: Currency { net_refund(result, currency) == plan.refund.amount(currency) }
@@ -196,24 +197,43 @@ fn Outcome.removed(self) -> List<Change> {
     net_refund(result, currency) == @paid_for_removed(@sources.keys(), currency)
   }
 
-  @sources.keys().filter(id => not @plan.keeps(id)).map(id => Change.removed(Removed {
-    technique: id,
-    was: @sources[id],
-    reason: reason_for_removing(id, @holdings, @plan),
-    refund: @holdings.learned[id],
-  }))
+  @sources.keys().filter(id => not @plan.keeps(id)).map(id => @describe_removed(id))
 }
 
-fn reason_for_removing(id: TechniqueId, holdings: Holdings, plan: Plan) -> Reason {
-  tree = plan.build.tree
-  route = plan.build.route_to(id)
-  if plan.build.find_clash(route) is some(clash) {
-    steps_cost = holdings.total_charge(tree, route.filter(step => not holdings.learned.has(step)))
+fn Outcome.describe_removed(self, id: TechniqueId) -> Change {
+  proved require @sources.has(id) and not @plan.keeps(id)
+  claim result is :removed(removed) and removed.technique == id
+  claim is_true(result, @update, @history, @build())
+  claim has_true_reason(result, @update, @history, @build(), @plan.refund)
+
+  route = @plan.build.route_to(id)
+  prove is_lacking(@update.new_tree, @build(), id, route)
+  proof route_is_compatible(@update.new_tree, id, route)
+  reason = @reason_for_removing(id, route)
+  :removed(Removed { technique: id, was: @sources[id], reason, refund: @holdings.learned[id] })
+}
+
+fn Outcome.reason_for_removing(self, id: TechniqueId, route: Set<TechniqueId>) -> Reason {
+  proved require @holdings.learned.has(id) and route.has(id) and @plan.build.can_complete(route)
+  proved require @update.new_tree.is_compatible(route)
+  claim match result {
+    :excluded(why) => route.has(why.needed)
+      and @plan.keeps(why.rival)
+      and @update.new_tree.are_rivals(why.needed, why.rival)
+    :unaffordable(why) => is_shortfall(why.shortfall, @update, @history, route, @plan.refund)
+  }
+
+  tree = @update.new_tree
+  if @plan.build.find_clash(route) is some(clash) {
+    steps = route.filter(step => not @holdings.learned.has(step))
+    steps_cost = @holdings.total_charge(tree, steps)
     return :excluded(Excluded { needed: clash.needed, rival: clash.rival, steps_cost })
   }
 
-  missing = Set.of(tree.techniques[id].requires).filter(step => not plan.keeps(step)).keys()
-  shortfall = holdings.total_charge(tree, route).excess_over(plan.refund)
+  missing = Set.of(tree.techniques[id].requires).filter(step => not @plan.keeps(step)).keys()
+  shortfall = @holdings.total_charge(tree, route).excess_over(@plan.refund)
+  proof route_is_over_budget(@plan, @holdings, id, route)
+  proof charges_agree(@update, @history, @holdings)
   :unaffordable(Unaffordable { missing, shortfall })
 }
 

@@ -2,11 +2,13 @@
 part guarantees, proofs/conversion
 
 import json { Json }
-import ./account { is_true, lists_every_gain, lists_every_loss, net_refund }
+import ./account { has_true_reason, is_true, lists_every_gain, lists_every_loss, net_refund }
 import ./build { Build }
 import ./changes { Change, list_changes }
 import ./character { Character, Purchase }
-import ./holdings { Holdings, has_learned, is_countable, paid_toward, total_paid }
+import ./holdings {
+  Holdings, charges_agree, fair_charge, has_learned, is_countable, paid_toward, total_paid,
+}
 import ./notice { write_notice }
 import ./plan { Plan }
 import ./price { Currency, Price }
@@ -38,6 +40,7 @@ pub fn convert(update: Update, character: Character) -> Conversion {
   claim if succeeds { result.keeps_all_it_can(update, character.history) }
   claim if succeeds { result.buys_only_what_is_needed(update, character.history) }
   claim if succeeds { result.lists_what_changed(update, character.history) }
+  claim if succeeds { result.gives_true_reasons(update, character.history) }
   claim if succeeds { result.explains_its_refund() }
 
   character.check_against(update.old_tree)

@@ -79,25 +79,15 @@ pub spec fn Conversion.explains_its_refund(self) -> Bool {
   every currency: Currency { net_refund(@changes, currency) == @refund.amount(currency) }
 }
 
+// Each removed technique is blamed on a real clash with the build, or on an exact shortfall.
+pub spec fn Conversion.gives_true_reasons(self, update: Update, history: [Purchase]) -> Bool {
+  every change in @changes { has_true_reason(change, update, history, @ids(), @refund) }
+}
+
 pub spec fn Conversion.ids(self) -> [TechniqueId] { @build.map(purchase => purchase.technique) }
 
 pub spec fn Conversion.has(self, id: TechniqueId) -> Bool {
   any purchase in @build { purchase.technique == id }
-}
-
-pub spec fn fair_charge(
-  update: Update,
-  history: [Purchase],
-  id: TechniqueId,
-  currency: Currency,
-) -> Int {
-  technique = update.new_tree.techniques.get(id) else return 0
-  cost = technique.cost.amount(currency)
-  if has_learned(update, history, id) {
-    min(paid_toward(update, history, id, currency), cost)
-  } else {
-    cost
-  }
 }
 
 // Whether these include all of their prerequisites, and each is either learned or free.

@@ -30,6 +30,22 @@ pub spec fn paid_toward(
   })
 }
 
+// What counts as paid for a technique in the new build.
+pub spec fn fair_charge(
+  update: Update,
+  history: [Purchase],
+  id: TechniqueId,
+  currency: Currency,
+) -> Int {
+  technique = update.new_tree.techniques.get(id) else return 0
+  cost = technique.cost.amount(currency)
+  if has_learned(update, history, id) {
+    min(paid_toward(update, history, id, currency), cost)
+  } else {
+    cost
+  }
+}
+
 pub type Holdings {
   // Each learned technique by its new id, with all that was paid toward it, in order of purchase.
   pub readonly learned: Map<TechniqueId, Price>,
@@ -110,5 +126,15 @@ pub fn Holdings.must_buy(self, tree: Tree, id: TechniqueId) -> Bool {
 pub spec fn Holdings.can_afford(self, tree: Tree, ids: Set<TechniqueId>) -> Bool {
   every currency: Currency {
     @total_charge_in(tree, ids.keys(), currency) <= @budget.amount(currency)
+  }
+}
+
+pub proof fn charges_agree(update: Update, history: [Purchase], holdings: Holdings) {
+  require holdings.agrees_with(update, history)
+  claim every id: TechniqueId {
+    every currency: Currency {
+      holdings.charge_in(update.new_tree, id, currency)
+        == fair_charge(update, history, id, currency)
+    }
   }
 }

@@ -50,6 +50,8 @@ pub type Tree {
   pub readonly schools_needed: Map<TechniqueId, Set<SchoolId>>,
 }
   claim every id, schools in @schools_needed { are_needed_for(@techniques, id, schools) }
+  claim lists_all_schools(@techniques, @schools_needed)
+  claim every id, _ in @techniques { @learning_order.has(id) and @schools_needed.has(id) }
 
 pub fn Tree.new(take design: Design) -> Tree {
   claim if succeeds {
@@ -63,6 +65,12 @@ pub fn Tree.new(take design: Design) -> Tree {
   }
 
   learning_order = Set.of(prerequisites_first(design.techniques))
+
+  // `dependency_order` has no claim that says this, and the proofs about a Tree need it.
+  if not design.techniques.all((id, _) => learning_order.has(id)) {
+    panic("the learning order has every technique")
+  }
+
   schools_needed = find_schools_needed(design.techniques, learning_order)
   Tree { schools: design.schools, techniques: design.techniques, learning_order, schools_needed }
 }
@@ -105,15 +113,23 @@ fn find_schools_needed(
   learning_order: Set<TechniqueId>,
 ) -> Map<TechniqueId, Set<SchoolId>> {
   claim every id, schools in result { are_needed_for(techniques, id, schools) }
+  claim lists_all_schools(techniques, result) and every id in learning_order { result.has(id) }
 
   var needed = Map<TechniqueId, Set<SchoolId>>()
   for id in learning_order {
     invariant every done, schools in needed { are_needed_for(techniques, done, schools) }
+    invariant lists_all_schools(techniques, needed)
+    invariant every each: TechniqueId {
+      needed.has(each) == (learning_order.has(each) and not _rest.has(each))
+    }
 
     var schools = Set<SchoolId>()
     schools.add(techniques[id].school)
-    for prerequisite in techniques[id].requires {
-      invariant are_needed_for(techniques, id, schools)
+    for at, prerequisite in techniques[id].requires {
+      invariant are_needed_for(techniques, id, schools) and schools.has(techniques[id].school)
+      invariant every other in techniques[id].requires[..at] {
+        has_schools_of(schools, needed, other)
+      }
 
       schools.add_all(needed[prerequisite])
     }
@@ -122,6 +138,26 @@ fn find_schools_needed(
   }
 
   needed
+}
+
+// Whether each entry has its technique's own school, and all those that its prerequisites need.
+pub spec fn lists_all_schools(
+  techniques: Map<TechniqueId, Technique>,
+  needed: Map<TechniqueId, Set<SchoolId>>,
+) -> Bool {
+  every id, schools in needed {
+    techniques.get(id) is some(technique)
+      and schools.has(technique.school)
+      and every other in technique.requires { has_schools_of(schools, needed, other) }
+  }
+}
+
+pub spec fn has_schools_of(
+  schools: Set<SchoolId>,
+  needed: Map<TechniqueId, Set<SchoolId>>,
+  id: TechniqueId,
+) -> Bool {
+  needed.get(id) is some(own) and every school in own { schools.has(school) }
 }
 
 // Whether every build that has the goal, with its prerequisites, has a technique of each school.
@@ -209,4 +245,11 @@ pub spec fn Tree.are_rivals(self, first: TechniqueId, second: TechniqueId) -> Bo
 
 pub spec fn Tree.is_legal(self, ids: Set<TechniqueId>) -> Bool {
   @is_complete(ids) and @is_compatible(ids)
+}
+
+// This is for proofs, which can't use `filter`, since a Set that grows isn't known to have room.
+pub fn Tree.ids_where(self, is_wanted: fn(TechniqueId) -> Bool) -> Set<TechniqueId> {
+  var ids = copy @learning_order
+  ids.retain(is_wanted)
+  ids
 }

@@ -1,5 +1,8 @@
 // An update: the old tree, the new one, and what each old technique becomes.
-import ./tree { SchoolId, TechniqueId, Tree }
+part proofs/update
+
+import ./build { is_needed_for }
+import ./tree { SchoolId, TechniqueId, Tree, has_schools_of }
 
 // What each old technique becomes, or none if it's retired. Several may become the same one, which
 // merges them. A technique that isn't listed keeps its id.
@@ -27,6 +30,7 @@ pub type Update {
   pub readonly new_tree: Tree,
   pub readonly mapping: Mapping,
 }
+  claim is_learnable(@new_tree)
 
 pub fn Update.new(take old_tree: Tree, take new_tree: Tree, take mapping: Mapping) -> Update {
   claim if succeeds {
@@ -54,8 +58,19 @@ pub fn Update.new(take old_tree: Tree, take new_tree: Tree, take mapping: Mappin
 // A technique whose own prerequisites exclude each other would be taken from every player too. The
 // old tree may have one, since that may be what the update mends.
 fn check_learnable(tree: Tree) {
+  claim succeeds == is_learnable(tree)
+
   for id, schools in tree.schools_needed {
     if tree.find_clash(schools, schools) is some((a, b)) { fail UpdateError.unlearnable(id, a, b) }
+  }
+}
+
+// Whether no technique needs two schools that exclude each other.
+pub spec fn is_learnable(tree: Tree) -> Bool {
+  every _, schools in tree.schools_needed {
+    every first in schools {
+      every second in schools { not tree.excludes(first, second) }
+    }
   }
 }
 

@@ -14,7 +14,10 @@ spec fn are_sources(sources: Sources, update: Update, history: [Purchase]) -> Bo
 spec fn Outcome.build(self) -> [TechniqueId] { @plan.build.techniques.keys() }
 
 spec fn Outcome.are_true(self, changes: [Change]) -> Bool {
-  every change in changes { is_true(change, @update, @history, @build()) }
+  every change in changes {
+    is_true(change, @update, @history, @build())
+      and has_true_reason(change, @update, @history, @build(), @plan.refund)
+  }
 }
 
 // These four are what each kind of change adds up to.

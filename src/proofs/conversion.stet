@@ -11,16 +11,6 @@ spec fn lists_once(purchases: [Purchase], ids: Set<TechniqueId>) -> Bool {
     }
 }
 
-proof fn charges_agree(update: Update, history: [Purchase], holdings: Holdings) {
-  require holdings.agrees_with(update, history)
-  claim every id: TechniqueId {
-    every currency: Currency {
-      holdings.charge_in(update.new_tree, id, currency)
-        == fair_charge(update, history, id, currency)
-    }
-  }
-}
-
 proof fn is_legal_too(conversion: Conversion, build: Build) {
   require lists_once(conversion.build, build.techniques)
   claim conversion.is_legal(build.tree)
@@ -72,7 +62,12 @@ proof fn lists_the_same(
   require every change in conversion.changes { is_true(change, update, history, build.keys()) }
   require lists_every_loss(conversion.changes, update, history, build.keys())
   require lists_every_gain(conversion.changes, update, history, build.keys())
+  require every change in conversion.changes {
+    has_true_reason(change, update, history, build.keys(), conversion.refund)
+  }
+
   claim conversion.lists_what_changed(update, history)
+  claim conversion.gives_true_reasons(update, history)
 
   prove every id: TechniqueId { conversion.ids().has(id) == build.keys().has(id) }
 }

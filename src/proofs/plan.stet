@@ -84,3 +84,42 @@ spec fn has_all_admitted(build: Build, goals: [TechniqueId]) -> Bool {
     }
   }
 }
+
+// If a learned technique's route fits a fair plan's schools, the refund can't pay for it.
+pub proof fn route_is_over_budget(
+  plan: Plan,
+  holdings: Holdings,
+  goal: TechniqueId,
+  route: Set<TechniqueId>,
+) {
+  require plan.is_fair(plan.build.tree, holdings, holdings.learned.keys())
+  require holdings.learned.has(goal) and route.has(goal)
+  require plan.build.can_complete(route) and plan.build.admits(route)
+  claim any currency: Currency {
+    holdings.total_charge_in(plan.build.tree, route.keys(), currency) > plan.refund.amount(currency)
+  }
+
+  (tree, kept) = (plan.build.tree, plan.build.techniques)
+  larger = tree.ids_where(id => kept.has(id) or route.has(id))
+  prove every id: TechniqueId { larger.has(id) == (kept.has(id) or route.has(id)) }
+  prove tree.is_legal(larger)
+  prove not holdings.can_afford(tree, larger)
+  union_costs_no_more(tree, holdings, larger, kept, route)
+}
+
+proof fn union_costs_no_more(
+  tree: Tree,
+  holdings: Holdings,
+  union: Set<TechniqueId>,
+  these: Set<TechniqueId>,
+  those: Set<TechniqueId>,
+) {
+  require every id in union { these.has(id) or those.has(id) }
+  claim every currency: Currency {
+    holdings.total_charge_in(tree, union.keys(), currency)
+      <= holdings.total_charge_in(tree, these.keys(), currency)
+        + holdings.total_charge_in(tree, those.keys(), currency)
+  } by {
+    part_costs_no_more(tree, holdings, union.keys(), these.keys() + those.keys(), currency)
+  }
+}
