@@ -9,7 +9,7 @@ import ./character { Character, Purchase }
 import ./holdings {
   Holdings, charges_agree, fair_charge, has_learned, is_countable, paid_toward, total_paid,
 }
-import ./notice { write_notice }
+import ./notice { tells_all, write_notice }
 import ./plan { Plan }
 import ./price { Currency, Price }
 import ./priorities { best_plan }
@@ -42,6 +42,7 @@ pub fn convert(update: Update, character: Character) -> Conversion {
   claim if succeeds { result.lists_what_changed(update, character.history) }
   claim if succeeds { result.gives_true_reasons(update, character.history) }
   claim if succeeds { result.explains_its_refund() }
+  claim if succeeds { result.tells_the_player(update) }
 
   character.check_against(update.old_tree)
   holdings = Holdings.of(update, character.history)

@@ -84,6 +84,11 @@ pub spec fn Conversion.gives_true_reasons(self, update: Update, history: [Purcha
   every change in @changes { has_true_reason(change, update, history, @ids(), @refund) }
 }
 
+// The notice has a line for each change, with its techniques and its amount, and then the refund.
+pub spec fn Conversion.tells_the_player(self, update: Update) -> Bool {
+  @changes.is_empty() or tells_all(@notice, update, @changes, @refund)
+}
+
 pub spec fn Conversion.ids(self) -> [TechniqueId] { @build.map(purchase => purchase.technique) }
 
 pub spec fn Conversion.has(self, id: TechniqueId) -> Bool {

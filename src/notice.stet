@@ -1,29 +1,99 @@
 // The notice that a player reads: a line for each change, and then the refund.
-import ./changes { Bought, Change, Excluded, Kept, Removed, Unaffordable }
-import ./price { Price }
+part proofs/notice
+
+import ./changes { Bought, Change, Excluded, Kept, Removed, Retired, Unaffordable }
+import ./price { Currency, Price }
 import ./tree { TechniqueId, Tree }
 import ./update { Update }
 
 pub fn write_notice(update: Update, changes: [Change], refund: Price) -> Text {
+  claim changes.is_empty() or tells_all(result, update, changes, refund)
+
   if changes.is_empty() { return "None of your techniques were affected." }
 
-  var lines = List<Text>(), spent = Price {}
-  for change in changes {
-    if change is :bought(step) { spent = spent.plus(step.cost) }
-    lines.push(match change {
-      :kept(kept) => kept_line(update, kept)
-      :bought(step) => bought_line(update.new_tree, step)
-      :removed(removed) => removed_line(update, removed)
-      :retired(retired) =>
-        "{names(update.old_tree, retired.was)} is no longer taught. {lost_refund(retired.refund)}"
-    })
-  }
-
-  lines.push(total_line(refund, spent))
+  var lines = changes.map(change => line_for(update, change))
+  lines.push(total_line(refund, spent_on_steps(changes)))
+  prove are_lines_for(lines, update, changes, refund)
   lines.join("\n")
 }
 
+// Whether the notice is a line for each change, in order, and then one that states the refund.
+pub spec fn tells_all(notice: Str, update: Update, changes: [Change], refund: Price) -> Bool {
+  any lines: List<Text> {
+    are_lines_for(lines, update, changes, refund) and notice == lines.join("\n")
+  }
+}
+
+pub spec fn are_lines_for(lines: [Text], update: Update, changes: [Change], refund: Price) -> Bool {
+  lines.size == changes.size + 1
+    and (every at, change in changes { tells(lines[at], update, change) })
+    and states(lines[changes.size], refund)
+}
+
+// Whether the line names the change's techniques as the player knew them, and states its amount.
+pub spec fn tells(line: [u8], update: Update, change: Change) -> Bool {
+  match change {
+    :kept(kept) => names_all(line, update.old_tree, kept.was) and states(line, kept.refund)
+    :bought(step) => names_one(line, update.new_tree, step.technique) and states(line, step.cost)
+    :removed(lost) => names_all(line, update.old_tree, lost.was) and states(line, lost.refund)
+    :retired(lost) => names_all(line, update.old_tree, lost.was) and states(line, lost.refund)
+  }
+}
+
+pub spec fn names_all(text: [u8], tree: Tree, ids: [TechniqueId]) -> Bool {
+  every id in ids { names_one(text, tree, id) }
+}
+
+pub spec fn names_one(text: [u8], tree: Tree, id: TechniqueId) -> Bool {
+  tree.techniques.get(id) is some(technique) and says(text, technique.name)
+}
+
+// Whether the text has the count of each currency in the price, as in "2 jade manual".
+pub spec fn states(text: [u8], price: Price) -> Bool {
+  every currency: Currency { states_amount(text, price, currency) }
+}
+
+pub spec fn states_amount(text: [u8], price: Price, currency: Currency) -> Bool {
+  price.amount(currency) == 0 or says(text, counted(price.amount(currency), noun_for(currency)))
+}
+
+pub spec fn counted(count: Int, noun: [u8]) -> [u8] { decimal_with_commas(count) + [' '] + noun }
+
+pub spec fn noun_for(currency: Currency) -> [u8] {
+  match currency {
+    :points => "point".bytes
+    :manual(kind) => kind.bytes + " manual".bytes
+  }
+}
+
+pub spec fn says(text: [u8], part: [u8]) -> Bool {
+  opaque
+  any at in 0..=text.size { appears_at(text, part, at) }
+}
+
+fn spent_on_steps(changes: [Change]) -> Price {
+  var spent = Price {}
+  for change in changes {
+    if change is :bought(step) { spent = spent.plus(step.cost) }
+  }
+
+  spent
+}
+
+fn line_for(update: Update, change: Change) -> Text {
+  claim tells(result, update, change)
+
+  match change {
+    :kept(kept) => kept_line(update, kept)
+    :bought(step) => bought_line(update.new_tree, step)
+    :removed(removed) => removed_line(update, removed)
+    :retired(retired) => retired_line(update.old_tree, retired)
+  }
+}
+
 fn kept_line(update: Update, kept: Kept) -> Text {
+  claim names_all(result, update.old_tree, kept.was) and states(result, kept.refund)
+
   tree = update.new_tree
   technique = tree.techniques[kept.technique]
   former = names(update.old_tree, kept.was)
@@ -45,6 +115,8 @@ fn kept_line(update: Update, kept: Kept) -> Text {
 }
 
 fn bought_line(tree: Tree, step: Bought) -> Text {
+  claim names_one(result, tree, step.technique) and states(result, step.cost)
+
   cost = if step.cost.is_free() {
     "It was free."
   } else {
@@ -55,6 +127,8 @@ fn bought_line(tree: Tree, step: Bought) -> Text {
 }
 
 fn removed_line(update: Update, removed: Removed) -> Text {
+  claim names_all(result, update.old_tree, removed.was) and states(result, removed.refund)
+
   tree = update.new_tree
   former = names(update.old_tree, removed.was)
   now = name(tree, removed.technique)
@@ -90,7 +164,15 @@ fn shortage_in_words(tree: Tree, why: Unaffordable) -> Text {
   "It needs {names(tree, why.missing)}, and your refunds fell short by {in_words(why.shortfall)}."
 }
 
+fn retired_line(old_tree: Tree, retired: Retired) -> Text {
+  claim names_all(result, old_tree, retired.was) and states(result, retired.refund)
+
+  "{names(old_tree, retired.was)} is no longer taught. {lost_refund(retired.refund)}"
+}
+
 fn lost_refund(refund: Price) -> Text {
+  claim states(result, refund)
+
   if refund.is_free() {
     "You paid nothing for it, so there's no refund."
   } else {
@@ -99,6 +181,8 @@ fn lost_refund(refund: Price) -> Text {
 }
 
 fn total_line(refund: Price, spent: Price) -> Text {
+  claim states(result, refund)
+
   if spent.is_free() {
     return if refund.is_free() {
       "No refund is due."
@@ -113,7 +197,11 @@ fn total_line(refund: Price, spent: Price) -> Text {
 
 fn name(tree: Tree, id: TechniqueId) -> Text { tree.techniques[id].name }
 
-fn names(tree: Tree, ids: [TechniqueId]) -> Text { list_in_words(ids.map(id => name(tree, id))) }
+fn names(tree: Tree, ids: [TechniqueId]) -> Text {
+  claim names_all(result, tree, ids)
+
+  list_in_words(ids.map(id => name(tree, id)))
+}
 
 fn school_name(tree: Tree, id: TechniqueId) -> Text {
   tree.schools[tree.techniques[id].school].name
@@ -121,18 +209,39 @@ fn school_name(tree: Tree, id: TechniqueId) -> Text {
 
 // As in "3 points, 1 iron manual and 2 jade manuals". The price mustn't be free.
 fn in_words(price: Price) -> Text {
+  claim states(result, price)
+
   var parts = List<Text>()
-  if price.points > 0 { parts.push(price.points.with_noun("point")) }
-  for kind in price.manuals.keys().sorted() {
-    if price.manuals[kind] > 0 { parts.push(price.manuals[kind].with_noun("{kind} manual")) }
+  if price.points > 0 { parts.push(count_in_words(price.points, "point")) }
+  kinds = price.manuals.keys().sorted()
+  for at, kind in kinds {
+    invariant one_states(parts, price, :points)
+    invariant every done in kinds[..at] { one_states(parts, price, :manual(done)) }
+
+    if price.manuals[kind] > 0 {
+      parts.push(count_in_words(price.manuals[kind], "{kind} manual"))
+    }
   }
 
-  list_in_words(parts)
+  words = list_in_words(parts)
+  prove every kind, _ in price.manuals { kinds.has(kind) }
+  proof states_what_its_parts_do(words, parts, price)
+  words
+}
+
+fn count_in_words(count: Int, noun: Str) -> Text {
+  claim says(result, counted(count, noun))
+
+  words = count.with_noun(noun)
+  prove appears_at(words, counted(count, noun), 0)
+  words
 }
 
 fn list_in_words(items: [Text]) -> Text {
   require not items.is_empty()
+  claim every item in items { says(result, item) }
 
   last = items.size - 1
+  proof join_says_each(items[..last], ", ")
   if last == 0 { items[0] } else { "{items[..last].join(", ")} and {items[last]}" }
 }

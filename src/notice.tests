@@ -74,3 +74,12 @@ test "techniques that a school excludes, directly or through a new prerequisite"
     "In all, you get back 2 points.",
   ]
 }
+
+test "several kinds of manual are listed in alphabetical order, without those that count zero" {
+  paid = Price { points: 1200, manuals: Map.of_pairs([("jade", 2), ("silk", 0), ("iron", 1)]) }
+  change = update(design([technique("shout", 1)]), design([]), "shout>")
+  expect notice_for(change, [Purchase { technique: "shout", paid }]) == [
+    "SHOUT is no longer taught. Refund: 1,200 points, 1 iron manual and 2 jade manuals.",
+    "In all, you get back 1,200 points, 1 iron manual and 2 jade manuals.",
+  ]
+}
