@@ -156,9 +156,12 @@ test "with few priorities and both in play, the first 2,000 worlds get the promi
 fn World.needs_a_lower_rival(self, build: [Text], better: [Text]) -> Bool {
   gained = @learned().filter(id => better.has(id) and not build.has(id))
   best_tier = gained.map(id => @tier(id)).min() else return false
-  pushed_out = @learned().filter(id => build.has(id) and not better.has(id) and @stands(id))
   wanted = gained.filter(id => @tier(id) == best_tier)
-  pushed_out.any(loser => wanted.any(id => not @has_clash(@with_prerequisites([id, loser]))))
+  in_both = build.filter(id => better.has(id))
+  pushed_out = @learned().filter(id => @stands(id) and not better.has(id))
+  pushed_out.any(loser => {
+    wanted.any(id => not @has_clash(@with_prerequisites(in_both + [id, loser])))
+  })
 }
 
 test "with both in play, a better build is missed only if it needs a lower rival" (seed: u64) {
@@ -168,9 +171,15 @@ test "with both in play, a better build is missed only if it needs a lower rival
   expect world.builds_better_than(build).all(better => world.needs_a_lower_rival(build, better))
 }
 
-// Drawn worlds seldom reach that case, so here are some that do.
+// Drawn worlds seldom reach that case, so here are some that do. In the last, the standing
+// technique is pushed out either way, but by a dearer rival than it need be.
 test "worlds where a better build needs a lower rival" {
-  (seed, wishes) = each((10_737, Wishes.one_technique), (34_102, :one_school), (8_783, :a_mix))
+  (seed, wishes) = each(
+    (10_737, Wishes.one_technique),
+    (34_102, :one_school),
+    (8_783, :a_mix),
+    (667_496, :one_school),
+  )
   world = World.with_wishes(u64(seed), wishes)
   build = world.converted()
   expect world.builds_better_than(build) is [better] and world.needs_a_lower_rival(build, better)
