@@ -12,6 +12,7 @@ pub data Plan { build: Build, refund: Price }
 pub fn Plan.choose(tree: Tree, holdings: Holdings, ranked: [TechniqueId]) -> Plan {
   from tree
   claim result.is_fair(tree, holdings, ranked)
+  claim if can_coexist(tree, ranked) { spends_in_order(result.build, holdings, ranked) }
 
   standing = find_standing(tree, holdings, ranked)
   var best = Plan.around([], tree, holdings, ranked, standing)
@@ -22,10 +23,13 @@ pub fn Plan.choose(tree: Tree, holdings: Holdings, ranked: [TechniqueId]) -> Pla
   // the player would lose both sides.
   var winners = List<TechniqueId>()
   for at, id in ranked {
-    // The search only picks among plans that are each fair, so it can change without a new proof.
+    // The search only picks among plans that are each fair, and only where schools clash, so it can
+    // change without a new proof.
     invariant best.is_fair(tree, holdings, ranked)
+    invariant if can_coexist(tree, ranked) { spends_in_order(best.build, holdings, ranked) }
 
     if not best.build.rules_out(id) { continue }
+    proof clash_is_real(best.build, ranked, id)
     kept_above = ranked[..at].filter(other => best.keeps(other))
     best = Plan.around(kept_above + [id], tree, holdings, ranked, standing) else continue
 
@@ -58,11 +62,16 @@ fn Plan.around(
   from tree
   proved require every id in fixed { ranked.has(id) }
   proved require lists_standing(standing, tree, holdings, ranked)
+  proved require every id in standing { stands(tree, holdings, id) }
   claim if result is some(plan) { plan.is_fair(tree, holdings, ranked) }
+  claim if result is some(plan) and fixed.is_empty() {
+    spends_in_order(plan.build, holdings, ranked)
+  }
 
   var build = Build.empty(tree)
   for id in fixed {
     invariant identical(build.tree, tree) and is_lean(build, ranked)
+    invariant if fixed.is_empty() { build.techniques.is_empty() }
 
     route = build.route_to(id)
     if build.find_clash(route) is not none { return none }
@@ -74,7 +83,9 @@ fn Plan.around(
   if not holdings.budget.covers(spent) { return none }
 
   var refund = holdings.budget.excess_over(spent)
+  spec base = build
   buy_steps(edit build, edit refund, holdings, ranked)
+  proof base_is_what_stands(build, base, holdings, ranked, standing)
   Plan { build, refund }
 }
 
@@ -82,11 +93,13 @@ fn Plan.around(
 // those that some build lacks, since sharing another's new step doesn't make a technique stand.
 fn find_standing(tree: Tree, holdings: Holdings, ranked: [TechniqueId]) -> List<TechniqueId> {
   claim lists_standing(result, tree, holdings, ranked)
+  claim every id in result { stands(tree, holdings, id) }
 
   nothing = Build.empty(tree)
   var standing = List<TechniqueId>()
   for at, id in ranked {
     invariant lists_standing(standing, tree, holdings, ranked[..at])
+    invariant every each in standing { stands(tree, holdings, each) }
 
     if not nothing.route_to(id).any(step => holdings.must_buy(tree, step)) { standing.push(id) }
   }
@@ -104,6 +117,7 @@ fn keep_standing(edit build: Build, standing: [TechniqueId]) {
   }
 
   claim has_all_admitted(build, standing)
+  claim if (old build).techniques.is_empty() { is_lean(build, standing) }
 
   for at, id in standing {
     invariant identical(build.tree, (old build).tree)
@@ -114,6 +128,7 @@ fn keep_standing(edit build: Build, standing: [TechniqueId]) {
     }
 
     invariant has_all_admitted(build, standing[..at])
+    invariant if (old build).techniques.is_empty() { is_lean(build, standing) }
 
     if build.techniques.has(id) or build.rules_out(id) { continue }
     route = build.route_to(id)
@@ -127,12 +142,19 @@ fn buy_steps(edit build: Build, edit refund: Price, holdings: Holdings, ranked: 
   claim identical(build.tree, (old build).tree) and build.techniques.has_all((old build).techniques)
   claim is_lean(build, ranked) and is_balanced(build, refund, holdings)
   claim has_all_affordable(build, holdings, ranked)
+  claim every turn in 0..ranked.size {
+    had_its_turn(build, (old build).techniques, holdings, ranked, turn)
+  }
 
   for at, id in ranked {
     invariant has_all_affordable(build, holdings, ranked[..at])
     invariant identical(build.tree, (old build).tree)
       and build.techniques.has_all((old build).techniques)
     invariant is_lean(build, ranked) and is_balanced(build, refund, holdings)
+    invariant adds_only_for(build, (old build).techniques, ranked[..at])
+    invariant every turn in 0..at {
+      had_its_turn(build, (old build).techniques, holdings, ranked, turn)
+    }
 
     if build.techniques.has(id) or build.rules_out(id) { continue }
     route = build.route_to(id)
@@ -191,5 +213,39 @@ pub spec fn has_all_affordable(build: Build, holdings: Holdings, goals: [Techniq
         and holdings.can_afford(build.tree, other) {
       every id in goals { build.techniques.has(id) or not other.has(id) }
     }
+  }
+}
+
+// Whether one legal build could have all of the goals, if it could be paid for.
+pub spec fn can_coexist(tree: Tree, goals: [TechniqueId]) -> Bool {
+  any all: Set<TechniqueId> {
+    tree.is_legal(all) and every id in goals { all.has(id) }
+  }
+}
+
+// Whether no goal could be added by giving up only later ones that need steps bought.
+pub spec fn spends_in_order(build: Build, holdings: Holdings, goals: [TechniqueId]) -> Bool {
+  every other: Set<TechniqueId> {
+    if build.tree.is_legal(other)
+        and holdings.can_afford(build.tree, other)
+        and (every id in goals {
+          if build.techniques.has(id) and stands(build.tree, holdings, id) { other.has(id) }
+        }) {
+      every at, id in goals {
+        if other.has(id) and shares_kept(other, build, goals[..at]) { build.techniques.has(id) }
+      }
+    }
+  }
+}
+
+// Whether `other` has each of the goals that the build has.
+pub spec fn shares_kept(other: Set<TechniqueId>, build: Build, goals: [TechniqueId]) -> Bool {
+  every id in goals { other.has(id) or not build.techniques.has(id) }
+}
+
+// Whether the technique needs nothing bought.
+pub spec fn stands(tree: Tree, holdings: Holdings, goal: TechniqueId) -> Bool {
+  any ids: Set<TechniqueId> {
+    tree.is_complete(ids) and ids.has(goal) and every id in ids { not holdings.must_buy(tree, id) }
   }
 }

@@ -123,3 +123,62 @@ proof fn union_costs_no_more(
     part_costs_no_more(tree, holdings, union.keys(), these.keys() + those.keys(), currency)
   }
 }
+
+// Whether the build has nothing beyond `base` but what its goals require.
+spec fn adds_only_for(build: Build, base: Set<TechniqueId>, goals: [TechniqueId]) -> Bool {
+  every other: Set<TechniqueId> {
+    if build.tree.is_complete(other) and other.has_all(base) and shares_kept(other, build, goals) {
+      other.has_all(build.techniques)
+    }
+  }
+}
+
+// Whether the goal at `turn` is kept, if it could be had with `base` and the earlier goals kept.
+spec fn had_its_turn(
+  build: Build,
+  base: Set<TechniqueId>,
+  holdings: Holdings,
+  goals: [TechniqueId],
+  turn: Int,
+) -> Bool {
+  0 <= turn < goals.size and every other: Set<TechniqueId> {
+    if build.tree.is_legal(other)
+        and holdings.can_afford(build.tree, other)
+        and other.has_all(base)
+        and shares_kept(other, build, goals[..turn])
+        and other.has(goals[turn]) {
+      build.techniques.has(goals[turn])
+    }
+  }
+}
+
+proof fn base_is_what_stands(
+  build: Build,
+  base: Build,
+  holdings: Holdings,
+  goals: [TechniqueId],
+  standing: [TechniqueId],
+) {
+  require identical(build.tree, base.tree) and build.techniques.has_all(base.techniques)
+  require every id in standing { goals.has(id) and stands(build.tree, holdings, id) }
+  require every turn in 0..goals.size {
+    had_its_turn(build, base.techniques, holdings, goals, turn)
+  }
+
+  claim if is_lean(base, standing) { spends_in_order(build, holdings, goals) }
+}
+
+proof fn clash_is_real(build: Build, goals: [TechniqueId], goal: TechniqueId) {
+  require is_lean(build, goals) and goals.has(goal)
+  require every ids: Set<TechniqueId> {
+    not (build.tree.is_complete(ids) and ids.has(goal) and build.admits(ids))
+  }
+
+  claim not can_coexist(build.tree, goals)
+
+  prove every all: Set<TechniqueId> {
+    if build.tree.is_legal(all) and (every id in goals { all.has(id) }) {
+      all.has_all(build.techniques) and build.admits(all)
+    }
+  }
+}
