@@ -10,9 +10,9 @@ import ./holdings {
   Holdings, charges_agree, fair_charge, has_learned, is_countable, paid_toward, total_paid,
 }
 import ./notice { tells_all, write_notice }
-import ./plan { Plan }
+import ./plan { Plan, can_coexist, stands }
 import ./price { Currency, Price }
-import ./priorities { best_plan }
+import ./priorities { best_plan, is_trade_up, outranks, spends_by_priority }
 import ./tree { TechniqueId, Tree }
 import ./update { Update }
 
@@ -38,6 +38,7 @@ pub fn convert(update: Update, character: Character) -> Conversion {
   claim if succeeds { result.charges_fairly(update, character.history) }
   claim if succeeds { result.keeps_what_stands(update, character.history) }
   claim if succeeds { result.keeps_all_it_can(update, character.history) }
+  claim if succeeds { result.follows_priorities(update, character) }
   claim if succeeds { result.buys_only_what_is_needed(update, character.history) }
   claim if succeeds { result.lists_what_changed(update, character.history) }
   claim if succeeds { result.gives_true_reasons(update, character.history) }
@@ -54,6 +55,7 @@ pub fn convert(update: Update, character: Character) -> Conversion {
   conversion = Conversion { character: character.id, build, refund: plan.refund, changes, notice }
   proof is_legal_too(conversion, chosen.build)
   proof lists_the_same(conversion, update, character.history, chosen.build.techniques)
+  proof follows_the_same(conversion, update, character, holdings, chosen.build)
   proof keeps_the_same(
     conversion,
     update,

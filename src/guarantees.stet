@@ -59,6 +59,16 @@ pub spec fn Conversion.keeps_all_it_can(self, update: Update, history: [Purchase
   }
 }
 
+// If the player's schools don't clash, no removed technique could be put back by giving up lower
+// priorities that need steps bought.
+pub spec fn Conversion.follows_priorities(self, update: Update, character: Character) -> Bool {
+  not has_no_clash(update, character.history) or every ids: Set<TechniqueId> {
+    every wanted in ids {
+      if @could_trade_for(wanted, ids, update, character) { @has(wanted) }
+    }
+  }
+}
+
 // A step is only bought if the kept techniques can't do without it.
 pub spec fn Conversion.buys_only_what_is_needed(self, update: Update, history: [Purchase]) -> Bool {
   every ids: Set<TechniqueId> {
@@ -145,4 +155,38 @@ pub spec fn Conversion.keeps_only(
 
 pub spec fn Conversion.is_within(self, ids: Set<TechniqueId>) -> Bool {
   every purchase in @build { ids.has(purchase.technique) }
+}
+
+// Whether one legal build could have all that the player has learned, if it could be paid for.
+pub spec fn has_no_clash(update: Update, history: [Purchase]) -> Bool {
+  any ids: Set<TechniqueId> {
+    update.new_tree.is_legal(ids)
+      and every id: TechniqueId { ids.has(id) or not has_learned(update, history, id) }
+  }
+}
+
+// Whether `ids` is a legal build within what was paid, and each learned technique that it gives up
+// ranks below `wanted` and needs a step bought.
+pub spec fn Conversion.could_trade_for(
+  self,
+  wanted: TechniqueId,
+  ids: Set<TechniqueId>,
+  update: Update,
+  character: Character,
+) -> Bool {
+  history = character.history
+  update.new_tree.is_legal(ids)
+    and is_affordable(update, history, ids)
+    and has_learned(update, history, wanted)
+    and every id: TechniqueId {
+      if @has(id) and has_learned(update, history, id) and not ids.has(id) {
+        outranks(update, character, wanted, id) and needs_a_step(update, history, id)
+      }
+    }
+}
+
+pub spec fn needs_a_step(update: Update, history: [Purchase], id: TechniqueId) -> Bool {
+  every ids: Set<TechniqueId> {
+    not (ids.has(id) and needs_nothing_bought(update, history, ids))
+  }
 }

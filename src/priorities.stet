@@ -1,8 +1,10 @@
 // Turns a player's priorities into an order for the techniques that they have learned.
+part proofs/priorities
+
 import ./build { Build }
-import ./character { Character, Priority }
+import ./character { Character, Priority, Purchase }
 import ./holdings { Holdings }
-import ./plan { Plan }
+import ./plan { Plan, can_coexist, shares_kept, spends_in_order, stands }
 import ./price { Amount }
 import ./tree { SchoolId, TechniqueId, Tree }
 import ./update { Update }
@@ -19,14 +21,17 @@ type Candidate {
 // unless taking the cheapest techniques first would keep more of them.
 pub fn best_plan(update: Update, character: Character, holdings: Holdings) -> Plan {
   claim result.is_fair(update.new_tree, holdings, holdings.learned.keys())
+  claim spends_by_priority(result.build, update, character, holdings)
 
   candidates = list_candidates(update, character, holdings)
   by_school = candidates.sorted_by(each => (each.tier, each.school_rank, each.points))
   main_style_first = plan_for(update.new_tree, holdings, by_school)
+  proof order_follows_priorities(main_style_first.build, update, character, holdings, by_school)
   if candidates.all(each => main_style_first.keeps(each.id)) { return main_style_first }
 
   by_price = candidates.sorted_by(each => (each.tier, each.points, each.school_rank))
   cheapest_first = plan_for(update.new_tree, holdings, by_price)
+  proof order_follows_priorities(cheapest_first.build, update, character, holdings, by_price)
   keeps_more = count_by_tier(cheapest_first, by_price) > count_by_tier(main_style_first, by_price)
   if keeps_more { cheapest_first } else { main_style_first }
 }
@@ -40,13 +45,14 @@ fn plan_for(tree: Tree, holdings: Holdings, ranked: [Candidate]) -> Plan {
   from tree
   proved require are_the_learned(ranked, holdings)
   claim result.is_fair(tree, holdings, holdings.learned.keys())
+  claim spends_as_ranked(result.build, holdings, ranked)
 
   Plan.choose(tree, holdings, ranked.map(each => each.id))
 }
 
 // The candidates are in order of purchase, which a stable sort keeps as the last tie-breaker.
 fn list_candidates(update: Update, character: Character, holdings: Holdings) -> List<Candidate> {
-  claim are_the_learned(result, holdings)
+  claim are_the_learned(result, holdings) and have_their_tiers(result, update, character)
 
   tree = update.new_tree
   tiers = find_tiers(update, character)
@@ -68,12 +74,25 @@ spec fn are_the_learned(candidates: [Candidate], holdings: Holdings) -> Bool {
 
 // A merged technique gets the best tier of its learned parts.
 fn find_tiers(update: Update, character: Character) -> Map<TechniqueId, Int> {
-  var positions = Map<Priority, Int>()
-  for position, priority in character.priorities { _ = positions.get_or_insert(priority, position) }
+  claim every id, tier in result {
+    is_tier(tier, update, character.history, character.priorities, id)
+  }
+
+  positions = first_positions(character.priorities)
   last = character.priorities.size
 
   var tiers = Map<TechniqueId, Int>()
-  for purchase in character.history {
+  for at, purchase in character.history {
+    invariant every each: TechniqueId {
+      is_tier(
+        tiers.get(each) else last,
+        update,
+        character.history[..at],
+        character.priorities,
+        each,
+      )
+    }
+
     id = update.successor(purchase.technique) else continue
     school = update.old_tree.techniques[purchase.technique].school
     own_tier = positions.get(:technique(purchase.technique)) else last
@@ -83,6 +102,19 @@ fn find_tiers(update: Update, character: Character) -> Map<TechniqueId, Int> {
   }
 
   tiers
+}
+
+fn first_positions(priorities: [Priority]) -> Map<Priority, Int> {
+  claim every priority: Priority { result.get(priority) == priorities.find(priority) }
+
+  var positions = Map<Priority, Int>()
+  for position, priority in priorities {
+    invariant every each: Priority { positions.get(each) == priorities[..position].find(each) }
+
+    _ = positions.get_or_insert(priority, position)
+  }
+
+  positions
 }
 
 // The player's main style comes first: the school where they know the most techniques, and then the
@@ -100,4 +132,73 @@ fn rank_schools(tree: Tree, holdings: Holdings) -> Map<SchoolId, Int> {
   }
 
   ranks
+}
+
+// Whether some priority covers the first technique before any covers the second.
+pub spec fn outranks(
+  update: Update,
+  character: Character,
+  first: TechniqueId,
+  second: TechniqueId,
+) -> Bool {
+  any at, priority in character.priorities {
+    covers(priority, update, character.history, first) and every other in 0..=at {
+      not covers(character.priorities[other], update, character.history, second)
+    }
+  }
+}
+
+// Whether the priority names a purchase that becomes `id`, or that purchase's old school.
+pub spec fn covers(
+  priority: Priority,
+  update: Update,
+  history: [Purchase],
+  id: TechniqueId,
+) -> Bool {
+  any purchase in history {
+    update.successor(purchase.technique) == id
+      and names(priority, update.old_tree, purchase.technique)
+  }
+}
+
+pub spec fn names(priority: Priority, old_tree: Tree, old_id: TechniqueId) -> Bool {
+  match priority {
+    :technique(named) => named == old_id
+    :school(named) => old_tree.techniques.get(old_id) is some(before) and before.school == named
+  }
+}
+
+// Where no schools clash, whether no learned technique could be added by giving up only those that
+// it outranks and that need steps bought.
+pub spec fn spends_by_priority(
+  build: Build,
+  update: Update,
+  character: Character,
+  holdings: Holdings,
+) -> Bool {
+  not can_coexist(build.tree, holdings.learned.keys()) or every other: Set<TechniqueId> {
+    every wanted in other {
+      if is_trade_up(other, wanted, build, update, character, holdings) {
+        build.techniques.has(wanted)
+      }
+    }
+  }
+}
+
+pub spec fn is_trade_up(
+  other: Set<TechniqueId>,
+  wanted: TechniqueId,
+  build: Build,
+  update: Update,
+  character: Character,
+  holdings: Holdings,
+) -> Bool {
+  build.tree.is_legal(other)
+    and holdings.can_afford(build.tree, other)
+    and holdings.learned.has(wanted)
+    and every id in build.techniques {
+      if holdings.learned.has(id) and not other.has(id) {
+        outranks(update, character, wanted, id) and not stands(build.tree, holdings, id)
+      }
+    }
 }

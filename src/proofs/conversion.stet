@@ -71,3 +71,36 @@ proof fn lists_the_same(
 
   prove every id: TechniqueId { conversion.ids().has(id) == build.keys().has(id) }
 }
+
+proof fn follows_the_same(
+  conversion: Conversion,
+  update: Update,
+  character: Character,
+  holdings: Holdings,
+  build: Build,
+) {
+  require holdings.agrees_with(update, character.history) and identical(build.tree, update.new_tree)
+  require lists_once(conversion.build, build.techniques)
+  require spends_by_priority(build, update, character, holdings)
+  claim conversion.follows_priorities(update, character)
+
+  (tree, history) = (update.new_tree, character.history)
+  charges_agree(update, history, holdings)
+  prove if has_no_clash(update, history) { can_coexist(tree, holdings.learned.keys()) }
+  prove every id: TechniqueId { conversion.has(id) == build.techniques.has(id) }
+  prove every id: TechniqueId {
+    if needs_a_step(update, history, id) { not stands(tree, holdings, id) }
+  }
+
+  prove every ids: Set<TechniqueId> {
+    if is_affordable(update, history, ids) { holdings.can_afford(tree, ids) }
+  }
+
+  prove every ids: Set<TechniqueId> {
+    every wanted in ids {
+      if conversion.could_trade_for(wanted, ids, update, character) {
+        is_trade_up(ids, wanted, build, update, character, holdings)
+      }
+    }
+  }
+}

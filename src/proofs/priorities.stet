@@ -1,0 +1,75 @@
+part of priorities
+
+// Whether `tier` is where the first priority that covers the technique is, or else past them all.
+spec fn is_tier(
+  tier: Int,
+  update: Update,
+  history: [Purchase],
+  priorities: [Priority],
+  id: TechniqueId,
+) -> Bool {
+  0 <= tier <= priorities.size
+    and (tier == priorities.size or covers(priorities[tier], update, history, id))
+    and every earlier in 0..tier { not covers(priorities[earlier], update, history, id) }
+}
+
+spec fn have_their_tiers(candidates: [Candidate], update: Update, character: Character) -> Bool {
+  every each in candidates {
+    is_tier(each.tier, update, character.history, character.priorities, each.id)
+  }
+}
+
+spec fn spends_as_ranked(build: Build, holdings: Holdings, ranked: [Candidate]) -> Bool {
+  ids = ranked.map(each => each.id)
+  not can_coexist(build.tree, ids) or spends_in_order(build, holdings, ids)
+}
+
+proof fn order_follows_priorities(
+  build: Build,
+  update: Update,
+  character: Character,
+  holdings: Holdings,
+  ranked: [Candidate],
+) {
+  require are_the_learned(ranked, holdings) and have_their_tiers(ranked, update, character)
+  require every later in 0..ranked.size {
+    every at in 0..later { ranked[at].tier <= ranked[later].tier }
+  }
+
+  require spends_as_ranked(build, holdings, ranked)
+  claim spends_by_priority(build, update, character, holdings)
+
+  ids = ranked.map(each => each.id)
+  prove every id: TechniqueId { ids.has(id) == holdings.learned.has(id) }
+  prove every later in 0..ids.size {
+    every at in 0..later { not outranks(update, character, ids[later], ids[at]) }
+  }
+
+  no_trade_up(build, update, character, holdings, ids)
+}
+
+proof fn no_trade_up(
+  build: Build,
+  update: Update,
+  character: Character,
+  holdings: Holdings,
+  ids: [TechniqueId],
+) {
+  require every id: TechniqueId { ids.has(id) == holdings.learned.has(id) }
+  require every later in 0..ids.size {
+    every at in 0..later { not outranks(update, character, ids[later], ids[at]) }
+  }
+
+  require not can_coexist(build.tree, ids) or spends_in_order(build, holdings, ids)
+  claim spends_by_priority(build, update, character, holdings)
+
+  if not can_coexist(build.tree, holdings.learned.keys()) { return }
+  prove can_coexist(build.tree, ids)
+  prove every other: Set<TechniqueId> {
+    every at, wanted in ids {
+      if other.has(wanted) and is_trade_up(other, wanted, build, update, character, holdings) {
+        shares_kept(other, build, ids[..at]) and build.techniques.has(wanted)
+      }
+    }
+  }
+}
