@@ -23,6 +23,9 @@ pub fn Build.empty(tree: Tree) -> Build {
 
 // The techniques that the build lacks for `goal`, starting with the goal itself.
 pub fn Build.route_to(self, goal: TechniqueId) -> Set<TechniqueId> {
+  proved require @tree.techniques.has(goal)
+  claim never panics
+  claim terminates
   claim @can_complete(result)
   claim result.has(goal) or @techniques.has(goal)
 
@@ -32,6 +35,8 @@ pub fn Build.route_to(self, goal: TechniqueId) -> Set<TechniqueId> {
   if not @techniques.has(goal) { route.add(goal) }
   while visited < route.size {
     invariant visited <= route.size and @is_explored(route, visited)
+    decreases (1 << 32) - visited  // No Set is larger than that.
+    invariant every id in route { @tree.techniques.has(id) }
     invariant route.has(goal) or @techniques.has(goal)
     invariant is_needed_for(@tree, goal, route)
 
@@ -40,6 +45,7 @@ pub fn Build.route_to(self, goal: TechniqueId) -> Set<TechniqueId> {
     for at, prerequisite in technique.requires {
       invariant before.keys().is_prefix_of(route.keys()) and route.has_all(before)
       invariant @is_explored(route, visited)
+      invariant every id in route { @tree.techniques.has(id) }
       invariant every other in technique.requires[..at] {
         route.has(other) or @techniques.has(other)
       }
@@ -83,6 +89,8 @@ pub spec fn Build.can_complete(self, route: Set<TechniqueId>) -> Bool {
 
 // Whether the goal needs a school that the build excludes. This is much quicker than its route.
 pub fn Build.rules_out(self, goal: TechniqueId) -> Bool {
+  proved require @tree.techniques.has(goal)
+  claim never panics
   claim if result {
     every ids: Set<TechniqueId> {
       not (@tree.is_complete(ids) and ids.has(goal) and @admits(ids))
@@ -98,6 +106,8 @@ pub fn Build.rules_out(self, goal: TechniqueId) -> Bool {
 
 // The first technique on the route that the build, or the rest of the route, rules out.
 pub fn Build.find_clash(self, route: Set<TechniqueId>) -> Clash? {
+  proved require every id in route { @tree.techniques.has(id) }
+  claim never panics
   claim if result is some(clash) {
     route.has(clash.needed)
       and (route.has(clash.rival) or @techniques.has(clash.rival))
@@ -160,6 +170,7 @@ pub spec fn Build.admits(self, route: Set<TechniqueId>) -> Bool {
 
 pub fn Build.add(edit self, route: Set<TechniqueId>) {
   proved require @can_complete(route) and @admits(route)
+  claim never panics
   claim identical(@tree, old @tree)
   claim every id: TechniqueId {
     @techniques.has(id) == ((old @techniques).has(id) or route.has(id))

@@ -7,8 +7,10 @@ import ./account {
   has_true_reason, is_lacking, is_shortfall, is_true, lists_every_gain, lists_every_loss,
   lists_removed, lists_retired, net_refund, parts_bought,
 }
-import ./character { Purchase }
-import ./holdings { Holdings, charges_agree, fair_charge, has_learned, paid_toward, total_paid }
+import ./character { Purchase, is_history_in }
+import ./holdings {
+  Holdings, charges_agree, fair_charge, has_learned, learned_are_in_tree, paid_toward, total_paid,
+}
 import ./plan { Plan, part_costs_no_more, route_is_over_budget }
 import ./price { Currency, Price }
 import ./tree { TechniqueId }
@@ -48,7 +50,7 @@ pub fn list_changes(
   holdings: Holdings,
   plan: Plan,
 ) -> List<Change> {
-  proved require holdings.agrees_with(update, history)
+  proved require is_history_in(update.old_tree, history) and holdings.agrees_with(update, history)
   proved require plan.is_fair(update.new_tree, holdings, holdings.learned.keys())
   spec build = plan.build.techniques.keys()
   claim every change in result { is_true(change, update, history, build) }
@@ -57,6 +59,7 @@ pub fn list_changes(
   claim lists_every_gain(result, update, history, build)
   claim every currency: Currency { net_refund(result, currency) == plan.refund.amount(currency) }
 
+  proof learned_are_in_tree(update, history, holdings)
   outcome = Outcome { update, history, holdings, plan, sources: find_sources(update, history) }
   changes = outcome.kept() + outcome.bought() + outcome.removed() + outcome.retired()
   prove every currency: Currency {
@@ -86,6 +89,8 @@ type Outcome {
   sources: Sources,
 }
   claim @holdings.agrees_with(@update, @history) and are_sources(@sources, @update, @history)
+  claim is_history_in(@update.old_tree, @history)
+    and @update.new_tree.has_all(@holdings.learned.keys())
   claim @plan.is_fair(@update.new_tree, @holdings, @holdings.learned.keys())
 
 // For each learned technique, the old ones that the player had bought and that become it.
@@ -171,6 +176,7 @@ fn Outcome.steps(self) -> List<TechniqueId> {
 }
 
 fn Outcome.describe_step(self, step: TechniqueId, dependents: Set<TechniqueId>) -> Change {
+  proved require @plan.keeps(step) and @plan.build.techniques.has_all(dependents)
   claim @buys(result, step)
 
   tree = @update.new_tree
@@ -180,9 +186,25 @@ fn Outcome.describe_step(self, step: TechniqueId, dependents: Set<TechniqueId>) 
 
 // For each new step, the techniques in the build that require it directly.
 fn Outcome.dependents_of_steps(self) -> Map<TechniqueId, Set<TechniqueId>> {
+  claim every _, ids in result { ids.size > 0 and @plan.build.techniques.has_all(ids) }
+  claim every id in @build() {
+    @has_steps_of(result, @update.new_tree.techniques[id].requires)
+  }
+
+  techniques = @update.new_tree.techniques
   var dependents = Map<TechniqueId, Set<TechniqueId>>()
   for id in @plan.build.techniques {
-    for step in @update.new_tree.techniques[id].requires {
+    invariant every _, ids in dependents { ids.size > 0 and @plan.build.techniques.has_all(ids) }
+    invariant every done in @plan.build.techniques {
+      _rest.has(done) or @has_steps_of(dependents, techniques[done].requires)
+    }
+
+    spec before = dependents
+    for at, step in techniques[id].requires {
+      invariant every _, ids in dependents { ids.size > 0 and @plan.build.techniques.has_all(ids) }
+      invariant every earlier, _ in before { dependents.has(earlier) }
+      invariant @has_steps_of(dependents, techniques[id].requires[..at])
+
       if not @holdings.learned.has(step) { dependents.get_or_insert(step, Set()).add(id) }
     }
   }

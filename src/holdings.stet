@@ -1,7 +1,7 @@
 // What a purchase history is worth in the new tree.
-import ./character { CharacterError, Purchase }
+import ./character { CharacterError, Purchase, is_history_in }
 import ./price { Currency, Price }
-import ./tree { TechniqueId, Tree }
+import ./tree { TechniqueId, Tree, costs_fit, total_cost }
 import ./update { Update }
 
 pub spec fn total_paid(purchases: [Purchase], currency: Currency) -> Int {
@@ -52,17 +52,28 @@ pub type Holdings {
   // All that was paid, even for techniques that are retired.
   pub readonly budget: Price,
 }
+  claim every currency: Currency { total_of(@learned, currency) <= @budget.amount(currency) }
+
+pub spec fn total_of(learned: Map<TechniqueId, Price>, currency: Currency) -> Int {
+  learned.values().sum(paid => paid.amount(currency))
+}
 
 pub fn Holdings.of(update: Update, history: [Purchase]) -> Holdings {
+  claim never panics
   claim succeeds == is_countable(history)
   claim if succeeds { result.agrees_with(update, history) }
 
   var learned = Map<TechniqueId, Price>(), budget = Price {}
   for at, purchase in history {
+    invariant every currency: Currency { total_of(learned, currency) <= budget.amount(currency) }
     invariant Holdings { learned, budget }.agrees_with(update, history[..at])
 
     budget = budget.checked_plus(purchase.paid) else fail CharacterError.payments_too_large
     id = update.successor(purchase.technique) else continue
+    prove every currency: Currency {
+      paid_toward(update, history[..at], id, currency) <= total_paid(history[..at], currency)
+    }
+
     learned[id] = (learned.get(id) else Price {}).plus(purchase.paid)
   }
 
@@ -98,12 +109,21 @@ pub spec fn Holdings.charge_in(self, tree: Tree, id: TechniqueId, currency: Curr
 }
 
 pub fn Holdings.total_charge(self, tree: Tree, ids: Set<TechniqueId>) -> Price {
+  proved require every id in ids { tree.techniques.has(id) }
+  claim never panics
   claim every currency: Currency {
     result.amount(currency) == @total_charge_in(tree, ids.keys(), currency)
   }
 
   var total = Price {}
-  for at in 0..ids.size { total = total.plus(@charge(tree, ids.key_at(at))) }
+  for at in 0..ids.size {
+    invariant every currency: Currency {
+      total.amount(currency) == @total_charge_in(tree, ids.keys()[..at], currency)
+    }
+
+    proof charges_fit(self, tree, ids.keys()[..at + 1])
+    total = total.plus(@charge(tree, ids.key_at(at)))
+  }
 
   total
 }
@@ -137,4 +157,21 @@ pub proof fn charges_agree(update: Update, history: [Purchase], holdings: Holdin
         == fair_charge(update, history, id, currency)
     }
   }
+}
+
+proof fn charges_fit(holdings: Holdings, tree: Tree, ids: [TechniqueId]) {
+  require ids.all_distinct(id => id) and every id in ids { tree.techniques.has(id) }
+  claim every currency: Currency {
+    holdings.total_charge_in(tree, ids, currency) <= Int.max_value()
+  }
+
+  costs_fit(tree, ids)
+  prove every currency: Currency {
+    holdings.total_charge_in(tree, ids, currency) <= total_cost(tree.techniques, ids, currency)
+  }
+}
+
+pub proof fn learned_are_in_tree(update: Update, history: [Purchase], holdings: Holdings) {
+  require is_history_in(update.old_tree, history) and holdings.agrees_with(update, history)
+  claim update.new_tree.has_all(holdings.learned.keys())
 }

@@ -2,15 +2,17 @@
 part proofs/plan
 
 import ./build { Build }
-import ./holdings { Holdings }
+import ./holdings { Holdings, total_of }
 import ./price { Currency, Price }
-import ./tree { TechniqueId, Tree }
+import ./tree { TechniqueId, Tree, part_sums_to_no_more }
 
 pub data Plan { build: Build, refund: Price }
 
 // `ranked` has the learned techniques, with the most wanted first.
 pub fn Plan.choose(tree: Tree, holdings: Holdings, ranked: [TechniqueId]) -> Plan {
   from tree
+  proved require tree.has_all(ranked)
+  claim never panics
   claim result.is_fair(tree, holdings, ranked)
   claim if can_coexist(tree, ranked) { spends_in_order(result.build, holdings, ranked) }
 
@@ -60,9 +62,11 @@ fn Plan.around(
   standing: [TechniqueId],
 ) -> Plan? {
   from tree
-  proved require every id in fixed { ranked.has(id) }
+  proved require tree.has_all(ranked) and every id in fixed { ranked.has(id) }
   proved require lists_standing(standing, tree, holdings, ranked)
   proved require every id in standing { stands(tree, holdings, id) }
+  claim never panics
+  claim if fixed.is_empty() { result is not none }
   claim if result is some(plan) { plan.is_fair(tree, holdings, ranked) }
   claim if result is some(plan) and fixed.is_empty() {
     spends_in_order(plan.build, holdings, ranked)
@@ -78,8 +82,13 @@ fn Plan.around(
     build.add(route)
   }
 
+  spec for_fixed = build.techniques
   keep_standing(edit build, standing)
   spent = holdings.total_charge(tree, build.techniques)
+  prove if fixed.is_empty() { holdings.can_afford(tree, build.techniques) } by {
+    standing_is_affordable(build, for_fixed, holdings, standing)
+  }
+
   if not holdings.budget.covers(spent) { return none }
 
   var refund = holdings.budget.excess_over(spent)
@@ -92,6 +101,8 @@ fn Plan.around(
 // The techniques that need nothing bought. This looks at all of their prerequisites, and not just
 // those that some build lacks, since sharing another's new step doesn't make a technique stand.
 fn find_standing(tree: Tree, holdings: Holdings, ranked: [TechniqueId]) -> List<TechniqueId> {
+  proved require tree.has_all(ranked)
+  claim never panics
   claim lists_standing(result, tree, holdings, ranked)
   claim every id in result { stands(tree, holdings, id) }
 
@@ -109,6 +120,8 @@ fn find_standing(tree: Tree, holdings: Holdings, ranked: [TechniqueId]) -> List<
 
 // Adds each standing technique, unless its schools clash with the build.
 fn keep_standing(edit build: Build, standing: [TechniqueId]) {
+  proved require build.tree.has_all(standing)
+  claim never panics
   claim identical(build.tree, (old build).tree)
   claim every goals: List<TechniqueId> {
     if is_lean(old build, goals) and (every id in standing { goals.has(id) }) {
@@ -117,6 +130,7 @@ fn keep_standing(edit build: Build, standing: [TechniqueId]) {
   }
 
   claim has_all_admitted(build, standing)
+  claim adds_only_routes(build, (old build).techniques, standing)
   claim if (old build).techniques.is_empty() { is_lean(build, standing) }
 
   for at, id in standing {
@@ -128,6 +142,7 @@ fn keep_standing(edit build: Build, standing: [TechniqueId]) {
     }
 
     invariant has_all_admitted(build, standing[..at])
+    invariant adds_only_routes(build, (old build).techniques, standing)
     invariant if (old build).techniques.is_empty() { is_lean(build, standing) }
 
     if build.techniques.has(id) or build.rules_out(id) { continue }
@@ -139,6 +154,8 @@ fn keep_standing(edit build: Build, standing: [TechniqueId]) {
 // Adds each technique whose missing steps fit the build, while the refund can pay for them.
 fn buy_steps(edit build: Build, edit refund: Price, holdings: Holdings, ranked: [TechniqueId]) {
   proved require is_lean(build, ranked) and is_balanced(build, refund, holdings)
+  proved require build.tree.has_all(ranked)
+  claim never panics
   claim identical(build.tree, (old build).tree) and build.techniques.has_all((old build).techniques)
   claim is_lean(build, ranked) and is_balanced(build, refund, holdings)
   claim has_all_affordable(build, holdings, ranked)

@@ -3,7 +3,7 @@ part proofs/priorities
 
 import ./build { Build }
 import ./character { Character, Priority, Purchase }
-import ./holdings { Holdings }
+import ./holdings { Holdings, has_learned, learned_are_in_tree, total_of }
 import ./plan { Plan, can_coexist, shares_kept, spends_in_order, stands }
 import ./price { Amount }
 import ./tree { SchoolId, TechniqueId, Tree }
@@ -17,12 +17,18 @@ type Candidate {
   points: Amount,  // What it takes to keep it, with all of its prerequisites.
 }
 
+// How many techniques the player knows in one school, and the points that they paid for those.
+type Style { known: Size = 0, points: Amount = 0 }
+
 // The plan that best serves the character's priorities. Within a tier, the main style goes first,
 // unless taking the cheapest techniques first would keep more of them.
 pub fn best_plan(update: Update, character: Character, holdings: Holdings) -> Plan {
+  proved require character.fits(update.old_tree) and holdings.agrees_with(update, character.history)
+  claim never panics
   claim result.is_fair(update.new_tree, holdings, holdings.learned.keys())
   claim spends_by_priority(result.build, update, character, holdings)
 
+  proof learned_are_in_tree(update, character.history, holdings)
   candidates = list_candidates(update, character, holdings)
   by_school = candidates.sorted_by(each => (each.tier, each.school_rank, each.points))
   main_style_first = plan_for(update.new_tree, holdings, by_school)
@@ -43,7 +49,8 @@ fn count_by_tier(plan: Plan, ranked: [Candidate]) -> List<Int> {
 
 fn plan_for(tree: Tree, holdings: Holdings, ranked: [Candidate]) -> Plan {
   from tree
-  proved require are_the_learned(ranked, holdings)
+  proved require are_the_learned(ranked, holdings) and tree.has_all(holdings.learned.keys())
+  claim never panics
   claim result.is_fair(tree, holdings, holdings.learned.keys())
   claim spends_as_ranked(result.build, holdings, ranked)
 
@@ -52,8 +59,11 @@ fn plan_for(tree: Tree, holdings: Holdings, ranked: [Candidate]) -> Plan {
 
 // The candidates are in order of purchase, which a stable sort keeps as the last tie-breaker.
 fn list_candidates(update: Update, character: Character, holdings: Holdings) -> List<Candidate> {
+  proved require character.fits(update.old_tree) and holdings.agrees_with(update, character.history)
+  claim never panics
   claim are_the_learned(result, holdings) and have_their_tiers(result, update, character)
 
+  proof learned_are_in_tree(update, character.history, holdings)
   tree = update.new_tree
   tiers = find_tiers(update, character)
   schools = rank_schools(tree, holdings)
@@ -74,6 +84,9 @@ spec fn are_the_learned(candidates: [Candidate], holdings: Holdings) -> Bool {
 
 // A merged technique gets the best tier of its learned parts.
 fn find_tiers(update: Update, character: Character) -> Map<TechniqueId, Int> {
+  proved require character.fits(update.old_tree)
+  claim never panics
+  claim every id: TechniqueId { result.has(id) == has_learned(update, character.history, id) }
   claim every id, tier in result {
     is_tier(tier, update, character.history, character.priorities, id)
   }
@@ -83,6 +96,10 @@ fn find_tiers(update: Update, character: Character) -> Map<TechniqueId, Int> {
 
   var tiers = Map<TechniqueId, Int>()
   for at, purchase in character.history {
+    invariant every each: TechniqueId {
+      tiers.has(each) == has_learned(update, character.history[..at], each)
+    }
+
     invariant every each: TechniqueId {
       is_tier(
         tiers.get(each) else last,
@@ -121,13 +138,30 @@ fn first_positions(priorities: [Priority]) -> Map<Priority, Int> {
 // one where they paid the most points. These are the new tree's schools, so that one technique that
 // has moved to a rival school doesn't outrank all those that it left behind.
 fn rank_schools(tree: Tree, holdings: Holdings) -> Map<SchoolId, Int> {
-  var payments = Map<SchoolId, List<Amount>>()
-  for id, paid in holdings.learned {
-    payments.get_or_insert(tree.techniques[id].school, []).push(paid.points)
+  proved require tree.has_all(holdings.learned.keys())
+  claim never panics
+  claim every id, _ in holdings.learned { result.has(tree.techniques[id].school) }
+
+  var styles = Map<SchoolId, Style>()
+  ids = holdings.learned.keys()
+  prove points_paid(holdings, ids) == total_of(holdings.learned, :points)
+  for at, id in ids {
+    invariant every done in ids[..at] { styles.has(tree.techniques[done].school) }
+    invariant every _, style in styles {
+      style.known <= at and style.points <= points_paid(holdings, ids[..at])
+    }
+
+    prove points_paid(holdings, ids[..at + 1]) <= points_paid(holdings, ids)
+    edit style = styles.get_or_insert(tree.techniques[id].school, Style {})
+    style.known += 1
+    style.points += holdings.learned[id].points
   }
 
   var ranks = Map<SchoolId, Int>()
-  for rank, school in payments.keys().sorted_by(id => (-payments[id].size, -payments[id].sum())) {
+  ranked = styles.keys().sorted_by(id => (-styles[id].known, -styles[id].points))
+  for rank, school in ranked {
+    invariant every done in ranked[..rank] { ranks.has(done) }
+
     ranks[school] = rank
   }
 

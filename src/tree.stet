@@ -1,7 +1,9 @@
 // A skill tree: its schools and techniques, and what makes a build legal in it.
+part proofs/tree
+
 import graph
 import json { Json }
-import ./price { Price, checked_total }
+import ./price { Currency, Price, checked_total }
 
 pub type SchoolId = Text
 pub type TechniqueId = Text
@@ -52,6 +54,10 @@ pub type Tree {
   claim every id, schools in @schools_needed { are_needed_for(@techniques, id, schools) }
   claim lists_all_schools(@techniques, @schools_needed)
   claim every id, _ in @techniques { @learning_order.has(id) and @schools_needed.has(id) }
+  claim every _, technique in @techniques { @schools.has(technique.school) }
+  claim every currency: Currency {
+    total_cost(@techniques, @techniques.keys(), currency) <= Int.max_value()
+  }
 
 pub fn Tree.new(take design: Design) -> Tree {
   claim if succeeds {
@@ -60,9 +66,7 @@ pub fn Tree.new(take design: Design) -> Tree {
 
   check_exclusions(design.schools)
   check_references(design)
-  if checked_total(design.techniques.map((_, technique) => technique.cost)) is none {
-    fail TreeError.costs_too_large
-  }
+  check_costs(design.techniques)
 
   learning_order = Set.of(prerequisites_first(design.techniques))
 
@@ -85,6 +89,10 @@ fn check_exclusions(schools: Map<SchoolId, School>) {
 }
 
 fn check_references(design: Design) {
+  claim if succeeds {
+    every _, technique in design.techniques { design.schools.has(technique.school) }
+  }
+
   for id, technique in design.techniques {
     if not design.schools.has(technique.school) {
       fail TreeError.unknown_school(id, technique.school)
@@ -94,6 +102,36 @@ fn check_references(design: Design) {
       fail TreeError.unknown_prerequisite(id, unknown)
     }
   }
+}
+
+fn check_costs(techniques: Map<TechniqueId, Technique>) {
+  claim if succeeds {
+    every currency: Currency {
+      total_cost(techniques, techniques.keys(), currency) <= Int.max_value()
+    }
+  }
+
+  if checked_total(techniques.keys().map(id => techniques[id].cost)) is none {
+    fail TreeError.costs_too_large
+  }
+}
+
+pub spec fn total_cost(
+  techniques: Map<TechniqueId, Technique>,
+  ids: [TechniqueId],
+  currency: Currency,
+) -> Int {
+  ids.sum(id => cost_in(techniques, id, currency))
+}
+
+pub spec fn cost_in(
+  techniques: Map<TechniqueId, Technique>,
+  id: TechniqueId,
+  currency: Currency,
+) -> Int {
+  claim result >= 0
+
+  if techniques.get(id) is some(technique) { technique.cost.amount(currency) } else { 0 }
 }
 
 fn prerequisites_first(techniques: Map<TechniqueId, Technique>) -> List<TechniqueId> {
@@ -211,9 +249,15 @@ pub fn Tree.find_clash(self, these: Set<SchoolId>, those: Set<SchoolId>) -> (Sch
 
 // The techniques in an order in which they could be learned.
 pub fn Tree.in_learning_order(self, ids: Set<TechniqueId>) -> List<TechniqueId> {
+  proved require every id in ids { @techniques.has(id) }
+  claim never panics
   claim is_permutation(result, ids.keys())
 
   ids.keys().sorted_by(id => @learning_order.position(id) else panic("ids come from this tree"))
+}
+
+pub spec fn Tree.has_all(self, ids: [TechniqueId]) -> Bool {
+  every id in ids { @techniques.has(id) }
 }
 
 // Whether these are all in the tree, and include all of their own prerequisites.

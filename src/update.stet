@@ -31,6 +31,10 @@ pub type Update {
   pub readonly mapping: Mapping,
 }
   claim is_learnable(@new_tree)
+  claim every id, _ in @old_tree.techniques { @mapping.has(id) or @new_tree.techniques.has(id) }
+  claim every _, target in @mapping {
+    if target is some(id) { @new_tree.techniques.has(id) }
+  }
 
 pub fn Update.new(take old_tree: Tree, take new_tree: Tree, take mapping: Mapping) -> Update {
   claim if succeeds {

@@ -164,3 +164,11 @@ proof fn steps_cost(outcome: Outcome, steps: [TechniqueId], changes: [Change], c
     steps_cost(outcome, steps[..last], changes[..last], currency)
   }
 }
+
+spec fn Outcome.has_steps_of(
+  self,
+  dependents: Map<TechniqueId, Set<TechniqueId>>,
+  prerequisites: [TechniqueId],
+) -> Bool {
+  every id in prerequisites { @holdings.learned.has(id) or dependents.has(id) }
+}

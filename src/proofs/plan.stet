@@ -15,11 +15,8 @@ pub proof fn part_costs_no_more(
 
   claim holdings.total_charge_in(tree, part, currency)
     <= holdings.total_charge_in(tree, whole, currency)
-  decreases part.size
 
-  last = part.last() else return
-  at = whole.find(last) else return
-  part_costs_no_more(tree, holdings, part[..part.size - 1], whole.without(at), currency)
+  part_sums_to_no_more(part, whole, id => holdings.charge_in(tree, id, currency))
 }
 
 // If any affordable build has both this build and the route, the refund covers the route.
@@ -180,5 +177,52 @@ proof fn clash_is_real(build: Build, goals: [TechniqueId], goal: TechniqueId) {
     if build.tree.is_legal(all) and (every id in goals { all.has(id) }) {
       all.has_all(build.techniques) and build.admits(all)
     }
+  }
+}
+
+// A build with only standing techniques takes no more than was paid for them.
+proof fn standing_is_affordable(
+  build: Build,
+  base: Set<TechniqueId>,
+  holdings: Holdings,
+  standing: [TechniqueId],
+) {
+  require every id in standing { stands(build.tree, holdings, id) }
+  require base.is_empty() and adds_only_routes(build, base, standing)
+  claim holdings.can_afford(build.tree, build.techniques)
+
+  unbought_is_affordable(build.tree, holdings, build.techniques)
+}
+
+proof fn unbought_is_affordable(tree: Tree, holdings: Holdings, ids: Set<TechniqueId>) {
+  require buys_nothing(tree, holdings, ids)
+  claim holdings.can_afford(tree, ids)
+
+  learned = ids.keys().filter(id => holdings.learned.has(id))
+  prove every currency: Currency {
+    holdings.total_charge_in(tree, ids.keys(), currency) <= total_of(holdings.learned, currency)
+  } by {
+    prove holdings.total_charge_in(tree, ids.keys(), currency)
+      == holdings.total_charge_in(tree, learned, currency)
+    part_costs_no_more(tree, holdings, learned, holdings.learned.keys(), currency)
+    prove holdings.total_charge_in(tree, holdings.learned.keys(), currency)
+      <= total_of(holdings.learned, currency)
+  }
+}
+
+spec fn buys_nothing(tree: Tree, holdings: Holdings, ids: Set<TechniqueId>) -> Bool {
+  every id in ids { not holdings.must_buy(tree, id) }
+}
+
+// Whether each technique that the build has beyond `base` is needed for one of the goals.
+spec fn adds_only_routes(build: Build, base: Set<TechniqueId>, goals: [TechniqueId]) -> Bool {
+  every id in build.techniques {
+    base.has(id) or any goal in goals { leads_to(build.tree, id, goal) }
+  }
+}
+
+spec fn leads_to(tree: Tree, id: TechniqueId, goal: TechniqueId) -> Bool {
+  every other: Set<TechniqueId> {
+    if tree.is_complete(other) and other.has(goal) { other.has(id) }
   }
 }

@@ -73,3 +73,7 @@ proof fn no_trade_up(
     }
   }
 }
+
+spec fn points_paid(holdings: Holdings, ids: [TechniqueId]) -> Int {
+  ids.sum(id => holdings.learned.get(id)?.points else 0)
+}

@@ -1,0 +1,26 @@
+part of tree
+
+// A tree's costs add up to an Int, so those of any of its techniques do too.
+pub proof fn costs_fit(tree: Tree, ids: [TechniqueId]) {
+  require ids.all_distinct(id => id) and every id in ids { tree.techniques.has(id) }
+  claim every currency: Currency {
+    total_cost(tree.techniques, ids, currency) <= Int.max_value()
+  } by {
+    part_sums_to_no_more(ids, tree.techniques.keys(), id => cost_in(tree.techniques, id, currency))
+  }
+}
+
+pub proof fn part_sums_to_no_more(
+  part: [TechniqueId],
+  whole: [TechniqueId],
+  amount: fn(TechniqueId) -> Int,
+) {
+  require part.all_distinct(id => id) and every id in part { whole.has(id) }
+  require every id in whole { amount(id) >= 0 }
+  claim part.sum(amount) <= whole.sum(amount)
+  decreases part.size
+
+  last = part.last() else return
+  at = whole.find(last) else return
+  part_sums_to_no_more(part[..part.size - 1], whole.without(at), amount)
+}
