@@ -1,7 +1,7 @@
 // What it means for a list of changes to be a true and full account of a conversion. Throughout,
 // `build` has the ids of the new build.
 import ./build { is_needed_for }
-import ./changes { Bought, Change, Kept, Removed, Retired }
+import ./changes { Bought, Change, Kept, Reason, Removed, Retired }
 import ./character { Purchase }
 import ./holdings { fair_charge, has_learned, paid_toward }
 import ./price { Currency, Price }
@@ -163,4 +163,34 @@ pub spec fn parts_bought(update: Update, history: [Purchase], id: TechniqueId) -
   history
     .filter(purchase => update.successor(purchase.technique) == id)
     .map(purchase => purchase.technique)
+}
+
+// Whether the change names only what's in the trees, and lacks nothing that its line has to say.
+pub spec fn can_be_told(change: Change, update: Update) -> Bool {
+  (before, after) = (update.old_tree, update.new_tree)
+  match change {
+    :kept(kept) => are_some_of(before, kept.was)
+      and after.techniques.get(kept.technique) is some(now)
+      and not (kept.is_dearer and now.cost.is_free())
+    :bought(step) => after.techniques.has(step.technique) and are_some_of(after, step.needed_by)
+    :removed(removed) => are_some_of(before, removed.was)
+      and after.techniques.has(removed.technique)
+      and can_be_given(removed.reason, after)
+    :retired(retired) => are_some_of(before, retired.was)
+  }
+}
+
+pub spec fn can_be_given(reason: Reason, tree: Tree) -> Bool {
+  match reason {
+    :excluded(why) => tree.techniques.has(why.needed) and tree.techniques.has(why.rival)
+    :unaffordable(why) => tree.has_all(why.missing) and not why.shortfall.is_free()
+  }
+}
+
+pub spec fn are_some_of(tree: Tree, ids: [TechniqueId]) -> Bool {
+  ids.size > 0 and tree.has_all(ids)
+}
+
+pub spec fn cost_of_steps(changes: [Change], currency: Currency) -> Int {
+  changes.sum(change => if change is :bought(step) { step.cost.amount(currency) } else { 0 })
 }

@@ -4,8 +4,9 @@ part proofs/changes
 
 import json { Json }
 import ./account {
-  has_true_reason, is_lacking, is_shortfall, is_true, lists_every_gain, lists_every_loss,
-  lists_removed, lists_retired, net_refund, parts_bought,
+  are_some_of, can_be_given, can_be_told, cost_of_steps, has_true_reason, is_lacking, is_shortfall,
+  is_true, lists_every_gain, lists_every_loss, lists_removed, lists_retired, net_refund,
+  parts_bought,
 }
 import ./character { Purchase, is_history_in }
 import ./holdings {
@@ -13,7 +14,7 @@ import ./holdings {
 }
 import ./plan { Plan, part_costs_no_more, route_is_over_budget }
 import ./price { Currency, Price }
-import ./tree { TechniqueId }
+import ./tree { TechniqueId, Tree, costs_fit, total_cost }
 import ./update { Update, route_is_compatible }
 
 pub type Change = kept(Kept) | bought(Bought) | removed(Removed) | retired(Retired)
@@ -53,6 +54,9 @@ pub fn list_changes(
   proved require is_history_in(update.old_tree, history) and holdings.agrees_with(update, history)
   proved require plan.is_fair(update.new_tree, holdings, holdings.learned.keys())
   spec build = plan.build.techniques.keys()
+  claim never panics
+  claim every change in result { can_be_told(change, update) }
+  claim every currency: Currency { cost_of_steps(result, currency) <= Int.max_value() }
   claim every change in result { is_true(change, update, history, build) }
   claim every change in result { has_true_reason(change, update, history, build, plan.refund) }
   claim lists_every_loss(result, update, history, build)
@@ -61,7 +65,15 @@ pub fn list_changes(
 
   proof learned_are_in_tree(update, history, holdings)
   outcome = Outcome { update, history, holdings, plan, sources: find_sources(update, history) }
-  changes = outcome.kept() + outcome.bought() + outcome.removed() + outcome.retired()
+  (kept, bought) = (outcome.kept(), outcome.bought())
+  (removed, retired) = (outcome.removed(), outcome.retired())
+  prove every currency: Currency {
+    cost_of_steps(kept + bought + removed + retired, currency) <= Int.max_value()
+  } by {
+    steps_fit(outcome, kept, bought, removed + retired, currency)
+  }
+
+  changes = kept + bought + removed + retired
   prove every currency: Currency {
     net_refund(changes, currency) == plan.refund.amount(currency)
   } by {
@@ -111,6 +123,8 @@ fn find_sources(update: Update, history: [Purchase]) -> Sources {
 }
 
 fn Outcome.kept(self) -> List<Change> {
+  claim never panics
+  claim every change in result { change is not :bought(_) }
   claim @are_true(result)
   claim every currency: Currency {
     net_refund(result, currency) == @overpaid(@sources.keys(), currency)
@@ -118,12 +132,13 @@ fn Outcome.kept(self) -> List<Change> {
 
   var changes = List<Change>()
   for at, id in @sources.keys() {
-    invariant @are_true(changes)
+    invariant @are_true(changes) and every change in changes { change is :kept(_) }
     invariant every currency: Currency {
       net_refund(changes, currency) == @overpaid(@sources.keys()[..at], currency)
     }
 
     if not @plan.keeps(id) { continue }
+    proof parts_are_distinct(@update, @history, id)
     kept = describe_kept(@update, id, @sources[id], @holdings.learned[id]) else continue
     changes.push(:kept(kept))
   }
@@ -133,6 +148,10 @@ fn Outcome.kept(self) -> List<Change> {
 
 // Returns none if there's nothing to tell.
 fn describe_kept(update: Update, id: TechniqueId, was: [TechniqueId], paid: Price) -> Kept? {
+  proved require are_some_of(update.old_tree, was) and was.all_distinct(old_id => old_id)
+  proved require update.new_tree.techniques.has(id)
+  claim never panics
+  claim if result is some(kept) { can_be_told(:kept(kept), update) }
   claim if result is some(kept) { kept.technique == id and kept.was == was }
   claim every currency: Currency {
     (if result is some(kept) { kept.refund.amount(currency) } else { 0 })
@@ -141,7 +160,12 @@ fn describe_kept(update: Update, id: TechniqueId, was: [TechniqueId], paid: Pric
 
   now = update.new_tree.techniques[id]
   var is_renamed = false, has_moved = false, old_cost = Price {}
-  for old_id in was {
+  for at, old_id in was {
+    invariant every currency: Currency {
+      old_cost.amount(currency) == total_cost(update.old_tree.techniques, was[..at], currency)
+    }
+
+    proof costs_fit(update.old_tree, was[..at + 1])
     before = update.old_tree.techniques[old_id]
     if old_id != id or before.name != now.name { is_renamed = true }
     if before.school != now.school { has_moved = true }
@@ -155,12 +179,15 @@ fn describe_kept(update: Update, id: TechniqueId, was: [TechniqueId], paid: Pric
 }
 
 fn Outcome.bought(self) -> List<Change> {
+  claim never panics
+  claim every change in result { change is :bought(_) }
   claim @are_true(result)
   claim lists_every_gain(result, @update, @history, @build())
   claim every currency: Currency { net_refund(result, currency) == -@spent_on_steps(currency) }
 
   dependents = @dependents_of_steps()
   steps = @steps()
+  prove every step in steps { dependents.has(step) } by { step_has_a_dependent(self, step) }
   changes = steps.map(step => @describe_step(step, dependents[step]))
   proof steps_are_listed(self, steps, changes)
   changes
@@ -176,7 +203,10 @@ fn Outcome.steps(self) -> List<TechniqueId> {
 }
 
 fn Outcome.describe_step(self, step: TechniqueId, dependents: Set<TechniqueId>) -> Change {
-  proved require @plan.keeps(step) and @plan.build.techniques.has_all(dependents)
+  proved require @plan.keeps(step)
+    and @plan.build.techniques.has_all(dependents)
+    and dependents.size > 0
+  claim never panics
   claim @buys(result, step)
 
   tree = @update.new_tree
@@ -213,6 +243,8 @@ fn Outcome.dependents_of_steps(self) -> Map<TechniqueId, Set<TechniqueId>> {
 }
 
 fn Outcome.removed(self) -> List<Change> {
+  claim never panics
+  claim every change in result { change is not :bought(_) }
   claim @are_true(result)
   claim every id, _ in @sources { @plan.keeps(id) or lists_removed(result, id) }
   claim every currency: Currency {
@@ -225,9 +257,12 @@ fn Outcome.removed(self) -> List<Change> {
 fn Outcome.describe_removed(self, id: TechniqueId) -> Change {
   proved require @sources.has(id) and not @plan.keeps(id)
   claim result is :removed(removed) and removed.technique == id
+  claim never panics
+  claim can_be_told(result, @update)
   claim is_true(result, @update, @history, @build())
   claim has_true_reason(result, @update, @history, @build(), @plan.refund)
 
+  proof parts_are_distinct(@update, @history, id)
   route = @plan.build.route_to(id)
   prove is_lacking(@update.new_tree, @build(), id, route)
   proof route_is_compatible(@update.new_tree, id, route)
@@ -238,6 +273,8 @@ fn Outcome.describe_removed(self, id: TechniqueId) -> Change {
 fn Outcome.reason_for_removing(self, id: TechniqueId, route: Set<TechniqueId>) -> Reason {
   proved require @holdings.learned.has(id) and route.has(id) and @plan.build.can_complete(route)
   proved require @update.new_tree.is_compatible(route)
+  claim never panics
+  claim can_be_given(result, @update.new_tree)
   claim match result {
     :excluded(why) => route.has(why.needed)
       and @plan.keeps(why.rival)
@@ -260,6 +297,8 @@ fn Outcome.reason_for_removing(self, id: TechniqueId, route: Set<TechniqueId>) -
 }
 
 fn Outcome.retired(self) -> List<Change> {
+  claim never panics
+  claim every change in result { change is not :bought(_) }
   claim @are_true(result)
   claim every purchase in @history {
     @update.successor(purchase.technique) is not none or lists_retired(result, purchase.technique)

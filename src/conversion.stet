@@ -27,7 +27,9 @@ pub data Conversion is Json {
 }
 
 pub fn convert(update: Update, character: Character) -> Conversion {
-  // A sound character is never refused, and any other always is.
+  // A sound character is always converted, and any other is refused.
+  claim never panics
+  claim terminates
   claim succeeds == is_sound(update, character)
   claim if succeeds { result.character == character.id }
 

@@ -1,12 +1,16 @@
 // The notice that a player reads: a line for each change, and then the refund.
 part proofs/notice
 
+import ./account { are_some_of, can_be_told, cost_of_steps }
 import ./changes { Bought, Change, Excluded, Kept, Removed, Retired, Unaffordable }
 import ./price { Currency, Price }
 import ./tree { TechniqueId, Tree }
 import ./update { Update }
 
 pub fn write_notice(update: Update, changes: [Change], refund: Price) -> Text {
+  proved require every change in changes { can_be_told(change, update) }
+  proved require every currency: Currency { cost_of_steps(changes, currency) <= Int.max_value() }
+  claim never panics
   claim changes.is_empty() or tells_all(result, update, changes, refund)
 
   if changes.is_empty() { return "None of your techniques were affected." }
@@ -72,8 +76,19 @@ pub spec fn says(text: [u8], part: [u8]) -> Bool {
 }
 
 fn spent_on_steps(changes: [Change]) -> Price {
+  proved require every currency: Currency { cost_of_steps(changes, currency) <= Int.max_value() }
+  claim never panics
+
   var spent = Price {}
-  for change in changes {
+  for at, change in changes {
+    invariant every currency: Currency {
+      spent.amount(currency) == cost_of_steps(changes[..at], currency)
+    }
+
+    prove every currency: Currency {
+      cost_of_steps(changes[..at + 1], currency) <= cost_of_steps(changes, currency)
+    }
+
     if change is :bought(step) { spent = spent.plus(step.cost) }
   }
 
@@ -81,6 +96,8 @@ fn spent_on_steps(changes: [Change]) -> Price {
 }
 
 fn line_for(update: Update, change: Change) -> Text {
+  proved require can_be_told(change, update)
+  claim never panics
   claim tells(result, update, change)
 
   match change {
@@ -92,6 +109,8 @@ fn line_for(update: Update, change: Change) -> Text {
 }
 
 fn kept_line(update: Update, kept: Kept) -> Text {
+  proved require can_be_told(:kept(kept), update)
+  claim never panics
   claim names_all(result, update.old_tree, kept.was) and states(result, kept.refund)
 
   tree = update.new_tree
@@ -115,6 +134,8 @@ fn kept_line(update: Update, kept: Kept) -> Text {
 }
 
 fn bought_line(tree: Tree, step: Bought) -> Text {
+  proved require tree.techniques.has(step.technique) and are_some_of(tree, step.needed_by)
+  claim never panics
   claim names_one(result, tree, step.technique) and states(result, step.cost)
 
   cost = if step.cost.is_free() {
@@ -127,6 +148,8 @@ fn bought_line(tree: Tree, step: Bought) -> Text {
 }
 
 fn removed_line(update: Update, removed: Removed) -> Text {
+  proved require can_be_told(:removed(removed), update)
+  claim never panics
   claim names_all(result, update.old_tree, removed.was) and states(result, removed.refund)
 
   tree = update.new_tree
@@ -160,11 +183,15 @@ fn exclusion_in_words(tree: Tree, id: TechniqueId, why: Excluded) -> Text {
 }
 
 fn shortage_in_words(tree: Tree, why: Unaffordable) -> Text {
+  proved require tree.has_all(why.missing) and not why.shortfall.is_free()
+
   if why.missing.is_empty() { return "Its refund was needed to pay for your new steps." }
   "It needs {names(tree, why.missing)}, and your refunds fell short by {in_words(why.shortfall)}."
 }
 
 fn retired_line(old_tree: Tree, retired: Retired) -> Text {
+  proved require are_some_of(old_tree, retired.was)
+  claim never panics
   claim names_all(result, old_tree, retired.was) and states(result, retired.refund)
 
   "{names(old_tree, retired.was)} is no longer taught. {lost_refund(retired.refund)}"
@@ -198,6 +225,8 @@ fn total_line(refund: Price, spent: Price) -> Text {
 fn name(tree: Tree, id: TechniqueId) -> Text { tree.techniques[id].name }
 
 fn names(tree: Tree, ids: [TechniqueId]) -> Text {
+  proved require are_some_of(tree, ids)
+  claim never panics
   claim names_all(result, tree, ids)
 
   list_in_words(ids.map(id => name(tree, id)))
@@ -209,6 +238,8 @@ fn school_name(tree: Tree, id: TechniqueId) -> Text {
 
 // As in "3 points, 1 iron manual and 2 jade manuals". The price mustn't be free.
 fn in_words(price: Price) -> Text {
+  proved require not price.is_free()
+  claim never panics
   claim states(result, price)
 
   var parts = List<Text>()

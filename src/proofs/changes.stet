@@ -15,7 +15,8 @@ spec fn Outcome.build(self) -> [TechniqueId] { @plan.build.techniques.keys() }
 
 spec fn Outcome.are_true(self, changes: [Change]) -> Bool {
   every change in changes {
-    is_true(change, @update, @history, @build())
+    can_be_told(change, @update)
+      and is_true(change, @update, @history, @build())
       and has_true_reason(change, @update, @history, @build(), @plan.refund)
   }
 }
@@ -129,7 +130,8 @@ spec fn Outcome.are_the_steps(self, steps: [TechniqueId]) -> Bool {
 }
 
 spec fn Outcome.buys(self, change: Change, id: TechniqueId) -> Bool {
-  change is :bought(step)
+  can_be_told(change, @update)
+    and change is :bought(step)
     and step.technique == id
     and @update.new_tree.techniques.get(id) is some(technique)
     and identical(step.cost, technique.cost)
@@ -171,4 +173,52 @@ spec fn Outcome.has_steps_of(
   prerequisites: [TechniqueId],
 ) -> Bool {
   every id in prerequisites { @holdings.learned.has(id) or dependents.has(id) }
+}
+
+proof fn parts_are_distinct(update: Update, history: [Purchase], id: TechniqueId) {
+  require is_history_in(update.old_tree, history) and has_learned(update, history, id)
+  claim are_some_of(update.old_tree, parts_bought(update, history, id))
+  claim parts_bought(update, history, id).all_distinct(old_id => old_id)
+}
+
+// If nothing required the step, the build could do without it, and so wouldn't be lean.
+proof fn step_has_a_dependent(outcome: Outcome, step: TechniqueId) {
+  require outcome.plan.keeps(step) and not outcome.holdings.learned.has(step)
+  claim any id in outcome.build() { outcome.update.new_tree.techniques[id].requires.has(step) }
+
+  tree = outcome.update.new_tree
+  rest = tree.ids_where(id => outcome.plan.keeps(id) and id != step)
+  prove every id: TechniqueId { rest.has(id) == (outcome.plan.keeps(id) and id != step) }
+  prove not tree.is_complete(rest)
+  gap_has_a_dependent(tree, outcome.plan.build.techniques, rest, step)
+}
+
+proof fn gap_has_a_dependent(
+  tree: Tree,
+  whole: Set<TechniqueId>,
+  rest: Set<TechniqueId>,
+  gap: TechniqueId,
+) {
+  require every id: TechniqueId { rest.has(id) == (whole.has(id) and id != gap) }
+  require tree.is_complete(whole) and not tree.is_complete(rest)
+  claim any id in whole.keys() { tree.techniques[id].requires.has(gap) }
+}
+
+// The steps were paid for from the budget, so their total is an Int.
+proof fn steps_fit(
+  outcome: Outcome,
+  front: [Change],
+  steps: [Change],
+  back: [Change],
+  currency: Currency,
+) {
+  require every change in front + back { change is not :bought(_) }
+  require every change in steps { change is :bought(_) }
+  require net_refund(steps, currency) == -outcome.spent_on_steps(currency)
+  claim cost_of_steps(front + steps + back, currency) <= Int.max_value()
+
+  prove cost_of_steps(front + back, currency) == 0
+  prove cost_of_steps(steps, currency) + net_refund(steps, currency) == 0
+  prove outcome.spent_on_steps(currency)
+    <= outcome.holdings.total_charge_in(outcome.update.new_tree, outcome.build(), currency)
 }
