@@ -30,13 +30,11 @@ pub type Update {
   pub readonly new_tree: Tree,
   pub readonly mapping: Mapping,
 }
-  claim is_learnable(@new_tree)
-  claim every id, _ in @old_tree.techniques { @mapping.has(id) or @new_tree.techniques.has(id) }
-  claim every _, target in @mapping {
-    if target is some(id) { @new_tree.techniques.has(id) }
-  }
+  claim maps_between(@mapping, @old_tree, @new_tree) and is_learnable(@new_tree)
 
 pub fn Update.new(take old_tree: Tree, take new_tree: Tree, take mapping: Mapping) -> Update {
+  claim succeeds
+    == (maps_between(old mapping, old old_tree, old new_tree) and is_learnable(old new_tree))
   claim if succeeds {
     identical(result.old_tree, old old_tree)
       and identical(result.new_tree, old new_tree)
@@ -67,6 +65,15 @@ fn check_learnable(tree: Tree) {
   for id, schools in tree.schools_needed {
     if tree.find_clash(schools, schools) is some((a, b)) { fail UpdateError.unlearnable(id, a, b) }
   }
+}
+
+// Whether the mapping lists only old techniques, and each old one is retired or becomes a new one.
+pub spec fn maps_between(mapping: Mapping, old_tree: Tree, new_tree: Tree) -> Bool {
+  (every id, _ in old_tree.techniques { mapping.has(id) or new_tree.techniques.has(id) })
+    and every source, target in mapping {
+      old_tree.techniques.has(source)
+        and not (target is some(id) and not new_tree.techniques.has(id))
+    }
 }
 
 // Whether no technique needs two schools that exclude each other.
