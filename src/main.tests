@@ -1,5 +1,7 @@
 // These tests run the real main on a simulated machine, with the files in example/.
 import server/scenarios { CommandResult, run_command, write_file }
+import ./conversion { convert }
+import ./worlds { World }
 
 const old_json: Str = embed "../example/old.json"
 const new_json: Str = embed "../example/new.json"
@@ -30,6 +32,31 @@ test "the example, from a file and from standard input" with scenarios {
   })
 }
 
+// The proofs stop at `Batch.convert`, so this covers the way from the files to it and back out.
+test "on drawn updates, the command prints just what the library returns" (seed: u64)
+    with scenarios {
+  world = World.with_wishes(seed, :a_mix)
+  expected = convert(world.update(), world.character)
+  with_tool(() => {
+    write_file("old", json.encode(world.before))
+    write_file("new", json.encode(world.after))
+    write_file("map", json.encode(world.mapping))
+    write_file("all", json.encode(world.character))
+    run = run_command("old new map all")
+    expect run.exit_code == 0 and run.stderr == ""
+    expect json.decode_strict<Conversion>(run.stdout) == expected
+    expect run_command("old new map all --notices")
+      == CommandResult { stdout: "mei:\n  {expected.notice.replace("\n", "\n  ")}\n" }
+  })
+}
+
+test "a shortfall is written in JSON with what's missing" with scenarios {
+  reason = `"reason":{"type":"unaffordable","missing":["claw","leap"],"shortfall":{"points":7,"manuals":{}}}`
+  with_tool(() => {
+    expect run_command("old new map", input: lin.replace("roar", "pounce")).stdout.contains(reason)
+  })
+}
+
 test "a bad record is reported by its line, and the next one is still converted" with scenarios {
   (record, message) = each(
     ("\{", "must be JSON, but ends too soon"),
@@ -38,6 +65,15 @@ test "a bad record is reported by its line, and the next one is still converted"
     (
       `{"id": "lin", "history": [{"technique": "claw", "paid": {}}]}`,
       "claw isn't a technique in the old tree",
+    ),
+    (
+      `{"id": "lin", "history": [], "priorities": [{"school": "ox"}]}`,
+      "ox isn't a school in the old tree",
+    ),
+    (lin.replace("[", `[{"technique": "roar", "paid": {}}, `), "roar was bought twice"),
+    (
+      `{"id": "lin", "history": [{"technique": "roar", "paid": {"points": 9223372036854775807}}, {"technique": "rake", "paid": {"points": 1}}]}`,
+      "the payments add up to more than 9223372036854775807",
     ),
   )
   with_tool(() => {
@@ -91,12 +127,38 @@ test "a mistake in the update stops the run before anyone is converted" with sce
       new_json.replace(`["snake"]`, `["tiger"]`),
       "pounce needs the schools tiger and crane, which exclude each other",
     ),
+    ("map", `{"rak": "claw"}`, "the mapping lists rak, which isn't in the old tree"),
+    ("map", `{"rake": "clw"}`, "rake is mapped to clw, which isn't in the new tree"),
+    (
+      "new",
+      new_json.replace(`["snake"]`, `["ox"]`),
+      "new: school crane excludes ox, which isn't a school",
+    ),
+    ("new", new_json.replace(`["snake"]`, `["crane"]`), "new: school crane excludes itself"),
+    (
+      "new",
+      new_json.replace(`"tiger",`, `"ox",`),
+      "new: technique claw is in ox, which isn't a school",
+    ),
+    ("new", new_json.replace(`["coil"]`, `["fang"]`), "new: the prerequisites form a cycle: fang"),
+    (
+      "new",
+      new_json.replace("6", "9223372036854775807"),
+      "new: the costs add up to more than 9223372036854775807",
+    ),
     ("old", "\{}", `old: "schools": is needed`),
   )
   with_tool(() => {
     write_file(file, contents)
     expect run_command("old new map all")
       == CommandResult { exit_code: 2, stderr: "skill-refunds: {message}\n" }
+  })
+}
+
+test "a missing argument" with scenarios {
+  with_tool(() => {
+    run = run_command("old new")
+    expect run.exit_code == 2 and run.stdout == "" and run.stderr.contains("too few arguments")
   })
 }
 
