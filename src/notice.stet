@@ -21,60 +21,6 @@ pub fn write_notice(update: Update, changes: [Change], refund: Price) -> Text {
   lines.join("\n")
 }
 
-// Whether the notice is a line for each change, in order, and then one that states the refund.
-pub spec fn tells_all(notice: Str, update: Update, changes: [Change], refund: Price) -> Bool {
-  any lines: List<Text> {
-    are_lines_for(lines, update, changes, refund) and notice == lines.join("\n")
-  }
-}
-
-pub spec fn are_lines_for(lines: [Text], update: Update, changes: [Change], refund: Price) -> Bool {
-  lines.size == changes.size + 1
-    and (every at, change in changes { tells(lines[at], update, change) })
-    and states(lines[changes.size], refund)
-}
-
-// Whether the line names the change's techniques as the player knew them, and states its amount.
-pub spec fn tells(line: [u8], update: Update, change: Change) -> Bool {
-  match change {
-    :kept(kept) => names_all(line, update.old_tree, kept.was) and states(line, kept.refund)
-    :bought(step) => names_one(line, update.new_tree, step.technique) and states(line, step.cost)
-    :removed(lost) => names_all(line, update.old_tree, lost.was) and states(line, lost.refund)
-    :retired(lost) => names_all(line, update.old_tree, lost.was) and states(line, lost.refund)
-  }
-}
-
-pub spec fn names_all(text: [u8], tree: Tree, ids: [TechniqueId]) -> Bool {
-  every id in ids { names_one(text, tree, id) }
-}
-
-pub spec fn names_one(text: [u8], tree: Tree, id: TechniqueId) -> Bool {
-  tree.techniques.get(id) is some(technique) and says(text, technique.name)
-}
-
-// Whether the text has the count of each currency in the price, as in "2 jade manual".
-pub spec fn states(text: [u8], price: Price) -> Bool {
-  every currency: Currency { states_amount(text, price, currency) }
-}
-
-pub spec fn states_amount(text: [u8], price: Price, currency: Currency) -> Bool {
-  price.amount(currency) == 0 or says(text, counted(price.amount(currency), noun_for(currency)))
-}
-
-pub spec fn counted(count: Int, noun: [u8]) -> [u8] { decimal_with_commas(count) + [' '] + noun }
-
-pub spec fn noun_for(currency: Currency) -> [u8] {
-  match currency {
-    :points => "point".bytes
-    :manual(kind) => kind.bytes + " manual".bytes
-  }
-}
-
-pub spec fn says(text: [u8], part: [u8]) -> Bool {
-  opaque
-  any at in 0..=text.size { appears_at(text, part, at) }
-}
-
 fn spent_on_steps(changes: [Change]) -> Price {
   proved require every currency: Currency { cost_of_steps(changes, currency) <= Int.max_value() }
   claim never panics
@@ -275,4 +221,58 @@ fn list_in_words(items: [Text]) -> Text {
   last = items.size - 1
   proof join_says_each(items[..last], ", ")
   if last == 0 { items[0] } else { "{items[..last].join(", ")} and {items[last]}" }
+}
+
+// Whether the notice is a line for each change, in order, and then one that states the refund.
+pub spec fn tells_all(notice: Str, update: Update, changes: [Change], refund: Price) -> Bool {
+  any lines: List<Text> {
+    are_lines_for(lines, update, changes, refund) and notice == lines.join("\n")
+  }
+}
+
+pub spec fn are_lines_for(lines: [Text], update: Update, changes: [Change], refund: Price) -> Bool {
+  lines.size == changes.size + 1
+    and (every at, change in changes { tells(lines[at], update, change) })
+    and states(lines[changes.size], refund)
+}
+
+// Whether the line names the change's techniques as the player knew them, and states its amount.
+pub spec fn tells(line: [u8], update: Update, change: Change) -> Bool {
+  match change {
+    :kept(kept) => names_all(line, update.old_tree, kept.was) and states(line, kept.refund)
+    :bought(step) => names_one(line, update.new_tree, step.technique) and states(line, step.cost)
+    :removed(lost) => names_all(line, update.old_tree, lost.was) and states(line, lost.refund)
+    :retired(lost) => names_all(line, update.old_tree, lost.was) and states(line, lost.refund)
+  }
+}
+
+pub spec fn names_all(text: [u8], tree: Tree, ids: [TechniqueId]) -> Bool {
+  every id in ids { names_one(text, tree, id) }
+}
+
+pub spec fn names_one(text: [u8], tree: Tree, id: TechniqueId) -> Bool {
+  tree.techniques.get(id) is some(technique) and says(text, technique.name)
+}
+
+// Whether the text has the count of each currency in the price, as in "2 jade manual".
+pub spec fn states(text: [u8], price: Price) -> Bool {
+  every currency: Currency { states_amount(text, price, currency) }
+}
+
+pub spec fn states_amount(text: [u8], price: Price, currency: Currency) -> Bool {
+  price.amount(currency) == 0 or says(text, counted(price.amount(currency), noun_for(currency)))
+}
+
+pub spec fn counted(count: Int, noun: [u8]) -> [u8] { decimal_with_commas(count) + [' '] + noun }
+
+pub spec fn noun_for(currency: Currency) -> [u8] {
+  match currency {
+    :points => "point".bytes
+    :manual(kind) => kind.bytes + " manual".bytes
+  }
+}
+
+pub spec fn says(text: [u8], part: [u8]) -> Bool {
+  opaque
+  any at in 0..=text.size { appears_at(text, part, at) }
 }
