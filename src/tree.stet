@@ -290,10 +290,3 @@ pub spec fn Tree.are_rivals(self, first: TechniqueId, second: TechniqueId) -> Bo
 pub spec fn Tree.is_legal(self, ids: Set<TechniqueId>) -> Bool {
   @is_complete(ids) and @is_compatible(ids)
 }
-
-// This is for proofs, which can't use `filter`, since a Set that grows isn't known to have room.
-pub fn Tree.ids_where(self, is_wanted: fn(TechniqueId) -> Bool) -> Set<TechniqueId> {
-  var ids = copy @learning_order
-  ids.retain(is_wanted)
-  ids
-}

@@ -97,11 +97,30 @@ pub proof fn route_is_over_budget(
   }
 
   (tree, kept) = (plan.build.tree, plan.build.techniques)
-  larger = tree.ids_where(id => kept.has(id) or route.has(id))
-  prove every id: TechniqueId { larger.has(id) == (kept.has(id) or route.has(id)) }
-  prove tree.is_legal(larger)
+  larger = tree.union(kept, route)
+  stays_legal(plan.build, route, larger)
   prove not holdings.can_afford(tree, larger)
   union_costs_no_more(tree, holdings, larger, kept, route)
+}
+
+proof fn stays_legal(build: Build, route: Set<TechniqueId>, larger: Set<TechniqueId>) {
+  require build.can_complete(route) and build.admits(route)
+  require every id: TechniqueId {
+    larger.has(id)
+      == (build.tree.learning_order.has(id) and (build.techniques.has(id) or route.has(id)))
+  }
+
+  claim every id: TechniqueId {
+    larger.has(id) == (build.techniques.has(id) or route.has(id))
+  }
+
+  claim build.tree.is_legal(larger)
+
+  prove every id in route { build.tree.techniques.has(id) }
+  prove every id in build.techniques { build.tree.techniques.has(id) }
+  prove every id: TechniqueId {
+    larger.has(id) == (build.techniques.has(id) or route.has(id))
+  }
 }
 
 proof fn union_costs_no_more(

@@ -24,3 +24,20 @@ pub proof fn part_sums_to_no_more(
   at = whole.find(last) else return
   part_sums_to_no_more(part[..part.size - 1], whole.without(at), amount)
 }
+
+// This is for proofs, which can't use `filter`, since a Set that grows isn't known to have room.
+pub fn Tree.ids_where(self, is_wanted: fn(TechniqueId) -> Bool) -> Set<TechniqueId> {
+  var ids = copy @learning_order
+  ids.retain(is_wanted)
+  ids
+}
+
+pub spec fn Tree.union(self, these: Set<TechniqueId>, those: Set<TechniqueId>) -> Set<TechniqueId> {
+  opaque
+
+  claim every id: TechniqueId {
+    result.has(id) == (@learning_order.has(id) and (these.has(id) or those.has(id)))
+  }
+
+  @ids_where(id => these.has(id) or those.has(id))
+}
