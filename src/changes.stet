@@ -292,7 +292,6 @@ fn Outcome.reason_for_removing(self, id: TechniqueId, route: Set<TechniqueId>) -
   missing = Set.of(tree.techniques[id].requires).filter(step => not @plan.keeps(step)).keys()
   shortfall = @holdings.total_charge(tree, route).excess_over(@plan.refund)
   proof route_is_over_budget(@plan, @holdings, id, route)
-  proof charges_agree(@update, @history, @holdings)
   :unaffordable(Unaffordable { missing, shortfall })
 }
 

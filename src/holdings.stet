@@ -166,9 +166,6 @@ proof fn charges_fit(holdings: Holdings, tree: Tree, ids: [TechniqueId]) {
   }
 
   costs_fit(tree, ids)
-  prove every currency: Currency {
-    holdings.total_charge_in(tree, ids, currency) <= total_cost(tree.techniques, ids, currency)
-  }
 }
 
 pub proof fn learned_are_in_tree(update: Update, history: [Purchase], holdings: Holdings) {

@@ -17,7 +17,6 @@ pub fn write_notice(update: Update, changes: [Change], refund: Price) -> Text {
 
   var lines = changes.map(change => line_for(update, change))
   lines.push(total_line(refund, spent_on_steps(changes)))
-  prove are_lines_for(lines, update, changes, refund)
   lines.join("\n")
 }
 
@@ -29,10 +28,6 @@ fn spent_on_steps(changes: [Change]) -> Price {
   for at, change in changes {
     invariant every currency: Currency {
       spent.amount(currency) == cost_of_steps(changes[..at], currency)
-    }
-
-    prove every currency: Currency {
-      cost_of_steps(changes[..at + 1], currency) <= cost_of_steps(changes, currency)
     }
 
     if change is :bought(step) { spent = spent.plus(step.cost) }
@@ -192,7 +187,6 @@ fn in_words(price: Price) -> Text {
   if price.points > 0 { parts.push(count_in_words(price.points, "point")) }
   kinds = price.manuals.keys().sorted()
   for at, kind in kinds {
-    invariant one_states(parts, price, :points)
     invariant every done in kinds[..at] { one_states(parts, price, :manual(done)) }
 
     if price.manuals[kind] > 0 {
@@ -210,7 +204,6 @@ fn count_in_words(count: Int, noun: Str) -> Text {
   claim says(result, counted(count, noun))
 
   words = count.with_noun(noun)
-  prove appears_at(words, counted(count, noun), 0)
   words
 }
 

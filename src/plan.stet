@@ -25,9 +25,10 @@ pub fn Plan.choose(tree: Tree, holdings: Holdings, ranked: [TechniqueId]) -> Pla
   // the player would lose both sides.
   var winners = List<TechniqueId>()
   for at, id in ranked {
-    // The search only picks among plans that are each fair, and only where schools clash, so it can
-    // change without a new proof.
+    // The search only picks among plans that are each fair, so it can change without a new proof.
     invariant best.is_fair(tree, holdings, ranked)
+
+    // With no clash, nothing is ruled out, so the first plan is the answer.
     invariant if can_coexist(tree, ranked) { spends_in_order(best.build, holdings, ranked) }
 
     if not best.build.rules_out(id) { continue }
@@ -75,7 +76,6 @@ fn Plan.around(
   var build = Build.empty(tree)
   for id in fixed {
     invariant identical(build.tree, tree) and is_lean(build, ranked)
-    invariant if fixed.is_empty() { build.techniques.is_empty() }
 
     route = build.route_to(id)
     if build.find_clash(route) is not none { return none }

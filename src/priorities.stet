@@ -28,7 +28,6 @@ pub fn best_plan(update: Update, character: Character, holdings: Holdings) -> Pl
   claim result.is_fair(update.new_tree, holdings, holdings.learned.keys())
   claim spends_by_priority(result.build, update, character, holdings)
 
-  proof learned_are_in_tree(update, character.history, holdings)
   candidates = list_candidates(update, character, holdings)
   by_school = candidates.sorted_by(each => (each.tier, each.school_rank, each.points))
   main_style_first = plan_for(update.new_tree, holdings, by_school)

@@ -98,9 +98,6 @@ proof fn payments_add_up(
 
   last = history.last() else return
   earlier = history[..history.size - 1]
-  prove every id: TechniqueId {
-    if has_learned(update, earlier, id) { has_learned(update, history, id) }
-  }
 
   payments_add_up(update, earlier, ids, currency)
   prove if update.successor(last.technique) is some(id) { has_learned(update, history, id) }
@@ -108,12 +105,6 @@ proof fn payments_add_up(
     sum_differs_at(
       ids,
       at,
-      id => paid_toward(update, history, id, currency),
-      id => paid_toward(update, earlier, id, currency),
-    )
-  } else {
-    sum_same(
-      ids,
       id => paid_toward(update, history, id, currency),
       id => paid_toward(update, earlier, id, currency),
     )
@@ -217,7 +208,6 @@ proof fn steps_fit(
   require net_refund(steps, currency) == -outcome.spent_on_steps(currency)
   claim cost_of_steps(front + steps + back, currency) <= Int.max_value()
 
-  prove cost_of_steps(front + back, currency) == 0
   prove cost_of_steps(steps, currency) + net_refund(steps, currency) == 0
   prove outcome.spent_on_steps(currency)
     <= outcome.holdings.total_charge_in(outcome.update.new_tree, outcome.build(), currency)

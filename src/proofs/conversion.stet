@@ -86,7 +86,6 @@ proof fn follows_the_same(
 
   (tree, history) = (update.new_tree, character.history)
   charges_agree(update, history, holdings)
-  prove if has_no_clash(update, history) { can_coexist(tree, holdings.learned.keys()) }
   prove every id: TechniqueId { conversion.has(id) == build.techniques.has(id) }
   prove every id: TechniqueId {
     if needs_a_step(update, history, id) { not stands(tree, holdings, id) }

@@ -3,17 +3,11 @@ part of notice
 proof fn says_itself(text: [u8], part: [u8]) {
   about says(text, part)
   claim if text == part { says(text, part) }
-
-  prove appears_at(text, text, 0)
 }
 
 proof fn still_says(front: [u8], back: [u8], part: [u8]) {
   about says(front + back, part)
   claim if says(front, part) or says(back, part) { says(front + back, part) }
-
-  prove every at in 0..=front.size {
-    if appears_at(front, part, at) { appears_at(front + back, part, at) }
-  }
 
   prove every at in 0..=back.size {
     if appears_at(back, part, at) { appears_at(front + back, part, front.size + at) }

@@ -191,12 +191,6 @@ proof fn clash_is_real(build: Build, goals: [TechniqueId], goal: TechniqueId) {
   }
 
   claim not can_coexist(build.tree, goals)
-
-  prove every all: Set<TechniqueId> {
-    if build.tree.is_legal(all) and (every id in goals { all.has(id) }) {
-      all.has_all(build.techniques) and build.admits(all)
-    }
-  }
 }
 
 // A build with only standing techniques takes no more than was paid for them.

@@ -40,10 +40,6 @@ proof fn order_follows_priorities(
   claim spends_by_priority(build, update, character, holdings)
 
   ids = ranked.map(each => each.id)
-  prove every id: TechniqueId { ids.has(id) == holdings.learned.has(id) }
-  prove every later in 0..ids.size {
-    every at in 0..later { not outranks(update, character, ids[later], ids[at]) }
-  }
 
   no_trade_up(build, update, character, holdings, ids)
 }

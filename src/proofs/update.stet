@@ -39,7 +39,6 @@ proof fn prerequisites_stay_within(tree: Tree, schools: Set<SchoolId>, id: Techn
   claim stays_within(tree, schools, id)
 
   own = tree.schools_needed[id]
-  prove tree.techniques.has(id) and own.has(tree.techniques[id].school)
   prove every other in tree.techniques[id].requires {
     has_schools_of(own, tree.schools_needed, other)
   }
