@@ -73,20 +73,12 @@ pub fn list_changes(
     steps_fit(outcome, kept, bought, removed + retired, currency)
   }
 
+  proof losses_are_listed(outcome, kept + bought, removed, retired)
   changes = kept + bought + removed + retired
   prove every currency: Currency {
     net_refund(changes, currency) == plan.refund.amount(currency)
   } by {
     shares_add_up(outcome, currency)
-  }
-
-  prove every id, _ in outcome.sources { plan.keeps(id) or lists_removed(changes, id) }
-  prove every purchase in history {
-    if update.successor(purchase.technique) is some(id) {
-      has_learned(update, history, id) and outcome.sources.has(id)
-    } else {
-      lists_retired(changes, purchase.technique)
-    }
   }
 
   changes

@@ -212,3 +212,41 @@ proof fn steps_fit(
   prove outcome.spent_on_steps(currency)
     <= outcome.holdings.total_charge_in(outcome.update.new_tree, outcome.build(), currency)
 }
+
+proof fn losses_are_listed(
+  outcome: Outcome,
+  others: [Change],
+  removed: [Change],
+  retired: [Change],
+) {
+  require every id, _ in outcome.sources { outcome.plan.keeps(id) or lists_removed(removed, id) }
+  require every purchase in outcome.history {
+    outcome.update.successor(purchase.technique) is not none
+      or lists_retired(retired, purchase.technique)
+  }
+
+  claim lists_every_loss(
+    others + removed + retired,
+    outcome.update,
+    outcome.history,
+    outcome.build(),
+  )
+
+  still_listed(others, removed, retired)
+  prove every purchase in outcome.history {
+    if outcome.update.successor(purchase.technique) is some(id) {
+      has_learned(outcome.update, outcome.history, id) and outcome.sources.has(id)
+    }
+  }
+}
+
+proof fn still_listed(others: [Change], removed: [Change], retired: [Change]) {
+  spec all = others + removed + retired
+  claim every id: TechniqueId {
+    if lists_removed(removed, id) { lists_removed(all, id) }
+  }
+
+  claim every id: TechniqueId {
+    if lists_retired(retired, id) { lists_retired(all, id) }
+  }
+}
