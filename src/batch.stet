@@ -11,7 +11,11 @@ pub AlreadyConverted is Shown {
 
 pub type Batch { pub readonly converted: Set<Text> }
 
-pub fn Batch.new() -> Batch { Batch { converted: Set() } }
+pub fn Batch.new() -> Batch {
+  claim result.converted.is_empty()
+
+  Batch { converted: Set() }
+}
 
 pub fn Batch.convert(edit self, update: Update, character: Character) -> Conversion {
   // Nobody is refunded twice.
