@@ -66,8 +66,13 @@ Only src/main.stet touches files.
 
 ## What's proved
 
-These hold for every result that `convert` returns. src/guarantees.stet states them.
+`convert` converts every sound character, and refuses every other. A sound one names only what the
+old tree has, buys nothing twice, and has paid less than 2^63 in each currency. The call always ends
+and never panics, provided that memory lasts and that Stet's own libraries work as they say.
 
+These hold for every result. src/guarantees.stet states them.
+
+- It bears the id of the character that was given.
 - The build has every prerequisite, and no two schools that exclude each other.
 - Each point and manual that was paid is in the build or in the refund. Nobody gets back more than
   they paid, or ends up owing, so a free technique adds nothing to a refund.
@@ -76,15 +81,42 @@ These hold for every result that `convert` returns. src/guarantees.stet states t
 - A technique whose prerequisites, direct or not, are all learned or free is kept, unless it or one
   of them is in a school that clashes with the new build.
 - No removed technique could be added to the new build legally and paid for from the refund.
+- If no schools clash among the player's techniques and their prerequisites, no removed technique
+  could be paid for by giving up lower priorities that need steps bought. That holds however few
+  priorities are stated.
 - A step is only bought if a kept technique needs it.
+- The changes list every technique that was lost or gained, and none as lost or gained that wasn't.
+  Each has its exact refund or cost, and together they come to the whole refund.
+- A removed technique is blamed on a real clash with the new build, or on a shortfall that is just
+  what putting it back would take beyond the refund.
+- If there are any changes, the notice has a line for each, which contains its techniques' names and
+  its refund or cost, and then a line that contains the whole refund.
 
-It's also proved that one `Batch` never converts the same id twice. Nothing is remembered between
-runs, so apply each result only once.
+`Batch.convert`, which the command calls, returns just what `convert` does, so all of that holds for
+it too. It refuses only an unsound character or an id that it has converted, never converts an id
+twice, and is left as it was by a refusal. Nothing is remembered between runs, so apply each result
+only once.
+
+`Update` is refused if its mapping names an unknown technique or leaves an old one with nowhere to
+go, or if a new technique needs schools that exclude each other, and for no other reason.
 
 ## What's only tested
 
-- Which techniques win when not all can stay. The tests compare that with a model that tries every
-  build. NOTES.md gives the order, and the cases where the library's choice isn't the best possible.
-- The list of changes, the notice, the order of the build, and reading and writing JSON.
-- That mistaken trees, mappings and histories are refused, and that sound ones are converted without
-  a panic.
+- Which techniques win when schools clash, and among those of equal priority. The tests compare that
+  with a model that tries every build, for players who rank everything, one school, a few techniques
+  or nothing. Where a clash and a shortage of refunds meet, the library's choice isn't always the
+  best, as NOTES.md says. There the tests ask for the best build on a fixed set of updates, and on
+  others that a better one is only missed in that way.
+- The rest of the notice's wording. The proof says what a line contains, and not that the rest of it
+  is right, so a model works out the whole text for drawn updates.
+- The rest of the changes: their order, that none is repeated, which kept techniques are listed, and
+  `has_moved`, `is_dearer`, `needed_by`, `missing` and `steps_cost`.
+- That the build lists prerequisites first.
+- That mistaken trees are refused and sound ones accepted, that making a `Tree` or an `Update`
+  doesn't panic, and which mistake a refusal names.
+- The command: reading and writing JSON, what it prints, and its exit codes.
+
+## What's checked at run time
+
+Making a `Tree` panics if the graph library's ordering leaves out a technique, or puts one before
+its prerequisites. The proofs about `convert` start from a `Tree` that got past that.
