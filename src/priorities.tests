@@ -89,3 +89,46 @@ test "one costly step in the main style doesn't sink more of a second style, unl
   expect kept(change, history) == "beak claw fist short wing"
   expect kept(change, history, [:school("tiger")]) == "claw fist long pounce"
 }
+
+// Ten techniques that have the same price and prerequisites.
+fn forms(points: Amount, requires: Str, school: Str = "tiger") -> List<(Text, tree.Technique)> {
+  List.filled_by(10, at => technique("f{at}", points, requires, school))
+}
+
+fn bought_forms(points: Amount) -> List<Purchase> {
+  List.filled_by(10, at => bought("f{at}", points))
+}
+
+const all_forms = "f0 f1 f2 f3 f4 f5 f6 f7 f8 f9"
+
+test "one technique's cheaper step doesn't cost the player ten that share another" {
+  after = design(
+    forms(0, "root") + [technique("root", 4), technique("step", 3), technique("jab", 0, "step")]
+  )
+  history = bought_forms(0) + [bought("jab", 4)]
+  expect kept(update(after, after), history, [:school("tiger")]) == "{all_forms} root"
+}
+
+test "ten techniques aren't sold for one because they rest on a dear one that stays anyway" {
+  after = design(
+    forms(1, "base short")
+      + [technique("base", 30), technique("short", 1)]
+      + [technique("long", 10), technique("jab", 1, "long")]
+  )
+  history = bought_forms(1) + [bought("base", 30), bought("jab", 1)]
+  expect kept(update(after, after), history) == "base {all_forms} short"
+}
+
+test "one technique's new step doesn't shut out a whole second style, unless it's asked for" {
+  tiger = List.filled_by(10, at => technique("t{at}", 2))
+  after = design(
+    forms(2, "", "snake")
+      + tiger
+      + [technique("leap", 0, school: "crane"), technique("jab", 1, "leap")],
+    ["crane snake"],
+  )
+  history = bought_forms(2) + tiger.map(((id, _)) => bought(id, 2)) + [bought("jab", 1)]
+  all_tiger = all_forms.replace("f", "t")
+  expect kept(update(after, after), history) == "{all_forms} {all_tiger}"
+  expect kept(update(after, after), history, [:school("tiger")]) == "jab leap {all_tiger}"
+}
