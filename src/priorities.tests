@@ -132,3 +132,17 @@ test "one technique's new step doesn't shut out a whole second style, unless it'
   expect kept(update(after, after), history) == "{all_forms} {all_tiger}"
   expect kept(update(after, after), history, [:school("tiger")]) == "jab leap {all_tiger}"
 }
+
+test "a clash that the player has no view on doesn't cost them the one technique that they named" {
+  after = design(
+    forms(1, "") + [
+      technique("wing", 2, school: "crane"),
+      technique("step", 5, school: "snake"),
+      technique("favorite", 0, "step", school: "snake"),
+    ],
+    ["tiger crane"],
+  )
+  history = bought_forms(1) + [bought("wing", 2), bought("favorite", 0)]
+  expect kept(update(after, after), history) == all_forms
+  expect kept(update(after, after), history, [:technique("favorite")]) == "favorite step wing"
+}
