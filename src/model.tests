@@ -151,38 +151,38 @@ test "with few priorities and both in play, the first 2,000 worlds get the promi
   World.with_wishes(u64(each(0..2_000)), each(Wishes.all)).expect_promised_build()
 }
 
-// NOTES.md allows the library to miss a better build in just this way: the gain is paid for by a
-// standing technique, which only some lower priority would have pushed out.
-fn World.needs_a_lower_rival(self, build: [Text], better: [Text]) -> Bool {
-  gained = @learned().filter(id => better.has(id) and not build.has(id))
-  best_tier = gained.map(id => @tier(id)).min() else return false
-  wanted = gained.filter(id => @tier(id) == best_tier)
-  in_both = build.filter(id => better.has(id))
-  pushed_out = @learned().filter(id => @stands(id) and not better.has(id))
-  pushed_out.any(loser => {
-    wanted.any(id => not @has_clash(@with_prerequisites(in_both + [id, loser])))
-  })
+// How many learned techniques the build keeps at each priority, starting with the highest.
+fn World.kept_counts(self, build: [Text]) -> List<Int> {
+  tiers = build.filter(id => @has_learned(id)).map(id => @tier(id))
+  List.filled_by(@character.priorities.size + 1, tier => tiers.count(each => each == tier))
 }
 
-test "with both in play, a better build is missed only if it needs a lower rival" (seed: u64) {
-  world = World.with_wishes(seed, each(Wishes.all))
-  build = world.converted()
-  expect world.fair_builds(world.learned()).has(build)
-  expect world.builds_better_than(build).all(better => world.needs_a_lower_rival(build, better))
+// This knows nothing of how the library breaks ties.
+fn World.expect_to_keep_the_most(self) {
+  (build, fair_builds) = (@converted(), @fair_builds(@learned()))
+  expect fair_builds.has(build)
+  expect @kept_counts(build) == fair_builds.map(other => @kept_counts(other)).max()
 }
 
-// Drawn worlds seldom reach that case, so here are some that do. In the last, the standing
-// technique is pushed out either way, but by a dearer rival than it need be.
-test "worlds where a better build needs a lower rival" {
+test "no fair build keeps more, at the highest priority where the two differ" (seed: u64) {
+  World(seed).expect_to_keep_the_most()
+  World.with_wishes(seed, each(Wishes.all)).expect_to_keep_the_most()
+}
+
+test "the first 1,000 worlds keep the most" {
+  set_time_limit(120s)
+  World.with_wishes(u64(each(0..1_000)), each(Wishes.all)).expect_to_keep_the_most()
+}
+
+// Drawn worlds seldom reach this case.
+test "worlds where a priority is paid for by letting a lower one push out a school" {
   (seed, wishes) = each(
     (10_737, Wishes.one_technique),
     (34_102, :one_school),
     (8_783, :a_mix),
     (667_496, :one_school),
   )
-  world = World.with_wishes(u64(seed), wishes)
-  build = world.converted()
-  expect world.builds_better_than(build) is [better] and world.needs_a_lower_rival(build, better)
+  World.with_wishes(u64(seed), wishes).expect_to_keep_the_most()
 }
 
 test "an update that changes nothing leaves a converted character alone" (seed: u64) {
