@@ -21,8 +21,8 @@ SPEC.md leaves these open. Each has the answer that the program gives today.
 3. I'm never charged again for a technique that I keep, and if it now costs less than I paid, the
    difference goes into my refunds.
 4. A technique that needs nothing bought stays, unless its schools clash with my new build.
-5. I lose a technique only if it clashes with my new build or my refunds can't pay for it, and my
-   priorities decide which ones stay.
+5. I lose a technique only if it clashes with my new build or my refunds can't pay for it. My
+   priorities decide which ones stay, and among equals I keep as many as can be found.
 6. My refunds are only spent on steps that a technique I keep requires, at their listed price.
 7. My notice accounts for every technique that I lost or gained, and for my whole refund.
 
@@ -34,17 +34,20 @@ SPEC.md leaves these open. Each has the answer that the program gives today.
 - Steps are bought whenever refunds can pay for them. A player can't ask for the points instead.
 - A technique takes the first priority that names it or its old school, and a merged one takes the
   best of its learned parts. A priority that the player never learned has no effect.
-- Techniques of equal priority, such as all those not ranked, go by school: first the new school
-  where the player knows the most, then the one where they paid the most points, then the one with
-  their oldest purchase. Within a school, the one that takes the fewest points with its
-  prerequisites goes first, then the oldest. If putting points before schools would keep more
-  techniques, at the highest priority where the two counts differ, that is done instead. This is a
-  rule of thumb, and some other choice may keep more, even of a school that the player named.
+- The best build keeps the most techniques of the first priority, then the most of the second, and
+  so on, with those that aren't ranked last. A merged technique counts as one.
+- Among builds that keep equally many, the main style is favored: first the new school where the
+  player knows the most, then the one where they paid the most points, then the one with their
+  oldest purchase. Within a school, the technique that takes the fewest points with its
+  prerequisites goes first, then the oldest. If that order doesn't keep the most, and putting points
+  before schools does, that is done instead. Where a clash and a shortage of refunds meet, such a
+  tie may go either way.
 - A higher priority wins a clash between schools only if it can then be paid for. Otherwise the
   lower one stays, so that the player doesn't lose both.
-- When exclusions and a shortage of refunds meet, not every build is tried, since their number grows
-  exponentially. So a priority may be lost that could have been paid for by letting some lower
-  priority push out another school. That happens in about 1 in 20,000 of the tests' random updates.
+- A lower priority wins a clash if the loser's refund is needed to keep something higher than both.
+- A technique is in doubt if it needs a step bought or is in a clash. If more than 8 techniques and
+  their steps are in doubt, not every build is tried, since their number grows exponentially. The
+  build may then fall short of the best.
 - A history needn't be legal in the old tree. Its missing prerequisites count as new steps.
 - A tree is refused if it names an unknown school or prerequisite, has a cycle, or has a school that
   excludes itself. The new tree is also refused if a technique needs schools that exclude each other.

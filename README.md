@@ -24,7 +24,8 @@ the last file is left out, it reads the characters from standard input.
 
 It exits with 1 if it refused some characters. Each is reported on standard error by its line, and
 the others are still converted. It exits with 2 if the update has a mistake, or a file can't be read
-or the output written. 100,000 characters with about 90 techniques each take just over a minute.
+or the output written. 100,000 characters with about 90 techniques each take about three minutes if
+most of them lose something.
 
 ## The files
 
@@ -102,11 +103,10 @@ go, or if a new technique needs schools that exclude each other, and for no othe
 
 ## What's only tested
 
-- Which techniques win when schools clash, and among those of equal priority. The tests compare that
-  with a model that tries every build, for players who rank everything, one school, a few techniques
-  or nothing. Where a clash and a shortage of refunds meet, the library's choice isn't always the
-  best, as NOTES.md says. There the tests ask for the best build on a fixed set of updates, and on
-  others that a better one is only missed in that way.
+- That the build keeps as much as it can, and which techniques win a clash or a tie. For small
+  characters, the tests compare that with a model that tries every build, for players who rank
+  everything, one school, a few techniques or nothing. For large ones the search has a limit, as
+  NOTES.md says. It's tested to find the best count on a fixed set with 40 techniques in doubt.
 - The rest of the notice's wording. The proof says what a line contains, and not that the rest of it
   is right, so a model works out the whole text for drawn updates.
 - The rest of the changes: their order, that none is repeated, which kept techniques are listed, and

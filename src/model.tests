@@ -61,21 +61,21 @@ fn World.points_to_keep(self, id: Text) -> Int {
   @with_prerequisites([id]).sum(step => @charge(step).points)
 }
 
+// How many learned techniques the build keeps at each priority, starting with the highest.
+fn World.kept_counts(self, build: [Text]) -> List<Int> {
+  tiers = build.filter(id => @has_learned(id)).map(id => @tier(id))
+  List.filled_by(@character.priorities.size + 1, tier => tiers.count(each => each == tier))
+}
+
 // The build that NOTES.md promises when some techniques have equal priority.
 fn World.promised_build(self) -> List<Text> {
   learned = @learned()
   by_style = learned.sorted_by(id => (@tier(id), @style(id), @points_to_keep(id)))
   by_points = learned.sorted_by(id => (@tier(id), @points_to_keep(id), @style(id)))
-  (usual, cheap) = (@fair_builds(by_style)[0], @fair_builds(by_points)[0])
-  for tier in 0..=@character.priorities.size {
-    peers = learned.filter(id => @tier(id) == tier)
-    gain = peers.count(id => cheap.has(id)) - peers.count(id => usual.has(id))
-    if gain != 0 {
-      return if gain > 0 { cheap } else { usual }
-    }
-  }
-
-  usual
+  builds = @fair_builds(by_style)
+  preferred: List<List<Text>> = [builds[0], @fair_builds(by_points)[0]]
+  most = builds.map(build => @kept_counts(build)).max()
+  (preferred + builds).filter(build => @kept_counts(build) == most)[0]
 }
 
 // The fair builds that the player would plainly rather have, however ties are broken. Each gains a
@@ -123,8 +123,6 @@ test "with both in play, the build is a fair one, however few priorities are sta
   expect fair_builds.has(world.converted())
 }
 
-// With both in play, the library doesn't search every build, and NOTES.md says when it settles for
-// another. That takes about one world in 20,000, and none of these.
 test "with both in play, the first 3,000 worlds get the best build" {
   world = World(u64(each(0..3_000)))
   expect world.converted() == world.fair_builds(world.ranked())[0]
@@ -146,15 +144,10 @@ test "with few priorities and refunds to spare, the build is the promised one" (
   world.expect_promised_build()
 }
 
+// With both in play, a tie between equally good builds may go the other way, as NOTES.md says.
 test "with few priorities and both in play, the first 2,000 worlds get the promised build" {
   set_time_limit(120s)
   World.with_wishes(u64(each(0..2_000)), each(Wishes.all)).expect_promised_build()
-}
-
-// How many learned techniques the build keeps at each priority, starting with the highest.
-fn World.kept_counts(self, build: [Text]) -> List<Int> {
-  tiers = build.filter(id => @has_learned(id)).map(id => @tier(id))
-  List.filled_by(@character.priorities.size + 1, tier => tiers.count(each => each == tier))
 }
 
 // This knows nothing of how the library breaks ties.

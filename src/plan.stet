@@ -45,6 +45,29 @@ pub fn Plan.choose(tree: Tree, holdings: Holdings, ranked: [TechniqueId]) -> Pla
   best
 }
 
+// The plan that settles any clash in favor of the `proposed` techniques. It's none if they can't
+// all be had. Otherwise the refunds are spent in order, so `ranked` has to favor them too.
+pub fn Plan.following(
+  proposed: Set<TechniqueId>,
+  tree: Tree,
+  holdings: Holdings,
+  ranked: [TechniqueId],
+) -> Plan? {
+  from tree
+  proved require tree.has_all(ranked)
+  claim never panics
+  claim if result is some(plan) { plan.is_fair(tree, holdings, ranked) }
+  claim if result is some(plan) and can_coexist(tree, ranked) {
+    spends_in_order(plan.build, holdings, ranked)
+  }
+
+  standing = find_standing(tree, holdings, ranked)
+  in_order = try Plan.around([], tree, holdings, ranked, standing)
+  loser = ranked.first_where(id => in_order.build.rules_out(id)) else return in_order
+  proof clash_is_real(in_order.build, ranked, loser)
+  Plan.around(ranked.filter(id => proposed.has(id)), tree, holdings, ranked, standing)
+}
+
 // Whether the highest priority that only one of the two plans keeps is in this one.
 fn Plan.keeps_higher_than(self, other: Plan, ranked: [TechniqueId]) -> Bool {
   ranked.first_where(id => @keeps(id) != other.keeps(id)) is some(id) and @keeps(id)
@@ -100,7 +123,7 @@ fn Plan.around(
 
 // The techniques that need nothing bought. This looks at all of their prerequisites, and not just
 // those that some build lacks, since sharing another's new step doesn't make a technique stand.
-fn find_standing(tree: Tree, holdings: Holdings, ranked: [TechniqueId]) -> List<TechniqueId> {
+pub fn find_standing(tree: Tree, holdings: Holdings, ranked: [TechniqueId]) -> List<TechniqueId> {
   proved require tree.has_all(ranked)
   claim never panics
   claim lists_standing(result, tree, holdings, ranked)

@@ -105,7 +105,8 @@ test "a lower priority that shares a winner's new step needn't be kept for it to
   expect plan(after, history) == ("claw step", price(0))
 }
 
-test "a clash isn't handed to the lower priority just to free the other's refund" {
+// Finding such a trade is left to search.stet.
+test "a quick plan doesn't hand a clash to the lower priority to free the other's refund" {
   after = design(
     [
       technique("step", 3, school: "snake"),

@@ -6,6 +6,7 @@ import ./character { Character, Priority, Purchase }
 import ./holdings { Holdings, has_learned, learned_are_in_tree, total_of }
 import ./plan { Plan, can_coexist, shares_kept, spends_in_order, stands }
 import ./price { Amount }
+import ./search { find_better }
 import ./tree { SchoolId, TechniqueId, Tree }
 import ./update { Update }
 
@@ -21,7 +22,7 @@ type Candidate {
 type Style { known: Size = 0, points: Amount = 0 }
 
 // The plan that best serves the character's priorities. Within a tier, the main style goes first,
-// unless taking the cheapest techniques first would keep more of them.
+// unless another choice would keep more techniques.
 pub fn best_plan(update: Update, character: Character, holdings: Holdings) -> Plan {
   proved require character.fits(update.old_tree) and holdings.agrees_with(update, character.history)
   claim never panics
@@ -38,7 +39,38 @@ pub fn best_plan(update: Update, character: Character, holdings: Holdings) -> Pl
   cheapest_first = plan_for(update.new_tree, holdings, by_price)
   proof order_follows_priorities(cheapest_first.build, update, character, holdings, by_price)
   keeps_more = count_by_tier(cheapest_first, by_price) > count_by_tier(main_style_first, by_price)
-  if keeps_more { cheapest_first } else { main_style_first }
+  quick = if keeps_more { cheapest_first } else { main_style_first }
+
+  // Those orders look at one technique at a time, so they miss what several have in common.
+  improved(quick, update, character, holdings, by_school) else quick
+}
+
+// A plan that keeps more than the quick one, if the search finds one.
+fn improved(
+  quick: Plan,
+  update: Update,
+  character: Character,
+  holdings: Holdings,
+  by_school: [Candidate],
+) -> Plan? {
+  from update
+  proved require are_the_learned(by_school, holdings)
+    and have_their_tiers(by_school, update, character)
+  proved require update.new_tree.has_all(holdings.learned.keys())
+  claim never panics
+  claim if result is some(plan) {
+    plan.is_fair(update.new_tree, holdings, holdings.learned.keys())
+  }
+
+  claim if result is some(plan) { spends_by_priority(plan.build, update, character, holdings) }
+
+  ranked = by_school.map(each => each.id)
+  tiers = by_school.chunks_by(each => each.tier).map(tier => tier.map(each => each.id))
+  proposed = try find_better(quick, update.new_tree, holdings, ranked, tiers)
+  by_proposal = by_school.sorted_by(each => (each.tier, not proposed.has(each.id)))
+  plan = try plan_following(proposed, update.new_tree, holdings, by_proposal)
+  proof order_follows_priorities(plan.build, update, character, holdings, by_proposal)
+  plan
 }
 
 // How many techniques the plan keeps in each tier, starting with the best.
@@ -54,6 +86,21 @@ fn plan_for(tree: Tree, holdings: Holdings, ranked: [Candidate]) -> Plan {
   claim spends_as_ranked(result.build, holdings, ranked)
 
   Plan.choose(tree, holdings, ranked.map(each => each.id))
+}
+
+fn plan_following(
+  proposed: Set<TechniqueId>,
+  tree: Tree,
+  holdings: Holdings,
+  ranked: [Candidate],
+) -> Plan? {
+  from tree
+  proved require are_the_learned(ranked, holdings) and tree.has_all(holdings.learned.keys())
+  claim never panics
+  claim if result is some(plan) { plan.is_fair(tree, holdings, holdings.learned.keys()) }
+  claim if result is some(plan) { spends_as_ranked(plan.build, holdings, ranked) }
+
+  Plan.following(proposed, tree, holdings, ranked.map(each => each.id))
 }
 
 // The candidates are in order of purchase, which a stable sort keeps as the last tie-breaker.

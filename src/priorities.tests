@@ -146,3 +146,36 @@ test "a clash that the player has no view on doesn't cost them the one technique
   expect kept(update(after, after), history) == all_forms
   expect kept(update(after, after), history, [:technique("favorite")]) == "favorite step wing"
 }
+
+test "of two shared steps that would keep equally many, the main style's is bought" {
+  (main_style, expected) = each(("tiger", "claw crouch maul"), ("crane", "beak leap wing"))
+  after = design([
+    technique("step", 3, school: main_style),
+    technique("jab", 0, "step", school: main_style),
+    technique("crouch", 4),
+    technique("claw", 0, "crouch"),
+    technique("maul", 0, "crouch"),
+    technique("leap", 4, school: "crane"),
+    technique("wing", 0, "leap", school: "crane"),
+    technique("beak", 0, "leap", school: "crane"),
+  ])
+  history = ["claw", "maul", "wing", "beak"].map(id => bought(id, 0)) + [bought("jab", 4)]
+  expect kept(update(after, after), history) == expected
+}
+
+test "if taking the cheapest first keeps the most, no other build is put in its place" {
+  after = design([
+    technique("fist", 0),
+    technique("palm", 0),
+    technique("crouch", 3),
+    technique("claw", 0, "crouch"),
+    technique("hop", 1, school: "crane"),
+    technique("wing", 0, "hop", school: "crane"),
+    technique("leap", 2, school: "crane"),
+    technique("beak", 0, "leap", school: "crane"),
+    technique("coil", 1, school: "snake"),
+    technique("fang", 0, "coil", school: "snake"),
+  ])
+  history = ["palm", "claw", "wing", "beak", "fang"].map(id => bought(id, 0)) + [bought("fist", 3)]
+  expect kept(update(after, after), history) == "coil fang fist hop palm wing"
+}

@@ -1,0 +1,268 @@
+// Looks for the choice of techniques that loses the fewest. It decides on one at a time, and
+// carries along a draft for each way of deciding. Its answer is only a proposal, which plan.stet
+// turns into a build, so the guarantees don't rest on it.
+import bitset { BitSet }
+import ./build { Build }
+import ./holdings { Holdings }
+import ./plan { Plan, find_standing }
+import ./price { Price }
+import ./tree { SchoolId, TechniqueId, Tree }
+
+// Each decision can double the drafts, so only this many are carried along. That's all of them if
+// no more than 8 techniques and steps are in doubt.
+const max_drafts = 256
+
+// A technique that the player has learned, or a step that one of those needs. Each BitSet in this
+// module holds positions in the list of items.
+type Item {
+  charge: Price,
+  dependents: BitSet,  // What's lost if it's given up, including itself.
+  rivals: BitSet,      // What's lost if it's kept.
+}
+
+type Search {
+  items: List<Item>,    // Each comes after its prerequisites.
+  tiers: List<BitSet>,  // The learned techniques of each priority, starting with the highest.
+  learned: BitSet,
+  standing: BitSet,
+  to_beat: Losses,
+}
+  claim are_below(@standing, @items.size)
+  claim every item in @items { item.is_within(@items.size) }
+
+// How many techniques are lost in each tier. Lower is better, in the first tier that differs.
+type Losses = List<Size>
+
+type Draft {
+  given_up: BitSet,
+  losses: Losses,
+  refund: Price,     // What's left of the budget after the items that have been kept so far.
+  shortfall: Price,  // What would be lacking if nothing more were given up.
+}
+
+// The learned techniques to keep, or none if it finds no choice with lower losses than the plan's.
+// `tiers` is `ranked`, split by priority. Of equally good choices, it favors what's ranked first.
+pub fn find_better(
+  plan: Plan,
+  tree: Tree,
+  holdings: Holdings,
+  ranked: [TechniqueId],
+  tiers: [List<TechniqueId>],
+) -> Set<TechniqueId>? {
+  proved require tree.has_all(ranked)
+  claim never panics
+
+  standing = find_standing(tree, holdings, ranked)
+
+  // What stands is paid for first, so that a draft that can't be paid for is dropped early.
+  ids = with_prerequisites(tree, standing + ranked)
+  tier_positions = tiers.map(tier => positions_in(ids, tier))
+  search = Search {
+    items: list_items(tree, holdings, ids.keys()),
+    tiers: tier_positions,
+    learned: positions_in(ids, ranked),
+    standing: positions_in(ids, standing),
+    to_beat: count_losses(
+      tier_positions,
+      positions_in(ids, ranked.filter(id => not plan.keeps(id))),
+    ),
+  }
+
+  drafts = search.complete(Draft {
+    given_up: BitSet(),
+    losses: count_losses(tier_positions, BitSet()),
+    refund: holdings.budget,
+    shortfall: holdings.total_charge(tree, ids).excess_over(holdings.budget),
+  })
+
+  best = try drafts.min_by(draft => (draft.losses, ranked.map(id => draft.gives_up(ids, id))))
+  Set.of(ranked.filter(id => not best.gives_up(ids, id)))
+}
+
+fn Draft.gives_up(self, ids: Set<TechniqueId>, id: TechniqueId) -> Bool {
+  ids.position(id) is some(at) and @given_up.has(at)
+}
+
+// The goals in order, each preceded by those of its prerequisites that haven't come yet.
+fn with_prerequisites(tree: Tree, goals: [TechniqueId]) -> Set<TechniqueId> {
+  proved require tree.has_all(goals)
+  claim never panics
+  claim every id in result { tree.techniques.has(id) }
+
+  nothing = Build.empty(tree)
+  var ids = Set<TechniqueId>()
+  for goal in goals {
+    invariant every id in ids { tree.techniques.has(id) }
+
+    if ids.has(goal) { continue }
+    ids.extend(tree.in_learning_order(nothing.route_to(goal).difference(ids)))
+  }
+
+  ids
+}
+
+fn list_items(tree: Tree, holdings: Holdings, ids: [TechniqueId]) -> List<Item> {
+  proved require tree.has_all(ids)
+  claim never panics
+  claim result.size == ids.size and every item in result { item.is_within(ids.size) }
+
+  nothing = Build.empty(tree)
+  var needing_technique = Map<TechniqueId, BitSet>(), needing_school = Map<SchoolId, BitSet>()
+  for at, id in ids {
+    invariant every done in ids[..at] { needing_technique.has(done) }
+    invariant every _, positions in needing_technique { are_below(positions, ids.size) }
+    invariant every _, positions in needing_school { are_below(positions, ids.size) }
+
+    add_to_each(edit needing_technique, nothing.route_to(id), at)
+    add_to_each(edit needing_school, tree.schools_needed[id], at)
+  }
+
+  ids.map(id => Item {
+    charge: holdings.charge(tree, id),
+    dependents: needing_technique[id],
+    rivals: find_rivals(tree, tree.schools_needed[id], needing_school),
+  })
+}
+
+fn add_to_each(edit sets: Map<Text, BitSet>, keys: Set<Text>, position: Size) {
+  claim every key: Text { sets.has(key) == ((old sets).has(key) or keys.has(key)) }
+  claim every key, set in sets {
+    every at: Int {
+      if set.has(at) {
+        at == position or ((old sets).get(key) is some(before) and before.has(at))
+      }
+    }
+  }
+
+  for key in keys { sets.get_or_insert(key, BitSet()).add(position) }
+}
+
+fn find_rivals(
+  tree: Tree,
+  schools: Set<SchoolId>,
+  needing_school: Map<SchoolId, BitSet>,
+) -> BitSet {
+  claim every at: Int {
+    if result.has(at) {
+      any _, positions in needing_school { positions.has(at) }
+    }
+  }
+
+  var rivals = BitSet()
+  for other, positions in needing_school {
+    if schools.any(school => tree.excludes(school, other)) { rivals.add_all(positions) }
+  }
+
+  rivals
+}
+
+fn positions_in(ids: Set<TechniqueId>, wanted: [TechniqueId]) -> BitSet {
+  claim are_below(result, ids.size)
+
+  BitSet.of(wanted.filter_map(id => ids.position(id)))
+}
+
+fn count_losses(tiers: [BitSet], given_up: BitSet) -> Losses {
+  tiers.map(tier => tier.count_shared(given_up))
+}
+
+// Decides on every item. The drafts that are left are legal, paid for and better than `to_beat`.
+fn Search.complete(self, take start: Draft) -> List<Draft> {
+  claim never panics
+
+  var drafts: List<Draft> = [start]
+  for at, item in @items {
+    var next = List<Draft>()
+    for draft in take drafts {
+      if draft.given_up.has(at) {
+        next.push(draft)
+        continue
+      }
+
+      if @give_up(draft, item.dependents) is some(without) { next.push(without) }
+      if @keep(draft, item) is some(kept) { next.push(kept) }
+    }
+
+    drafts = most_promising(next)
+  }
+
+  drafts
+}
+
+fn Search.keep(self, take draft: Draft, item: Item) -> Draft? {
+  proved require item.is_within(@items.size)
+  claim never panics
+
+  if not draft.refund.covers(item.charge) { return none }
+  draft.refund = draft.refund.excess_over(item.charge)
+  if draft.given_up.has_all(item.rivals) { draft } else { @give_up(draft, item.rivals) }
+}
+
+// Returns none if that leads nowhere, since giving up more never mends either fault.
+fn Search.give_up(self, draft: Draft, lost: BitSet) -> Draft? {
+  proved require are_below(lost, @items.size)
+  claim never panics
+
+  var given_up = copy draft.given_up
+  given_up.add_all(lost)
+  losses = count_losses(@tiers, given_up)
+  if losses >= @to_beat or @sells_what_stands(given_up) { return none }
+
+  var shortfall = copy draft.shortfall
+  for at in lost.iter() {
+    if not draft.given_up.has(at) { shortfall = shortfall.excess_over(@items[at].charge) }
+  }
+
+  Draft { given_up, losses, refund: draft.refund, shortfall }
+}
+
+// A technique that needs nothing bought may only be lost to a rival that the player keeps.
+fn Search.sells_what_stands(self, given_up: BitSet) -> Bool {
+  claim never panics
+
+  if not given_up.has_any(@standing) { return false }
+  var left = copy @learned
+  left.remove_all(given_up)
+  for at in @standing.iter() {
+    if given_up.has(at) and not @items[at].rivals.has_any(left) { return true }
+  }
+
+  false
+}
+
+// A draft with few losses may only have put them off, so each is compared just with those that have
+// the same losses. This keeps the one that's nearest to being paid for from each such group, then
+// the second nearest from each, and so on.
+fn most_promising(take drafts: List<Draft>) -> List<Draft> {
+  claim never panics
+
+  if drafts.size <= max_drafts { return drafts }
+
+  drafts.sort_by(draft => rough_total(draft.shortfall))
+  var group_sizes = Map<Losses, Int>(), placed = List<(Int, Draft)>()
+  for draft in take drafts {
+    invariant every _, size in group_sizes { size <= placed.size }
+
+    edit place = group_sizes.get_or_insert(draft.losses, 0)
+    place += 1
+    placed.push((place, draft))
+  }
+
+  placed.sort_by(((place, draft)) => (place, draft.losses[..]))
+  placed.first_items(max_drafts).map(((_, draft)) => draft)
+}
+
+// Counts a manual as a point, which is good enough for a guess at which draft will do best.
+fn rough_total(price: Price) -> F64 {
+  var total = F64(price.points)
+  for _, count in price.manuals { total += F64(count) }
+  total
+}
+
+spec fn Item.is_within(self, size: Int) -> Bool {
+  are_below(@dependents, size) and are_below(@rivals, size)
+}
+
+spec fn are_below(positions: BitSet, size: Int) -> Bool {
+  every at: Int { at < size or not positions.has(at) }
+}
