@@ -7,8 +7,8 @@ priorities. It returns the new build, the points and manuals refunded, and a not
 
 ## The command
 
-    stet build
-    tmp/main example/old.json example/new.json example/mapping.json example/characters.jsonl --notices
+    stet build src/skill-refunds/main.stet -o tmp/skill-refunds
+    tmp/skill-refunds example/old.json example/new.json example/mapping.json example/characters.jsonl --notices
 
 begins with
 
@@ -45,12 +45,12 @@ All are JSON, and example/ has one of each. An unknown field is refused.
 
 ## The library
 
+Add it to your project with `stet add DIR studio/skill_refunds`, where DIR is this folder and the
+scope `studio` is yours to choose. skill_refunds.stet lists all that it offers.
+
 ```stet
 import json
-import ./character { Character }
-import ./conversion { convert }
-import ./tree { Design, Tree }
-import ./update { Mapping, Update }
+import studio/skill_refunds { Character, Design, Mapping, Tree, Update, convert }
 
 fn notice_for(old_json: Str, new_json: Str, mapping_json: Str, character_json: Str) -> Text {
   old_tree = Tree(json.decode_strict<Design>(old_json))
@@ -63,7 +63,7 @@ fn notice_for(old_json: Str, new_json: Str, mapping_json: Str, character_json: S
 The inputs are plain records, so they needn't come from JSON. `Tree`, `Update` and `convert` fail
 with a `TreeError`, an `UpdateError` and a `CharacterError`. Make the `Update` once, and convert any
 number of characters with it. `Batch.convert`, in src/batch.stet, also refuses a repeated character.
-Only src/main.stet touches files.
+Only the command, in src/skill-refunds/, touches files.
 
 ## What's proved
 

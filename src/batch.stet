@@ -1,5 +1,5 @@
 // Converts many characters for one update, and none of them twice.
-import ./character { Character }
+import ./character { Character, CharacterError }
 import ./conversion { Conversion, convert, is_sound }
 import ./update { Update }
 
@@ -17,7 +17,8 @@ pub fn Batch.new() -> Batch {
   Batch { converted: Set() }
 }
 
-pub fn Batch.convert(edit self, update: Update, character: Character) -> Conversion {
+pub fn Batch.convert(edit self, update: Update, character: Character) -> Conversion
+    fails AlreadyConverted | CharacterError {
   // Nobody is refunded twice.
   claim if (old @converted).has(character.id) { fails AlreadyConverted }
   claim if succeeds { @converted.has(character.id) }

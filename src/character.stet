@@ -33,7 +33,7 @@ pub CharacterError is Shown {
 }
 
 // The history needn't be legal in the old tree, since a quest may have skipped a prerequisite.
-pub fn Character.check_against(self, old_tree: Tree) {
+pub fn Character.check_against(self, old_tree: Tree) fails CharacterError {
   claim succeeds == @fits(old_tree)
 
   var seen = Set<TechniqueId>()

@@ -59,7 +59,7 @@ pub type Tree {
     total_cost(@techniques, @techniques.keys(), currency) <= Int.max_value()
   }
 
-pub fn Tree.new(take design: Design) -> Tree {
+pub fn Tree.new(take design: Design) -> Tree fails TreeError {
   claim if succeeds {
     result.schools == old design.schools and result.techniques == old design.techniques
   }

@@ -32,7 +32,8 @@ pub type Update {
 }
   claim maps_between(@mapping, @old_tree, @new_tree) and is_learnable(@new_tree)
 
-pub fn Update.new(take old_tree: Tree, take new_tree: Tree, take mapping: Mapping) -> Update {
+pub fn Update.new(take old_tree: Tree, take new_tree: Tree, take mapping: Mapping) -> Update
+    fails UpdateError {
   claim succeeds
     == (maps_between(old mapping, old old_tree, old new_tree) and is_learnable(old new_tree))
   claim if succeeds {

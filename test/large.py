@@ -1,5 +1,5 @@
 #!/usr/bin/env python3
-"""Runs the built program, $PROGRAM, on large inputs, and checks each answer from the outside.
+"""Builds the command, runs it on large inputs, and checks each answer from the outside.
 
 An argument multiplies the sizes, for timing by hand.
 """
@@ -8,6 +8,7 @@ import os
 import random
 import subprocess
 import sys
+import tempfile
 import time
 from collections import Counter
 
@@ -91,7 +92,7 @@ def check(new, character, answer):
     assert paid == total([answer["refund"]] + [purchase["paid"] for purchase in answer["build"]])
 
 
-for make in (whole_game, long_chains):
+def run(make):
     old, new, mapping, characters = make()
     files = {"old": [old], "new": [new], "mapping": [mapping], "characters": characters}
     for name, values in files.items():
@@ -100,8 +101,16 @@ for make in (whole_game, long_chains):
 
     start = time.monotonic()
     with open("out", "w") as out:
-        subprocess.run([os.environ["PROGRAM"], *files], stdout=out, check=True)
+        subprocess.run(["./skill-refunds", *files], stdout=out, check=True)
     print(f"{make.__name__}: {time.monotonic() - start:.2f} s")
     with open("out") as out:
         for character, line in zip(characters, out, strict=True):
             check(new, character, json.loads(line))
+
+
+with tempfile.TemporaryDirectory() as scratch:
+    build = ["stet", "build", "src/skill-refunds/main.stet", "-o", f"{scratch}/skill-refunds"]
+    subprocess.run(build, check=True)
+    os.chdir(scratch)
+    run(whole_game)
+    run(long_chains)

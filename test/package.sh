@@ -2,7 +2,7 @@
 # Adds the library to a new project, as a game would, and calls it from there.
 set -eu
 
-library=$(cd "$(dirname "$0")/.." && pwd)
+library=$PWD
 scratch=$(mktemp -d)
 trap 'rm -rf "$scratch"' EXIT
 

@@ -1,10 +1,16 @@
 #!/bin/sh
-# Runs the built program, $PROGRAM, on the example, and checks that lost output isn't a success.
+# Builds the command, runs it on the example, and checks that lost output isn't a success.
 set -eu
 
-example=$(dirname "$0")/../example
+example=$PWD/example
+scratch=$(mktemp -d)
+trap 'rm -rf "$scratch"' EXIT
+
+stet build src/skill-refunds/main.stet -o "$scratch/skill-refunds"
+cd "$scratch"
+
 convert() {
-  "$PROGRAM" "$example/old.json" "$example/new.json" "$example/mapping.json" "$@"
+  ./skill-refunds "$example/old.json" "$example/new.json" "$example/mapping.json" "$@"
 }
 
 convert "$example/characters.jsonl" > out

@@ -3,12 +3,8 @@ import cli
 import io
 import json { Json }
 import printf
+import skill_refunds { Batch, Character, Conversion, Design, Mapping, Tree, Update }
 import system
-import ./batch { Batch }
-import ./character { Character }
-import ./conversion { Conversion }
-import ./tree { Design, Tree }
-import ./update { Mapping, Update }
 
 // Converts characters from an old skill tree to a new one, and prints each one's new build, refund
 // and notice as a line of JSON.

@@ -1,14 +1,14 @@
 // These tests run the real main on a simulated machine, with the files in example/.
+import skill_refunds { convert }
 import server/scenarios { CommandResult, run_command, write_file }
-import ./conversion { convert }
-import ./worlds { World }
+import ../worlds { World }
 
-const old_json: Str = embed "../example/old.json"
-const new_json: Str = embed "../example/new.json"
-const mapping_json: Str = embed "../example/mapping.json"
-const characters_jsonl: Str = embed "../example/characters.jsonl"
-const converted_jsonl: Str = embed "../example/converted.jsonl"
-const notices_txt: Str = embed "../example/notices.txt"
+const old_json: Str = embed "../../example/old.json"
+const new_json: Str = embed "../../example/new.json"
+const mapping_json: Str = embed "../../example/mapping.json"
+const characters_jsonl: Str = embed "../../example/characters.jsonl"
+const converted_jsonl: Str = embed "../../example/converted.jsonl"
+const notices_txt: Str = embed "../../example/notices.txt"
 
 const lin = `{"id": "lin", "history": [{"technique": "roar", "paid": {}}]}`
 const lin_notice = "lin:\n  Roar is no longer taught. You paid nothing for it, so there's no refund.\n  No refund is due.\n"
