@@ -106,15 +106,17 @@ fn list_items(tree: Tree, holdings: Holdings, ids: [TechniqueId]) -> List<Item> 
   claim never panics
   claim result.size == ids.size and every item in result { item.is_within(ids.size) }
 
-  nothing = Build.empty(tree)
+  // Going backward, all that needs a technique is known before it's passed on to its prerequisites.
   var needing_technique = Map<TechniqueId, BitSet>(), needing_school = Map<SchoolId, BitSet>()
-  for at, id in ids {
-    invariant every done in ids[..at] { needing_technique.has(done) }
+  for at, id in reverse ids {
+    invariant every done in ids[at..] { needing_technique.has(done) }
     invariant every _, positions in needing_technique { are_below(positions, ids.size) }
     invariant every _, positions in needing_school { are_below(positions, ids.size) }
 
-    add_to_each(edit needing_technique, nothing.route_to(id), at)
-    add_to_each(edit needing_school, tree.schools_needed[id], at)
+    itself = BitSet.of([at])
+    add_to_each(edit needing_school, tree.schools_needed[id].keys(), itself)
+    add_to_each(edit needing_technique, [id], itself)
+    add_to_each(edit needing_technique, tree.techniques[id].requires, needing_technique[id])
   }
 
   ids.map(id => Item {
@@ -124,17 +126,17 @@ fn list_items(tree: Tree, holdings: Holdings, ids: [TechniqueId]) -> List<Item> 
   })
 }
 
-fn add_to_each(edit sets: Map<Text, BitSet>, keys: Set<Text>, position: Size) {
+fn add_to_each(edit sets: Map<Text, BitSet>, keys: [Text], more: BitSet) {
   claim every key: Text { sets.has(key) == ((old sets).has(key) or keys.has(key)) }
   claim every key, set in sets {
     every at: Int {
       if set.has(at) {
-        at == position or ((old sets).get(key) is some(before) and before.has(at))
+        more.has(at) or ((old sets).get(key) is some(before) and before.has(at))
       }
     }
   }
 
-  for key in keys { sets.get_or_insert(key, BitSet()).add(position) }
+  for key in keys { sets.get_or_insert(key, BitSet()).add_all(more) }
 }
 
 fn find_rivals(

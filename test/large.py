@@ -73,6 +73,15 @@ def long_chains():
     return tree(old, {}), tree(new, {"a": ["b"]}), {}, [character]
 
 
+def many_steps():
+    """One technique that gets a long chain of new steps, which nobody can pay for."""
+    old = {id: technique(id, "a", 1, []) for id in ("jab", "kick")}
+    ids = ["jab"] + [f"step{n}" for n in range(20_000 * SCALE)] + ["kick"]
+    new = old | {id: technique(id, "a", 1, [before]) for before, id in zip(ids, ids[1:])}
+    history = [{"technique": id, "paid": {"points": 1}} for id in old]
+    return tree(old, {}), tree(new, {}), {}, [{"id": "c", "history": history}]
+
+
 def total(prices):
     amounts = Counter()
     for price in prices:
@@ -114,3 +123,4 @@ with tempfile.TemporaryDirectory() as scratch:
     os.chdir(scratch)
     run(whole_game)
     run(long_chains)
+    run(many_steps)
