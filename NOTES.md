@@ -13,6 +13,18 @@ SPEC.md leaves these open. Each has the answer that the program gives today.
 4. **Does knowing one part of a merged technique earn all of it?** Yes, at no further charge.
 5. **Can a history buy one technique twice, as after a respec?** No. It lists the purchases that
    still stand. A repeat is refused, since the first payment may have been returned already.
+6. **Does "as much of each learned style" mean the most techniques, or some of every style?** The
+   most. Among equal priorities, a small style may be lost entirely to keep more of another, and one
+   technique of a higher priority outweighs any number of lower ones.
+7. **Is someone who paid above the new price refunded, even if this update didn't cut it?** Yes. One
+   who paid 8 points gets 2 back when the price goes from 5 to 6. The alternative is to refund only
+   the techniques that got cheaper.
+8. **What if a price changes currency, or a kind of manual is renamed?** The player keeps the
+   technique, pays nothing in the new currency and gets all of the old one back. Kinds of manual
+   aren't declared or mapped, so a misspelled one in the new tree refunds every player's manuals.
+9. **What if a history skipped a prerequisite, as a quest may allow?** The prerequisite counts as a
+   new step, so the technique is lost if refunds can't pay for it, even if the update only raised
+   its price. The alternative is to grant the prerequisite free.
 
 ## Rules that must always hold
 1. My new build is legal: I have every prerequisite, and no two of my schools exclude each other.
@@ -27,8 +39,7 @@ SPEC.md leaves these open. Each has the answer that the program gives today.
 7. My notice accounts for every technique that I lost or gained, and for my whole refund.
 
 ## Other rules
-- Refunds go by what was paid, never by the old tree's price. Someone who paid above the new price
-  is refunded the difference, even if this update didn't change that price.
+- Refunds go by what was paid, never by the old tree's price.
 - What was paid for the parts of a merged technique is added up, and set against its new price.
 - Points and each kind of manual are counted separately, and none stands in for another.
 - Steps are bought whenever refunds can pay for them. A player can't ask for the points instead.
@@ -48,7 +59,7 @@ SPEC.md leaves these open. Each has the answer that the program gives today.
 - A technique is in doubt if it needs a step bought or is in a clash. If more than 8 techniques and
   their steps are in doubt, not every build is tried, since their number grows exponentially. The
   build may then fall short of the best.
-- A history needn't be legal in the old tree. Its missing prerequisites count as new steps.
+- A notice says that a price has risen if it rose in any currency, even if it fell in another.
 - A tree is refused if it names an unknown school or prerequisite, has a cycle, or has a school that
   excludes itself. The new tree is also refused if a technique needs schools that exclude each other.
 - A character is refused if their history or priorities name something that isn't in the old tree.
