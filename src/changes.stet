@@ -63,7 +63,6 @@ pub fn list_changes(
   claim lists_every_gain(result, update, history, build)
   claim every currency: Currency { net_refund(result, currency) == plan.refund.amount(currency) }
 
-  proof learned_are_in_tree(update, history, holdings)
   outcome = Outcome { update, history, holdings, plan, sources: find_sources(update, history) }
   (kept, bought) = (outcome.kept(), outcome.bought())
   (removed, retired) = (outcome.removed(), outcome.retired())

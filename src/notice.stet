@@ -195,7 +195,6 @@ fn in_words(price: Price) -> Text {
   }
 
   words = list_in_words(parts)
-  prove every kind, _ in price.manuals { kinds.has(kind) }
   proof states_what_its_parts_do(words, parts, price)
   words
 }

@@ -92,8 +92,6 @@ fn with_prerequisites(tree: Tree, goals: [TechniqueId]) -> Set<TechniqueId> {
   nothing = Build.empty(tree)
   var ids = Set<TechniqueId>()
   for goal in goals {
-    invariant every id in ids { tree.techniques.has(id) }
-
     if ids.has(goal) { continue }
     ids.extend(tree.in_learning_order(nothing.route_to(goal).difference(ids)))
   }

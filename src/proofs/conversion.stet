@@ -86,20 +86,11 @@ proof fn follows_the_same(
 
   (tree, history) = (update.new_tree, character.history)
   charges_agree(update, history, holdings)
-  prove every id: TechniqueId { conversion.has(id) == build.techniques.has(id) }
   prove every id: TechniqueId {
     if needs_a_step(update, history, id) { not stands(tree, holdings, id) }
   }
 
   prove every ids: Set<TechniqueId> {
     if is_affordable(update, history, ids) { holdings.can_afford(tree, ids) }
-  }
-
-  prove every ids: Set<TechniqueId> {
-    every wanted in ids {
-      if conversion.could_trade_for(wanted, ids, update, character) {
-        is_trade_up(ids, wanted, build, update, character, holdings)
-      }
-    }
   }
 }

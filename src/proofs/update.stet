@@ -37,9 +37,4 @@ spec fn stays_within(tree: Tree, schools: Set<SchoolId>, id: TechniqueId) -> Boo
 proof fn prerequisites_stay_within(tree: Tree, schools: Set<SchoolId>, id: TechniqueId) {
   require has_schools_of(schools, tree.schools_needed, id)
   claim stays_within(tree, schools, id)
-
-  own = tree.schools_needed[id]
-  prove every other in tree.techniques[id].requires {
-    has_schools_of(own, tree.schools_needed, other)
-  }
 }
