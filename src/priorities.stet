@@ -45,7 +45,8 @@ pub fn best_plan(update: Update, character: Character, holdings: Holdings) -> Pl
   improved(quick, update, character, holdings, by_school) else quick
 }
 
-// A plan that keeps more than the quick one, if the search finds one.
+// A plan that keeps more than the quick one, if the search finds one. That its proposal can be
+// built is only tested, so one that can't is dropped, and the player still gets a build.
 fn improved(
   quick: Plan,
   update: Update,
