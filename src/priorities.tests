@@ -1,4 +1,4 @@
-import ./samples { bought, design, player, technique, update }
+import ./samples { adding_prerequisites, bought, design, player, technique, update }
 import ./character { Purchase }
 
 // The ids in the new build, in alphabetical order.
@@ -78,7 +78,7 @@ test "one costly step in the main style doesn't sink more of a second style, unl
     technique("wing", 2, "short", school: "crane"),
     technique("beak", 2, "short", school: "crane"),
   ])
-  change = update(after, after)
+  change = adding_prerequisites(after)
   history: List<Purchase> = [
     bought("claw", 1),
     bought("fist", 0),
@@ -106,7 +106,7 @@ test "one technique's cheaper step doesn't cost the player ten that share anothe
     forms(0, "root") + [technique("root", 4), technique("step", 3), technique("jab", 0, "step")]
   )
   history = bought_forms(0) + [bought("jab", 4)]
-  expect kept(update(after, after), history, [:school("tiger")]) == "{all_forms} root"
+  expect kept(adding_prerequisites(after), history, [:school("tiger")]) == "{all_forms} root"
 }
 
 test "ten techniques aren't sold for one because they rest on a dear one that stays anyway" {
@@ -116,7 +116,7 @@ test "ten techniques aren't sold for one because they rest on a dear one that st
       + [technique("long", 10), technique("jab", 1, "long")]
   )
   history = bought_forms(1) + [bought("base", 30), bought("jab", 1)]
-  expect kept(update(after, after), history) == "base {all_forms} short"
+  expect kept(adding_prerequisites(after), history) == "base {all_forms} short"
 }
 
 test "one technique's new step doesn't shut out a whole second style, unless it's asked for" {
@@ -129,8 +129,8 @@ test "one technique's new step doesn't shut out a whole second style, unless it'
   )
   history = bought_forms(2) + tiger.map(((id, _)) => bought(id, 2)) + [bought("jab", 1)]
   all_tiger = all_forms.replace("f", "t")
-  expect kept(update(after, after), history) == "{all_forms} {all_tiger}"
-  expect kept(update(after, after), history, [:school("tiger")]) == "jab leap {all_tiger}"
+  expect kept(adding_prerequisites(after), history) == "{all_forms} {all_tiger}"
+  expect kept(adding_prerequisites(after), history, [:school("tiger")]) == "jab leap {all_tiger}"
 }
 
 test "a clash that the player has no view on doesn't cost them the one technique that they named" {
@@ -143,8 +143,9 @@ test "a clash that the player has no view on doesn't cost them the one technique
     ["tiger crane"],
   )
   history = bought_forms(1) + [bought("wing", 2), bought("favorite", 0)]
-  expect kept(update(after, after), history) == all_forms
-  expect kept(update(after, after), history, [:technique("favorite")]) == "favorite step wing"
+  expect kept(adding_prerequisites(after), history) == all_forms
+  expect kept(adding_prerequisites(after), history, [:technique("favorite")])
+    == "favorite step wing"
 }
 
 test "of two shared steps that would keep equally many, the main style's is bought" {
@@ -160,7 +161,7 @@ test "of two shared steps that would keep equally many, the main style's is boug
     technique("beak", 0, "leap", school: "crane"),
   ])
   history = ["claw", "maul", "wing", "beak"].map(id => bought(id, 0)) + [bought("jab", 4)]
-  expect kept(update(after, after), history) == expected
+  expect kept(adding_prerequisites(after), history) == expected
 }
 
 test "if taking the cheapest first keeps the most, no other build is put in its place" {
@@ -177,5 +178,5 @@ test "if taking the cheapest first keeps the most, no other build is put in its 
     technique("fang", 0, "coil", school: "snake"),
   ])
   history = ["palm", "claw", "wing", "beak", "fang"].map(id => bought(id, 0)) + [bought("fist", 3)]
-  expect kept(update(after, after), history) == "coil fang fist hop palm wing"
+  expect kept(adding_prerequisites(after), history) == "coil fang fist hop palm wing"
 }

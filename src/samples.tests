@@ -47,6 +47,13 @@ pub fn update(before: Design, after: Design, entries: Str = "") -> Update {
   Update(Tree(before), Tree(after), mapping(entries))
 }
 
+// An update to this tree from one that had the same techniques, but no prerequisites.
+pub fn adding_prerequisites(after: Design) -> Update {
+  var before = copy after
+  for _, edit each in before.techniques { each.requires.clear() }
+  update(before, after)
+}
+
 pub fn bought(id: Str, points: Amount, scrolls: Amount = 0) -> Purchase {
   Purchase { technique: id, paid: price(points, scrolls) }
 }

@@ -2,7 +2,7 @@
 import random
 import ./character { Purchase }
 import ./conversion { convert }
-import ./samples { bought, design, technique, player, update }
+import ./samples { adding_prerequisites, bought, design, technique, player }
 
 // A new step, and the prices of the learned techniques that need it.
 data Branch { step: Size, prices: List<Size> }
@@ -40,7 +40,7 @@ test "a player with 40 techniques in doubt keeps the most that can be paid for" 
     }
   }
 
-  conversion = convert(update(design(techniques), design(techniques)), player(history))
+  conversion = convert(adding_prerequisites(design(techniques)), player(history))
   expect conversion.build.count(purchase => history.has(purchase))
     == most_kept(branches, branches.sum(branch => branch.prices.sum()))
 }
