@@ -5,7 +5,7 @@ import json { Json }
 import ./account { has_true_reason, is_true, lists_every_gain, lists_every_loss, net_refund }
 import ./build { Build }
 import ./changes { Change, list_changes }
-import ./character { Character, Purchase }
+import ./character { Character, Purchase, has_bought }
 import ./holdings {
   Holdings, charges_agree, fair_charge, has_learned, is_countable, paid_toward, total_paid,
 }
@@ -39,6 +39,8 @@ pub fn convert(update: Update, character: Character) -> Conversion {
   claim if succeeds { result.refunds_no_more_than(character.history) }
   claim if succeeds { result.charges_fairly(update, character.history) }
   claim if succeeds { result.keeps_what_stands(update, character.history) }
+  claim if succeeds { result.survives_repricing(update, character.history) }
+  claim if succeeds { result.records_what_steps_cost() }
   claim if succeeds { result.keeps_all_it_can(update, character.history) }
   claim if succeeds { result.follows_priorities(update, character) }
   claim if succeeds { result.buys_only_what_is_needed(update, character.history) }

@@ -50,6 +50,29 @@ pub spec fn Conversion.keeps_what_stands(self, update: Update, history: [Purchas
   }
 }
 
+// If no id or prerequisite changes, and the player's schools don't clash, they keep every technique
+// and pay for no step.
+pub spec fn Conversion.survives_repricing(self, update: Update, history: [Purchase]) -> Bool {
+  not (keeps_its_shape(update) and has_no_clash(update, history))
+    or ((every purchase in history { @has(purchase.technique) }) and every purchase in @build {
+      has_bought(history, purchase.technique) or purchase.paid.is_free()
+    })
+}
+
+// A step counts as paid just what the player is told that it cost. The build is the history for the
+// next update, which refunds no more than that, so a free step is never refunded.
+pub spec fn Conversion.records_what_steps_cost(self) -> Bool {
+  every change in @changes {
+    if change is :bought(step) {
+      every purchase in @build {
+        if purchase.technique == step.technique {
+          every currency: Currency { purchase.paid.amount(currency) == step.cost.amount(currency) }
+        }
+      }
+    }
+  }
+}
+
 // No removed technique could be put back, even with new steps, legally and within what was paid.
 pub spec fn Conversion.keeps_all_it_can(self, update: Update, history: [Purchase]) -> Bool {
   every ids: Set<TechniqueId> {
@@ -155,6 +178,15 @@ pub spec fn Conversion.keeps_only(
 
 pub spec fn Conversion.is_within(self, ids: Set<TechniqueId>) -> Bool {
   every purchase in @build { ids.has(purchase.technique) }
+}
+
+// Whether each old technique keeps its id and its prerequisites. Anything else may change.
+pub spec fn keeps_its_shape(update: Update) -> Bool {
+  every id, before in update.old_tree.techniques {
+    update.successor(id) == id
+      and update.new_tree.techniques.get(id) is some(now)
+      and now.requires == before.requires
+  }
 }
 
 // Whether one legal build could have all that the player has learned, if it could be paid for.

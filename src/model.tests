@@ -178,6 +178,40 @@ test "worlds where a priority is paid for by letting a lower one push out a scho
   World.with_wishes(u64(seed), wishes).expect_to_keep_the_most()
 }
 
+test "with skipped steps, no fair build keeps more" (seed: u64) {
+  World.with_skips(seed, each(Wishes.all)).expect_to_keep_the_most()
+}
+
+test "with skipped steps and no exclusions, the build is the promised one" (seed: u64) {
+  World.with_skips(seed, each(Wishes.all), has_exclusions: false).expect_promised_build()
+}
+
+test "with skipped steps, the first 500 worlds get the promised build" {
+  set_time_limit(120s)
+  World.with_skips(u64(each(0..500)), each(Wishes.all)).expect_promised_build()
+}
+
+// This knows nothing of what counts as skipped.
+test "new prices alone take no technique and charge for no step, whatever the history" (seed: u64) {
+  world = World.repriced(seed)
+  (learned, conversion) = (world.learned(), convert(world.update(), world.character))
+  expect conversion.build.all(each => learned.has(each.technique) or each.paid == price(0))
+
+  needed = world.with_prerequisites(learned)
+  expect world.has_clash(needed) or conversion.build.map(each => each.technique).sorted() == needed
+}
+
+test "a later update refunds nothing for a step that was given free" (seed: u64) {
+  world = World.with_skips(seed, :nothing)
+  history = convert(world.update(), world.character).build
+  retire_steps = world.after.techniques.keys().filter(id => world.was_skipped(id))
+  var later = copy world.after
+  for _, edit technique in later.techniques { technique.requires.clear() }
+
+  change = update(world.after, later, retire_steps.map(id => "{id}>").join(" "))
+  expect convert(change, player(history)).refund == price(0)
+}
+
 test "an update that changes nothing leaves a converted character alone" (seed: u64) {
   world = World(seed)
   first = convert(world.update(), world.character)

@@ -72,7 +72,7 @@ fn World.kept_line(self, id: Text) -> Line? {
 
 fn World.step_line(self, build: [Text], step: Text) -> Line {
   goals = build.filter(id => @after.techniques[id].requires.has(step)).map(id => @name(id))
-  cost = spelled(@after.techniques[step].cost)
+  cost = spelled(@charge(step))
   payment = if cost == "" { "It was free." } else { "Paid from your refunds: {cost}." }
   ["You learn {@name(step)}, as a step toward {listed(goals)}. {payment}"]
 }
@@ -168,10 +168,13 @@ test "every line of the notice is true, and none is missing" (seed: u64) {
   World(seed).expect_true_notice()
   World.with_few_renames(seed).expect_true_notice()
   World.with_wishes(seed, each(Wishes.all)).expect_true_notice()
+  World.with_skips(seed, :a_mix).expect_true_notice()
+  World.repriced(seed).expect_true_notice()
 }
 
 test "the first 1,000 worlds get true notices" {
   seed = u64(each(0..1_000))
   World(seed).expect_true_notice()
   World.with_few_renames(seed).expect_true_notice()
+  World.with_skips(seed, :nothing).expect_true_notice()
 }

@@ -80,6 +80,37 @@ pub fn World.with_few_renames(seed: u64) -> World {
   world
 }
 
+// The old tree has prerequisites too, and the history leaves many of them out.
+pub fn World.with_skips(seed: u64, wishes: Wishes, has_exclusions: Bool = true) -> World {
+  var world = World.with_wishes(seed, wishes, has_exclusions), rng = random.new(seed +% 1)
+  for index in 0..old_count {
+    for earlier in 0..index {
+      if rng.below(3) == 0 {
+        world.before.techniques["o{index}"].requires.push("o{earlier}")
+      }
+    }
+  }
+
+  world.character.history.retain(_ => rng.below(4) > 0)
+  world
+}
+
+// Only the prices change, and the character has bought techniques whatever their prerequisites.
+pub fn World.repriced(seed: u64) -> World {
+  var world = World(seed), rng = random.new(~seed)
+  world.before = world.after
+  world.mapping = Map.of(world.after.techniques.keys(), id => (id, some(id)))
+  world.character = Character { id: "mei", history: [] }
+  for id, edit each in world.after.techniques {
+    if rng.below(2) == 0 { each.cost = price(rng.below(9), rng.below(2)) }
+    if rng.below(3) == 0 {
+      world.character.history.push(bought(id, rng.below(6), rng.below(2)))
+    }
+  }
+
+  world
+}
+
 fn draw_school(edit rng: random.Rng) -> Str { ["tiger", "crane", "snake"][rng.below(3)] }
 
 // A prerequisite is left out if it would make a technique that nobody can learn.
@@ -117,9 +148,24 @@ pub fn World.sources(self, id: Text) -> List<Purchase> {
 
 pub fn World.has_learned(self, id: Text) -> Bool { not @sources(id).is_empty() }
 
+// Whether the old tree requires one technique for another, directly or not.
+fn World.led_to(self, step: Text, goal: Text) -> Bool {
+  @before.techniques[goal].requires.any(other => other == step or @led_to(step, other))
+}
+
+// Whether it's what a skipped technique becomes, and the player learned no other part of it.
+pub fn World.was_skipped(self, id: Text) -> Bool {
+  not @has_learned(id) and @mapping.any((old_id, target) => {
+    target == id and @character.history.any(purchase => @led_to(old_id, purchase.technique))
+  })
+}
+
 pub fn World.charge(self, id: Text) -> prices.Price {
   (cost, sources) = (@after.techniques[id].cost, @sources(id))
-  if sources.is_empty() { return cost }
+  if sources.is_empty() {
+    return if @was_skipped(id) { price(0) } else { cost }
+  }
+
   points = min(cost.points, sources.sum(purchase => purchase.paid.points))
   price(points, min(scrolls(cost), sources.sum(purchase => scrolls(purchase.paid))))
 }
