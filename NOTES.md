@@ -22,9 +22,6 @@ SPEC.md leaves these open. Each has the answer that the program gives today.
 8. **What if a price changes currency, or a kind of manual is renamed?** The player keeps the
    technique, pays nothing in the new currency and gets all of the old one back. Kinds of manual
    aren't declared or mapped, so a misspelled one in the new tree refunds every player's manuals.
-9. **What if a history skipped a prerequisite, as a quest may allow?** The prerequisite counts as a
-   new step, so the technique is lost if refunds can't pay for it, even if the update only raised
-   its price. The alternative is to grant the prerequisite free.
 
 ## Rules that must always hold
 1. My new build is legal: I have every prerequisite, and no two of my schools exclude each other.
@@ -35,14 +32,26 @@ SPEC.md leaves these open. Each has the answer that the program gives today.
 4. A technique that needs nothing bought stays, unless its schools clash with my new build.
 5. I lose a technique only if it clashes with my new build or my refunds can't pay for it. My
    priorities decide which ones stay, and among equals I keep as many as can be found.
-6. My refunds are only spent on steps that a technique I keep requires, at their listed price.
+6. My refunds are only spent on steps that a technique I keep requires, at their listed price. A
+   step that I skipped is free.
 7. My notice accounts for every technique that I lost or gained, and for my whole refund.
+8. If an update changes nothing but prices, and no schools clash among my techniques and their
+   prerequisites, I keep every technique and pay for no step.
+9. A step that I was given free never turns into a refund, in this update or a later one.
 
 ## Other rules
 - Refunds go by what was paid, never by the old tree's price.
 - What was paid for the parts of a merged technique is added up, and set against its new price.
 - Points and each kind of manual are counted separately, and none stands in for another.
 - Steps are bought whenever refunds can pay for them. A player can't ask for the points instead.
+- An old technique was skipped if it isn't in the history, and the old tree requires it, directly or
+  not, for one that is. What it becomes is a free step for that player, in points and manuals,
+  whatever its new price, even if it was merged, and whichever kept technique now needs it. If the
+  player learned another part of that merge, it's a learned technique.
+- A skipped step is like any other free one. It's added only if a kept technique needs it, counts as
+  paid nothing, obeys the exclusions and is reported as free. It isn't ranked or counted among the
+  techniques kept, and adds nothing to a shortfall.
+- A step that wasn't skipped costs its listed price, even where a skipped one now requires it.
 - A technique takes the first priority that names it or its old school, and a merged one takes the
   best of its learned parts. A priority that the player never learned has no effect.
 - The best build keeps the most techniques of the first priority, then the most of the second, and

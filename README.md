@@ -39,7 +39,8 @@ All are JSON, and example/ has one of each. An unknown field is refused.
   merge into one. One that isn't listed keeps its id, which then has to be in the new tree.
 - **A character** is one line, with an `id` and a `history` of `{"technique": …, "paid": PRICE}`,
   oldest first. It may have `priorities`, most wanted first, each `{"technique": …}` or
-  `{"school": …}`. All of these ids are the old tree's.
+  `{"school": …}`. All of these ids are the old tree's. A history may skip prerequisites, as a quest
+  may allow. Whatever those become is free for that player, if a kept technique needs it.
 - **A result** has the `character`, the new `build`, the `refund`, the `changes` (src/changes.stet
   describes them) and the `notice`. Save `build` as the character's history for the next update.
 
@@ -78,9 +79,14 @@ These hold for every result. src/guarantees.stet states them.
 - Each point and manual that was paid is in the build or in the refund. Nobody gets back more than
   they paid, or ends up owing, so a free technique adds nothing to a refund.
 - A kept technique counts as paid at the lesser of its new price and what was paid for it, so a
-  price rise costs nothing. A new step counts at its listed price.
-- A technique whose prerequisites, direct or not, are all learned or free is kept, unless it or one
-  of them is in a school that clashes with the new build.
+  price rise costs nothing. A new step counts at its listed price, or at nothing if the history
+  skipped it.
+- A technique whose prerequisites, direct or not, are all learned, skipped or free is kept, unless it
+  or one of them is in a school that clashes with the new build.
+- If an update changes nothing but prices, and no schools clash among the player's techniques and
+  their prerequisites, they keep every technique and pay for no step.
+- A step that's reported as free counts as paid nothing in the new build. If that build is saved as
+  the history, the step adds nothing to a later refund.
 - No removed technique could be added to the new build legally and paid for from the refund.
 - If no schools clash among the player's techniques and their prerequisites, no removed technique
   could be paid for by giving up lower priorities that need steps bought. That holds however few

@@ -3,7 +3,7 @@
 import ./build { is_needed_for }
 import ./changes { Bought, Change, Kept, Reason, Removed, Retired }
 import ./character { Purchase }
-import ./holdings { fair_charge, has_learned, paid_toward }
+import ./holdings { fair_charge, has_learned, is_waived, paid_toward }
 import ./price { Currency, Price }
 import ./tree { TechniqueId, Tree }
 import ./update { Update }
@@ -89,7 +89,11 @@ pub spec fn is_true_of_kept(kept: Kept, update: Update, history: [Purchase]) -> 
 pub spec fn is_true_of_step(step: Bought, update: Update, history: [Purchase]) -> Bool {
   not has_learned(update, history, step.technique)
     and update.new_tree.techniques.get(step.technique) is some(technique)
-    and identical(step.cost, technique.cost)
+    and if is_waived(update, history, step.technique) {
+      step.cost.is_free()
+    } else {
+      identical(step.cost, technique.cost)
+    }
 }
 
 pub spec fn is_true_of_removed(removed: Removed, update: Update, history: [Purchase]) -> Bool {

@@ -31,14 +31,32 @@ pub fn Build.route_to(self, goal: TechniqueId) -> Set<TechniqueId> {
 
   claim is_needed_for(@tree, goal, result)
 
+  @route_to_all([goal])
+}
+
+// The techniques that the build lacks for the goals, starting with the goals themselves.
+pub fn Build.route_to_all(self, goals: [TechniqueId]) -> Set<TechniqueId> {
+  proved require @tree.has_all(goals)
+  claim never panics
+  claim terminates
+  claim @can_complete(result)
+  claim every goal in goals { result.has(goal) or @techniques.has(goal) }
+  claim is_needed_for_all(@tree, goals, result)
+
   var route = Set<TechniqueId>(), visited: Size = 0
-  if not @techniques.has(goal) { route.add(goal) }
+  for at, goal in goals {
+    invariant every id in route { goals.has(id) and not @techniques.has(id) }
+    invariant every done in goals[..at] { route.has(done) or @techniques.has(done) }
+
+    if not @techniques.has(goal) { route.add(goal) }
+  }
+
   while visited < route.size {
     invariant visited <= route.size and @is_explored(route, visited)
     decreases (1 << 32) - visited  // No Set is larger than that.
     invariant every id in route { @tree.techniques.has(id) }
-    invariant route.has(goal) or @techniques.has(goal)
-    invariant is_needed_for(@tree, goal, route)
+    invariant every goal in goals { route.has(goal) or @techniques.has(goal) }
+    invariant is_needed_for_all(@tree, goals, route)
 
     technique = @tree.techniques[route.key_at(visited)]
     spec before = route
@@ -50,7 +68,7 @@ pub fn Build.route_to(self, goal: TechniqueId) -> Set<TechniqueId> {
         route.has(other) or @techniques.has(other)
       }
 
-      invariant is_needed_for(@tree, goal, route)
+      invariant is_needed_for_all(@tree, goals, route)
 
       if not @techniques.has(prerequisite) { route.add(prerequisite) }
     }
@@ -65,6 +83,13 @@ pub fn Build.route_to(self, goal: TechniqueId) -> Set<TechniqueId> {
 pub spec fn is_needed_for(tree: Tree, goal: TechniqueId, ids: Set<TechniqueId>) -> Bool {
   every other: Set<TechniqueId> {
     if tree.is_complete(other) and other.has(goal) { other.has_all(ids) }
+  }
+}
+
+// Whether no build with all of the goals could do without any of these.
+pub spec fn is_needed_for_all(tree: Tree, goals: [TechniqueId], ids: Set<TechniqueId>) -> Bool {
+  every other: Set<TechniqueId> {
+    if tree.is_complete(other) and (every goal in goals { other.has(goal) }) { other.has_all(ids) }
   }
 }
 

@@ -195,6 +195,7 @@ fn Outcome.steps(self) -> List<TechniqueId> {
 
 fn Outcome.describe_step(self, step: TechniqueId, dependents: Set<TechniqueId>) -> Change {
   proved require @plan.keeps(step)
+    and not @holdings.learned.has(step)
     and @plan.build.techniques.has_all(dependents)
     and dependents.size > 0
   claim never panics
@@ -202,7 +203,7 @@ fn Outcome.describe_step(self, step: TechniqueId, dependents: Set<TechniqueId>) 
 
   tree = @update.new_tree
   needed_by = tree.in_learning_order(dependents)
-  :bought(Bought { technique: step, needed_by, cost: tree.techniques[step].cost })
+  :bought(Bought { technique: step, needed_by, cost: @holdings.charge(tree, step) })
 }
 
 // For each new step, the techniques in the build that require it directly.

@@ -5,15 +5,16 @@ import json { Json }
 import ./account { has_true_reason, is_true, lists_every_gain, lists_every_loss, net_refund }
 import ./build { Build }
 import ./changes { Change, list_changes }
-import ./character { Character, Purchase, has_bought }
+import ./character { Character, Purchase, has_bought, is_history_in }
 import ./holdings {
-  Holdings, charges_agree, fair_charge, has_learned, is_countable, paid_toward, total_paid,
+  Holdings, charges_agree, fair_charge, has_learned, is_countable, is_waived, paid_toward,
+  total_paid, was_required,
 }
 import ./notice { tells_all, write_notice }
 import ./plan { Plan, can_coexist, stands }
 import ./price { Currency, Price }
 import ./priorities { best_plan, is_trade_up, outranks, spends_by_priority }
-import ./tree { TechniqueId, Tree }
+import ./tree { TechniqueId, Tree, prerequisites_are_in }
 import ./update { Update }
 
 pub data Conversion is Json {
@@ -68,6 +69,7 @@ pub fn convert(update: Update, character: Character) -> Conversion {
     chosen,
     holdings.learned.keys(),
   )
+  proof repricing_needs_no_step(conversion, update, character.history, holdings)
   conversion
 }
 

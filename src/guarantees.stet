@@ -32,7 +32,8 @@ pub spec fn Conversion.refunds_no_more_than(self, history: [Purchase]) -> Bool {
   }
 }
 
-// A kept technique takes the lesser of what was paid and its new cost. A new step takes its cost.
+// A kept technique takes the lesser of what was paid and its new cost. A new step takes its cost,
+// or nothing if the history skipped it.
 pub spec fn Conversion.charges_fairly(self, update: Update, history: [Purchase]) -> Bool {
   every purchase in @build {
     every currency: Currency {
@@ -128,7 +129,7 @@ pub spec fn Conversion.has(self, id: TechniqueId) -> Bool {
   any purchase in @build { purchase.technique == id }
 }
 
-// Whether these include all of their prerequisites, and each is either learned or free.
+// Whether these include all of their prerequisites, and each is learned, skipped or free.
 pub spec fn needs_nothing_bought(
   update: Update,
   history: [Purchase],
@@ -136,6 +137,7 @@ pub spec fn needs_nothing_bought(
 ) -> Bool {
   update.new_tree.is_complete(ids) and every id in ids {
     has_learned(update, history, id)
+      or is_waived(update, history, id)
       or (update.new_tree.techniques.get(id) is some(technique) and technique.cost.is_free())
   }
 }

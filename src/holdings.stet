@@ -1,4 +1,5 @@
 // What a purchase history is worth in the new tree.
+import ./build { Build }
 import ./character { CharacterError, Purchase, is_history_in }
 import ./price { Currency, Price }
 import ./tree { TechniqueId, Tree, costs_fit, total_cost }
@@ -16,6 +17,23 @@ pub spec fn is_countable(history: [Purchase]) -> Bool {
 // Whether the history has a technique that becomes `id`.
 pub spec fn has_learned(update: Update, history: [Purchase], id: TechniqueId) -> Bool {
   any purchase in history { update.successor(purchase.technique) == id }
+}
+
+// Whether the old tree requires the technique, directly or not, for one in the history. One that's
+// in the history itself counts too.
+pub spec fn was_required(old_tree: Tree, history: [Purchase], old_id: TechniqueId) -> Bool {
+  every ids: Set<TechniqueId> {
+    if old_tree.is_complete(ids) and (every purchase in history { ids.has(purchase.technique) }) {
+      ids.has(old_id)
+    }
+  }
+}
+
+// Whether a technique that the history skipped becomes `id`, and none that it bought does.
+pub spec fn is_waived(update: Update, history: [Purchase], id: TechniqueId) -> Bool {
+  not has_learned(update, history, id) and any old_id: TechniqueId {
+    update.successor(old_id) == id and was_required(update.old_tree, history, old_id)
+  }
 }
 
 // What the player paid for the techniques that become `id`.
@@ -41,6 +59,8 @@ pub spec fn fair_charge(
   cost = technique.cost.amount(currency)
   if has_learned(update, history, id) {
     min(paid_toward(update, history, id, currency), cost)
+  } else if is_waived(update, history, id) {
+    0
   } else {
     cost
   }
@@ -49,6 +69,8 @@ pub spec fn fair_charge(
 pub type Holdings {
   // Each learned technique by its new id, with all that was paid toward it, in order of purchase.
   pub readonly learned: Map<TechniqueId, Price>,
+  // The new ids of the steps that are free for this player, since their history skipped them.
+  pub readonly waived: Set<TechniqueId>,
   // All that was paid, even for techniques that are retired.
   pub readonly budget: Price,
 }
@@ -59,6 +81,7 @@ pub spec fn total_of(learned: Map<TechniqueId, Price>, currency: Currency) -> In
 }
 
 pub fn Holdings.of(update: Update, history: [Purchase]) -> Holdings {
+  proved require is_history_in(update.old_tree, history)
   claim never panics
   claim succeeds == is_countable(history)
   claim if succeeds { result.agrees_with(update, history) }
@@ -66,7 +89,7 @@ pub fn Holdings.of(update: Update, history: [Purchase]) -> Holdings {
   var learned = Map<TechniqueId, Price>(), budget = Price {}
   for at, purchase in history {
     invariant every currency: Currency { total_of(learned, currency) <= budget.amount(currency) }
-    invariant Holdings { learned, budget }.agrees_with(update, history[..at])
+    invariant are_payments_of(learned, budget, update, history[..at])
 
     budget = budget.checked_plus(purchase.paid) else fail CharacterError.payments_too_large
     id = update.successor(purchase.technique) else continue
@@ -77,27 +100,68 @@ pub fn Holdings.of(update: Update, history: [Purchase]) -> Holdings {
     learned[id] = (learned.get(id) else Price {}).plus(purchase.paid)
   }
 
-  Holdings { learned, budget }
+  Holdings { learned, waived: find_waived(update, history, learned), budget }
+}
+
+fn find_waived(
+  update: Update,
+  history: [Purchase],
+  learned: Map<TechniqueId, Price>,
+) -> Set<TechniqueId> {
+  proved require is_history_in(update.old_tree, history)
+  proved require every id: TechniqueId { learned.has(id) == has_learned(update, history, id) }
+  claim never panics
+  claim every id: TechniqueId { result.has(id) == is_waived(update, history, id) }
+
+  required = Build.empty(update.old_tree).route_to_all(history.map(purchase => purchase.technique))
+  prove every old_id: TechniqueId {
+    required.has(old_id) == was_required(update.old_tree, history, old_id)
+  }
+
+  var waived = Set<TechniqueId>()
+  for old_id in required {
+    invariant every each: TechniqueId {
+      waived.has(each)
+        == (not learned.has(each)
+          and any done in required { not _rest.has(done) and update.successor(done) == each })
+    }
+
+    if update.successor(old_id) is some(id) and not learned.has(id) { waived.add(id) }
+  }
+
+  waived
 }
 
 pub spec fn Holdings.agrees_with(self, update: Update, history: [Purchase]) -> Bool {
-  (every currency: Currency { @budget.amount(currency) == total_paid(history, currency) })
-    and (every id: TechniqueId { @learned.has(id) == has_learned(update, history, id) })
+  are_payments_of(@learned, @budget, update, history)
+    and every id: TechniqueId { @waived.has(id) == is_waived(update, history, id) }
+}
+
+spec fn are_payments_of(
+  learned: Map<TechniqueId, Price>,
+  budget: Price,
+  update: Update,
+  history: [Purchase],
+) -> Bool {
+  (every currency: Currency { budget.amount(currency) == total_paid(history, currency) })
+    and (every id: TechniqueId { learned.has(id) == has_learned(update, history, id) })
     and every id: TechniqueId {
       every currency: Currency {
         paid_toward(update, history, id, currency)
-          == if @learned.get(id) is some(paid) { paid.amount(currency) } else { 0 }
+          == if learned.get(id) is some(paid) { paid.amount(currency) } else { 0 }
       }
     }
 }
 
 // How much of the budget a technique takes up in the new build. One that the player has learned
-// takes what they paid for it or its new cost, whichever is less.
+// takes what they paid for it or its new cost, whichever is less, and one that they skipped takes
+// nothing.
 pub fn Holdings.charge(self, tree: Tree, id: TechniqueId) -> Price {
   claim every currency: Currency { result.amount(currency) == @charge_in(tree, id, currency) }
 
   cost = tree.techniques[id].cost
-  if @learned.get(id) is some(paid) { paid.capped_at(cost) } else { cost }
+  if @learned.get(id) is some(paid) { return paid.capped_at(cost) }
+  if @waived.has(id) { Price {} } else { cost }
 }
 
 pub spec fn Holdings.charge_in(self, tree: Tree, id: TechniqueId, currency: Currency) -> Int {
@@ -105,7 +169,8 @@ pub spec fn Holdings.charge_in(self, tree: Tree, id: TechniqueId, currency: Curr
 
   technique = tree.techniques.get(id) else return 0
   cost = technique.cost.amount(currency)
-  if @learned.get(id) is some(paid) { min(paid.amount(currency), cost) } else { cost }
+  if @learned.get(id) is some(paid) { return min(paid.amount(currency), cost) }
+  if @waived.has(id) { 0 } else { cost }
 }
 
 pub fn Holdings.total_charge(self, tree: Tree, ids: Set<TechniqueId>) -> Price {
@@ -140,6 +205,7 @@ pub spec fn Holdings.total_charge_in(
 // Whether having the technique in the new build takes a purchase.
 pub fn Holdings.must_buy(self, tree: Tree, id: TechniqueId) -> Bool {
   not @learned.has(id)
+    and not @waived.has(id)
     and not (tree.techniques.get(id) is some(technique) and technique.cost.is_free())
 }
 

@@ -125,7 +125,11 @@ spec fn Outcome.buys(self, change: Change, id: TechniqueId) -> Bool {
     and change is :bought(step)
     and step.technique == id
     and @update.new_tree.techniques.get(id) is some(technique)
-    and identical(step.cost, technique.cost)
+    and if @holdings.waived.has(id) {
+      step.cost.is_free()
+    } else {
+      identical(step.cost, technique.cost)
+    }
 }
 
 proof fn steps_are_listed(outcome: Outcome, steps: [TechniqueId], changes: [Change]) {

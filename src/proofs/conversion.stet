@@ -94,3 +94,85 @@ proof fn follows_the_same(
     if is_affordable(update, history, ids) { holdings.can_afford(tree, ids) }
   }
 }
+
+// With the same prerequisites as before, all that the history needs was either bought or skipped.
+proof fn repricing_needs_no_step(
+  conversion: Conversion,
+  update: Update,
+  history: [Purchase],
+  holdings: Holdings,
+) {
+  require is_history_in(update.old_tree, history) and holdings.agrees_with(update, history)
+  require conversion.keeps_what_stands(update, history)
+  require conversion.buys_only_what_is_needed(update, history)
+  require conversion.charges_fairly(update, history)
+  claim conversion.survives_repricing(update, history)
+
+  if not (keeps_its_shape(update) and has_no_clash(update, history)) { return }
+  required = update.old_tree.ids_where(id => {
+    update.old_tree.techniques.has(id) and (holdings.learned.has(id) or holdings.waived.has(id))
+  })
+
+  prove every id: TechniqueId { has_learned(update, history, id) == has_bought(history, id) }
+  learned_or_waived_was_required(update, history, required)
+  required_is_complete(update, history, required)
+  required_is_least(update, history, required)
+  prove needs_nothing_bought(update, history, required)
+  prove conversion.keeps_only(update, history, required)
+  prove conversion.is_within(required)
+  prove update.new_tree.is_compatible(required)
+  prove conversion.has_no_rival_of(update.new_tree, required)
+  prove conversion.has_all_learned(update, history, required)
+}
+
+// Whether these are just the history's techniques, with all of their prerequisites.
+spec fn are_the_required(tree: Tree, history: [Purchase], ids: Set<TechniqueId>) -> Bool {
+  every id: TechniqueId {
+    ids.has(id) == (tree.techniques.has(id) and was_required(tree, history, id))
+  }
+}
+
+proof fn learned_or_waived_was_required(
+  update: Update,
+  history: [Purchase],
+  ids: Set<TechniqueId>,
+) {
+  require is_history_in(update.old_tree, history) and keeps_its_shape(update)
+  require every id: TechniqueId {
+    ids.has(id)
+      == (update.old_tree.techniques.has(id)
+        and (has_learned(update, history, id) or is_waived(update, history, id)))
+  }
+
+  claim are_the_required(update.old_tree, history, ids)
+}
+
+proof fn required_is_complete(update: Update, history: [Purchase], required: Set<TechniqueId>) {
+  require keeps_its_shape(update) and are_the_required(update.old_tree, history, required)
+  claim update.new_tree.is_complete(required)
+
+  prerequisites_are_in(update.old_tree)
+  prove update.old_tree.is_complete(required)
+}
+
+// A build that's complete in the new tree has all that the old tree required for its techniques.
+proof fn required_is_least(update: Update, history: [Purchase], required: Set<TechniqueId>) {
+  require is_history_in(update.old_tree, history) and keeps_its_shape(update)
+  require are_the_required(update.old_tree, history, required)
+  claim every ids: Set<TechniqueId> {
+    if update.new_tree.is_complete(ids)
+        and (every purchase in history { ids.has(purchase.technique) }) {
+      ids.has_all(required)
+    }
+  } by {
+    old_part = update.old_tree.ids_where(id => update.old_tree.techniques.has(id) and ids.has(id))
+    prerequisites_are_in(update.old_tree)
+    prove every id: TechniqueId {
+      old_part.has(id) == (update.old_tree.techniques.has(id) and ids.has(id))
+    }
+
+    prove update.old_tree.is_complete(old_part)
+    prove every purchase in history { old_part.has(purchase.technique) }
+    prove old_part.has_all(required)
+  }
+}

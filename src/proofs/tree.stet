@@ -41,3 +41,13 @@ pub spec fn Tree.union(self, these: Set<TechniqueId>, those: Set<TechniqueId>) -
 
   @ids_where(id => these.has(id) or those.has(id))
 }
+
+pub proof fn prerequisites_are_in(tree: Tree) {
+  claim every _, technique in tree.techniques { tree.has_all(technique.requires) }
+
+  prove every id, technique in tree.techniques {
+    every other in technique.requires {
+      has_schools_of(tree.schools_needed[id], tree.schools_needed, other)
+    }
+  }
+}

@@ -50,8 +50,9 @@ test "on drawn updates, the command prints just what the library returns" (seed:
   })
 }
 
+// Claw is missing but adds nothing, since it's made from Rake, which this history skipped.
 test "a shortfall is written in JSON with what's missing" with scenarios {
-  reason = `"reason":{"type":"unaffordable","missing":["claw","leap"],"shortfall":{"points":7,"manuals":{}}}`
+  reason = `"reason":{"type":"unaffordable","missing":["claw","leap"],"shortfall":{"points":3,"manuals":{}}}`
   with_tool(() => {
     expect run_command("old new map", input: lin.replace("roar", "pounce")).stdout.contains(reason)
   })
