@@ -1,5 +1,5 @@
 // These tests run the real main on a simulated machine, with the files in example/.
-import skill_refunds { convert }
+import skill_refunds { Price, Purchase, convert }
 import server/scenarios { CommandResult, run_command, write_file }
 import ../worlds { World }
 
@@ -153,6 +153,59 @@ test "a mistake in the update stops the run before anyone is converted" with sce
     write_file(file, contents)
     expect run_command("old new map all")
       == CommandResult { exit_code: 2, stderr: "skill-refunds: {message}\n" }
+  })
+}
+
+// A tree that has only Fang. `listing` is empty, or a member to put before the others.
+fn fang_tree(listing: Str, manuals: Str) -> Text {
+  tree = `{LISTING "schools": {"snake": {"name": "Snake"}}, "techniques": {"fang": FANG}}`
+  fang = `{"name": "Fang", "school": "snake", "cost": {"points": 4, "manuals": MANUALS}}`
+  tree.replace("LISTING", listing).replace("FANG", fang.replace("MANUALS", manuals))
+}
+
+// Converts a player who paid 4 points and 1 jade manual for Fang.
+fn convert_fang(old_tree: Str, new_tree: Str) -> CommandResult {
+  write_file("old", old_tree)
+  write_file("new", new_tree)
+  write_file("map", "\{}")
+  bao = `{"id": "bao", "history": [{"technique": "fang", "paid": {"points": 4, "manuals": {"jade": 1}}}]}`
+  run_command("old new map", input: bao)
+}
+
+fn expect_fang_and_its_manual(run: CommandResult) {
+  expect run.exit_code == 0 and run.stderr == ""
+  conversion = json.decode_strict<Conversion>(run.stdout)
+  expect conversion.build == [Purchase { technique: "fang", paid: Price { points: 4 } }]
+  expect conversion.refund == Price { manuals: Map.of_pairs([("jade", 1)]) }
+}
+
+test "a kind of manual that its own tree doesn't list stops the run" with scenarios {
+  sound = fang_tree("", `{"jade": 1}`)
+  typo = fang_tree(`"manuals": ["iron", "jade"],`, each(`{"jaed": 1}`, `{"jade": 1, "jaed": 0}`))
+  (file, old_tree, new_tree) = each(("new", sound, typo), ("old", typo, sound))
+  message = "the cost of technique fang names jaed, which isn't a listed kind of manual"
+  with_tool(() => {
+    expect convert_fang(old_tree, new_tree)
+      == CommandResult { exit_code: 2, stderr: "skill-refunds: {file}: {message}\n" }
+  })
+}
+
+test "a tree with no list of manuals may name any kind" with scenarios {
+  old_tree = fang_tree(each("", `"manuals": ["jade"],`), `{"jade": 1}`)
+  with_tool(() => expect_fang_and_its_manual(convert_fang(old_tree, fang_tree("", `{"jaed": 1}`))))
+}
+
+test "a manual that was paid is refunded, even if no tree lists its kind" with scenarios {
+  no_kinds = fang_tree(`"manuals": [],`, "\{}")
+  old_tree = each(fang_tree("", `{"jade": 1}`), no_kinds)
+  with_tool(() => expect_fang_and_its_manual(convert_fang(old_tree, no_kinds)))
+}
+
+test "a null list of manuals is refused, and isn't taken for no list" with scenarios {
+  new_tree = fang_tree(`"manuals": null,`, `{"jaed": 1}`)
+  with_tool(() => {
+    run = convert_fang(fang_tree("", `{"jade": 1}`), new_tree)
+    expect run.exit_code == 2 and run.stdout == "" and run.stderr.contains(`new: "manuals"`)
   })
 }
 
