@@ -19,7 +19,15 @@ pub data Technique is Json {
 }
 
 // A tree as its designers wrote it, which may have mistakes.
-pub data Design is Json { schools: Map<SchoolId, School>, techniques: Map<TechniqueId, Technique> }
+pub data Design {
+  schools: Map<SchoolId, School>,
+  techniques: Map<TechniqueId, Technique>,
+  // The kinds that its costs may name. With no list, they may name any.
+  manuals: List<Text>? = none,
+}
+
+// A null may have been meant as an empty list, so reading it as no list could let a typo through.
+pub Design is Json { null_is_none = false }
 
 pub type TreeError =
   | unknown_school(technique: TechniqueId, school: SchoolId)
@@ -46,6 +54,7 @@ pub TreeError is Shown {
 pub type Tree {
   pub readonly schools: Map<SchoolId, School>,
   pub readonly techniques: Map<TechniqueId, Technique>,
+  pub readonly manuals: List<Text>?,
   // Every technique, each after its prerequisites.
   pub readonly learning_order: Set<TechniqueId>,
   // For each technique, the schools that it and all of its prerequisites belong to.
@@ -55,13 +64,16 @@ pub type Tree {
   claim lists_all_schools(@techniques, @schools_needed)
   claim every id, _ in @techniques { @learning_order.has(id) and @schools_needed.has(id) }
   claim every _, technique in @techniques { @schools.has(technique.school) }
+  claim names_only_listed_kinds(@techniques, @manuals)
   claim every currency: Currency {
     total_cost(@techniques, @techniques.keys(), currency) <= Int.max_value()
   }
 
 pub fn Tree.new(take design: Design) -> Tree fails TreeError {
   claim if succeeds {
-    result.schools == old design.schools and result.techniques == old design.techniques
+    result.schools == old design.schools
+      and result.techniques == old design.techniques
+      and result.manuals == old design.manuals
   }
 
   check_exclusions(design.schools)
@@ -76,7 +88,13 @@ pub fn Tree.new(take design: Design) -> Tree fails TreeError {
   }
 
   schools_needed = find_schools_needed(design.techniques, learning_order)
-  Tree { schools: design.schools, techniques: design.techniques, learning_order, schools_needed }
+  Tree {
+    schools: design.schools,
+    techniques: design.techniques,
+    manuals: design.manuals,
+    learning_order,
+    schools_needed,
+  }
 }
 
 fn check_exclusions(schools: Map<SchoolId, School>) {
@@ -113,6 +131,17 @@ fn check_costs(techniques: Map<TechniqueId, Technique>) {
 
   if checked_total(techniques.keys().map(id => techniques[id].cost)) is none {
     fail TreeError.costs_too_large
+  }
+}
+
+// Whether each kind of manual that a cost names, even with a count of 0, is in the list, if any.
+pub spec fn names_only_listed_kinds(
+  techniques: Map<TechniqueId, Technique>,
+  manuals: List<Text>?,
+) -> Bool {
+  listed = manuals else return true
+  every _, technique in techniques {
+    every kind, _ in technique.cost.manuals { listed.has(kind) }
   }
 }
 
