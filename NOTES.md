@@ -19,9 +19,8 @@ SPEC.md leaves these open. Each has the answer that the program gives today.
 7. **Is someone who paid above the new price refunded, even if this update didn't cut it?** Yes. One
    who paid 8 points gets 2 back when the price goes from 5 to 6. The alternative is to refund only
    the techniques that got cheaper.
-8. **What if a price changes currency, or a kind of manual is renamed?** The player keeps the
-   technique, pays nothing in the new currency and gets all of the old one back. Kinds of manual
-   aren't declared or mapped, so a misspelled one in the new tree refunds every player's manuals.
+8. **What if a price changes currency?** The player keeps the technique, pays nothing in the new
+   currency and gets all of the old one back.
 
 ## Rules that must always hold
 1. My new build is legal: I have every prerequisite, and no two of my schools exclude each other.
@@ -38,6 +37,7 @@ SPEC.md leaves these open. Each has the answer that the program gives today.
 8. If an update changes nothing but prices, and no schools clash among my techniques and their
    prerequisites, I keep every technique and pay for no step.
 9. A step that I was given free never turns into a refund, in this update or a later one.
+10. Nobody is converted with a tree whose costs name a kind of manual that its own list leaves out.
 
 ## Other rules
 - Refunds go by what was paid, never by the old tree's price.
@@ -71,6 +71,8 @@ SPEC.md leaves these open. Each has the answer that the program gives today.
 - A notice says that a price has risen if it rose in any currency, even if it fell in another.
 - A tree is refused if it names an unknown school or prerequisite, has a cycle, or has a school that
   excludes itself. The new tree is also refused if a technique needs schools that exclude each other.
+- A tree's list of manuals limits only that tree's costs, and not the other tree's. A list that is
+  `null` is refused, since it may have been meant as an empty one.
 - A character is refused if their history or priorities name something that isn't in the old tree.
 - A tree's costs, and a character's payments, have to add up to less than 2^63 in each currency.
 - If a character's id comes up again in one run after it was converted, the later record is refused.

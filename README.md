@@ -35,6 +35,12 @@ All are JSON, and example/ has one of each. An unknown field is refused.
 - **A tree** has `schools` and `techniques`, each by id. A school has a `name`, and may list the
   schools that it `excludes`, which works both ways. A technique has a `name`, a `school` and a
   `cost`, and may list the techniques that it `requires`, all of which are needed.
+- **A tree may list its kinds of manual,** as `"manuals": ["iron", "jade"]` beside its schools and
+  techniques. It's then refused if one of its costs names any other kind, even with a count of 0, and
+  the refusal names the technique and the kind. An empty list allows no kinds. A kind may be listed
+  twice, or never used. The list doesn't limit histories: a kind that was paid is still refunded.
+  Kinds aren't mapped, so **renaming one refunds it to everyone who paid it,** and only the list
+  catches a typo.
 - **The mapping** gives an old id its new one, or `null` to retire it. Several old techniques may
   merge into one. One that isn't listed keeps its id, which then has to be in the new tree.
 - **A character** is one line, with an `id` and a `history` of `{"technique": …, "paid": PRICE}`,
@@ -107,6 +113,9 @@ only once.
 `Update` is refused if its mapping names an unknown technique or leaves an old one with nowhere to
 go, or if a new technique needs schools that exclude each other, and for no other reason.
 
+No `Tree` has a cost that names a kind of manual which its own list leaves out, so nobody is
+converted with such a tree, old or new. Reading the list from JSON is only tested.
+
 ## What's only tested
 
 - That the build keeps as much as it can, and which techniques win a clash or a tie. For small
@@ -118,8 +127,8 @@ go, or if a new technique needs schools that exclude each other, and for no othe
 - The rest of the changes: their order, that none is repeated, which kept techniques are listed, and
   `has_moved`, `is_dearer`, `needed_by`, `missing` and `steps_cost`.
 - That the build lists prerequisites first.
-- That mistaken trees are refused and sound ones accepted, that making a `Tree` or an `Update`
-  doesn't panic, and which mistake a refusal names.
+- That trees with other mistakes are refused and sound ones accepted, that making a `Tree` or an
+  `Update` doesn't panic, and which mistake a refusal names.
 - The command: reading and writing JSON, what it prints, and its exit codes.
 
 ## What's checked at run time

@@ -1,4 +1,5 @@
 {
+  "manuals": ["iron", "jade"],
   "schools": {
     "tiger": {"name": "Tiger"},
     "crane": {"name": "Crane", "excludes": ["snake"]},

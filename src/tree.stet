@@ -32,6 +32,7 @@ pub Design is Json { null_is_none = false }
 pub type TreeError =
   | unknown_school(technique: TechniqueId, school: SchoolId)
   | unknown_prerequisite(technique: TechniqueId, prerequisite: TechniqueId)
+  | unknown_manual(technique: TechniqueId, kind: Text)
   | unknown_exclusion(school: SchoolId, excluded: SchoolId)
   | excludes_itself(SchoolId)
   | cycle(List<TechniqueId>)
@@ -42,6 +43,9 @@ pub TreeError is Shown {
     match self {
       :unknown_school(id, school) => "technique {id} is in {school}, which isn't a school"
       :unknown_prerequisite(id, other) => "technique {id} requires {other}, which isn't a technique"
+      :unknown_manual(id, kind) => {
+        "the cost of technique {id} names {kind}, which isn't a listed kind of manual"
+      }
       :unknown_exclusion(id, other) => "school {id} excludes {other}, which isn't a school"
       :excludes_itself(id) => "school {id} excludes itself"
       :cycle(ids) => "the prerequisites form a cycle: {ids.join(", ")}"
@@ -78,6 +82,7 @@ pub fn Tree.new(take design: Design) -> Tree fails TreeError {
 
   check_exclusions(design.schools)
   check_references(design)
+  check_manuals(design)
   check_costs(design.techniques)
 
   learning_order = Set.of(prerequisites_first(design.techniques))
@@ -118,6 +123,17 @@ fn check_references(design: Design) {
 
     if technique.requires.first_where(other => not design.techniques.has(other)) is some(unknown) {
       fail TreeError.unknown_prerequisite(id, unknown)
+    }
+  }
+}
+
+fn check_manuals(design: Design) {
+  claim succeeds == names_only_listed_kinds(design.techniques, design.manuals)
+
+  listed = Set.of(design.manuals else return)
+  for id, technique in design.techniques {
+    for kind, _ in technique.cost.manuals {
+      if not listed.has(kind) { fail TreeError.unknown_manual(id, kind) }
     }
   }
 }

@@ -1,3 +1,4 @@
+import ./price { Amount }
 import ./samples { design, ids, technique }
 
 test "prerequisites come first, however the design lists them" {
@@ -17,6 +18,28 @@ test "a design can only name its own schools and techniques" {
   expect Tree(design([technique("a", 1, "b")])) fails :unknown_prerequisite("a", "b")
   expect Tree(design([], ["tiger ox"])) fails :unknown_exclusion("tiger", "ox")
   expect Tree(design([], ["tiger tiger"])) fails :excludes_itself("tiger")
+}
+
+// Fang's cost names these kinds, `count` of each. Coil comes before it, and takes no manuals.
+fn fang_design(listed: List<Text>?, kinds: Str, count: Amount = 1) -> Design {
+  var fang = design([technique("coil", 3), technique("fang", 4)])
+  fang.techniques["fang"].cost.manuals = Map.of(ids(kinds), kind => (kind, count))
+  fang.manuals = listed
+  fang
+}
+
+test "a cost can only name a listed kind of manual, even with a count of 0" {
+  (listed, kinds) = each(("iron jade", "jaed"), ("iron jade", "jade jaed iron"), ("", "jaed"))
+  expect Tree(fang_design(ids(listed), kinds, each(0, 1))) fails :unknown_manual("fang", "jaed")
+}
+
+test "a kind of manual may be listed twice, or never used" {
+  (listed, kinds) = each(("jade jade", "jade"), ("iron jade", "jade"), ("iron", ""), ("", ""))
+  expect Tree(fang_design(ids(listed), kinds)).manuals == ids(listed)
+}
+
+test "with no list, a cost may name any kind of manual" {
+  expect Tree(fang_design(none, "jade jaed")).manuals == none
 }
 
 test "a technique can't lead back to itself" {

@@ -182,6 +182,7 @@ proof fn step_has_a_dependent(outcome: Outcome, step: TechniqueId) {
   claim any id in outcome.build() { outcome.update.new_tree.techniques[id].requires.has(step) }
 
   tree = outcome.update.new_tree
+  prove every id in outcome.plan.build.techniques { tree.learning_order.has(id) }
   rest = tree.ids_where(id => outcome.plan.keeps(id) and id != step)
   prove every id: TechniqueId { rest.has(id) == (outcome.plan.keeps(id) and id != step) }
   prove not tree.is_complete(rest)
