@@ -1,26 +1,7 @@
 # Notes
 
 ## Open questions
-SPEC.md leaves these open. Each has the answer that the program gives today.
-
-1. **May a technique that still stands be sold to pay for a favorite's new step?** No. Only a school
-   exclusion removes a technique whose prerequisites are all learned or free, however low the player
-   ranks it. One that needs a step bought may be given up to pay for a higher priority's steps.
-2. **What if a technique only became dearer, but its school is excluded by one that a higher
-   priority needs?** Both can't stay, so the priority wins, and the loser is refunded in full.
-3. **What if a new step costs manuals as well as points?** They have to come from the refunds too.
-   They are never waived, and nothing is taken from the player's unspent points or inventory.
-4. **Does knowing one part of a merged technique earn all of it?** Yes, at no further charge.
-5. **Can a history buy one technique twice, as after a respec?** No. It lists the purchases that
-   still stand. A repeat is refused, since the first payment may have been returned already.
-6. **Does "as much of each learned style" mean the most techniques, or some of every style?** The
-   most. Among equal priorities, a small style may be lost entirely to keep more of another, and one
-   technique of a higher priority outweighs any number of lower ones.
-7. **Is someone who paid above the new price refunded, even if this update didn't cut it?** Yes. One
-   who paid 8 points gets 2 back when the price goes from 5 to 6. The alternative is to refund only
-   the techniques that got cheaper.
-8. **What if a price changes currency?** The player keeps the technique, pays nothing in the new
-   currency and gets all of the old one back.
+None.
 
 ## Rules that must always hold
 1. My new build is legal: I have every prerequisite, and no two of my schools exclude each other.
@@ -41,8 +22,15 @@ SPEC.md leaves these open. Each has the answer that the program gives today.
 
 ## Other rules
 - Refunds go by what was paid, never by the old tree's price.
-- What was paid for the parts of a merged technique is added up, and set against its new price.
+- Someone who paid above the new price is refunded, even if this update didn't cut it. One who paid
+  8 points gets 2 back when the price goes from 5 to 6.
+- Knowing one part of a merged technique earns all of it, at no further charge. What was paid for
+  the parts is added up, and set against its new price.
 - Points and each kind of manual are counted separately, and none stands in for another.
+- If a price changes currency, the player keeps the technique, pays nothing in the new currency and
+  gets all of the old one back.
+- The manuals that a new step costs have to come from the refunds, as its points do. Nothing is
+  taken from the player's unspent points or inventory.
 - Steps are bought whenever refunds can pay for them. A player can't ask for the points instead.
 - An old technique was skipped if it isn't in the history, and the old tree requires it, directly or
   not, for one that is. What it becomes is a free step for that player, in points and manuals,
@@ -52,16 +40,23 @@ SPEC.md leaves these open. Each has the answer that the program gives today.
   paid nothing, obeys the exclusions and is reported as free. It isn't ranked or counted among the
   techniques kept, and adds nothing to a shortfall.
 - A step that wasn't skipped costs its listed price, even where a skipped one now requires it.
+- A technique whose prerequisites are all learned or free is never sold to pay for a favorite's new
+  step, however low the player ranks it. Only a school exclusion removes it. One that needs a step
+  bought may be given up to pay for a higher priority's steps.
 - A technique takes the first priority that names it or its old school, and a merged one takes the
   best of its learned parts. A priority that the player never learned has no effect.
 - The best build keeps the most techniques of the first priority, then the most of the second, and
-  so on, with those that aren't ranked last. A merged technique counts as one.
+  so on, with those that aren't ranked last. A merged technique counts as one. So among equal
+  priorities, a small style may be lost entirely to keep more of another, and one technique of a
+  higher priority outweighs any number of lower ones.
 - Among builds that keep equally many, the main style is favored: first the new school where the
   player knows the most, then the one where they paid the most points, then the one with their
   oldest purchase. Within a school, the technique that takes the fewest points with its
   prerequisites goes first, then the oldest. If that order doesn't keep the most, and putting points
   before schools does, that is done instead. Where a clash and a shortage of refunds meet, such a
   tie may go either way.
+- A technique that only became dearer is still lost if its school is excluded by one that a higher
+  priority needs. It's refunded in full.
 - A higher priority wins a clash between schools only if it can then be paid for. Otherwise the
   lower one stays, so that the player doesn't lose both.
 - A lower priority wins a clash if the loser's refund is needed to keep something higher than both.
@@ -74,5 +69,7 @@ SPEC.md leaves these open. Each has the answer that the program gives today.
 - A tree's list of manuals limits only that tree's costs, and not the other tree's. A list that is
   `null` is refused, since it may have been meant as an empty one.
 - A character is refused if their history or priorities name something that isn't in the old tree.
+- A history lists the purchases that still stand. One that buys a technique twice, as after a
+  respec, is refused, since the first payment may have been returned already.
 - A tree's costs, and a character's payments, have to add up to less than 2^63 in each currency.
 - If a character's id comes up again in one run after it was converted, the later record is refused.
