@@ -82,6 +82,17 @@ def many_steps():
     return tree(old, {}), tree(new, {}), {}, [{"id": "c", "history": history}]
 
 
+def skipped_chain():
+    """A player who skipped all but every hundredth of a long chain, and could pay for no step."""
+    ids = [f"step{n}" for n in range(20_000 * SCALE)]
+    requires = [[]] + [[id] for id in ids]
+    old = {id: technique(id, "a", 1, needs, 1) for id, needs in zip(ids, requires)}
+    new = {id: technique(id, "a", 10**9, needs, 1) for id, needs in zip(ids, requires)}
+    history = [{"technique": id, "paid": old[id]["cost"]} for id in ids[99::100]]
+    trees = [tree(techniques, {}) | {"manuals": ["a"]} for techniques in (old, new)]
+    return *trees, {}, [{"id": "c", "history": history}]
+
+
 def total(prices):
     amounts = Counter()
     for price in prices:
@@ -124,3 +135,4 @@ with tempfile.TemporaryDirectory() as scratch:
     run(whole_game)
     run(long_chains)
     run(many_steps)
+    run(skipped_chain)
