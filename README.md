@@ -36,11 +36,11 @@ All are JSON, and example/ has one of each. An unknown field is refused.
   schools that it `excludes`, which works both ways. A technique has a `name`, a `school` and a
   `cost`, and may list the techniques that it `requires`, all of which are needed.
 - **A tree may list its kinds of manual,** as `"manuals": ["iron", "jade"]` beside its schools and
-  techniques. It's then refused if one of its costs names any other kind, even with a count of 0, and
-  the refusal names the technique and the kind. An empty list allows no kinds. A kind may be listed
-  twice, or never used. The list doesn't limit histories: a kind that was paid is still refunded.
-  Kinds aren't mapped, so **renaming one refunds it to everyone who paid it,** and only the list
-  catches a typo.
+  techniques. It's then refused if one of its costs names any other kind, even with a count of 0,
+  and the refusal names the technique and the kind. An empty list allows no kinds. A kind may be
+  listed twice, or never used. The list doesn't limit histories: a kind that was paid is still
+  refunded. Kinds aren't mapped, so **renaming one refunds it to everyone who paid it,** and only
+  the list catches a typo.
 - **The mapping** gives an old id its new one, or `null` to retire it. Several old techniques may
   merge into one. One that isn't listed keeps its id, which then has to be in the new tree.
 - **A character** is one line, with an `id` and a `history` of `{"technique": …, "paid": PRICE}`,

@@ -45,6 +45,7 @@ pub spec fn Tree.union(self, these: Set<TechniqueId>, those: Set<TechniqueId>) -
 pub proof fn prerequisites_are_in(tree: Tree) {
   claim every _, technique in tree.techniques { tree.has_all(technique.requires) }
 
+  // Each prerequisite has an entry in `schools_needed`, and only techniques have one.
   prove every id, technique in tree.techniques {
     every other in technique.requires {
       has_schools_of(tree.schools_needed[id], tree.schools_needed, other)
