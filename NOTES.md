@@ -5,20 +5,26 @@ None.
 
 ## Rules that must always hold
 1. My new build is legal: I have every prerequisite, and no two of my schools exclude each other.
-2. Every point and manual that I paid is either in my new build or back in my hands. I never get
-   more than I paid, so a free technique refunds nothing, and I never end up owing.
+2. What I paid, plus what's taken from my savings, is exactly my new build plus my refund. I never
+   get more than I paid, so a free technique refunds nothing, and I never end up owing.
 3. I'm never charged again for a technique that I keep, and if it now costs less than I paid, the
    difference goes into my refunds.
-4. A technique that needs nothing bought stays, unless its schools clash with my new build.
-5. I lose a technique only if it clashes with my new build or my refunds can't pay for it. My
-   priorities decide which ones stay, and among equals I keep as many as can be found.
-6. My refunds are only spent on steps that a technique I keep requires, at their listed price. A
-   step that I skipped is free.
-7. My notice accounts for every technique that I lost or gained, and for my whole refund.
+4. A technique that I didn't put up for sale, and that needs nothing bought, stays unless its
+   schools clash with my new build.
+5. I lose a technique only if it clashes with my new build or my refunds and savings can't pay for
+   it. My priorities decide which ones stay, with those for sale last, and among equals I keep as
+   many as can be found.
+6. My refunds and savings are only spent on steps that a technique I keep requires, at their listed
+   price. A step that I skipped is free.
+7. My notice accounts for every technique that I lost or gained, for my whole refund, and for all
+   that's taken from my savings.
 8. If an update changes nothing but prices, and no schools clash among my techniques and their
    prerequisites, I keep every technique and pay for no step.
 9. A step that I was given free never turns into a refund, in this update or a later one.
 10. Nobody is converted with a tree whose costs name a kind of manual that its own list leaves out.
+11. No more is taken from my savings than I offered, and none in a currency that I get back.
+12. My offer never gives me a worse build than making none. If it gives me no better one, I get
+    just the build that I'd get with none, and nothing is taken or sold.
 
 ## Other rules
 - Refunds go by what was paid, never by the old tree's price.
@@ -29,9 +35,12 @@ None.
 - Points and each kind of manual are counted separately, and none stands in for another.
 - If a price changes currency, the player keeps the technique, pays nothing in the new currency and
   gets all of the old one back.
-- The manuals that a new step costs have to come from the refunds, as its points do. Nothing is
-  taken from the player's unspent points or inventory.
-- Steps are bought whenever refunds can pay for them. A player can't ask for the points instead.
+- The manuals that a new step costs have to come from the refunds, as its points do, and then from
+  any savings that were offered. Nothing else is taken from the player's points or inventory.
+- Steps are bought whenever refunds and savings can pay for them, even for a technique that's for
+  sale. A player can't ask for the points instead.
+- Savings count wherever it matters whether a build can be paid for, clashes included. A shortfall
+  is what's needed beyond the refund and the savings left.
 - An old technique was skipped if it isn't in the history, and the old tree requires it, directly or
   not, for one that is. What it becomes is a free step for that player, in points and manuals,
   whatever its new price, even if it was merged, and whichever kept technique now needs it. If the
@@ -41,8 +50,17 @@ None.
   techniques kept, and adds nothing to a shortfall.
 - A step that wasn't skipped costs its listed price, even where a skipped one now requires it.
 - A technique whose prerequisites are all learned or free is never sold to pay for a favorite's new
-  step, however low the player ranks it. Only a school exclusion removes it. One that needs a step
-  bought may be given up to pay for a higher priority's steps.
+  step, however low the player ranks it, unless they put it up for sale. Otherwise only a school
+  exclusion removes it. One that needs a step bought may be given up to pay for a higher priority's
+  steps.
+- Techniques for sale share one rank, below the unranked, whatever the priorities say, and in
+  clashes too. They count among those kept, so as few as possible go, and savings are spent first.
+- A technique for sale stays if a kept one needs it. If all that needed it are lost, it may be sold.
+- A merged technique is for sale only if every part that the player learned is listed. Otherwise it
+  takes the best rank of its unlisted parts.
+- An id in `for_sale` that's repeated, retired or never learned has no effect.
+- A removed technique is reported as sold if it's for sale, needs nothing bought and has no clash
+  with the new build. One for sale that needs a step bought is reported like any other loss.
 - A technique takes the first priority that names it or its old school, and a merged one takes the
   best of its learned parts. A priority that the player never learned has no effect.
 - The best build keeps the most techniques of the first priority, then the most of the second, and
@@ -55,21 +73,27 @@ None.
   prerequisites goes first, then the oldest. If that order doesn't keep the most, and putting points
   before schools does, that is done instead. Where a clash and a shortage of refunds meet, such a
   tie may go either way.
+- The builds with and without an offer are compared by the offer's ranks, with those for sale last.
+  Ties among builds that beat the one without go as above, whatever each takes from the savings.
 - A technique that only became dearer is still lost if its school is excluded by one that a higher
   priority needs. It's refunded in full.
 - A higher priority wins a clash between schools only if it can then be paid for. Otherwise the
   lower one stays, so that the player doesn't lose both.
 - A lower priority wins a clash if the loser's refund is needed to keep something higher than both.
-- A technique is in doubt if it needs a step bought or is in a clash. If more than 8 techniques and
-  their steps are in doubt, not every build is tried, since their number grows exponentially. The
-  build may then fall short of the best.
+- A technique is in doubt if it needs a step bought, is in a clash or is for sale. If more than 8
+  techniques and their steps are in doubt, not every build is tried, since their number grows
+  exponentially. The build may then fall short of the best, but never of the one with no offer.
+- A notice blames a shortfall on "your refunds and savings" if any savings above zero were offered,
+  even in another currency. If any were taken, every paid step is given with its cost alone.
 - A notice says that a price has risen if it rose in any currency, even if it fell in another.
 - A tree is refused if it names an unknown school or prerequisite, has a cycle, or has a school that
   excludes itself. The new tree is also refused if a technique needs schools that exclude each other.
 - A tree's list of manuals limits only that tree's costs, and not the other tree's. A list that is
   `null` is refused, since it may have been meant as an empty one.
-- A character is refused if their history or priorities name something that isn't in the old tree.
+- A character is refused if their history, priorities or techniques for sale name something that
+  isn't in the old tree.
 - A history lists the purchases that still stand. One that buys a technique twice, as after a
   respec, is refused, since the first payment may have been returned already.
-- A tree's costs, and a character's payments, have to add up to less than 2^63 in each currency.
+- A tree's costs, and a character's payments and savings together, have to add up to less than 2^63
+  in each currency.
 - If a character's id comes up again in one run after it was converted, the later record is refused.
