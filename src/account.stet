@@ -119,7 +119,7 @@ pub spec fn has_true_reason(
   update: Update,
   history: [Purchase],
   build: [TechniqueId],
-  refund: Price,
+  unspent: Price,
 ) -> Bool {
   :removed(removed) = change else return true
   any route: Set<TechniqueId> {
@@ -127,7 +127,7 @@ pub spec fn has_true_reason(
       :excluded(why) => route.has(why.needed)
         and build.has(why.rival)
         and update.new_tree.are_rivals(why.needed, why.rival)
-      :unaffordable(why) => is_shortfall(why.shortfall, update, history, route, refund)
+      :unaffordable(why) => is_shortfall(why.shortfall, update, history, route, unspent)
     }
   }
 }
@@ -146,17 +146,17 @@ pub spec fn is_lacking(
   }
 }
 
-// Whether it's what the route would take beyond the refund, and that's more than nothing.
+// Whether it's what the route would take beyond what's unspent, and that's more than nothing.
 pub spec fn is_shortfall(
   shortfall: Price,
   update: Update,
   history: [Purchase],
   route: Set<TechniqueId>,
-  refund: Price,
+  unspent: Price,
 ) -> Bool {
   (any currency: Currency { shortfall.amount(currency) > 0 }) and every currency: Currency {
     shortfall.amount(currency) == max(
-      route.keys().sum(id => fair_charge(update, history, id, currency)) - refund.amount(currency),
+      route.keys().sum(id => fair_charge(update, history, id, currency)) - unspent.amount(currency),
       0,
     )
   }

@@ -58,10 +58,15 @@ pub fn list_changes(
   claim every change in result { can_be_told(change, update) }
   claim every currency: Currency { cost_of_steps(result, currency) <= Int.max_value() }
   claim every change in result { is_true(change, update, history, build) }
-  claim every change in result { has_true_reason(change, update, history, build, plan.refund) }
+  claim every change in result {
+    has_true_reason(change, update, history, build, plan.unspent)
+  }
+
   claim lists_every_loss(result, update, history, build)
   claim lists_every_gain(result, update, history, build)
-  claim every currency: Currency { net_refund(result, currency) == plan.refund.amount(currency) }
+  claim every currency: Currency {
+    net_refund(result, currency) == plan.unspent.amount(currency)
+  }
 
   outcome = Outcome { update, history, holdings, plan, sources: find_sources(update, history) }
   (kept, bought) = (outcome.kept(), outcome.bought())
@@ -75,7 +80,7 @@ pub fn list_changes(
   proof losses_are_listed(outcome, kept + bought, removed, retired)
   changes = kept + bought + removed + retired
   prove every currency: Currency {
-    net_refund(changes, currency) == plan.refund.amount(currency)
+    net_refund(changes, currency) == plan.unspent.amount(currency)
   } by {
     shares_add_up(outcome, currency)
   }
@@ -252,7 +257,7 @@ fn Outcome.describe_removed(self, id: TechniqueId) -> Change {
   claim never panics
   claim can_be_told(result, @update)
   claim is_true(result, @update, @history, @build())
-  claim has_true_reason(result, @update, @history, @build(), @plan.refund)
+  claim has_true_reason(result, @update, @history, @build(), @plan.unspent)
 
   proof parts_are_distinct(@update, @history, id)
   route = @plan.build.route_to(id)
@@ -271,7 +276,7 @@ fn Outcome.reason_for_removing(self, id: TechniqueId, route: Set<TechniqueId>) -
     :excluded(why) => route.has(why.needed)
       and @plan.keeps(why.rival)
       and @update.new_tree.are_rivals(why.needed, why.rival)
-    :unaffordable(why) => is_shortfall(why.shortfall, @update, @history, route, @plan.refund)
+    :unaffordable(why) => is_shortfall(why.shortfall, @update, @history, route, @plan.unspent)
   }
 
   tree = @update.new_tree
@@ -282,7 +287,7 @@ fn Outcome.reason_for_removing(self, id: TechniqueId, route: Set<TechniqueId>) -
   }
 
   missing = Set.of(tree.techniques[id].requires).filter(step => not @plan.keeps(step)).keys()
-  shortfall = @holdings.total_charge(tree, route).excess_over(@plan.refund)
+  shortfall = @holdings.total_charge(tree, route).excess_over(@plan.unspent)
   proof route_is_over_budget(@plan, @holdings, id, route)
   :unaffordable(Unaffordable { missing, shortfall })
 }

@@ -56,8 +56,8 @@ pub fn convert(update: Update, character: Character) -> Conversion {
   spec chosen = plan
   build = new_history(plan.build, holdings)
   changes = list_changes(update, character.history, holdings, plan)
-  notice = write_notice(update, changes, plan.refund)
-  conversion = Conversion { character: character.id, build, refund: plan.refund, changes, notice }
+  notice = write_notice(update, changes, plan.unspent)
+  conversion = Conversion { character: character.id, build, refund: plan.unspent, changes, notice }
   proof is_legal_too(conversion, chosen.build)
   proof lists_the_same(conversion, update, character.history, chosen.build.techniques)
   proof follows_the_same(conversion, update, character, holdings, chosen.build)

@@ -6,7 +6,8 @@ import ./holdings { Holdings, total_of }
 import ./price { Currency, Price }
 import ./tree { TechniqueId, Tree, part_sums_to_no_more }
 
-pub data Plan { build: Build, refund: Price }
+// `unspent` is what's left of the budget after the build.
+pub data Plan { build: Build, unspent: Price }
 
 // `ranked` has the learned techniques, with the most wanted first.
 pub fn Plan.choose(tree: Tree, holdings: Holdings, ranked: [TechniqueId]) -> Plan {
@@ -114,11 +115,11 @@ fn Plan.around(
 
   if not holdings.budget.covers(spent) { return none }
 
-  var refund = holdings.budget.excess_over(spent)
+  var unspent = holdings.budget.excess_over(spent)
   spec base = build
-  buy_steps(edit build, edit refund, holdings, ranked)
+  buy_steps(edit build, edit unspent, holdings, ranked)
   proof base_is_what_stands(build, base, holdings, ranked, standing)
-  Plan { build, refund }
+  Plan { build, unspent }
 }
 
 // The techniques that need nothing bought. This looks at all of their prerequisites, and not just
@@ -174,13 +175,13 @@ fn keep_standing(edit build: Build, standing: [TechniqueId]) {
   }
 }
 
-// Adds each technique whose missing steps fit the build, while the refund can pay for them.
-fn buy_steps(edit build: Build, edit refund: Price, holdings: Holdings, ranked: [TechniqueId]) {
-  proved require is_lean(build, ranked) and is_balanced(build, refund, holdings)
+// Adds each technique whose missing steps fit the build, while what's unspent can pay for them.
+fn buy_steps(edit build: Build, edit unspent: Price, holdings: Holdings, ranked: [TechniqueId]) {
+  proved require is_lean(build, ranked) and is_balanced(build, unspent, holdings)
   proved require build.tree.has_all(ranked)
   claim never panics
   claim identical(build.tree, (old build).tree) and build.techniques.has_all((old build).techniques)
-  claim is_lean(build, ranked) and is_balanced(build, refund, holdings)
+  claim is_lean(build, ranked) and is_balanced(build, unspent, holdings)
   claim has_all_affordable(build, holdings, ranked)
   claim every turn in 0..ranked.size {
     had_its_turn(build, (old build).techniques, holdings, ranked, turn)
@@ -190,7 +191,7 @@ fn buy_steps(edit build: Build, edit refund: Price, holdings: Holdings, ranked: 
     invariant has_all_affordable(build, holdings, ranked[..at])
     invariant identical(build.tree, (old build).tree)
       and build.techniques.has_all((old build).techniques)
-    invariant is_lean(build, ranked) and is_balanced(build, refund, holdings)
+    invariant is_lean(build, ranked) and is_balanced(build, unspent, holdings)
     invariant adds_only_for(build, (old build).techniques, ranked[..at])
     invariant every turn in 0..at {
       had_its_turn(build, (old build).techniques, holdings, ranked, turn)
@@ -199,27 +200,27 @@ fn buy_steps(edit build: Build, edit refund: Price, holdings: Holdings, ranked: 
     if build.techniques.has(id) or build.rules_out(id) { continue }
     route = build.route_to(id)
     cost = holdings.total_charge(build.tree, route)
-    proof refund_covers_route(build, refund, holdings, route, cost)
-    if refund.covers(cost) and build.find_clash(route) is none {
+    proof unspent_covers_route(build, unspent, holdings, route, cost)
+    if unspent.covers(cost) and build.find_clash(route) is none {
       build.add(route)
-      refund = refund.excess_over(cost)
+      unspent = unspent.excess_over(cost)
     }
   }
 }
 
 pub spec fn Plan.is_fair(self, tree: Tree, holdings: Holdings, ranked: [TechniqueId]) -> Bool {
   identical(@build.tree, tree)
-    and is_balanced(@build, @refund, holdings)
+    and is_balanced(@build, @unspent, holdings)
     and is_lean(@build, ranked)
     and has_all_standing(@build, holdings, ranked)
     and has_all_affordable(@build, holdings, ranked)
 }
 
-// Whether all of the budget is in the build or in the refund.
-pub spec fn is_balanced(build: Build, refund: Price, holdings: Holdings) -> Bool {
+// Whether all of the budget is in the build or unspent.
+pub spec fn is_balanced(build: Build, unspent: Price, holdings: Holdings) -> Bool {
   every currency: Currency {
     holdings.total_charge_in(build.tree, build.techniques.keys(), currency)
-        + refund.amount(currency)
+        + unspent.amount(currency)
       == holdings.budget.amount(currency)
   }
 }

@@ -10,7 +10,7 @@ fn plan(after: Design, history: [Purchase]) -> (Text, Price) {
   change = update(before, after, retired.map(id => "{id}>").join(" "))
   holdings = Holdings.of(change, history)
   chosen = Plan.choose(change.new_tree, holdings, holdings.learned.keys())
-  (chosen.build.techniques.keys().sorted().join(" "), chosen.refund)
+  (chosen.build.techniques.keys().sorted().join(" "), chosen.unspent)
 }
 
 test "a dearer technique is kept, and a cheaper one refunds the difference" {

@@ -36,7 +36,7 @@ type Losses = List<Size>
 type Draft {
   given_up: BitSet,
   losses: Losses,
-  refund: Price,     // What's left of the budget after the items that have been kept so far.
+  unspent: Price,    // What's left of the budget after the items that have been kept so far.
   shortfall: Price,  // What would be lacking if nothing more were given up.
 }
 
@@ -71,7 +71,7 @@ pub fn find_better(
   drafts = search.complete(Draft {
     given_up: BitSet(),
     losses: count_losses(tier_positions, BitSet()),
-    refund: holdings.budget,
+    unspent: holdings.budget,
     shortfall: holdings.total_charge(tree, ids).excess_over(holdings.budget),
   })
 
@@ -193,8 +193,8 @@ fn Search.keep(self, take draft: Draft, item: Item) -> Draft? {
   proved require item.is_within(@items.size)
   claim never panics
 
-  if not draft.refund.covers(item.charge) { return none }
-  draft.refund = draft.refund.excess_over(item.charge)
+  if not draft.unspent.covers(item.charge) { return none }
+  draft.unspent = draft.unspent.excess_over(item.charge)
   if draft.given_up.has_all(item.rivals) { draft } else { @give_up(draft, item.rivals) }
 }
 
@@ -213,7 +213,7 @@ fn Search.give_up(self, draft: Draft, lost: BitSet) -> Draft? {
     if not draft.given_up.has(at) { shortfall = shortfall.excess_over(@items[at].charge) }
   }
 
-  Draft { given_up, losses, refund: draft.refund, shortfall }
+  Draft { given_up, losses, unspent: draft.unspent, shortfall }
 }
 
 // A technique that needs nothing bought may only be lost to a rival that the player keeps.

@@ -17,7 +17,7 @@ spec fn Outcome.are_true(self, changes: [Change]) -> Bool {
   every change in changes {
     can_be_told(change, @update)
       and is_true(change, @update, @history, @build())
-      and has_true_reason(change, @update, @history, @build(), @plan.refund)
+      and has_true_reason(change, @update, @history, @build(), @plan.unspent)
   }
 }
 
@@ -51,7 +51,7 @@ proof fn shares_add_up(outcome: Outcome, currency: Currency) {
       - outcome.spent_on_steps(currency)
       + outcome.paid_for_removed(outcome.sources.keys(), currency)
       + paid_for_retired(outcome.update, outcome.history, currency)
-    == outcome.plan.refund.amount(currency)
+    == outcome.plan.unspent.amount(currency)
 
   (tree, holdings, learned) = (outcome.update.new_tree, outcome.holdings, outcome.sources.keys())
   payments_add_up(outcome.update, outcome.history, learned, currency)

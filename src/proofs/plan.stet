@@ -19,15 +19,15 @@ pub proof fn part_costs_no_more(
   part_sums_to_no_more(part, whole, id => holdings.charge_in(tree, id, currency))
 }
 
-// If any affordable build has both this build and the route, the refund covers the route.
-proof fn refund_covers_route(
+// If any affordable build has both this build and the route, what's unspent covers the route.
+proof fn unspent_covers_route(
   build: Build,
-  refund: Price,
+  unspent: Price,
   holdings: Holdings,
   route: Set<TechniqueId>,
   cost: Price,
 ) {
-  require is_balanced(build, refund, holdings) and build.can_complete(route)
+  require is_balanced(build, unspent, holdings) and build.can_complete(route)
   require every currency: Currency {
     cost.amount(currency) == holdings.total_charge_in(build.tree, route.keys(), currency)
   }
@@ -36,7 +36,7 @@ proof fn refund_covers_route(
     if other.has_all(build.techniques)
         and other.has_all(route)
         and holdings.can_afford(build.tree, other) {
-      every currency: Currency { cost.amount(currency) <= refund.amount(currency) }
+      every currency: Currency { cost.amount(currency) <= unspent.amount(currency) }
     }
   }
 
@@ -44,10 +44,10 @@ proof fn refund_covers_route(
     if other.has_all(build.techniques)
         and other.has_all(route)
         and holdings.can_afford(build.tree, other) {
-      every currency: Currency { cost.amount(currency) <= refund.amount(currency) }
+      every currency: Currency { cost.amount(currency) <= unspent.amount(currency) }
     }
   } by {
-    prove every currency: Currency { cost.amount(currency) <= refund.amount(currency) } by {
+    prove every currency: Currency { cost.amount(currency) <= unspent.amount(currency) } by {
       part_costs_no_more(
         build.tree,
         holdings,
@@ -82,7 +82,7 @@ spec fn has_all_admitted(build: Build, goals: [TechniqueId]) -> Bool {
   }
 }
 
-// If a learned technique's route fits a fair plan's schools, the refund can't pay for it.
+// If a learned technique's route fits a fair plan's schools, what's unspent can't pay for it.
 pub proof fn route_is_over_budget(
   plan: Plan,
   holdings: Holdings,
@@ -93,7 +93,8 @@ pub proof fn route_is_over_budget(
   require holdings.learned.has(goal) and route.has(goal)
   require plan.build.can_complete(route) and plan.build.admits(route)
   claim any currency: Currency {
-    holdings.total_charge_in(plan.build.tree, route.keys(), currency) > plan.refund.amount(currency)
+    holdings.total_charge_in(plan.build.tree, route.keys(), currency)
+      > plan.unspent.amount(currency)
   }
 
   (tree, kept) = (plan.build.tree, plan.build.techniques)
