@@ -40,7 +40,7 @@ pub Reason is Json { tag = :member("type") }
 pub data Excluded { needed: TechniqueId, rival: TechniqueId, steps_cost: Price }
 
 // `missing` has the direct prerequisites that the new build lacks. `shortfall` is what it would
-// take to put the technique back, beyond the final refund.
+// take to put the technique back, beyond the final refund and the savings left.
 pub data Unaffordable { missing: List<TechniqueId>, shortfall: Price }
 
 // Lists the kept techniques that the update touched, then the steps that were bought, and then the
@@ -65,7 +65,8 @@ pub fn list_changes(
   claim lists_every_loss(result, update, history, build)
   claim lists_every_gain(result, update, history, build)
   claim every currency: Currency {
-    net_refund(result, currency) == plan.unspent.amount(currency)
+    net_refund(result, currency)
+      == plan.unspent.amount(currency) - holdings.savings.amount(currency)
   }
 
   outcome = Outcome { update, history, holdings, plan, sources: find_sources(update, history) }
@@ -80,7 +81,8 @@ pub fn list_changes(
   proof losses_are_listed(outcome, kept + bought, removed, retired)
   changes = kept + bought + removed + retired
   prove every currency: Currency {
-    net_refund(changes, currency) == plan.unspent.amount(currency)
+    net_refund(changes, currency)
+      == plan.unspent.amount(currency) - holdings.savings.amount(currency)
   } by {
     shares_add_up(outcome, currency)
   }

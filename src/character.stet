@@ -13,6 +13,7 @@ pub data Character is Json {
   id: Text,
   history: List<Purchase>,          // The purchases that still stand, oldest first.
   priorities: List<Priority> = [],  // The most wanted first.
+  savings: Price = Price {},        // The most that may be taken from them to pay for new steps.
 }
 
 pub type CharacterError =
@@ -20,6 +21,7 @@ pub type CharacterError =
   | unknown_school(SchoolId)
   | bought_twice(TechniqueId)
   | payments_too_large
+  | savings_too_large
 
 pub CharacterError is Shown {
   fn text(self) -> Text {
@@ -28,6 +30,7 @@ pub CharacterError is Shown {
       :unknown_school(id) => "{id} isn't a school in the old tree"
       :bought_twice(id) => "{id} was bought twice"
       :payments_too_large => "the payments add up to more than {Int.max_value()}"
+      :savings_too_large => "the payments and savings add up to more than {Int.max_value()}"
     }
   }
 }

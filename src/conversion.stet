@@ -7,8 +7,8 @@ import ./build { Build }
 import ./changes { Change, list_changes }
 import ./character { Character, Purchase, has_bought, is_history_in }
 import ./holdings {
-  Holdings, charges_agree, fair_charge, has_learned, is_countable, is_waived, paid_toward,
-  total_paid, was_required,
+  Holdings, charges_agree, fair_charge, has_learned, is_countable_with_savings, is_waived,
+  paid_toward, total_paid, was_required,
 }
 import ./notice { tells_all, write_notice }
 import ./plan { Plan, can_coexist, stands }
@@ -22,7 +22,8 @@ pub data Conversion is Json {
   // The new build, with prerequisites first, and what now counts as paid for each technique. It
   // replaces the character's history, so that the next update doesn't refund anything twice.
   build: List<Purchase>,
-  refund: Price,  // What the player gets back, after paying for new steps.
+  refund: Price,        // What the player gets back, after paying for new steps.
+  from_savings: Price,  // What the game has to deduct, for steps that refunds couldn't cover.
   changes: List<Change>,
   notice: Text,  // The same changes, in English, for the player.
 }
@@ -37,38 +38,36 @@ pub fn convert(update: Update, character: Character) -> Conversion {
   // guarantees.stet says what each of these means.
   claim if succeeds { result.is_legal(update.new_tree) }
   claim if succeeds { result.accounts_for(character.history) }
+  claim if succeeds { result.takes_no_more_than(character.savings) }
   claim if succeeds { result.refunds_no_more_than(character.history) }
   claim if succeeds { result.charges_fairly(update, character.history) }
   claim if succeeds { result.keeps_what_stands(update, character.history) }
   claim if succeeds { result.survives_repricing(update, character.history) }
   claim if succeeds { result.records_what_steps_cost() }
-  claim if succeeds { result.keeps_all_it_can(update, character.history) }
+  claim if succeeds { result.keeps_all_it_can(update, character) }
   claim if succeeds { result.follows_priorities(update, character) }
   claim if succeeds { result.buys_only_what_is_needed(update, character.history) }
   claim if succeeds { result.lists_what_changed(update, character.history) }
-  claim if succeeds { result.gives_true_reasons(update, character.history) }
+  claim if succeeds { result.gives_true_reasons(update, character) }
   claim if succeeds { result.explains_its_refund() }
   claim if succeeds { result.tells_the_player(update) }
 
   character.check_against(update.old_tree)
-  holdings = Holdings.of(update, character.history)
+  holdings = Holdings.of(update, character.history).with_offer(update, character)
   plan = best_plan(update, character, holdings)
   spec chosen = plan
   build = new_history(plan.build, holdings)
   changes = list_changes(update, character.history, holdings, plan)
-  notice = write_notice(update, changes, plan.unspent)
-  conversion = Conversion { character: character.id, build, refund: plan.unspent, changes, notice }
+
+  // Refunds are spent first, so what's unspent counts as savings before any of it is a refund.
+  refund = plan.unspent.excess_over(character.savings)
+  from_savings = character.savings.excess_over(plan.unspent)
+  notice = write_notice(update, changes, refund)
+  conversion = Conversion { character: character.id, build, refund, from_savings, changes, notice }
   proof is_legal_too(conversion, chosen.build)
-  proof lists_the_same(conversion, update, character.history, chosen.build.techniques)
+  proof lists_the_same(conversion, update, character, chosen.build.techniques, chosen.unspent)
   proof follows_the_same(conversion, update, character, holdings, chosen.build)
-  proof keeps_the_same(
-    conversion,
-    update,
-    character.history,
-    holdings,
-    chosen,
-    holdings.learned.keys(),
-  )
+  proof keeps_the_same(conversion, update, character, holdings, chosen, holdings.learned.keys())
   proof repricing_needs_no_step(conversion, update, character.history, holdings)
   conversion
 }

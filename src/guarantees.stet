@@ -1,10 +1,10 @@
 // What is proved of every conversion, in terms of its inputs and its answer alone.
 part of conversion
 
-// The record names only what the old tree has, buys nothing twice, and has payments that add up to
-// less than 2^63 in each currency.
+// The record names only what the old tree has, buys nothing twice, and has payments and savings
+// that add up to less than 2^63 in each currency.
 pub spec fn is_sound(update: Update, character: Character) -> Bool {
-  character.fits(update.old_tree) and is_countable(character.history)
+  character.fits(update.old_tree) and is_countable_with_savings(character)
 }
 
 // The build has each technique once, with every prerequisite, and no two whose schools exclude each
@@ -18,10 +18,20 @@ pub spec fn Conversion.is_legal(self, tree: Tree) -> Bool {
   }
 }
 
-// Each point and manual that was paid is in the build or in the refund, and no others are.
+// Each point and manual that was paid, or is taken from savings, is in the build or in the refund,
+// and no others are.
 pub spec fn Conversion.accounts_for(self, history: [Purchase]) -> Bool {
   every currency: Currency {
-    total_paid(@build, currency) + @refund.amount(currency) == total_paid(history, currency)
+    total_paid(@build, currency) + @refund.amount(currency)
+      == total_paid(history, currency) + @from_savings.amount(currency)
+  }
+}
+
+// No more is taken than was offered, and none in a currency that the player gets back.
+pub spec fn Conversion.takes_no_more_than(self, savings: Price) -> Bool {
+  every currency: Currency {
+    @from_savings.amount(currency) <= savings.amount(currency)
+      and (@from_savings.amount(currency) == 0 or @refund.amount(currency) == 0)
   }
 }
 
@@ -74,11 +84,12 @@ pub spec fn Conversion.records_what_steps_cost(self) -> Bool {
   }
 }
 
-// No removed technique could be put back, even with new steps, legally and within what was paid.
-pub spec fn Conversion.keeps_all_it_can(self, update: Update, history: [Purchase]) -> Bool {
+// No removed technique could be put back, even with new steps, legally and within what was paid and
+// the savings.
+pub spec fn Conversion.keeps_all_it_can(self, update: Update, character: Character) -> Bool {
   every ids: Set<TechniqueId> {
-    if update.new_tree.is_legal(ids) and @is_within(ids) and is_affordable(update, history, ids) {
-      @has_all_learned(update, history, ids)
+    if update.new_tree.is_legal(ids) and @is_within(ids) and is_affordable(update, character, ids) {
+      @has_all_learned(update, character.history, ids)
     }
   }
 }
@@ -108,14 +119,28 @@ pub spec fn Conversion.lists_what_changed(self, update: Update, history: [Purcha
 }
 
 // The refunds in the changes, less the cost of the new steps, come to just what the player gets
-// back.
+// back, less what's taken from their savings.
 pub spec fn Conversion.explains_its_refund(self) -> Bool {
-  every currency: Currency { net_refund(@changes, currency) == @refund.amount(currency) }
+  every currency: Currency {
+    net_refund(@changes, currency) == @refund.amount(currency) - @from_savings.amount(currency)
+  }
 }
 
 // Each removed technique is blamed on a real clash with the build, or on an exact shortfall.
-pub spec fn Conversion.gives_true_reasons(self, update: Update, history: [Purchase]) -> Bool {
-  every change in @changes { has_true_reason(change, update, history, @ids(), @refund) }
+pub spec fn Conversion.gives_true_reasons(self, update: Update, character: Character) -> Bool {
+  any unspent: Price {
+    @leaves(unspent, character.savings) and every change in @changes {
+      has_true_reason(change, update, character.history, @ids(), unspent)
+    }
+  }
+}
+
+// Whether `unspent` is the refund plus the savings that are left.
+pub spec fn Conversion.leaves(self, unspent: Price, savings: Price) -> Bool {
+  every currency: Currency {
+    unspent.amount(currency)
+      == @refund.amount(currency) + savings.amount(currency) - @from_savings.amount(currency)
+  }
 }
 
 // The notice has a line for each change, with its techniques and its amount, and then the refund.
@@ -142,10 +167,10 @@ pub spec fn needs_nothing_bought(
   }
 }
 
-pub spec fn is_affordable(update: Update, history: [Purchase], ids: Set<TechniqueId>) -> Bool {
+pub spec fn is_affordable(update: Update, character: Character, ids: Set<TechniqueId>) -> Bool {
   every currency: Currency {
-    ids.keys().sum(id => fair_charge(update, history, id, currency))
-      <= total_paid(history, currency)
+    ids.keys().sum(id => fair_charge(update, character.history, id, currency))
+      <= total_paid(character.history, currency) + character.savings.amount(currency)
   }
 }
 
@@ -199,8 +224,8 @@ pub spec fn has_no_clash(update: Update, history: [Purchase]) -> Bool {
   }
 }
 
-// Whether `ids` is a legal build within what was paid, and each learned technique that it gives up
-// ranks below `wanted` and needs a step bought.
+// Whether `ids` is a legal build within what was paid and the savings, and each learned technique
+// that it gives up ranks below `wanted` and needs a step bought.
 pub spec fn Conversion.could_trade_for(
   self,
   wanted: TechniqueId,
@@ -210,7 +235,7 @@ pub spec fn Conversion.could_trade_for(
 ) -> Bool {
   history = character.history
   update.new_tree.is_legal(ids)
-    and is_affordable(update, history, ids)
+    and is_affordable(update, character, ids)
     and has_learned(update, history, wanted)
     and every id: TechniqueId {
       if @has(id) and has_learned(update, history, id) and not ids.has(id) {

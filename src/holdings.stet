@@ -1,6 +1,6 @@
-// What a purchase history is worth in the new tree.
+// What a purchase history is worth in the new tree, and what the player offers to add to it.
 import ./build { Build }
-import ./character { CharacterError, Purchase, is_history_in }
+import ./character { Character, CharacterError, Purchase, is_history_in }
 import ./price { Currency, Price }
 import ./tree { TechniqueId, Tree, costs_fit, total_cost }
 import ./update { Update }
@@ -12,6 +12,13 @@ pub spec fn total_paid(purchases: [Purchase], currency: Currency) -> Int {
 // Whether the payments add up to an Int, in each currency.
 pub spec fn is_countable(history: [Purchase]) -> Bool {
   every currency: Currency { total_paid(history, currency) <= Int.max_value() }
+}
+
+// Whether they still do with the savings.
+pub spec fn is_countable_with_savings(character: Character) -> Bool {
+  every currency: Currency {
+    total_paid(character.history, currency) + character.savings.amount(currency) <= Int.max_value()
+  }
 }
 
 // Whether the history has a technique that becomes `id`.
@@ -71,8 +78,9 @@ pub type Holdings {
   pub readonly learned: Map<TechniqueId, Price>,
   // The new ids of the steps that are free for this player, since their history skipped them.
   pub readonly waived: Set<TechniqueId>,
-  // All that was paid, even for techniques that are retired.
+  // All that was paid, even for techniques that are retired, plus the savings.
   pub readonly budget: Price,
+  pub readonly savings: Price = Price {},
 }
   claim every currency: Currency { total_of(@learned, currency) <= @budget.amount(currency) }
 
@@ -80,16 +88,22 @@ pub spec fn total_of(learned: Map<TechniqueId, Price>, currency: Currency) -> In
   learned.values().sum(paid => paid.amount(currency))
 }
 
+// What the player has if they make no offer.
 pub fn Holdings.of(update: Update, history: [Purchase]) -> Holdings {
   proved require is_history_in(update.old_tree, history)
   claim never panics
   claim succeeds == is_countable(history)
-  claim if succeeds { result.agrees_with(update, history) }
+  claim if succeeds {
+    result.agrees_with(update, history) and result.has_no_offer()
+  }
 
   var learned = Map<TechniqueId, Price>(), budget = Price {}
   for at, purchase in history {
     invariant every currency: Currency { total_of(learned, currency) <= budget.amount(currency) }
-    invariant are_payments_of(learned, budget, update, history[..at])
+    invariant are_payments_of(learned, update, history[..at])
+    invariant every currency: Currency {
+      budget.amount(currency) == total_paid(history[..at], currency)
+    }
 
     budget = budget.checked_plus(purchase.paid) else fail CharacterError.payments_too_large
     id = update.successor(purchase.technique) else continue
@@ -101,6 +115,16 @@ pub fn Holdings.of(update: Update, history: [Purchase]) -> Holdings {
   }
 
   Holdings { learned, waived: find_waived(update, history, learned), budget }
+}
+
+pub fn Holdings.with_offer(self, update: Update, character: Character) -> Holdings {
+  proved require @agrees_with(update, character.history) and @has_no_offer()
+  claim never panics
+  claim succeeds == is_countable_with_savings(character)
+  claim if succeeds { result.has_offer_of(update, character) }
+
+  budget = @budget.checked_plus(character.savings) else fail CharacterError.savings_too_large
+  Holdings { ..self, budget, savings: character.savings }
 }
 
 fn find_waived(
@@ -133,18 +157,29 @@ fn find_waived(
 }
 
 pub spec fn Holdings.agrees_with(self, update: Update, history: [Purchase]) -> Bool {
-  are_payments_of(@learned, @budget, update, history)
-    and every id: TechniqueId { @waived.has(id) == is_waived(update, history, id) }
+  are_payments_of(@learned, update, history)
+    and (every id: TechniqueId { @waived.has(id) == is_waived(update, history, id) })
+    and every currency: Currency {
+      @budget.amount(currency) == total_paid(history, currency) + @savings.amount(currency)
+    }
+}
+
+pub spec fn Holdings.has_no_offer(self) -> Bool {
+  every currency: Currency { @savings.amount(currency) == 0 }
+}
+
+pub spec fn Holdings.has_offer_of(self, update: Update, character: Character) -> Bool {
+  @agrees_with(update, character.history) and every currency: Currency {
+    @savings.amount(currency) == character.savings.amount(currency)
+  }
 }
 
 spec fn are_payments_of(
   learned: Map<TechniqueId, Price>,
-  budget: Price,
   update: Update,
   history: [Purchase],
 ) -> Bool {
-  (every currency: Currency { budget.amount(currency) == total_paid(history, currency) })
-    and (every id: TechniqueId { learned.has(id) == has_learned(update, history, id) })
+  (every id: TechniqueId { learned.has(id) == has_learned(update, history, id) })
     and every id: TechniqueId {
       every currency: Currency {
         paid_toward(update, history, id, currency)

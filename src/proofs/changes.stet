@@ -51,7 +51,7 @@ proof fn shares_add_up(outcome: Outcome, currency: Currency) {
       - outcome.spent_on_steps(currency)
       + outcome.paid_for_removed(outcome.sources.keys(), currency)
       + paid_for_retired(outcome.update, outcome.history, currency)
-    == outcome.plan.unspent.amount(currency)
+    == outcome.plan.unspent.amount(currency) - outcome.holdings.savings.amount(currency)
 
   (tree, holdings, learned) = (outcome.update.new_tree, outcome.holdings, outcome.sources.keys())
   payments_add_up(outcome.update, outcome.history, learned, currency)

@@ -19,16 +19,20 @@ proof fn is_legal_too(conversion: Conversion, build: Build) {
 proof fn keeps_the_same(
   conversion: Conversion,
   update: Update,
-  history: [Purchase],
+  character: Character,
   holdings: Holdings,
   plan: Plan,
   ranked: [TechniqueId],
 ) {
-  require holdings.agrees_with(update, history) and plan.is_fair(update.new_tree, holdings, ranked)
+  spec history = character.history
+
+  require holdings.has_offer_of(update, character)
+    and plan.is_fair(update.new_tree, holdings, ranked)
   require every id: TechniqueId { ranked.has(id) == has_learned(update, history, id) }
   require lists_once(conversion.build, plan.build.techniques)
+
   claim conversion.keeps_what_stands(update, history)
-  claim conversion.keeps_all_it_can(update, history)
+  claim conversion.keeps_all_it_can(update, character)
   claim conversion.buys_only_what_is_needed(update, history)
 
   charges_agree(update, history, holdings)
@@ -44,7 +48,7 @@ proof fn keeps_the_same(
   }
 
   prove every ids: Set<TechniqueId> {
-    if is_affordable(update, history, ids) { holdings.can_afford(update.new_tree, ids) }
+    if is_affordable(update, character, ids) { holdings.can_afford(update.new_tree, ids) }
   }
 
   prove every ids: Set<TechniqueId> {
@@ -55,19 +59,22 @@ proof fn keeps_the_same(
 proof fn lists_the_same(
   conversion: Conversion,
   update: Update,
-  history: [Purchase],
+  character: Character,
   build: Set<TechniqueId>,
+  unspent: Price,
 ) {
-  require lists_once(conversion.build, build)
+  spec history = character.history
+
+  require lists_once(conversion.build, build) and conversion.leaves(unspent, character.savings)
   require every change in conversion.changes { is_true(change, update, history, build.keys()) }
   require lists_every_loss(conversion.changes, update, history, build.keys())
   require lists_every_gain(conversion.changes, update, history, build.keys())
   require every change in conversion.changes {
-    has_true_reason(change, update, history, build.keys(), conversion.refund)
+    has_true_reason(change, update, history, build.keys(), unspent)
   }
 
   claim conversion.lists_what_changed(update, history)
-  claim conversion.gives_true_reasons(update, history)
+  claim conversion.gives_true_reasons(update, character)
 
   prove every id: TechniqueId { conversion.ids().has(id) == build.keys().has(id) }
 }
@@ -79,7 +86,7 @@ proof fn follows_the_same(
   holdings: Holdings,
   build: Build,
 ) {
-  require holdings.agrees_with(update, character.history) and identical(build.tree, update.new_tree)
+  require holdings.has_offer_of(update, character) and identical(build.tree, update.new_tree)
   require lists_once(conversion.build, build.techniques)
   require spends_by_priority(build, update, character, holdings)
   claim conversion.follows_priorities(update, character)
@@ -91,7 +98,7 @@ proof fn follows_the_same(
   }
 
   prove every ids: Set<TechniqueId> {
-    if is_affordable(update, history, ids) { holdings.can_afford(tree, ids) }
+    if is_affordable(update, character, ids) { holdings.can_afford(tree, ids) }
   }
 }
 

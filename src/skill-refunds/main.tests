@@ -76,6 +76,14 @@ test "a bad record is reported by its line, and the next one is still converted"
       `{"id": "lin", "history": [{"technique": "roar", "paid": {"points": 9223372036854775807}}, {"technique": "rake", "paid": {"points": 1}}]}`,
       "the payments add up to more than 9223372036854775807",
     ),
+    (
+      `{"id": "lin", "history": [{"technique": "roar", "paid": {"points": 9}}], "savings": {"points": 9223372036854775799}}`,
+      "the payments and savings add up to more than 9223372036854775807",
+    ),
+    (
+      `{"id": "lin", "history": [], "savings": {"points": -1}}`,
+      `"savings.points": must be at least 0`,
+    ),
   )
   with_tool(() => {
     expect run_command("old new map --notices", input: "\n{record}\n{lin}") == CommandResult {

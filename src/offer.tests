@@ -1,0 +1,71 @@
+// A player may offer savings, or techniques for sale, to pay for their new steps.
+import ./character { Character, Priority }
+import ./conversion { Conversion, convert }
+import ./price as prices { Price }
+import ./samples { bought, design, ids, player, price, technique, update }
+import ./tree { Design, Technique, Tree }
+import ./update as updates { Update }
+
+// Kick, Roar and Hiss, with any of them replaced and any others added.
+fn basics(others: [(Text, Technique)] = [], exclusions: [Str] = []) -> Design {
+  var all = design([technique("kick", 5), technique("roar", 4), technique("hiss", 2)], exclusions)
+  for (id, other) in others { all.techniques[id] = other }
+  all
+}
+
+// The same, but Kick requires Stance, which is new.
+fn with_stance(others: [(Text, Technique)] = [], exclusions: [Str] = []) -> Design {
+  basics([technique("stance", 3), technique("kick", 5, "stance")] + others, exclusions)
+}
+
+fn adding_stance() -> Update { update(basics(), with_stance()) }
+
+// A player who paid the old prices.
+fn offering(history: Str, savings: Price = Price {}, priorities: [Priority] = []) -> Character {
+  purchases = ids(history).map(id => bought(id, basics().techniques[id].cost.points))
+  Character { ..player(purchases, priorities), savings }
+}
+
+// The build's ids in alphabetical order, the refund, and what's taken from savings.
+fn summary(conversion: Conversion) -> (Text, Price, Price) {
+  build = conversion.build.map(purchase => purchase.technique).sorted().join(" ")
+  (build, conversion.refund, conversion.from_savings)
+}
+
+test "savings pay for a new step, which a later update refunds" {
+  first = convert(adding_stance(), offering("kick", price(10)))
+  expect first.build == [bought("stance", 3), bought("kick", 5)]
+  expect first.from_savings == price(3) and first.refund == price(0)
+
+  later = update(with_stance(), basics(), "stance> kick>")
+  expect convert(later, player(first.build)).refund == price(8)
+}
+
+test "savings that fall short aren't taken, but count toward the shortfall" {
+  conversion = convert(adding_stance(), offering("kick", price(2)))
+  expect summary(conversion) == ("", price(5), price(0))
+  expect conversion.changes is [:removed(kick)]
+    and kick.reason is :unaffordable(why)
+    and why.shortfall == price(1)
+}
+
+test "savings pay only what refunds can't, in each currency" {
+  change = update(basics(), with_stance([technique("stance", 3, scrolls: 1)]), "roar>")
+  conversion = convert(change, offering("kick roar", price(5, scrolls: 2)))
+  expect summary(conversion) == ("kick stance", price(1), price(0, scrolls: 1))
+  expect summary(convert(change, offering("kick roar", price(99)))) == ("", price(9), price(0))
+}
+
+test "a price rise is still free" {
+  change = update(basics(), basics([technique("kick", 9)]))
+  conversion = convert(change, offering("kick roar", price(10)))
+  expect conversion.build == [bought("kick", 5), bought("roar", 4)]
+  expect conversion.from_savings == price(0) and conversion.refund == price(0)
+}
+
+test "payments and savings are refused once they add up to 2^63 in one currency" {
+  most = Int.max_value()
+  expect summary(convert(adding_stance(), offering("kick roar", price(most - 9, scrolls: most))))
+    == ("kick roar stance", price(0), price(3))
+  expect convert(adding_stance(), offering("kick roar", price(most - 8))) fails :savings_too_large
+}
