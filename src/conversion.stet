@@ -2,7 +2,9 @@
 part guarantees, proofs/conversion
 
 import json { Json }
-import ./account { has_true_reason, is_true, lists_every_gain, lists_every_loss, net_refund }
+import ./account {
+  cost_of_steps, has_true_reason, is_true, lists_every_gain, lists_every_loss, net_refund,
+}
 import ./build { Build }
 import ./changes { Change, list_changes }
 import ./character { Character, Purchase, has_bought, is_history_in }
@@ -10,7 +12,7 @@ import ./holdings {
   Holdings, charges_agree, fair_charge, has_learned, is_countable_with_savings, is_waived,
   paid_toward, total_paid, was_required,
 }
-import ./notice { tells_all, write_notice }
+import ./notice { Savings, tells_all, write_notice }
 import ./plan { Plan, can_coexist, stands }
 import ./price { Currency, Price }
 import ./priorities { best_plan, is_trade_up, outranks, spends_by_priority }
@@ -39,6 +41,7 @@ pub fn convert(update: Update, character: Character) -> Conversion {
   claim if succeeds { result.is_legal(update.new_tree) }
   claim if succeeds { result.accounts_for(character.history) }
   claim if succeeds { result.takes_no_more_than(character.savings) }
+  claim if succeeds { result.takes_only_for_steps() }
   claim if succeeds { result.refunds_no_more_than(character.history) }
   claim if succeeds { result.charges_fairly(update, character.history) }
   claim if succeeds { result.keeps_what_stands(update, character.history) }
@@ -62,7 +65,8 @@ pub fn convert(update: Update, character: Character) -> Conversion {
   // Refunds are spent first, so what's unspent counts as savings before any of it is a refund.
   refund = plan.unspent.excess_over(character.savings)
   from_savings = character.savings.excess_over(plan.unspent)
-  notice = write_notice(update, changes, refund)
+  savings = Savings { offered: character.savings, taken: from_savings }
+  notice = write_notice(update, changes, refund, savings)
   conversion = Conversion { character: character.id, build, refund, from_savings, changes, notice }
   proof is_legal_too(conversion, chosen.build)
   proof lists_the_same(conversion, update, character, chosen.build.techniques, chosen.unspent)

@@ -35,6 +35,13 @@ pub spec fn Conversion.takes_no_more_than(self, savings: Price) -> Bool {
   }
 }
 
+// Savings pay for nothing but new steps.
+pub spec fn Conversion.takes_only_for_steps(self) -> Bool {
+  every currency: Currency {
+    @from_savings.amount(currency) <= cost_of_steps(@changes, currency)
+  }
+}
+
 // Nobody gets back more than they paid, or ends up owing.
 pub spec fn Conversion.refunds_no_more_than(self, history: [Purchase]) -> Bool {
   every currency: Currency {
@@ -143,9 +150,10 @@ pub spec fn Conversion.leaves(self, unspent: Price, savings: Price) -> Bool {
   }
 }
 
-// The notice has a line for each change, with its techniques and its amount, and then the refund.
+// The notice has a line for each change, with its techniques and its amount, and then the refund
+// and what's taken from savings.
 pub spec fn Conversion.tells_the_player(self, update: Update) -> Bool {
-  @changes.is_empty() or tells_all(@notice, update, @changes, @refund)
+  @changes.is_empty() or tells_all(@notice, update, @changes, @refund, @from_savings)
 }
 
 pub spec fn Conversion.ids(self) -> [TechniqueId] { @build.map(purchase => purchase.technique) }

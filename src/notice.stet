@@ -7,22 +7,30 @@ import ./price { Currency, Price }
 import ./tree { TechniqueId, Tree }
 import ./update { Update }
 
-pub fn write_notice(update: Update, changes: [Change], refund: Price) -> Text {
+// What the player offered from their savings, and how much of that is taken.
+pub data Savings { offered: Price, taken: Price }
+
+pub fn write_notice(update: Update, changes: [Change], refund: Price, savings: Savings) -> Text {
   proved require every change in changes { can_be_told(change, update) }
   proved require every currency: Currency { cost_of_steps(changes, currency) <= Int.max_value() }
+  proved require every currency: Currency {
+    savings.taken.amount(currency) <= cost_of_steps(changes, currency)
+  }
+
   claim never panics
-  claim changes.is_empty() or tells_all(result, update, changes, refund)
+  claim changes.is_empty() or tells_all(result, update, changes, refund, savings.taken)
 
   if changes.is_empty() { return "None of your techniques were affected." }
 
-  var lines = changes.map(change => line_for(update, change))
-  lines.push(total_line(refund, spent_on_steps(changes)))
+  var lines = changes.map(change => line_for(update, change, savings))
+  lines.push(total_line(refund, spent_on_steps(changes), savings.taken))
   lines.join("\n")
 }
 
 fn spent_on_steps(changes: [Change]) -> Price {
   proved require every currency: Currency { cost_of_steps(changes, currency) <= Int.max_value() }
   claim never panics
+  claim every currency: Currency { result.amount(currency) == cost_of_steps(changes, currency) }
 
   var spent = Price {}
   for at, change in changes {
@@ -36,15 +44,15 @@ fn spent_on_steps(changes: [Change]) -> Price {
   spent
 }
 
-fn line_for(update: Update, change: Change) -> Text {
+fn line_for(update: Update, change: Change, savings: Savings) -> Text {
   proved require can_be_told(change, update)
   claim never panics
   claim tells(result, update, change)
 
   match change {
     :kept(kept) => kept_line(update, kept)
-    :bought(step) => bought_line(update.new_tree, step)
-    :removed(removed) => removed_line(update, removed)
+    :bought(step) => bought_line(update.new_tree, step, savings)
+    :removed(removed) => removed_line(update, removed, savings)
     :retired(retired) => retired_line(update.old_tree, retired)
   }
 }
@@ -74,21 +82,23 @@ fn kept_line(update: Update, kept: Kept) -> Text {
   line
 }
 
-fn bought_line(tree: Tree, step: Bought) -> Text {
+fn bought_line(tree: Tree, step: Bought, savings: Savings) -> Text {
   proved require tree.techniques.has(step.technique) and are_some_of(tree, step.needed_by)
   claim never panics
   claim names_one(result, tree, step.technique) and states(result, step.cost)
 
   cost = if step.cost.is_free() {
     "It was free."
-  } else {
+  } else if savings.taken.is_free() {
     "Paid from your refunds: {in_words(step.cost)}."
+  } else {
+    "Cost: {in_words(step.cost)}."
   }
 
   "You learn {name(tree, step.technique)}, as a step toward {names(tree, step.needed_by)}. {cost}"
 }
 
-fn removed_line(update: Update, removed: Removed) -> Text {
+fn removed_line(update: Update, removed: Removed, savings: Savings) -> Text {
   proved require can_be_told(:removed(removed), update)
   claim never panics
   claim names_all(result, update.old_tree, removed.was) and states(result, removed.refund)
@@ -99,7 +109,7 @@ fn removed_line(update: Update, removed: Removed) -> Text {
   subject = if former == now { former } else { "{former} (now {now})" }
   reason = match removed.reason {
     :excluded(why) => exclusion_in_words(tree, removed.technique, why)
-    :unaffordable(why) => shortage_in_words(tree, why)
+    :unaffordable(why) => shortage_in_words(tree, why, savings)
   }
 
   "You lose {subject}. {reason} {lost_refund(removed.refund)}"
@@ -123,11 +133,12 @@ fn exclusion_in_words(tree: Tree, id: TechniqueId, why: Excluded) -> Text {
   words
 }
 
-fn shortage_in_words(tree: Tree, why: Unaffordable) -> Text {
+fn shortage_in_words(tree: Tree, why: Unaffordable, savings: Savings) -> Text {
   proved require tree.has_all(why.missing) and not why.shortfall.is_free()
 
   if why.missing.is_empty() { return "Its refund was needed to pay for your new steps." }
-  "It needs {names(tree, why.missing)}, and your refunds fell short by {in_words(why.shortfall)}."
+  funds = if savings.offered.is_free() { "refunds" } else { "refunds and savings" }
+  "It needs {names(tree, why.missing)}, and your {funds} fell short by {in_words(why.shortfall)}."
 }
 
 fn retired_line(old_tree: Tree, retired: Retired) -> Text {
@@ -148,8 +159,16 @@ fn lost_refund(refund: Price) -> Text {
   }
 }
 
-fn total_line(refund: Price, spent: Price) -> Text {
-  claim states(result, refund)
+fn total_line(refund: Price, spent: Price, from_savings: Price) -> Text {
+  proved require from_savings.is_free() or not spent.is_free()
+  claim states(result, refund) and states(result, from_savings)
+
+  if not from_savings.is_free() {
+    cost =
+      "New steps cost {in_words(spent)}, with {in_words(from_savings)} taken from your savings."
+    if refund.is_free() { return "{cost} No refund is due." }
+    return "{cost} You get back {in_words(refund)}."
+  }
 
   if spent.is_free() {
     return if refund.is_free() {
@@ -215,10 +234,19 @@ fn list_in_words(items: [Text]) -> Text {
   if last == 0 { items[0] } else { "{items[..last].join(", ")} and {items[last]}" }
 }
 
-// Whether the notice is a line for each change, in order, and then one that states the refund.
-pub spec fn tells_all(notice: Str, update: Update, changes: [Change], refund: Price) -> Bool {
+// Whether the notice is a line for each change, in order, and then one that states the refund and
+// what's taken from savings.
+pub spec fn tells_all(
+  notice: Str,
+  update: Update,
+  changes: [Change],
+  refund: Price,
+  from_savings: Price,
+) -> Bool {
   any lines: List<Text> {
-    are_lines_for(lines, update, changes, refund) and notice == lines.join("\n")
+    are_lines_for(lines, update, changes, refund)
+      and states(lines[changes.size], from_savings)
+      and notice == lines.join("\n")
   }
 }
 

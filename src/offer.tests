@@ -36,6 +36,10 @@ test "savings pay for a new step, which a later update refunds" {
   first = convert(adding_stance(), offering("kick", price(10)))
   expect first.build == [bought("stance", 3), bought("kick", 5)]
   expect first.from_savings == price(3) and first.refund == price(0)
+  expect first.notice.lines() == [
+    "You learn STANCE, as a step toward KICK. Cost: 3 points.",
+    "New steps cost 3 points, with 3 points taken from your savings. No refund is due.",
+  ]
 
   later = update(with_stance(), basics(), "stance> kick>")
   expect convert(later, player(first.build)).refund == price(8)
@@ -47,13 +51,28 @@ test "savings that fall short aren't taken, but count toward the shortfall" {
   expect conversion.changes is [:removed(kick)]
     and kick.reason is :unaffordable(why)
     and why.shortfall == price(1)
+  expect conversion.notice.lines() == [
+    "You lose KICK. It needs STANCE, and your refunds and savings fell short by 1 point. Refund: 5 points.",
+    "In all, you get back 5 points.",
+  ]
 }
 
 test "savings pay only what refunds can't, in each currency" {
   change = update(basics(), with_stance([technique("stance", 3, scrolls: 1)]), "roar>")
   conversion = convert(change, offering("kick roar", price(5, scrolls: 2)))
   expect summary(conversion) == ("kick stance", price(1), price(0, scrolls: 1))
+  expect conversion.notice.lines().last()
+    == "New steps cost 3 points and 1 scroll manual, with 1 scroll manual taken from your savings. You get back 1 point."
   expect summary(convert(change, offering("kick roar", price(99)))) == ("", price(9), price(0))
+}
+
+test "savings of nothing, or that aren't needed, go unmentioned" {
+  nothing = Price { manuals: Map.of_pairs([("scroll", 0)]) }
+  expect convert(adding_stance(), offering("kick", nothing))
+    == convert(adding_stance(), offering("kick"))
+
+  change = update(basics(), with_stance(), "roar>")
+  expect convert(change, offering("kick roar", price(10))) == convert(change, offering("kick roar"))
 }
 
 test "a price rise is still free" {
