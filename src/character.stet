@@ -35,6 +35,10 @@ pub CharacterError is Shown {
   }
 }
 
+pub fn Character.without_offer(self) -> Character {
+  Character { id: @id, history: @history, priorities: @priorities }
+}
+
 // The history needn't be legal in the old tree, since a quest may have skipped a prerequisite.
 pub fn Character.check_against(self, old_tree: Tree) fails CharacterError {
   claim succeeds == @fits(old_tree)

@@ -13,6 +13,7 @@ import ./holdings {
   paid_toward, total_paid, was_required,
 }
 import ./notice { Savings, tells_all, write_notice }
+import ./offer { plan_with_offer }
 import ./plan { Plan, can_coexist, stands }
 import ./price { Currency, Price }
 import ./priorities { best_plan, is_trade_up, outranks, spends_by_priority }
@@ -56,8 +57,10 @@ pub fn convert(update: Update, character: Character) -> Conversion {
   claim if succeeds { result.tells_the_player(update) }
 
   character.check_against(update.old_tree)
-  holdings = Holdings.of(update, character.history).with_offer(update, character)
-  plan = best_plan(update, character, holdings)
+  paid = Holdings.of(update, character.history)
+  holdings = paid.with_offer(update, character)
+  usual = best_plan(update, character.without_offer(), paid)
+  plan = plan_with_offer(usual, update, character, holdings)
   spec chosen = plan
   build = new_history(plan.build, holdings)
   changes = list_changes(update, character.history, holdings, plan)

@@ -88,3 +88,19 @@ test "payments and savings are refused once they add up to 2^63 in one currency"
     == ("kick roar stance", price(0), price(3))
   expect convert(adding_stance(), offering("kick roar", price(most - 8))) fails :savings_too_large
 }
+
+fn hiss_turns_rival() -> Update {
+  update(basics(), with_stance([technique("hiss", 2, school: "snake")], ["snake tiger"]))
+}
+
+test "savings aren't taken for a build that's only as good" {
+  change = hiss_turns_rival()
+  conversion = convert(change, offering("kick hiss", price(10)))
+  expect summary(conversion) == ("hiss", price(5), price(0))
+  expect conversion == convert(change, offering("kick hiss"))
+}
+
+test "savings let a higher priority win a clash" {
+  character = offering("kick hiss", price(10), [:technique("kick")])
+  expect summary(convert(hiss_turns_rival(), character)) == ("kick stance", price(0), price(1))
+}

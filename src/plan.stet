@@ -69,6 +69,15 @@ pub fn Plan.following(
   Plan.around(ranked.filter(id => proposed.has(id)), tree, holdings, ranked, standing)
 }
 
+// Adds the savings to a plan that was made without them, and then all else that fits.
+pub fn Plan.with_savings(take self, holdings: Holdings) -> Plan {
+  claim never panics
+
+  var build = take @build, unspent = @unspent.plus(holdings.savings)
+  buy_steps(edit build, edit unspent, holdings, holdings.learned.keys())
+  Plan { build, unspent }
+}
+
 // Whether the highest priority that only one of the two plans keeps is in this one.
 fn Plan.keeps_higher_than(self, other: Plan, ranked: [TechniqueId]) -> Bool {
   ranked.first_where(id => @keeps(id) != other.keeps(id)) is some(id) and @keeps(id)

@@ -38,8 +38,8 @@ pub fn best_plan(update: Update, character: Character, holdings: Holdings) -> Pl
   by_price = candidates.sorted_by(each => (each.tier, each.points, each.school_rank))
   cheapest_first = plan_for(update.new_tree, holdings, by_price)
   proof order_follows_priorities(cheapest_first.build, update, character, holdings, by_price)
-  keeps_more = count_by_tier(cheapest_first, by_price) > count_by_tier(main_style_first, by_price)
-  quick = if keeps_more { cheapest_first } else { main_style_first }
+  is_cheapest_better = keeps_more(cheapest_first, main_style_first, update, character)
+  quick = if is_cheapest_better { cheapest_first } else { main_style_first }
 
   // Those orders look at one technique at a time, so they miss what several have in common.
   improved(quick, update, character, holdings, by_school) else quick
@@ -74,9 +74,24 @@ fn improved(
   plan
 }
 
+// Whether the plan keeps more than the other, in the best tier where they differ.
+pub fn keeps_more(plan: Plan, other: Plan, update: Update, character: Character) -> Bool {
+  proved require character.fits(update.old_tree)
+  claim never panics
+
+  tiers = find_tiers(update, character)
+  tier_count = character.priorities.size + 1
+  count_by_tier(plan, tiers, tier_count) > count_by_tier(other, tiers, tier_count)
+}
+
 // How many techniques the plan keeps in each tier, starting with the best.
-fn count_by_tier(plan: Plan, ranked: [Candidate]) -> List<Int> {
-  ranked.chunks_by(each => each.tier).map(tier => tier.count(each => plan.keeps(each.id)))
+fn count_by_tier(plan: Plan, tiers: Map<TechniqueId, Int>, tier_count: Size) -> List<Int> {
+  var counts = List.filled(tier_count, 0)
+  for id in plan.build.techniques {
+    if tiers.get(id) is some(tier) { counts[tier] += 1 }
+  }
+
+  counts
 }
 
 fn plan_for(tree: Tree, holdings: Holdings, ranked: [Candidate]) -> Plan {
