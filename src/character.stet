@@ -11,9 +11,10 @@ pub type Priority = technique(TechniqueId) | school(SchoolId)
 
 pub data Character is Json {
   id: Text,
-  history: List<Purchase>,          // The purchases that still stand, oldest first.
-  priorities: List<Priority> = [],  // The most wanted first.
-  savings: Price = Price {},        // The most that may be taken from them to pay for new steps.
+  history: List<Purchase>,           // The purchases that still stand, oldest first.
+  priorities: List<Priority> = [],   // The most wanted first.
+  savings: Price = Price {},         // The most that may be taken from them to pay for new steps.
+  for_sale: List<TechniqueId> = [],  // What they will give up to pay for new steps, by old id.
 }
 
 pub type CharacterError =
@@ -61,16 +62,22 @@ pub fn Character.check_against(self, old_tree: Tree) fails CharacterError {
       :school(id) => if not old_tree.schools.has(id) { fail CharacterError.unknown_school(id) }
     }
   }
+
+  for id in @for_sale {
+    if not old_tree.techniques.has(id) { fail CharacterError.unknown_technique(id) }
+  }
 }
 
 // Whether the record names only what the old tree has, and buys nothing twice.
 pub spec fn Character.fits(self, old_tree: Tree) -> Bool {
-  is_history_in(old_tree, @history) and every priority in @priorities {
-    match priority {
-      :technique(id) => old_tree.techniques.has(id)
-      :school(id) => old_tree.schools.has(id)
+  is_history_in(old_tree, @history)
+    and old_tree.has_all(@for_sale)
+    and every priority in @priorities {
+      match priority {
+        :technique(id) => old_tree.techniques.has(id)
+        :school(id) => old_tree.schools.has(id)
+      }
     }
-  }
 }
 
 pub spec fn is_history_in(tree: Tree, history: [Purchase]) -> Bool {

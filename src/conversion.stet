@@ -9,8 +9,8 @@ import ./build { Build }
 import ./changes { Change, list_changes }
 import ./character { Character, Purchase, has_bought, is_history_in }
 import ./holdings {
-  Holdings, charges_agree, fair_charge, has_learned, is_countable_with_savings, is_waived,
-  paid_toward, total_paid, was_required,
+  Holdings, charges_agree, fair_charge, has_learned, is_countable_with_savings, is_for_sale,
+  is_waived, paid_toward, total_paid, was_required,
 }
 import ./notice { Savings, tells_all, write_notice }
 import ./offer { plan_with_offer }
@@ -45,7 +45,7 @@ pub fn convert(update: Update, character: Character) -> Conversion {
   claim if succeeds { result.takes_only_for_steps() }
   claim if succeeds { result.refunds_no_more_than(character.history) }
   claim if succeeds { result.charges_fairly(update, character.history) }
-  claim if succeeds { result.keeps_what_stands(update, character.history) }
+  claim if succeeds { result.keeps_what_stands(update, character) }
   claim if succeeds { result.survives_repricing(update, character.history) }
   claim if succeeds { result.records_what_steps_cost() }
   claim if succeeds { result.keeps_all_it_can(update, character) }
@@ -75,7 +75,7 @@ pub fn convert(update: Update, character: Character) -> Conversion {
   proof lists_the_same(conversion, update, character, chosen.build.techniques, chosen.unspent)
   proof follows_the_same(conversion, update, character, holdings, chosen.build)
   proof keeps_the_same(conversion, update, character, holdings, chosen, holdings.learned.keys())
-  proof repricing_needs_no_step(conversion, update, character.history, holdings)
+  proof repricing_needs_no_step(conversion, update, character, holdings)
   conversion
 }
 

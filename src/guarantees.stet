@@ -59,11 +59,15 @@ pub spec fn Conversion.charges_fairly(self, update: Update, history: [Purchase])
   }
 }
 
-// A technique that needs nothing bought is kept, unless its schools clash with the build.
-pub spec fn Conversion.keeps_what_stands(self, update: Update, history: [Purchase]) -> Bool {
+// A technique that needs nothing bought is kept, unless it's for sale or its schools clash with the
+// build.
+pub spec fn Conversion.keeps_what_stands(self, update: Update, character: Character) -> Bool {
+  history = character.history
   every ids: Set<TechniqueId> {
     if needs_nothing_bought(update, history, ids) and @has_no_rival_of(update.new_tree, ids) {
-      @has_all_learned(update, history, ids)
+      every id in ids {
+        @has(id) or not has_learned(update, history, id) or is_for_sale(update, character, id)
+      }
     }
   }
 }
@@ -102,7 +106,7 @@ pub spec fn Conversion.keeps_all_it_can(self, update: Update, character: Charact
 }
 
 // If the player's schools don't clash, no removed technique could be put back by giving up lower
-// priorities that need steps bought.
+// priorities that need steps bought or are for sale.
 pub spec fn Conversion.follows_priorities(self, update: Update, character: Character) -> Bool {
   not has_no_clash(update, character.history) or every ids: Set<TechniqueId> {
     every wanted in ids {
@@ -233,7 +237,7 @@ pub spec fn has_no_clash(update: Update, history: [Purchase]) -> Bool {
 }
 
 // Whether `ids` is a legal build within what was paid and the savings, and each learned technique
-// that it gives up ranks below `wanted` and needs a step bought.
+// that it gives up ranks below `wanted` and needs a step bought or is for sale.
 pub spec fn Conversion.could_trade_for(
   self,
   wanted: TechniqueId,
@@ -247,7 +251,8 @@ pub spec fn Conversion.could_trade_for(
     and has_learned(update, history, wanted)
     and every id: TechniqueId {
       if @has(id) and has_learned(update, history, id) and not ids.has(id) {
-        outranks(update, character, wanted, id) and needs_a_step(update, history, id)
+        outranks(update, character, wanted, id)
+          and (needs_a_step(update, history, id) or is_for_sale(update, character, id))
       }
     }
 }

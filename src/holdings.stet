@@ -26,6 +26,13 @@ pub spec fn has_learned(update: Update, history: [Purchase], id: TechniqueId) ->
   any purchase in history { update.successor(purchase.technique) == id }
 }
 
+// Whether the player learned the technique, and listed every part of it that they learned.
+pub spec fn is_for_sale(update: Update, character: Character, id: TechniqueId) -> Bool {
+  has_learned(update, character.history, id) and every purchase in character.history {
+    update.successor(purchase.technique) != id or character.for_sale.has(purchase.technique)
+  }
+}
+
 // Whether the old tree requires the technique, directly or not, for one in the history. One that's
 // in the history itself counts too.
 pub spec fn was_required(old_tree: Tree, history: [Purchase], old_id: TechniqueId) -> Bool {
@@ -81,6 +88,8 @@ pub type Holdings {
   // All that was paid, even for techniques that are retired, plus the savings.
   pub readonly budget: Price,
   pub readonly savings: Price = Price {},
+  // The new ids of the learned techniques that the player will give up.
+  pub readonly for_sale: Set<TechniqueId> = Set(),
 }
   claim every currency: Currency { total_of(@learned, currency) <= @budget.amount(currency) }
 
@@ -124,7 +133,22 @@ pub fn Holdings.with_offer(self, update: Update, character: Character) -> Holdin
   claim if succeeds { result.has_offer_of(update, character) }
 
   budget = @budget.checked_plus(character.savings) else fail CharacterError.savings_too_large
-  Holdings { ..self, budget, savings: character.savings }
+  for_sale = find_for_sale(update, character)
+  Holdings { ..self, budget, savings: character.savings, for_sale }
+}
+
+fn find_for_sale(update: Update, character: Character) -> Set<TechniqueId> {
+  claim never panics
+  claim every id: TechniqueId { result.has(id) == is_for_sale(update, character, id) }
+
+  listed = Set.of(character.for_sale)
+  var offered = Set<TechniqueId>(), withheld = Set<TechniqueId>()
+  for purchase in character.history {
+    id = update.successor(purchase.technique) else continue
+    if listed.has(purchase.technique) { offered.add(id) } else { withheld.add(id) }
+  }
+
+  offered.difference(withheld)
 }
 
 fn find_waived(
@@ -165,13 +189,15 @@ pub spec fn Holdings.agrees_with(self, update: Update, history: [Purchase]) -> B
 }
 
 pub spec fn Holdings.has_no_offer(self) -> Bool {
-  every currency: Currency { @savings.amount(currency) == 0 }
+  @for_sale.is_empty() and every currency: Currency { @savings.amount(currency) == 0 }
 }
 
 pub spec fn Holdings.has_offer_of(self, update: Update, character: Character) -> Bool {
-  @agrees_with(update, character.history) and every currency: Currency {
-    @savings.amount(currency) == character.savings.amount(currency)
-  }
+  @agrees_with(update, character.history)
+    and (every id: TechniqueId { @for_sale.has(id) == is_for_sale(update, character, id) })
+    and every currency: Currency {
+      @savings.amount(currency) == character.savings.amount(currency)
+    }
 }
 
 spec fn are_payments_of(

@@ -17,7 +17,7 @@ pub fn plan_with_offer(
   claim result.is_fair(update.new_tree, holdings, holdings.learned.keys())
   claim spends_by_priority(result.build, update, character, holdings)
 
-  if not makes_an_offer(character) { return usual }
+  if not makes_an_offer(update, character) { return usual }
 
   if not holdings.learned.all((id, _) => usual.keeps(id)) {
     best = best_plan(update, character, holdings)
@@ -28,4 +28,10 @@ pub fn plan_with_offer(
   usual.with_savings(holdings)
 }
 
-fn makes_an_offer(character: Character) -> Bool { not character.savings.is_free() }
+// Listing one part of a merged technique counts, since that may lower its rank.
+fn makes_an_offer(update: Update, character: Character) -> Bool {
+  listed = Set.of(character.for_sale)
+  not character.savings.is_free() or character.history.any(purchase => {
+    listed.has(purchase.technique) and update.successor(purchase.technique) is not none
+  })
+}

@@ -21,9 +21,14 @@ fn with_stance(others: [(Text, Technique)] = [], exclusions: [Str] = []) -> Desi
 fn adding_stance() -> Update { update(basics(), with_stance()) }
 
 // A player who paid the old prices.
-fn offering(history: Str, savings: Price = Price {}, priorities: [Priority] = []) -> Character {
+fn offering(
+  history: Str,
+  savings: Price = Price {},
+  priorities: [Priority] = [],
+  for_sale: Str = "",
+) -> Character {
   purchases = ids(history).map(id => bought(id, basics().techniques[id].cost.points))
-  Character { ..player(purchases, priorities), savings }
+  Character { ..player(purchases, priorities), savings, for_sale: ids(for_sale) }
 }
 
 // The build's ids in alphabetical order, the refund, and what's taken from savings.
@@ -75,9 +80,9 @@ test "savings of nothing, or that aren't needed, go unmentioned" {
   expect convert(change, offering("kick roar", price(10))) == convert(change, offering("kick roar"))
 }
 
-test "a price rise is still free" {
+test "a price rise is still free, and nothing is sold for it" {
   change = update(basics(), basics([technique("kick", 9)]))
-  conversion = convert(change, offering("kick roar", price(10)))
+  conversion = convert(change, offering("kick roar", price(10), for_sale: "roar roar hiss"))
   expect conversion.build == [bought("kick", 5), bought("roar", 4)]
   expect conversion.from_savings == price(0) and conversion.refund == price(0)
 }
@@ -103,4 +108,73 @@ test "savings aren't taken for a build that's only as good" {
 test "savings let a higher priority win a clash" {
   character = offering("kick hiss", price(10), [:technique("kick")])
   expect summary(convert(hiss_turns_rival(), character)) == ("kick stance", price(0), price(1))
+}
+
+test "as few are sold as will pay for the step, whatever the priorities say" {
+  character = offering("kick roar hiss", priorities: [:technique("roar")], for_sale: "roar hiss")
+  conversion = convert(adding_stance(), character)
+  expect summary(conversion) == ("hiss kick stance", price(1), price(0))
+}
+
+test "savings are spent before a technique is sold, and make up what its refund can't" {
+  enough = offering("kick roar hiss", price(3), [:technique("roar")], "roar hiss")
+  expect summary(convert(adding_stance(), enough)) == ("hiss kick roar stance", price(0), price(3))
+
+  too_little = offering("kick roar hiss", price(1), for_sale: "hiss")
+  expect summary(convert(adding_stance(), too_little)) == ("kick roar stance", price(0), price(1))
+}
+
+test "a technique for sale stays if a kept one needs it" {
+  hiss = [technique("hiss", 2, "roar")]
+  change = update(basics(hiss), with_stance(hiss))
+  needed = convert(change, offering("kick roar hiss", for_sale: "roar"))
+  expect summary(needed) == ("hiss roar", price(5), price(0))
+  expect needed.notice.contains("your refunds fell short by 3 points.")
+
+  both = convert(change, offering("kick roar hiss", for_sale: "roar hiss"))
+  expect summary(both) == ("kick stance", price(3), price(0))
+}
+
+fn merging_into_cry(school: Str = "tiger") -> Update {
+  after = with_stance([technique("cry", 6, school: school)], ["snake tiger"])
+  update(basics(), after, "roar>cry hiss>cry")
+}
+
+test "a merged technique is for sale only if every learned part is listed" {
+  change = merging_into_cry()
+  expect summary(convert(change, offering("kick roar hiss", for_sale: "roar")))
+    == ("cry", price(5), price(0))
+  expect summary(convert(change, offering("kick roar", for_sale: "roar")))
+    == ("kick stance", price(1), price(0))
+
+  both = convert(change, offering("kick roar hiss", for_sale: "roar hiss"))
+  expect summary(both) == ("kick stance", price(3), price(0))
+}
+
+test "a merged technique takes the best rank of its unlisted parts" {
+  priorities: List<Priority> = [:technique("roar"), :technique("kick")]
+  (listed, build) = each(("", "cry"), ("hiss", "cry"), ("roar", "kick stance"))
+  character = offering("kick roar hiss", priorities: priorities, for_sale: listed)
+  expect summary(convert(merging_into_cry("snake"), character)).0 == build
+}
+
+test "a technique for sale loses a clash, even as the first priority" {
+  change = update(basics(), basics([technique("hiss", 2, school: "snake")], ["snake tiger"]))
+  character = offering("kick roar hiss", priorities: [:technique("kick")], for_sale: "kick roar")
+  conversion = convert(change, character)
+  expect summary(conversion) == ("hiss", price(9), price(0))
+}
+
+test "one technique for sale isn't sold just to keep another" {
+  character = offering("kick roar", priorities: [:technique("kick")], for_sale: "kick roar")
+  expect convert(adding_stance(), character) == convert(adding_stance(), offering("kick roar"))
+}
+
+test "an id for sale may be retired or never learned, but has to be in the old tree" {
+  change = update(basics(), with_stance(), "hiss>")
+  expect convert(change, offering("kick hiss", for_sale: "hiss roar hiss"))
+    == convert(change, offering("kick hiss"))
+  expect convert(change, offering("kick", for_sale: "roar stance")) fails :unknown_technique(
+    "stance"
+  )
 }

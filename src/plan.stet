@@ -21,7 +21,7 @@ pub fn Plan.choose(tree: Tree, holdings: Holdings, ranked: [TechniqueId]) -> Pla
   var best = Plan.around([], tree, holdings, ranked, standing)
     else panic("a learned technique is never charged more than was paid for it")
 
-  // That plan favors the techniques that need nothing bought. One that does need steps may still
+  // That plan favors the standing techniques. One that needs steps bought may still
   // win its school's place from lower priorities, but only if it can then be paid for. Otherwise
   // the player would lose both sides.
   var winners = List<TechniqueId>()
@@ -86,8 +86,8 @@ fn Plan.keeps_higher_than(self, other: Plan, ranked: [TechniqueId]) -> Bool {
 pub fn Plan.keeps(self, id: TechniqueId) -> Bool { @build.techniques.has(id) }
 
 // The plan that has the `fixed` techniques, and all else that fits. It's none if they clash, or if
-// the budget can't cover them along with the techniques that need nothing bought, since those are
-// never sold to pay for others.
+// the budget can't cover them along with the standing techniques, since those are never sold to pay
+// for others.
 fn Plan.around(
   fixed: [TechniqueId],
   tree: Tree,
@@ -131,24 +131,34 @@ fn Plan.around(
   Plan { build, unspent }
 }
 
-// The techniques that need nothing bought. This looks at all of their prerequisites, and not just
-// those that some build lacks, since sharing another's new step doesn't make a technique stand.
+// The techniques that need nothing bought, and aren't for sale.
 pub fn find_standing(tree: Tree, holdings: Holdings, ranked: [TechniqueId]) -> List<TechniqueId> {
   proved require tree.has_all(ranked)
   claim never panics
   claim lists_standing(result, tree, holdings, ranked)
   claim every id in result { stands(tree, holdings, id) }
 
-  nothing = Build.empty(tree)
   var standing = List<TechniqueId>()
   for at, id in ranked {
     invariant lists_standing(standing, tree, holdings, ranked[..at])
     invariant every each in standing { stands(tree, holdings, each) }
 
-    if not nothing.route_to(id).any(step => holdings.must_buy(tree, step)) { standing.push(id) }
+    if not holdings.for_sale.has(id) and not needs_a_purchase(tree, holdings, id) {
+      standing.push(id)
+    }
   }
 
   standing
+}
+
+// This looks at all of the technique's prerequisites, and not just those that some build lacks,
+// since sharing another's new step doesn't make it stand.
+pub fn needs_a_purchase(tree: Tree, holdings: Holdings, id: TechniqueId) -> Bool {
+  proved require tree.techniques.has(id)
+  claim never panics
+  claim result == not needs_nothing(tree, holdings, id)
+
+  Build.empty(tree).route_to(id).any(step => holdings.must_buy(tree, step))
 }
 
 // Adds each standing technique, unless its schools clash with the build.
@@ -244,13 +254,16 @@ pub spec fn is_lean(build: Build, goals: [TechniqueId]) -> Bool {
   }
 }
 
-// Whether the build has each goal that needs nothing bought, unless a school clashes with it.
+// Whether the build has each goal that needs nothing bought, unless it's for sale or a school
+// clashes with it.
 pub spec fn has_all_standing(build: Build, holdings: Holdings, goals: [TechniqueId]) -> Bool {
   every other: Set<TechniqueId> {
     if build.tree.is_complete(other)
         and build.admits(other)
         and (every id in other { not holdings.must_buy(build.tree, id) }) {
-      every id in goals { build.techniques.has(id) or not other.has(id) }
+      every id in goals {
+        build.techniques.has(id) or holdings.for_sale.has(id) or not other.has(id)
+      }
     }
   }
 }
@@ -273,7 +286,7 @@ pub spec fn can_coexist(tree: Tree, goals: [TechniqueId]) -> Bool {
   }
 }
 
-// Whether no goal could be added by giving up only later ones that need steps bought.
+// Whether no goal could be added by giving up only later ones that don't stand.
 pub spec fn spends_in_order(build: Build, holdings: Holdings, goals: [TechniqueId]) -> Bool {
   every other: Set<TechniqueId> {
     if build.tree.is_legal(other)
@@ -293,8 +306,13 @@ pub spec fn shares_kept(other: Set<TechniqueId>, build: Build, goals: [Technique
   every id in goals { other.has(id) or not build.techniques.has(id) }
 }
 
-// Whether the technique needs nothing bought.
+// Whether the technique needs nothing bought, and isn't for sale.
 pub spec fn stands(tree: Tree, holdings: Holdings, goal: TechniqueId) -> Bool {
+  needs_nothing(tree, holdings, goal) and not holdings.for_sale.has(goal)
+}
+
+// Whether the technique and its prerequisites are all learned, skipped or free.
+pub spec fn needs_nothing(tree: Tree, holdings: Holdings, goal: TechniqueId) -> Bool {
   any ids: Set<TechniqueId> {
     tree.is_complete(ids) and ids.has(goal) and every id in ids { not holdings.must_buy(tree, id) }
   }

@@ -3,7 +3,7 @@ part proofs/priorities
 
 import ./build { Build }
 import ./character { Character, Priority, Purchase }
-import ./holdings { Holdings, has_learned, learned_are_in_tree, total_of }
+import ./holdings { Holdings, has_learned, is_for_sale, learned_are_in_tree, total_of }
 import ./plan { Plan, can_coexist, shares_kept, spends_in_order, stands }
 import ./price { Amount }
 import ./search { find_better }
@@ -13,7 +13,8 @@ import ./update { Update }
 // A learned technique, with what decides its place. In each number, lower is better.
 type Candidate {
   id: TechniqueId,
-  tier: Int,  // The first priority that covers it. Those that none covers share the last tier.
+  // The first priority that covers it. Those that none covers come next, and those for sale last.
+  tier: Int,
   school_rank: Int,
   points: Amount,  // What it takes to keep it, with all of its prerequisites.
 }
@@ -80,7 +81,7 @@ pub fn keeps_more(plan: Plan, other: Plan, update: Update, character: Character)
   claim never panics
 
   tiers = find_tiers(update, character)
-  tier_count = character.priorities.size + 1
+  tier_count = character.priorities.size + 2
   count_by_tier(plan, tiers, tier_count) > count_by_tier(other, tiers, tier_count)
 }
 
@@ -144,17 +145,18 @@ spec fn are_the_learned(candidates: [Candidate], holdings: Holdings) -> Bool {
   }
 }
 
-// A merged technique gets the best tier of its learned parts.
+// A merged technique gets the best tier of its learned parts, so one unlisted part keeps it off
+// sale.
 fn find_tiers(update: Update, character: Character) -> Map<TechniqueId, Int> {
   proved require character.fits(update.old_tree)
   claim never panics
   claim every id: TechniqueId { result.has(id) == has_learned(update, character.history, id) }
-  claim every id, tier in result {
-    is_tier(tier, update, character.history, character.priorities, id)
-  }
+  claim every id, tier in result { is_tier(tier, update, character, character.history, id) }
 
   positions = first_positions(character.priorities)
-  last = character.priorities.size
+  listed = Set.of(character.for_sale)
+  unranked = character.priorities.size
+  for_sale = unranked + 1
 
   var tiers = Map<TechniqueId, Int>()
   for at, purchase in character.history {
@@ -163,20 +165,16 @@ fn find_tiers(update: Update, character: Character) -> Map<TechniqueId, Int> {
     }
 
     invariant every each: TechniqueId {
-      is_tier(
-        tiers.get(each) else last,
-        update,
-        character.history[..at],
-        character.priorities,
-        each,
-      )
+      is_tier(tiers.get(each) else for_sale, update, character, character.history[..at], each)
     }
 
     id = update.successor(purchase.technique) else continue
+    edit tier = tiers.get_or_insert(id, for_sale)
+    if listed.has(purchase.technique) { continue }
+
     school = update.old_tree.techniques[purchase.technique].school
-    own_tier = positions.get(:technique(purchase.technique)) else last
-    school_tier = positions.get(:school(school)) else last
-    edit tier = tiers.get_or_insert(id, last)
+    own_tier = positions.get(:technique(purchase.technique)) else unranked
+    school_tier = positions.get(:school(school)) else unranked
     tier = min(tier, min(own_tier, school_tier))
   }
 
@@ -230,29 +228,41 @@ fn rank_schools(tree: Tree, holdings: Holdings) -> Map<SchoolId, Int> {
   ranks
 }
 
-// Whether some priority covers the first technique before any covers the second.
+// Whether some priority covers the first technique before any covers the second, or only the
+// second is for sale.
 pub spec fn outranks(
   update: Update,
   character: Character,
   first: TechniqueId,
   second: TechniqueId,
 ) -> Bool {
-  any at, priority in character.priorities {
-    covers(priority, update, character.history, first) and every other in 0..=at {
-      not covers(character.priorities[other], update, character.history, second)
+  (is_for_sale(update, character, second) and not is_for_sale(update, character, first))
+    or any at, priority in character.priorities {
+      covers(priority, update, character.history, character.for_sale, first)
+        and every other in 0..=at {
+          not covers(
+            character.priorities[other],
+            update,
+            character.history,
+            character.for_sale,
+            second,
+          )
+        }
     }
-  }
 }
 
-// Whether the priority names a purchase that becomes `id`, or that purchase's old school.
+// Whether the priority names a purchase that becomes `id`, or that purchase's old school. A
+// purchase that's listed for sale doesn't count.
 pub spec fn covers(
   priority: Priority,
   update: Update,
   history: [Purchase],
+  listed: [TechniqueId],
   id: TechniqueId,
 ) -> Bool {
   any purchase in history {
     update.successor(purchase.technique) == id
+      and not listed.has(purchase.technique)
       and names(priority, update.old_tree, purchase.technique)
   }
 }
@@ -265,7 +275,7 @@ pub spec fn names(priority: Priority, old_tree: Tree, old_id: TechniqueId) -> Bo
 }
 
 // Where no schools clash, whether no learned technique could be added by giving up only those that
-// it outranks and that need steps bought.
+// it outranks and that don't stand.
 pub spec fn spends_by_priority(
   build: Build,
   update: Update,

@@ -216,7 +216,7 @@ fn Search.give_up(self, draft: Draft, lost: BitSet) -> Draft? {
   Draft { given_up, losses, unspent: draft.unspent, shortfall }
 }
 
-// A technique that needs nothing bought may only be lost to a rival that the player keeps.
+// A standing technique may only be lost to a rival that the player keeps.
 fn Search.sells_what_stands(self, given_up: BitSet) -> Bool {
   claim never panics
 

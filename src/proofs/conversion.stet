@@ -31,7 +31,7 @@ proof fn keeps_the_same(
   require every id: TechniqueId { ranked.has(id) == has_learned(update, history, id) }
   require lists_once(conversion.build, plan.build.techniques)
 
-  claim conversion.keeps_what_stands(update, history)
+  claim conversion.keeps_what_stands(update, character)
   claim conversion.keeps_all_it_can(update, character)
   claim conversion.buys_only_what_is_needed(update, history)
 
@@ -106,13 +106,16 @@ proof fn follows_the_same(
 proof fn repricing_needs_no_step(
   conversion: Conversion,
   update: Update,
-  history: [Purchase],
+  character: Character,
   holdings: Holdings,
 ) {
-  require is_history_in(update.old_tree, history) and holdings.agrees_with(update, history)
-  require conversion.keeps_what_stands(update, history)
+  spec history = character.history
+
+  require is_history_in(update.old_tree, history) and holdings.has_offer_of(update, character)
+  require conversion.keeps_all_it_can(update, character)
   require conversion.buys_only_what_is_needed(update, history)
   require conversion.charges_fairly(update, history)
+
   claim conversion.survives_repricing(update, history)
 
   if not (keeps_its_shape(update) and has_no_clash(update, history)) { return }

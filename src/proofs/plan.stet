@@ -59,7 +59,7 @@ proof fn unspent_covers_route(
   }
 }
 
-// Whether `standing` has only goals, and has each one that needs nothing bought.
+// Whether `standing` has only goals, and has each one that stands.
 spec fn lists_standing(
   standing: [TechniqueId],
   tree: Tree,
@@ -68,7 +68,9 @@ spec fn lists_standing(
 ) -> Bool {
   (every id in standing { goals.has(id) }) and every other: Set<TechniqueId> {
     if tree.is_complete(other) and (every id in other { not holdings.must_buy(tree, id) }) {
-      every id in goals { standing.has(id) or not other.has(id) }
+      every id in goals {
+        standing.has(id) or holdings.for_sale.has(id) or not other.has(id)
+      }
     }
   }
 }
