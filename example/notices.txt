@@ -11,3 +11,9 @@ bao:
 lin:
   Roar is no longer taught. You paid nothing for it, so there's no refund.
   No refund is due.
+jun:
+  You keep Rake, now as Tiger Claw. Its price has risen to 4 points, but you pay nothing more.
+  You keep Pounce. Its price has risen to 6 points, but you pay nothing more.
+  You learn Crane Leap, as a step toward Pounce. Cost: 3 points.
+  You sell Wing Block, as you offered, to pay for your new steps. Refund: 2 points.
+  New steps cost 3 points, with 1 point taken from your savings. No refund is due.

@@ -128,6 +128,7 @@ pub spec fn has_true_reason(
         and build.has(why.rival)
         and update.new_tree.are_rivals(why.needed, why.rival)
       :unaffordable(why) => is_shortfall(why.shortfall, update, history, route, unspent)
+      :sold => was_needed_to_pay(update, history, build, route, unspent)
     }
   }
 }
@@ -162,6 +163,22 @@ pub spec fn is_shortfall(
   }
 }
 
+// Whether the route has no clash with the build, but would take more than what's unspent.
+pub spec fn was_needed_to_pay(
+  update: Update,
+  history: [Purchase],
+  build: [TechniqueId],
+  route: Set<TechniqueId>,
+  unspent: Price,
+) -> Bool {
+  (every id in route {
+    every other in build { not update.new_tree.are_rivals(id, other) }
+  })
+    and any currency: Currency {
+      route.keys().sum(id => fair_charge(update, history, id, currency)) > unspent.amount(currency)
+    }
+}
+
 // The old techniques in the history that become `id`, oldest first.
 pub spec fn parts_bought(update: Update, history: [Purchase], id: TechniqueId) -> [TechniqueId] {
   history
@@ -188,6 +205,7 @@ pub spec fn can_be_given(reason: Reason, tree: Tree) -> Bool {
   match reason {
     :excluded(why) => tree.techniques.has(why.needed) and tree.techniques.has(why.rival)
     :unaffordable(why) => tree.has_all(why.missing) and not why.shortfall.is_free()
+    :sold => true
   }
 }
 

@@ -6,13 +6,13 @@ import json { Json }
 import ./account {
   are_some_of, can_be_given, can_be_told, cost_of_steps, has_true_reason, is_lacking, is_shortfall,
   is_true, lists_every_gain, lists_every_loss, lists_removed, lists_retired, net_refund,
-  parts_bought,
+  parts_bought, was_needed_to_pay,
 }
 import ./character { Purchase, is_history_in }
 import ./holdings {
   Holdings, charges_agree, fair_charge, has_learned, learned_are_in_tree, paid_toward, total_paid,
 }
-import ./plan { Plan, part_costs_no_more, route_is_over_budget }
+import ./plan { Plan, needs_a_purchase, needs_nothing, part_costs_no_more, route_is_over_budget }
 import ./price { Currency, Price }
 import ./tree { TechniqueId, Tree, costs_fit, total_cost }
 import ./update { Update, route_is_compatible }
@@ -32,7 +32,8 @@ pub data Bought { technique: TechniqueId, needed_by: List<TechniqueId>, cost: Pr
 pub data Removed { technique: TechniqueId, was: List<TechniqueId>, reason: Reason, refund: Price }
 pub data Retired { was: List<TechniqueId>, refund: Price }
 
-pub type Reason = excluded(Excluded) | unaffordable(Unaffordable)
+// A technique is `sold` if it was for sale, needed nothing bought and has no clash with the build.
+pub type Reason = excluded(Excluded) | unaffordable(Unaffordable) | sold
 pub Reason is Json { tag = :member("type") }
 
 // `needed` is the technique or a prerequisite of it, and its school excludes that of `rival`, which
@@ -279,6 +280,7 @@ fn Outcome.reason_for_removing(self, id: TechniqueId, route: Set<TechniqueId>) -
       and @plan.keeps(why.rival)
       and @update.new_tree.are_rivals(why.needed, why.rival)
     :unaffordable(why) => is_shortfall(why.shortfall, @update, @history, route, @plan.unspent)
+    :sold => was_needed_to_pay(@update, @history, @build(), route, @plan.unspent)
   }
 
   tree = @update.new_tree
@@ -288,9 +290,11 @@ fn Outcome.reason_for_removing(self, id: TechniqueId, route: Set<TechniqueId>) -
     return :excluded(Excluded { needed: clash.needed, rival: clash.rival, steps_cost })
   }
 
+  proof route_is_over_budget(@plan, @holdings, id, route)
+  if @holdings.for_sale.has(id) and not needs_a_purchase(tree, @holdings, id) { return :sold }
+
   missing = Set.of(tree.techniques[id].requires).filter(step => not @plan.keeps(step)).keys()
   shortfall = @holdings.total_charge(tree, route).excess_over(@plan.unspent)
-  proof route_is_over_budget(@plan, @holdings, id, route)
   :unaffordable(Unaffordable { missing, shortfall })
 }
 

@@ -66,6 +66,7 @@ test "the changes account for every technique and the whole refund, with true re
         refunded = refunded.plus(removed.refund)
         match removed.reason {
           :unaffordable(why) => expect not why.shortfall.is_free()
+          :sold => panic("nothing was for sale")
           :excluded(why) => {
             (needed, rival) =
               (world.after.techniques[why.needed], world.after.techniques[why.rival])

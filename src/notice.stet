@@ -107,12 +107,13 @@ fn removed_line(update: Update, removed: Removed, savings: Savings) -> Text {
   former = names(update.old_tree, removed.was)
   now = name(tree, removed.technique)
   subject = if former == now { former } else { "{former} (now {now})" }
-  reason = match removed.reason {
-    :excluded(why) => exclusion_in_words(tree, removed.technique, why)
-    :unaffordable(why) => shortage_in_words(tree, why, savings)
+  loss = match removed.reason {
+    :excluded(why) => "You lose {subject}. {exclusion_in_words(tree, removed.technique, why)}"
+    :unaffordable(why) => "You lose {subject}. {shortage_in_words(tree, why, savings)}"
+    :sold => "You sell {subject}, as you offered, to pay for your new steps."
   }
 
-  "You lose {subject}. {reason} {lost_refund(removed.refund)}"
+  "{loss} {lost_refund(removed.refund)}"
 }
 
 fn exclusion_in_words(tree: Tree, id: TechniqueId, why: Excluded) -> Text {

@@ -37,6 +37,12 @@ fn summary(conversion: Conversion) -> (Text, Price, Price) {
   (build, conversion.refund, conversion.from_savings)
 }
 
+fn sold(conversion: Conversion) -> List<Text> {
+  conversion.changes.filter_map(change => {
+    if change is :removed(removed) and removed.reason is :sold { removed.technique } else { none }
+  })
+}
+
 test "savings pay for a new step, which a later update refunds" {
   first = convert(adding_stance(), offering("kick", price(10)))
   expect first.build == [bought("stance", 3), bought("kick", 5)]
@@ -114,6 +120,11 @@ test "as few are sold as will pay for the step, whatever the priorities say" {
   character = offering("kick roar hiss", priorities: [:technique("roar")], for_sale: "roar hiss")
   conversion = convert(adding_stance(), character)
   expect summary(conversion) == ("hiss kick stance", price(1), price(0))
+  expect conversion.notice.lines() == [
+    "You learn STANCE, as a step toward KICK. Paid from your refunds: 3 points.",
+    "You sell ROAR, as you offered, to pay for your new steps. Refund: 4 points.",
+    "After 3 points for new steps, you get back 1 point.",
+  ]
 }
 
 test "savings are spent before a technique is sold, and make up what its refund can't" {
@@ -121,7 +132,9 @@ test "savings are spent before a technique is sold, and make up what its refund 
   expect summary(convert(adding_stance(), enough)) == ("hiss kick roar stance", price(0), price(3))
 
   too_little = offering("kick roar hiss", price(1), for_sale: "hiss")
-  expect summary(convert(adding_stance(), too_little)) == ("kick roar stance", price(0), price(1))
+  conversion = convert(adding_stance(), too_little)
+  expect summary(conversion) == ("kick roar stance", price(0), price(1))
+  expect sold(conversion) == ids("hiss")
 }
 
 test "a technique for sale stays if a kept one needs it" {
@@ -129,10 +142,11 @@ test "a technique for sale stays if a kept one needs it" {
   change = update(basics(hiss), with_stance(hiss))
   needed = convert(change, offering("kick roar hiss", for_sale: "roar"))
   expect summary(needed) == ("hiss roar", price(5), price(0))
-  expect needed.notice.contains("your refunds fell short by 3 points.")
+  expect needed.notice.contains("your refunds fell short by 3 points.") and sold(needed) == []
 
   both = convert(change, offering("kick roar hiss", for_sale: "roar hiss"))
   expect summary(both) == ("kick stance", price(3), price(0))
+  expect sold(both) == ids("roar hiss")
 }
 
 fn merging_into_cry(school: Str = "tiger") -> Update {
@@ -149,6 +163,8 @@ test "a merged technique is for sale only if every learned part is listed" {
 
   both = convert(change, offering("kick roar hiss", for_sale: "roar hiss"))
   expect summary(both) == ("kick stance", price(3), price(0))
+  expect both.notice.lines()[1]
+    == "You sell ROAR and HISS (now CRY), as you offered, to pay for your new steps. Refund: 6 points."
 }
 
 test "a merged technique takes the best rank of its unlisted parts" {
@@ -163,6 +179,14 @@ test "a technique for sale loses a clash, even as the first priority" {
   character = offering("kick roar hiss", priorities: [:technique("kick")], for_sale: "kick roar")
   conversion = convert(change, character)
   expect summary(conversion) == ("hiss", price(9), price(0))
+  expect sold(conversion) == []
+}
+
+test "a technique for sale that needs a step bought is lost, and not sold" {
+  change = update(basics(), with_stance([technique("roar", 4, "stance")]))
+  conversion = convert(change, offering("roar kick", for_sale: "roar"))
+  expect conversion.notice.lines()[1]
+    == "You lose ROAR. Its refund was needed to pay for your new steps. Refund: 4 points."
 }
 
 test "one technique for sale isn't sold just to keep another" {

@@ -71,6 +71,10 @@ test "a bad record is reported by its line, and the next one is still converted"
       `{"id": "lin", "history": [], "priorities": [{"school": "ox"}]}`,
       "ox isn't a school in the old tree",
     ),
+    (
+      `{"id": "lin", "history": [], "for_sale": ["claw"]}`,
+      "claw isn't a technique in the old tree",
+    ),
     (lin.replace("[", `[{"technique": "roar", "paid": {}}, `), "roar was bought twice"),
     (
       `{"id": "lin", "history": [{"technique": "roar", "paid": {"points": 9223372036854775807}}, {"technique": "rake", "paid": {"points": 1}}]}`,
