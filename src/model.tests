@@ -3,9 +3,7 @@ import ./conversion { convert }
 import ./samples { player, price, update }
 import ./worlds { Wishes, World }
 
-fn World.stands(self, id: Text) -> Bool {
-  @with_prerequisites([id]).all(step => @has_learned(step) or @charge(step) == price(0))
-}
+fn World.stands(self, id: Text) -> Bool { @needs_nothing_bought(id) and not @is_for_sale(id) }
 
 // The learned techniques, with the most wanted first.
 fn World.ranked(self) -> List<Text> {
@@ -38,9 +36,11 @@ fn World.fair_builds(self, ranked: [Text]) -> List<List<Text>> {
   builds
 }
 
-// The first priority that names a learned part of the technique, or that part's old school.
+// The first priority that names an unlisted part of the technique, or that part's old school. The
+// unranked come next, and those for sale last.
 fn World.tier(self, id: Text) -> Int {
-  old_ids = @sources(id).map(purchase => purchase.technique)
+  if @is_for_sale(id) { return @character.priorities.size + 1 }
+  old_ids = @unlisted_parts(id)
   first = @character.priorities.find_where(priority => match priority {
     :technique(named) => old_ids.has(named)
     :school(named) => old_ids.any(old_id => @before.techniques[old_id].school == named)
@@ -64,7 +64,7 @@ fn World.points_to_keep(self, id: Text) -> Int {
 // How many learned techniques the build keeps at each priority, starting with the highest.
 fn World.kept_counts(self, build: [Text]) -> List<Int> {
   tiers = build.filter(id => @has_learned(id)).map(id => @tier(id))
-  List.filled_by(@character.priorities.size + 1, tier => tiers.count(each => each == tier))
+  List.filled_by(@character.priorities.size + 2, tier => tiers.count(each => each == tier))
 }
 
 // The build that NOTES.md promises when some techniques have equal priority.
@@ -93,7 +93,7 @@ fn World.builds_better_than(self, build: [Text]) -> List<List<Text>> {
 fn World.converted(self) -> List<Text> {
   conversion = convert(@update(), @character)
   build = conversion.build.map(purchase => purchase.technique)
-  expect conversion.refund == @refund(build)
+  expect conversion.refund == @refund(build) and conversion.from_savings == @overspend(build)
   for at, purchase in conversion.build {
     expect purchase.paid == @charge(purchase.technique)
     expect @after.techniques[purchase.technique].requires.all(id => build[..at].has(id))
@@ -189,6 +189,47 @@ test "with skipped steps and no exclusions, the build is the promised one" (seed
 test "with skipped steps, the first 500 worlds get the promised build" {
   set_time_limit(120s)
   World.with_skips(u64(each(0..500)), each(Wishes.all)).expect_promised_build()
+}
+
+// The build with no offer stays, unless the offer allows a better one.
+fn World.promised_build_with_offer(self) -> List<Text> {
+  (usual, best) = (@without_offer().promised_build(), @promised_build())
+  if @kept_counts(best) > @kept_counts(usual) { best } else { usual }
+}
+
+test "with an offer, no fair build keeps more, and the usual one stays if it's as good" (
+  seed: u64,
+) {
+  world = World.with_skips(seed, each(Wishes.all)).with_offer(seed)
+  world.expect_to_keep_the_most()
+  (build, usual) = (world.converted(), world.without_offer().converted())
+  expect build == usual or world.kept_counts(build) > world.kept_counts(usual)
+}
+
+test "with an offer and no exclusions, the build is the promised one" (seed: u64) {
+  world = World.with_wishes(seed, each(Wishes.all), has_exclusions: false).with_offer(seed)
+  expect world.converted() == world.promised_build_with_offer()
+}
+
+test "with an offer and savings to spare, the build is the promised one" (seed: u64) {
+  var world = World.with_wishes(seed, each(Wishes.all)).with_offer(seed)
+  world.character.savings = price(100, 100)
+  (build, usual) = (world.converted(), world.without_offer().converted())
+  expect build == usual or build == world.promised_build()
+  expect world.kept_counts(build) == world.kept_counts(world.promised_build())
+}
+
+test "with an offer, the first 500 worlds get the promised build" {
+  set_time_limit(120s)
+  seed = u64(each(0..500))
+  world = World.with_wishes(seed, each(Wishes.all)).with_offer(seed)
+  expect world.converted() == world.promised_build_with_offer()
+}
+
+test "new prices alone take no savings and sell nothing" (seed: u64) {
+  world = World.repriced(seed).with_offer(seed)
+  conversion = convert(world.update(), world.character)
+  expect conversion.from_savings == price(0) and not conversion.notice.contains("You sell")
 }
 
 // This knows nothing of what counts as skipped.

@@ -73,15 +73,20 @@ fn World.kept_line(self, id: Text) -> Line? {
 fn World.step_line(self, build: [Text], step: Text) -> Line {
   goals = build.filter(id => @after.techniques[id].requires.has(step)).map(id => @name(id))
   cost = spelled(@charge(step))
-  payment = if cost == "" { "It was free." } else { "Paid from your refunds: {cost}." }
+  label = if @overspend(build) == price(0) { "Paid from your refunds" } else { "Cost" }
+  payment = if cost == "" { "It was free." } else { "{label}: {cost}." }
   ["You learn {@name(step)}, as a step toward {listed(goals)}. {payment}"]
 }
 
 fn World.lost_line(self, build: [Text], id: Text) -> Line {
   renamed = if @former_name(id) == @name(id) { "" } else { " (now {@name(id)})" }
-  @reasons(build, id).map(reason => {
-    "You lose {@former_name(id)}{renamed}. {reason} {full_refund(@paid_for(id))}"
-  })
+  (subject, refund) = ("{@former_name(id)}{renamed}", full_refund(@paid_for(id)))
+  has_clash = @has_clash(@with_prerequisites(build + [id]))
+  if @is_for_sale(id) and @needs_nothing_bought(id) and not has_clash {
+    return ["You sell {subject}, as you offered, to pay for your new steps. {refund}"]
+  }
+
+  @reasons(build, id).map(reason => "You lose {subject}. {reason} {refund}")
 }
 
 fn World.reasons(self, build: [Text], id: Text) -> List<Text> {
@@ -103,15 +108,17 @@ fn World.reasons(self, build: [Text], id: Text) -> List<Text> {
   missing = @after.techniques[id].requires.filter(step => not build.has(step))
   if missing.is_empty() { return ["Its refund was needed to pay for your new steps."] }
   shortfall = spelled(@shortfall(build, id))
+  funds = if @character.savings == price(0) { "refunds" } else { "refunds and savings" }
   [
-    "It needs {listed(missing.map(step => @name(step)))}, and your refunds fell short by {shortfall}.",
+    "It needs {listed(missing.map(step => @name(step)))}, and your {funds} fell short by {shortfall}.",
   ]
 }
 
-// What the build would take with the technique put back, beyond all that was ever paid.
+// What the build would take with the technique put back, beyond all that was ever paid and the
+// savings.
 fn World.shortfall(self, build: [Text], id: Text) -> prices.Price {
   needed = total(@with_prerequisites(build + [id]).map(step => @charge(step)))
-  beyond(needed, total(@character.history.map(purchase => purchase.paid)))
+  beyond(needed, total(@character.history.map(purchase => purchase.paid) + [@character.savings]))
 }
 
 fn full_refund(paid: prices.Price) -> Text {
@@ -119,7 +126,12 @@ fn full_refund(paid: prices.Price) -> Text {
   "Refund: {spelled(paid)}."
 }
 
-fn last_line(spent: prices.Price, refund: prices.Price) -> Text {
+fn last_line(spent: prices.Price, refund: prices.Price, taken: prices.Price) -> Text {
+  if taken != price(0) {
+    back = if refund == price(0) { "No refund is due." } else { "You get back {spelled(refund)}." }
+    return "New steps cost {spelled(spent)}, with {spelled(taken)} taken from your savings. {back}"
+  }
+
   match (spent == price(0), refund == price(0)) {
     (true, true) => "No refund is due."
     (true, false) => "In all, you get back {spelled(refund)}."
@@ -140,7 +152,7 @@ fn World.notice(self, build: [Text]) -> List<Line> {
 
   if lines.is_empty() { return [["None of your techniques were affected."]] }
   refund = @refund(build) else panic("the build costs more than was paid")
-  lines.push([last_line(total(steps.map(step => @charge(step))), refund)])
+  lines.push([last_line(total(steps.map(step => @charge(step))), refund, @overspend(build))])
   lines
 }
 
@@ -152,8 +164,9 @@ fn World.expect_true_notice(self) {
   for at, line in lines { expect expected[at].has(line) }
 
   // A loss isn't blamed on new steps unless some were paid for.
-  if conversion.notice.contains("was needed to pay for your new steps") {
-    expect conversion.notice.contains("Paid from your refunds")
+  if conversion.notice.contains("to pay for your new steps") {
+    has_taken = conversion.from_savings != price(0)
+    expect conversion.notice.contains(if has_taken { "Cost: " } else { "Paid from your refunds" })
   }
 
   // The list of changes gives a shortfall even where the text doesn't.
@@ -170,6 +183,7 @@ test "every line of the notice is true, and none is missing" (seed: u64) {
   World.with_wishes(seed, each(Wishes.all)).expect_true_notice()
   World.with_skips(seed, :a_mix).expect_true_notice()
   World.repriced(seed).expect_true_notice()
+  World.with_skips(seed, :a_mix).with_offer(seed).expect_true_notice()
 }
 
 test "the first 1,000 worlds get true notices" {
@@ -177,4 +191,5 @@ test "the first 1,000 worlds get true notices" {
   World(seed).expect_true_notice()
   World.with_few_renames(seed).expect_true_notice()
   World.with_skips(seed, :nothing).expect_true_notice()
+  World(seed).with_offer(seed).expect_true_notice()
 }

@@ -95,6 +95,28 @@ pub fn World.with_skips(seed: u64, wishes: Wishes, has_exclusions: Bool = true) 
   world
 }
 
+// The character offers savings, or techniques for sale, or both. An id that's listed may be
+// repeated, retired or never learned.
+pub fn World.with_offer(take self, seed: u64) -> World {
+  var world = self, rng = random.new(seed +% 2)
+  (has_savings, has_sale) = [(true, false), (false, true), (true, true)][rng.below(3)]
+  if has_savings {
+    world.character.savings = price(rng.below(7), rng.below(3) / 2)
+  }
+
+  if has_sale {
+    old_ids = world.before.techniques.keys()
+    world.character.for_sale =
+      List.filled_by(1 + rng.below(old_ids.size), _ => old_ids[rng.below(old_ids.size)])
+  }
+
+  world
+}
+
+pub fn World.without_offer(self) -> World {
+  World { ..self, character: Character { ..@character, savings: price(0), for_sale: [] } }
+}
+
 // Only the prices change, and the character has bought techniques whatever their prerequisites.
 pub fn World.repriced(seed: u64) -> World {
   var world = World(seed), rng = random.new(~seed)
@@ -148,6 +170,21 @@ pub fn World.sources(self, id: Text) -> List<Purchase> {
 
 pub fn World.has_learned(self, id: Text) -> Bool { not @sources(id).is_empty() }
 
+// The old ids of the learned parts that the player didn't list for sale.
+pub fn World.unlisted_parts(self, id: Text) -> List<Text> {
+  @sources(id)
+    .map(purchase => purchase.technique)
+    .filter(old_id => not @character.for_sale.has(old_id))
+}
+
+pub fn World.is_for_sale(self, id: Text) -> Bool {
+  @has_learned(id) and @unlisted_parts(id).is_empty()
+}
+
+pub fn World.needs_nothing_bought(self, id: Text) -> Bool {
+  @with_prerequisites([id]).all(step => @has_learned(step) or @charge(step) == price(0))
+}
+
 // Whether the old tree requires one technique for another, directly or not.
 fn World.led_to(self, step: Text, goal: Text) -> Bool {
   @before.techniques[goal].requires.any(other => other == step or @led_to(step, other))
@@ -170,12 +207,25 @@ pub fn World.charge(self, id: Text) -> prices.Price {
   price(points, min(scrolls(cost), sources.sum(purchase => scrolls(purchase.paid))))
 }
 
-// What's left of the payments after the build, or none if they don't cover it.
-pub fn World.refund(self, build: [Text]) -> prices.Price? {
+// The points and scrolls that were paid, less those that the build takes.
+fn World.balance(self, build: [Text]) -> (Int, Int) {
   history = @character.history
   points = history.sum(each => each.paid.points) - build.sum(id => @charge(id).points)
   manuals = history.sum(each => scrolls(each.paid)) - build.sum(id => scrolls(@charge(id)))
-  if points < 0 or manuals < 0 { none } else { price(points, manuals) }
+  (points, manuals)
+}
+
+// What the build takes beyond the payments.
+pub fn World.overspend(self, build: [Text]) -> prices.Price {
+  (points, manuals) = @balance(build)
+  price(max(-points, 0), max(-manuals, 0))
+}
+
+// What's left of the payments after the build, or none if they and the savings don't cover it.
+pub fn World.refund(self, build: [Text]) -> prices.Price? {
+  (points, manuals) = @balance(build)
+  if -points > @character.savings.points or -manuals > scrolls(@character.savings) { return none }
+  price(max(points, 0), max(manuals, 0))
 }
 
 pub fn World.with_prerequisites(self, goals: [Text]) -> List<Text> {

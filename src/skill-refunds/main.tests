@@ -35,7 +35,8 @@ test "the example, from a file and from standard input" with scenarios {
 // The proofs stop at `Batch.convert`, so this covers the way from the files to it and back out.
 test "on drawn updates, the command prints just what the library returns" (seed: u64)
     with scenarios {
-  world = World.with_wishes(seed, :a_mix)
+  plain = World.with_wishes(seed, :a_mix)
+  world = each(plain, plain.with_offer(seed))
   expected = convert(world.update(), world.character)
   with_tool(() => {
     write_file("old", json.encode(world.before))
