@@ -13,10 +13,9 @@ import ./holdings {
   is_waived, paid_toward, total_paid, was_required,
 }
 import ./notice { Savings, tells_all, write_notice }
-import ./offer { plan_with_offer }
 import ./plan { Plan, can_coexist, stands }
 import ./price { Currency, Price }
-import ./priorities { best_plan, is_trade_up, outranks, spends_by_priority }
+import ./priorities { best_plan, is_trade_up, outranks, plan_with_offer, spends_by_priority }
 import ./tree { TechniqueId, Tree, prerequisites_are_in }
 import ./update { Update }
 

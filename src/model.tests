@@ -226,6 +226,27 @@ test "with an offer, the first 500 worlds get the promised build" {
   expect world.converted() == world.promised_build_with_offer()
 }
 
+test "past the search's limit, an offer gives a better build or the usual one" {
+  set_time_limit(120s)
+  seed = u64(each(0..25))
+  world = World.large(seed, each(false, true)).with_offer(seed)
+  (build, usual) = (world.converted(), world.without_offer().converted())
+  expect build == usual or world.kept_counts(build) > world.kept_counts(usual)
+}
+
+// Drawn worlds seldom reach these two cases.
+test "where the search does worse with the offer, the usual build stays" {
+  seed = each(3_248, 3_463)
+  world = World.large(u64(seed), true).with_offer(u64(seed))
+  expect world.converted() == world.without_offer().converted()
+}
+
+test "where the search finds nothing better, the offer still adds to the usual build" {
+  (seed, has_exclusions) = each((818, false), (2_919, false), (222, true), (3_221, true))
+  world = World.large(u64(seed), has_exclusions).with_offer(u64(seed))
+  expect world.kept_counts(world.converted()) > world.kept_counts(world.without_offer().converted())
+}
+
 test "new prices alone take no savings and sell nothing" (seed: u64) {
   world = World.repriced(seed).with_offer(seed)
   conversion = convert(world.update(), world.character)

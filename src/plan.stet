@@ -70,11 +70,11 @@ pub fn Plan.following(
 }
 
 // Adds the savings to a plan that was made without them, and then all else that fits.
-pub fn Plan.with_savings(take self, holdings: Holdings) -> Plan {
+pub fn Plan.with_savings(take self, holdings: Holdings, ranked: [TechniqueId]) -> Plan {
   claim never panics
 
   var build = take @build, unspent = @unspent.plus(holdings.savings)
-  buy_steps(edit build, edit unspent, holdings, holdings.learned.keys())
+  buy_steps(edit build, edit unspent, holdings, ranked)
   Plan { build, unspent }
 }
 

@@ -1,5 +1,5 @@
 // Turns a player's priorities into an order for the techniques that they have learned.
-part proofs/priorities
+part offer, proofs/priorities
 
 import ./build { Build }
 import ./character { Character, Priority, Purchase }
@@ -76,7 +76,7 @@ fn improved(
 }
 
 // Whether the plan keeps more than the other, in the best tier where they differ.
-pub fn keeps_more(plan: Plan, other: Plan, update: Update, character: Character) -> Bool {
+fn keeps_more(plan: Plan, other: Plan, update: Update, character: Character) -> Bool {
   proved require character.fits(update.old_tree)
   claim never panics
 

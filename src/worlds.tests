@@ -95,6 +95,32 @@ pub fn World.with_skips(seed: u64, wishes: Wishes, has_exclusions: Bool = true) 
   world
 }
 
+// Far more techniques are in doubt than the search can try every choice of. Each needs up to two
+// of 30 new steps, and the player favors one school.
+pub fn World.large(seed: u64, has_exclusions: Bool) -> World {
+  var rng = random.new(seed)
+  var techniques =
+    List.filled_by(30, at => technique("step{at}", 5 + rng.below(25), scrolls: rng.below(3)))
+  var history = List<Purchase>()
+  for at in 0..60 {
+    requires = List.filled_by(rng.below(3), _ => "step{rng.below(30)}").join(" ")
+    (points, manuals) = (1 + rng.below(9), rng.below(4) / 3)
+    techniques.push(technique("t{at}", points, requires, draw_school(edit rng), manuals))
+    history.push(bought("t{at}", points, manuals))
+  }
+
+  before =
+    design(history.map(purchase => technique(purchase.technique, 0, school: draw_school(edit rng))))
+  after = design(techniques, if has_exclusions { ["crane snake"] } else { [] })
+  mapping = Map.of(history, purchase => (purchase.technique, some(purchase.technique)))
+  World {
+    before,
+    after,
+    mapping,
+    character: Character { id: "mei", history, priorities: [:school("tiger")] },
+  }
+}
+
 // The character offers savings, or techniques for sale, or both. An id that's listed may be
 // repeated, retired or never learned.
 pub fn World.with_offer(take self, seed: u64) -> World {
