@@ -59,6 +59,19 @@ def whole_game():
     return tree(old, {}), tree(new, exclusions), mapping, characters
 
 
+def whole_game_with_offers():
+    """Half as many of the same players, who offer a few savings and up to all that they know."""
+    rng = random.Random(2)
+    old, new, mapping, characters = whole_game()
+    characters = characters[::2]
+    for character in characters:
+        ids = [purchase["technique"] for purchase in character["history"]]
+        manuals = {f"school{rng.randrange(10)}": 1}
+        character["savings"] = {"points": rng.randint(0, 5), "manuals": manuals}
+        character["for_sale"] = rng.sample(ids, rng.choice([0, 3, 10, len(ids)]))
+    return old, new, mapping, characters
+
+
 def long_chains():
     """Two long chains that become rivals. The favorite gets a root that nobody can pay for."""
     def chain(school, root):
@@ -71,6 +84,14 @@ def long_chains():
     history = [{"technique": id, "paid": {"points": 1}} for id in old]
     character = {"id": "c", "history": history, "priorities": [{"school": "a"}]}
     return tree(old, {}), tree(new, {"a": ["b"]}), {}, [character]
+
+
+def chains_for_sale():
+    """The same, but the rival chain is for sale, and savings can just pay for the root with it."""
+    old, new, mapping, [character] = long_chains()
+    for_sale = [id for id in old if id.startswith("b")]
+    offer = {"savings": {"points": 10**9 - len(for_sale)}, "for_sale": for_sale}
+    return old, new, mapping, [character | offer]
 
 
 def many_steps():
@@ -96,7 +117,7 @@ def skipped_chain():
 def total(prices):
     amounts = Counter()
     for price in prices:
-        amounts.update(price.get("manuals", {}), points=price["points"])
+        amounts.update(price.get("manuals", {}), points=price.get("points", 0))
     return +amounts
 
 
@@ -108,7 +129,10 @@ def check(new, character, answer):
         known.add(purchase["technique"])
     schools = {new["techniques"][id]["school"] for id in known}
     assert known and all(schools.isdisjoint(new["schools"][id]["excludes"]) for id in schools)
-    paid = total(purchase["paid"] for purchase in character["history"])
+    taken = answer["from_savings"]
+    assert not total([taken]) - total([character.get("savings", {})])
+    assert not total([taken]) & total([answer["refund"]])
+    paid = total([taken] + [purchase["paid"] for purchase in character["history"]])
     assert paid == total([answer["refund"]] + [purchase["paid"] for purchase in answer["build"]])
 
 
@@ -133,6 +157,8 @@ with tempfile.TemporaryDirectory() as scratch:
     subprocess.run(build, check=True)
     os.chdir(scratch)
     run(whole_game)
+    run(whole_game_with_offers)
     run(long_chains)
+    run(chains_for_sale)
     run(many_steps)
     run(skipped_chain)
