@@ -37,7 +37,16 @@ pub CharacterError is Shown {
 }
 
 pub fn Character.without_offer(self) -> Character {
+  claim @is_the_same_but_for_offer(result)
+
   Character { id: @id, history: @history, priorities: @priorities }
+}
+
+pub spec fn Character.is_the_same_but_for_offer(self, plain: Character) -> Bool {
+  identical(plain.history, @history)
+    and plain.priorities == @priorities
+    and plain.for_sale.is_empty()
+    and plain.savings.is_free()
 }
 
 // The history needn't be legal in the old tree, since a quest may have skipped a prerequisite.

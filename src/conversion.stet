@@ -13,7 +13,7 @@ import ./holdings {
   is_waived, paid_toward, total_paid, was_required,
 }
 import ./notice { Savings, tells_all, write_notice }
-import ./plan { Plan, can_coexist, stands }
+import ./plan { Plan, buys_nothing, can_coexist, stands, unbought_is_affordable }
 import ./price { Currency, Price }
 import ./priorities { best_plan, is_trade_up, outranks, plan_with_offer, spends_by_priority }
 import ./tree { TechniqueId, Tree, prerequisites_are_in }
@@ -58,8 +58,7 @@ pub fn convert(update: Update, character: Character) -> Conversion {
   character.check_against(update.old_tree)
   paid = Holdings.of(update, character.history)
   holdings = paid.with_offer(update, character)
-  usual = best_plan(update, character.without_offer(), paid)
-  plan = plan_with_offer(usual, update, character, holdings)
+  plan = plan_with_offer(update, character, paid, holdings)
   spec chosen = plan
   build = new_history(plan.build, holdings)
   changes = list_changes(update, character.history, holdings, plan)

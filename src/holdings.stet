@@ -130,7 +130,9 @@ pub fn Holdings.with_offer(self, update: Update, character: Character) -> Holdin
   proved require @agrees_with(update, character.history) and @has_no_offer()
   claim never panics
   claim succeeds == is_countable_with_savings(character)
-  claim if succeeds { result.has_offer_of(update, character) }
+  claim if succeeds {
+    result.has_offer_of(update, character) and result.adds_offer_to(self)
+  }
 
   budget = @budget.checked_plus(character.savings) else fail CharacterError.savings_too_large
   for_sale = find_for_sale(update, character)
@@ -143,7 +145,18 @@ fn find_for_sale(update: Update, character: Character) -> Set<TechniqueId> {
 
   listed = Set.of(character.for_sale)
   var offered = Set<TechniqueId>(), withheld = Set<TechniqueId>()
-  for purchase in character.history {
+  for at, purchase in character.history {
+    invariant every each: TechniqueId {
+      (offered.has(each) or withheld.has(each))
+        == has_learned(update, character.history[..at], each)
+    }
+
+    invariant every each: TechniqueId {
+      withheld.has(each) == any done in character.history[..at] {
+        update.successor(done.technique) == each and not character.for_sale.has(done.technique)
+      }
+    }
+
     id = update.successor(purchase.technique) else continue
     if listed.has(purchase.technique) { offered.add(id) } else { withheld.add(id) }
   }
@@ -197,6 +210,15 @@ pub spec fn Holdings.has_offer_of(self, update: Update, character: Character) ->
     and (every id: TechniqueId { @for_sale.has(id) == is_for_sale(update, character, id) })
     and every currency: Currency {
       @savings.amount(currency) == character.savings.amount(currency)
+    }
+}
+
+pub spec fn Holdings.adds_offer_to(self, paid: Holdings) -> Bool {
+  identical(@learned, paid.learned)
+    and identical(@waived, paid.waived)
+    and paid.has_no_offer()
+    and every currency: Currency {
+      @budget.amount(currency) == paid.budget.amount(currency) + @savings.amount(currency)
     }
 }
 

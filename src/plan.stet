@@ -58,8 +58,8 @@ pub fn Plan.following(
   proved require tree.has_all(ranked)
   claim never panics
   claim if result is some(plan) { plan.is_fair(tree, holdings, ranked) }
-  claim if result is some(plan) and can_coexist(tree, ranked) {
-    spends_in_order(plan.build, holdings, ranked)
+  claim if can_coexist(tree, ranked) {
+    result is some(plan) and spends_in_order(plan.build, holdings, ranked)
   }
 
   standing = find_standing(tree, holdings, ranked)
@@ -71,7 +71,11 @@ pub fn Plan.following(
 
 // Adds the savings to a plan that was made without them, and then all else that fits.
 pub fn Plan.with_savings(take self, holdings: Holdings, ranked: [TechniqueId]) -> Plan {
+  proved require @build.tree.has_all(ranked) and @lacks_savings(holdings)
+  proved require is_lean(@build, ranked) and has_all_standing(@build, holdings, ranked)
   claim never panics
+  claim result.is_fair(old @build.tree, holdings, ranked)
+  claim result.build.techniques.has_all(old @build.techniques)
 
   var build = take @build, unspent = @unspent.plus(holdings.savings)
   buy_steps(edit build, edit unspent, holdings, ranked)
@@ -241,6 +245,15 @@ pub spec fn is_balanced(build: Build, unspent: Price, holdings: Holdings) -> Boo
     holdings.total_charge_in(build.tree, build.techniques.keys(), currency)
         + unspent.amount(currency)
       == holdings.budget.amount(currency)
+  }
+}
+
+// Whether all of the budget but the savings is in the build or unspent.
+pub spec fn Plan.lacks_savings(self, holdings: Holdings) -> Bool {
+  every currency: Currency {
+    holdings.total_charge_in(@build.tree, @build.techniques.keys(), currency)
+        + @unspent.amount(currency)
+      == holdings.budget.amount(currency) - holdings.savings.amount(currency)
   }
 }
 

@@ -1,10 +1,13 @@
 // Turns a player's priorities into an order for the techniques that they have learned.
-part offer, proofs/priorities
+part offer, proofs/offer, proofs/priorities
 
 import ./build { Build }
 import ./character { Character, Priority, Purchase }
 import ./holdings { Holdings, has_learned, is_for_sale, learned_are_in_tree, total_of }
-import ./plan { Plan, can_coexist, shares_kept, spends_in_order, stands }
+import ./plan {
+  Plan, all_standing_are_kept, can_coexist, coexist_in_any_order, fair_in_any_order,
+  has_all_standing, is_lean, shares_kept, spends_in_order, stands,
+}
 import ./price { Amount }
 import ./search { find_better }
 import ./tree { SchoolId, TechniqueId, Tree }
@@ -25,6 +28,7 @@ type Style { known: Size = 0, points: Amount = 0 }
 // The plan that best serves the character's priorities. Within a tier, the main style goes first,
 // unless another choice would keep more techniques.
 pub fn best_plan(update: Update, character: Character, holdings: Holdings) -> Plan {
+  from update
   proved require character.fits(update.old_tree) and holdings.agrees_with(update, character.history)
   claim never panics
   claim result.is_fair(update.new_tree, holdings, holdings.learned.keys())
@@ -79,17 +83,30 @@ fn improved(
 fn keeps_more(plan: Plan, other: Plan, update: Update, character: Character) -> Bool {
   proved require character.fits(update.old_tree)
   claim never panics
+  claim result
+    == is_better(plan.build.techniques.keys(), other.build.techniques.keys(), update, character)
 
   tiers = find_tiers(update, character)
   tier_count = character.priorities.size + 2
-  count_by_tier(plan, tiers, tier_count) > count_by_tier(other, tiers, tier_count)
+  (counts, others) =
+    (count_by_tier(plan, tiers, tier_count), count_by_tier(other, tiers, tier_count))
+  proof counts_are_true(counts, plan.build.techniques.keys(), tiers, update, character)
+  proof counts_are_true(others, other.build.techniques.keys(), tiers, update, character)
+  counts > others
 }
 
 // How many techniques the plan keeps in each tier, starting with the best.
 fn count_by_tier(plan: Plan, tiers: Map<TechniqueId, Int>, tier_count: Size) -> List<Int> {
+  proved require every _, tier in tiers { 0 <= tier < tier_count }
+  claim never panics
+  claim result.size == tier_count and are_counts(result, plan.build.techniques.keys(), tiers)
+
+  ids = plan.build.techniques
   var counts = List.filled(tier_count, 0)
-  for id in plan.build.techniques {
-    if tiers.get(id) is some(tier) { counts[tier] += 1 }
+  for at in 0..ids.size {
+    invariant counts.size == tier_count and are_counts(counts, ids.keys()[..at], tiers)
+
+    if tiers.get(ids.key_at(at)) is some(tier) { counts[tier] += 1 }
   }
 
   counts
@@ -116,6 +133,7 @@ fn plan_following(
   claim never panics
   claim if result is some(plan) { plan.is_fair(tree, holdings, holdings.learned.keys()) }
   claim if result is some(plan) { spends_as_ranked(plan.build, holdings, ranked) }
+  claim result is not none or not can_coexist(tree, ranked.map(each => each.id))
 
   Plan.following(proposed, tree, holdings, ranked.map(each => each.id))
 }
@@ -228,6 +246,37 @@ fn rank_schools(tree: Tree, holdings: Holdings) -> Map<SchoolId, Int> {
   ranks
 }
 
+// Whether the build has more learned techniques of some tier than the other, and no fewer of any
+// higher one.
+pub spec fn is_better(
+  build: [TechniqueId],
+  other: [TechniqueId],
+  update: Update,
+  character: Character,
+) -> Bool {
+  any tier in 0..character.priorities.size + 2 {
+    count_in_tier(build, update, character, tier) > count_in_tier(other, update, character, tier)
+      and every higher in 0..tier {
+        count_in_tier(build, update, character, higher)
+          >= count_in_tier(other, update, character, higher)
+      }
+  }
+}
+
+pub spec fn count_in_tier(
+  ids: [TechniqueId],
+  update: Update,
+  character: Character,
+  tier: Int,
+) -> Int {
+  ids.filter(id => is_in_tier(update, character, id, tier)).size
+}
+
+pub spec fn is_in_tier(update: Update, character: Character, id: TechniqueId, tier: Int) -> Bool {
+  has_learned(update, character.history, id)
+    and is_tier(tier, update, character, character.history, id)
+}
+
 // Whether some priority covers the first technique before any covers the second, or only the
 // second is for sale.
 pub spec fn outranks(
@@ -236,7 +285,9 @@ pub spec fn outranks(
   first: TechniqueId,
   second: TechniqueId,
 ) -> Bool {
-  (is_for_sale(update, character, second) and not is_for_sale(update, character, first))
+  (is_for_sale(update, character, second)
+      and has_learned(update, character.history, first)
+      and not is_for_sale(update, character, first))
     or any at, priority in character.priorities {
       covers(priority, update, character.history, character.for_sale, first)
         and every other in 0..=at {

@@ -77,6 +77,9 @@ proof fn lists_the_same(
   claim conversion.gives_true_reasons(update, character)
 
   prove every id: TechniqueId { conversion.ids().has(id) == build.keys().has(id) }
+  prove every change in conversion.changes {
+    has_true_reason(change, update, history, conversion.ids(), unspent)
+  }
 }
 
 proof fn follows_the_same(
@@ -131,8 +134,22 @@ proof fn repricing_needs_no_step(
   prove conversion.keeps_only(update, history, required)
   prove conversion.is_within(required)
   prove update.new_tree.is_compatible(required)
-  prove conversion.has_no_rival_of(update.new_tree, required)
+  prove buys_nothing(update.new_tree, holdings, required)
+  unbought_is_affordable(update.new_tree, holdings, required)
+  affordable_either_way(update, character, holdings, required)
   prove conversion.has_all_learned(update, history, required)
+}
+
+proof fn affordable_either_way(
+  update: Update,
+  character: Character,
+  holdings: Holdings,
+  ids: Set<TechniqueId>,
+) {
+  require holdings.has_offer_of(update, character) and holdings.can_afford(update.new_tree, ids)
+  claim is_affordable(update, character, ids)
+
+  charges_agree(update, character.history, holdings)
 }
 
 // Whether these are just the history's techniques, with all of their prerequisites.

@@ -210,7 +210,7 @@ proof fn standing_is_affordable(
   unbought_is_affordable(build.tree, holdings, build.techniques)
 }
 
-proof fn unbought_is_affordable(tree: Tree, holdings: Holdings, ids: Set<TechniqueId>) {
+pub proof fn unbought_is_affordable(tree: Tree, holdings: Holdings, ids: Set<TechniqueId>) {
   require buys_nothing(tree, holdings, ids)
   claim holdings.can_afford(tree, ids)
 
@@ -226,7 +226,7 @@ proof fn unbought_is_affordable(tree: Tree, holdings: Holdings, ids: Set<Techniq
   }
 }
 
-spec fn buys_nothing(tree: Tree, holdings: Holdings, ids: Set<TechniqueId>) -> Bool {
+pub spec fn buys_nothing(tree: Tree, holdings: Holdings, ids: Set<TechniqueId>) -> Bool {
   every id in ids { not holdings.must_buy(tree, id) }
 }
 
@@ -241,4 +241,67 @@ spec fn leads_to(tree: Tree, id: TechniqueId, goal: TechniqueId) -> Bool {
   every other: Set<TechniqueId> {
     if tree.is_complete(other) and other.has(goal) { other.has(id) }
   }
+}
+
+pub proof fn coexist_in_any_order(tree: Tree, goals: [TechniqueId], others: [TechniqueId]) {
+  require every id: TechniqueId { goals.has(id) == others.has(id) }
+  claim can_coexist(tree, goals) == can_coexist(tree, others)
+}
+
+// With no clash among the goals, a standing one has no rival to be lost to.
+pub proof fn all_standing_are_kept(build: Build, holdings: Holdings, goals: [TechniqueId]) {
+  require can_coexist(build.tree, goals)
+  require is_lean(build, goals) and has_all_standing(build, holdings, goals)
+  claim every id in goals {
+    build.techniques.has(id) or not stands(build.tree, holdings, id)
+  }
+
+  prove every all: Set<TechniqueId> {
+    if build.tree.is_legal(all) and (every id in goals { all.has(id) }) {
+      every id in goals {
+        build.techniques.has(id) or not stands(build.tree, holdings, id)
+      }
+    }
+  } by {
+    standing_within_are_kept(build, holdings, goals, all)
+  }
+}
+
+proof fn standing_within_are_kept(
+  build: Build,
+  holdings: Holdings,
+  goals: [TechniqueId],
+  all: Set<TechniqueId>,
+) {
+  require build.tree.is_legal(all) and every id in goals { all.has(id) }
+  require is_lean(build, goals) and has_all_standing(build, holdings, goals)
+  claim every unbought: Set<TechniqueId> {
+    if build.tree.is_complete(unbought) and buys_nothing(build.tree, holdings, unbought) {
+      every id in goals {
+        build.techniques.has(id) or holdings.for_sale.has(id) or not unbought.has(id)
+      }
+    }
+  } by {
+    both = build.tree.ids_where(id => all.has(id) and unbought.has(id))
+    prove every id in all { build.tree.techniques.has(id) }
+    prove every id: TechniqueId { both.has(id) == (all.has(id) and unbought.has(id)) }
+    prove all.has_all(build.techniques)
+    prove build.tree.is_complete(both)
+    prove build.admits(both)
+    prove buys_nothing(build.tree, holdings, both)
+    prove every id in goals {
+      build.techniques.has(id) or holdings.for_sale.has(id) or not both.has(id)
+    }
+  }
+}
+
+pub proof fn fair_in_any_order(
+  plan: Plan,
+  holdings: Holdings,
+  goals: [TechniqueId],
+  others: [TechniqueId],
+) {
+  require every id: TechniqueId { goals.has(id) == others.has(id) }
+  require plan.is_fair(plan.build.tree, holdings, goals)
+  claim plan.is_fair(plan.build.tree, holdings, others)
 }

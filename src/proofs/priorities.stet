@@ -2,7 +2,7 @@ part of priorities
 
 // Whether `tier` is where the first priority that covers the technique is, or else past them all,
 // and one further if all of its parts are listed for sale.
-spec fn is_tier(
+pub spec fn is_tier(
   tier: Int,
   update: Update,
   character: Character,
@@ -80,4 +80,27 @@ proof fn no_trade_up(
 
 spec fn points_paid(holdings: Holdings, ids: [TechniqueId]) -> Int {
   ids.sum(id => holdings.learned.get(id)?.points else 0)
+}
+
+spec fn are_counts(counts: [Int], ids: [TechniqueId], tiers: Map<TechniqueId, Int>) -> Bool {
+  every tier in 0..counts.size { counts[tier] == ids.filter(id => tiers.get(id) == tier).size }
+}
+
+proof fn counts_are_true(
+  counts: [Int],
+  ids: [TechniqueId],
+  tiers: Map<TechniqueId, Int>,
+  update: Update,
+  character: Character,
+) {
+  require are_counts(counts, ids, tiers)
+  require every id: TechniqueId { tiers.has(id) == has_learned(update, character.history, id) }
+  require every id, tier in tiers { is_tier(tier, update, character, character.history, id) }
+  claim every tier in 0..counts.size {
+    counts[tier] == count_in_tier(ids, update, character, tier)
+  } by {
+    prove every id: TechniqueId {
+      (tiers.get(id) == tier) == is_in_tier(update, character, id, tier)
+    }
+  }
 }
