@@ -63,6 +63,7 @@ pub fn list_changes(
     has_true_reason(change, update, history, build, plan.unspent)
   }
 
+  claim every change in result { reports_sale(change, update.new_tree, holdings) }
   claim lists_every_loss(result, update, history, build)
   claim lists_every_gain(result, update, history, build)
   claim every currency: Currency {
@@ -261,6 +262,7 @@ fn Outcome.describe_removed(self, id: TechniqueId) -> Change {
   claim can_be_told(result, @update)
   claim is_true(result, @update, @history, @build())
   claim has_true_reason(result, @update, @history, @build(), @plan.unspent)
+  claim reports_sale(result, @update.new_tree, @holdings)
 
   proof parts_are_distinct(@update, @history, id)
   route = @plan.build.route_to(id)
@@ -275,6 +277,7 @@ fn Outcome.reason_for_removing(self, id: TechniqueId, route: Set<TechniqueId>) -
   proved require @update.new_tree.is_compatible(route)
   claim never panics
   claim can_be_given(result, @update.new_tree)
+  claim result is :excluded(_) or (result is :sold) == is_sellable(@update.new_tree, @holdings, id)
   claim match result {
     :excluded(why) => route.has(why.needed)
       and @plan.keeps(why.rival)

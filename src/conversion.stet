@@ -1,23 +1,27 @@
 // The library's main call, which converts one character.
-part guarantees, proofs/conversion
+part guarantees, proofs/conversion, proofs/guarantees
 
 import json { Json }
 import ./account {
-  cost_of_steps, has_true_reason, is_true, lists_every_gain, lists_every_loss, net_refund,
+  cost_of_steps, has_true_reason, is_lacking, is_true, lists_every_gain, lists_every_loss,
+  net_refund,
 }
 import ./build { Build }
-import ./changes { Change, list_changes }
+import ./changes { Change, list_changes, reports_sale }
 import ./character { Character, Purchase, has_bought, is_history_in }
 import ./holdings {
   Holdings, charges_agree, fair_charge, has_learned, is_countable_with_savings, is_for_sale,
   is_waived, paid_toward, total_paid, was_required,
 }
 import ./notice { Savings, tells_all, write_notice }
-import ./plan { Plan, buys_nothing, can_coexist, stands, unbought_is_affordable }
+import ./plan { Plan, buys_nothing, can_coexist, needs_nothing, stands, unbought_is_affordable }
 import ./price { Currency, Price }
-import ./priorities { best_plan, is_trade_up, outranks, plan_with_offer, spends_by_priority }
-import ./tree { TechniqueId, Tree, prerequisites_are_in }
-import ./update { Update }
+import ./priorities {
+  best_plan, count_in_tier, is_better, is_better_or_same, is_trade_up, offers_nothing, outranks,
+  part_counts_no_more, plan_with_offer, spends_by_priority,
+}
+import ./tree { TechniqueId, Tree, part_sums_to_no_more, prerequisites_are_in }
+import ./update { Update, route_is_compatible }
 
 pub data Conversion is Json {
   character: Text,
@@ -52,8 +56,18 @@ pub fn convert(update: Update, character: Character) -> Conversion {
   claim if succeeds { result.buys_only_what_is_needed(update, character.history) }
   claim if succeeds { result.lists_what_changed(update, character.history) }
   claim if succeeds { result.gives_true_reasons(update, character) }
+  claim if succeeds { result.sells_only_what_was_offered(update, character) }
   claim if succeeds { result.explains_its_refund() }
   claim if succeeds { result.tells_the_player(update) }
+
+  // `an_offer_never_hurts` rests on this.
+  claim if succeeds {
+    result.improves_on(
+      usual_build(update, character, Holdings.of(update, character.history)),
+      update,
+      character,
+    )
+  }
 
   character.check_against(update.old_tree)
   paid = Holdings.of(update, character.history)
@@ -73,6 +87,14 @@ pub fn convert(update: Update, character: Character) -> Conversion {
   proof lists_the_same(conversion, update, character, chosen.build.techniques, chosen.unspent)
   proof follows_the_same(conversion, update, character, holdings, chosen.build)
   proof keeps_the_same(conversion, update, character, holdings, chosen, holdings.learned.keys())
+  proof sells_the_same(conversion, update, character, holdings)
+  proof improves_the_same(
+    conversion,
+    update,
+    character,
+    chosen.build.techniques,
+    usual_build(update, character, paid),
+  )
   proof repricing_needs_no_step(conversion, update, character, holdings)
   conversion
 }

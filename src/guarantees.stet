@@ -154,10 +154,57 @@ pub spec fn Conversion.leaves(self, unspent: Price, savings: Price) -> Bool {
   }
 }
 
+// A removed technique is reported as sold just if it was for sale, needed nothing bought and isn't
+// blamed on a clash.
+pub spec fn Conversion.sells_only_what_was_offered(
+  self,
+  update: Update,
+  character: Character,
+) -> Bool {
+  every change in @changes {
+    if change is :removed(removed) {
+      (removed.reason is :sold)
+        == (is_for_sale(update, character, removed.technique)
+          and not needs_a_step(update, character.history, removed.technique)
+          and removed.reason is not :excluded(_))
+    }
+  }
+}
+
 // The notice has a line for each change, with its techniques and its amount, and then the refund
 // and what's taken from savings.
 pub spec fn Conversion.tells_the_player(self, update: Update) -> Bool {
   @changes.is_empty() or tells_all(@notice, update, @changes, @refund, @from_savings)
+}
+
+// An offer gives a better build than making none. Or else it gives the same techniques and the same
+// refund, and nothing is taken or sold.
+pub proof fn an_offer_never_hurts(update: Update, character: Character) {
+  require is_sound(update, character)
+
+  spec offered = convert(update, character)
+  spec usual = convert(update, character.without_offer())
+  claim is_better(offered.ids(), usual.ids(), update, character)
+    or (offered.is_the_same_deal_as(usual)
+      and offered.from_savings.is_free()
+      and offered.sells_nothing())
+
+  build = usual_build(update, character, Holdings.of(update, character.history))
+  better_or_same_build(offered, usual, update, character, build)
+  if is_better(offered.ids(), usual.ids(), update, character) { return }
+  same_build_costs_the_same(offered, usual, update, character.history, build)
+  same_build_sells_nothing(offered, usual, update, character, character.without_offer())
+}
+
+pub spec fn Conversion.is_the_same_deal_as(self, other: Conversion) -> Bool {
+  (every id: TechniqueId { @has(id) == other.has(id) })
+    and every currency: Currency { @refund.amount(currency) == other.refund.amount(currency) }
+}
+
+pub spec fn Conversion.sells_nothing(self) -> Bool {
+  every change in @changes {
+    not (change is :removed(removed) and removed.reason is :sold)
+  }
 }
 
 pub spec fn Conversion.ids(self) -> [TechniqueId] { @build.map(purchase => purchase.technique) }

@@ -277,6 +277,27 @@ pub spec fn is_in_tier(update: Update, character: Character, id: TechniqueId, ti
     and is_tier(tier, update, character, character.history, id)
 }
 
+// Whether `tier` is where the first priority that covers the technique is, or else past them all,
+// and one further if all of its parts are listed for sale.
+pub spec fn is_tier(
+  tier: Int,
+  update: Update,
+  character: Character,
+  history: [Purchase],
+  id: TechniqueId,
+) -> Bool {
+  (priorities, listed) = (character.priorities, character.for_sale)
+  if (every purchase in history {
+    update.successor(purchase.technique) != id or listed.has(purchase.technique)
+  }) {
+    return tier == priorities.size + 1
+  }
+
+  0 <= tier <= priorities.size
+    and (tier == priorities.size or covers(priorities[tier], update, history, listed, id))
+    and every earlier in 0..tier { not covers(priorities[earlier], update, history, listed, id) }
+}
+
 // Whether some priority covers the first technique before any covers the second, or only the
 // second is for sale.
 pub spec fn outranks(

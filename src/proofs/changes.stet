@@ -18,7 +18,18 @@ spec fn Outcome.are_true(self, changes: [Change]) -> Bool {
     can_be_told(change, @update)
       and is_true(change, @update, @history, @build())
       and has_true_reason(change, @update, @history, @build(), @plan.unspent)
+      and reports_sale(change, @update.new_tree, @holdings)
   }
+}
+
+pub spec fn reports_sale(change: Change, tree: Tree, holdings: Holdings) -> Bool {
+  :removed(removed) = change else return true
+  removed.reason is :excluded(_)
+    or (removed.reason is :sold) == is_sellable(tree, holdings, removed.technique)
+}
+
+pub spec fn is_sellable(tree: Tree, holdings: Holdings, id: TechniqueId) -> Bool {
+  holdings.for_sale.has(id) and needs_nothing(tree, holdings, id)
 }
 
 // These four are what each kind of change adds up to.

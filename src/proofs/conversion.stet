@@ -203,3 +203,76 @@ proof fn required_is_least(update: Update, history: [Purchase], required: Set<Te
     prove old_part.has_all(required)
   }
 }
+
+proof fn sells_the_same(
+  conversion: Conversion,
+  update: Update,
+  character: Character,
+  holdings: Holdings,
+) {
+  require holdings.has_offer_of(update, character)
+  require every change in conversion.changes { reports_sale(change, update.new_tree, holdings) }
+  claim conversion.sells_only_what_was_offered(update, character)
+
+  prove every ids: Set<TechniqueId> {
+    needs_nothing_bought(update, character.history, ids)
+      == (update.new_tree.is_complete(ids) and buys_nothing(update.new_tree, holdings, ids))
+  }
+
+  prove every id: TechniqueId {
+    needs_a_step(update, character.history, id) == not needs_nothing(update.new_tree, holdings, id)
+  }
+}
+
+// The techniques that `convert` plans before it looks at the offer.
+fn usual_build(update: Update, character: Character, paid: Holdings) -> Set<TechniqueId> {
+  proved require character.fits(update.old_tree) and paid.agrees_with(update, character.history)
+
+  best_plan(update, character.without_offer(), paid).build.techniques
+}
+
+spec fn Conversion.improves_on(
+  self,
+  usual: Set<TechniqueId>,
+  update: Update,
+  character: Character,
+) -> Bool {
+  lists_once(@build, usual)
+    or (not offers_nothing(update, character)
+      and is_better(@ids(), usual.keys(), update, character))
+}
+
+proof fn improves_the_same(
+  conversion: Conversion,
+  update: Update,
+  character: Character,
+  build: Set<TechniqueId>,
+  usual: Set<TechniqueId>,
+) {
+  require lists_once(conversion.build, build)
+  require is_better_or_same(build.keys(), usual.keys(), update, character)
+  require if offers_nothing(update, character) { build.keys() == usual.keys() }
+  claim conversion.improves_on(usual, update, character)
+
+  counts_the_same(conversion, update, character, build)
+  prove if build.keys() == usual.keys() {
+    every id: TechniqueId { build.has(id) == usual.has(id) }
+  }
+}
+
+proof fn counts_the_same(
+  conversion: Conversion,
+  update: Update,
+  character: Character,
+  build: Set<TechniqueId>,
+) {
+  require lists_once(conversion.build, build)
+  claim every tier: Int {
+    count_in_tier(conversion.ids(), update, character, tier)
+      == count_in_tier(build.keys(), update, character, tier)
+  } by {
+    prove every id: TechniqueId { conversion.ids().has(id) == build.keys().has(id) }
+    part_counts_no_more(conversion.ids(), build.keys(), update, character, tier)
+    part_counts_no_more(build.keys(), conversion.ids(), update, character, tier)
+  }
+}

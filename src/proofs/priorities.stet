@@ -1,26 +1,5 @@
 part of priorities
 
-// Whether `tier` is where the first priority that covers the technique is, or else past them all,
-// and one further if all of its parts are listed for sale.
-pub spec fn is_tier(
-  tier: Int,
-  update: Update,
-  character: Character,
-  history: [Purchase],
-  id: TechniqueId,
-) -> Bool {
-  (priorities, listed) = (character.priorities, character.for_sale)
-  if (every purchase in history {
-    update.successor(purchase.technique) != id or listed.has(purchase.technique)
-  }) {
-    return tier == priorities.size + 1
-  }
-
-  0 <= tier <= priorities.size
-    and (tier == priorities.size or covers(priorities[tier], update, history, listed, id))
-    and every earlier in 0..tier { not covers(priorities[earlier], update, history, listed, id) }
-}
-
 spec fn have_their_tiers(candidates: [Candidate], update: Update, character: Character) -> Bool {
   every each in candidates {
     is_tier(each.tier, update, character, character.history, each.id)
