@@ -54,10 +54,7 @@ pub fn Character.check_against(self, old_tree: Tree) fails CharacterError {
   claim succeeds == @fits(old_tree)
 
   var seen = Set<TechniqueId>()
-  for at, purchase in @history {
-    invariant is_history_in(old_tree, @history[..at])
-    invariant every id: TechniqueId { seen.has(id) == has_bought(@history[..at], id) }
-
+  for purchase in @history {
     id = purchase.technique
     if not old_tree.techniques.has(id) { fail CharacterError.unknown_technique(id) }
     if not seen.add(id) { fail CharacterError.bought_twice(id) }

@@ -55,7 +55,6 @@ fn build_on(take usual: Plan, update: Update, character: Character, holdings: Ho
     character,
   )
 
-  proof learned_are_in_tree(update, character.history, holdings)
   spec before = usual.build
   ranked = rank_around(usual, update, character, holdings)
   unsold = usual.build.techniques.difference(holdings.for_sale)

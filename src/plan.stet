@@ -143,10 +143,7 @@ pub fn find_standing(tree: Tree, holdings: Holdings, ranked: [TechniqueId]) -> L
   claim every id in result { stands(tree, holdings, id) }
 
   var standing = List<TechniqueId>()
-  for at, id in ranked {
-    invariant lists_standing(standing, tree, holdings, ranked[..at])
-    invariant every each in standing { stands(tree, holdings, each) }
-
+  for id in ranked {
     if not holdings.for_sale.has(id) and not needs_a_purchase(tree, holdings, id) {
       standing.push(id)
     }

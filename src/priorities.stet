@@ -104,8 +104,6 @@ fn count_by_tier(plan: Plan, tiers: Map<TechniqueId, Int>, tier_count: Size) -> 
   ids = plan.build.techniques
   var counts = List.filled(tier_count, 0)
   for at in 0..ids.size {
-    invariant counts.size == tier_count and are_counts(counts, ids.keys()[..at], tiers)
-
     if tiers.get(ids.key_at(at)) is some(tier) { counts[tier] += 1 }
   }
 

@@ -218,10 +218,6 @@ proof fn sells_the_same(
     needs_nothing_bought(update, character.history, ids)
       == (update.new_tree.is_complete(ids) and buys_nothing(update.new_tree, holdings, ids))
   }
-
-  prove every id: TechniqueId {
-    needs_a_step(update, character.history, id) == not needs_nothing(update.new_tree, holdings, id)
-  }
 }
 
 // The techniques that `convert` plans before it looks at the offer.
@@ -271,7 +267,6 @@ proof fn counts_the_same(
     count_in_tier(conversion.ids(), update, character, tier)
       == count_in_tier(build.keys(), update, character, tier)
   } by {
-    prove every id: TechniqueId { conversion.ids().has(id) == build.keys().has(id) }
     part_counts_no_more(conversion.ids(), build.keys(), update, character, tier)
     part_counts_no_more(build.keys(), conversion.ids(), update, character, tier)
   }

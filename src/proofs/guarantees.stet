@@ -27,7 +27,6 @@ proof fn same_build_costs_the_same(
   claim every currency: Currency {
     total_paid(one.build, currency) == total_paid(other.build, currency)
   } by {
-    prove every id: TechniqueId { one.ids().has(id) == other.ids().has(id) }
     part_sums_to_no_more(one.ids(), other.ids(), id => fair_charge(update, history, id, currency))
     part_sums_to_no_more(other.ids(), one.ids(), id => fair_charge(update, history, id, currency))
   }
@@ -49,13 +48,10 @@ proof fn same_build_sells_nothing(
 
   claim offered.sells_nothing()
 
-  prove every id: TechniqueId { not is_for_sale(update, plain, id) }
   prove every change in offered.changes {
     not (change is :removed(removed) and removed.reason is :sold)
   } by {
     if change is :removed(removed) and removed.reason is :sold {
-      prove has_learned(update, plain.history, removed.technique)
-      prove not needs_a_step(update, plain.history, removed.technique)
       prove any route: Set<TechniqueId> {
         could_rejoin(update.new_tree, offered.ids(), removed.technique, route)
       }

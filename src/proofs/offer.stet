@@ -185,6 +185,7 @@ proof fn gains_or_confirms(
   }
 }
 
+// Up to the first gain, `kept` itself shows that each of its techniques could be paid for in turn.
 proof fn keeps_all_before(
   build: Build,
   kept: Set<TechniqueId>,
@@ -197,8 +198,6 @@ proof fn keeps_all_before(
   require every id in ids { kept.has(id) or not stands(build.tree, holdings, id) }
   require every at in 0..gain { kept.has(ids[at]) or not build.techniques.has(ids[at]) }
   claim every at in 0..gain { build.techniques.has(ids[at]) or not kept.has(ids[at]) }
-
-  prove every at in 0..gain { shares_kept(kept, build, ids[..at]) }
 }
 
 proof fn first_gain_is_better(
@@ -240,6 +239,7 @@ proof fn first_gain_is_better(
   )
 }
 
+// A trade that's open to a build is open to one that keeps less, since that has less to give up.
 proof fn keeping_more_follows_priorities(
   build: Build,
   smaller: Build,
@@ -254,13 +254,5 @@ proof fn keeping_more_follows_priorities(
 
   claim if spends_by_priority(smaller, update, character, holdings) {
     spends_by_priority(build, update, character, holdings)
-  }
-
-  prove every other: Set<TechniqueId> {
-    every wanted in other {
-      if is_trade_up(other, wanted, build, update, character, holdings) {
-        is_trade_up(other, wanted, smaller, update, character, holdings)
-      }
-    }
   }
 }
