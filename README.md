@@ -3,7 +3,8 @@
 A library that compensates players when an update reprices or rearranges a martial arts skill tree.
 Given both trees, a mapping and a character's purchases, it converts what they have learned, buys
 newly required steps from their refunds, and removes what can't be supported, following their
-priorities. It returns the new build, the points and manuals refunded, and a notice for the player.
+priorities. A player may offer savings, or techniques for sale, to pay for more steps. It returns
+the new build, the points and manuals refunded or taken, and a notice for the player.
 
 ## The command
 
@@ -19,13 +20,23 @@ begins with
       Roar is no longer taught. Refund: 2 points and 1 iron manual.
       After 3 points for new steps, you get back 1 iron manual.
 
+and ends with Jun, who offers `"savings": {"points": 2}, "for_sale": ["wing"]` and would otherwise
+lose Pounce:
+
+    jun:
+      You keep Rake, now as Tiger Claw. Its price has risen to 4 points, but you pay nothing more.
+      You keep Pounce. Its price has risen to 6 points, but you pay nothing more.
+      You learn Crane Leap, as a step toward Pounce. Cost: 3 points.
+      You sell Wing Block, as you offered, to pay for your new steps. Refund: 2 points.
+      New steps cost 3 points, with 1 point taken from your savings. No refund is due.
+
 Without `--notices` it prints a line of JSON for each character, as in example/converted.jsonl. If
 the last file is left out, it reads the characters from standard input.
 
 It exits with 1 if it refused some characters. Each is reported on standard error by its line, and
 the others are still converted. It exits with 2 if the update has a mistake, or a file can't be read
 or the output written. 100,000 characters with about 90 techniques each take about three minutes if
-most of them lose something.
+most of them lose something, and two to three times that if they all make offers.
 
 ## The files
 
@@ -47,8 +58,14 @@ All are JSON, and example/ has one of each. An unknown field is refused.
   oldest first. It may have `priorities`, most wanted first, each `{"technique": …}` or
   `{"school": …}`. All of these ids are the old tree's. A history may skip prerequisites, as a quest
   may allow. Whatever those become is free for that player, if a kept technique needs it.
-- **A result** has the `character`, the new `build`, the `refund`, the `changes` (src/changes.stet
-  describes them) and the `notice`. Save `build` as the character's history for the next update.
+- **A character may make an offer,** which is taken up only if it gives them a better build.
+  `"savings": PRICE` is the most that may be taken from their unspent points and manuals, for new
+  steps that refunds can't cover. `"for_sale": ["roar", "hiss"]` lists old techniques that they will
+  give up. Those rank below all others, and as few as possible are sold, after the savings.
+- **A result** has the `character`, the new `build`, the `refund`, `from_savings`, the `changes`
+  (src/changes.stet describes them) and the `notice`. **The game has to deduct `from_savings`,** and
+  to check that the player has the savings that they offer. Save `build` as the character's history
+  for the next update. A step paid from savings counts as paid there, so it can be refunded later.
 
 ## The library
 
@@ -75,35 +92,45 @@ Only the command, in src/skill-refunds/, touches files.
 ## What's proved
 
 `convert` converts every sound character, and refuses every other. A sound one names only what the
-old tree has, buys nothing twice, and has paid less than 2^63 in each currency. The call always ends
-and never panics, provided that memory lasts and that Stet's own libraries work as they say.
+old tree has, buys nothing twice, and has payments and savings that add up to less than 2^63 in each
+currency. The call always ends and never panics, provided that memory lasts and that Stet's own
+libraries work as they say.
 
 These hold for every result. src/guarantees.stet states them.
 
 - It bears the id of the character that was given.
 - The build has every prerequisite, and no two schools that exclude each other.
-- Each point and manual that was paid is in the build or in the refund. Nobody gets back more than
-  they paid, or ends up owing, so a free technique adds nothing to a refund.
+- What was paid, plus what's taken from savings, is exactly the build plus the refund. Nobody gets
+  back more than they paid, or ends up owing, so a free technique adds nothing to a refund.
+- No more is taken from savings than was offered, or than the new steps cost, and none in a currency
+  that's refunded.
+- An offer gives a better build than making none, rank by rank with those for sale last. Or else it
+  gives the same techniques and the same refund, and nothing is taken or sold. That holds past the
+  search's limit too.
 - A kept technique counts as paid at the lesser of its new price and what was paid for it, so a
   price rise costs nothing. A new step counts at its listed price, or at nothing if the history
   skipped it.
-- A technique whose prerequisites, direct or not, are all learned, skipped or free is kept, unless it
-  or one of them is in a school that clashes with the new build.
+- A technique whose prerequisites, direct or not, are all learned, skipped or free is kept, unless
+  it's for sale, or it or one of them is in a school that clashes with the new build.
 - If an update changes nothing but prices, and no schools clash among the player's techniques and
   their prerequisites, they keep every technique and pay for no step.
 - A step that's reported as free counts as paid nothing in the new build. If that build is saved as
   the history, the step adds nothing to a later refund.
-- No removed technique could be added to the new build legally and paid for from the refund.
+- No removed technique could be added to the new build legally and paid for from the refund and the
+  savings left.
 - If no schools clash among the player's techniques and their prerequisites, no removed technique
-  could be paid for by giving up lower priorities that need steps bought. That holds however few
-  priorities are stated.
+  could be paid for by giving up lower priorities that need steps bought, or are for sale. That
+  holds however few priorities are stated.
 - A step is only bought if a kept technique needs it.
 - The changes list every technique that was lost or gained, and none as lost or gained that wasn't.
-  Each has its exact refund or cost, and together they come to the whole refund.
+  Each has its exact refund or cost, and together they come to the whole refund, less what's taken
+  from savings.
 - A removed technique is blamed on a real clash with the new build, or on a shortfall that is just
-  what putting it back would take beyond the refund.
+  what putting it back would take beyond the refund and the savings left, or is reported as sold.
+- A technique that's reported as sold was for sale, needed nothing bought, has no clash with the new
+  build, and couldn't be paid for from the refund and the savings left.
 - If there are any changes, the notice has a line for each, which contains its techniques' names and
-  its refund or cost, and then a line that contains the whole refund.
+  its refund or cost, and then a line that contains the whole refund and what's taken from savings.
 
 `Batch.convert`, which the command calls, returns just what `convert` does, so all of that holds for
 it too. It refuses only an unsound character or an id that it has converted, never converts an id
@@ -122,6 +149,8 @@ converted with such a tree, old or new. Reading the list from JSON is only teste
   characters, the tests compare that with a model that tries every build, for players who rank
   everything, one school, a few techniques or nothing. For large ones the search has a limit, as
   NOTES.md says. It's tested to find the best count on a fixed set with 40 techniques in doubt.
+- That an offer is taken up whenever it allows a better build, and that as few techniques as
+  possible are sold. The same model checks those, for small characters.
 - The rest of the notice's wording. The proof says what a line contains, and not that the rest of it
   is right, so a model works out the whole text for drawn updates.
 - The rest of the changes: their order, that none is repeated, which kept techniques are listed, and
