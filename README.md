@@ -36,7 +36,7 @@ the last file is left out, it reads the characters from standard input.
 It exits with 1 if it refused some characters. Each is reported on standard error by its line, and
 the others are still converted. It exits with 2 if the update has a mistake, or a file can't be read
 or the output written. 100,000 characters with about 90 techniques each take about three minutes if
-most of them lose something, and two to three times that if they all make offers.
+most of them lose something, and about three times that if they all make offers.
 
 ## The files
 
