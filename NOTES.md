@@ -1,7 +1,14 @@
 # Notes
 
 ## Open questions
-None.
+- **What if a gift can't be had legally?** The ticket gives every gift to every player, but rule 1
+  outranks it. So a gift is withheld if it would bring a clash, or needs a technique that the player
+  lost or would have to buy. The notice doesn't mention it. Should it, or should they get something
+  else? To give a gift's prerequisites too, list them as gifts.
+- **Should a gift be able to shut a player out of a school?** Today it can. A player with nothing in
+  either of two rival schools receives a gift in one, and the game will then bar the other. That
+  holds even if they have just sold, or couldn't pay for, their last technique there. As with any
+  loss that clashes with the new build, the notice then gives the clash, and so names the gift.
 
 ## Rules that must always hold
 1. My new build is legal: I have every prerequisite, and no two of my schools exclude each other.
@@ -25,6 +32,8 @@ None.
 11. No more is taken from my savings than I offered, and none in a currency that I get back.
 12. My offer never gives me a worse build than making none. If it gives me no better one, I get
     just the build that I'd get with none, and nothing is taken or sold.
+13. I pay nothing for a gift, and it never comes back to me as a refund.
+14. If the new tree lists no gifts, my result is exactly what it was before trees could list them.
 
 ## Other rules
 - Refunds go by what was paid, never by the old tree's price.
@@ -45,10 +54,22 @@ None.
   not, for one that is. What it becomes is a free step for that player, in points and manuals,
   whatever its new price, even if it was merged, and whichever kept technique now needs it. If the
   player learned another part of that merge, it's a learned technique.
-- A skipped step is like any other free one. It's added only if a kept technique needs it, counts as
-  paid nothing, obeys the exclusions and is reported as free. It isn't ranked or counted among the
-  techniques kept, and adds nothing to a shortfall.
-- A step that wasn't skipped costs its listed price, even where a skipped one now requires it.
+- A skipped step is like any other free one. It's added only if a kept technique or a received gift
+  needs it, counts as paid nothing, obeys the exclusions and is reported as free. It isn't ranked or
+  counted among the techniques kept, and adds nothing to a shortfall.
+- A step that's neither skipped nor a gift costs its listed price, even where a skipped one or a
+  gift requires it.
+- A gift that a kept technique needs, directly or not, is a free step. The other gifts are added
+  once the rest of the build is settled, so they never cost a technique, decide a clash or a tie, or
+  make an offer better or worse.
+- Such a gift is received if it brings no clash, and each prerequisite that the build lacks for it
+  is a gift, skipped or free. Nothing is bought for it, and nothing lost or sold is given back.
+- Of two such gifts that clash with each other, the one that's listed first is received.
+- A gift that only other gifts need is reported as a gift. A step that a kept technique needs is
+  reported as a step toward what's kept alone, so nobody is told that they paid toward a gift.
+- A gift that the player had learned, even one part of it, is a learned technique like any other.
+- A loss is explained by the new build with its gifts, so a received gift is never called missing.
+  What came with the gifts is named as the rival only if nothing else in the build is one.
 - A technique whose prerequisites are all learned or free is never sold to pay for a favorite's new
   step, however low the player ranks it, unless they put it up for sale. Otherwise only a school
   exclusion removes it. One that needs a step bought may be given up to pay for a higher priority's
@@ -86,8 +107,9 @@ None.
 - A notice blames a shortfall on "your refunds and savings" if any savings above zero were offered,
   even in another currency. If any were taken, every paid step is given with its cost alone.
 - A notice says that a price has risen if it rose in any currency, even if it fell in another.
-- A tree is refused if it names an unknown school or prerequisite, has a cycle, or has a school that
-  excludes itself. The new tree is also refused if a technique needs schools that exclude each other.
+- A tree, old or new, is refused if it names an unknown school, prerequisite or gift, has a cycle,
+  or has a school that excludes itself. The new tree is also refused if a technique needs schools
+  that exclude each other.
 - A tree's list of manuals limits only that tree's costs, and not the other tree's. A list that is
   `null` is refused, since it may have been meant as an empty one.
 - A character is refused if their history, priorities or techniques for sale name something that
