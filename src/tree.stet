@@ -24,6 +24,8 @@ pub data Design {
   techniques: Map<TechniqueId, Technique>,
   // The kinds that its costs may name. With no list, they may name any.
   manuals: List<Text>? = none,
+  // What players are given when they're converted to this tree.
+  gifts: List<TechniqueId> = [],
 }
 
 // A null may have been meant as an empty list, so reading it as no list could let a typo through.
@@ -34,6 +36,7 @@ pub type TreeError =
   | unknown_prerequisite(technique: TechniqueId, prerequisite: TechniqueId)
   | unknown_manual(technique: TechniqueId, kind: Text)
   | unknown_exclusion(school: SchoolId, excluded: SchoolId)
+  | unknown_gift(TechniqueId)
   | excludes_itself(SchoolId)
   | cycle(List<TechniqueId>)
   | costs_too_large
@@ -47,6 +50,7 @@ pub TreeError is Shown {
         "the cost of technique {id} names {kind}, which isn't a listed kind of manual"
       }
       :unknown_exclusion(id, other) => "school {id} excludes {other}, which isn't a school"
+      :unknown_gift(id) => "the gifts include {id}, which isn't a technique"
       :excludes_itself(id) => "school {id} excludes itself"
       :cycle(ids) => "the prerequisites form a cycle: {ids.join(", ")}"
       :costs_too_large => "the costs add up to more than {Int.max_value()}"
@@ -59,6 +63,7 @@ pub type Tree {
   pub readonly schools: Map<SchoolId, School>,
   pub readonly techniques: Map<TechniqueId, Technique>,
   pub readonly manuals: List<Text>?,
+  pub readonly gifts: Set<TechniqueId>,
   // Every technique, each after its prerequisites.
   pub readonly learning_order: Set<TechniqueId>,
   // For each technique, the schools that it and all of its prerequisites belong to.
@@ -69,6 +74,7 @@ pub type Tree {
   claim every id, _ in @techniques { @learning_order.has(id) and @schools_needed.has(id) }
   claim every _, technique in @techniques { @schools.has(technique.school) }
   claim names_only_listed_kinds(@techniques, @manuals)
+  claim every id in @gifts { @techniques.has(id) }
   claim every currency: Currency {
     total_cost(@techniques, @techniques.keys(), currency) <= Int.max_value()
   }
@@ -78,11 +84,13 @@ pub fn Tree.new(take design: Design) -> Tree fails TreeError {
     result.schools == old design.schools
       and result.techniques == old design.techniques
       and result.manuals == old design.manuals
+      and every id: TechniqueId { result.gifts.has(id) == (old design.gifts).has(id) }
   }
 
   check_exclusions(design.schools)
   check_references(design)
   check_manuals(design)
+  check_gifts(design)
   check_costs(design.techniques)
 
   learning_order = Set.of(prerequisites_first(design.techniques))
@@ -97,6 +105,7 @@ pub fn Tree.new(take design: Design) -> Tree fails TreeError {
     schools: design.schools,
     techniques: design.techniques,
     manuals: design.manuals,
+    gifts: Set.of(design.gifts),
     learning_order,
     schools_needed,
   }
@@ -135,6 +144,14 @@ fn check_manuals(design: Design) {
     for kind, _ in technique.cost.manuals {
       if not listed.has(kind) { fail TreeError.unknown_manual(id, kind) }
     }
+  }
+}
+
+fn check_gifts(design: Design) {
+  claim succeeds == every id in design.gifts { design.techniques.has(id) }
+
+  for id in design.gifts {
+    if not design.techniques.has(id) { fail TreeError.unknown_gift(id) }
   }
 }
 

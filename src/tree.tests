@@ -42,6 +42,12 @@ test "with no list, a cost may name any kind of manual" {
   expect Tree(fang_design(none, "jade jaed")).manuals == none
 }
 
+test "a gift has to be one of the tree's techniques, and may be listed twice" {
+  plain = design([technique("bow", 2), technique("nod", 1)])
+  expect Tree(Design { ..plain, gifts: ids("nod bow nod") }).gifts.keys() == ids("nod bow")
+  expect Tree(Design { ..plain, gifts: ids("bow boe") }) fails :unknown_gift("boe")
+}
+
 test "a technique can't lead back to itself" {
   expect Tree(design([technique("a", 1, "a")])) fails :cycle(["a"])
   expect Tree(design([technique("a", 1, "b"), technique("b", 1, "a")])) fails :cycle([_, _])

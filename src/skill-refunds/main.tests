@@ -222,6 +222,16 @@ test "a null list of manuals is refused, and isn't taken for no list" with scena
   })
 }
 
+test "a gift that its own tree lacks stops the run" with scenarios {
+  (sound, typo) = (fang_tree("", "\{}"), fang_tree(`"gifts": ["boe"],`, "\{}"))
+  (file, old_tree, new_tree) = each(("new", sound, typo), ("old", typo, sound))
+  message = "the gifts include boe, which isn't a technique"
+  with_tool(() => {
+    expect convert_fang(old_tree, new_tree)
+      == CommandResult { exit_code: 2, stderr: "skill-refunds: {file}: {message}\n" }
+  })
+}
+
 test "a missing argument" with scenarios {
   with_tool(() => {
     run = run_command("old new")
