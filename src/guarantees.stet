@@ -50,7 +50,7 @@ pub spec fn Conversion.refunds_no_more_than(self, history: [Purchase]) -> Bool {
 }
 
 // A kept technique takes the lesser of what was paid and its new cost. A new step takes its cost,
-// or nothing if the history skipped it.
+// or nothing if the history skipped it or it's a gift.
 pub spec fn Conversion.charges_fairly(self, update: Update, history: [Purchase]) -> Bool {
   every purchase in @build {
     every currency: Currency {
@@ -213,7 +213,7 @@ pub spec fn Conversion.has(self, id: TechniqueId) -> Bool {
   any purchase in @build { purchase.technique == id }
 }
 
-// Whether these include all of their prerequisites, and each is learned, skipped or free.
+// Whether these include all of their prerequisites, and each is learned, skipped, a gift or free.
 pub spec fn needs_nothing_bought(
   update: Update,
   history: [Purchase],

@@ -43,8 +43,18 @@ pub spec fn was_required(old_tree: Tree, history: [Purchase], old_id: TechniqueI
   }
 }
 
-// Whether a technique that the history skipped becomes `id`, and none that it bought does.
+// Whether the technique is free for this player, whatever its price.
 pub spec fn is_waived(update: Update, history: [Purchase], id: TechniqueId) -> Bool {
+  was_skipped(update, history, id) or is_gift(update, history, id)
+}
+
+// Whether the new tree lists the technique as a gift, and the player hadn't learned it.
+pub spec fn is_gift(update: Update, history: [Purchase], id: TechniqueId) -> Bool {
+  update.new_tree.gifts.has(id) and not has_learned(update, history, id)
+}
+
+// Whether a technique that the history skipped becomes `id`, and none that it bought does.
+pub spec fn was_skipped(update: Update, history: [Purchase], id: TechniqueId) -> Bool {
   not has_learned(update, history, id) and any old_id: TechniqueId {
     update.successor(old_id) == id and was_required(update.old_tree, history, old_id)
   }
@@ -83,7 +93,7 @@ pub spec fn fair_charge(
 pub type Holdings {
   // Each learned technique by its new id, with all that was paid toward it, in order of purchase.
   pub readonly learned: Map<TechniqueId, Price>,
-  // The new ids of the steps that are free for this player, since their history skipped them.
+  // The new ids of the steps that are free for this player: those that they skipped, and gifts.
   pub readonly waived: Set<TechniqueId>,
   // All that was paid, even for techniques that are retired, plus the savings.
   pub readonly budget: Price,
@@ -179,12 +189,13 @@ fn find_waived(
     required.has(old_id) == was_required(update.old_tree, history, old_id)
   }
 
-  var waived = Set<TechniqueId>()
+  var waived = update.new_tree.gifts.filter(id => not learned.has(id))
   for old_id in required {
     invariant every each: TechniqueId {
       waived.has(each)
         == (not learned.has(each)
-          and any done in required { not _rest.has(done) and update.successor(done) == each })
+          and (update.new_tree.gifts.has(each)
+            or any done in required { not _rest.has(done) and update.successor(done) == each }))
     }
 
     if update.successor(old_id) is some(id) and not learned.has(id) { waived.add(id) }
@@ -237,8 +248,8 @@ spec fn are_payments_of(
 }
 
 // How much of the budget a technique takes up in the new build. One that the player has learned
-// takes what they paid for it or its new cost, whichever is less, and one that they skipped takes
-// nothing.
+// takes what they paid for it or its new cost, whichever is less, and a gift or one that they
+// skipped takes nothing.
 pub fn Holdings.charge(self, tree: Tree, id: TechniqueId) -> Price {
   claim every currency: Currency { result.amount(currency) == @charge_in(tree, id, currency) }
 

@@ -321,7 +321,7 @@ pub spec fn stands(tree: Tree, holdings: Holdings, goal: TechniqueId) -> Bool {
   needs_nothing(tree, holdings, goal) and not holdings.for_sale.has(goal)
 }
 
-// Whether the technique and its prerequisites are all learned, skipped or free.
+// Whether the technique and its prerequisites are all learned, skipped, gifts or free.
 pub spec fn needs_nothing(tree: Tree, holdings: Holdings, goal: TechniqueId) -> Bool {
   any ids: Set<TechniqueId> {
     tree.is_complete(ids) and ids.has(goal) and every id in ids { not holdings.must_buy(tree, id) }
