@@ -37,6 +37,7 @@ pub type Conversion = conversion.Conversion
 pub type Change = changes.Change
 pub type Kept = changes.Kept
 pub type Bought = changes.Bought
+pub type Gifted = changes.Gifted
 pub type Removed = changes.Removed
 pub type Retired = changes.Retired
 pub type Reason = changes.Reason

@@ -3,7 +3,7 @@
 import ./build { is_needed_for }
 import ./changes { Bought, Change, Kept, Reason, Removed, Retired }
 import ./character { Purchase }
-import ./holdings { fair_charge, has_learned, is_waived, paid_toward }
+import ./holdings { fair_charge, has_learned, is_gift, is_waived, paid_toward }
 import ./price { Currency, Price }
 import ./tree { TechniqueId, Tree }
 import ./update { Update }
@@ -32,7 +32,7 @@ pub spec fn lists_retired(changes: [Change], old_id: TechniqueId) -> Bool {
   any change in changes { change is :retired(retired) and retired.was == [old_id] }
 }
 
-// Each technique in the build that the player hadn't learned is listed as bought.
+// Each technique in the build that the player hadn't learned is listed as bought or gifted.
 pub spec fn lists_every_gain(
   changes: [Change],
   update: Update,
@@ -40,9 +40,13 @@ pub spec fn lists_every_gain(
   build: [TechniqueId],
 ) -> Bool {
   every id in build {
-    has_learned(update, history, id)
-      or any change in changes { change is :bought(step) and step.technique == id }
+    has_learned(update, history, id) or any change in changes { is_gain_of(change, id) }
   }
+}
+
+pub spec fn is_gain_of(change: Change, id: TechniqueId) -> Bool {
+  (change is :bought(step) and step.technique == id)
+    or (change is :gifted(gift) and gift.technique == id)
 }
 
 // The refunds of the changes, less what the new steps cost.
@@ -54,6 +58,7 @@ pub spec fn balance(change: Change, currency: Currency) -> Int {
   match change {
     :kept(kept) => kept.refund.amount(currency)
     :bought(step) => -step.cost.amount(currency)
+    :gifted(_) => 0
     :removed(removed) => removed.refund.amount(currency)
     :retired(retired) => retired.refund.amount(currency)
   }
@@ -69,6 +74,7 @@ pub spec fn is_true(
   match change {
     :kept(kept) => is_true_of_kept(kept, update, history) and build.has(kept.technique)
     :bought(step) => is_true_of_step(step, update, history) and build.has(step.technique)
+    :gifted(gift) => is_gift(update, history, gift.technique) and build.has(gift.technique)
     :removed(removed) =>
       is_true_of_removed(removed, update, history) and not build.has(removed.technique)
     :retired(retired) => is_true_of_retired(retired, update, history)
@@ -194,6 +200,7 @@ pub spec fn can_be_told(change: Change, update: Update) -> Bool {
       and after.techniques.get(kept.technique) is some(now)
       and not (kept.is_dearer and now.cost.is_free())
     :bought(step) => after.techniques.has(step.technique) and are_some_of(after, step.needed_by)
+    :gifted(gift) => after.techniques.has(gift.technique)
     :removed(removed) => are_some_of(before, removed.was)
       and after.techniques.has(removed.technique)
       and can_be_given(removed.reason, after)

@@ -8,6 +8,7 @@ import ./account {
   is_true, lists_every_gain, lists_every_loss, lists_removed, lists_retired, net_refund,
   parts_bought, was_needed_to_pay,
 }
+import ./build { Build }
 import ./character { Purchase, is_history_in }
 import ./holdings {
   Holdings, charges_agree, fair_charge, has_learned, learned_are_in_tree, paid_toward, total_paid,
@@ -17,7 +18,7 @@ import ./price { Currency, Price }
 import ./tree { TechniqueId, Tree, costs_fit, total_cost }
 import ./update { Update, route_is_compatible }
 
-pub type Change = kept(Kept) | bought(Bought) | removed(Removed) | retired(Retired)
+pub type Change = kept(Kept) | bought(Bought) | gifted(Gifted) | removed(Removed) | retired(Retired)
 pub Change is Json { tag = :member("change") }
 
 pub data Kept {
@@ -29,6 +30,7 @@ pub data Kept {
 }
 
 pub data Bought { technique: TechniqueId, needed_by: List<TechniqueId>, cost: Price }
+pub data Gifted { technique: TechniqueId }  // A gift that a kept technique needs is `Bought`.
 pub data Removed { technique: TechniqueId, was: List<TechniqueId>, reason: Reason, refund: Price }
 pub data Retired { was: List<TechniqueId>, refund: Price }
 
@@ -44,13 +46,14 @@ pub data Excluded { needed: TechniqueId, rival: TechniqueId, steps_cost: Price }
 // take to put the technique back, beyond the final refund and the savings left.
 pub data Unaffordable { missing: List<TechniqueId>, shortfall: Price }
 
-// Lists the kept techniques that the update touched, then the steps that were bought, and then the
-// techniques that were removed or retired.
+// Lists the kept techniques that the update touched, then the steps that were bought, then the
+// gifts, and then the techniques that were removed or retired.
 pub fn list_changes(
   update: Update,
   history: [Purchase],
   holdings: Holdings,
   plan: Plan,
+  before_gifts: Build,
 ) -> List<Change> {
   proved require is_history_in(update.old_tree, history) and holdings.agrees_with(update, history)
   proved require plan.is_fair(update.new_tree, holdings, holdings.learned.keys())
@@ -71,17 +74,18 @@ pub fn list_changes(
       == plan.unspent.amount(currency) - holdings.savings.amount(currency)
   }
 
-  outcome = Outcome { update, history, holdings, plan, sources: find_sources(update, history) }
-  (kept, bought) = (outcome.kept(), outcome.bought())
+  sources = find_sources(update, history)
+  outcome = Outcome { update, history, holdings, plan, before_gifts, sources }
+  (kept, gained) = (outcome.kept(), outcome.gained())
   (removed, retired) = (outcome.removed(), outcome.retired())
   prove every currency: Currency {
-    cost_of_steps(kept + bought + removed + retired, currency) <= Int.max_value()
+    cost_of_steps(kept + gained + removed + retired, currency) <= Int.max_value()
   } by {
-    steps_fit(outcome, kept, bought, removed + retired, currency)
+    steps_fit(outcome, kept, gained, removed + retired, currency)
   }
 
-  proof losses_are_listed(outcome, kept + bought, removed, retired)
-  changes = kept + bought + removed + retired
+  proof losses_are_listed(outcome, kept + gained, removed, retired)
+  changes = kept + gained + removed + retired
   prove every currency: Currency {
     net_refund(changes, currency)
       == plan.unspent.amount(currency) - holdings.savings.amount(currency)
@@ -98,6 +102,7 @@ type Outcome {
   history: [Purchase],
   holdings: read Holdings,
   plan: read Plan,
+  before_gifts: read Build,  // The kept techniques, and the steps that those need.
   sources: Sources,
 }
   claim @holdings.agrees_with(@update, @history) and are_sources(@sources, @update, @history)
@@ -178,23 +183,37 @@ fn describe_kept(update: Update, id: TechniqueId, was: [TechniqueId], paid: Pric
   Kept { technique: id, was, has_moved, is_dearer, refund }
 }
 
-fn Outcome.bought(self) -> List<Change> {
+// The steps, and then the gifts, each in the build's order.
+fn Outcome.gained(self) -> List<Change> {
   claim never panics
-  claim every change in result { change is :bought(_) }
+  claim every change in result { change is :bought(_) | :gifted(_) }
   claim @are_true(result)
   claim lists_every_gain(result, @update, @history, @build())
   claim every currency: Currency { net_refund(result, currency) == -@spent_on_steps(currency) }
 
   dependents = @dependents_of_steps()
-  steps = @steps()
-  prove every step in steps { dependents.has(step) } by { step_has_a_dependent(self, step) }
-  changes = steps.map(step => @describe_step(step, dependents[step]))
-  proof steps_are_listed(self, steps, changes)
-  changes
+  gains = @gains()
+  prove every id in gains { @is_gifted(id) or dependents.has(id) } by {
+    step_has_a_dependent(self, id)
+  }
+
+  changes = gains.map(id => if @is_gifted(id) {
+    Change.gifted(Gifted { technique: id })
+  } else {
+    @describe_step(id, dependents[id])
+  })
+
+  proof steps_are_listed(self, gains, changes)
+  changes.sorted_by(change => change is :gifted(_))
+}
+
+// Whether a technique that was gained is a gift that no kept technique needs.
+fn Outcome.is_gifted(self, id: TechniqueId) -> Bool {
+  @update.new_tree.gifts.has(id) and not @before_gifts.techniques.has(id)
 }
 
 // The techniques in the build that the player hadn't learned, with prerequisites first.
-fn Outcome.steps(self) -> List<TechniqueId> {
+fn Outcome.gains(self) -> List<TechniqueId> {
   claim @are_the_steps(result)
 
   @update.new_tree.in_learning_order(
@@ -215,7 +234,8 @@ fn Outcome.describe_step(self, step: TechniqueId, dependents: Set<TechniqueId>) 
   :bought(Bought { technique: step, needed_by, cost: @holdings.charge(tree, step) })
 }
 
-// For each new step, the techniques in the build that require it directly.
+// For each new step, the techniques in the build that require it directly. What came with the gifts
+// is left out if the step was there before them, or the player would seem to have paid toward one.
 fn Outcome.dependents_of_steps(self) -> Map<TechniqueId, Set<TechniqueId>> {
   claim every _, ids in result { ids.size > 0 and @plan.build.techniques.has_all(ids) }
   claim every id in @build() {
@@ -236,7 +256,10 @@ fn Outcome.dependents_of_steps(self) -> Map<TechniqueId, Set<TechniqueId>> {
       invariant every earlier, _ in before { dependents.has(earlier) }
       invariant @has_steps_of(dependents, techniques[id].requires[..at])
 
-      if not @holdings.learned.has(step) { dependents.get_or_insert(step, Set()).add(id) }
+      if @holdings.learned.has(step) { continue }
+      if @before_gifts.techniques.has(id) or not @before_gifts.techniques.has(step) {
+        dependents.get_or_insert(step, Set()).add(id)
+      }
     }
   }
 
@@ -287,7 +310,8 @@ fn Outcome.reason_for_removing(self, id: TechniqueId, route: Set<TechniqueId>) -
   }
 
   tree = @update.new_tree
-  if @plan.build.find_clash(route) is some(clash) {
+  if @plan.build.find_clash(route) is some(first) {
+    clash = @before_gifts.find_clash(route) else first  // A gift is blamed only if nothing else is.
     steps = route.filter(step => not @holdings.learned.has(step))
     steps_cost = @holdings.total_charge(tree, steps)
     return :excluded(Excluded { needed: clash.needed, rival: clash.rival, steps_cost })

@@ -61,6 +61,7 @@ test "the changes account for every technique and the whole refund, with true re
         requiring = build.filter(id => world.after.techniques[id].requires.has(step.technique))
         expect step.needed_by == requiring and not requiring.is_empty()
       }
+      :gifted(_) => panic("there were no gifts")
       :removed(removed) => {
         lost += removed.was
         refunded = refunded.plus(removed.refund)

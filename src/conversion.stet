@@ -9,6 +9,7 @@ import ./account {
 import ./build { Build }
 import ./changes { Change, list_changes, reports_sale }
 import ./character { Character, Purchase, has_bought, is_history_in }
+import ./gifts { with_gifts }
 import ./holdings {
   Holdings, charges_agree, fair_charge, has_learned, is_countable_with_savings, is_for_sale,
   is_waived, paid_toward, total_paid, was_required,
@@ -72,10 +73,11 @@ pub fn convert(update: Update, character: Character) -> Conversion {
   character.check_against(update.old_tree)
   paid = Holdings.of(update, character.history)
   holdings = paid.with_offer(update, character)
-  plan = plan_with_offer(update, character, paid, holdings)
+  planned = plan_with_offer(update, character, paid, holdings)
+  plan = Plan { build: with_gifts(planned.build, paid), unspent: planned.unspent }
   spec chosen = plan
   build = new_history(plan.build, holdings)
-  changes = list_changes(update, character.history, holdings, plan)
+  changes = list_changes(update, character.history, holdings, plan, planned.build)
 
   // Refunds are spent first, so what's unspent counts as savings before any of it is a refund.
   refund = plan.unspent.excess_over(character.savings)

@@ -1,4 +1,3 @@
-// The new tree may list techniques that every player is given.
 import ./character { Character }
 import ./conversion { Conversion, convert }
 import ./samples { bought, design, ids, player, price, technique, update }
@@ -45,4 +44,101 @@ test "a player who had learned one part of a gift keeps it as a learned techniqu
   conversion = convert_to(giving("kick"), knowing("roar"), "roar>kick")
   expect conversion.build == [bought("kick", 4)] and conversion.refund == price(0)
   expect conversion.changes is [:kept(_)]
+}
+
+test "everyone receives a gift, once, and a later update refunds nothing for it" {
+  (after, character) = (giving(each("bow", "bow bow")), knowing(each("kick", "")))
+  first = convert_to(after, character)
+  expect first.build == character.history + [bought("bow", 0)]
+  expect first.notice.lines() == ["You receive BOW as a gift.", "No refund is due."]
+
+  later = convert(update(after, giving(""), "kick> bow>"), player(first.build))
+  expect later.refund == price(if character.history.is_empty() { 0 } else { 5 })
+}
+
+test "a gift adds nothing to a shortfall, and is a step only if what needs it is kept" {
+  after = giving("bow", [technique("kick", 5, "bow stance")])
+  lost = convert_to(after, knowing("kick"))
+  expect lost.build == [bought("bow", 0)]
+  expect lost.notice.lines() == [
+    "You receive BOW as a gift.",
+    "You lose KICK. It needs STANCE, and your refunds fell short by 3 points. Refund: 5 points.",
+    "In all, you get back 5 points.",
+  ]
+
+  kept = convert_to(after, Character { ..knowing("kick"), savings: price(3) })
+  expect kept.build == [bought("bow", 0), bought("stance", 3), bought("kick", 5)]
+  expect kept.from_savings == price(3)
+  expect kept.notice.lines()[0] == "You learn BOW, as a step toward KICK. It was free."
+}
+
+test "an old technique may be a gift" {
+  expect convert_to(giving("roar"), knowing("kick")).build == [bought("kick", 5), bought("roar", 0)]
+}
+
+test "a gift that's sold isn't given back, even for another gift" {
+  after =
+    giving(each("roar", "bow roar"), [technique("kick", 5, "stance"), technique("bow", 2, "roar")])
+  conversion = convert_to(after, Character { ..knowing("kick roar"), for_sale: ["roar"] })
+  expect conversion.build == [bought("stance", 3), bought("kick", 5)]
+  expect conversion.refund == price(1) and conversion.notice.contains("You sell ROAR")
+}
+
+test "the old tree's gifts give nobody anything" {
+  change = update(Design { ..old_design(), gifts: ["roar"] }, giving(""))
+  expect convert(change, knowing("kick")).build == [bought("kick", 5)]
+}
+
+test "a gift is withheld if it would clash, even with a technique that's for sale" {
+  after = giving("bow", [technique("bow", 2, school: "crane")])
+  conversion = convert_to(after, Character { ..knowing("kick"), for_sale: ids(each("", "kick")) })
+  expect conversion.build == [bought("kick", 5)]
+  expect conversion.notice == "None of your techniques were affected."
+}
+
+test "of two gifts that clash, the one that's listed first is received" {
+  (gifts, first) = each(("bow stance", "bow"), ("stance bow stance", "stance"))
+  after = giving(gifts, [technique("bow", 2, school: "crane")])
+  expect convert_to(after, knowing("")).build == [bought(first, 0)]
+}
+
+test "nothing is bought for a gift, from refunds or from savings" {
+  after = giving("bow", [technique("bow", 2, "stance")])
+  conversion = convert_to(after, Character { ..knowing("roar"), savings: price(10) }, "roar>")
+  expect conversion.build.is_empty()
+  expect conversion.refund == price(4) and conversion.from_savings == price(0)
+}
+
+test "a gift brings the prerequisites that are skipped, free or gifts" {
+  before = design([technique("roar", 4), technique("kick", 5, "roar")])
+  after = giving("bow stance", [technique("nod", 0), technique("bow", 2, "roar stance nod")])
+  conversion = convert(update(before, after), knowing("kick"))
+  expect conversion.build.all(each => each.technique == "kick" or each.paid == price(0))
+  expect conversion.notice.lines() == [
+    "You learn ROAR, as a step toward BOW. It was free.",
+    "You learn NOD, as a step toward BOW. It was free.",
+    "You receive STANCE as a gift.",
+    "You receive BOW as a gift.",
+    "No refund is due.",
+  ]
+}
+
+test "a gift may rest on a step that was bought for a kept technique" {
+  after = giving("bow", [technique("kick", 5, "stance"), technique("bow", 2, "stance")])
+  conversion = convert_to(after, Character { ..knowing("kick"), savings: price(3) })
+  expect conversion.notice.lines()[..2]
+    == ["You learn STANCE, as a step toward KICK. Cost: 3 points.", "You receive BOW as a gift."]
+}
+
+test "a gift is named as a loss's rival only if nothing kept is one" {
+  var after = giving("bow", [
+    technique("kick", 5, "stance", "snake"),
+    technique("bow", 2, school: "crane"),
+    technique("roar", 4, school: "ox"),
+  ])
+  after.schools["ox"] = tree.School { name: "OX", excludes: ["tiger"] }
+  (history, rival) = each(("kick roar", "ROAR"), ("kick", "BOW"))
+  notice =
+    convert_to(after, Character { ..knowing(history), priorities: [:technique("roar")] }).notice
+  expect notice.contains("where you know {rival}. It would also take 3 points for new steps.")
 }

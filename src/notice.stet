@@ -52,6 +52,7 @@ fn line_for(update: Update, change: Change, savings: Savings) -> Text {
   match change {
     :kept(kept) => kept_line(update, kept)
     :bought(step) => bought_line(update.new_tree, step, savings)
+    :gifted(gift) => "You receive {name(update.new_tree, gift.technique)} as a gift."
     :removed(removed) => removed_line(update, removed, savings)
     :retired(retired) => retired_line(update.old_tree, retired)
   }
@@ -262,6 +263,7 @@ pub spec fn tells(line: [u8], update: Update, change: Change) -> Bool {
   match change {
     :kept(kept) => names_all(line, update.old_tree, kept.was) and states(line, kept.refund)
     :bought(step) => names_one(line, update.new_tree, step.technique) and states(line, step.cost)
+    :gifted(gift) => names_one(line, update.new_tree, gift.technique)
     :removed(lost) => names_all(line, update.old_tree, lost.was) and states(line, lost.refund)
     :retired(lost) => names_all(line, update.old_tree, lost.was) and states(line, lost.refund)
   }

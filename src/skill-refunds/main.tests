@@ -232,6 +232,16 @@ test "a gift that its own tree lacks stops the run" with scenarios {
   })
 }
 
+test "a gift is written in JSON as a change of its own" with scenarios {
+  with_tool(() => {
+    write_file("old", fang_tree("", "\{}"))
+    write_file("new", fang_tree(`"gifts": ["fang"],`, "\{}"))
+    write_file("map", "\{}")
+    run = run_command("old new map", input: `{"id": "lin", "history": []}`)
+    expect run.stdout.contains(`"changes":[{"change":"gifted","technique":"fang"}]`)
+  })
+}
+
 test "a missing argument" with scenarios {
   with_tool(() => {
     run = run_command("old new")
