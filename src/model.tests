@@ -253,6 +253,51 @@ test "new prices alone take no savings and sell nothing" (seed: u64) {
   expect conversion.from_savings == price(0) and not conversion.notice.contains("You sell")
 }
 
+// The build with each gift that it can legally have for nothing, and without getting anything back.
+fn World.adding_gifts(self, planned: [Text]) -> List<Text> {
+  var build = copy planned
+  for gift in @after.gifts {
+    larger = @with_prerequisites(build + [gift])
+    is_free = larger.all(id => build.has(id) or (not @has_learned(id) and @charge(id) == price(0)))
+    if is_free and not @has_clash(larger) { build = larger }
+  }
+
+  build
+}
+
+test "with gifts and no exclusions, the build is the promised one" (seed: u64) {
+  plain = World.with_skips(seed, :a_mix, has_exclusions: false).with_gifts(seed)
+  world = each(plain, plain.with_offer(seed))
+  expect world.converted() == world.adding_gifts(world.promised_build_with_offer())
+}
+
+test "with gifts, the first 1,000 worlds get the promised build" {
+  set_time_limit(120s)
+  seed = u64(each(0..1_000))
+  plain = World.with_skips(seed, :a_mix).with_gifts(seed)
+  world = each(plain, plain.with_offer(seed))
+  expect world.converted() == world.adding_gifts(world.promised_build_with_offer())
+}
+
+// These two know nothing of which gifts are withheld.
+test "gifts never make a build worse" (seed: u64) {
+  plain = World.with_skips(seed, :a_mix)
+  world = each(plain, plain.with_offer(seed))
+  expect world.kept_counts(world.with_gifts(seed).converted())
+    >= world.kept_counts(world.converted())
+}
+
+test "gifts that nothing learned needs change no loss, no step and no refund" (seed: u64) {
+  plain = World.with_skips(seed, :a_mix).with_offer(seed)
+  needed = plain.with_prerequisites(plain.learned())
+  var world = plain.with_gifts(seed)
+  world.after.gifts.retain(id => not needed.has(id))
+  (build, usual) = (world.converted(), plain.converted())
+  expect world.with_prerequisites(build.filter(id => world.has_learned(id))) == usual
+  expect world.refund(build) == plain.refund(usual)
+  expect world.overspend(build) == plain.overspend(usual)
+}
+
 // This knows nothing of what counts as skipped.
 test "new prices alone take no technique and charge for no step, whatever the history" (seed: u64) {
   world = World.repriced(seed)
@@ -264,9 +309,11 @@ test "new prices alone take no technique and charge for no step, whatever the hi
 }
 
 test "a later update refunds nothing for a step that was given free" (seed: u64) {
-  world = World.with_skips(seed, :nothing)
+  plain = World.with_skips(seed, :nothing)
+  world = each(plain, plain.with_gifts(seed))
   history = convert(world.update(), world.character).build
   retire_steps = world.after.techniques.keys().filter(id => world.was_skipped(id))
+    + world.after.gifts.filter(id => not world.has_learned(id))
   var later = copy world.after
   for _, edit technique in later.techniques { technique.requires.clear() }
 

@@ -70,8 +70,15 @@ fn World.kept_line(self, id: Text) -> Line? {
   if news == "." { none } else { ["You keep {@former_name(id)}{news}"] }
 }
 
+// Whether it's a kept technique, or one of those needs it.
+fn World.serves_kept(self, build: [Text], id: Text) -> Bool {
+  @with_prerequisites(build.filter(other => @has_learned(other))).has(id)
+}
+
 fn World.step_line(self, build: [Text], step: Text) -> Line {
-  goals = build.filter(id => @after.techniques[id].requires.has(step)).map(id => @name(id))
+  var requiring = build.filter(id => @after.techniques[id].requires.has(step))
+  if @serves_kept(build, step) { requiring.retain(id => @serves_kept(build, id)) }
+  goals = requiring.map(id => @name(id))
   cost = spelled(@charge(step))
   label = if @overspend(build) == price(0) { "Paid from your refunds" } else { "Cost" }
   payment = if cost == "" { "It was free." } else { "{label}: {cost}." }
@@ -141,9 +148,11 @@ fn last_line(spent: prices.Price, refund: prices.Price, taken: prices.Price) -> 
 }
 
 fn World.notice(self, build: [Text]) -> List<Line> {
-  steps = build.filter(id => not @has_learned(id))
+  gifts = build.filter(id => @after.gifts.has(id) and not @serves_kept(build, id))
+  steps = build.filter(id => not @has_learned(id) and not gifts.has(id))
   var lines = @learned().filter(id => build.has(id)).filter_map(id => @kept_line(id))
   lines += steps.map(step => @step_line(build, step))
+  for gift in gifts { lines.push(["You receive {@name(gift)} as a gift."]) }
   lines += @learned().filter(id => not build.has(id)).map(id => @lost_line(build, id))
   for purchase in @character.history.filter(each => @mapping[each.technique] is none) {
     name = @before.techniques[purchase.technique].name
@@ -184,6 +193,7 @@ test "every line of the notice is true, and none is missing" (seed: u64) {
   World.with_skips(seed, :a_mix).expect_true_notice()
   World.repriced(seed).expect_true_notice()
   World.with_skips(seed, :a_mix).with_offer(seed).expect_true_notice()
+  World.with_skips(seed, :a_mix).with_gifts(seed).expect_true_notice()
 }
 
 test "the first 1,000 worlds get true notices" {
@@ -192,4 +202,5 @@ test "the first 1,000 worlds get true notices" {
   World.with_few_renames(seed).expect_true_notice()
   World.with_skips(seed, :nothing).expect_true_notice()
   World(seed).with_offer(seed).expect_true_notice()
+  World(seed).with_offer(seed).with_gifts(seed).expect_true_notice()
 }

@@ -143,6 +143,14 @@ pub fn World.without_offer(self) -> World {
   World { ..self, character: Character { ..@character, savings: price(0), for_sale: [] } }
 }
 
+// The new tree lists up to four gifts, which may be repeated, learned, or rivals of each other.
+pub fn World.with_gifts(take self, seed: u64) -> World {
+  var world = self, rng = random.new(seed +% 3)
+  new_ids = world.after.techniques.keys()
+  world.after.gifts = List.filled_by(1 + rng.below(4), _ => new_ids[rng.below(new_ids.size)])
+  world
+}
+
 // Only the prices change, and the character has bought techniques whatever their prerequisites.
 pub fn World.repriced(seed: u64) -> World {
   var world = World(seed), rng = random.new(~seed)
@@ -226,7 +234,7 @@ pub fn World.was_skipped(self, id: Text) -> Bool {
 pub fn World.charge(self, id: Text) -> prices.Price {
   (cost, sources) = (@after.techniques[id].cost, @sources(id))
   if sources.is_empty() {
-    return if @was_skipped(id) { price(0) } else { cost }
+    return if @was_skipped(id) or @after.gifts.has(id) { price(0) } else { cost }
   }
 
   points = min(cost.points, sources.sum(purchase => purchase.paid.points))

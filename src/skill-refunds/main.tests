@@ -36,7 +36,7 @@ test "the example, from a file and from standard input" with scenarios {
 test "on drawn updates, the command prints just what the library returns" (seed: u64)
     with scenarios {
   plain = World.with_wishes(seed, :a_mix)
-  world = each(plain, plain.with_offer(seed))
+  world = each(plain, plain.with_offer(seed), plain.with_gifts(seed))
   expected = convert(world.update(), world.character)
   with_tool(() => {
     write_file("old", json.encode(world.before))
