@@ -72,6 +72,12 @@ def whole_game_with_offers():
     return old, new, mapping, characters
 
 
+def whole_game_with_gifts():
+    """Half as many of the same players, where every third technique is a gift."""
+    old, new, mapping, characters = whole_game()
+    return old, new | {"gifts": list(new["techniques"])[::3]}, mapping, characters[::2]
+
+
 def long_chains():
     """Two long chains that become rivals. The favorite gets a root that nobody can pay for."""
     def chain(school, root):
@@ -114,6 +120,22 @@ def skipped_chain():
     return *trees, {}, [{"id": "c", "history": history}]
 
 
+def gifted_chain():
+    """The long chain of new steps is all gifts. One player needs them all, and one needs none."""
+    old, new, mapping, [character] = many_steps()
+    beginner = {"id": "beginner", "history": character["history"][:1]}
+    return old, new | {"gifts": list(new["techniques"])}, mapping, [character, beginner]
+
+
+def withheld_chain():
+    """A chain of gifts, for a player who would have to buy its root."""
+    old = {id: technique(id, "a", 1, []) for id in ("jab", "root")}
+    ids = [f"gift{n}" for n in range(2_000 * SCALE)]
+    new = old | {id: technique(id, "a", 1, [before]) for before, id in zip(["root"] + ids, ids)}
+    history = [{"technique": "jab", "paid": {"points": 1}}]
+    return tree(old, {}), tree(new, {}) | {"gifts": ids}, {}, [{"id": "c", "history": history}]
+
+
 def total(prices):
     amounts = Counter()
     for price in prices:
@@ -136,6 +158,19 @@ def check(new, character, answer):
     assert paid == total([answer["refund"]] + [purchase["paid"] for purchase in answer["build"]])
 
 
+def check_gifts(new, mapping, character, answer):
+    """No gift is paid for, and none is left out that the build could simply take."""
+    learned = {mapping.get(each["technique"], each["technique"]) for each in character["history"]}
+    paid = {purchase["technique"]: purchase["paid"] for purchase in answer["build"]}
+    schools = {new["techniques"][id]["school"] for id in paid}
+    for id in set(new.get("gifts", [])) - learned:
+        gift = new["techniques"][id]
+        if id in paid:
+            assert not total([paid[id]])
+        else:
+            assert gift["school"] not in schools or not paid.keys() >= set(gift["requires"])
+
+
 def run(make):
     old, new, mapping, characters = make()
     files = {"old": [old], "new": [new], "mapping": [mapping], "characters": characters}
@@ -149,7 +184,9 @@ def run(make):
     print(f"{make.__name__}: {time.monotonic() - start:.2f} s")
     with open("out") as out:
         for character, line in zip(characters, out, strict=True):
-            check(new, character, json.loads(line))
+            answer = json.loads(line)
+            check(new, character, answer)
+            check_gifts(new, mapping, character, answer)
 
 
 with tempfile.TemporaryDirectory() as scratch:
@@ -158,7 +195,10 @@ with tempfile.TemporaryDirectory() as scratch:
     os.chdir(scratch)
     run(whole_game)
     run(whole_game_with_offers)
+    run(whole_game_with_gifts)
     run(long_chains)
     run(chains_for_sale)
     run(many_steps)
     run(skipped_chain)
+    run(gifted_chain)
+    run(withheld_chain)
