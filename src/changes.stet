@@ -10,6 +10,7 @@ import ./account {
 }
 import ./build { Build }
 import ./character { Purchase, is_history_in }
+import ./gifts { is_fair_with_gifts }
 import ./holdings {
   Holdings, charges_agree, fair_charge, has_learned, learned_are_in_tree, paid_toward, total_paid,
 }
@@ -56,7 +57,7 @@ pub fn list_changes(
   before_gifts: Build,
 ) -> List<Change> {
   proved require is_history_in(update.old_tree, history) and holdings.agrees_with(update, history)
-  proved require plan.is_fair(update.new_tree, holdings, holdings.learned.keys())
+  proved require is_fair_with_gifts(plan, before_gifts, update.new_tree, holdings)
   spec build = plan.build.techniques.keys()
   claim never panics
   claim every change in result { can_be_told(change, update) }
@@ -108,7 +109,7 @@ type Outcome {
   claim @holdings.agrees_with(@update, @history) and are_sources(@sources, @update, @history)
   claim is_history_in(@update.old_tree, @history)
     and @update.new_tree.has_all(@holdings.learned.keys())
-  claim @plan.is_fair(@update.new_tree, @holdings, @holdings.learned.keys())
+  claim is_fair_with_gifts(@plan, @before_gifts, @update.new_tree, @holdings)
 
 // For each learned technique, the old ones that the player had bought and that become it.
 type Sources = Map<TechniqueId, List<TechniqueId>>
@@ -194,7 +195,7 @@ fn Outcome.gained(self) -> List<Change> {
   dependents = @dependents_of_steps()
   gains = @gains()
   prove every id in gains { @is_gifted(id) or dependents.has(id) } by {
-    step_has_a_dependent(self, id)
+    if not @is_gifted(id) { step_has_a_dependent(self, id) }
   }
 
   changes = gains.map(id => if @is_gifted(id) {
@@ -203,7 +204,7 @@ fn Outcome.gained(self) -> List<Change> {
     @describe_step(id, dependents[id])
   })
 
-  proof steps_are_listed(self, gains, changes)
+  proof gains_are_listed(self, gains, changes)
   changes.sorted_by(change => change is :gifted(_))
 }
 
@@ -214,11 +215,16 @@ fn Outcome.is_gifted(self, id: TechniqueId) -> Bool {
 
 // The techniques in the build that the player hadn't learned, with prerequisites first.
 fn Outcome.gains(self) -> List<TechniqueId> {
-  claim @are_the_steps(result)
+  claim @are_the_gains(result)
 
-  @update.new_tree.in_learning_order(
-    @plan.build.techniques.filter(id => not @holdings.learned.has(id))
-  )
+  ids = @plan.build.techniques.filter(id => not @holdings.learned.has(id))
+  prove every id: TechniqueId {
+    ids.has(id) == (@plan.keeps(id) and not @holdings.learned.has(id))
+  }
+
+  gains = @update.new_tree.in_learning_order(ids)
+  prove every id: TechniqueId { gains.has(id) == ids.has(id) }
+  gains
 }
 
 fn Outcome.describe_step(self, step: TechniqueId, dependents: Set<TechniqueId>) -> Change {
@@ -239,7 +245,7 @@ fn Outcome.describe_step(self, step: TechniqueId, dependents: Set<TechniqueId>) 
 fn Outcome.dependents_of_steps(self) -> Map<TechniqueId, Set<TechniqueId>> {
   claim every _, ids in result { ids.size > 0 and @plan.build.techniques.has_all(ids) }
   claim every id in @build() {
-    @has_steps_of(result, @update.new_tree.techniques[id].requires)
+    @has_steps_of(result, id, @update.new_tree.techniques[id].requires)
   }
 
   techniques = @update.new_tree.techniques
@@ -247,14 +253,14 @@ fn Outcome.dependents_of_steps(self) -> Map<TechniqueId, Set<TechniqueId>> {
   for id in @plan.build.techniques {
     invariant every _, ids in dependents { ids.size > 0 and @plan.build.techniques.has_all(ids) }
     invariant every done in @plan.build.techniques {
-      _rest.has(done) or @has_steps_of(dependents, techniques[done].requires)
+      _rest.has(done) or @has_steps_of(dependents, done, techniques[done].requires)
     }
 
     spec before = dependents
     for at, step in techniques[id].requires {
       invariant every _, ids in dependents { ids.size > 0 and @plan.build.techniques.has_all(ids) }
       invariant every earlier, _ in before { dependents.has(earlier) }
-      invariant @has_steps_of(dependents, techniques[id].requires[..at])
+      invariant @has_steps_of(dependents, id, techniques[id].requires[..at])
 
       if @holdings.learned.has(step) { continue }
       if @before_gifts.techniques.has(id) or not @before_gifts.techniques.has(step) {

@@ -9,17 +9,23 @@ import ./account {
 import ./build { Build }
 import ./changes { Change, list_changes, reports_sale }
 import ./character { Character, Purchase, has_bought, is_history_in }
-import ./gifts { with_gifts }
+import ./gifts {
+  adds_gifts_to, comes_free, has_all_givable, offer_changes_no_gift, stays_fair, with_gifts,
+}
 import ./holdings {
   Holdings, charges_agree, fair_charge, has_learned, is_countable_with_savings, is_for_sale,
-  is_waived, paid_toward, total_paid, was_required,
+  is_gift, is_waived, paid_toward, total_paid, was_required,
 }
 import ./notice { Savings, tells_all, write_notice }
-import ./plan { Plan, buys_nothing, can_coexist, needs_nothing, stands, unbought_is_affordable }
+import ./plan {
+  Plan, buys_nothing, can_coexist, has_all_standing, is_lean, needs_nothing, stands,
+  unbought_is_affordable,
+}
 import ./price { Currency, Price }
 import ./priorities {
-  best_plan, count_in_tier, is_better, is_better_or_same, is_trade_up, offers_nothing, outranks,
-  part_counts_no_more, plan_with_offer, spends_by_priority,
+  best_plan, count_in_tier, is_better, is_better_or_same, is_trade_up,
+  keeping_more_follows_priorities, offers_nothing, outranks, part_counts_no_more, plan_with_offer,
+  spends_by_priority,
 }
 import ./tree { TechniqueId, Tree, part_sums_to_no_more, prerequisites_are_in }
 import ./update { Update, route_is_compatible }
@@ -49,6 +55,8 @@ pub fn convert(update: Update, character: Character) -> Conversion {
   claim if succeeds { result.takes_only_for_steps() }
   claim if succeeds { result.refunds_no_more_than(character.history) }
   claim if succeeds { result.charges_fairly(update, character.history) }
+  claim if succeeds { result.charges_for_no_gift(update, character.history) }
+  claim if succeeds { result.gives_all_it_can(update, character.history) }
   claim if succeeds { result.keeps_what_stands(update, character) }
   claim if succeeds { result.survives_repricing(update, character.history) }
   claim if succeeds { result.records_what_steps_cost() }
@@ -65,6 +73,7 @@ pub fn convert(update: Update, character: Character) -> Conversion {
   claim if succeeds {
     result.improves_on(
       usual_build(update, character, Holdings.of(update, character.history)),
+      Holdings.of(update, character.history),
       update,
       character,
     )
@@ -74,8 +83,11 @@ pub fn convert(update: Update, character: Character) -> Conversion {
   paid = Holdings.of(update, character.history)
   holdings = paid.with_offer(update, character)
   planned = plan_with_offer(update, character, paid, holdings)
-  plan = Plan { build: with_gifts(planned.build, paid), unspent: planned.unspent }
+  plan = Plan { build: with_gifts(planned.build, paid), unspent: copy planned.unspent }
   spec chosen = plan
+  proof offer_changes_no_gift(plan.build, planned.build, paid, holdings)
+  proof stays_fair(plan, planned, update.new_tree, holdings)
+  proof keeping_more_follows_priorities(plan.build, planned.build, update, character, holdings)
   build = new_history(plan.build, holdings)
   changes = list_changes(update, character.history, holdings, plan, planned.build)
 
@@ -88,13 +100,17 @@ pub fn convert(update: Update, character: Character) -> Conversion {
   proof is_legal_too(conversion, chosen.build)
   proof lists_the_same(conversion, update, character, chosen.build.techniques, chosen.unspent)
   proof follows_the_same(conversion, update, character, holdings, chosen.build)
-  proof keeps_the_same(conversion, update, character, holdings, chosen, holdings.learned.keys())
+  proof stands_the_same(conversion, update, character, holdings, chosen.build)
+  proof keeps_the_same(conversion, update, character, holdings, planned)
+  proof gives_the_same(conversion, update, character.history, holdings, planned.build, chosen.build)
+  proof steps_cost_the_same(conversion, update, character.history)
   proof sells_the_same(conversion, update, character, holdings)
   proof improves_the_same(
     conversion,
     update,
     character,
-    chosen.build.techniques,
+    paid,
+    planned.build,
     usual_build(update, character, paid),
   )
   proof repricing_needs_no_step(conversion, update, character, holdings)

@@ -1,17 +1,27 @@
 // Hands out the gifts that no kept technique needs. That's done once the plan is settled, so they
 // never cost the player a technique.
+part proofs/gifts
+
 import ./build { Build }
 import ./holdings { Holdings }
+import ./plan { Plan, adds_only_for, has_all_affordable, has_all_standing, is_balanced, is_lean }
+import ./price { Currency }
 import ./tree { TechniqueId, Tree }
 
 // Adds each gift, in the order that they're listed, if it brings no clash and all that the build
 // lacks for it comes free.
 pub fn with_gifts(take planned: Build, holdings: Holdings) -> Build {
   claim never panics
+  claim adds_gifts_to(result, old planned, holdings)
+  claim has_all_givable(result, holdings, result.tree.gifts.keys())
 
   var build = planned
   tree = build.tree
-  for gift in tree.gifts {
+  gifts = tree.gifts.keys()
+  for at, gift in gifts {
+    invariant adds_gifts_to(build, old planned, holdings)
+    invariant has_all_givable(build, holdings, gifts[..at])
+
     if build.techniques.has(gift) or build.rules_out(gift) { continue }
     route = build.route_to(gift)
     if route.all(id => comes_free(tree, holdings, id)) and build.find_clash(route) is none {
@@ -23,6 +33,34 @@ pub fn with_gifts(take planned: Build, holdings: Holdings) -> Build {
 }
 
 // A learned technique doesn't, since what was lost or sold isn't given back.
-fn comes_free(tree: Tree, holdings: Holdings, id: TechniqueId) -> Bool {
+pub fn comes_free(tree: Tree, holdings: Holdings, id: TechniqueId) -> Bool {
   not holdings.learned.has(id) and not holdings.must_buy(tree, id)
+}
+
+// Whether the build is the planned one, plus only gifts and what they need, all of it for nothing.
+pub spec fn adds_gifts_to(build: Build, planned: Build, holdings: Holdings) -> Bool {
+  tree = planned.tree
+  identical(build.tree, tree)
+    and build.techniques.has_all(planned.techniques)
+    and adds_only_for(build, planned.techniques, tree.gifts.keys())
+    and (every id in build.techniques {
+      planned.techniques.has(id) or comes_free(tree, holdings, id)
+    })
+    and every currency: Currency {
+      holdings.total_charge_in(tree, build.techniques.keys(), currency)
+        == holdings.total_charge_in(tree, planned.techniques.keys(), currency)
+    }
+}
+
+// Whether the build has each of the gifts that it could have, legally and for nothing.
+pub spec fn has_all_givable(build: Build, holdings: Holdings, gifts: [TechniqueId]) -> Bool {
+  every other: Set<TechniqueId> {
+    if build.tree.is_legal(other)
+        and other.has_all(build.techniques)
+        and (every id in other {
+          build.techniques.has(id) or comes_free(build.tree, holdings, id)
+        }) {
+      every id in gifts { build.techniques.has(id) or not other.has(id) }
+    }
+  }
 }

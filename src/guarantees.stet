@@ -96,10 +96,12 @@ pub spec fn Conversion.records_what_steps_cost(self) -> Bool {
 }
 
 // No removed technique could be put back, even with new steps, legally and within what was paid and
-// the savings.
+// the savings. Doing without the gifts wouldn't help, so none of them is in its way.
 pub spec fn Conversion.keeps_all_it_can(self, update: Update, character: Character) -> Bool {
   every ids: Set<TechniqueId> {
-    if update.new_tree.is_legal(ids) and @is_within(ids) and is_affordable(update, character, ids) {
+    if update.new_tree.is_legal(ids)
+        and @keeps_only(update, character.history, ids)
+        and is_affordable(update, character, ids) {
       @has_all_learned(update, character.history, ids)
     }
   }
@@ -115,10 +117,34 @@ pub spec fn Conversion.follows_priorities(self, update: Update, character: Chara
   }
 }
 
-// A step is only bought if the kept techniques can't do without it.
+// A step is only paid for if the kept techniques can't do without it, and only added if they and
+// the gifts received can't.
 pub spec fn Conversion.buys_only_what_is_needed(self, update: Update, history: [Purchase]) -> Bool {
   every ids: Set<TechniqueId> {
-    if update.new_tree.is_complete(ids) and @keeps_only(update, history, ids) { @is_within(ids) }
+    if update.new_tree.is_complete(ids) and @keeps_only(update, history, ids) {
+      (every purchase in @build { ids.has(purchase.technique) or purchase.paid.is_free() })
+        and (@is_within(ids) or not @receives_only(update, history, ids))
+    }
+  }
+}
+
+// A gift counts as paid nothing. The build is the history for the next update, which refunds no
+// more than that, so a gift is never refunded.
+pub spec fn Conversion.charges_for_no_gift(self, update: Update, history: [Purchase]) -> Bool {
+  every purchase in @build {
+    purchase.paid.is_free() or not is_gift(update, history, purchase.technique)
+  }
+}
+
+// No gift that was withheld could be added legally, without buying a step or getting back a learned
+// technique.
+pub spec fn Conversion.gives_all_it_can(self, update: Update, history: [Purchase]) -> Bool {
+  every ids: Set<TechniqueId> {
+    if update.new_tree.is_legal(ids)
+        and @is_within(ids)
+        and (every id in ids { @has(id) or is_free_step(update, history, id) }) {
+      every id in ids { @has(id) or not is_gift(update, history, id) }
+    }
   }
 }
 
@@ -189,10 +215,17 @@ pub proof fn an_offer_never_hurts(update: Update, character: Character) {
       and offered.from_savings.is_free()
       and offered.sells_nothing())
 
-  build = usual_build(update, character, Holdings.of(update, character.history))
-  better_or_same_build(offered, usual, update, character, build)
+  paid = Holdings.of(update, character.history)
+  build = usual_build(update, character, paid)
+  better_or_same_build(offered, usual, update, character, paid, build)
   if is_better(offered.ids(), usual.ids(), update, character) { return }
-  same_build_costs_the_same(offered, usual, update, character.history, build)
+  same_build_costs_the_same(
+    offered,
+    usual,
+    update,
+    character.history,
+    with_gifts(build, paid).techniques,
+  )
   same_build_sells_nothing(offered, usual, update, character, character.without_offer())
 }
 
@@ -220,10 +253,15 @@ pub spec fn needs_nothing_bought(
   ids: Set<TechniqueId>,
 ) -> Bool {
   update.new_tree.is_complete(ids) and every id in ids {
-    has_learned(update, history, id)
-      or is_waived(update, history, id)
-      or (update.new_tree.techniques.get(id) is some(technique) and technique.cost.is_free())
+    has_learned(update, history, id) or is_free_step(update, history, id)
   }
+}
+
+// Whether the player hadn't learned it, and it's skipped, a gift or free.
+pub spec fn is_free_step(update: Update, history: [Purchase], id: TechniqueId) -> Bool {
+  not has_learned(update, history, id)
+    and (is_waived(update, history, id)
+      or (update.new_tree.techniques.get(id) is some(technique) and technique.cost.is_free()))
 }
 
 pub spec fn is_affordable(update: Update, character: Character, ids: Set<TechniqueId>) -> Bool {
@@ -259,6 +297,18 @@ pub spec fn Conversion.keeps_only(
 ) -> Bool {
   every purchase in @build {
     ids.has(purchase.technique) or not has_learned(update, history, purchase.technique)
+  }
+}
+
+// Whether each gift that was received is among these.
+pub spec fn Conversion.receives_only(
+  self,
+  update: Update,
+  history: [Purchase],
+  ids: Set<TechniqueId>,
+) -> Bool {
+  every purchase in @build {
+    ids.has(purchase.technique) or not is_gift(update, history, purchase.technique)
   }
 }
 

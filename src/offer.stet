@@ -10,13 +10,12 @@ pub fn plan_with_offer(
 ) -> Plan {
   proved require character.fits(update.old_tree) and paid.agrees_with(update, character.history)
   proved require holdings.has_offer_of(update, character) and holdings.adds_offer_to(paid)
-  spec build = result.build.techniques.keys()
-  spec usual_build = best_plan(update, character.without_offer(), paid).build.techniques.keys()
+  spec usual_build = best_plan(update, character.without_offer(), paid).build
   claim never panics
   claim result.is_fair(update.new_tree, holdings, holdings.learned.keys())
   claim spends_by_priority(result.build, update, character, holdings)
-  claim is_better_or_same(build, usual_build, update, character)
-  claim if offers_nothing(update, character) { build == usual_build }
+  claim is_better_or_same(result.build, usual_build, update, character)
+  claim if offers_nothing(update, character) { identical(result.build, usual_build) }
 
   plain = character.without_offer()
   usual = best_plan(update, plain, paid)
@@ -48,12 +47,7 @@ fn build_on(take usual: Plan, update: Update, character: Character, holdings: Ho
   claim never panics
   claim result.is_fair(update.new_tree, holdings, holdings.learned.keys())
   claim spends_by_priority(result.build, update, character, holdings)
-  claim is_better_or_same(
-    result.build.techniques.keys(),
-    old usual.build.techniques.keys(),
-    update,
-    character,
-  )
+  claim is_better_or_same(result.build, old usual.build, update, character)
 
   spec before = usual.build
   ranked = rank_around(usual, update, character, holdings)
@@ -109,11 +103,11 @@ pub spec fn offers_nothing(update: Update, character: Character) -> Bool {
 }
 
 pub spec fn is_better_or_same(
-  build: [TechniqueId],
-  other: [TechniqueId],
+  build: Build,
+  other: Build,
   update: Update,
   character: Character,
 ) -> Bool {
-  is_better(build, other, update, character)
-    or every id: TechniqueId { build.has(id) == other.has(id) }
+  is_better(build.techniques.keys(), other.techniques.keys(), update, character)
+    or identical(build, other)
 }

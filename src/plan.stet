@@ -76,6 +76,7 @@ pub fn Plan.with_savings(take self, holdings: Holdings, ranked: [TechniqueId]) -
   claim never panics
   claim result.is_fair(old @build.tree, holdings, ranked)
   claim result.build.techniques.has_all(old @build.techniques)
+  claim is_larger_or_identical(result.build, old @build)
 
   var build = take @build, unspent = @unspent.plus(holdings.savings)
   buy_steps(edit build, edit unspent, holdings, ranked)
@@ -202,7 +203,7 @@ fn buy_steps(edit build: Build, edit unspent: Price, holdings: Holdings, ranked:
   claim never panics
   claim identical(build.tree, (old build).tree) and build.techniques.has_all((old build).techniques)
   claim is_lean(build, ranked) and is_balanced(build, unspent, holdings)
-  claim has_all_affordable(build, holdings, ranked)
+  claim has_all_affordable(build, holdings, ranked) and is_larger_or_identical(build, old build)
   claim every turn in 0..ranked.size {
     had_its_turn(build, (old build).techniques, holdings, ranked, turn)
   }
@@ -212,6 +213,7 @@ fn buy_steps(edit build: Build, edit unspent: Price, holdings: Holdings, ranked:
     invariant identical(build.tree, (old build).tree)
       and build.techniques.has_all((old build).techniques)
     invariant is_lean(build, ranked) and is_balanced(build, unspent, holdings)
+    invariant is_larger_or_identical(build, old build)
     invariant adds_only_for(build, (old build).techniques, ranked[..at])
     invariant every turn in 0..at {
       had_its_turn(build, (old build).techniques, holdings, ranked, turn)

@@ -6,7 +6,7 @@ import ./character { Character, Priority, Purchase }
 import ./holdings { Holdings, has_learned, is_for_sale, learned_are_in_tree, total_of }
 import ./plan {
   Plan, all_standing_are_kept, can_coexist, coexist_in_any_order, fair_in_any_order,
-  has_all_standing, is_lean, shares_kept, spends_in_order, stands,
+  has_all_standing, is_larger_or_identical, is_lean, shares_kept, spends_in_order, stands,
 }
 import ./price { Amount }
 import ./search { find_better }

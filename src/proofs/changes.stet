@@ -122,12 +122,12 @@ proof fn payments_add_up(
   }
 }
 
-spec fn Outcome.are_the_steps(self, steps: [TechniqueId]) -> Bool {
+spec fn Outcome.are_the_gains(self, gains: [TechniqueId]) -> Bool {
   (every id: TechniqueId {
-    steps.has(id) == (@plan.keeps(id) and not @holdings.learned.has(id))
+    gains.has(id) == (@plan.keeps(id) and not @holdings.learned.has(id))
   })
     and every currency: Currency {
-      @holdings.total_charge_in(@update.new_tree, steps, currency) == @spent_on_steps(currency)
+      @holdings.total_charge_in(@update.new_tree, gains, currency) == @spent_on_steps(currency)
     }
 }
 
@@ -143,42 +143,55 @@ spec fn Outcome.buys(self, change: Change, id: TechniqueId) -> Bool {
     }
 }
 
-proof fn steps_are_listed(outcome: Outcome, steps: [TechniqueId], changes: [Change]) {
-  require outcome.are_the_steps(steps) and changes.size == steps.size
-  require every at, step in steps { outcome.buys(changes[at], step) }
+spec fn Outcome.reports_gain(self, change: Change, id: TechniqueId) -> Bool {
+  @buys(change, id)
+    or (change is :gifted(gift) and gift.technique == id and @update.new_tree.gifts.has(id))
+}
+
+proof fn gains_are_listed(outcome: Outcome, gains: [TechniqueId], changes: [Change]) {
+  require outcome.are_the_gains(gains) and changes.size == gains.size
+  require every at, id in gains { outcome.reports_gain(changes[at], id) }
   claim outcome.are_true(changes)
   claim lists_every_gain(changes, outcome.update, outcome.history, outcome.build())
   claim every currency: Currency {
     net_refund(changes, currency) == -outcome.spent_on_steps(currency)
   } by {
-    steps_cost(outcome, steps, changes, currency)
+    gains_cost(outcome, gains, changes, currency)
   }
 
-  prove every step in steps { steps.has(step) }
+  prove every id in gains { gains.has(id) }
 }
 
-proof fn steps_cost(outcome: Outcome, steps: [TechniqueId], changes: [Change], currency: Currency) {
-  require changes.size == steps.size
-  require every at, step in steps {
-    outcome.buys(changes[at], step) and not outcome.holdings.learned.has(step)
+proof fn gains_cost(outcome: Outcome, gains: [TechniqueId], changes: [Change], currency: Currency) {
+  require changes.size == gains.size
+  require every at, id in gains {
+    outcome.reports_gain(changes[at], id) and not outcome.holdings.learned.has(id)
   }
 
   claim net_refund(changes, currency)
-    == -outcome.holdings.total_charge_in(outcome.update.new_tree, steps, currency)
-  decreases steps.size
+    == -outcome.holdings.total_charge_in(outcome.update.new_tree, gains, currency)
+  decreases gains.size
 
-  last = steps.size - 1
+  last = gains.size - 1
   if last >= 0 {
-    steps_cost(outcome, steps[..last], changes[..last], currency)
+    gains_cost(outcome, gains[..last], changes[..last], currency)
   }
 }
 
 spec fn Outcome.has_steps_of(
   self,
   dependents: Map<TechniqueId, Set<TechniqueId>>,
+  goal: TechniqueId,
   prerequisites: [TechniqueId],
 ) -> Bool {
-  every id in prerequisites { @holdings.learned.has(id) or dependents.has(id) }
+  every id in prerequisites {
+    @holdings.learned.has(id) or dependents.has(id) or not @is_step_toward(id, goal)
+  }
+}
+
+// Whether the goal is named in the step's change, if it requires the step.
+spec fn Outcome.is_step_toward(self, step: TechniqueId, goal: TechniqueId) -> Bool {
+  @before_gifts.techniques.has(goal) or not @before_gifts.techniques.has(step)
 }
 
 proof fn parts_are_distinct(update: Update, history: [Purchase], id: TechniqueId) {
@@ -187,17 +200,21 @@ proof fn parts_are_distinct(update: Update, history: [Purchase], id: TechniqueId
   claim parts_bought(update, history, id).all_distinct(old_id => old_id)
 }
 
-// If nothing required the step, the build could do without it, and so wouldn't be lean.
+// If nothing required the step, the kept techniques and the gifts could do without it.
 proof fn step_has_a_dependent(outcome: Outcome, step: TechniqueId) {
   require outcome.plan.keeps(step) and not outcome.holdings.learned.has(step)
-  claim any id in outcome.build() { outcome.update.new_tree.techniques[id].requires.has(step) }
+  require not outcome.is_gifted(step)
+  claim any id in outcome.build() {
+    outcome.update.new_tree.techniques[id].requires.has(step) and outcome.is_step_toward(step, id)
+  }
 
-  tree = outcome.update.new_tree
-  prove every id in outcome.plan.build.techniques { tree.learning_order.has(id) }
-  rest = tree.ids_where(id => outcome.plan.keeps(id) and id != step)
-  prove every id: TechniqueId { rest.has(id) == (outcome.plan.keeps(id) and id != step) }
-  prove not tree.is_complete(rest)
-  gap_has_a_dependent(tree, outcome.plan.build.techniques, rest, step)
+  (tree, planned) = (outcome.update.new_tree, outcome.before_gifts.techniques)
+  whole = if planned.has(step) { planned } else { outcome.plan.build.techniques }
+  prove every id in whole { tree.learning_order.has(id) }
+  rest = tree.ids_where(id => whole.has(id) and id != step)
+  prove every id: TechniqueId { rest.has(id) == (whole.has(id) and id != step) }
+  prove not tree.is_complete(rest) by { cases planned.has(step) }
+  gap_has_a_dependent(tree, whole, rest, step)
 }
 
 proof fn gap_has_a_dependent(
@@ -220,7 +237,7 @@ proof fn steps_fit(
   currency: Currency,
 ) {
   require every change in front + back { change is not :bought(_) }
-  require every change in steps { change is :bought(_) }
+  require every change in steps { change is :bought(_) | :gifted(_) }
   require net_refund(steps, currency) == -outcome.spent_on_steps(currency)
   claim cost_of_steps(front + steps + back, currency) <= Int.max_value()
 

@@ -16,27 +16,26 @@ proof fn is_legal_too(conversion: Conversion, build: Build) {
   claim conversion.is_legal(build.tree)
 }
 
-proof fn keeps_the_same(
+proof fn stands_the_same(
   conversion: Conversion,
   update: Update,
   character: Character,
   holdings: Holdings,
-  plan: Plan,
-  ranked: [TechniqueId],
+  build: Build,
 ) {
   spec history = character.history
 
-  require holdings.has_offer_of(update, character)
-    and plan.is_fair(update.new_tree, holdings, ranked)
-  require every id: TechniqueId { ranked.has(id) == has_learned(update, history, id) }
-  require lists_once(conversion.build, plan.build.techniques)
+  require holdings.has_offer_of(update, character) and identical(build.tree, update.new_tree)
+  require has_all_standing(build, holdings, holdings.learned.keys())
+  require lists_once(conversion.build, build.techniques)
 
   claim conversion.keeps_what_stands(update, character)
-  claim conversion.keeps_all_it_can(update, character)
-  claim conversion.buys_only_what_is_needed(update, history)
 
-  charges_agree(update, history, holdings)
-  prove every id: TechniqueId { conversion.has(id) == plan.build.techniques.has(id) }
+  prove every id: TechniqueId {
+    holdings.learned.keys().has(id) == has_learned(update, history, id)
+  }
+
+  prove every id: TechniqueId { conversion.has(id) == build.techniques.has(id) }
   prove every ids: Set<TechniqueId> {
     if needs_nothing_bought(update, history, ids) {
       every id in ids { not holdings.must_buy(update.new_tree, id) }
@@ -44,16 +43,104 @@ proof fn keeps_the_same(
   }
 
   prove every ids: Set<TechniqueId> {
-    if conversion.has_no_rival_of(update.new_tree, ids) { plan.build.admits(ids) }
+    if conversion.has_no_rival_of(update.new_tree, ids) { build.admits(ids) }
   }
+}
 
+proof fn keeps_the_same(
+  conversion: Conversion,
+  update: Update,
+  character: Character,
+  holdings: Holdings,
+  planned: Plan,
+) {
+  spec history = character.history
+
+  require holdings.has_offer_of(update, character)
+    and planned.is_fair(update.new_tree, holdings, holdings.learned.keys())
+  require every id in planned.build.techniques { conversion.has(id) }
+
+  claim conversion.keeps_all_it_can(update, character)
+
+  charges_agree(update, history, holdings)
   prove every ids: Set<TechniqueId> {
     if is_affordable(update, character, ids) { holdings.can_afford(update.new_tree, ids) }
   }
 
+  kept_need_the_plan(conversion, update, history, holdings, planned.build)
   prove every ids: Set<TechniqueId> {
-    conversion.is_within(ids) == ids.has_all(plan.build.techniques)
+    if update.new_tree.is_legal(ids)
+        and ids.has_all(planned.build.techniques)
+        and holdings.can_afford(update.new_tree, ids) {
+      conversion.has_all_learned(update, history, ids)
+    }
+  } by {
+    prove every id in holdings.learned.keys() {
+      planned.build.techniques.has(id) or not ids.has(id)
+    }
+
+    prove every id: TechniqueId {
+      holdings.learned.keys().has(id) == has_learned(update, history, id)
+    }
   }
+}
+
+// Any build with the kept techniques has all that was planned for them.
+proof fn kept_need_the_plan(
+  conversion: Conversion,
+  update: Update,
+  history: [Purchase],
+  holdings: Holdings,
+  planned: Build,
+) {
+  require every id: TechniqueId { holdings.learned.has(id) == has_learned(update, history, id) }
+  require identical(planned.tree, update.new_tree) and is_lean(planned, holdings.learned.keys())
+  require every id in planned.techniques { conversion.has(id) }
+  claim every ids: Set<TechniqueId> {
+    if update.new_tree.is_complete(ids) and conversion.keeps_only(update, history, ids) {
+      ids.has_all(planned.techniques)
+    }
+  } by {
+    prove every id in holdings.learned.keys() { ids.has(id) or not planned.techniques.has(id) }
+  }
+}
+
+proof fn steps_cost_the_same(conversion: Conversion, update: Update, history: [Purchase]) {
+  require conversion.charges_fairly(update, history)
+    and conversion.lists_what_changed(update, history)
+  claim conversion.records_what_steps_cost()
+}
+
+proof fn gives_the_same(
+  conversion: Conversion,
+  update: Update,
+  history: [Purchase],
+  holdings: Holdings,
+  planned: Build,
+  build: Build,
+) {
+  require holdings.agrees_with(update, history) and identical(build.tree, update.new_tree)
+  require is_lean(planned, holdings.learned.keys()) and adds_gifts_to(build, planned, holdings)
+  require has_all_givable(build, holdings, build.tree.gifts.keys())
+  require lists_once(conversion.build, build.techniques)
+    and conversion.charges_fairly(update, history)
+
+  claim conversion.charges_for_no_gift(update, history)
+  claim conversion.gives_all_it_can(update, history)
+  claim conversion.buys_only_what_is_needed(update, history)
+
+  prove every id: TechniqueId { conversion.has(id) == build.techniques.has(id) }
+  prove every id: TechniqueId {
+    comes_free(update.new_tree, holdings, id) == is_free_step(update, history, id)
+  }
+
+  prove every purchase in conversion.build {
+    if is_free_step(update, history, purchase.technique) { purchase.paid.is_free() }
+  }
+
+  prove every ids: Set<TechniqueId> { conversion.is_within(ids) == ids.has_all(build.techniques) }
+
+  kept_need_the_plan(conversion, update, history, holdings, planned)
 }
 
 proof fn lists_the_same(
@@ -123,16 +210,15 @@ proof fn repricing_needs_no_step(
 
   if not (keeps_its_shape(update) and has_no_clash(update, history)) { return }
   required = update.old_tree.ids_where(id => {
-    update.old_tree.techniques.has(id) and (holdings.learned.has(id) or holdings.waived.has(id))
+    update.old_tree.techniques.has(id) and was_required(update.old_tree, history, id)
   })
 
+  prove are_the_required(update.old_tree, history, required)
   prove every id: TechniqueId { has_learned(update, history, id) == has_bought(history, id) }
-  learned_or_waived_was_required(update, history, required)
   required_is_complete(update, history, required)
   required_is_least(update, history, required)
   prove needs_nothing_bought(update, history, required)
   prove conversion.keeps_only(update, history, required)
-  prove conversion.is_within(required)
   prove update.new_tree.is_compatible(required)
   prove buys_nothing(update.new_tree, holdings, required)
   unbought_is_affordable(update.new_tree, holdings, required)
@@ -157,21 +243,6 @@ spec fn are_the_required(tree: Tree, history: [Purchase], ids: Set<TechniqueId>)
   every id: TechniqueId {
     ids.has(id) == (tree.techniques.has(id) and was_required(tree, history, id))
   }
-}
-
-proof fn learned_or_waived_was_required(
-  update: Update,
-  history: [Purchase],
-  ids: Set<TechniqueId>,
-) {
-  require is_history_in(update.old_tree, history) and keeps_its_shape(update)
-  require every id: TechniqueId {
-    ids.has(id)
-      == (update.old_tree.techniques.has(id)
-        and (has_learned(update, history, id) or is_waived(update, history, id)))
-  }
-
-  claim are_the_required(update.old_tree, history, ids)
 }
 
 proof fn required_is_complete(update: Update, history: [Purchase], required: Set<TechniqueId>) {
@@ -220,54 +291,68 @@ proof fn sells_the_same(
   }
 }
 
-// The techniques that `convert` plans before it looks at the offer.
-fn usual_build(update: Update, character: Character, paid: Holdings) -> Set<TechniqueId> {
+// The build that `convert` plans before it looks at the offer, or hands out gifts.
+fn usual_build(update: Update, character: Character, paid: Holdings) -> Build {
+  from update
   proved require character.fits(update.old_tree) and paid.agrees_with(update, character.history)
 
-  best_plan(update, character.without_offer(), paid).build.techniques
+  best_plan(update, character.without_offer(), paid).build
+}
+
+spec fn Conversion.is_made_from(self, planned: Build, paid: Holdings) -> Bool {
+  with_gifts(planned, paid) returns _ and lists_once(@build, with_gifts(planned, paid).techniques)
 }
 
 spec fn Conversion.improves_on(
   self,
-  usual: Set<TechniqueId>,
+  usual: Build,
+  paid: Holdings,
   update: Update,
   character: Character,
 ) -> Bool {
-  lists_once(@build, usual)
+  @is_made_from(usual, paid)
     or (not offers_nothing(update, character)
-      and is_better(@ids(), usual.keys(), update, character))
+      and is_better(@ids(), usual.techniques.keys(), update, character))
 }
 
 proof fn improves_the_same(
   conversion: Conversion,
   update: Update,
   character: Character,
-  build: Set<TechniqueId>,
-  usual: Set<TechniqueId>,
+  paid: Holdings,
+  planned: Build,
+  usual: Build,
 ) {
-  require lists_once(conversion.build, build)
-  require is_better_or_same(build.keys(), usual.keys(), update, character)
-  require if offers_nothing(update, character) { build.keys() == usual.keys() }
-  claim conversion.improves_on(usual, update, character)
+  require paid.agrees_with(update, character.history) and conversion.is_made_from(planned, paid)
+  require is_better_or_same(planned, usual, update, character)
+  require if offers_nothing(update, character) { identical(planned, usual) }
+  claim conversion.improves_on(usual, paid, update, character)
 
-  counts_the_same(conversion, update, character, build)
-  prove if build.keys() == usual.keys() {
-    every id: TechniqueId { build.has(id) == usual.has(id) }
-  }
+  counts_the_same(conversion, update, character, paid, planned)
 }
 
+// Gifts aren't counted among the techniques kept.
 proof fn counts_the_same(
   conversion: Conversion,
   update: Update,
   character: Character,
-  build: Set<TechniqueId>,
+  paid: Holdings,
+  planned: Build,
 ) {
-  require lists_once(conversion.build, build)
+  spec ids = planned.techniques.keys()
+
+  require paid.agrees_with(update, character.history) and conversion.is_made_from(planned, paid)
+
   claim every tier: Int {
     count_in_tier(conversion.ids(), update, character, tier)
-      == count_in_tier(build.keys(), update, character, tier)
+      == count_in_tier(ids, update, character, tier)
   } by {
-    part_counts_no_more(conversion.ids(), build.keys(), update, character, tier)
-    part_counts_no_more(build.keys(), conversion.ids(), update, character, tier)
+    part_counts_no_more(conversion.ids(), ids, update, character, tier)
+    part_counts_no_more(ids, conversion.ids(), update, character, tier)
+  }
+
+  prove conversion.ids().all_distinct(id => id)
+  prove every id: TechniqueId {
+    if paid.learned.has(id) { conversion.ids().has(id) == ids.has(id) }
   }
 }

@@ -6,13 +6,17 @@ proof fn better_or_same_build(
   usual: Conversion,
   update: Update,
   character: Character,
-  build: Set<TechniqueId>,
+  paid: Holdings,
+  planned: Build,
 ) {
-  require offered.improves_on(build, update, character) and lists_once(usual.build, build)
+  require paid.agrees_with(update, character.history)
+  require offered.improves_on(planned, paid, update, character)
+    and usual.is_made_from(planned, paid)
 
-  claim is_better(offered.ids(), usual.ids(), update, character) or lists_once(offered.build, build)
+  claim is_better(offered.ids(), usual.ids(), update, character)
+    or offered.is_made_from(planned, paid)
 
-  counts_the_same(usual, update, character, build)
+  counts_the_same(usual, update, character, paid, planned)
 }
 
 proof fn same_build_costs_the_same(

@@ -50,10 +50,10 @@ proof fn nothing_is_left_to_gain(
   holdings: Holdings,
 ) {
   require identical(build.tree, usual.tree) and build.techniques.has_all(usual.techniques)
-  require is_lean(build, holdings.learned.keys())
+  require is_lean(build, holdings.learned.keys()) and is_larger_or_identical(build, usual)
   require every id in holdings.learned.keys() { usual.techniques.has(id) }
   claim spends_by_priority(build, update, character, holdings)
-  claim is_better_or_same(build.techniques.keys(), usual.techniques.keys(), update, character)
+  claim is_better_or_same(build, usual, update, character)
 
   prove every id: TechniqueId {
     if holdings.learned.has(id) { build.techniques.has(id) }
@@ -74,8 +74,8 @@ proof fn adding_is_no_worse(
   require holdings.agrees_with(update, character.history)
   require are_the_learned(ranked, holdings) and have_their_tiers(ranked, update, character)
   require identical(build.tree, usual.tree) and build.techniques.has_all(usual.techniques)
-  require is_lean(build, holdings.learned.keys())
-  claim is_better_or_same(build.techniques.keys(), usual.techniques.keys(), update, character)
+  require is_lean(build, holdings.learned.keys()) and is_larger_or_identical(build, usual)
+  claim is_better_or_same(build, usual, update, character)
 
   if ranked.first_where(each => build.techniques.has(each.id) and not usual.techniques.has(each.id))
       is some(gain) {
@@ -240,7 +240,7 @@ proof fn first_gain_is_better(
 }
 
 // A trade that's open to a build is open to one that keeps less, since that has less to give up.
-proof fn keeping_more_follows_priorities(
+pub proof fn keeping_more_follows_priorities(
   build: Build,
   smaller: Build,
   update: Update,

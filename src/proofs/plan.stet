@@ -91,7 +91,8 @@ pub proof fn route_is_over_budget(
   goal: TechniqueId,
   route: Set<TechniqueId>,
 ) {
-  require plan.is_fair(plan.build.tree, holdings, holdings.learned.keys())
+  require is_balanced(plan.build, plan.unspent, holdings)
+  require has_all_affordable(plan.build, holdings, holdings.learned.keys())
   require holdings.learned.has(goal) and route.has(goal)
   require plan.build.can_complete(route) and plan.build.admits(route)
   claim any currency: Currency {
@@ -144,7 +145,7 @@ proof fn union_costs_no_more(
 }
 
 // Whether the build has nothing beyond `base` but what its goals require.
-spec fn adds_only_for(build: Build, base: Set<TechniqueId>, goals: [TechniqueId]) -> Bool {
+pub spec fn adds_only_for(build: Build, base: Set<TechniqueId>, goals: [TechniqueId]) -> Bool {
   every other: Set<TechniqueId> {
     if build.tree.is_complete(other) and other.has_all(base) and shares_kept(other, build, goals) {
       other.has_all(build.techniques)
@@ -304,4 +305,8 @@ pub proof fn fair_in_any_order(
   require every id: TechniqueId { goals.has(id) == others.has(id) }
   require plan.is_fair(plan.build.tree, holdings, goals)
   claim plan.is_fair(plan.build.tree, holdings, others)
+}
+
+pub spec fn is_larger_or_identical(build: Build, before: Build) -> Bool {
+  identical(build, before) or any id in build.techniques { not before.techniques.has(id) }
 }
