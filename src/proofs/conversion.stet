@@ -100,8 +100,6 @@ proof fn kept_need_the_plan(
     if update.new_tree.is_complete(ids) and conversion.keeps_only(update, history, ids) {
       ids.has_all(planned.techniques)
     }
-  } by {
-    prove every id in holdings.learned.keys() { ids.has(id) or not planned.techniques.has(id) }
   }
 }
 

@@ -54,12 +54,6 @@ proof fn nothing_is_left_to_gain(
   require every id in holdings.learned.keys() { usual.techniques.has(id) }
   claim spends_by_priority(build, update, character, holdings)
   claim is_better_or_same(build, usual, update, character)
-
-  prove every id: TechniqueId {
-    if holdings.learned.has(id) { build.techniques.has(id) }
-  }
-
-  prove usual.techniques.has_all(build.techniques)
 }
 
 // A build that only adds to a lean one has gained a learned technique, or is the same.
