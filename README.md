@@ -3,8 +3,9 @@
 A library that compensates players when an update reprices or rearranges a martial arts skill tree.
 Given both trees, a mapping and a character's purchases, it converts what they have learned, buys
 newly required steps from their refunds, and removes what can't be supported, following their
-priorities. A player may offer savings, or techniques for sale, to pay for more steps. It returns
-the new build, the points and manuals refunded or taken, and a notice for the player.
+priorities. A player may offer savings, or techniques for sale, to pay for more steps, and the
+designers may hand out techniques as gifts. It returns the new build, the points and manuals
+refunded or taken, and a notice for the player.
 
 ## The command
 
@@ -52,6 +53,13 @@ All are JSON, and example/ has one of each. An unknown field is refused.
   listed twice, or never used. The list doesn't limit histories: a kind that was paid is still
   refunded. Kinds aren't mapped, so **renaming one refunds it to everyone who paid it,** and only
   the list catches a typo.
+- **A tree may list gifts,** as `"gifts": ["bow"]`. Each player receives those of the new tree that
+  they hadn't learned, and they count as paid nothing. One that a kept technique needs is a free
+  step. Any other is the change `{"change": "gifted", "technique": "bow"}`, with the line "You
+  receive Bow as a gift.", after the steps and before the losses. **A gift is withheld, with no
+  line, if it would clash** with the build, or needs a technique that the player lost or would have
+  to buy, so list its prerequisites too if everyone should have it. A tree is refused if it lacks
+  one of its gifts. An id may be repeated, and the old tree's list gives nobody anything.
 - **The mapping** gives an old id its new one, or `null` to retire it. Several old techniques may
   merge into one. One that isn't listed keeps its id, which then has to be in the new tree.
 - **A character** is one line, with an `id` and a `history` of `{"technique": …, "paid": PRICE}`,
@@ -109,22 +117,27 @@ These hold for every result. src/guarantees.stet states them.
   search's limit too.
 - A kept technique counts as paid at the lesser of its new price and what was paid for it, so a
   price rise costs nothing. A new step counts at its listed price, or at nothing if the history
-  skipped it.
-- A technique whose prerequisites, direct or not, are all learned, skipped or free is kept, unless
-  it's for sale, or it or one of them is in a school that clashes with the new build.
+  skipped it or it's a gift.
+- A gift that the player hadn't learned counts as paid nothing. If the build is saved as the
+  history, it adds nothing to a later refund.
+- Such a gift is withheld only if adding it would bring a clash, or take a step that has to be
+  bought or a technique that was lost or sold.
+- A technique whose prerequisites, direct or not, are all learned, skipped, gifts or free is kept,
+  unless it's for sale, or it or one of them is in a school that clashes with the new build.
 - If an update changes nothing but prices, and no schools clash among the player's techniques and
   their prerequisites, they keep every technique and pay for no step.
 - A step that's reported as free counts as paid nothing in the new build. If that build is saved as
   the history, the step adds nothing to a later refund.
 - No removed technique could be added to the new build legally and paid for from the refund and the
-  savings left.
+  savings left, even by doing without the gifts that no kept technique needs.
 - If no schools clash among the player's techniques and their prerequisites, no removed technique
   could be paid for by giving up lower priorities that need steps bought, or are for sale. That
   holds however few priorities are stated.
-- A step is only bought if a kept technique needs it.
+- A step is only paid for if a kept technique needs it. Nothing else is added but gifts and their
+  prerequisites, all for nothing.
 - The changes list every technique that was lost or gained, and none as lost or gained that wasn't.
   Each has its exact refund or cost, and together they come to the whole refund, less what's taken
-  from savings.
+  from savings. What's reported as a gift is in the new tree's list.
 - A removed technique is blamed on a real clash with the new build, or on a shortfall that is just
   what putting it back would take beyond the refund and the savings left, or is reported as sold.
 - A technique that's reported as sold was for sale, needed nothing bought, has no clash with the new
@@ -151,6 +164,8 @@ converted with such a tree, old or new. Reading the list from JSON is only teste
   NOTES.md says. It's tested to find the best count on a fixed set with 40 techniques in doubt.
 - That an offer is taken up whenever it allows a better build, and that as few techniques as
   possible are sold. The same model checks those, for small characters.
+- Which of two gifts that clash is received, and whether a gift is reported as a step or as a gift.
+- That a tree with no gifts gives the very result that it gave before trees could list them.
 - The rest of the notice's wording. The proof says what a line contains, and not that the rest of it
   is right, so a model works out the whole text for drawn updates.
 - The rest of the changes: their order, that none is repeated, which kept techniques are listed, and
