@@ -104,46 +104,60 @@ old tree has, buys nothing twice, and has payments and savings that add up to le
 currency. The call always ends and never panics, provided that memory lasts and that Stet's own
 libraries work as they say.
 
-These hold for every result. src/guarantees.stet states them.
+The rules below hold for every result, and src/guarantees.stet states them. A *step* is a
+prerequisite that the player hadn't learned. A *gift* is a technique in the new tree's list of gifts
+that they hadn't learned. *What's left* is the refund plus the offered savings that weren't taken.
 
-- It bears the id of the character that was given.
+**The build**
+- The result bears the id of the character that was given.
 - The build has every prerequisite, and no two schools that exclude each other.
+- A technique is kept if it needs nothing bought: its prerequisites, direct or not, are all learned,
+  skipped, gifts or free. The exceptions are one that's for sale, and one whose school, or a
+  prerequisite's, clashes with the new build.
+- No removed technique could be put back legally and paid for from what's left, even by doing
+  without the gifts that no kept technique needs.
+- All that's added is the steps that kept techniques need, and gifts with their prerequisites. Only
+  the steps that kept techniques need are ever paid for.
+
+Two more are proved only where no schools clash among the player's techniques and their
+prerequisites:
+- If an update changes nothing but prices, they keep every technique and pay for no step.
+- No removed technique could be paid for by giving up lower-ranked ones that need steps bought or
+  are for sale. This says nothing of the choice among equal ranks, such as all that are unranked.
+
+**The money**
 - What was paid, plus what's taken from savings, is exactly the build plus the refund. Nobody gets
   back more than they paid, or ends up owing, so a free technique adds nothing to a refund.
+- A kept technique counts as paid at the lesser of its new price and what was paid for it, so a
+  price rise costs nothing. A step counts at its listed price, unless it's skipped or a gift, which
+  makes it free.
+- A gift, and any step that's reported as free, counts as paid nothing. If the build is saved as the
+  history, it adds nothing to a later refund.
+
+**Offers and gifts**
 - No more is taken from savings than was offered, or than the new steps cost, and none in a currency
   that's refunded.
 - An offer gives a better build than making none, rank by rank with those for sale last. Or else it
   gives the same techniques and the same refund, and nothing is taken or sold. That holds past the
   search's limit too.
-- A kept technique counts as paid at the lesser of its new price and what was paid for it, so a
-  price rise costs nothing. A new step counts at its listed price, or at nothing if the history
-  skipped it or it's a gift.
-- A gift that the player hadn't learned counts as paid nothing. If the build is saved as the
-  history, it adds nothing to a later refund.
-- Such a gift is withheld only if adding it would bring a clash, or take a step that has to be
-  bought or a technique that was lost or sold.
-- A technique whose prerequisites, direct or not, are all learned, skipped, gifts or free is kept,
-  unless it's for sale, or it or one of them is in a school that clashes with the new build.
-- If an update changes nothing but prices, and no schools clash among the player's techniques and
-  their prerequisites, they keep every technique and pay for no step.
-- A step that's reported as free counts as paid nothing in the new build. If that build is saved as
-  the history, the step adds nothing to a later refund.
-- No removed technique could be added to the new build legally and paid for from the refund and the
-  savings left, even by doing without the gifts that no kept technique needs.
-- If no schools clash among the player's techniques and their prerequisites, no removed technique
-  could be paid for by giving up lower priorities that need steps bought, or are for sale. That
-  holds however few priorities are stated.
-- A step is only paid for if a kept technique needs it. Nothing else is added but gifts and their
-  prerequisites, all for nothing.
+- A gift is withheld only if adding it would bring a clash, or take a step that has to be bought or
+  a technique that was lost or sold.
+
+Unlike an offer, **a gift can leave a player with a worse build.** A technique that needs nothing
+bought because of a gift is kept, even if its refund would have paid for a higher priority's steps.
+
+**What the player is told**
 - The changes list every technique that was lost or gained, and none as lost or gained that wasn't.
   Each has its exact refund or cost, and together they come to the whole refund, less what's taken
-  from savings. What's reported as a gift is in the new tree's list.
-- A removed technique is blamed on a real clash with the new build, or on a shortfall that is just
-  what putting it back would take beyond the refund and the savings left, or is reported as sold.
+  from savings. Only a gift is reported as a gift.
+- The reason given for a removal is true of the new build. It's a real clash, or the exact shortfall
+  beyond what's left, or a sale. **It needn't be the cause:** a technique that was sold, or lost for
+  want of points, is blamed on a clash if it has one, even with a gift that came afterward.
 - A technique that's reported as sold was for sale, needed nothing bought, has no clash with the new
-  build, and couldn't be paid for from the refund and the savings left.
-- If there are any changes, the notice has a line for each, which contains its techniques' names and
-  its refund or cost, and then a line that contains the whole refund and what's taken from savings.
+  build, and couldn't be paid for from what's left.
+- If there are any changes, the notice has a line for each, and then one for the whole refund and
+  what's taken from savings. Each line contains its amounts, and its technique's name as the player
+  knew it. That it shows no wrong amount is only tested, since "13 points" contains "3 points".
 
 `Batch.convert`, which the command calls, returns just what `convert` does, so all of that holds for
 it too. It refuses only an unsound character or an id that it has converted, never converts an id
@@ -162,6 +176,7 @@ converted with such a tree, old or new. Reading the list from JSON is only teste
   characters, the tests compare that with a model that tries every build, for players who rank
   everything, one school, a few techniques or nothing. For large ones the search has a limit, as
   NOTES.md says. It's tested to find the best count on a fixed set with 40 techniques in doubt.
+  It can fall well short on others, and REVIEWS.md has examples.
 - That an offer is taken up whenever it allows a better build, and that as few techniques as
   possible are sold. The same model checks those, for small characters.
 - Which of two gifts that clash is received, and whether a gift is reported as a step or as a gift.
