@@ -58,3 +58,66 @@ The new tree adds Stance at 3, in Tiger, and Bow at 2.
   `"techniques.*.cost.points": must be at least 0`, and a repeated id `"techniques.*": appears twice`.
 - A tree where each technique has its own kind of manual is slower. 1,000 players with 200 techniques
   take 66 s, against 11 s for the same builds with one kind.
+
+## 2027-01-08, at 65ed5eb (a second look at the same code)
+
+**No bug found.** Four more things follow the written rules but could hurt a player, and are listed
+below for the owner to decide.
+
+### What I tried
+- 1.2 million drawn characters of up to 8 purchases, checking the order of the changes, `needed_by`,
+  `missing`, `steps_cost`, `has_moved` and `is_dearer`. Each of 35,000 ties went by one of the two
+  orders in NOTES.md. Shuffling the trees and repeating prerequisites changed nobody's techniques.
+- The 394,000 of those whose tree had no gifts, through the command as it was before gifts
+  (b639845). Every result was the same.
+- 628,000 characters of 12 to 50 purchases, with clashes, priorities, offers and gifts together,
+  against an exact search, which gave up on 22. None with 20 or fewer missed the best build. Two in
+  122,000 with 30 did, and 34 in 37,000 with 50, each by one or two unranked or for-sale techniques.
+- One player in up to 500 schools that exclude each other at random, and one with 1,000 techniques
+  in clashes. Each took under a second.
+- Two updates in a row, with the first one's build as the history for the second.
+- A full disk, closed input and output, links, pipes, CRLF, a byte order mark, UTF-16, and a
+  characters file that's replaced, emptied or added to during the run. Only the last of those
+  surprised me, as noted below.
+- README.md's library example, from a new project, and results through JSON and back.
+
+### For the owner to decide
+In 2 to 4, the old tree has Kick at 5 points and Roar at 4, in Tiger. Players paid the old prices.
+
+1. **A player can lose a whole ranked school for want of 1 point.** They know ten Tiger techniques at
+   5 points each, Wing in Crane at 2, and Hiss in Snake, which was free. Their priorities are Wing
+   and then Tiger. Now Snake excludes Tiger, and Wing requires Leap, at 1 point. **They lose all
+   ten,** keep Wing and the unranked Hiss, and get back 49 points. Each line blames Hiss, and none
+   says that Tiger went to pay for Leap. With savings of 1 they keep Wing and all ten, and with one
+   Tiger technique for sale they keep Wing and nine. NOTES.md has the rule ("A lower priority wins a
+   clash if…"). Is it meant to go this far, and should the notice give the cause?
+2. **A larger offer can take far more savings, for no better a build.** Kick now requires Stance, in
+   Tiger at 30 points. Roar moves to Snake and requires Bow, there at 6. Nothing clashes. The history
+   is Kick and Roar, with no priorities. With savings of 1, the player keeps Roar and 1 point is
+   taken. With savings of 30, they keep Kick instead and **26 points are taken.** NOTES.md settles
+   such ties "whatever each takes from the savings". Should the cheaper build win?
+3. **In the next update, a gift counts like something that the player chose.**
+   - It can cost them what they bought. One update gives Bow and Hiss, in Snake, to a player who has
+     Kick. The next makes Snake exclude Tiger. They keep the two gifts and **lose Kick,** which is
+     refunded. Without the gifts they'd have been unaffected.
+   - It can use up their refund. One update gives Bow to a player who has Kick and Roar. The next
+     retires Roar and makes Bow require Stance, at 3. They read "You learn Stance, as a step toward
+     Bow. Paid from your refunds: 3 points.", and get back 1 point in place of 4, even if Bow is
+     still listed as a gift.
+
+   The ticket does treat a gift that's in the history as learned. But is the second case at odds
+   with "I pay nothing for a gift"?
+4. **A mapping may retire a technique that the new tree still has,** with no warning. With
+   `{"roar": null}` and the tree unchanged, everyone loses Roar and reads "Roar is no longer taught."
+   If Roar now costs 6 and Kick requires it, a player with both loses both, and reads "You lose Kick.
+   It needs Roar…" just above that line. If Roar is a gift, they receive it and get its 4 points back
+   too. An id may be reused on purpose, but a stale line in a mapping looks the same. Should it be
+   refused?
+
+### Smaller things
+- Lines that are added to the characters file during a run aren't converted, and the command exits
+  with 0. So let an export finish first, or pipe it in.
+- A merged technique counts as one in a clash, as NOTES.md says. So a player with no priorities,
+  whose five Tiger techniques at 5 points each merge into one, loses it to two in Snake at 2 each.
+- A clash can be blamed on a step that the player only gains in this update ("where you know…"),
+  without naming the kept technique that needs the step.
