@@ -5,11 +5,15 @@ import ./tree { Design, Technique }
 
 fn old_design() -> Design { design([technique("kick", 5), technique("roar", 4)]) }
 
-// Adds Bow and Stance, and then replaces or adds the others. Crane excludes Tiger and Snake.
-fn giving(gifts: Str, others: [(Text, Technique)] = []) -> Design {
+// Adds Bow and Stance, and then replaces or adds the others.
+fn giving(
+  gifts: Str,
+  others: [(Text, Technique)] = [],
+  exclusions: [Str] = ["crane tiger", "crane snake"],
+) -> Design {
   var all = design(
     [technique("kick", 5), technique("roar", 4), technique("bow", 2), technique("stance", 3)],
-    ["crane tiger", "crane snake"],
+    exclusions,
   )
   for (id, other) in others { all.techniques[id] = other }
   all.gifts = ids(gifts)
@@ -141,4 +145,39 @@ test "a gift is named as a loss's rival only if nothing kept is one" {
   notice =
     convert_to(after, Character { ..knowing(history), priorities: [:technique("roar")] }).notice
   expect notice.contains("where you know {rival}. It would also take 3 points for new steps.")
+}
+
+test "a gift is withheld if it would bar buying back what was lost" {
+  others = [technique("kick", 5, "stance"), technique("bow", 2, school: "snake")]
+  after = giving("bow", others, ["snake tiger"])
+  conversion = convert_to(after, knowing("kick"))
+  expect conversion.build == []
+  expect conversion.notice.lines() == [
+    "You lose KICK. It needs STANCE, and your refunds fell short by 3 points. Refund: 5 points.",
+    "In all, you get back 5 points.",
+  ]
+
+  expect convert_to(after, knowing("")).build == [bought("bow", 0)]
+}
+
+test "a gift is withheld if it would bar buying back what was sold" {
+  others = [
+    technique("kick", 5, "stance", "crane"),
+    technique("stance", 3, school: "crane"),
+    technique("bow", 2, school: "snake"),
+  ]
+  character = Character { ..knowing("kick roar"), for_sale: ["roar"] }
+  conversion = convert_to(giving("bow", others, ["snake tiger"]), character)
+  expect conversion.build == [bought("stance", 3), bought("kick", 5)]
+  expect conversion.refund == price(1) and conversion.notice.contains("You sell ROAR")
+}
+
+test "a gift is withheld if only its prerequisite clashes with only that of a lost technique" {
+  others = [
+    technique("kick", 5, "stance", "crane"),
+    technique("nod", 0, school: "snake"),
+    technique("bow", 2, "nod", "crane"),
+  ]
+  expect convert_to(giving("bow roar", others, ["snake tiger"]), knowing("kick")).build
+    == [bought("roar", 0)]
 }
