@@ -139,6 +139,13 @@ pub spec fn has_true_reason(
   }
 }
 
+// Whether any rival that the change names is among these.
+pub spec fn blames_only(change: Change, ids: Set<TechniqueId>) -> Bool {
+  :removed(removed) = change else return true
+  :excluded(why) = removed.reason else return true
+  ids.has(why.rival)
+}
+
 // Whether the route has just those of the goal and all its prerequisites that the build hasn't.
 pub spec fn is_lacking(
   tree: Tree,

@@ -3,7 +3,7 @@ part guarantees, proofs/conversion, proofs/guarantees
 
 import json { Json }
 import ./account {
-  cost_of_steps, has_true_reason, is_lacking, is_true, lists_every_gain, lists_every_loss,
+  blames_only, cost_of_steps, has_true_reason, is_lacking, is_true, lists_every_gain, lists_every_loss,
   net_refund,
 }
 import ./build { Build }
@@ -56,6 +56,8 @@ pub fn convert(update: Update, character: Character) -> Conversion {
   claim if succeeds { result.refunds_no_more_than(character.history) }
   claim if succeeds { result.charges_fairly(update, character.history) }
   claim if succeeds { result.charges_for_no_gift(update, character.history) }
+  claim if succeeds { result.gifts_bar_nothing(update, character.history) }
+  claim if succeeds { result.blames_no_gift(update, character.history) }
   claim if succeeds { result.gives_all_it_can(update, character.history) }
   claim if succeeds { result.keeps_what_stands(update, character) }
   claim if succeeds { result.survives_repricing(update, character.history) }

@@ -136,6 +136,27 @@ pub spec fn Conversion.charges_for_no_gift(self, update: Update, history: [Purch
   }
 }
 
+// If a lost technique clashes with the build, it clashes with a kept technique or its steps. So a
+// gift that none of those needs is never all that bars the player from buying it back.
+pub spec fn Conversion.gifts_bar_nothing(self, update: Update, history: [Purchase]) -> Bool {
+  every lost: TechniqueId {
+    if has_learned(update, history, lost) and @bars(update.new_tree, lost) {
+      any kept: TechniqueId {
+        @has(kept) and has_learned(update, history, kept) and update.new_tree.are_at_odds(lost, kept)
+      }
+    }
+  }
+}
+
+// The rival that a loss is blamed on is one that the kept techniques can't do without.
+pub spec fn Conversion.blames_no_gift(self, update: Update, history: [Purchase]) -> Bool {
+  every ids: Set<TechniqueId> {
+    if update.new_tree.is_complete(ids) and @keeps_only(update, history, ids) {
+      every change in @changes { blames_only(change, ids) }
+    }
+  }
+}
+
 // No gift that was withheld could be added legally, without buying a step or getting back a learned
 // technique.
 pub spec fn Conversion.gives_all_it_can(self, update: Update, history: [Purchase]) -> Bool {
@@ -276,6 +297,11 @@ pub spec fn Conversion.has_no_rival_of(self, tree: Tree, ids: Set<TechniqueId>) 
   tree.is_compatible(ids) and every id in ids {
     every purchase in @build { not tree.are_rivals(id, purchase.technique) }
   }
+}
+
+// Whether the technique, or a prerequisite of it, clashes with the build.
+pub spec fn Conversion.bars(self, tree: Tree, id: TechniqueId) -> Bool {
+  any purchase in @build { tree.are_at_odds(id, purchase.technique) }
 }
 
 // Whether each of these that the player had learned is in the build.

@@ -253,10 +253,17 @@ test "new prices alone take no savings and sell nothing" (seed: u64) {
   expect conversion.from_savings == price(0) and not conversion.notice.contains("You sell")
 }
 
-// The build with each gift that it can legally have for nothing, and without getting anything back.
+// The learned techniques that the build has, or could legally have again.
+fn World.open_to(self, build: [Text]) -> List<Text> {
+  @learned().filter(id => not @has_clash(@with_prerequisites(build + [id])))
+}
+
+// The build with each gift that it can legally have for nothing, without getting anything back or
+// clashing with what could be bought back.
 fn World.adding_gifts(self, planned: [Text]) -> List<Text> {
   var build = copy planned
   for gift in @after.gifts {
+    if @open_to(planned).any(id => @has_clash(@with_prerequisites([id, gift]))) { continue }
     larger = @with_prerequisites(build + [gift])
     is_free = larger.all(id => build.has(id) or (not @has_learned(id) and @charge(id) == price(0)))
     if is_free and not @has_clash(larger) { build = larger }
@@ -279,7 +286,22 @@ test "with gifts, the first 1,000 worlds get the promised build" {
   expect world.converted() == world.adding_gifts(world.promised_build_with_offer())
 }
 
-// These two know nothing of which gifts are withheld.
+// These three know nothing of which gifts are withheld.
+test "a gift that nothing kept needs is blamed for no loss, and bars buying none back" {
+  seed = u64(each(0..2_000))
+  plain = World.with_skips(seed, :a_mix).with_gifts(seed)
+  world = each(plain, plain.with_offer(seed))
+  conversion = convert(world.update(), world.character)
+  build = conversion.build.map(purchase => purchase.technique)
+  needed = world.with_prerequisites(build.filter(id => world.has_learned(id)))
+  expect world.open_to(build) == world.open_to(needed)
+  for change in conversion.changes {
+    if change is :removed(removed) and removed.reason is :excluded(why) {
+      expect needed.has(why.rival)
+    }
+  }
+}
+
 test "gifts never make a build worse" (seed: u64) {
   plain = World.with_skips(seed, :a_mix)
   world = each(plain, plain.with_offer(seed))

@@ -349,6 +349,15 @@ pub spec fn Tree.are_rivals(self, first: TechniqueId, second: TechniqueId) -> Bo
     and @excludes(a.school, b.school)
 }
 
+// Whether the two need schools that exclude each other, counting the prerequisites of both.
+pub spec fn Tree.are_at_odds(self, first: TechniqueId, second: TechniqueId) -> Bool {
+  @schools_needed.get(first) is some(these)
+    and @schools_needed.get(second) is some(those)
+    and any a in these {
+      any b in those { @excludes(a, b) }
+    }
+}
+
 pub spec fn Tree.is_legal(self, ids: Set<TechniqueId>) -> Bool {
   @is_complete(ids) and @is_compatible(ids)
 }
