@@ -1,14 +1,7 @@
 # Notes
 
 ## Open questions
-- **What if a gift can't be had legally?** The ticket gives every gift to every player, but rule 1
-  outranks it. So a gift is withheld if it would bring a clash, or needs a technique that the player
-  lost or would have to buy. The notice doesn't mention it. Should it, or should they get something
-  else? To give a gift's prerequisites too, list them as gifts.
-- **Should a gift be able to shut a player out of a school?** Today it can. A player with nothing in
-  either of two rival schools receives a gift in one, and the game will then bar the other. That
-  holds even if they have just sold, or couldn't pay for, their last technique there. As with any
-  loss that clashes with the new build, the notice then gives the clash, and so names the gift.
+None.
 
 ## Rules that must always hold
 1. My new build is legal: I have every prerequisite, and no two of my schools exclude each other.
@@ -34,6 +27,8 @@
     just the build that I'd get with none, and nothing is taken or sold.
 13. I pay nothing for a gift, and it never comes back to me as a refund.
 14. If the new tree lists no gifts, my result is exactly what it was before trees could list them.
+15. A gift that no kept technique needs is never blamed for my loss, and is never all that bars me
+    from buying it back.
 
 ## Other rules
 - Refunds go by what was paid, never by the old tree's price.
@@ -64,12 +59,14 @@
   make an offer better or worse.
 - Such a gift is received if it brings no clash, and each prerequisite that the build lacks for it
   is a gift, skipped or free. Nothing is bought for it, and nothing lost or sold is given back.
+- It's withheld all the same if it clashes with a technique that was lost or sold, counting the
+  prerequisites of both, unless that technique already clashes with the kept ones and their steps.
+- A withheld gift earns no line in the notice, and no compensation.
 - Of two such gifts that clash with each other, the one that's listed first is received.
 - A gift that only other gifts need is reported as a gift. A step that a kept technique needs is
   reported as a step toward what's kept alone, so nobody is told that they paid toward a gift.
 - A gift that the player had learned, even one part of it, is a learned technique like any other.
 - A loss is explained by the new build with its gifts, so a received gift is never called missing.
-  What came with the gifts is named as the rival only if nothing else in the build is one.
 - A technique whose prerequisites are all learned or free is never sold to pay for a favorite's new
   step, however low the player ranks it, unless they put it up for sale. Otherwise only a school
   exclusion removes it. One that needs a step bought may be given up to pay for a higher priority's

@@ -316,8 +316,7 @@ fn Outcome.reason_for_removing(self, id: TechniqueId, route: Set<TechniqueId>) -
   }
 
   tree = @update.new_tree
-  if @plan.build.find_clash(route) is some(first) {
-    clash = @before_gifts.find_clash(route) else first  // A gift is blamed only if nothing else is.
+  if @before_gifts.find_clash(route) is some(clash) {
     steps = route.filter(step => not @holdings.learned.has(step))
     steps_cost = @holdings.total_charge(tree, steps)
     return :excluded(Excluded { needed: clash.needed, rival: clash.rival, steps_cost })

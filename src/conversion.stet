@@ -3,8 +3,8 @@ part guarantees, proofs/conversion, proofs/guarantees
 
 import json { Json }
 import ./account {
-  blames_only, cost_of_steps, has_true_reason, is_lacking, is_true, lists_every_gain, lists_every_loss,
-  net_refund,
+  blames_only, cost_of_steps, has_true_reason, is_lacking, is_true, lists_every_gain,
+  lists_every_loss, net_refund,
 }
 import ./build { Build }
 import ./changes { Change, list_changes, reports_sale }

@@ -6,23 +6,26 @@ import ./build { Build }
 import ./holdings { Holdings }
 import ./plan { Plan, adds_only_for, has_all_affordable, has_all_standing, is_balanced, is_lean }
 import ./price { Currency }
-import ./tree { TechniqueId, Tree }
+import ./tree { SchoolId, TechniqueId, Tree }
 
-// Adds each gift, in the order that they're listed, if it brings no clash and all that the build
-// lacks for it comes free.
+// Adds each gift, in the order that they're listed, if all that the build lacks for it comes free,
+// and it clashes neither with the build nor with what the player could buy back.
 pub fn with_gifts(take planned: Build, holdings: Holdings) -> Build {
+  proved require planned.tree.has_all(holdings.learned.keys())
   claim never panics
   claim adds_gifts_to(result, old planned, holdings)
   claim has_all_givable(result, holdings, result.tree.gifts.keys())
 
   var build = planned
   tree = build.tree
+  left_open = schools_to_leave_open(build, holdings)
   gifts = tree.gifts.keys()
   for at, gift in gifts {
     invariant adds_gifts_to(build, old planned, holdings)
     invariant has_all_givable(build, holdings, gifts[..at])
 
     if build.techniques.has(gift) or build.rules_out(gift) { continue }
+    if tree.find_clash(left_open, tree.schools_needed[gift]) is not none { continue }
     route = build.route_to(gift)
     if route.all(id => comes_free(tree, holdings, id)) and build.find_clash(route) is none {
       build.add(route)
@@ -30,6 +33,20 @@ pub fn with_gifts(take planned: Build, holdings: Holdings) -> Build {
   }
 
   build
+}
+
+// The schools that the lost techniques need, but for those techniques that the plan rules out.
+fn schools_to_leave_open(planned: Build, holdings: Holdings) -> Set<SchoolId> {
+  proved require planned.tree.has_all(holdings.learned.keys())
+  claim never panics
+
+  var schools = Set<SchoolId>()
+  for id, _ in holdings.learned {
+    if planned.techniques.has(id) or planned.rules_out(id) { continue }
+    schools.add_all(planned.tree.schools_needed[id])
+  }
+
+  schools
 }
 
 // A learned technique doesn't, since what was lost or sold isn't given back.

@@ -134,17 +134,18 @@ test "a gift may rest on a step that was bought for a kept technique" {
     == ["You learn STANCE, as a step toward KICK. Cost: 3 points.", "You receive BOW as a gift."]
 }
 
-test "a gift is named as a loss's rival only if nothing kept is one" {
+test "a gift isn't withheld for a technique that already clashes with what's kept" {
   var after = giving("bow", [
     technique("kick", 5, "stance", "snake"),
     technique("bow", 2, school: "crane"),
     technique("roar", 4, school: "ox"),
   ])
   after.schools["ox"] = tree.School { name: "OX", excludes: ["tiger"] }
-  (history, rival) = each(("kick roar", "ROAR"), ("kick", "BOW"))
-  notice =
-    convert_to(after, Character { ..knowing(history), priorities: [:technique("roar")] }).notice
-  expect notice.contains("where you know {rival}. It would also take 3 points for new steps.")
+  both = convert_to(after, Character { ..knowing("kick roar"), priorities: [:technique("roar")] })
+  expect both.build == [bought("roar", 4), bought("bow", 0)]
+  expect both.notice.contains("where you know ROAR. It would also take 3 points for new steps.")
+
+  expect convert_to(after, knowing("kick")).build == []
 }
 
 test "a gift is withheld if it would bar buying back what was lost" {

@@ -142,7 +142,9 @@ pub spec fn Conversion.gifts_bar_nothing(self, update: Update, history: [Purchas
   every lost: TechniqueId {
     if has_learned(update, history, lost) and @bars(update.new_tree, lost) {
       any kept: TechniqueId {
-        @has(kept) and has_learned(update, history, kept) and update.new_tree.are_at_odds(lost, kept)
+        @has(kept)
+          and has_learned(update, history, kept)
+          and update.new_tree.are_at_odds(lost, kept)
       }
     }
   }
@@ -157,14 +159,16 @@ pub spec fn Conversion.blames_no_gift(self, update: Update, history: [Purchase])
   }
 }
 
-// No gift that was withheld could be added legally, without buying a step or getting back a learned
-// technique.
+// No gift that was withheld could be added legally, without buying a step, getting back a learned
+// technique or barring the player from buying one back.
 pub spec fn Conversion.gives_all_it_can(self, update: Update, history: [Purchase]) -> Bool {
   every ids: Set<TechniqueId> {
     if update.new_tree.is_legal(ids)
         and @is_within(ids)
         and (every id in ids { @has(id) or is_free_step(update, history, id) }) {
-      every id in ids { @has(id) or not is_gift(update, history, id) }
+      every id in ids {
+        @has(id) or not is_gift(update, history, id) or @would_be_shut_out_by(id, update, history)
+      }
     }
   }
 }
@@ -302,6 +306,21 @@ pub spec fn Conversion.has_no_rival_of(self, tree: Tree, ids: Set<TechniqueId>) 
 // Whether the technique, or a prerequisite of it, clashes with the build.
 pub spec fn Conversion.bars(self, tree: Tree, id: TechniqueId) -> Bool {
   any purchase in @build { tree.are_at_odds(id, purchase.technique) }
+}
+
+// Whether the gift clashes with a lost technique that the build doesn't.
+pub spec fn Conversion.would_be_shut_out_by(
+  self,
+  gift: TechniqueId,
+  update: Update,
+  history: [Purchase],
+) -> Bool {
+  any lost: TechniqueId {
+    has_learned(update, history, lost)
+      and not @has(lost)
+      and not @bars(update.new_tree, lost)
+      and update.new_tree.are_at_odds(lost, gift)
+  }
 }
 
 // Whether each of these that the player had learned is in the build.
