@@ -169,6 +169,15 @@ test "a mistake in the update stops the run before anyone is converted" with sce
   })
 }
 
+test "a stale line in the mapping stops the run" with scenarios {
+  message = "the mapping lists roar, which is still in the new tree, and nothing maps to it"
+  with_tool(() => {
+    write_file("map", each(`{"roar": null}`, `{"roar": "rake"}`))
+    run = run_command("old old map all")
+    expect run.exit_code == 2 and run.stdout == "" and run.stderr.contains(message)
+  })
+}
+
 // A tree that has only Fang. `listing` is empty, or a member to put before the others.
 fn fang_tree(listing: Str, manuals: Str) -> Text {
   tree = `{LISTING "schools": {"snake": {"name": "Snake"}}, "techniques": {"fang": FANG}}`
