@@ -31,6 +31,11 @@ pub type Update {
   pub readonly mapping: Mapping,
 }
   claim maps_between(@mapping, @old_tree, @new_tree) and is_learnable(@new_tree)
+  // A technique that both trees have is never taken from everyone: some old technique becomes it.
+  claim every id, _ in @old_tree.techniques {
+    not @new_tree.techniques.has(id)
+      or any source, _ in @old_tree.techniques { becomes(@mapping, source, id) }
+  }
 
 pub fn Update.new(take old_tree: Tree, take new_tree: Tree, take mapping: Mapping) -> Update
     fails UpdateError {
@@ -75,6 +80,10 @@ pub spec fn maps_between(mapping: Mapping, old_tree: Tree, new_tree: Tree) -> Bo
       old_tree.techniques.has(source)
         and not (target is some(id) and not new_tree.techniques.has(id))
     }
+}
+
+pub spec fn becomes(mapping: Mapping, old_id: TechniqueId, id: TechniqueId) -> Bool {
+  if mapping.get(old_id) is some(target) { target == id } else { old_id == id }
 }
 
 // Whether no technique needs two schools that exclude each other.
