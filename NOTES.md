@@ -26,7 +26,8 @@ None.
 12. My offer never gives me a worse build than making none. If it gives me no better one, I get
     just the build that I'd get with none, and nothing is taken or sold.
 13. I pay nothing for a gift, and it never comes back to me as a refund.
-14. If the new tree lists no gifts, my result is exactly what it was before trees could list them.
+14. If the new tree lists no gifts, my result is exactly what it was before trees could list them,
+    unless the mapping is now refused for a stale entry.
 15. A gift that no kept technique needs is never blamed for my loss, and is never all that bars me
     from buying it back.
 

@@ -61,7 +61,10 @@ All are JSON, and example/ has one of each. An unknown field is refused.
   to buy, so list its prerequisites too if everyone should have it. A tree is refused if it lacks
   one of its gifts. An id may be repeated, and the old tree's list gives nobody anything.
 - **The mapping** gives an old id its new one, or `null` to retire it. Several old techniques may
-  merge into one. One that isn't listed keeps its id, which then has to be in the new tree.
+  merge into one. One that isn't listed keeps its id, which then has to be in the new tree. An
+  update is refused if its mapping lists an id that the new tree still has, and no entry maps to
+  that id, since a stale entry would take the technique from everyone. So **a wholly new technique
+  needs a fresh id.**
 - **A character** is one line, with an `id` and a `history` of `{"technique": …, "paid": PRICE}`,
   oldest first. It may have `priorities`, most wanted first, each `{"technique": …}` or
   `{"school": …}`. All of these ids are the old tree's. A history may skip prerequisites, as a quest
@@ -165,7 +168,8 @@ twice, and is left as it was by a refusal. Nothing is remembered between runs, s
 only once.
 
 `Update` is refused if its mapping names an unknown technique or leaves an old one with nowhere to
-go, or if a new technique needs schools that exclude each other, and for no other reason.
+go, if it lists an id that the new tree still has and maps nothing to it, or if a new technique needs
+schools that exclude each other, and for no other reason.
 
 No `Tree` has a cost that names a kind of manual which its own list leaves out, so nobody is
 converted with such a tree, old or new. Reading the list from JSON is only tested.

@@ -1,6 +1,6 @@
 import ./character { Character }
 import ./conversion { Conversion, convert }
-import ./samples { bought, design, ids, player, price, technique, update }
+import ./samples { bought, design, ids, player, price, technique, update, without }
 import ./tree { Design, Technique }
 
 fn old_design() -> Design { design([technique("kick", 5), technique("roar", 4)]) }
@@ -45,7 +45,7 @@ test "a gift earns no refund for a player who had learned it" {
 }
 
 test "a player who had learned one part of a gift keeps it as a learned technique" {
-  conversion = convert_to(giving("kick"), knowing("roar"), "roar>kick")
+  conversion = convert_to(without("roar", giving("kick")), knowing("roar"), "roar>kick")
   expect conversion.build == [bought("kick", 4)] and conversion.refund == price(0)
   expect conversion.changes is [:kept(_)]
 }
@@ -56,7 +56,7 @@ test "everyone receives a gift, once, and a later update refunds nothing for it"
   expect first.build == character.history + [bought("bow", 0)]
   expect first.notice.lines() == ["You receive BOW as a gift.", "No refund is due."]
 
-  later = convert(update(after, giving(""), "kick> bow>"), player(first.build))
+  later = convert(update(after, without("kick bow", giving("")), "kick> bow>"), player(first.build))
   expect later.refund == price(if character.history.is_empty() { 0 } else { 5 })
 }
 
@@ -107,7 +107,7 @@ test "of two gifts that clash, the one that's listed first is received" {
 }
 
 test "nothing is bought for a gift, from refunds or from savings" {
-  after = giving("bow", [technique("bow", 2, "stance")])
+  after = without("roar", giving("bow", [technique("bow", 2, "stance")]))
   conversion = convert_to(after, Character { ..knowing("roar"), savings: price(10) }, "roar>")
   expect conversion.build.is_empty()
   expect conversion.refund == price(4) and conversion.from_savings == price(0)

@@ -337,6 +337,8 @@ test "a later update refunds nothing for a step that was given free" (seed: u64)
   retire_steps = world.after.techniques.keys().filter(id => world.was_skipped(id))
     + world.after.gifts.filter(id => not world.has_learned(id))
   var later = copy world.after
+  later.techniques.retain((id, _) => not retire_steps.has(id))
+  later.gifts.retain(id => not retire_steps.has(id))
   for _, edit technique in later.techniques { technique.requires.clear() }
 
   change = update(world.after, later, retire_steps.map(id => "{id}>").join(" "))

@@ -2,7 +2,7 @@
 import ./character { Character, Priority }
 import ./conversion { Conversion, convert }
 import ./price as prices { Price }
-import ./samples { bought, design, ids, player, price, technique, update }
+import ./samples { bought, design, ids, player, price, technique, update, without }
 import ./tree { Design, Technique, Tree }
 import ./update as updates { Update }
 
@@ -52,7 +52,7 @@ test "savings pay for a new step, which a later update refunds" {
     "New steps cost 3 points, with 3 points taken from your savings. No refund is due.",
   ]
 
-  later = update(with_stance(), basics(), "stance> kick>")
+  later = update(with_stance(), without("kick", basics()), "stance> kick>")
   expect convert(later, player(first.build)).refund == price(8)
 }
 
@@ -69,7 +69,8 @@ test "savings that fall short aren't taken, but count toward the shortfall" {
 }
 
 test "savings pay only what refunds can't, in each currency" {
-  change = update(basics(), with_stance([technique("stance", 3, scrolls: 1)]), "roar>")
+  after = without("roar", with_stance([technique("stance", 3, scrolls: 1)]))
+  change = update(basics(), after, "roar>")
   conversion = convert(change, offering("kick roar", price(5, scrolls: 2)))
   expect summary(conversion) == ("kick stance", price(1), price(0, scrolls: 1))
   expect conversion.notice.lines().last()
@@ -82,7 +83,7 @@ test "savings of nothing, or that aren't needed, go unmentioned" {
   expect convert(adding_stance(), offering("kick", nothing))
     == convert(adding_stance(), offering("kick"))
 
-  change = update(basics(), with_stance(), "roar>")
+  change = update(basics(), without("roar", with_stance()), "roar>")
   expect convert(change, offering("kick roar", price(10))) == convert(change, offering("kick roar"))
 }
 
@@ -151,7 +152,7 @@ test "a technique for sale stays if a kept one needs it" {
 
 fn merging_into_cry(school: Str = "tiger") -> Update {
   after = with_stance([technique("cry", 6, school: school)], ["snake tiger"])
-  update(basics(), after, "roar>cry hiss>cry")
+  update(basics(), without("roar hiss", after), "roar>cry hiss>cry")
 }
 
 test "a merged technique is for sale only if every learned part is listed" {
@@ -195,7 +196,7 @@ test "one technique for sale isn't sold just to keep another" {
 }
 
 test "an id for sale may be retired or never learned, but has to be in the old tree" {
-  change = update(basics(), with_stance(), "hiss>")
+  change = update(basics(), without("hiss", with_stance()), "hiss>")
   expect convert(change, offering("kick hiss", for_sale: "hiss roar hiss"))
     == convert(change, offering("kick hiss"))
   expect convert(change, offering("kick", for_sale: "roar stance")) fails :unknown_technique(

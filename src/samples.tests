@@ -30,6 +30,11 @@ pub fn design(take techniques: List<(Text, Technique)>, exclusions: [Str] = []) 
   Design { schools, techniques: Map.of_pairs(techniques) }
 }
 
+pub fn without(dropped: Str, take whole: Design) -> Design {
+  whole.techniques.retain((id, _) => not ids(dropped).has(id))
+  whole
+}
+
 pub fn ids(words: Str) -> List<Text> { words.words().map(word => "{word}") }
 
 // "a>b c>" turns a into b, and retires c.

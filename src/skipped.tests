@@ -1,6 +1,6 @@
 // A quest may let a player learn a technique without its prerequisites.
 import ./conversion { convert }
-import ./samples { bought, design, ids, player, price, technique, update }
+import ./samples { bought, design, ids, player, price, technique, update, without }
 import ./tree { Design, Technique, Tree }
 import ./update as updates { Update }
 
@@ -28,7 +28,7 @@ test "a technique that only became dearer is kept, and the step that it skipped 
 
 test "a skipped step isn't paid for from other refunds" {
   history = [bought("kick", 0), bought("roar", 4)]
-  conversion = convert(update(basics(), basics(), "roar>"), player(history))
+  conversion = convert(update(basics(), without("roar", basics()), "roar>"), player(history))
   expect conversion.build == [bought("stance", 0), bought("kick", 0)]
   expect conversion.refund == price(4)
 }
@@ -37,7 +37,7 @@ test "what a skipped step required is free too, but what it newly requires is no
   bow = technique("bow", 2, scrolls: 1)
   change = update(
     basics([bow, technique("stance", 3, "bow")]),
-    basics([bow, technique("breath", 2), technique("stance", 3, "bow breath")]),
+    without("roar", basics([bow, technique("breath", 2), technique("stance", 3, "bow breath")])),
     "roar>",
   )
   kept = convert(change, player([bought("kick", 5), bought("roar", 4)]))
@@ -87,7 +87,7 @@ test "a merge of a skipped technique and a learned one is learned" {
 }
 
 test "a skipped step is free for another technique, even if the one that skipped it is retired" {
-  change = update(basics(), basics([technique("roar", 4, "stance")]), "kick>")
+  change = update(basics(), without("kick", basics([technique("roar", 4, "stance")])), "kick>")
   conversion = convert(change, player([bought("kick", 5), bought("roar", 4)]))
   expect conversion.build == [bought("stance", 0), bought("roar", 4)]
   expect conversion.refund == price(5)
@@ -100,7 +100,10 @@ test "a step can be skipped behind one that was learned" {
 }
 
 test "a new technique isn't free for having the id of a skipped one" {
-  change = update(basics(), basics(), each("stance>", "stance>roar"))
+  change = each(
+    update(basics(), without("roar", basics()), "stance> roar>stance"),
+    update(basics(), basics(), "stance>roar roar>stance"),
+  )
   expect convert(change, player([bought("kick", 5)])).build.is_empty()
 }
 

@@ -12,6 +12,7 @@ pub type UpdateError =
   | unknown_source(TechniqueId)
   | unknown_target(source: TechniqueId, target: TechniqueId)
   | unmapped(TechniqueId)
+  | stale_entry(TechniqueId)
   | unlearnable(technique: TechniqueId, school: SchoolId, excluded: SchoolId)
 
 pub UpdateError is Shown {
@@ -20,6 +21,9 @@ pub UpdateError is Shown {
       :unknown_source(id) => "the mapping lists {id}, which isn't in the old tree"
       :unknown_target(id, target) => "{id} is mapped to {target}, which isn't in the new tree"
       :unmapped(id) => "{id} isn't in the new tree: map it to a technique, or to null to retire it"
+      :stale_entry(id) => {
+        "the mapping lists {id}, which is still in the new tree, and nothing maps to it: remove that entry, or give the new technique a fresh id"
+      }
       :unlearnable(id, a, b) => "{id} needs the schools {a} and {b}, which exclude each other"
     }
   }
@@ -40,7 +44,9 @@ pub type Update {
 pub fn Update.new(take old_tree: Tree, take new_tree: Tree, take mapping: Mapping) -> Update
     fails UpdateError {
   claim succeeds
-    == (maps_between(old mapping, old old_tree, old new_tree) and is_learnable(old new_tree))
+    == (maps_between(old mapping, old old_tree, old new_tree)
+      and has_no_stale_entry(old mapping, old new_tree)
+      and is_learnable(old new_tree))
   claim if succeeds {
     identical(result.old_tree, old old_tree)
       and identical(result.new_tree, old new_tree)
@@ -60,7 +66,20 @@ pub fn Update.new(take old_tree: Tree, take new_tree: Tree, take mapping: Mappin
   }
 
   check_learnable(new_tree)
+  check_none_stale(mapping, new_tree)
   Update { old_tree, new_tree, mapping }
+}
+
+// An entry that's left over from another update would take a technique that's still taught.
+fn check_none_stale(mapping: Mapping, new_tree: Tree) {
+  claim succeeds == has_no_stale_entry(mapping, new_tree)
+
+  targets = Set.of(mapping.values())
+  for id, _ in mapping {
+    if new_tree.techniques.has(id) and not targets.has(some(id)) {
+      fail UpdateError.stale_entry(id)
+    }
+  }
 }
 
 // A technique whose own prerequisites exclude each other would be taken from every player too. The
@@ -80,6 +99,13 @@ pub spec fn maps_between(mapping: Mapping, old_tree: Tree, new_tree: Tree) -> Bo
       old_tree.techniques.has(source)
         and not (target is some(id) and not new_tree.techniques.has(id))
     }
+}
+
+// Whether some entry maps to each listed id that the new tree still has.
+pub spec fn has_no_stale_entry(mapping: Mapping, new_tree: Tree) -> Bool {
+  every id, _ in mapping {
+    not new_tree.techniques.has(id) or any _, target in mapping { target == id }
+  }
 }
 
 pub spec fn becomes(mapping: Mapping, old_id: TechniqueId, id: TechniqueId) -> Bool {
