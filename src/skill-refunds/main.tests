@@ -89,6 +89,14 @@ test "a bad record is reported by its line, and the next one is still converted"
       `{"id": "lin", "history": [], "savings": {"points": -1}}`,
       `"savings.points": must be at least 0`,
     ),
+    (
+      `{"id": "lin", "history": [], "savings": {"manuals": {"iron": 1, "iron": 1}}}`,
+      `"savings.manuals.iron": appears twice`,
+    ),
+    (
+      `{"id": "lin", "history": [{"technique": "roar", "paid": {"manuals": {"iron": -1}}}]}`,
+      `"history[0].paid.manuals.iron": must be at least 0`,
+    ),
   )
   with_tool(() => {
     expect run_command("old new map --notices", input: "\n{record}\n{lin}") == CommandResult {
@@ -175,6 +183,28 @@ test "a stale line in the mapping stops the run" with scenarios {
     write_file("map", each(`{"roar": null}`, `{"roar": "rake"}`))
     run = run_command("old old map all")
     expect run.exit_code == 2 and run.stdout == "" and run.stderr.contains(message)
+  })
+}
+
+test "a mistake in an update's JSON names its technique, school, entry or manual" with scenarios {
+  (file, before, after, message) = each(
+    ("new", `"points": 6`, `"points": -1`, `"techniques.pounce.cost.points": must be at least 0`),
+    ("old", `"iron": 1`, `"iron": -1`, `"techniques.roar.cost.manuals.iron": must be at least 0`),
+    ("old", `"swipe": `, `"rake": `, `"techniques.rake": appears twice`),
+    ("new", `"name": "Snake"`, `"name": 7`, `"schools.snake.name": must be a string`),
+    ("map", "null", `["claw", "leap"]`, `"roar": must be a string`),
+    ("map", "null", `"claw", "roar": null`, `"roar": appears twice`),
+  )
+  sound = match file {
+    "old" => old_json
+    "new" => new_json
+    else => mapping_json
+  }
+
+  with_tool(() => {
+    write_file(file, sound.replace(before, after))
+    expect run_command("old new map all")
+      == CommandResult { exit_code: 2, stderr: "skill-refunds: {file}: {message}\n" }
   })
 }
 
