@@ -110,6 +110,8 @@ None.
   that exclude each other.
 - A tree's list of manuals limits only that tree's costs, and not the other tree's. A list that is
   `null` is refused, since it may have been meant as an empty one.
+- A refusal for a value in the JSON gives its whole path, with the ids of techniques, schools,
+  mapping entries and kinds of manual. It shows the first 100 bytes of a longer id.
 - A character is refused if their history, priorities or techniques for sale name something that
   isn't in the old tree.
 - A history lists the purchases that still stand. One that buys a technique twice, as after a

@@ -29,9 +29,20 @@ const could_not_run: u8 = 2
 
 type BadUpdate { message: Text }
 
+type BadJson { message: Text }
+
+BadJson is Shown {
+  fn text(self) -> Text { @message }
+}
+
+// A json.Error's own text is meant for logs, and has a * in place of each id.
+fn decode<T: Json + Owned>(source: [u8]) -> T {
+  json.decode_strict<T>(source) catch e { fail BadJson { message: e.public_message() } }
+}
+
 fn read_json<T: Json + Owned>(file: cli.File) -> T {
   contents = io.read(file.path())
-  json.decode_strict<T>(contents) catch e { fail BadUpdate { message: "{file}: {e}" } }
+  decode<T>(contents) catch e { fail BadUpdate { message: "{file}: {e}" } }
 }
 
 fn read_tree(file: cli.File) -> Tree {
@@ -60,7 +71,7 @@ fn convert_all(update: Update, options: Options) -> u8 {
     while input.read_line() is some(line) {
       line_number += 1
       if line.trim().is_empty() { continue }
-      conversion = batch.convert(update, json.decode_strict<Character>(line)) catch e {
+      conversion = batch.convert(update, decode<Character>(line)) catch e {
         exit_code = report(some_refused, "line {line_number}: {e}")
         continue
       }
