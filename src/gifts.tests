@@ -1,3 +1,4 @@
+import json
 import ./character { Character }
 import ./conversion { Conversion, convert }
 import ./samples { bought, design, ids, player, price, technique, update, without }
@@ -181,4 +182,46 @@ test "a gift is withheld if only its prerequisite clashes with only that of a lo
   ]
   expect convert_to(giving("bow roar", others, ["snake tiger"]), knowing("kick")).build
     == [bought("roar", 0)]
+}
+
+// Roar needs nothing bought, but only because Bow is a gift.
+fn giving_roars_step() -> Design {
+  giving("bow", [technique("kick", 5, "stance"), technique("roar", 4, "bow")])
+}
+
+fn favoring_kick() -> Character {
+  Character { ..knowing("kick roar"), priorities: [:technique("kick")] }
+}
+
+test "a technique that rests on a gift may be given up for a higher priority" {
+  conversion = convert_to(giving_roars_step(), favoring_kick())
+  expect conversion.build == [bought("bow", 0), bought("stance", 3), bought("kick", 5)]
+  expect conversion.notice.lines() == [
+    "You learn STANCE, as a step toward KICK. Paid from your refunds: 3 points.",
+    "You receive BOW as a gift.",
+    "You give up ROAR to pay for your new steps. Refund: 4 points.",
+    "After 3 points for new steps, you get back 1 point.",
+  ]
+
+  expect json.encode(conversion).contains(`"reason":{"type":"given_up"}`)
+}
+
+test "a technique that rests on a gift stays if savings can pay, or nothing outranks it" {
+  saved = convert_to(giving_roars_step(), Character { ..favoring_kick(), savings: price(3) })
+  expect saved.build.size == 4 and saved.from_savings == price(3)
+
+  unranked = convert_to(giving_roars_step(), knowing("kick roar"))
+  expect unranked.build == [bought("bow", 0), bought("roar", 4)] and unranked.refund == price(5)
+}
+
+test "a technique isn't given up if the gift that it rests on is free or was skipped" {
+  var before = old_design(), after = giving_roars_step()
+  if each(false, true) {
+    after.techniques["bow"].cost = price(0)
+  } else {
+    before = design([technique("kick", 5), technique("bow", 2), technique("roar", 4, "bow")])
+  }
+
+  expect convert(update(before, after), favoring_kick()).build
+    == [bought("bow", 0), bought("roar", 4)]
 }
