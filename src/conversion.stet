@@ -14,7 +14,7 @@ import ./gifts {
 }
 import ./holdings {
   Holdings, charges_agree, fair_charge, has_learned, is_countable_with_savings, is_for_sale,
-  is_gift, is_waived, paid_toward, total_paid, was_required,
+  is_gift, is_waived, paid_toward, total_paid, was_required, was_skipped,
 }
 import ./notice { Savings, tells_all, write_notice }
 import ./plan {

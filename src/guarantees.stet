@@ -108,7 +108,7 @@ pub spec fn Conversion.keeps_all_it_can(self, update: Update, character: Charact
 }
 
 // If the player's schools don't clash, no removed technique could be put back by giving up lower
-// priorities that need steps bought or are for sale.
+// priorities that are for sale, or would need steps bought if there were no gifts.
 pub spec fn Conversion.follows_priorities(self, update: Update, character: Character) -> Bool {
   not has_no_clash(update, character.history) or every ids: Set<TechniqueId> {
     every wanted in ids {
@@ -282,6 +282,19 @@ pub spec fn needs_nothing_bought(
   }
 }
 
+// Whether these include all of their prerequisites, and each is learned, skipped or free.
+pub spec fn needs_nothing_bought_or_given(
+  update: Update,
+  history: [Purchase],
+  ids: Set<TechniqueId>,
+) -> Bool {
+  update.new_tree.is_complete(ids) and every id in ids {
+    has_learned(update, history, id)
+      or was_skipped(update, history, id)
+      or (update.new_tree.techniques.get(id) is some(technique) and technique.cost.is_free())
+  }
+}
+
 // Whether the player hadn't learned it, and it's skipped, a gift or free.
 pub spec fn is_free_step(update: Update, history: [Purchase], id: TechniqueId) -> Bool {
   not has_learned(update, history, id)
@@ -379,7 +392,7 @@ pub spec fn has_no_clash(update: Update, history: [Purchase]) -> Bool {
 }
 
 // Whether `ids` is a legal build within what was paid and the savings, and each learned technique
-// that it gives up ranks below `wanted` and needs a step bought or is for sale.
+// that it gives up ranks below `wanted` and isn't protected.
 pub spec fn Conversion.could_trade_for(
   self,
   wanted: TechniqueId,
@@ -393,10 +406,16 @@ pub spec fn Conversion.could_trade_for(
     and has_learned(update, history, wanted)
     and every id: TechniqueId {
       if @has(id) and has_learned(update, history, id) and not ids.has(id) {
-        outranks(update, character, wanted, id)
-          and (needs_a_step(update, history, id) or is_for_sale(update, character, id))
+        outranks(update, character, wanted, id) and not is_protected(update, character, id)
       }
     }
+}
+
+// Whether the technique isn't for sale, and would need nothing bought even if there were no gifts.
+pub spec fn is_protected(update: Update, character: Character, id: TechniqueId) -> Bool {
+  not is_for_sale(update, character, id) and any ids: Set<TechniqueId> {
+    ids.has(id) and needs_nothing_bought_or_given(update, character.history, ids)
+  }
 }
 
 pub spec fn needs_a_step(update: Update, history: [Purchase], id: TechniqueId) -> Bool {

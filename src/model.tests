@@ -3,7 +3,9 @@ import ./conversion { convert }
 import ./samples { player, price, update }
 import ./worlds { Wishes, World }
 
-fn World.stands(self, id: Text) -> Bool { @needs_nothing_bought(id) and not @is_for_sale(id) }
+fn World.stands(self, id: Text) -> Bool {
+  @without_gifts().needs_nothing_bought(id) and not @is_for_sale(id)
+}
 
 // The learned techniques, with the most wanted first.
 fn World.ranked(self) -> List<Text> {
@@ -18,6 +20,7 @@ fn World.ranked(self) -> List<Text> {
 // Every build that is legal and paid for, and sells nothing that stands. One that keeps a higher
 // priority comes before one that doesn't.
 fn World.fair_builds(self, ranked: [Text]) -> List<List<Text>> {
+  standing = ranked.filter(id => @stands(id))
   var builds = List<List<Text>>()
   for choice in reverse 0..1 << ranked.size {
     var goals = List<Text>()
@@ -27,8 +30,7 @@ fn World.fair_builds(self, ranked: [Text]) -> List<List<Text>> {
 
     build = @with_prerequisites(goals)
     if @has_clash(build) or @refund(build) is none { continue }
-    removed = ranked.filter(id => not build.has(id))
-    if removed.all(id => not @stands(id) or @has_clash(@with_prerequisites(build + [id]))) {
+    if standing.all(id => build.has(id) or @has_clash(@with_prerequisites(build + [id]))) {
       builds.push_unique(build)
     }
   }
@@ -286,7 +288,7 @@ test "with gifts, the first 1,000 worlds get the promised build" {
   expect world.converted() == world.adding_gifts(world.promised_build_with_offer())
 }
 
-// These three know nothing of which gifts are withheld.
+// These four know nothing of which gifts are withheld.
 test "a gift that nothing kept needs is blamed for no loss, and bars buying none back" {
   seed = u64(each(0..2_000))
   plain = World.with_skips(seed, :a_mix).with_gifts(seed)
@@ -307,6 +309,18 @@ test "gifts never make a build worse" (seed: u64) {
   world = each(plain, plain.with_offer(seed))
   expect world.kept_counts(world.with_gifts(seed).converted())
     >= world.kept_counts(world.converted())
+}
+
+test "making a gift of any one step never makes a build worse" {
+  set_time_limit(120s)
+  seed = u64(each(0..1_000))
+  plain = each(World(seed), World(seed).with_offer(seed), World.with_skips(seed, :a_mix))
+  usual = plain.kept_counts(plain.converted())
+  for step in plain.with_prerequisites(plain.learned()).filter(id => not plain.has_learned(id)) {
+    var world = copy plain
+    world.after.gifts = [step]
+    expect world.kept_counts(world.converted()) >= usual
+  }
 }
 
 test "gifts that nothing learned needs change no loss, no step and no refund" (seed: u64) {
