@@ -1,7 +1,12 @@
 # Notes
 
 ## Open questions
-None.
+- **Is a technique "sold" if it would have been given up anyway?** Kick needs a step bought and is
+  the first priority, and Roar rests on a gift and is for sale. The ticket's case 5 says that Roar is
+  reported as sold. But the build is now the same with no offer, so rule 12 says that nothing is
+  sold, and the ticket doesn't name that rule. The rule stands: the build and refund are the
+  ticket's, but Roar is reported as given up. If rule 12 should give way here, drop `takes_offer`
+  from `reason_for_removing`, and narrow `an_offer_never_hurts`.
 
 ## Rules that must always hold
 1. My new build is legal: I have every prerequisite, and no two of my schools exclude each other.
@@ -9,8 +14,8 @@ None.
    get more than I paid, so a free technique refunds nothing, and I never end up owing.
 3. I'm never charged again for a technique that I keep, and if it now costs less than I paid, the
    difference goes into my refunds.
-4. A technique that I didn't put up for sale, and that needs nothing bought, stays unless its
-   schools clash with my new build.
+4. A technique that I didn't put up for sale, and that would need nothing bought even without gifts,
+   stays unless its schools clash with my new build.
 5. I lose a technique only if it clashes with my new build or my refunds and savings can't pay for
    it. My priorities decide which ones stay, with those for sale last, and among equals I keep as
    many as can be found.
@@ -30,6 +35,8 @@ None.
     unless the mapping is now refused for a stale entry.
 15. A gift that no kept technique needs is never blamed for my loss, and is never all that bars me
     from buying it back.
+16. Within the search's limit, gifts never give me a worse build, rank by rank, than the same tree
+    without them.
 
 ## Other rules
 - Refunds go by what was paid, never by the old tree's price.
@@ -68,18 +75,19 @@ None.
   reported as a step toward what's kept alone, so nobody is told that they paid toward a gift.
 - A gift that the player had learned, even one part of it, is a learned technique like any other.
 - A loss is explained by the new build with its gifts, so a received gift is never called missing.
-- A technique whose prerequisites are all learned or free is never sold to pay for a favorite's new
-  step, however low the player ranks it, unless they put it up for sale. Otherwise only a school
-  exclusion removes it. One that needs a step bought may be given up to pay for a higher priority's
-  steps.
+- A technique whose prerequisites are all learned, skipped or free is never sold to pay for a
+  favorite's new step, however low the player ranks it, unless they put it up for sale. Otherwise
+  only a school exclusion removes it. One that needs a step bought, or would but for the gifts, may
+  be given up for a better build.
 - Techniques for sale share one rank, below the unranked, whatever the priorities say, and in
   clashes too. They count among those kept, so as few as possible go, and savings are spent first.
 - A technique for sale stays if a kept one needs it. If all that needed it are lost, it may be sold.
 - A merged technique is for sale only if every part that the player learned is listed. Otherwise it
   takes the best rank of its unlisted parts.
 - An id in `for_sale` that's repeated, retired or never learned has no effect.
-- A removed technique is reported as sold if it's for sale, needs nothing bought and has no clash
-  with the new build. One for sale that needs a step bought is reported like any other loss.
+- A removed technique that needs nothing bought and has no clash with the new build is reported as
+  sold if it's for sale and the offer gave a better build, and otherwise as given up. One for sale
+  that needs a step bought is reported like any other loss.
 - A technique takes the first priority that names it or its old school, and a merged one takes the
   best of its learned parts. A priority that the player never learned has no effect.
 - The best build keeps the most techniques of the first priority, then the most of the second, and
@@ -99,9 +107,10 @@ None.
 - A higher priority wins a clash between schools only if it can then be paid for. Otherwise the
   lower one stays, so that the player doesn't lose both.
 - A lower priority wins a clash if the loser's refund is needed to keep something higher than both.
-- A technique is in doubt if it needs a step bought, is in a clash or is for sale. If more than 8
-  techniques and their steps are in doubt, not every build is tried, since their number grows
-  exponentially. The build may then fall short of the best, but never of the one with no offer.
+- A technique is in doubt if it's in a clash, is for sale, or would need a step bought but for the
+  gifts. If more than 8 techniques and their steps are in doubt, not every build is tried, since
+  their number grows exponentially. The build may then fall short of the best, but never of the one
+  with no offer.
 - A notice blames a shortfall on "your refunds and savings" if any savings above zero were offered,
   even in another currency. If any were taken, every paid step is given with its cost alone.
 - A notice says that a price has risen if it rose in any currency, even if it fell in another.

@@ -134,7 +134,7 @@ pub spec fn has_true_reason(
         and build.has(why.rival)
         and update.new_tree.are_rivals(why.needed, why.rival)
       :unaffordable(why) => is_shortfall(why.shortfall, update, history, route, unspent)
-      :sold => was_needed_to_pay(update, history, build, route, unspent)
+      :sold | :given_up => was_needed_to_pay(update, history, build, route, unspent)
     }
   }
 }
@@ -219,7 +219,7 @@ pub spec fn can_be_given(reason: Reason, tree: Tree) -> Bool {
   match reason {
     :excluded(why) => tree.techniques.has(why.needed) and tree.techniques.has(why.rival)
     :unaffordable(why) => tree.has_all(why.missing) and not why.shortfall.is_free()
-    :sold => true
+    :sold | :given_up => true
   }
 }
 

@@ -35,8 +35,10 @@ pub data Gifted { technique: TechniqueId }  // A gift that a kept technique need
 pub data Removed { technique: TechniqueId, was: List<TechniqueId>, reason: Reason, refund: Price }
 pub data Retired { was: List<TechniqueId>, refund: Price }
 
-// A technique is `sold` if it was for sale, needed nothing bought and has no clash with the build.
-pub type Reason = excluded(Excluded) | unaffordable(Unaffordable) | sold
+// A technique that needed nothing bought and has no clash with the build is `sold` if it was for
+// sale and the offer was taken up. Otherwise it's `given_up`, which only one that rests on a gift
+// can be.
+pub type Reason = excluded(Excluded) | unaffordable(Unaffordable) | sold | given_up
 pub Reason is Json { tag = :member("type") }
 
 // `needed` is the technique or a prerequisite of it, and its school excludes that of `rival`, which
@@ -55,6 +57,7 @@ pub fn list_changes(
   holdings: Holdings,
   plan: Plan,
   before_gifts: Build,
+  takes_offer: Bool,
 ) -> List<Change> {
   proved require is_history_in(update.old_tree, history) and holdings.agrees_with(update, history)
   proved require is_fair_with_gifts(plan, before_gifts, update.new_tree, holdings)
@@ -67,7 +70,7 @@ pub fn list_changes(
     has_true_reason(change, update, history, build, plan.unspent)
   }
 
-  claim every change in result { reports_sale(change, update.new_tree, holdings) }
+  claim every change in result { reports_sale(change, update.new_tree, holdings, takes_offer) }
   claim lists_every_loss(result, update, history, build)
   claim lists_every_gain(result, update, history, build)
   claim every currency: Currency {
@@ -76,7 +79,7 @@ pub fn list_changes(
   }
 
   sources = find_sources(update, history)
-  outcome = Outcome { update, history, holdings, plan, before_gifts, sources }
+  outcome = Outcome { update, history, holdings, plan, before_gifts, takes_offer, sources }
   (kept, gained) = (outcome.kept(), outcome.gained())
   (removed, retired) = (outcome.removed(), outcome.retired())
   prove every currency: Currency {
@@ -104,6 +107,7 @@ type Outcome {
   holdings: read Holdings,
   plan: read Plan,
   before_gifts: read Build,  // The kept techniques, and the steps that those need.
+  takes_offer: Bool,
   sources: Sources,
 }
   claim @holdings.agrees_with(@update, @history) and are_sources(@sources, @update, @history)
@@ -291,7 +295,7 @@ fn Outcome.describe_removed(self, id: TechniqueId) -> Change {
   claim can_be_told(result, @update)
   claim is_true(result, @update, @history, @build())
   claim has_true_reason(result, @update, @history, @build(), @plan.unspent)
-  claim reports_sale(result, @update.new_tree, @holdings)
+  claim reports_sale(result, @update.new_tree, @holdings, @takes_offer)
 
   proof parts_are_distinct(@update, @history, id)
   route = @plan.build.route_to(id)
@@ -306,13 +310,13 @@ fn Outcome.reason_for_removing(self, id: TechniqueId, route: Set<TechniqueId>) -
   proved require @update.new_tree.is_compatible(route)
   claim never panics
   claim can_be_given(result, @update.new_tree)
-  claim result is :excluded(_) or (result is :sold) == is_sellable(@update.new_tree, @holdings, id)
+  claim is_right_kind(result, id, @update.new_tree, @holdings, @takes_offer)
   claim match result {
     :excluded(why) => route.has(why.needed)
       and @plan.keeps(why.rival)
       and @update.new_tree.are_rivals(why.needed, why.rival)
     :unaffordable(why) => is_shortfall(why.shortfall, @update, @history, route, @plan.unspent)
-    :sold => was_needed_to_pay(@update, @history, @build(), route, @plan.unspent)
+    :sold | :given_up => was_needed_to_pay(@update, @history, @build(), route, @plan.unspent)
   }
 
   tree = @update.new_tree
@@ -323,7 +327,9 @@ fn Outcome.reason_for_removing(self, id: TechniqueId, route: Set<TechniqueId>) -
   }
 
   proof route_is_over_budget(@plan, @holdings, id, route)
-  if @holdings.for_sale.has(id) and not needs_a_purchase(tree, @holdings, id) { return :sold }
+  if not needs_a_purchase(tree, @holdings, id) {
+    return if @takes_offer and @holdings.for_sale.has(id) { :sold } else { :given_up }
+  }
 
   missing = Set.of(tree.techniques[id].requires).filter(step => not @plan.keeps(step)).keys()
   shortfall = @holdings.total_charge(tree, route).excess_over(@plan.unspent)

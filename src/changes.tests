@@ -67,7 +67,7 @@ test "the changes account for every technique and the whole refund, with true re
         refunded = refunded.plus(removed.refund)
         match removed.reason {
           :unaffordable(why) => expect not why.shortfall.is_free()
-          :sold => panic("nothing was for sale")
+          :sold | :given_up => panic("nothing was for sale, and there were no gifts")
           :excluded(why) => {
             (needed, rival) =
               (world.after.techniques[why.needed], world.after.techniques[why.rival])

@@ -23,9 +23,8 @@ import ./plan {
 }
 import ./price { Currency, Price }
 import ./priorities {
-  best_plan, count_in_tier, is_better, is_better_or_same, is_trade_up,
-  keeping_more_follows_priorities, offers_nothing, outranks, part_counts_no_more, plan_with_offer,
-  spends_by_priority,
+  Decision, best_plan, count_in_tier, is_better, is_trade_up, keeping_more_follows_priorities,
+  offers_nothing, outranks, part_counts_no_more, plan_with_offer, spends_by_priority,
 }
 import ./tree { TechniqueId, Tree, part_sums_to_no_more, prerequisites_are_in }
 import ./update { Update, route_is_compatible }
@@ -84,14 +83,16 @@ pub fn convert(update: Update, character: Character) -> Conversion {
   character.check_against(update.old_tree)
   paid = Holdings.of(update, character.history)
   holdings = paid.with_offer(update, character)
-  planned = plan_with_offer(update, character, paid, holdings)
+  decision = plan_with_offer(update, character, paid, holdings)
+  planned = decision.plan
   plan = Plan { build: with_gifts(planned.build, paid), unspent: copy planned.unspent }
   spec chosen = plan
   proof offer_changes_no_gift(plan.build, planned.build, paid, holdings)
   proof stays_fair(plan, planned, update.new_tree, holdings)
   proof keeping_more_follows_priorities(plan.build, planned.build, update, character, holdings)
   build = new_history(plan.build, holdings)
-  changes = list_changes(update, character.history, holdings, plan, planned.build)
+  changes =
+    list_changes(update, character.history, holdings, plan, planned.build, decision.takes_offer)
 
   // Refunds are spent first, so what's unspent counts as savings before any of it is a refund.
   refund = plan.unspent.excess_over(character.savings)
@@ -106,13 +107,13 @@ pub fn convert(update: Update, character: Character) -> Conversion {
   proof keeps_the_same(conversion, update, character, holdings, planned)
   proof gives_the_same(conversion, update, character.history, holdings, planned.build, chosen.build)
   proof steps_cost_the_same(conversion, update, character.history)
-  proof sells_the_same(conversion, update, character, holdings)
+  proof sells_the_same(conversion, update, character, holdings, decision.takes_offer)
   proof improves_the_same(
     conversion,
     update,
     character,
     paid,
-    planned.build,
+    decision,
     usual_build(update, character, paid),
   )
   proof repricing_needs_no_step(conversion, update, character, holdings)

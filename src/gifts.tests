@@ -195,7 +195,7 @@ fn favoring_kick() -> Character {
 
 test "a technique that rests on a gift may be given up for a higher priority" {
   conversion = convert_to(giving_roars_step(), favoring_kick())
-  expect conversion.build == [bought("bow", 0), bought("stance", 3), bought("kick", 5)]
+  expect conversion.build == [bought("stance", 3), bought("kick", 5), bought("bow", 0)]
   expect conversion.notice.lines() == [
     "You learn STANCE, as a step toward KICK. Paid from your refunds: 3 points.",
     "You receive BOW as a gift.",
@@ -224,4 +224,15 @@ test "a technique isn't given up if the gift that it rests on is free or was ski
 
   expect convert(update(before, after), favoring_kick()).build
     == [bought("bow", 0), bought("roar", 4)]
+}
+
+// Rule 12 in NOTES.md decides this, and its open question says why.
+test "a technique that rests on a gift is reported as sold only if the offer helps" {
+  offering = Character { ..favoring_kick(), for_sale: ["roar"] }
+  expect convert_to(giving_roars_step(), offering)
+    == convert_to(giving_roars_step(), favoring_kick())
+
+  unranked = convert_to(giving_roars_step(), Character { ..offering, priorities: [] })
+  expect unranked.build == [bought("stance", 3), bought("kick", 5), bought("bow", 0)]
+  expect unranked.notice.contains("You sell ROAR, as you offered")
 }

@@ -59,12 +59,13 @@ pub spec fn Conversion.charges_fairly(self, update: Update, history: [Purchase])
   }
 }
 
-// A technique that needs nothing bought is kept, unless it's for sale or its schools clash with the
-// build.
+// A technique that would need nothing bought even without gifts is kept, unless it's for sale or
+// its schools clash with the build.
 pub spec fn Conversion.keeps_what_stands(self, update: Update, character: Character) -> Bool {
   history = character.history
   every ids: Set<TechniqueId> {
-    if needs_nothing_bought(update, history, ids) and @has_no_rival_of(update.new_tree, ids) {
+    if needs_nothing_bought_or_given(update, history, ids)
+        and @has_no_rival_of(update.new_tree, ids) {
       every id in ids {
         @has(id) or not has_learned(update, history, id) or is_for_sale(update, character, id)
       }
@@ -205,8 +206,8 @@ pub spec fn Conversion.leaves(self, unspent: Price, savings: Price) -> Bool {
   }
 }
 
-// A removed technique is reported as sold just if it was for sale, needed nothing bought and isn't
-// blamed on a clash.
+// A removed technique is reported as sold or given up just if it needed nothing bought and isn't
+// blamed on a clash, and as sold only if it was for sale.
 pub spec fn Conversion.sells_only_what_was_offered(
   self,
   update: Update,
@@ -214,10 +215,10 @@ pub spec fn Conversion.sells_only_what_was_offered(
 ) -> Bool {
   every change in @changes {
     if change is :removed(removed) {
-      (removed.reason is :sold)
-        == (is_for_sale(update, character, removed.technique)
-          and not needs_a_step(update, character.history, removed.technique)
-          and removed.reason is not :excluded(_))
+      (removed.reason is :sold | :given_up)
+          == (not needs_a_step(update, character.history, removed.technique)
+            and removed.reason is not :excluded(_))
+        and (removed.reason is not :sold or is_for_sale(update, character, removed.technique))
     }
   }
 }
@@ -228,14 +229,15 @@ pub spec fn Conversion.tells_the_player(self, update: Update) -> Bool {
   @changes.is_empty() or tells_all(@notice, update, @changes, @refund, @from_savings)
 }
 
-// An offer gives a better build than making none. Or else it gives the same techniques and the same
-// refund, and nothing is taken or sold.
+// An offer gives a better build than making none, and each sale is reported as one. Or else it
+// gives the same techniques and the same refund, and nothing is taken or sold.
 pub proof fn an_offer_never_hurts(update: Update, character: Character) {
   require is_sound(update, character)
 
   spec offered = convert(update, character)
   spec usual = convert(update, character.without_offer())
-  claim is_better(offered.ids(), usual.ids(), update, character)
+  claim (is_better(offered.ids(), usual.ids(), update, character)
+      and offered.hides_no_sale(update, character))
     or (offered.is_the_same_deal_as(usual)
       and offered.from_savings.is_free()
       and offered.sells_nothing())
@@ -243,7 +245,7 @@ pub proof fn an_offer_never_hurts(update: Update, character: Character) {
   paid = Holdings.of(update, character.history)
   build = usual_build(update, character, paid)
   better_or_same_build(offered, usual, update, character, paid, build)
-  if is_better(offered.ids(), usual.ids(), update, character) { return }
+  if not offered.is_made_from(build, paid) { return }
   same_build_costs_the_same(
     offered,
     usual,
@@ -251,7 +253,6 @@ pub proof fn an_offer_never_hurts(update: Update, character: Character) {
     character.history,
     with_gifts(build, paid).techniques,
   )
-  same_build_sells_nothing(offered, usual, update, character, character.without_offer())
 }
 
 pub spec fn Conversion.is_the_same_deal_as(self, other: Conversion) -> Bool {
@@ -262,6 +263,15 @@ pub spec fn Conversion.is_the_same_deal_as(self, other: Conversion) -> Bool {
 pub spec fn Conversion.sells_nothing(self) -> Bool {
   every change in @changes {
     not (change is :removed(removed) and removed.reason is :sold)
+  }
+}
+
+// Whether nothing that was for sale is reported as given up.
+pub spec fn Conversion.hides_no_sale(self, update: Update, character: Character) -> Bool {
+  every change in @changes {
+    if change is :removed(removed) and removed.reason is :given_up {
+      not is_for_sale(update, character, removed.technique)
+    }
   }
 }
 

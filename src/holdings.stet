@@ -93,8 +93,8 @@ pub spec fn fair_charge(
 pub type Holdings {
   // Each learned technique by its new id, with all that was paid toward it, in order of purchase.
   pub readonly learned: Map<TechniqueId, Price>,
-  // The new ids of the steps that are free for this player: those that they skipped, and gifts.
-  pub readonly waived: Set<TechniqueId>,
+  // The new ids of the steps that the player skipped.
+  pub readonly skipped: Set<TechniqueId>,
   // All that was paid, even for techniques that are retired, plus the savings.
   pub readonly budget: Price,
   pub readonly savings: Price = Price {},
@@ -133,7 +133,7 @@ pub fn Holdings.of(update: Update, history: [Purchase]) -> Holdings {
     learned[id] = (learned.get(id) else Price {}).plus(purchase.paid)
   }
 
-  Holdings { learned, waived: find_waived(update, history, learned), budget }
+  Holdings { learned, skipped: find_skipped(update, history, learned), budget }
 }
 
 pub fn Holdings.with_offer(self, update: Update, character: Character) -> Holdings {
@@ -174,7 +174,7 @@ fn find_for_sale(update: Update, character: Character) -> Set<TechniqueId> {
   offered.difference(withheld)
 }
 
-fn find_waived(
+fn find_skipped(
   update: Update,
   history: [Purchase],
   learned: Map<TechniqueId, Price>,
@@ -182,31 +182,30 @@ fn find_waived(
   proved require is_history_in(update.old_tree, history)
   proved require every id: TechniqueId { learned.has(id) == has_learned(update, history, id) }
   claim never panics
-  claim every id: TechniqueId { result.has(id) == is_waived(update, history, id) }
+  claim every id: TechniqueId { result.has(id) == was_skipped(update, history, id) }
 
   required = Build.empty(update.old_tree).route_to_all(history.map(purchase => purchase.technique))
   prove every old_id: TechniqueId {
     required.has(old_id) == was_required(update.old_tree, history, old_id)
   }
 
-  var waived = update.new_tree.gifts.filter(id => not learned.has(id))
+  var skipped = Set<TechniqueId>()
   for old_id in required {
     invariant every each: TechniqueId {
-      waived.has(each)
+      skipped.has(each)
         == (not learned.has(each)
-          and (update.new_tree.gifts.has(each)
-            or any done in required { not _rest.has(done) and update.successor(done) == each }))
+          and any done in required { not _rest.has(done) and update.successor(done) == each })
     }
 
-    if update.successor(old_id) is some(id) and not learned.has(id) { waived.add(id) }
+    if update.successor(old_id) is some(id) and not learned.has(id) { skipped.add(id) }
   }
 
-  waived
+  skipped
 }
 
 pub spec fn Holdings.agrees_with(self, update: Update, history: [Purchase]) -> Bool {
   are_payments_of(@learned, update, history)
-    and (every id: TechniqueId { @waived.has(id) == is_waived(update, history, id) })
+    and (every id: TechniqueId { @skipped.has(id) == was_skipped(update, history, id) })
     and every currency: Currency {
       @budget.amount(currency) == total_paid(history, currency) + @savings.amount(currency)
     }
@@ -226,7 +225,7 @@ pub spec fn Holdings.has_offer_of(self, update: Update, character: Character) ->
 
 pub spec fn Holdings.adds_offer_to(self, paid: Holdings) -> Bool {
   identical(@learned, paid.learned)
-    and identical(@waived, paid.waived)
+    and identical(@skipped, paid.skipped)
     and paid.has_no_offer()
     and every currency: Currency {
       @budget.amount(currency) == paid.budget.amount(currency) + @savings.amount(currency)
@@ -255,7 +254,12 @@ pub fn Holdings.charge(self, tree: Tree, id: TechniqueId) -> Price {
 
   cost = tree.techniques[id].cost
   if @learned.get(id) is some(paid) { return paid.capped_at(cost) }
-  if @waived.has(id) { Price {} } else { cost }
+  if @waives(tree, id) { Price {} } else { cost }
+}
+
+// Whether a step is free for this player, whatever its price.
+pub fn Holdings.waives(self, tree: Tree, step: TechniqueId) -> Bool {
+  @skipped.has(step) or tree.gifts.has(step)
 }
 
 pub spec fn Holdings.charge_in(self, tree: Tree, id: TechniqueId, currency: Currency) -> Int {
@@ -264,7 +268,7 @@ pub spec fn Holdings.charge_in(self, tree: Tree, id: TechniqueId, currency: Curr
   technique = tree.techniques.get(id) else return 0
   cost = technique.cost.amount(currency)
   if @learned.get(id) is some(paid) { return min(paid.amount(currency), cost) }
-  if @waived.has(id) { 0 } else { cost }
+  if @waives(tree, id) { 0 } else { cost }
 }
 
 pub fn Holdings.total_charge(self, tree: Tree, ids: Set<TechniqueId>) -> Price {
@@ -298,8 +302,12 @@ pub spec fn Holdings.total_charge_in(
 
 // Whether having the technique in the new build takes a purchase.
 pub fn Holdings.must_buy(self, tree: Tree, id: TechniqueId) -> Bool {
+  @must_buy_but_for_gifts(tree, id) and not tree.gifts.has(id)
+}
+
+pub fn Holdings.must_buy_but_for_gifts(self, tree: Tree, id: TechniqueId) -> Bool {
   not @learned.has(id)
-    and not @waived.has(id)
+    and not @skipped.has(id)
     and not (tree.techniques.get(id) is some(technique) and technique.cost.is_free())
 }
 

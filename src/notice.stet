@@ -112,6 +112,7 @@ fn removed_line(update: Update, removed: Removed, savings: Savings) -> Text {
     :excluded(why) => "You lose {subject}. {exclusion_in_words(tree, removed.technique, why)}"
     :unaffordable(why) => "You lose {subject}. {shortage_in_words(tree, why, savings)}"
     :sold => "You sell {subject}, as you offered, to pay for your new steps."
+    :given_up => "You give up {subject} to pay for your new steps."
   }
 
   "{loss} {lost_refund(removed.refund)}"

@@ -1,4 +1,4 @@
-// Works out what a notice has to say from the inputs and the new build's ids alone, and compares
+// Works out what a notice has to say from the inputs and the ids in builds alone, and compares
 // that with the whole text. It doesn't look at the list of changes.
 import ./conversion { convert }
 import ./price as prices
@@ -85,12 +85,19 @@ fn World.step_line(self, build: [Text], step: Text) -> Line {
   ["You learn {@name(step)}, as a step toward {listed(goals)}. {payment}"]
 }
 
+// Whether it's the build that the player gets with no offer.
+fn World.is_usual(self, build: [Text]) -> Bool {
+  convert(@update(), @without_offer().character).build.map(purchase => purchase.technique) == build
+}
+
 fn World.lost_line(self, build: [Text], id: Text) -> Line {
   renamed = if @former_name(id) == @name(id) { "" } else { " (now {@name(id)})" }
   (subject, refund) = ("{@former_name(id)}{renamed}", full_refund(@paid_for(id)))
   has_clash = @has_clash(@with_prerequisites(build + [id]))
-  if @is_for_sale(id) and @needs_nothing_bought(id) and not has_clash {
-    return ["You sell {subject}, as you offered, to pay for your new steps. {refund}"]
+  if @needs_nothing_bought(id) and not has_clash {
+    is_sold = @is_for_sale(id) and not @is_usual(build)
+    loss = if is_sold { "sell {subject}, as you offered," } else { "give up {subject}" }
+    return ["You {loss} to pay for your new steps. {refund}"]
   }
 
   @reasons(build, id).map(reason => "You lose {subject}. {reason} {refund}")

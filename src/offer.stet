@@ -1,27 +1,35 @@
 // Decides whether to take up a player's offer, which is only done if it gives them a better build.
 part of priorities
 
+// The plan to follow, and whether it's better than the one with no offer.
+pub data Decision { plan: Plan, takes_offer: Bool }
+
 // `paid` is what the player has with no offer, and `holdings` is what they have with theirs.
 pub fn plan_with_offer(
   update: Update,
   character: Character,
   paid: Holdings,
   holdings: Holdings,
-) -> Plan {
+) -> Decision {
   proved require character.fits(update.old_tree) and paid.agrees_with(update, character.history)
   proved require holdings.has_offer_of(update, character) and holdings.adds_offer_to(paid)
   spec usual_build = best_plan(update, character.without_offer(), paid).build
   claim never panics
-  claim result.is_fair(update.new_tree, holdings, holdings.learned.keys())
-  claim spends_by_priority(result.build, update, character, holdings)
-  claim is_better_or_same(result.build, usual_build, update, character)
-  claim if offers_nothing(update, character) { identical(result.build, usual_build) }
+  claim result.plan.is_fair(update.new_tree, holdings, holdings.learned.keys())
+  claim spends_by_priority(result.plan.build, update, character, holdings)
+  claim if result.takes_offer {
+    is_better(result.plan.build.techniques.keys(), usual_build.techniques.keys(), update, character)
+  } else {
+    identical(result.plan.build, usual_build)
+  }
+
+  claim if offers_nothing(update, character) { not result.takes_offer }
 
   plain = character.without_offer()
   usual = best_plan(update, plain, paid)
   if not makes_an_offer(update, character) {
     proof empty_offer_changes_nothing(usual, update, character, plain, paid, holdings)
-    return usual
+    return Decision { plan: usual, takes_offer: false }
   }
 
   proof usual_awaits_offer(usual, update.new_tree, paid, holdings)
@@ -31,12 +39,16 @@ pub fn plan_with_offer(
     spec before = usual.build
     whole = usual.with_savings(holdings, learned)
     proof nothing_is_left_to_gain(whole.build, before, update, character, holdings)
-    return whole
+    return Decision { plan: whole, takes_offer: false }
   }
 
   best = best_plan(update, character, holdings)
-  if keeps_more(best, usual, update, character) { return best }
-  build_on(usual, update, character, holdings)
+  if keeps_more(best, usual, update, character) {
+    return Decision { plan: best, takes_offer: true }
+  }
+
+  plan = build_on(usual, update, character, holdings)
+  Decision { takes_offer: keeps_more(plan, usual, update, character), plan }
 }
 
 // The search has a limit, so with the offer it may miss a choice that it found without one. This

@@ -136,7 +136,8 @@ fn Plan.around(
   Plan { build, unspent }
 }
 
-// The techniques that need nothing bought, and aren't for sale.
+// The techniques that aren't for sale, and would need nothing bought even if there were no gifts.
+// If a gift made one stand, its refund could no longer pay for a higher priority.
 pub fn find_standing(tree: Tree, holdings: Holdings, ranked: [TechniqueId]) -> List<TechniqueId> {
   proved require tree.has_all(ranked)
   claim never panics
@@ -145,9 +146,7 @@ pub fn find_standing(tree: Tree, holdings: Holdings, ranked: [TechniqueId]) -> L
 
   var standing = List<TechniqueId>()
   for id in ranked {
-    if not holdings.for_sale.has(id) and not needs_a_purchase(tree, holdings, id) {
-      standing.push(id)
-    }
+    if is_standing(tree, holdings, id) { standing.push(id) }
   }
 
   standing
@@ -155,6 +154,15 @@ pub fn find_standing(tree: Tree, holdings: Holdings, ranked: [TechniqueId]) -> L
 
 // This looks at all of the technique's prerequisites, and not just those that some build lacks,
 // since sharing another's new step doesn't make it stand.
+fn is_standing(tree: Tree, holdings: Holdings, id: TechniqueId) -> Bool {
+  proved require tree.techniques.has(id)
+  claim never panics
+  claim result == stands(tree, holdings, id)
+
+  not holdings.for_sale.has(id)
+    and not Build.empty(tree).route_to(id).any(step => holdings.must_buy_but_for_gifts(tree, step))
+}
+
 pub fn needs_a_purchase(tree: Tree, holdings: Holdings, id: TechniqueId) -> Bool {
   proved require tree.techniques.has(id)
   claim never panics
@@ -266,13 +274,12 @@ pub spec fn is_lean(build: Build, goals: [TechniqueId]) -> Bool {
   }
 }
 
-// Whether the build has each goal that needs nothing bought, unless it's for sale or a school
-// clashes with it.
+// Whether the build has each goal that stands, unless a school clashes with it.
 pub spec fn has_all_standing(build: Build, holdings: Holdings, goals: [TechniqueId]) -> Bool {
   every other: Set<TechniqueId> {
     if build.tree.is_complete(other)
         and build.admits(other)
-        and (every id in other { not holdings.must_buy(build.tree, id) }) {
+        and (every id in other { not holdings.must_buy_but_for_gifts(build.tree, id) }) {
       every id in goals {
         build.techniques.has(id) or holdings.for_sale.has(id) or not other.has(id)
       }
@@ -318,9 +325,14 @@ pub spec fn shares_kept(other: Set<TechniqueId>, build: Build, goals: [Technique
   every id in goals { other.has(id) or not build.techniques.has(id) }
 }
 
-// Whether the technique needs nothing bought, and isn't for sale.
+// Whether the technique isn't for sale, and it and its prerequisites are all learned, skipped or
+// free.
 pub spec fn stands(tree: Tree, holdings: Holdings, goal: TechniqueId) -> Bool {
-  needs_nothing(tree, holdings, goal) and not holdings.for_sale.has(goal)
+  not holdings.for_sale.has(goal) and any ids: Set<TechniqueId> {
+    tree.is_complete(ids)
+      and ids.has(goal)
+      and every id in ids { not holdings.must_buy_but_for_gifts(tree, id) }
+  }
 }
 
 // Whether the technique and its prerequisites are all learned, skipped, gifts or free.

@@ -151,7 +151,9 @@ pub fn World.with_gifts(take self, seed: u64) -> World {
   world
 }
 
-pub fn World.without_gifts(self) -> World { World { ..self, after: Design { ..@after, gifts: [] } } }
+pub fn World.without_gifts(self) -> World {
+  World { ..self, after: Design { ..@after, gifts: [] } }
+}
 
 // Only the prices change, and the character has bought techniques whatever their prerequisites.
 pub fn World.repriced(seed: u64) -> World {

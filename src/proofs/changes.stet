@@ -18,18 +18,34 @@ spec fn Outcome.are_true(self, changes: [Change]) -> Bool {
     can_be_told(change, @update)
       and is_true(change, @update, @history, @build())
       and has_true_reason(change, @update, @history, @build(), @plan.unspent)
-      and reports_sale(change, @update.new_tree, @holdings)
+      and reports_sale(change, @update.new_tree, @holdings, @takes_offer)
   }
 }
 
-pub spec fn reports_sale(change: Change, tree: Tree, holdings: Holdings) -> Bool {
+pub spec fn reports_sale(
+  change: Change,
+  tree: Tree,
+  holdings: Holdings,
+  takes_offer: Bool,
+) -> Bool {
   :removed(removed) = change else return true
-  removed.reason is :excluded(_)
-    or (removed.reason is :sold) == is_sellable(tree, holdings, removed.technique)
+  is_right_kind(removed.reason, removed.technique, tree, holdings, takes_offer)
 }
 
-pub spec fn is_sellable(tree: Tree, holdings: Holdings, id: TechniqueId) -> Bool {
-  holdings.for_sale.has(id) and needs_nothing(tree, holdings, id)
+pub spec fn is_right_kind(
+  reason: Reason,
+  id: TechniqueId,
+  tree: Tree,
+  holdings: Holdings,
+  takes_offer: Bool,
+) -> Bool {
+  is_a_sale = takes_offer and holdings.for_sale.has(id)
+  match reason {
+    :excluded(_) => true
+    :unaffordable(_) => not needs_nothing(tree, holdings, id)
+    :sold => needs_nothing(tree, holdings, id) and is_a_sale
+    :given_up => needs_nothing(tree, holdings, id) and not is_a_sale
+  }
 }
 
 // These four are what each kind of change adds up to.
@@ -136,7 +152,7 @@ spec fn Outcome.buys(self, change: Change, id: TechniqueId) -> Bool {
     and change is :bought(step)
     and step.technique == id
     and @update.new_tree.techniques.get(id) is some(technique)
-    and if @holdings.waived.has(id) {
+    and if @holdings.waives(@update.new_tree, id) {
       step.cost.is_free()
     } else {
       identical(step.cost, technique.cost)

@@ -37,8 +37,8 @@ proof fn stands_the_same(
 
   prove every id: TechniqueId { conversion.has(id) == build.techniques.has(id) }
   prove every ids: Set<TechniqueId> {
-    if needs_nothing_bought(update, history, ids) {
-      every id in ids { not holdings.must_buy(update.new_tree, id) }
+    if needs_nothing_bought_or_given(update, history, ids) {
+      every id in ids { not holdings.must_buy_but_for_gifts(update.new_tree, id) }
     }
   }
 
@@ -182,7 +182,7 @@ proof fn follows_the_same(
   (tree, history) = (update.new_tree, character.history)
   charges_agree(update, history, holdings)
   prove every id: TechniqueId {
-    if needs_a_step(update, history, id) { not stands(tree, holdings, id) }
+    if stands(tree, holdings, id) { is_protected(update, character, id) }
   }
 
   prove every ids: Set<TechniqueId> {
@@ -278,10 +278,19 @@ proof fn sells_the_same(
   update: Update,
   character: Character,
   holdings: Holdings,
+  takes_offer: Bool,
 ) {
   require holdings.has_offer_of(update, character)
-  require every change in conversion.changes { reports_sale(change, update.new_tree, holdings) }
+  require every change in conversion.changes {
+    reports_sale(change, update.new_tree, holdings, takes_offer)
+  }
+
   claim conversion.sells_only_what_was_offered(update, character)
+  claim if takes_offer {
+    conversion.hides_no_sale(update, character)
+  } else {
+    conversion.sells_nothing()
+  }
 
   prove every ids: Set<TechniqueId> {
     needs_nothing_bought(update, character.history, ids)
@@ -308,8 +317,9 @@ spec fn Conversion.improves_on(
   update: Update,
   character: Character,
 ) -> Bool {
-  @is_made_from(usual, paid)
+  (@is_made_from(usual, paid) and @sells_nothing())
     or (not offers_nothing(update, character)
+      and @hides_no_sale(update, character)
       and is_better(@ids(), usual.techniques.keys(), update, character))
 }
 
@@ -318,12 +328,20 @@ proof fn improves_the_same(
   update: Update,
   character: Character,
   paid: Holdings,
-  planned: Build,
+  decision: Decision,
   usual: Build,
 ) {
+  spec planned = decision.plan.build
+
   require paid.agrees_with(update, character.history) and conversion.is_made_from(planned, paid)
-  require is_better_or_same(planned, usual, update, character)
-  require if offers_nothing(update, character) { identical(planned, usual) }
+  require if decision.takes_offer {
+    is_better(planned.techniques.keys(), usual.techniques.keys(), update, character)
+      and not offers_nothing(update, character)
+      and conversion.hides_no_sale(update, character)
+  } else {
+    identical(planned, usual) and conversion.sells_nothing()
+  }
+
   claim conversion.improves_on(usual, paid, update, character)
 
   counts_the_same(conversion, update, character, paid, planned)

@@ -67,7 +67,8 @@ spec fn lists_standing(
   goals: [TechniqueId],
 ) -> Bool {
   (every id in standing { goals.has(id) }) and every other: Set<TechniqueId> {
-    if tree.is_complete(other) and (every id in other { not holdings.must_buy(tree, id) }) {
+    if tree.is_complete(other)
+        and (every id in other { not holdings.must_buy_but_for_gifts(tree, id) }) {
       every id in goals {
         standing.has(id) or holdings.for_sale.has(id) or not other.has(id)
       }
@@ -231,6 +232,14 @@ pub spec fn buys_nothing(tree: Tree, holdings: Holdings, ids: Set<TechniqueId>) 
   every id in ids { not holdings.must_buy(tree, id) }
 }
 
+pub spec fn buys_nothing_without_gifts(
+  tree: Tree,
+  holdings: Holdings,
+  ids: Set<TechniqueId>,
+) -> Bool {
+  every id in ids { not holdings.must_buy_but_for_gifts(tree, id) }
+}
+
 // Whether each technique that the build has beyond `base` is needed for one of the goals.
 spec fn adds_only_routes(build: Build, base: Set<TechniqueId>, goals: [TechniqueId]) -> Bool {
   every id in build.techniques {
@@ -277,7 +286,8 @@ proof fn standing_within_are_kept(
   require build.tree.is_legal(all) and every id in goals { all.has(id) }
   require is_lean(build, goals) and has_all_standing(build, holdings, goals)
   claim every unbought: Set<TechniqueId> {
-    if build.tree.is_complete(unbought) and buys_nothing(build.tree, holdings, unbought) {
+    if build.tree.is_complete(unbought)
+        and buys_nothing_without_gifts(build.tree, holdings, unbought) {
       every id in goals {
         build.techniques.has(id) or holdings.for_sale.has(id) or not unbought.has(id)
       }
@@ -289,7 +299,7 @@ proof fn standing_within_are_kept(
     prove all.has_all(build.techniques)
     prove build.tree.is_complete(both)
     prove build.admits(both)
-    prove buys_nothing(build.tree, holdings, both)
+    prove buys_nothing_without_gifts(build.tree, holdings, both)
     prove every id in goals {
       build.techniques.has(id) or holdings.for_sale.has(id) or not both.has(id)
     }
