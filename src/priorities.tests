@@ -1,5 +1,6 @@
-import ./samples { adding_prerequisites, bought, design, player, technique, update }
+import ./samples { adding_prerequisites, bought, design, ids, player, price, technique, update }
 import ./character { Purchase }
+import ./conversion { convert }
 
 // The ids in the new build, in alphabetical order.
 fn kept(
@@ -179,4 +180,49 @@ test "if taking the cheapest first keeps the most, no other build is put in its 
   ])
   history = ["palm", "claw", "wing", "beak", "fang"].map(id => bought(id, 0)) + [bought("fist", 3)]
   expect kept(adding_prerequisites(after), history) == "coil fang fist hop palm wing"
+}
+
+// Ten Tiger techniques, Wing and Hiss. Snake now excludes Tiger, and Wing has a new step.
+fn wing_needs_a_point() -> Update {
+  others = [
+    technique("leap", 1, school: "crane"),
+    technique("wing", 2, "leap", "crane"),
+    technique("hiss", 0, school: "snake"),
+  ]
+  adding_prerequisites(design(forms(5, "") + others, ["snake tiger"]))
+}
+
+fn favoring_wing_then_tiger() -> Character {
+  history = bought_forms(5) + [bought("wing", 2), bought("hiss", 0)]
+  player(history, [:technique("wing"), :school("tiger")])
+}
+
+test "an unranked technique doesn't drive out a ranked school to pay for a favorite's step" {
+  conversion = convert(wing_needs_a_point(), favoring_wing_then_tiger())
+  expect conversion.build == bought_forms(5) and conversion.refund == price(2)
+  expect conversion.notice.lines() == [
+    "You lose WING. It needs LEAP, and your refunds fell short by 1 point. Refund: 2 points.",
+    "You lose HISS. Its school, SNAKE, can't be combined with TIGER, where you know F0. You paid nothing for it, so there's no refund.",
+    "In all, you get back 2 points.",
+  ]
+}
+
+test "savings or one sale pay for the favorite's step, and the ranked school stays" {
+  (character, wing) = (favoring_wing_then_tiger(), [bought("leap", 1), bought("wing", 2)])
+  saved = convert(wing_needs_a_point(), Character { ..character, savings: price(1) })
+  expect saved.build == bought_forms(5) + wing and saved.from_savings == price(1)
+
+  sold = convert(wing_needs_a_point(), Character { ..character, for_sale: ["f9"] })
+  expect sold.build == bought_forms(5)[..9] + wing and sold.refund == price(4)
+}
+
+test "a technique that's for sale may still drive out a school that it would rank with" {
+  character = Character {
+    ..favoring_wing_then_tiger(),
+    priorities: [:technique("wing")],
+    for_sale: ids(each("", "hiss")),
+  }
+
+  expect convert(wing_needs_a_point(), character).build
+    == [bought("leap", 1), bought("wing", 2), bought("hiss", 0)]
 }
