@@ -24,7 +24,7 @@ import ./plan {
 import ./price { Currency, Price }
 import ./priorities {
   Decision, best_plan, count_in_tier, is_better, is_trade_up, keeping_more_follows_priorities,
-  offers_nothing, outranks, part_counts_no_more, plan_with_offer, spends_by_priority,
+  may_beat, offers_nothing, outranks, part_counts_no_more, plan_with_offer, spends_by_priority,
 }
 import ./tree { TechniqueId, Tree, part_sums_to_no_more, prerequisites_are_in }
 import ./update { Update, route_is_compatible }
@@ -59,6 +59,7 @@ pub fn convert(update: Update, character: Character) -> Conversion {
   claim if succeeds { result.blames_no_gift(update, character.history) }
   claim if succeeds { result.gives_all_it_can(update, character.history) }
   claim if succeeds { result.keeps_what_stands(update, character) }
+  claim if succeeds { result.yields_to_no_lower_rank(update, character) }
   claim if succeeds { result.survives_repricing(update, character.history) }
   claim if succeeds { result.records_what_steps_cost() }
   claim if succeeds { result.keeps_all_it_can(update, character) }

@@ -73,6 +73,22 @@ pub spec fn Conversion.keeps_what_stands(self, update: Update, character: Charac
   }
 }
 
+// Such a technique is only lost to one that's kept, clashes with it and ranks at least as high.
+pub spec fn Conversion.yields_to_no_lower_rank(self, update: Update, character: Character) -> Bool {
+  every lost: TechniqueId {
+    if has_learned(update, character.history, lost)
+        and is_protected(update, character, lost)
+        and not @has(lost) {
+      any kept: TechniqueId {
+        @has(kept)
+          and has_learned(update, character.history, kept)
+          and update.new_tree.are_at_odds(lost, kept)
+          and may_beat(update, character, kept, lost)
+      }
+    }
+  }
+}
+
 // If no id or prerequisite changes, and the player's schools don't clash, they keep every technique
 // and pay for no step.
 pub spec fn Conversion.survives_repricing(self, update: Update, history: [Purchase]) -> Bool {

@@ -17,8 +17,17 @@ fn World.ranked(self) -> List<Text> {
   ranked
 }
 
-// Every build that is legal and paid for, and sells nothing that stands. One that keeps a higher
-// priority comes before one that doesn't.
+// Whether the build keeps a rival of the technique that would rank as high with nothing for sale.
+fn World.is_beaten(self, build: [Text], id: Text) -> Bool {
+  build.any(kept => {
+    @has_learned(kept)
+      and @has_clash(@with_prerequisites([kept, id]))
+      and @without_offer().tier(kept) <= @tier(id)
+  })
+}
+
+// Every build that is legal and paid for, and has all that stands and isn't beaten. One that keeps
+// a higher priority comes before one that doesn't.
 fn World.fair_builds(self, ranked: [Text]) -> List<List<Text>> {
   standing = ranked.filter(id => @stands(id))
   var builds = List<List<Text>>()
@@ -30,9 +39,7 @@ fn World.fair_builds(self, ranked: [Text]) -> List<List<Text>> {
 
     build = @with_prerequisites(goals)
     if @has_clash(build) or @refund(build) is none { continue }
-    if standing.all(id => build.has(id) or @has_clash(@with_prerequisites(build + [id]))) {
-      builds.push_unique(build)
-    }
+    if standing.all(id => build.has(id) or @is_beaten(build, id)) { builds.push_unique(build) }
   }
 
   builds
@@ -120,9 +127,8 @@ test "with both in play, the build is a fair one, however few priorities are sta
   stated: u8,
 ) {
   var world = World(seed)
-  fair_builds = world.fair_builds(world.ranked())
   world.character.priorities.truncate(stated % 8)
-  expect fair_builds.has(world.converted())
+  expect world.fair_builds(world.learned()).has(world.converted())
 }
 
 test "with both in play, the first 3,000 worlds get the best build" {
@@ -170,7 +176,7 @@ test "the first 1,000 worlds keep the most" {
 }
 
 // Drawn worlds seldom reach this case.
-test "worlds where a priority is paid for by letting a lower one push out a school" {
+test "worlds where a priority could be paid for by letting a lower one push out a school" {
   (seed, wishes) = each(
     (10_737, Wishes.one_technique),
     (34_102, :one_school),

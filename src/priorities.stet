@@ -321,6 +321,23 @@ pub spec fn outranks(
     }
 }
 
+// Whether no priority covers the loser before any covers the winner. That the winner is listed for
+// sale is ignored.
+pub spec fn may_beat(
+  update: Update,
+  character: Character,
+  winner: TechniqueId,
+  loser: TechniqueId,
+) -> Bool {
+  every at, priority in character.priorities {
+    if covers(priority, update, character.history, character.for_sale, loser) {
+      any other in 0..=at {
+        covers(character.priorities[other], update, character.history, [], winner)
+      }
+    }
+  }
+}
+
 // Whether the priority names a purchase that becomes `id`, or that purchase's old school. A
 // purchase that's listed for sale doesn't count.
 pub spec fn covers(
