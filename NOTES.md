@@ -15,7 +15,9 @@
 3. I'm never charged again for a technique that I keep, and if it now costs less than I paid, the
    difference goes into my refunds.
 4. A technique that I didn't put up for sale, and that would need nothing bought even without gifts,
-   stays unless its schools clash with my new build.
+   stays unless its schools clash with my new build. It's only lost to a technique that I keep,
+   counting the prerequisites of both, and that ranks at least as high. For this limit alone, the
+   kept one is ranked as if nothing were for sale.
 5. I lose a technique only if it clashes with my new build or my refunds and savings can't pay for
    it. My priorities decide which ones stay, with those for sale last, and among equals I keep as
    many as can be found.
@@ -32,7 +34,7 @@
     just the build that I'd get with none, and nothing is taken or sold.
 13. I pay nothing for a gift, and it never comes back to me as a refund.
 14. If the new tree lists no gifts, my result is exactly what it was before trees could list them,
-    unless the mapping is now refused for a stale entry.
+    unless the mapping is now refused for a stale entry, or rule 4's limit on ranks changes it.
 15. A gift that no kept technique needs is never blamed for my loss, and is never all that bars me
     from buying it back.
 16. Within the search's limit, gifts never give me a worse build, rank by rank, than the same tree
@@ -106,7 +108,8 @@
   priority needs. It's refunded in full.
 - A higher priority wins a clash between schools only if it can then be paid for. Otherwise the
   lower one stays, so that the player doesn't lose both.
-- A lower priority wins a clash if the loser's refund is needed to keep something higher than both.
+- The best build is chosen within rule 4's limit. So the loser of a clash may be picked for its
+  refund, to keep something higher, if the winner ranks as high or rule 4 doesn't protect the loser.
 - A technique is in doubt if it's in a clash, is for sale, or would need a step bought but for the
   gifts. If more than 8 techniques and their steps are in doubt, not every build is tried, since
   their number grows exponentially. The build may then fall short of the best, but never of the one

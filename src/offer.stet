@@ -64,7 +64,8 @@ fn build_on(take usual: Plan, update: Update, character: Character, holdings: Ho
   spec before = usual.build
   ranked = rank_around(usual, update, character, holdings)
   unsold = usual.build.techniques.difference(holdings.for_sale)
-  if plan_following(unsold, update.new_tree, holdings, ranked) is some(plan) {
+  ranks = find_ranks(update, character)
+  if plan_following(unsold, update.new_tree, holdings, ranked, ranks) is some(plan) {
     proof order_follows_priorities(plan.build, update, character, holdings, ranked)
     proof gains_or_confirms(plan.build, usual, update, character, holdings, ranked)
     if keeps_more(plan, usual, update, character) { return plan }

@@ -4,13 +4,14 @@ part proofs/plan
 import ./build { Build }
 import ./holdings { Holdings, total_of }
 import ./price { Currency, Price }
+import ./ranks as ranking { Ranks }
 import ./tree { TechniqueId, Tree, part_sums_to_no_more }
 
 // `unspent` is what's left of the budget after the build.
 pub data Plan { build: Build, unspent: Price }
 
 // `ranked` has the learned techniques, with the most wanted first.
-pub fn Plan.choose(tree: Tree, holdings: Holdings, ranked: [TechniqueId]) -> Plan {
+pub fn Plan.choose(tree: Tree, holdings: Holdings, ranked: [TechniqueId], ranks: Ranks) -> Plan {
   from tree
   proved require tree.has_all(ranked)
   claim never panics
@@ -18,7 +19,7 @@ pub fn Plan.choose(tree: Tree, holdings: Holdings, ranked: [TechniqueId]) -> Pla
   claim if can_coexist(tree, ranked) { spends_in_order(result.build, holdings, ranked) }
 
   standing = find_standing(tree, holdings, ranked)
-  var best = Plan.around([], tree, holdings, ranked, standing)
+  var best = Plan.around([], tree, holdings, ranked, ranks, standing)
     else panic("a learned technique is never charged more than was paid for it")
 
   // That plan favors the standing techniques. One that needs steps bought may still
@@ -35,11 +36,11 @@ pub fn Plan.choose(tree: Tree, holdings: Holdings, ranked: [TechniqueId]) -> Pla
     if not best.build.rules_out(id) { continue }
     proof clash_is_real(best.build, ranked, id)
     kept_above = ranked[..at].filter(other => best.keeps(other))
-    best = Plan.around(kept_above + [id], tree, holdings, ranked, standing) else continue
+    best = Plan.around(kept_above + [id], tree, holdings, ranked, ranks, standing) else continue
 
     // The losers' refunds may now pay for a higher priority in place of one that was kept above.
     winners.push(id)
-    respent = Plan.around(winners, tree, holdings, ranked, standing) else continue
+    respent = Plan.around(winners, tree, holdings, ranked, ranks, standing) else continue
     if respent.keeps_higher_than(best, ranked) { best = respent }
   }
 
@@ -53,6 +54,7 @@ pub fn Plan.following(
   tree: Tree,
   holdings: Holdings,
   ranked: [TechniqueId],
+  ranks: Ranks,
 ) -> Plan? {
   from tree
   proved require tree.has_all(ranked)
@@ -63,10 +65,10 @@ pub fn Plan.following(
   }
 
   standing = find_standing(tree, holdings, ranked)
-  in_order = try Plan.around([], tree, holdings, ranked, standing)
+  in_order = try Plan.around([], tree, holdings, ranked, ranks, standing)
   loser = ranked.first_where(id => in_order.build.rules_out(id)) else return in_order
   proof clash_is_real(in_order.build, ranked, loser)
-  Plan.around(ranked.filter(id => proposed.has(id)), tree, holdings, ranked, standing)
+  Plan.around(ranked.filter(id => proposed.has(id)), tree, holdings, ranked, ranks, standing)
 }
 
 // Adds the savings to a plan that was made without them, and then all else that fits.
@@ -92,12 +94,13 @@ pub fn Plan.keeps(self, id: TechniqueId) -> Bool { @build.techniques.has(id) }
 
 // The plan that has the `fixed` techniques, and all else that fits. It's none if they clash, or if
 // the budget can't cover them along with the standing techniques, since those are never sold to pay
-// for others.
+// for others. It's also none if it loses a standing technique to lower ranks alone.
 fn Plan.around(
   fixed: [TechniqueId],
   tree: Tree,
   holdings: Holdings,
   ranked: [TechniqueId],
+  ranks: Ranks,
   standing: [TechniqueId],
 ) -> Plan? {
   from tree
@@ -133,7 +136,21 @@ fn Plan.around(
   spec base = build
   buy_steps(edit build, edit unspent, holdings, ranked)
   proof base_is_what_stands(build, base, holdings, ranked, standing)
+
+  // With nothing fixed, a standing technique is only lost to an earlier one.
+  if not fixed.is_empty() and not keeps_or_beats_all(build, ranks, standing) { return none }
   Plan { build, unspent }
+}
+
+fn keeps_or_beats_all(build: Build, ranks: Ranks, standing: [TechniqueId]) -> Bool {
+  proved require build.tree.has_all(standing)
+  claim never panics
+
+  schools = build.tree.schools_needed
+  lost = standing.filter(id => not build.techniques.has(id))
+  lost.all(id => build.techniques.any(kept => {
+    ranks.allow(kept, id) and build.tree.find_clash(schools[id], schools[kept]) is not none
+  }))
 }
 
 // The techniques that aren't for sale, and would need nothing bought even if there were no gifts.

@@ -9,7 +9,10 @@ fn plan(after: Design, history: [Purchase]) -> (Text, Price) {
   retired = before.techniques.keys().filter(id => not after.techniques.has(id))
   change = update(before, after, retired.map(id => "{id}>").join(" "))
   holdings = Holdings.of(change, history)
-  chosen = Plan.choose(change.new_tree, holdings, holdings.learned.keys())
+  ranked = holdings.learned.keys()
+  tiers = Map.of_pairs(List.filled_by(ranked.size, at => (ranked[at], Int(at))))
+  chosen =
+    Plan.choose(change.new_tree, holdings, ranked, Ranks { tiers, tiers_with_no_sale: tiers })
   (chosen.build.techniques.keys().sorted().join(" "), chosen.unspent)
 }
 
@@ -105,7 +108,6 @@ test "a lower priority that shares a winner's new step needn't be kept for it to
   expect plan(after, history) == ("claw step", price(0))
 }
 
-// Finding such a trade is left to search.stet.
 test "a quick plan doesn't hand a clash to the lower priority to free the other's refund" {
   after = design(
     [

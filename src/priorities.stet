@@ -9,6 +9,7 @@ import ./plan {
   has_all_standing, is_larger_or_identical, is_lean, shares_kept, spends_in_order, stands,
 }
 import ./price { Amount }
+import ./ranks as ranking { Ranks }
 import ./search { find_better }
 import ./tree { SchoolId, TechniqueId, Tree }
 import ./update { Update }
@@ -35,19 +36,20 @@ pub fn best_plan(update: Update, character: Character, holdings: Holdings) -> Pl
   claim spends_by_priority(result.build, update, character, holdings)
 
   candidates = list_candidates(update, character, holdings)
+  ranks = find_ranks(update, character)
   by_school = candidates.sorted_by(each => (each.tier, each.school_rank, each.points))
-  main_style_first = plan_for(update.new_tree, holdings, by_school)
+  main_style_first = plan_for(update.new_tree, holdings, by_school, ranks)
   proof order_follows_priorities(main_style_first.build, update, character, holdings, by_school)
   if candidates.all(each => main_style_first.keeps(each.id)) { return main_style_first }
 
   by_price = candidates.sorted_by(each => (each.tier, each.points, each.school_rank))
-  cheapest_first = plan_for(update.new_tree, holdings, by_price)
+  cheapest_first = plan_for(update.new_tree, holdings, by_price, ranks)
   proof order_follows_priorities(cheapest_first.build, update, character, holdings, by_price)
   is_cheapest_better = keeps_more(cheapest_first, main_style_first, update, character)
   quick = if is_cheapest_better { cheapest_first } else { main_style_first }
 
   // Those orders look at one technique at a time, so they miss what several have in common.
-  improved(quick, update, character, holdings, by_school) else quick
+  improved(quick, update, character, holdings, by_school, ranks) else quick
 }
 
 // A plan that keeps more than the quick one, if the search finds one. That its proposal can be
@@ -58,6 +60,7 @@ fn improved(
   character: Character,
   holdings: Holdings,
   by_school: [Candidate],
+  ranks: Ranks,
 ) -> Plan? {
   from update
   proved require are_the_learned(by_school, holdings)
@@ -72,9 +75,9 @@ fn improved(
 
   ranked = by_school.map(each => each.id)
   tiers = by_school.chunks_by(each => each.tier).map(tier => tier.map(each => each.id))
-  proposed = try find_better(quick, update.new_tree, holdings, ranked, tiers)
+  proposed = try find_better(quick, update.new_tree, holdings, ranked, tiers, ranks)
   by_proposal = by_school.sorted_by(each => (each.tier, not proposed.has(each.id)))
-  plan = try plan_following(proposed, update.new_tree, holdings, by_proposal)
+  plan = try plan_following(proposed, update.new_tree, holdings, by_proposal, ranks)
   proof order_follows_priorities(plan.build, update, character, holdings, by_proposal)
   plan
 }
@@ -110,14 +113,14 @@ fn count_by_tier(plan: Plan, tiers: Map<TechniqueId, Int>, tier_count: Size) -> 
   counts
 }
 
-fn plan_for(tree: Tree, holdings: Holdings, ranked: [Candidate]) -> Plan {
+fn plan_for(tree: Tree, holdings: Holdings, ranked: [Candidate], ranks: Ranks) -> Plan {
   from tree
   proved require are_the_learned(ranked, holdings) and tree.has_all(holdings.learned.keys())
   claim never panics
   claim result.is_fair(tree, holdings, holdings.learned.keys())
   claim spends_as_ranked(result.build, holdings, ranked)
 
-  Plan.choose(tree, holdings, ranked.map(each => each.id))
+  Plan.choose(tree, holdings, ranked.map(each => each.id), ranks)
 }
 
 fn plan_following(
@@ -125,6 +128,7 @@ fn plan_following(
   tree: Tree,
   holdings: Holdings,
   ranked: [Candidate],
+  ranks: Ranks,
 ) -> Plan? {
   from tree
   proved require are_the_learned(ranked, holdings) and tree.has_all(holdings.learned.keys())
@@ -133,7 +137,7 @@ fn plan_following(
   claim if result is some(plan) { spends_as_ranked(plan.build, holdings, ranked) }
   claim result is not none or not can_coexist(tree, ranked.map(each => each.id))
 
-  Plan.following(proposed, tree, holdings, ranked.map(each => each.id))
+  Plan.following(proposed, tree, holdings, ranked.map(each => each.id), ranks)
 }
 
 // The candidates are in order of purchase, which a stable sort keeps as the last tie-breaker.
@@ -158,6 +162,16 @@ fn list_candidates(update: Update, character: Character, holdings: Holdings) -> 
 spec fn are_the_learned(candidates: [Candidate], holdings: Holdings) -> Bool {
   (every each in candidates { holdings.learned.has(each.id) }) and every id, _ in holdings.learned {
     any each in candidates { each.id == id }
+  }
+}
+
+fn find_ranks(update: Update, character: Character) -> Ranks {
+  proved require character.fits(update.old_tree)
+  claim never panics
+
+  Ranks {
+    tiers: find_tiers(update, character),
+    tiers_with_no_sale: find_tiers(update, character.without_offer()),
   }
 }
 

@@ -6,6 +6,7 @@ import ./build { Build }
 import ./holdings { Holdings }
 import ./plan { Plan, find_standing }
 import ./price { Price }
+import ./ranks as ranking { Ranks }
 import ./tree { SchoolId, TechniqueId, Tree }
 
 // Each decision can double the drafts, so only this many are carried along. That's all of them if
@@ -23,11 +24,11 @@ type Item {
 type Search {
   items: List<Item>,    // Each comes after its prerequisites.
   tiers: List<BitSet>,  // The learned techniques of each priority, starting with the highest.
-  learned: BitSet,
   standing: BitSet,
+  victors: List<BitSet>,  // For each item, the learned rivals that rank as high.
   to_beat: Losses,
 }
-  claim are_below(@standing, @items.size)
+  claim are_below(@standing, @victors.size)
   claim every item in @items { item.is_within(@items.size) }
 
 // How many techniques are lost in each tier. Lower is better, in the first tier that differs.
@@ -48,6 +49,7 @@ pub fn find_better(
   holdings: Holdings,
   ranked: [TechniqueId],
   tiers: [List<TechniqueId>],
+  ranks: Ranks,
 ) -> Set<TechniqueId>? {
   proved require tree.has_all(ranked)
   claim never panics
@@ -57,11 +59,13 @@ pub fn find_better(
   // What stands is paid for first, so that a draft that can't be paid for is dropped early.
   ids = with_prerequisites(tree, standing + ranked)
   tier_positions = tiers.map(tier => positions_in(ids, tier))
+  items = list_items(tree, holdings, ids.keys())
+  victors = list_victors(items, ids.keys(), ranks)
   search = Search {
-    items: list_items(tree, holdings, ids.keys()),
+    items,
     tiers: tier_positions,
-    learned: positions_in(ids, ranked),
     standing: positions_in(ids, standing),
+    victors,
     to_beat: count_losses(
       tier_positions,
       positions_in(ids, ranked.filter(id => not plan.keeps(id))),
@@ -156,6 +160,20 @@ fn find_rivals(
   rivals
 }
 
+fn list_victors(items: [Item], ids: [TechniqueId], ranks: Ranks) -> List<BitSet> {
+  proved require items.size == ids.size and every item in items { item.is_within(ids.size) }
+  claim never panics
+  claim result.size == ids.size
+
+  // `Ranks.allow` would look both tiers up again for every pair.
+  winning_tiers = ids.map(id => copy ranks.tiers_with_no_sale.get(id))
+  List.filled_by(ids.size, at => {
+    tier = ranks.tiers.get(ids[at]) else return BitSet()
+    rivals = items[at].rivals.iter()
+    BitSet.of(rivals.filter(rival => winning_tiers[rival] is some(own) and own <= tier))
+  })
+}
+
 fn positions_in(ids: Set<TechniqueId>, wanted: [TechniqueId]) -> BitSet {
   claim are_below(result, ids.size)
 
@@ -216,15 +234,13 @@ fn Search.give_up(self, draft: Draft, lost: BitSet) -> Draft? {
   Draft { given_up, losses, unspent: draft.unspent, shortfall }
 }
 
-// A standing technique may only be lost to a rival that the player keeps.
+// A standing technique may only be lost to a rival that the player keeps, and that ranks as high.
 fn Search.sells_what_stands(self, given_up: BitSet) -> Bool {
   claim never panics
 
   if not given_up.has_any(@standing) { return false }
-  var left = copy @learned
-  left.remove_all(given_up)
   for at in @standing.iter() {
-    if given_up.has(at) and not @items[at].rivals.has_any(left) { return true }
+    if given_up.has(at) and given_up.has_all(@victors[at]) { return true }
   }
 
   false
