@@ -1,5 +1,9 @@
 // A set of techniques that is legal in its tree at all times.
-import ./tree { SchoolId, TechniqueId, Tree }
+part proofs/build
+
+import ./tree {
+  SchoolId, TechniqueId, Tree, odds_are_mutual, peace_is_complete, rivals_are_at_odds,
+}
 
 pub type Build {
   pub readonly tree: read Tree,
@@ -116,12 +120,14 @@ pub spec fn Build.can_complete(self, route: Set<TechniqueId>) -> Bool {
 pub fn Build.rules_out(self, goal: TechniqueId) -> Bool {
   proved require @tree.techniques.has(goal)
   claim never panics
+  claim result == @tree.bars(@techniques, goal)
   claim if result {
     every ids: Set<TechniqueId> {
       not (@tree.is_complete(ids) and ids.has(goal) and @admits(ids))
     }
   }
 
+  proof bars_by_school(self, goal)
   for school in @tree.schools_needed[goal] {
     if not @schools.has(school) and rival_among(@tree, @schools, school) is not none { return true }
   }

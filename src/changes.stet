@@ -4,13 +4,13 @@ part proofs/changes
 
 import json { Json }
 import ./account {
-  are_some_of, can_be_given, can_be_told, cost_of_steps, has_true_reason, is_lacking, is_shortfall,
-  is_true, lists_every_gain, lists_every_loss, lists_removed, lists_retired, net_refund,
-  parts_bought, was_needed_to_pay,
+  are_some_of, blames_only, can_be_given, can_be_told, cost_of_steps, has_true_reason, is_lacking,
+  is_shortfall, is_true, lists_every_gain, lists_every_loss, lists_removed, lists_retired,
+  net_refund, parts_bought, was_needed_to_pay,
 }
-import ./build { Build }
+import ./build { Build, is_needed_for }
 import ./character { Purchase, is_history_in }
-import ./gifts { is_fair_with_gifts }
+import ./gifts { gifts_admit_route, is_fair_with_gifts }
 import ./holdings {
   Holdings, charges_agree, fair_charge, has_learned, learned_are_in_tree, paid_toward, total_paid,
 }
@@ -71,6 +71,7 @@ pub fn list_changes(
   }
 
   claim every change in result { reports_sale(change, update.new_tree, holdings, takes_offer) }
+  claim every change in result { blames_only(change, before_gifts.techniques) }
   claim lists_every_loss(result, update, history, build)
   claim lists_every_gain(result, update, history, build)
   claim every currency: Currency {
@@ -295,6 +296,7 @@ fn Outcome.describe_removed(self, id: TechniqueId) -> Change {
   claim can_be_told(result, @update)
   claim is_true(result, @update, @history, @build())
   claim has_true_reason(result, @update, @history, @build(), @plan.unspent)
+  claim blames_only(result, @before_gifts.techniques)
   claim reports_sale(result, @update.new_tree, @holdings, @takes_offer)
 
   proof parts_are_distinct(@update, @history, id)
@@ -308,12 +310,13 @@ fn Outcome.describe_removed(self, id: TechniqueId) -> Change {
 fn Outcome.reason_for_removing(self, id: TechniqueId, route: Set<TechniqueId>) -> Reason {
   proved require @holdings.learned.has(id) and route.has(id) and @plan.build.can_complete(route)
   proved require @update.new_tree.is_compatible(route)
+    and is_needed_for(@update.new_tree, id, route)
   claim never panics
   claim can_be_given(result, @update.new_tree)
   claim is_right_kind(result, id, @update.new_tree, @holdings, @takes_offer)
   claim match result {
     :excluded(why) => route.has(why.needed)
-      and @plan.keeps(why.rival)
+      and @before_gifts.techniques.has(why.rival)
       and @update.new_tree.are_rivals(why.needed, why.rival)
     :unaffordable(why) => is_shortfall(why.shortfall, @update, @history, route, @plan.unspent)
     :sold | :given_up => was_needed_to_pay(@update, @history, @build(), route, @plan.unspent)
@@ -326,6 +329,7 @@ fn Outcome.reason_for_removing(self, id: TechniqueId, route: Set<TechniqueId>) -
     return :excluded(Excluded { needed: clash.needed, rival: clash.rival, steps_cost })
   }
 
+  proof gifts_admit_route(@plan.build, @before_gifts, @holdings, id, route)
   proof route_is_over_budget(@plan, @holdings, id, route)
   if not needs_a_purchase(tree, @holdings, id) {
     return if @takes_offer and @holdings.for_sale.has(id) { :sold } else { :given_up }

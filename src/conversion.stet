@@ -10,15 +10,16 @@ import ./build { Build }
 import ./changes { Change, list_changes, reports_sale }
 import ./character { Character, Purchase, has_bought, is_history_in }
 import ./gifts {
-  adds_gifts_to, comes_free, has_all_givable, offer_changes_no_gift, stays_fair, with_gifts,
+  adds_gifts_to, comes_free, could_rejoin, has_all_givable, offer_changes_no_gift,
+  shuts_nothing_out, shuts_out, stays_fair, with_gifts,
 }
 import ./holdings {
   Holdings, charges_agree, fair_charge, has_learned, is_countable_with_savings, is_for_sale,
-  is_gift, is_waived, paid_toward, total_paid, was_required, was_skipped,
+  is_gift, is_waived, learned_are_in_tree, paid_toward, total_paid, was_required, was_skipped,
 }
 import ./notice { Savings, tells_all, write_notice }
 import ./plan {
-  Plan, buys_nothing, can_coexist, has_all_standing, is_lean, needs_nothing, stands,
+  Plan, a_goal_bars_it, buys_nothing, can_coexist, has_all_standing, is_lean, needs_nothing, stands,
   unbought_is_affordable,
 }
 import ./price { Currency, Price }
@@ -86,6 +87,7 @@ pub fn convert(update: Update, character: Character) -> Conversion {
   holdings = paid.with_offer(update, character)
   decision = plan_with_offer(update, character, paid, holdings)
   planned = decision.plan
+  proof learned_are_in_tree(update, character.history, paid)
   plan = Plan { build: with_gifts(planned.build, paid), unspent: copy planned.unspent }
   spec chosen = plan
   proof offer_changes_no_gift(plan.build, planned.build, paid, holdings)
@@ -106,6 +108,8 @@ pub fn convert(update: Update, character: Character) -> Conversion {
   proof follows_the_same(conversion, update, character, holdings, chosen.build)
   proof stands_the_same(conversion, update, character, holdings, chosen.build)
   proof keeps_the_same(conversion, update, character, holdings, planned)
+  proof bars_the_same(conversion, update, character.history, holdings, planned.build, chosen.build)
+  proof blames_the_same(conversion, update, character.history, holdings, planned.build)
   proof gives_the_same(conversion, update, character.history, holdings, planned.build, chosen.build)
   proof steps_cost_the_same(conversion, update, character.history)
   proof sells_the_same(conversion, update, character, holdings, decision.takes_offer)

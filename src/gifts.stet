@@ -2,7 +2,7 @@
 // never cost the player a technique.
 part proofs/gifts
 
-import ./build { Build }
+import ./build { Build, barred_goal_has_a_rival, is_needed_for, odds_pass_to_goal, rival_bars_goal }
 import ./holdings { Holdings }
 import ./plan { Plan, adds_only_for, has_all_affordable, has_all_standing, is_balanced, is_lean }
 import ./price { Currency }
@@ -14,7 +14,8 @@ pub fn with_gifts(take planned: Build, holdings: Holdings) -> Build {
   proved require planned.tree.has_all(holdings.learned.keys())
   claim never panics
   claim adds_gifts_to(result, old planned, holdings)
-  claim has_all_givable(result, holdings, result.tree.gifts.keys())
+  claim has_all_givable(result, old planned, holdings, result.tree.gifts.keys())
+  claim shuts_nothing_out(result, old planned, holdings)
 
   var build = planned
   tree = build.tree
@@ -22,12 +23,15 @@ pub fn with_gifts(take planned: Build, holdings: Holdings) -> Build {
   gifts = tree.gifts.keys()
   for at, gift in gifts {
     invariant adds_gifts_to(build, old planned, holdings)
-    invariant has_all_givable(build, holdings, gifts[..at])
+    invariant has_all_givable(build, old planned, holdings, gifts[..at])
+    invariant shuts_nothing_out(build, old planned, holdings)
 
     if build.techniques.has(gift) or build.rules_out(gift) { continue }
+    proof clash_shuts_out(left_open, old planned, holdings, gift)
     if tree.find_clash(left_open, tree.schools_needed[gift]) is not none { continue }
     route = build.route_to(gift)
     if route.all(id => comes_free(tree, holdings, id)) and build.find_clash(route) is none {
+      proof route_shuts_nothing_out(old planned, holdings, gift, route)
       build.add(route)
     }
   }
@@ -39,9 +43,13 @@ pub fn with_gifts(take planned: Build, holdings: Holdings) -> Build {
 fn schools_to_leave_open(planned: Build, holdings: Holdings) -> Set<SchoolId> {
   proved require planned.tree.has_all(holdings.learned.keys())
   claim never panics
+  claim are_left_open(result, planned, holdings.learned.keys())
 
   var schools = Set<SchoolId>()
-  for id, _ in holdings.learned {
+  for at in 0..holdings.learned.size {
+    invariant are_left_open(schools, planned, holdings.learned.keys()[..at])
+
+    id = holdings.learned.key_at(at)
     if planned.techniques.has(id) or planned.rules_out(id) { continue }
     schools.add_all(planned.tree.schools_needed[id])
   }
@@ -69,15 +77,41 @@ pub spec fn adds_gifts_to(build: Build, planned: Build, holdings: Holdings) -> B
     }
 }
 
-// Whether the build has each of the gifts that it could have, legally and for nothing.
-pub spec fn has_all_givable(build: Build, holdings: Holdings, gifts: [TechniqueId]) -> Bool {
+// Whether the plan lacks the technique, but has no clash with it.
+pub spec fn could_rejoin(planned: Build, id: TechniqueId) -> Bool {
+  not planned.techniques.has(id) and not planned.tree.bars(planned.techniques, id)
+}
+
+// Whether the technique clashes with a lost one that the player could otherwise buy back.
+pub spec fn shuts_out(planned: Build, holdings: Holdings, id: TechniqueId) -> Bool {
+  any lost: TechniqueId {
+    holdings.learned.has(lost)
+      and could_rejoin(planned, lost)
+      and planned.tree.are_at_odds(lost, id)
+  }
+}
+
+pub spec fn shuts_nothing_out(build: Build, planned: Build, holdings: Holdings) -> Bool {
+  every id in build.techniques { not shuts_out(planned, holdings, id) }
+}
+
+// Whether the build has each of the gifts that it could have, legally and for nothing, but for
+// those that would shut something out.
+pub spec fn has_all_givable(
+  build: Build,
+  planned: Build,
+  holdings: Holdings,
+  gifts: [TechniqueId],
+) -> Bool {
   every other: Set<TechniqueId> {
     if build.tree.is_legal(other)
         and other.has_all(build.techniques)
         and (every id in other {
           build.techniques.has(id) or comes_free(build.tree, holdings, id)
         }) {
-      every id in gifts { build.techniques.has(id) or not other.has(id) }
+      every id in gifts {
+        build.techniques.has(id) or not other.has(id) or shuts_out(planned, holdings, id)
+      }
     }
   }
 }

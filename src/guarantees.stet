@@ -157,12 +157,8 @@ pub spec fn Conversion.charges_for_no_gift(self, update: Update, history: [Purch
 // gift that none of those needs is never all that bars the player from buying it back.
 pub spec fn Conversion.gifts_bar_nothing(self, update: Update, history: [Purchase]) -> Bool {
   every lost: TechniqueId {
-    if has_learned(update, history, lost) and @bars(update.new_tree, lost) {
-      any kept: TechniqueId {
-        @has(kept)
-          and has_learned(update, history, kept)
-          and update.new_tree.are_at_odds(lost, kept)
-      }
+    if has_learned(update, history, lost) and not @has(lost) and @bars(update.new_tree, lost) {
+      @keeps_a_rival_of(lost, update, history)
     }
   }
 }
@@ -262,6 +258,7 @@ pub proof fn an_offer_never_hurts(update: Update, character: Character) {
   build = usual_build(update, character, paid)
   better_or_same_build(offered, usual, update, character, paid, build)
   if not offered.is_made_from(build, paid) { return }
+  prove usual.is_made_from(build, paid)
   same_build_costs_the_same(
     offered,
     usual,
@@ -345,6 +342,18 @@ pub spec fn Conversion.has_no_rival_of(self, tree: Tree, ids: Set<TechniqueId>) 
 // Whether the technique, or a prerequisite of it, clashes with the build.
 pub spec fn Conversion.bars(self, tree: Tree, id: TechniqueId) -> Bool {
   any purchase in @build { tree.are_at_odds(id, purchase.technique) }
+}
+
+// Whether the technique clashes with one that the player had learned, and keeps.
+pub spec fn Conversion.keeps_a_rival_of(
+  self,
+  id: TechniqueId,
+  update: Update,
+  history: [Purchase],
+) -> Bool {
+  any kept: TechniqueId {
+    @has(kept) and has_learned(update, history, kept) and update.new_tree.are_at_odds(id, kept)
+  }
 }
 
 // Whether the gift clashes with a lost technique that the build doesn't.

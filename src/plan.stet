@@ -5,7 +5,7 @@ import ./build { Build }
 import ./holdings { Holdings, total_of }
 import ./price { Currency, Price }
 import ./ranks as ranking { Ranks }
-import ./tree { TechniqueId, Tree, part_sums_to_no_more }
+import ./tree { TechniqueId, Tree, part_sums_to_no_more, peace_is_complete }
 
 // `unspent` is what's left of the budget after the build.
 pub data Plan { build: Build, unspent: Price }

@@ -137,7 +137,11 @@ fn plan_following(
   claim if result is some(plan) { spends_as_ranked(plan.build, holdings, ranked) }
   claim result is not none or not can_coexist(tree, ranked.map(each => each.id))
 
-  Plan.following(proposed, tree, holdings, ranked.map(each => each.id), ranks)
+  ids = ranked.map(each => each.id)
+  prove every id: TechniqueId { ids.has(id) == holdings.learned.keys().has(id) }
+  plan = try Plan.following(proposed, tree, holdings, ids, ranks)
+  proof fair_in_any_order(plan, holdings, ids, holdings.learned.keys())
+  plan
 }
 
 // The candidates are in order of purchase, which a stable sort keeps as the last tie-breaker.

@@ -358,6 +358,11 @@ pub spec fn Tree.are_at_odds(self, first: TechniqueId, second: TechniqueId) -> B
     }
 }
 
+// Whether the goal is at odds with any of these.
+pub spec fn Tree.bars(self, ids: Set<TechniqueId>, goal: TechniqueId) -> Bool {
+  any id in ids { @are_at_odds(goal, id) }
+}
+
 pub spec fn Tree.is_legal(self, ids: Set<TechniqueId>) -> Bool {
   @is_complete(ids) and @is_compatible(ids)
 }

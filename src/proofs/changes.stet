@@ -18,6 +18,7 @@ spec fn Outcome.are_true(self, changes: [Change]) -> Bool {
     can_be_told(change, @update)
       and is_true(change, @update, @history, @build())
       and has_true_reason(change, @update, @history, @build(), @plan.unspent)
+      and blames_only(change, @before_gifts.techniques)
       and reports_sale(change, @update.new_tree, @holdings, @takes_offer)
   }
 }

@@ -109,6 +109,56 @@ proof fn steps_cost_the_same(conversion: Conversion, update: Update, history: [P
   claim conversion.records_what_steps_cost()
 }
 
+proof fn bars_the_same(
+  conversion: Conversion,
+  update: Update,
+  history: [Purchase],
+  holdings: Holdings,
+  planned: Build,
+  build: Build,
+) {
+  spec tree = update.new_tree
+
+  require every id: TechniqueId { holdings.learned.has(id) == has_learned(update, history, id) }
+  require identical(planned.tree, tree) and is_lean(planned, holdings.learned.keys())
+  require adds_gifts_to(build, planned, holdings) and shuts_nothing_out(build, planned, holdings)
+  require lists_once(conversion.build, build.techniques)
+
+  claim conversion.gifts_bar_nothing(update, history)
+  claim every id: TechniqueId {
+    if shuts_out(planned, holdings, id) { conversion.would_be_shut_out_by(id, update, history) }
+  }
+
+  prove every id: TechniqueId { conversion.has(id) == build.techniques.has(id) }
+  prove every lost: TechniqueId {
+    if holdings.learned.has(lost) and could_rejoin(planned, lost) {
+      not conversion.has(lost) and not conversion.bars(tree, lost)
+    }
+  }
+
+  prove every lost: TechniqueId {
+    if tree.bars(planned.techniques, lost) { conversion.keeps_a_rival_of(lost, update, history) }
+  } by {
+    a_goal_bars_it(planned, holdings.learned.keys(), lost)
+  }
+}
+
+proof fn blames_the_same(
+  conversion: Conversion,
+  update: Update,
+  history: [Purchase],
+  holdings: Holdings,
+  planned: Build,
+) {
+  require every id: TechniqueId { holdings.learned.has(id) == has_learned(update, history, id) }
+  require identical(planned.tree, update.new_tree) and is_lean(planned, holdings.learned.keys())
+  require every id in planned.techniques { conversion.has(id) }
+  require every change in conversion.changes { blames_only(change, planned.techniques) }
+  claim conversion.blames_no_gift(update, history)
+
+  kept_need_the_plan(conversion, update, history, holdings, planned)
+}
+
 proof fn gives_the_same(
   conversion: Conversion,
   update: Update,
@@ -119,7 +169,11 @@ proof fn gives_the_same(
 ) {
   require holdings.agrees_with(update, history) and identical(build.tree, update.new_tree)
   require is_lean(planned, holdings.learned.keys()) and adds_gifts_to(build, planned, holdings)
-  require has_all_givable(build, holdings, build.tree.gifts.keys())
+  require has_all_givable(build, planned, holdings, build.tree.gifts.keys())
+  require every id: TechniqueId {
+    if shuts_out(planned, holdings, id) { conversion.would_be_shut_out_by(id, update, history) }
+  }
+
   require lists_once(conversion.build, build.techniques)
     and conversion.charges_fairly(update, history)
 
@@ -307,7 +361,9 @@ fn usual_build(update: Update, character: Character, paid: Holdings) -> Build {
 }
 
 spec fn Conversion.is_made_from(self, planned: Build, paid: Holdings) -> Bool {
-  with_gifts(planned, paid) returns _ and lists_once(@build, with_gifts(planned, paid).techniques)
+  planned.tree.has_all(paid.learned.keys())
+    and with_gifts(planned, paid) returns _
+    and lists_once(@build, with_gifts(planned, paid).techniques)
 }
 
 spec fn Conversion.improves_on(
@@ -367,6 +423,9 @@ proof fn counts_the_same(
     part_counts_no_more(ids, conversion.ids(), update, character, tier)
   }
 
+  build = with_gifts(planned, paid)
+  prove adds_gifts_to(build, planned, paid)
+  prove lists_once(conversion.build, build.techniques)
   prove conversion.ids().all_distinct(id => id)
   prove every id: TechniqueId {
     if paid.learned.has(id) { conversion.ids().has(id) == ids.has(id) }

@@ -29,6 +29,7 @@ proof fn same_build_costs_the_same(
 ) {
   require lists_once(one.build, build) and lists_once(other.build, build)
   require one.charges_fairly(update, history) and other.charges_fairly(update, history)
+  claim every id: TechniqueId { one.has(id) == other.has(id) }
   claim every currency: Currency {
     total_paid(one.build, currency) == total_paid(other.build, currency)
   } by {

@@ -320,3 +320,14 @@ pub proof fn fair_in_any_order(
 pub spec fn is_larger_or_identical(build: Build, before: Build) -> Bool {
   identical(build, before) or any id in build.techniques { not before.techniques.has(id) }
 }
+
+// In a lean build, whatever is barred by a step is at odds with a goal that needs that step.
+pub proof fn a_goal_bars_it(build: Build, goals: [TechniqueId], barred: TechniqueId) {
+  require is_lean(build, goals) and build.tree.bars(build.techniques, barred)
+  claim any goal in goals {
+    build.techniques.has(goal) and build.tree.are_at_odds(barred, goal)
+  }
+
+  peace_is_complete(build.tree, barred)
+  prove not build.tree.at_peace_with(barred).has_all(build.techniques)
+}

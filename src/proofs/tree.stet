@@ -52,3 +52,54 @@ pub proof fn prerequisites_are_in(tree: Tree) {
     }
   }
 }
+
+// What's at odds with a prerequisite is at odds with the technique that requires it.
+pub proof fn odds_pass_to_dependents(tree: Tree, other: TechniqueId) {
+  claim every id, technique in tree.techniques {
+    every step in technique.requires {
+      if tree.are_at_odds(other, step) { tree.are_at_odds(other, id) }
+    }
+  }
+
+  prove every id, technique in tree.techniques {
+    every step in technique.requires {
+      has_schools_of(tree.schools_needed[id], tree.schools_needed, step)
+    }
+  }
+}
+
+// The techniques that aren't at odds with `other`, which include all of their prerequisites.
+pub spec fn Tree.at_peace_with(self, other: TechniqueId) -> Set<TechniqueId> {
+  opaque
+
+  claim every id: TechniqueId {
+    result.has(id) == (@techniques.has(id) and not @are_at_odds(other, id))
+  }
+
+  @ids_where(id => @techniques.has(id) and not @are_at_odds(other, id))
+}
+
+pub proof fn peace_is_complete(tree: Tree, other: TechniqueId) {
+  claim tree.is_complete(tree.at_peace_with(other))
+
+  odds_pass_to_dependents(tree, other)
+  prerequisites_are_in(tree)
+}
+
+pub proof fn odds_are_mutual(tree: Tree) {
+  claim every first: TechniqueId {
+    every second: TechniqueId {
+      if tree.are_at_odds(first, second) { tree.are_at_odds(second, first) }
+    }
+  }
+}
+
+pub proof fn rivals_are_at_odds(tree: Tree) {
+  claim every first: TechniqueId {
+    every second: TechniqueId {
+      if tree.are_rivals(first, second) {
+        tree.are_at_odds(first, second) and tree.are_at_odds(second, first)
+      }
+    }
+  }
+}
