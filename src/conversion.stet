@@ -25,7 +25,8 @@ import ./plan {
 import ./price { Currency, Price }
 import ./priorities {
   Decision, best_plan, count_in_tier, is_better, is_trade_up, keeping_more_follows_priorities,
-  may_beat, offers_nothing, outranks, part_counts_no_more, plan_with_offer, spends_by_priority,
+  keeping_more_yields_no_more, may_beat, offers_nothing, outranks, part_counts_no_more,
+  plan_with_offer, spends_by_priority, yields_by_priority,
 }
 import ./tree { TechniqueId, Tree, part_sums_to_no_more, prerequisites_are_in }
 import ./update { Update, route_is_compatible }
@@ -93,6 +94,7 @@ pub fn convert(update: Update, character: Character) -> Conversion {
   proof offer_changes_no_gift(plan.build, planned.build, paid, holdings)
   proof stays_fair(plan, planned, update.new_tree, holdings)
   proof keeping_more_follows_priorities(plan.build, planned.build, update, character, holdings)
+  proof keeping_more_yields_no_more(plan.build, planned.build, update, character, holdings)
   build = new_history(plan.build, holdings)
   changes =
     list_changes(update, character.history, holdings, plan, planned.build, decision.takes_offer)
@@ -106,6 +108,7 @@ pub fn convert(update: Update, character: Character) -> Conversion {
   proof is_legal_too(conversion, chosen.build)
   proof lists_the_same(conversion, update, character, chosen.build.techniques, chosen.unspent)
   proof follows_the_same(conversion, update, character, holdings, chosen.build)
+  proof yields_the_same(conversion, update, character, holdings, chosen.build)
   proof stands_the_same(conversion, update, character, holdings, chosen.build)
   proof keeps_the_same(conversion, update, character, holdings, planned)
   proof bars_the_same(conversion, update, character.history, holdings, planned.build, chosen.build)

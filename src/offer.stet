@@ -17,6 +17,7 @@ pub fn plan_with_offer(
   claim never panics
   claim result.plan.is_fair(update.new_tree, holdings, holdings.learned.keys())
   claim spends_by_priority(result.plan.build, update, character, holdings)
+  claim yields_by_priority(result.plan.build, update, character, holdings)
   claim if result.takes_offer {
     is_better(result.plan.build.techniques.keys(), usual_build.techniques.keys(), update, character)
   } else {
@@ -27,6 +28,7 @@ pub fn plan_with_offer(
 
   plain = character.without_offer()
   usual = best_plan(update, plain, paid)
+  proof offer_allows_usual(usual.build, update, character, plain, paid, holdings)
   if not makes_an_offer(update, character) {
     proof empty_offer_changes_nothing(usual, update, character, plain, paid, holdings)
     return Decision { plan: usual, takes_offer: false }
@@ -38,6 +40,7 @@ pub fn plan_with_offer(
   if learned.all(id => usual.keeps(id)) {
     spec before = usual.build
     whole = usual.with_savings(holdings, learned)
+    proof keeping_more_yields_no_more(whole.build, before, update, character, holdings)
     proof nothing_is_left_to_gain(whole.build, before, update, character, holdings)
     return Decision { plan: whole, takes_offer: false }
   }
@@ -56,17 +59,21 @@ pub fn plan_with_offer(
 fn build_on(take usual: Plan, update: Update, character: Character, holdings: Holdings) -> Plan {
   proved require character.fits(update.old_tree) and holdings.agrees_with(update, character.history)
   proved require awaits_offer(usual, update.new_tree, holdings)
+  proved require yields_by_priority(usual.build, update, character, holdings)
   claim never panics
   claim result.is_fair(update.new_tree, holdings, holdings.learned.keys())
   claim spends_by_priority(result.build, update, character, holdings)
+  claim yields_by_priority(result.build, update, character, holdings)
   claim is_better_or_same(result.build, old usual.build, update, character)
 
   spec before = usual.build
   ranked = rank_around(usual, update, character, holdings)
   unsold = usual.build.techniques.difference(holdings.for_sale)
   ranks = find_ranks(update, character)
+  proof order_is_allowed(ranked, ranks, update, character, holdings)
   if plan_following(unsold, update.new_tree, holdings, ranked, ranks) is some(plan) {
     proof order_follows_priorities(plan.build, update, character, holdings, ranked)
+    proof ranks_follow_priorities(plan.build, ranks, update, character, holdings)
     proof gains_or_confirms(plan.build, usual, update, character, holdings, ranked)
     if keeps_more(plan, usual, update, character) { return plan }
   }
@@ -78,6 +85,7 @@ fn build_on(take usual: Plan, update: Update, character: Character, holdings: Ho
   topped_up = usual.with_savings(holdings, ids)
   proof fair_in_any_order(topped_up, holdings, ids, holdings.learned.keys())
   proof keeping_more_follows_priorities(topped_up.build, before, update, character, holdings)
+  proof keeping_more_yields_no_more(topped_up.build, before, update, character, holdings)
   proof adding_is_no_worse(topped_up.build, before, update, character, holdings, ranked)
   topped_up
 }

@@ -1,11 +1,12 @@
 // Chooses the new build, and spends the refunds on the steps that it needs.
 part proofs/plan
 
-import ./build { Build }
+import ./build { Build, is_needed_for, rival_bars_goal }
 import ./holdings { Holdings, total_of }
 import ./price { Currency, Price }
 import ./ranks as ranking { Ranks }
 import ./tree { TechniqueId, Tree, part_sums_to_no_more, peace_is_complete }
+import ./update { is_learnable, route_is_compatible }
 
 // `unspent` is what's left of the budget after the build.
 pub data Plan { build: Build, unspent: Price }
@@ -13,9 +14,10 @@ pub data Plan { build: Build, unspent: Price }
 // `ranked` has the learned techniques, with the most wanted first.
 pub fn Plan.choose(tree: Tree, holdings: Holdings, ranked: [TechniqueId], ranks: Ranks) -> Plan {
   from tree
-  proved require tree.has_all(ranked)
+  proved require tree.has_all(ranked) and is_learnable(tree) and ranks.allow_order(ranked)
   claim never panics
   claim result.is_fair(tree, holdings, ranked)
+  claim respects_ranks(result.build, holdings, ranked, ranks)
   claim if can_coexist(tree, ranked) { spends_in_order(result.build, holdings, ranked) }
 
   standing = find_standing(tree, holdings, ranked)
@@ -29,6 +31,7 @@ pub fn Plan.choose(tree: Tree, holdings: Holdings, ranked: [TechniqueId], ranks:
   for at, id in ranked {
     // The search only picks among plans that are each fair, so it can change without a new proof.
     invariant best.is_fair(tree, holdings, ranked)
+    invariant respects_ranks(best.build, holdings, ranked, ranks)
 
     // With no clash, nothing is ruled out, so the first plan is the answer.
     invariant if can_coexist(tree, ranked) { spends_in_order(best.build, holdings, ranked) }
@@ -57,9 +60,10 @@ pub fn Plan.following(
   ranks: Ranks,
 ) -> Plan? {
   from tree
-  proved require tree.has_all(ranked)
+  proved require tree.has_all(ranked) and is_learnable(tree) and ranks.allow_order(ranked)
   claim never panics
   claim if result is some(plan) { plan.is_fair(tree, holdings, ranked) }
+  claim if result is some(plan) { respects_ranks(plan.build, holdings, ranked, ranks) }
   claim if can_coexist(tree, ranked) {
     result is some(plan) and spends_in_order(plan.build, holdings, ranked)
   }
@@ -107,9 +111,11 @@ fn Plan.around(
   proved require tree.has_all(ranked) and every id in fixed { ranked.has(id) }
   proved require lists_standing(standing, tree, holdings, ranked)
   proved require every id in standing { stands(tree, holdings, id) }
+  proved require is_learnable(tree) and ranks.allow_order(standing)
   claim never panics
   claim if fixed.is_empty() { result is not none }
   claim if result is some(plan) { plan.is_fair(tree, holdings, ranked) }
+  claim if result is some(plan) { respects_ranks(plan.build, holdings, ranked, ranks) }
   claim if result is some(plan) and fixed.is_empty() {
     spends_in_order(plan.build, holdings, ranked)
   }
@@ -139,18 +145,31 @@ fn Plan.around(
 
   // With nothing fixed, a standing technique is only lost to an earlier one.
   if not fixed.is_empty() and not keeps_or_beats_all(build, ranks, standing) { return none }
+  proof standing_is_respected(build, base, holdings, ranked, ranks, standing)
   Plan { build, unspent }
 }
 
 fn keeps_or_beats_all(build: Build, ranks: Ranks, standing: [TechniqueId]) -> Bool {
   proved require build.tree.has_all(standing)
   claim never panics
+  claim if result { are_kept_or_beaten(standing, build, ranks) }
+
+  standing.all(id => build.techniques.has(id) or beats(build, ranks, id))
+}
+
+fn beats(build: Build, ranks: Ranks, id: TechniqueId) -> Bool {
+  proved require build.tree.techniques.has(id)
+  claim never panics
+  claim if result { is_beaten(id, build, ranks) }
 
   schools = build.tree.schools_needed
-  lost = standing.filter(id => not build.techniques.has(id))
-  lost.all(id => build.techniques.any(kept => {
-    ranks.allow(kept, id) and build.tree.find_clash(schools[id], schools[kept]) is not none
-  }))
+  for kept in build.techniques {
+    if ranks.allow(kept, id) and build.tree.find_clash(schools[id], schools[kept]) is not none {
+      return true
+    }
+  }
+
+  false
 }
 
 // The techniques that aren't for sale, and would need nothing bought even if there were no gifts.
@@ -160,9 +179,13 @@ pub fn find_standing(tree: Tree, holdings: Holdings, ranked: [TechniqueId]) -> L
   claim never panics
   claim lists_standing(result, tree, holdings, ranked)
   claim every id in result { stands(tree, holdings, id) }
+  claim every ranks: Ranks { ranks.allow_order(result) or not ranks.allow_order(ranked) }
 
   var standing = List<TechniqueId>()
-  for id in ranked {
+  for at, id in ranked {
+    invariant every done in standing { ranked[..at].has(done) }
+    invariant every ranks: Ranks { ranks.allow_order(standing) or not ranks.allow_order(ranked) }
+
     if is_standing(tree, holdings, id) { standing.push(id) }
   }
 
@@ -190,7 +213,7 @@ pub fn needs_a_purchase(tree: Tree, holdings: Holdings, id: TechniqueId) -> Bool
 
 // Adds each standing technique, unless its schools clash with the build.
 fn keep_standing(edit build: Build, standing: [TechniqueId]) {
-  proved require build.tree.has_all(standing)
+  proved require build.tree.has_all(standing) and is_learnable(build.tree)
   claim never panics
   claim identical(build.tree, (old build).tree)
   claim every goals: List<TechniqueId> {
@@ -202,6 +225,9 @@ fn keep_standing(edit build: Build, standing: [TechniqueId]) {
   claim has_all_admitted(build, standing)
   claim adds_only_routes(build, (old build).techniques, standing)
   claim if (old build).techniques.is_empty() { is_lean(build, standing) }
+  claim if (old build).techniques.is_empty() {
+    every turn in 0..standing.size { yields_only_to_earlier(build, standing, turn) }
+  }
 
   for at, id in standing {
     invariant identical(build.tree, (old build).tree)
@@ -213,11 +239,16 @@ fn keep_standing(edit build: Build, standing: [TechniqueId]) {
 
     invariant has_all_admitted(build, standing[..at])
     invariant adds_only_routes(build, (old build).techniques, standing)
-    invariant if (old build).techniques.is_empty() { is_lean(build, standing) }
+    invariant if (old build).techniques.is_empty() { is_lean(build, standing[..at]) }
+    invariant if (old build).techniques.is_empty() {
+      every turn in 0..at { yields_only_to_earlier(build, standing, turn) }
+    }
 
+    proof barred_by_an_earlier(build, standing, at)
     if build.techniques.has(id) or build.rules_out(id) { continue }
     route = build.route_to(id)
-    if build.find_clash(route) is none { build.add(route) }
+    proof unbarred_is_admitted(build, id, route)
+    build.add(route)
   }
 }
 
@@ -302,6 +333,22 @@ pub spec fn has_all_standing(build: Build, holdings: Holdings, goals: [Technique
       }
     }
   }
+}
+
+// Whether each goal that stands is kept, or lost to a kept technique that ranks as high.
+pub spec fn respects_ranks(
+  build: Build,
+  holdings: Holdings,
+  goals: [TechniqueId],
+  ranks: Ranks,
+) -> Bool {
+  every id in goals {
+    build.techniques.has(id) or not stands(build.tree, holdings, id) or is_beaten(id, build, ranks)
+  }
+}
+
+pub spec fn is_beaten(id: TechniqueId, build: Build, ranks: Ranks) -> Bool {
+  any kept in build.techniques { ranks.allow(kept, id) and build.tree.are_at_odds(id, kept) }
 }
 
 // Whether no goal could be added: each larger legal build that has another one is over the budget.

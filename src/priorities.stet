@@ -6,13 +6,14 @@ import ./character { Character, Priority, Purchase }
 import ./holdings { Holdings, has_learned, is_for_sale, learned_are_in_tree, total_of }
 import ./plan {
   Plan, all_standing_are_kept, can_coexist, coexist_in_any_order, fair_in_any_order,
-  has_all_standing, is_larger_or_identical, is_lean, shares_kept, spends_in_order, stands,
+  has_all_standing, is_larger_or_identical, is_lean, respects_ranks, shares_kept, spends_in_order,
+  stands,
 }
 import ./price { Amount }
 import ./ranks as ranking { Ranks }
 import ./search { find_better }
 import ./tree { SchoolId, TechniqueId, Tree }
-import ./update { Update }
+import ./update { Update, is_learnable }
 
 // A learned technique, with what decides its place. In each number, lower is better.
 type Candidate {
@@ -34,17 +35,22 @@ pub fn best_plan(update: Update, character: Character, holdings: Holdings) -> Pl
   claim never panics
   claim result.is_fair(update.new_tree, holdings, holdings.learned.keys())
   claim spends_by_priority(result.build, update, character, holdings)
+  claim yields_by_priority(result.build, update, character, holdings)
 
   candidates = list_candidates(update, character, holdings)
   ranks = find_ranks(update, character)
   by_school = candidates.sorted_by(each => (each.tier, each.school_rank, each.points))
+  proof order_is_allowed(by_school, ranks, update, character, holdings)
   main_style_first = plan_for(update.new_tree, holdings, by_school, ranks)
   proof order_follows_priorities(main_style_first.build, update, character, holdings, by_school)
+  proof ranks_follow_priorities(main_style_first.build, ranks, update, character, holdings)
   if candidates.all(each => main_style_first.keeps(each.id)) { return main_style_first }
 
   by_price = candidates.sorted_by(each => (each.tier, each.points, each.school_rank))
+  proof order_is_allowed(by_price, ranks, update, character, holdings)
   cheapest_first = plan_for(update.new_tree, holdings, by_price, ranks)
   proof order_follows_priorities(cheapest_first.build, update, character, holdings, by_price)
+  proof ranks_follow_priorities(cheapest_first.build, ranks, update, character, holdings)
   is_cheapest_better = keeps_more(cheapest_first, main_style_first, update, character)
   quick = if is_cheapest_better { cheapest_first } else { main_style_first }
 
@@ -66,19 +72,24 @@ fn improved(
   proved require are_the_learned(by_school, holdings)
     and have_their_tiers(by_school, update, character)
   proved require update.new_tree.has_all(holdings.learned.keys())
+  proved require holdings.agrees_with(update, character.history)
+    and are_ranks_of(ranks, update, character)
   claim never panics
   claim if result is some(plan) {
     plan.is_fair(update.new_tree, holdings, holdings.learned.keys())
   }
 
   claim if result is some(plan) { spends_by_priority(plan.build, update, character, holdings) }
+  claim if result is some(plan) { yields_by_priority(plan.build, update, character, holdings) }
 
   ranked = by_school.map(each => each.id)
   tiers = by_school.chunks_by(each => each.tier).map(tier => tier.map(each => each.id))
   proposed = try find_better(quick, update.new_tree, holdings, ranked, tiers, ranks)
   by_proposal = by_school.sorted_by(each => (each.tier, not proposed.has(each.id)))
+  proof order_is_allowed(by_proposal, ranks, update, character, holdings)
   plan = try plan_following(proposed, update.new_tree, holdings, by_proposal, ranks)
   proof order_follows_priorities(plan.build, update, character, holdings, by_proposal)
+  proof ranks_follow_priorities(plan.build, ranks, update, character, holdings)
   plan
 }
 
@@ -116,8 +127,10 @@ fn count_by_tier(plan: Plan, tiers: Map<TechniqueId, Int>, tier_count: Size) -> 
 fn plan_for(tree: Tree, holdings: Holdings, ranked: [Candidate], ranks: Ranks) -> Plan {
   from tree
   proved require are_the_learned(ranked, holdings) and tree.has_all(holdings.learned.keys())
+  proved require is_learnable(tree) and ranks.allow_order(ranked.map(each => each.id))
   claim never panics
   claim result.is_fair(tree, holdings, holdings.learned.keys())
+  claim respects_ranks(result.build, holdings, holdings.learned.keys(), ranks)
   claim spends_as_ranked(result.build, holdings, ranked)
 
   Plan.choose(tree, holdings, ranked.map(each => each.id), ranks)
@@ -132,8 +145,13 @@ fn plan_following(
 ) -> Plan? {
   from tree
   proved require are_the_learned(ranked, holdings) and tree.has_all(holdings.learned.keys())
+  proved require is_learnable(tree) and ranks.allow_order(ranked.map(each => each.id))
   claim never panics
   claim if result is some(plan) { plan.is_fair(tree, holdings, holdings.learned.keys()) }
+  claim if result is some(plan) {
+    respects_ranks(plan.build, holdings, holdings.learned.keys(), ranks)
+  }
+
   claim if result is some(plan) { spends_as_ranked(plan.build, holdings, ranked) }
   claim result is not none or not can_coexist(tree, ranked.map(each => each.id))
 
@@ -172,11 +190,16 @@ spec fn are_the_learned(candidates: [Candidate], holdings: Holdings) -> Bool {
 fn find_ranks(update: Update, character: Character) -> Ranks {
   proved require character.fits(update.old_tree)
   claim never panics
+  claim are_ranks_of(result, update, character)
 
-  Ranks {
+  plain = character.without_offer()
+  ranks = Ranks {
     tiers: find_tiers(update, character),
-    tiers_with_no_sale: find_tiers(update, character.without_offer()),
+    tiers_with_no_sale: find_tiers(update, plain),
   }
+
+  proof tiers_make_ranks(ranks, update, character, plain)
+  ranks
 }
 
 // A merged technique gets the best tier of its learned parts, so one unlisted part keeps it off
@@ -391,6 +414,26 @@ pub spec fn spends_by_priority(
     every wanted in other {
       if is_trade_up(other, wanted, build, update, character, holdings) {
         build.techniques.has(wanted)
+      }
+    }
+  }
+}
+
+// Whether each standing technique that's lost is at odds with a kept one that may beat it.
+pub spec fn yields_by_priority(
+  build: Build,
+  update: Update,
+  character: Character,
+  holdings: Holdings,
+) -> Bool {
+  every lost: TechniqueId {
+    if holdings.learned.has(lost)
+        and stands(build.tree, holdings, lost)
+        and not build.techniques.has(lost) {
+      any kept in build.techniques {
+        has_learned(update, character.history, kept)
+          and build.tree.are_at_odds(lost, kept)
+          and may_beat(update, character, kept, lost)
       }
     }
   }

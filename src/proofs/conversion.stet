@@ -244,6 +244,24 @@ proof fn follows_the_same(
   }
 }
 
+proof fn yields_the_same(
+  conversion: Conversion,
+  update: Update,
+  character: Character,
+  holdings: Holdings,
+  build: Build,
+) {
+  require holdings.has_offer_of(update, character) and identical(build.tree, update.new_tree)
+  require lists_once(conversion.build, build.techniques)
+  require yields_by_priority(build, update, character, holdings)
+  claim conversion.yields_to_no_lower_rank(update, character)
+
+  prove every id: TechniqueId { conversion.has(id) == build.techniques.has(id) }
+  prove every id: TechniqueId {
+    if is_protected(update, character, id) { stands(update.new_tree, holdings, id) }
+  }
+}
+
 // With the same prerequisites as before, all that the history needs was either bought or skipped.
 proof fn repricing_needs_no_step(
   conversion: Conversion,

@@ -250,3 +250,27 @@ pub proof fn keeping_more_follows_priorities(
     spends_by_priority(build, update, character, holdings)
   }
 }
+
+// An offer can only lower a loser's rank, and a winner's is taken without it.
+proof fn offer_allows_usual(
+  usual: Build,
+  update: Update,
+  character: Character,
+  plain: Character,
+  paid: Holdings,
+  holdings: Holdings,
+) {
+  require holdings.adds_offer_to(paid) and character.is_the_same_but_for_offer(plain)
+  require yields_by_priority(usual, update, plain, paid)
+  claim yields_by_priority(usual, update, character, holdings)
+
+  prove every id: TechniqueId {
+    if stands(usual.tree, holdings, id) { stands(usual.tree, paid, id) }
+  }
+
+  prove every winner: TechniqueId {
+    every loser: TechniqueId {
+      if may_beat(update, plain, winner, loser) { may_beat(update, character, winner, loser) }
+    }
+  }
+}

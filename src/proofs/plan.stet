@@ -331,3 +331,57 @@ pub proof fn a_goal_bars_it(build: Build, goals: [TechniqueId], barred: Techniqu
   peace_is_complete(build.tree, barred)
   prove not build.tree.at_peace_with(barred).has_all(build.techniques)
 }
+
+proof fn unbarred_is_admitted(build: Build, goal: TechniqueId, route: Set<TechniqueId>) {
+  require is_learnable(build.tree) and build.tree.techniques.has(goal)
+  require is_needed_for(build.tree, goal, route) and not build.tree.bars(build.techniques, goal)
+  claim build.admits(route)
+
+  route_is_compatible(build.tree, goal, route)
+  rival_bars_goal(build, goal, route)
+}
+
+// Whether the goal at `turn` is kept, or at odds with an earlier one that is.
+spec fn yields_only_to_earlier(build: Build, goals: [TechniqueId], turn: Int) -> Bool {
+  0 <= turn < goals.size
+    and (build.techniques.has(goals[turn]) or any at in 0..turn {
+      build.techniques.has(goals[at]) and build.tree.are_at_odds(goals[turn], goals[at])
+    })
+}
+
+proof fn barred_by_an_earlier(build: Build, goals: [TechniqueId], turn: Int) {
+  require 0 <= turn < goals.size
+  claim if is_lean(build, goals[..turn]) and build.tree.bars(build.techniques, goals[turn]) {
+    yields_only_to_earlier(build, goals, turn)
+  } by {
+    a_goal_bars_it(build, goals[..turn], goals[turn])
+  }
+}
+
+spec fn are_kept_or_beaten(ids: [TechniqueId], build: Build, ranks: Ranks) -> Bool {
+  every id in ids { build.techniques.has(id) or is_beaten(id, build, ranks) }
+}
+
+proof fn standing_is_respected(
+  build: Build,
+  base: Build,
+  holdings: Holdings,
+  goals: [TechniqueId],
+  ranks: Ranks,
+  standing: [TechniqueId],
+) {
+  require identical(build.tree, base.tree) and build.techniques.has_all(base.techniques)
+  require lists_standing(standing, build.tree, holdings, goals) and ranks.allow_order(standing)
+  require are_kept_or_beaten(standing, build, ranks)
+    or every turn in 0..standing.size { yields_only_to_earlier(base, standing, turn) }
+
+  claim respects_ranks(build, holdings, goals, ranks)
+
+  prove every turn in 0..standing.size {
+    if yields_only_to_earlier(base, standing, turn) {
+      build.techniques.has(standing[turn]) or is_beaten(standing[turn], build, ranks)
+    }
+  }
+
+  prove are_kept_or_beaten(standing, build, ranks)
+}

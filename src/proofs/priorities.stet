@@ -83,3 +83,117 @@ proof fn counts_are_true(
     }
   }
 }
+
+spec fn are_ranks_of(ranks: Ranks, update: Update, character: Character) -> Bool {
+  every winner: TechniqueId {
+    every loser: TechniqueId {
+      ranks.allow(winner, loser)
+        == (has_learned(update, character.history, winner)
+          and has_learned(update, character.history, loser)
+          and may_beat(update, character, winner, loser))
+    }
+  }
+}
+
+spec fn are_tiers_of(tiers: Map<TechniqueId, Int>, update: Update, character: Character) -> Bool {
+  (every id: TechniqueId { tiers.has(id) == has_learned(update, character.history, id) })
+    and every id, tier in tiers { is_tier(tier, update, character, character.history, id) }
+}
+
+proof fn tiers_make_ranks(ranks: Ranks, update: Update, character: Character, plain: Character) {
+  require character.is_the_same_but_for_offer(plain)
+  require are_tiers_of(ranks.tiers, update, character)
+    and are_tiers_of(ranks.tiers_with_no_sale, update, plain)
+  claim are_ranks_of(ranks, update, character)
+
+  prove every winner, own in ranks.tiers_with_no_sale {
+    every loser, other in ranks.tiers {
+      (own <= other) == may_beat(update, character, winner, loser)
+    }
+  } by {
+    tiers_decide(update, character, plain, winner, own, loser, other)
+  }
+}
+
+proof fn tiers_decide(
+  update: Update,
+  character: Character,
+  plain: Character,
+  winner: TechniqueId,
+  own: Int,
+  loser: TechniqueId,
+  other: Int,
+) {
+  require character.is_the_same_but_for_offer(plain)
+    and has_learned(update, character.history, winner)
+  require is_tier(own, update, plain, plain.history, winner)
+  require is_tier(other, update, character, character.history, loser)
+  claim (own <= other) == may_beat(update, character, winner, loser)
+
+  prove every priority: Priority {
+    covers(priority, update, plain.history, plain.for_sale, winner)
+      == covers(priority, update, character.history, [], winner)
+  }
+
+  prove 0 <= own <= character.priorities.size
+}
+
+proof fn order_is_allowed(
+  ranked: [Candidate],
+  ranks: Ranks,
+  update: Update,
+  character: Character,
+  holdings: Holdings,
+) {
+  require holdings.agrees_with(update, character.history) and are_ranks_of(ranks, update, character)
+  require are_the_learned(ranked, holdings) and have_their_tiers(ranked, update, character)
+  require every later in 0..ranked.size {
+    every at in 0..later { ranked[at].tier <= ranked[later].tier }
+  }
+
+  claim ranks.allow_order(ranked.map(each => each.id))
+
+  prove every later in 0..ranked.size {
+    every at in 0..later { may_beat(update, character, ranked[at].id, ranked[later].id) }
+  } by {
+    higher_may_beat(update, character, ranked[at], ranked[later])
+  }
+}
+
+proof fn higher_may_beat(
+  update: Update,
+  character: Character,
+  winner: Candidate,
+  loser: Candidate,
+) {
+  require is_tier(winner.tier, update, character, character.history, winner.id)
+  require is_tier(loser.tier, update, character, character.history, loser.id)
+    and winner.tier <= loser.tier
+  claim may_beat(update, character, winner.id, loser.id)
+}
+
+proof fn ranks_follow_priorities(
+  build: Build,
+  ranks: Ranks,
+  update: Update,
+  character: Character,
+  holdings: Holdings,
+) {
+  require are_ranks_of(ranks, update, character)
+    and respects_ranks(build, holdings, holdings.learned.keys(), ranks)
+  claim yields_by_priority(build, update, character, holdings)
+
+  prove every id: TechniqueId { holdings.learned.keys().has(id) == holdings.learned.has(id) }
+}
+
+pub proof fn keeping_more_yields_no_more(
+  build: Build,
+  smaller: Build,
+  update: Update,
+  character: Character,
+  holdings: Holdings,
+) {
+  require identical(build.tree, smaller.tree) and build.techniques.has_all(smaller.techniques)
+  require yields_by_priority(smaller, update, character, holdings)
+  claim yields_by_priority(build, update, character, holdings)
+}
