@@ -17,6 +17,7 @@ const max_drafts = 256
 // module holds positions in the list of items.
 type Item {
   charge: Price,
+  is_gift: Bool,
   dependents: BitSet,  // What's lost if it's given up, including itself.
   rivals: BitSet,      // What's lost if it's kept.
 }
@@ -123,6 +124,7 @@ fn list_items(tree: Tree, holdings: Holdings, ids: [TechniqueId]) -> List<Item> 
 
   ids.map(id => Item {
     charge: holdings.charge(tree, id),
+    is_gift: tree.gifts.has(id) and not holdings.learned.has(id),
     dependents: needing_technique[id],
     rivals: find_rivals(tree, tree.schools_needed[id], needing_school),
   })
@@ -192,7 +194,8 @@ fn Search.complete(self, take start: Draft) -> List<Draft> {
   for at, item in @items {
     var next = List<Draft>()
     for draft in take drafts {
-      if draft.given_up.has(at) {
+      // Keeping a gift that has no rival left costs nothing, so there's nothing to decide.
+      if draft.given_up.has(at) or (item.is_gift and draft.given_up.has_all(item.rivals)) {
         next.push(draft)
         continue
       }

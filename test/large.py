@@ -127,6 +127,17 @@ def gifted_chain():
     return old, new | {"gifts": list(new["techniques"])}, mapping, [character, beginner]
 
 
+def gifted_chain_in_doubt():
+    """The player who needs all those gifts has ten more techniques, and can pay for only some."""
+    old, new, mapping, [character, _] = gifted_chain()
+    for n in range(10):
+        id, step = f"form{n}", f"form{n}_step"
+        old["techniques"][id] = technique(id, "a", 5, [])
+        new["techniques"] |= {id: technique(id, "a", 5, [step]), step: technique(step, "a", 5, [])}
+        character["history"].append({"technique": id, "paid": {"points": 5}})
+    return old, new, mapping, [character]
+
+
 def withheld_chain():
     """A chain of gifts, for a player who would have to buy its root."""
     old = {id: technique(id, "a", 1, []) for id in ("jab", "root")}
@@ -201,4 +212,5 @@ with tempfile.TemporaryDirectory() as scratch:
     run(many_steps)
     run(skipped_chain)
     run(gifted_chain)
+    run(gifted_chain_in_doubt)
     run(withheld_chain)
