@@ -31,7 +31,6 @@ pub fn Plan.choose(tree: Tree, holdings: Holdings, ranked: [TechniqueId], ranks:
   for at, id in ranked {
     // The search only picks among plans that are each fair, so it can change without a new proof.
     invariant best.is_fair(tree, holdings, ranked)
-    invariant respects_ranks(best.build, holdings, ranked, ranks)
 
     // With no clash, nothing is ruled out, so the first plan is the answer.
     invariant if can_coexist(tree, ranked) { spends_in_order(best.build, holdings, ranked) }
@@ -182,10 +181,7 @@ pub fn find_standing(tree: Tree, holdings: Holdings, ranked: [TechniqueId]) -> L
   claim every ranks: Ranks { ranks.allow_order(result) or not ranks.allow_order(ranked) }
 
   var standing = List<TechniqueId>()
-  for at, id in ranked {
-    invariant every done in standing { ranked[..at].has(done) }
-    invariant every ranks: Ranks { ranks.allow_order(standing) or not ranks.allow_order(ranked) }
-
+  for id in ranked {
     if is_standing(tree, holdings, id) { standing.push(id) }
   }
 

@@ -49,6 +49,8 @@ pub fn best_plan(update: Update, character: Character, holdings: Holdings) -> Pl
   by_price = candidates.sorted_by(each => (each.tier, each.points, each.school_rank))
   proof order_is_allowed(by_price, ranks, update, character, holdings)
   cheapest_first = plan_for(update.new_tree, holdings, by_price, ranks)
+
+  // Any order that goes by tier first has the same guarantees.
   proof order_follows_priorities(cheapest_first.build, update, character, holdings, by_price)
   proof ranks_follow_priorities(cheapest_first.build, ranks, update, character, holdings)
   is_cheapest_better = keeps_more(cheapest_first, main_style_first, update, character)

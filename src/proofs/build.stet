@@ -41,13 +41,6 @@ pub proof fn rival_bars_goal(build: Build, goal: TechniqueId, route: Set<Techniq
   odds_pass_to_goal(build.tree, goal, route)
   rivals_are_at_odds(build.tree)
   odds_are_mutual(build.tree)
-  prove every step in route {
-    every id in build.techniques {
-      if build.tree.are_rivals(step, id) {
-        build.tree.bars(route, id) and build.tree.are_at_odds(goal, id)
-      }
-    }
-  }
 }
 
 // `route` is what the larger build lacks for the goal.

@@ -264,10 +264,6 @@ proof fn offer_allows_usual(
   require yields_by_priority(usual, update, plain, paid)
   claim yields_by_priority(usual, update, character, holdings)
 
-  prove every id: TechniqueId {
-    if stands(usual.tree, holdings, id) { stands(usual.tree, paid, id) }
-  }
-
   prove every winner: TechniqueId {
     every loser: TechniqueId {
       if may_beat(update, plain, winner, loser) { may_beat(update, character, winner, loser) }

@@ -382,6 +382,4 @@ proof fn standing_is_respected(
       build.techniques.has(standing[turn]) or is_beaten(standing[turn], build, ranks)
     }
   }
-
-  prove are_kept_or_beaten(standing, build, ranks)
 }

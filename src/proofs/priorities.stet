@@ -129,13 +129,6 @@ proof fn tiers_decide(
   require is_tier(own, update, plain, plain.history, winner)
   require is_tier(other, update, character, character.history, loser)
   claim (own <= other) == may_beat(update, character, winner, loser)
-
-  prove every priority: Priority {
-    covers(priority, update, plain.history, plain.for_sale, winner)
-      == covers(priority, update, character.history, [], winner)
-  }
-
-  prove 0 <= own <= character.priorities.size
 }
 
 proof fn order_is_allowed(
@@ -182,8 +175,6 @@ proof fn ranks_follow_priorities(
   require are_ranks_of(ranks, update, character)
     and respects_ranks(build, holdings, holdings.learned.keys(), ranks)
   claim yields_by_priority(build, update, character, holdings)
-
-  prove every id: TechniqueId { holdings.learned.keys().has(id) == holdings.learned.has(id) }
 }
 
 pub proof fn keeping_more_yields_no_more(
