@@ -15,9 +15,9 @@
 3. I'm never charged again for a technique that I keep, and if it now costs less than I paid, the
    difference goes into my refunds.
 4. A technique that I didn't put up for sale, and that would need nothing bought even without gifts,
-   stays unless its schools clash with my new build. It's only lost to a technique that I keep,
-   counting the prerequisites of both, and that ranks at least as high. For this limit alone, the
-   kept one is ranked as if nothing were for sale.
+   stays unless its schools clash with my new build. It's never lost to lower-ranked rivals alone:
+   it has to clash, counting the prerequisites of both, with a kept technique that ranks at least as
+   high. For this limit alone, the kept one is ranked as if nothing were for sale.
 5. I lose a technique only if it clashes with my new build or my refunds and savings can't pay for
    it. My priorities decide which ones stay, with those for sale last, and among equals I keep as
    many as can be found.

@@ -41,7 +41,8 @@ most of them lose something, and about three times that if they all make offers.
 
 ## The files
 
-All are JSON, and example/ has one of each. An unknown field is refused.
+All are JSON, and example/ has one of each. An unknown field is refused. A refusal says where the
+mistake is, as in `new.json: "techniques.roar.cost.points": must be at least 0`.
 
 - **A price** is `{"points": 2, "manuals": {"iron": 1}}`, in whole numbers. `{}` is free.
 - **A tree** has `schools` and `techniques`, each by id. A school has a `name`, and may list the
@@ -57,9 +58,11 @@ All are JSON, and example/ has one of each. An unknown field is refused.
   they hadn't learned, and they count as paid nothing. One that a kept technique needs is a free
   step. Any other is the change `{"change": "gifted", "technique": "bow"}`, with the line "You
   receive Bow as a gift.", after the steps and before the losses. **A gift is withheld, with no
-  line, if it would clash** with the build, or needs a technique that the player lost or would have
-  to buy, so list its prerequisites too if everyone should have it. A tree is refused if it lacks
-  one of its gifts. An id may be repeated, and the old tree's list gives nobody anything.
+  line, if it would clash** with the build or with a lost technique that the player could buy back.
+  So is one that needs a technique that they lost or would have to buy, so list its prerequisites
+  too if everyone should have it. A technique that would need a step bought but for the gifts may
+  still be given up for a better build, with the reason `{"type": "given_up"}`. A tree is refused if
+  it lacks one of its gifts. An id may be repeated, and the old tree's list gives nobody anything.
 - **The mapping** gives an old id its new one, or `null` to retire it. Several old techniques may
   merge into one. One that isn't listed keeps its id, which then has to be in the new tree. An
   update is refused if its mapping lists an id that the new tree still has, and no entry maps to
@@ -114,9 +117,11 @@ that they hadn't learned. *What's left* is the refund plus the offered savings t
 **The build**
 - The result bears the id of the character that was given.
 - The build has every prerequisite, and no two schools that exclude each other.
-- A technique is kept if it needs nothing bought: its prerequisites, direct or not, are all learned,
-  skipped, gifts or free. The exceptions are one that's for sale, and one whose school, or a
-  prerequisite's, clashes with the new build.
+- A technique is *protected* if it isn't for sale and would need nothing bought even without gifts:
+  its prerequisites, direct or not, are all learned, skipped or free. It's only lost if it clashes
+  with a kept technique that ranks at least as high, counting the prerequisites of both. The kept
+  one is ranked as if nothing were for sale. For a plan that's built around the winners of a clash,
+  the ranks are checked on every call, and a plan that fails gives way to one that keeps the rule.
 - No removed technique could be put back legally and paid for from what's left, even by doing
   without the gifts that no kept technique needs.
 - All that's added is the steps that kept techniques need, and gifts with their prerequisites. Only
@@ -125,8 +130,8 @@ that they hadn't learned. *What's left* is the refund plus the offered savings t
 Two more are proved only where no schools clash among the player's techniques and their
 prerequisites:
 - If an update changes nothing but prices, they keep every technique and pay for no step.
-- No removed technique could be paid for by giving up lower-ranked ones that need steps bought or
-  are for sale. This says nothing of the choice among equal ranks, such as all that are unranked.
+- No removed technique could be paid for by giving up lower-ranked ones that aren't protected. This
+  says nothing of the choice among equal ranks, such as all that are unranked.
 
 **The money**
 - What was paid, plus what's taken from savings, is exactly the build plus the refund. Nobody gets
@@ -143,21 +148,21 @@ prerequisites:
 - An offer gives a better build than making none, rank by rank with those for sale last. Or else it
   gives the same techniques and the same refund, and nothing is taken or sold. That holds past the
   search's limit too.
-- A gift is withheld only if adding it would bring a clash, or take a step that has to be bought or
-  a technique that was lost or sold.
-
-Unlike an offer, **a gift can leave a player with a worse build.** A technique that needs nothing
-bought because of a gift is kept, even if its refund would have paid for a higher priority's steps.
+- A gift that no kept technique needs is never blamed for a loss, and is never all that bars the
+  player from buying a lost technique back.
+- A gift is withheld only if it would bar that, bring a clash, or take a step that has to be bought
+  or a technique that was lost or sold.
 
 **What the player is told**
 - The changes list every technique that was lost or gained, and none as lost or gained that wasn't.
   Each has its exact refund or cost, and together they come to the whole refund, less what's taken
   from savings. Only a gift is reported as a gift.
 - The reason given for a removal is true of the new build. It's a real clash, or the exact shortfall
-  beyond what's left, or a sale. **It needn't be the cause:** a technique that was sold, or lost for
-  want of points, is blamed on a clash if it has one, even with a gift that came afterward.
-- A technique that's reported as sold was for sale, needed nothing bought, has no clash with the new
-  build, and couldn't be paid for from what's left.
+  beyond what's left, or that it was sold or given up. **It needn't be the cause:** a technique that
+  went for want of points is blamed on a clash if it has one with a kept technique or its steps.
+- A technique that's reported as sold or given up needed nothing bought, has no clash with the new
+  build, and couldn't be paid for from what's left. It's reported as sold just if it was for sale
+  and the offer gave a better build.
 - If there are any changes, the notice has a line for each, and then one for the whole refund and
   what's taken from savings. Each line contains its amounts, and its technique's name as the player
   knew it. That it shows no wrong amount is only tested, since "13 points" contains "3 points".
@@ -168,8 +173,8 @@ twice, and is left as it was by a refusal. Nothing is remembered between runs, s
 only once.
 
 `Update` is refused if its mapping names an unknown technique or leaves an old one with nowhere to
-go, if it lists an id that the new tree still has and maps nothing to it, or if a new technique needs
-schools that exclude each other, and for no other reason.
+go, if it lists an id that the new tree still has and maps nothing to it, or if a new technique
+needs schools that exclude each other, and for no other reason.
 
 No `Tree` has a cost that names a kind of manual which its own list leaves out, so nobody is
 converted with such a tree, old or new. Reading the list from JSON is only tested.
@@ -184,7 +189,8 @@ converted with such a tree, old or new. Reading the list from JSON is only teste
 - That an offer is taken up whenever it allows a better build, and that as few techniques as
   possible are sold. The same model checks those, for small characters.
 - Which of two gifts that clash is received, and whether a gift is reported as a step or as a gift.
-- That a tree with no gifts gives the very result that it gave before trees could list them.
+- That gifts never give a worse build, rank by rank, than the same tree without them. That's tested
+  for small characters, and isn't promised past the search's limit.
 - The rest of the notice's wording. The proof says what a line contains, and not that the rest of it
   is right, so a model works out the whole text for drawn updates.
 - The rest of the changes: their order, that none is repeated, which kept techniques are listed, and
