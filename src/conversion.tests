@@ -25,6 +25,20 @@ test "a price cut refunds only those who paid more than the new price" {
   expect convert(change, player([bought("jab", paid)])).refund == price(refund)
 }
 
+test "someone who paid above the new price is refunded, even though the price rose" {
+  change = update(design([technique("kick", 5)]), design([technique("kick", 6)]))
+  conversion = convert(change, player([bought("kick", 8)]))
+  expect conversion.build == [bought("kick", 6)] and conversion.refund == price(2)
+  expect conversion.notice.lines()[0]
+    == "You keep KICK. Its price has risen to 6 points, but you pay nothing more. Refund: 2 points that you paid beyond its current price."
+}
+
+test "a price that changes currency costs nothing more, and all that was paid is refunded" {
+  change = update(design([technique("kick", 5)]), design([technique("kick", 0, scrolls: 1)]))
+  conversion = convert(change, player([bought("kick", 5)]))
+  expect conversion.build == [bought("kick", 0)] and conversion.refund == price(5)
+}
+
 test "one part of a merged technique earns all of it, and other refunds don't go toward it" {
   change = update(
     design([technique("jab", 2), technique("cross", 3), technique("shout", 4)]),

@@ -89,6 +89,25 @@ test "a gift that's sold isn't given back, even for another gift" {
   expect conversion.refund == price(1) and conversion.notice.contains("You sell ROAR")
 }
 
+test "a gift that was sold comes back in the next update, if it's still listed" {
+  after = giving("roar", [technique("kick", 5, "stance")])
+  first = convert_to(after, Character { ..knowing("kick roar"), for_sale: ["roar"] })
+  second = convert(update(after, after), player(first.build))
+  expect second.build.sorted_by(purchase => purchase.technique[..])
+    == [bought("kick", 5), bought("roar", 0), bought("stance", 3)]
+  expect second.notice.lines() == ["You receive ROAR as a gift.", "No refund is due."]
+}
+
+test "in a later update a gift counts as learned, so refunds are spent on its new step" {
+  first = convert_to(giving("bow"), knowing("kick roar"))
+  later = without("roar", giving("bow", [technique("bow", 2, "stance")]))
+  second = convert(update(giving("bow"), later, "roar>"), player(first.build))
+  expect second.build == [bought("kick", 5), bought("stance", 3), bought("bow", 0)]
+  expect second.refund == price(1)
+  expect second.notice.lines()[0]
+    == "You learn STANCE, as a step toward BOW. Paid from your refunds: 3 points."
+}
+
 test "the old tree's gifts give nobody anything" {
   change = update(Design { ..old_design(), gifts: ["roar"] }, giving(""))
   expect convert(change, knowing("kick")).build == [bought("kick", 5)]
@@ -226,7 +245,6 @@ test "a technique isn't given up if the gift that it rests on is free or was ski
     == [bought("bow", 0), bought("roar", 4)]
 }
 
-// Rule 12 in NOTES.md decides this, and its open question says why.
 test "a technique that rests on a gift is reported as sold only if the offer helps" {
   offering = Character { ..favoring_kick(), for_sale: ["roar"] }
   expect convert_to(giving_roars_step(), offering)

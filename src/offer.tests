@@ -117,6 +117,14 @@ test "savings let a higher priority win a clash" {
   expect summary(convert(hiss_turns_rival(), character)) == ("kick stance", price(0), price(1))
 }
 
+test "a tie between builds goes to the main style, whatever it takes from savings" {
+  snake = [technique("bow", 6, school: "snake"), technique("roar", 4, "bow", "snake")]
+  change = update(basics(), with_stance([technique("stance", 30)] + snake))
+  (savings, build, taken) = each((1, "bow roar", 1), (30, "kick stance", 26))
+  expect summary(convert(change, offering("kick roar", price(savings))))
+    == (build, price(0), price(taken))
+}
+
 test "as few are sold as will pay for the step, whatever the priorities say" {
   character = offering("kick roar hiss", priorities: [:technique("roar")], for_sale: "roar hiss")
   conversion = convert(adding_stance(), character)

@@ -51,6 +51,18 @@ test "a merged technique has the best priority of its parts" {
     == "maul"
 }
 
+test "a merged technique counts as one in a clash" {
+  parts = ["a", "b", "c", "d", "e"].map(id => technique(id, 5))
+  snake = [technique("bow", 2, school: "snake"), technique("hiss", 2, school: "snake")]
+  after = design([technique("claw", 25)] + snake, ["snake tiger"])
+  change = update(design(parts + snake), after, "a>claw b>claw c>claw d>claw e>claw")
+  history = (parts + snake).map(((id, each)) => bought(id, each.cost.points))
+  conversion = convert(change, player(history))
+  expect conversion.build == [bought("bow", 2), bought("hiss", 2)]
+  expect conversion.refund == price(25)
+  expect conversion.changes is [:removed(claw)] and claw.reason is :excluded(_)
+}
+
 test "one technique that moves to a rival school doesn't cost the player the rest of their style" {
   before = design(["a", "b", "c"].map(id => technique(id, 1)), ["tiger snake"])
   after = design(

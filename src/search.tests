@@ -44,3 +44,23 @@ test "a player with 40 techniques in doubt keeps the most that can be paid for" 
   expect conversion.build.count(purchase => history.has(purchase))
     == most_kept(branches, branches.sum(branch => branch.prices.sum()))
 }
+
+// This is README.md's example. All of Crane and 9 of Tiger would make 24.
+test "past its limit, the search can fall short of the best build" {
+  var techniques = List<(Text, tree.Technique)>(), history = List<Purchase>()
+  for (school, count, cost, step) in [
+    ("tiger", 15, 9, 50),
+    ("snake", 20, 5, 100),
+    ("crane", 15, 2, 100),
+  ] {
+    techniques.push(technique("{school}_step", step, school: school))
+    for at in 0..count {
+      techniques.push(technique("{school}{at}", cost, "{school}_step", school))
+      history.push(bought("{school}{at}", cost))
+    }
+  }
+
+  conversion = convert(adding_prerequisites(design(techniques)), player(history))
+  expect conversion.build.count(purchase => history.has(purchase)) == 22
+  expect conversion.refund.is_free()
+}

@@ -107,6 +107,25 @@ test "a bad record is reported by its line, and the next one is still converted"
   })
 }
 
+test "input may have a byte order mark, CRLF and blank lines, but has to be UTF-8" with scenarios {
+  (before_id, after_id) = (`{"id": "`, `", "history": []}`)
+  (byte_order_mark, not_utf8): (List<u8>, List<u8>) = ([0xEF, 0xBB, 0xBF], [0xFF])
+  input = concat([
+    byte_order_mark,
+    "{before_id}mei{after_id}\r\n{before_id}",
+    not_utf8,
+    "{after_id}\r\n\r\n{before_id}bao{after_id}",
+  ])
+  unaffected = "  None of your techniques were affected.\n"
+  with_tool(() => {
+    expect run_command("old new map --notices", input: input) == CommandResult {
+      exit_code: 1,
+      stdout: "mei:\n{unaffected}bao:\n{unaffected}",
+      stderr: "skill-refunds: line 2: must be JSON in UTF-8\n",
+    }
+  })
+}
+
 test "a misspelled field is refused, and isn't taken for a free purchase" with scenarios {
   record = `{"id": "lin", "history": [{"technique": "roar", "paid": {"point": 2}}]}`
   with_tool(() => {
@@ -205,6 +224,17 @@ test "a mistake in an update's JSON names its technique, school, entry or manual
     write_file(file, sound.replace(before, after))
     expect run_command("old new map all")
       == CommandResult { exit_code: 2, stderr: "skill-refunds: {file}: {message}\n" }
+  })
+}
+
+test "a refusal shows the first 100 bytes of an id" with scenarios {
+  (size, ending) = each((100, ""), (101, "..."))
+  entry = `"ID": {"name": "A", "school": "tiger", "cost": {"points": -1}}, "claw": `
+  message = "\"techniques.{"a".repeat(100)}{ending}.cost.points\": must be at least 0"
+  with_tool(() => {
+    write_file("new", new_json.replace(`"claw": `, entry.replace("ID", "a".repeat(size))))
+    expect run_command("old new map all")
+      == CommandResult { exit_code: 2, stderr: "skill-refunds: new: {message}\n" }
   })
 }
 
