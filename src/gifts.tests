@@ -1,29 +1,15 @@
 import json
 import ./character { Character }
 import ./conversion { Conversion, convert }
-import ./samples { bought, design, ids, player, price, technique, update, without }
-import ./tree { Design, Technique }
-
-fn old_design() -> Design { design([technique("kick", 5), technique("roar", 4)]) }
-
-// Adds Bow and Stance, and then replaces or adds the others.
-fn giving(
-  gifts: Str,
-  others: [(Text, Technique)] = [],
-  exclusions: [Str] = ["crane tiger", "crane snake"],
-) -> Design {
-  var all = design(
-    [technique("kick", 5), technique("roar", 4), technique("bow", 2), technique("stance", 3)],
-    exclusions,
-  )
-  for (id, other) in others { all.techniques[id] = other }
-  all.gifts = ids(gifts)
-  all
+import ./samples {
+  amended, basics, bought, design, ids, knowing, player, price, technique, update, without,
 }
+import ./tree { Design }
 
-// A player who paid the old prices.
-fn knowing(history: Str) -> Character {
-  player(ids(history).map(id => bought(id, old_design().techniques[id].cost.points)))
+fn old_design() -> Design { without("hiss", basics()) }
+
+fn new_design(exclusions: [Str] = ["crane tiger", "crane snake"]) -> Design {
+  amended(old_design(), [technique("bow", 2), technique("stance", 3)], exclusions)
 }
 
 fn convert_to(after: Design, character: Character, mapping: Str = "") -> Conversion {
@@ -31,7 +17,11 @@ fn convert_to(after: Design, character: Character, mapping: Str = "") -> Convers
 }
 
 test "a gift that a kept technique needs is a free step" {
-  after = giving("stance", [technique("kick", 5, "stance"), technique("stance", 3, scrolls: 1)])
+  after = amended(
+    new_design(),
+    [technique("kick", 5, "stance"), technique("stance", 3, scrolls: 1)],
+    gifts: "stance",
+  )
   conversion = convert_to(after, Character { ..knowing("kick"), savings: price(each(0, 10)) })
   expect conversion.build == [bought("stance", 0), bought("kick", 5)]
   expect conversion.from_savings == price(0) and conversion.changes is [:bought(_)]
@@ -40,29 +30,32 @@ test "a gift that a kept technique needs is a free step" {
 }
 
 test "a gift earns no refund for a player who had learned it" {
-  conversion = convert_to(giving("roar"), knowing("roar"))
+  conversion = convert_to(amended(new_design(), gifts: "roar"), knowing("roar"))
   expect conversion.build == [bought("roar", 4)] and conversion.refund == price(0)
   expect conversion.notice == "None of your techniques were affected."
 }
 
 test "a player who had learned one part of a gift keeps it as a learned technique" {
-  conversion = convert_to(without("roar", giving("kick")), knowing("roar"), "roar>kick")
+  conversion =
+    convert_to(without("roar", amended(new_design(), gifts: "kick")), knowing("roar"), "roar>kick")
   expect conversion.build == [bought("kick", 4)] and conversion.refund == price(0)
   expect conversion.changes is [:kept(_)]
 }
 
 test "everyone receives a gift, once, and a later update refunds nothing for it" {
-  (after, character) = (giving(each("bow", "bow bow")), knowing(each("kick", "")))
+  (after, character) =
+    (amended(new_design(), gifts: each("bow", "bow bow")), knowing(each("kick", "")))
   first = convert_to(after, character)
   expect first.build == character.history + [bought("bow", 0)]
   expect first.notice.lines() == ["You receive BOW as a gift.", "No refund is due."]
 
-  later = convert(update(after, without("kick bow", giving("")), "kick> bow>"), player(first.build))
+  later =
+    convert(update(after, without("kick bow", new_design()), "kick> bow>"), player(first.build))
   expect later.refund == price(if character.history.is_empty() { 0 } else { 5 })
 }
 
 test "a gift adds nothing to a shortfall, and is a step only if what needs it is kept" {
-  after = giving("bow", [technique("kick", 5, "bow stance")])
+  after = amended(new_design(), [technique("kick", 5, "bow stance")], gifts: "bow")
   lost = convert_to(after, knowing("kick"))
   expect lost.build == [bought("bow", 0)]
   expect lost.notice.lines() == [
@@ -78,19 +71,23 @@ test "a gift adds nothing to a shortfall, and is a step only if what needs it is
 }
 
 test "an old technique may be a gift" {
-  expect convert_to(giving("roar"), knowing("kick")).build == [bought("kick", 5), bought("roar", 0)]
+  expect convert_to(amended(new_design(), gifts: "roar"), knowing("kick")).build
+    == [bought("kick", 5), bought("roar", 0)]
 }
 
 test "a gift that's sold isn't given back, even for another gift" {
-  after =
-    giving(each("roar", "bow roar"), [technique("kick", 5, "stance"), technique("bow", 2, "roar")])
+  after = amended(
+    new_design(),
+    [technique("kick", 5, "stance"), technique("bow", 2, "roar")],
+    gifts: each("roar", "bow roar"),
+  )
   conversion = convert_to(after, Character { ..knowing("kick roar"), for_sale: ["roar"] })
   expect conversion.build == [bought("stance", 3), bought("kick", 5)]
   expect conversion.refund == price(1) and conversion.notice.contains("You sell ROAR")
 }
 
 test "a gift that was sold comes back in the next update, if it's still listed" {
-  after = giving("roar", [technique("kick", 5, "stance")])
+  after = amended(new_design(), [technique("kick", 5, "stance")], gifts: "roar")
   first = convert_to(after, Character { ..knowing("kick roar"), for_sale: ["roar"] })
   second = convert(update(after, after), player(first.build))
   expect second.build.sorted_by(purchase => purchase.technique[..])
@@ -99,9 +96,9 @@ test "a gift that was sold comes back in the next update, if it's still listed" 
 }
 
 test "in a later update a gift counts as learned, so refunds are spent on its new step" {
-  first = convert_to(giving("bow"), knowing("kick roar"))
-  later = without("roar", giving("bow", [technique("bow", 2, "stance")]))
-  second = convert(update(giving("bow"), later, "roar>"), player(first.build))
+  first = convert_to(amended(new_design(), gifts: "bow"), knowing("kick roar"))
+  later = without("roar", amended(new_design(), [technique("bow", 2, "stance")], gifts: "bow"))
+  second = convert(update(amended(new_design(), gifts: "bow"), later, "roar>"), player(first.build))
   expect second.build == [bought("kick", 5), bought("stance", 3), bought("bow", 0)]
   expect second.refund == price(1)
   expect second.notice.lines()[0]
@@ -109,12 +106,12 @@ test "in a later update a gift counts as learned, so refunds are spent on its ne
 }
 
 test "the old tree's gifts give nobody anything" {
-  change = update(Design { ..old_design(), gifts: ["roar"] }, giving(""))
+  change = update(Design { ..old_design(), gifts: ["roar"] }, new_design())
   expect convert(change, knowing("kick")).build == [bought("kick", 5)]
 }
 
 test "a gift is withheld if it would clash, even with a technique that's for sale" {
-  after = giving("bow", [technique("bow", 2, school: "crane")])
+  after = amended(new_design(), [technique("bow", 2, school: "crane")], gifts: "bow")
   conversion = convert_to(after, Character { ..knowing("kick"), for_sale: ids(each("", "kick")) })
   expect conversion.build == [bought("kick", 5)]
   expect conversion.notice == "None of your techniques were affected."
@@ -122,12 +119,12 @@ test "a gift is withheld if it would clash, even with a technique that's for sal
 
 test "of two gifts that clash, the one that's listed first is received" {
   (gifts, first) = each(("bow stance", "bow"), ("stance bow stance", "stance"))
-  after = giving(gifts, [technique("bow", 2, school: "crane")])
+  after = amended(new_design(), [technique("bow", 2, school: "crane")], gifts: gifts)
   expect convert_to(after, knowing("")).build == [bought(first, 0)]
 }
 
 test "nothing is bought for a gift, from refunds or from savings" {
-  after = without("roar", giving("bow", [technique("bow", 2, "stance")]))
+  after = without("roar", amended(new_design(), [technique("bow", 2, "stance")], gifts: "bow"))
   conversion = convert_to(after, Character { ..knowing("roar"), savings: price(10) }, "roar>")
   expect conversion.build.is_empty()
   expect conversion.refund == price(4) and conversion.from_savings == price(0)
@@ -135,7 +132,11 @@ test "nothing is bought for a gift, from refunds or from savings" {
 
 test "a gift brings the prerequisites that are skipped, free or gifts" {
   before = design([technique("roar", 4), technique("kick", 5, "roar")])
-  after = giving("bow stance", [technique("nod", 0), technique("bow", 2, "roar stance nod")])
+  after = amended(
+    new_design(),
+    [technique("nod", 0), technique("bow", 2, "roar stance nod")],
+    gifts: "bow stance",
+  )
   conversion = convert(update(before, after), knowing("kick"))
   expect conversion.build.all(each => each.technique == "kick" or each.paid == price(0))
   expect conversion.notice.lines() == [
@@ -148,18 +149,26 @@ test "a gift brings the prerequisites that are skipped, free or gifts" {
 }
 
 test "a gift may rest on a step that was bought for a kept technique" {
-  after = giving("bow", [technique("kick", 5, "stance"), technique("bow", 2, "stance")])
+  after = amended(
+    new_design(),
+    [technique("kick", 5, "stance"), technique("bow", 2, "stance")],
+    gifts: "bow",
+  )
   conversion = convert_to(after, Character { ..knowing("kick"), savings: price(3) })
   expect conversion.notice.lines()[..2]
     == ["You learn STANCE, as a step toward KICK. Cost: 3 points.", "You receive BOW as a gift."]
 }
 
 test "a gift isn't withheld for a technique that already clashes with what's kept" {
-  var after = giving("bow", [
-    technique("kick", 5, "stance", "snake"),
-    technique("bow", 2, school: "crane"),
-    technique("roar", 4, school: "ox"),
-  ])
+  var after = amended(
+    new_design(),
+    [
+      technique("kick", 5, "stance", "snake"),
+      technique("bow", 2, school: "crane"),
+      technique("roar", 4, school: "ox"),
+    ],
+    gifts: "bow",
+  )
   after.schools["ox"] = tree.School { name: "OX", excludes: ["tiger"] }
   both = convert_to(after, Character { ..knowing("kick roar"), priorities: [:technique("roar")] })
   expect both.build == [bought("roar", 4), bought("bow", 0)]
@@ -170,7 +179,7 @@ test "a gift isn't withheld for a technique that already clashes with what's kep
 
 test "a gift is withheld if it would bar buying back what was lost" {
   others = [technique("kick", 5, "stance"), technique("bow", 2, school: "snake")]
-  after = giving("bow", others, ["snake tiger"])
+  after = amended(new_design(["snake tiger"]), others, gifts: "bow")
   conversion = convert_to(after, knowing("kick"))
   expect conversion.build == []
   expect conversion.notice.lines() == [
@@ -188,7 +197,7 @@ test "a gift is withheld if it would bar buying back what was sold" {
     technique("bow", 2, school: "snake"),
   ]
   character = Character { ..knowing("kick roar"), for_sale: ["roar"] }
-  conversion = convert_to(giving("bow", others, ["snake tiger"]), character)
+  conversion = convert_to(amended(new_design(["snake tiger"]), others, gifts: "bow"), character)
   expect conversion.build == [bought("stance", 3), bought("kick", 5)]
   expect conversion.refund == price(1) and conversion.notice.contains("You sell ROAR")
 }
@@ -199,13 +208,15 @@ test "a gift is withheld if only its prerequisite clashes with only that of a lo
     technique("nod", 0, school: "snake"),
     technique("bow", 2, "nod", "crane"),
   ]
-  expect convert_to(giving("bow roar", others, ["snake tiger"]), knowing("kick")).build
-    == [bought("roar", 0)]
+  expect convert_to(
+    amended(new_design(["snake tiger"]), others, gifts: "bow roar"),
+    knowing("kick"),
+  ).build == [bought("roar", 0)]
 }
 
 // Roar needs nothing bought, but only because Bow is a gift.
 fn giving_roars_step() -> Design {
-  giving("bow", [technique("kick", 5, "stance"), technique("roar", 4, "bow")])
+  amended(new_design(), [technique("kick", 5, "stance"), technique("roar", 4, "bow")], gifts: "bow")
 }
 
 fn favoring_kick() -> Character {

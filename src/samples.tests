@@ -21,13 +21,29 @@ pub fn technique(
 
 // The schools are tiger, crane and snake. Each exclusion is a pair, such as "tiger crane".
 pub fn design(take techniques: List<(Text, Technique)>, exclusions: [Str] = []) -> Design {
-  var schools = Map.of(ids("tiger crane snake"), id => (id, School { name: id.upper_ascii() }))
+  schools = Map.of(ids("tiger crane snake"), id => (id, School { name: id.upper_ascii() }))
+  amended(Design { schools, techniques: Map.of_pairs(techniques) }, exclusions: exclusions)
+}
+
+pub fn basics() -> Design {
+  design([technique("kick", 5), technique("roar", 4), technique("hiss", 2)])
+}
+
+// Adds the other techniques, or replaces those with the same ids, and adds exclusions and gifts.
+pub fn amended(
+  take base: Design,
+  others: [(Text, Technique)] = [],
+  exclusions: [Str] = [],
+  gifts: Str = "",
+) -> Design {
+  for (id, other) in others { base.techniques[id] = other }
   for exclusion in exclusions {
     [school, excluded] = ids(exclusion) else panic("an exclusion names two schools")
-    schools[school].excludes.push(excluded)
+    base.schools[school].excludes.push(excluded)
   }
 
-  Design { schools, techniques: Map.of_pairs(techniques) }
+  base.gifts += ids(gifts)
+  base
 }
 
 pub fn without(dropped: Str, take whole: Design) -> Design {
@@ -65,4 +81,15 @@ pub fn bought(id: Str, points: Amount, scrolls: Amount = 0) -> Purchase {
 
 pub fn player(take history: List<Purchase>, take priorities: List<Priority> = []) -> Character {
   Character { id: "mei", history, priorities }
+}
+
+// A player who paid the prices in `basics`.
+pub fn knowing(
+  history: Str,
+  savings: Price = Price {},
+  priorities: [Priority] = [],
+  for_sale: Str = "",
+) -> Character {
+  purchases = ids(history).map(id => bought(id, basics().techniques[id].cost.points))
+  Character { ..player(purchases, priorities), savings, for_sale: ids(for_sale) }
 }
