@@ -1,6 +1,6 @@
 import ./conversion { convert }
 import ./samples { bought, design, ids, player, price, technique, update }
-import ./worlds { World }
+import ./worlds { update_of }
 
 fn changes_for(change: Update, take history: List<Purchase>) -> List<Change> {
   convert(change, player(history)).changes
@@ -43,8 +43,8 @@ test "a removed technique says what it lacks, and by how much the refunds fell s
 }
 
 test "the changes account for every technique and the whole refund, with true reasons" (seed: u64) {
-  world = World(seed)
-  (change, history) = (world.update(), world.character.history)
+  world = worlds.fully_ranked(seed)
+  (change, history) = (update_of(world), world.character.history)
   conversion = convert(change, world.character)
   build = conversion.build.map(purchase => purchase.technique)
   var lost = List<Text>(), gained = List<Text>(), refunded = Price {}, spent = Price {}

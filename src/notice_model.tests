@@ -3,8 +3,9 @@
 import ./conversion { convert }
 import ./price as prices
 import ./samples { price }
-import ./worlds { Wishes, World, scrolls }
+import ./slow_model { World, scrolls }
 import ./tree
+import ./worlds { Wishes, update_of, with_gifts, with_offer }
 
 // The wordings that would be true. There are several only if a technique has several rivals.
 type Line = List<Text>
@@ -87,7 +88,8 @@ fn World.step_line(self, build: [Text], step: Text) -> Line {
 
 // Whether it's the build that the player gets with no offer.
 fn World.is_usual(self, build: [Text]) -> Bool {
-  convert(@update(), @without_offer().character).build.map(purchase => purchase.technique) == build
+  convert(update_of(self), @without_offer().character).build.map(purchase => purchase.technique)
+    == build
 }
 
 fn World.lost_line(self, build: [Text], id: Text) -> Line {
@@ -173,7 +175,7 @@ fn World.notice(self, build: [Text]) -> List<Line> {
 }
 
 fn World.expect_true_notice(self) {
-  conversion = convert(@update(), @character)
+  conversion = convert(update_of(self), @character)
   build = conversion.build.map(purchase => purchase.technique)
   (lines, expected) = (conversion.notice.lines(), @notice(build))
   expect lines.size == expected.size
@@ -194,20 +196,20 @@ fn World.expect_true_notice(self) {
 }
 
 test "every line of the notice is true, and none is missing" (seed: u64) {
-  World(seed).expect_true_notice()
-  World.with_few_renames(seed).expect_true_notice()
-  World.with_wishes(seed, each(Wishes.all)).expect_true_notice()
-  World.with_skips(seed, :a_mix).expect_true_notice()
-  World.repriced(seed).expect_true_notice()
-  World.with_skips(seed, :a_mix).with_offer(seed).expect_true_notice()
-  World.with_skips(seed, :a_mix).with_gifts(seed).expect_true_notice()
+  worlds.fully_ranked(seed).expect_true_notice()
+  worlds.with_few_renames(seed).expect_true_notice()
+  worlds.with_wishes(seed, each(Wishes.all)).expect_true_notice()
+  worlds.with_skips(seed, :a_mix).expect_true_notice()
+  worlds.repriced(seed).expect_true_notice()
+  with_offer(worlds.with_skips(seed, :a_mix), seed).expect_true_notice()
+  with_gifts(worlds.with_skips(seed, :a_mix), seed).expect_true_notice()
 }
 
 test "the first 1,000 worlds get true notices" {
   seed = u64(each(0..1_000))
-  World(seed).expect_true_notice()
-  World.with_few_renames(seed).expect_true_notice()
-  World.with_skips(seed, :nothing).expect_true_notice()
-  World(seed).with_offer(seed).expect_true_notice()
-  World(seed).with_offer(seed).with_gifts(seed).expect_true_notice()
+  worlds.fully_ranked(seed).expect_true_notice()
+  worlds.with_few_renames(seed).expect_true_notice()
+  worlds.with_skips(seed, :nothing).expect_true_notice()
+  with_offer(worlds.fully_ranked(seed), seed).expect_true_notice()
+  with_gifts(with_offer(worlds.fully_ranked(seed), seed), seed).expect_true_notice()
 }

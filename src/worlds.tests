@@ -1,18 +1,16 @@
 // Small random updates and characters, crowded enough that merges, steps and exclusions meet.
 import random
 import ./character { Character, Priority, Purchase }
-import ./price as prices
 import ./samples { bought, design, price, technique }
+import ./slow_model { World }
 import ./tree { Design, Tree }
 import ./update { Mapping, Update }
-
-pub data World { before: Design, after: Design, mapping: Mapping, character: Character }
 
 const old_count = 7
 const new_count = 8
 
 // The character ranks every purchase.
-pub fn World.new(seed: u64, has_exclusions: Bool = true) -> World {
+pub fn fully_ranked(seed: u64, has_exclusions: Bool = true) -> World {
   var rng = random.new(seed)
   var exclusions = List<Str>()
   for pair in ["tiger crane", "crane snake", "snake tiger"] {
@@ -39,8 +37,8 @@ pub fn World.new(seed: u64, has_exclusions: Bool = true) -> World {
 pub type Wishes = nothing | one_school | one_technique | a_few_techniques | a_mix
 
 // A priority may be repeated, or name something that the character never learned.
-pub fn World.with_wishes(seed: u64, wishes: Wishes, has_exclusions: Bool = true) -> World {
-  var world = World(seed, has_exclusions), rng = random.new(~seed)
+pub fn with_wishes(seed: u64, wishes: Wishes, has_exclusions: Bool = true) -> World {
+  var world = fully_ranked(seed, has_exclusions), rng = random.new(~seed)
   (schools, techniques) = match wishes {
     :nothing => (0, 0)
     :one_school => (1, 0)
@@ -59,8 +57,8 @@ pub fn World.with_wishes(seed: u64, wishes: Wishes, has_exclusions: Bool = true)
 
 // Many techniques keep their ids and names, and some of those their schools or prices too. The
 // character states no priorities.
-pub fn World.with_few_renames(seed: u64) -> World {
-  var world = World.with_wishes(seed, :nothing), rng = random.new(~seed)
+pub fn with_few_renames(seed: u64) -> World {
+  var world = with_wishes(seed, :nothing), rng = random.new(~seed)
   for old_id, target in copy world.mapping {
     id = target else continue
     if world.mapping.has(id) { continue }
@@ -81,8 +79,8 @@ pub fn World.with_few_renames(seed: u64) -> World {
 }
 
 // The old tree has prerequisites too, and the history leaves many of them out.
-pub fn World.with_skips(seed: u64, wishes: Wishes, has_exclusions: Bool = true) -> World {
-  var world = World.with_wishes(seed, wishes, has_exclusions), rng = random.new(seed +% 1)
+pub fn with_skips(seed: u64, wishes: Wishes, has_exclusions: Bool = true) -> World {
+  var world = with_wishes(seed, wishes, has_exclusions), rng = random.new(seed +% 1)
   for index in 0..old_count {
     for earlier in 0..index {
       if rng.below(3) == 0 {
@@ -97,7 +95,7 @@ pub fn World.with_skips(seed: u64, wishes: Wishes, has_exclusions: Bool = true) 
 
 // Far more techniques are in doubt than the search can try every choice of. Each needs up to two
 // of 30 new steps, and the player favors one school.
-pub fn World.large(seed: u64, has_exclusions: Bool) -> World {
+pub fn large(seed: u64, has_exclusions: Bool) -> World {
   var rng = random.new(seed)
   var techniques =
     List.filled_by(30, at => technique("step{at}", 5 + rng.below(25), scrolls: rng.below(3)))
@@ -123,8 +121,8 @@ pub fn World.large(seed: u64, has_exclusions: Bool) -> World {
 
 // The character offers savings, or techniques for sale, or both. An id that's listed may be
 // repeated, retired or never learned.
-pub fn World.with_offer(take self, seed: u64) -> World {
-  var world = self, rng = random.new(seed +% 2)
+pub fn with_offer(take world: World, seed: u64) -> World {
+  var rng = random.new(seed +% 2)
   (has_savings, has_sale) = [(true, false), (false, true), (true, true)][rng.below(3)]
   if has_savings {
     world.character.savings = price(rng.below(7), rng.below(3) / 2)
@@ -139,25 +137,17 @@ pub fn World.with_offer(take self, seed: u64) -> World {
   world
 }
 
-pub fn World.without_offer(self) -> World {
-  World { ..self, character: Character { ..@character, savings: price(0), for_sale: [] } }
-}
-
 // The new tree lists up to four gifts, which may be repeated, learned, or rivals of each other.
-pub fn World.with_gifts(take self, seed: u64) -> World {
-  var world = self, rng = random.new(seed +% 3)
+pub fn with_gifts(take world: World, seed: u64) -> World {
+  var rng = random.new(seed +% 3)
   new_ids = world.after.techniques.keys()
   world.after.gifts = List.filled_by(1 + rng.below(4), _ => new_ids[rng.below(new_ids.size)])
   world
 }
 
-pub fn World.without_gifts(self) -> World {
-  World { ..self, after: Design { ..@after, gifts: [] } }
-}
-
 // Only the prices change, and the character has bought techniques whatever their prerequisites.
-pub fn World.repriced(seed: u64) -> World {
-  var world = World(seed), rng = random.new(~seed)
+pub fn repriced(seed: u64) -> World {
+  var world = fully_ranked(seed), rng = random.new(~seed)
   world.before = world.after
   world.mapping = Map.of(world.after.techniques.keys(), id => (id, some(id)))
   world.character = Character { id: "mei", history: [] }
@@ -196,90 +186,6 @@ fn draw_tree(edit rng: random.Rng, exclusions: [Str]) -> Design {
   design(techniques, exclusions)
 }
 
-pub fn World.update(self) -> Update { Update(Tree(@before), Tree(@after), @mapping) }
-
-// The rest are plain facts about a world, for the models. They call none of the library's logic.
-
-pub fn scrolls(paid: prices.Price) -> Int { paid.manuals.get("scroll") else 0 }
-
-pub fn World.sources(self, id: Text) -> List<Purchase> {
-  @character.history.filter(purchase => @mapping[purchase.technique] == id)
-}
-
-pub fn World.has_learned(self, id: Text) -> Bool { not @sources(id).is_empty() }
-
-// The old ids of the learned parts that the player didn't list for sale.
-pub fn World.unlisted_parts(self, id: Text) -> List<Text> {
-  @sources(id)
-    .map(purchase => purchase.technique)
-    .filter(old_id => not @character.for_sale.has(old_id))
-}
-
-pub fn World.is_for_sale(self, id: Text) -> Bool {
-  @has_learned(id) and @unlisted_parts(id).is_empty()
-}
-
-pub fn World.needs_nothing_bought(self, id: Text) -> Bool {
-  @with_prerequisites([id]).all(step => @has_learned(step) or @charge(step) == price(0))
-}
-
-// Whether the old tree requires one technique for another, directly or not.
-fn World.led_to(self, step: Text, goal: Text) -> Bool {
-  @before.techniques[goal].requires.any(other => other == step or @led_to(step, other))
-}
-
-// Whether it's what a skipped technique becomes, and the player learned no other part of it.
-pub fn World.was_skipped(self, id: Text) -> Bool {
-  not @has_learned(id) and @mapping.any((old_id, target) => {
-    target == id and @character.history.any(purchase => @led_to(old_id, purchase.technique))
-  })
-}
-
-pub fn World.charge(self, id: Text) -> prices.Price {
-  (cost, sources) = (@after.techniques[id].cost, @sources(id))
-  if sources.is_empty() {
-    return if @was_skipped(id) or @after.gifts.has(id) { price(0) } else { cost }
-  }
-
-  points = min(cost.points, sources.sum(purchase => purchase.paid.points))
-  price(points, min(scrolls(cost), sources.sum(purchase => scrolls(purchase.paid))))
-}
-
-// The points and scrolls that were paid, less those that the build takes.
-fn World.balance(self, build: [Text]) -> (Int, Int) {
-  history = @character.history
-  points = history.sum(each => each.paid.points) - build.sum(id => @charge(id).points)
-  manuals = history.sum(each => scrolls(each.paid)) - build.sum(id => scrolls(@charge(id)))
-  (points, manuals)
-}
-
-// What the build takes beyond the payments.
-pub fn World.overspend(self, build: [Text]) -> prices.Price {
-  (points, manuals) = @balance(build)
-  price(max(-points, 0), max(-manuals, 0))
-}
-
-// What's left of the payments after the build, or none if they and the savings don't cover it.
-pub fn World.refund(self, build: [Text]) -> prices.Price? {
-  (points, manuals) = @balance(build)
-  if -points > @character.savings.points or -manuals > scrolls(@character.savings) { return none }
-  price(max(points, 0), max(manuals, 0))
-}
-
-pub fn World.with_prerequisites(self, goals: [Text]) -> List<Text> {
-  var all = copy goals
-  for id in goals { all += @with_prerequisites(@after.techniques[id].requires) }
-  all.sort()
-  all.dedup()
-  all
-}
-
-pub fn World.has_clash(self, build: [Text]) -> Bool {
-  schools = build.map(id => @after.techniques[id].school)
-  schools.any(school => @after.schools[school].excludes.any(other => schools.has(other)))
-}
-
-// The learned techniques, oldest first.
-pub fn World.learned(self) -> List<Text> {
-  Set.of(@character.history.filter_map(purchase => @mapping[purchase.technique])).keys()
+pub fn update_of(world: World) -> Update {
+  Update(Tree(world.before), Tree(world.after), world.mapping)
 }

@@ -1,7 +1,7 @@
 // These tests run the real main on a simulated machine, with the files in example/.
 import skill_refunds { Price, Purchase, convert }
 import server/scenarios { CommandResult, run_command, write_file }
-import ../worlds { World }
+import ../worlds { update_of, with_gifts, with_offer }
 
 const old_json: Str = embed "../../example/old.json"
 const new_json: Str = embed "../../example/new.json"
@@ -35,9 +35,9 @@ test "the example, from a file and from standard input" with scenarios {
 // The proofs stop at `Batch.convert`, so this covers the way from the files to it and back out.
 test "on drawn updates, the command prints just what the library returns" (seed: u64)
     with scenarios {
-  plain = World.with_wishes(seed, :a_mix)
-  world = each(plain, plain.with_offer(seed), plain.with_gifts(seed))
-  expected = convert(world.update(), world.character)
+  plain = worlds.with_wishes(seed, :a_mix)
+  world = each(plain, with_offer(plain, seed), with_gifts(plain, seed))
+  expected = convert(update_of(world), world.character)
   with_tool(() => {
     write_file("old", json.encode(world.before))
     write_file("new", json.encode(world.after))
