@@ -19,7 +19,7 @@ import ./holdings {
 }
 import ./notice { Savings, tells_all, write_notice }
 import ./plan {
-  Plan, a_goal_bars_it, buys_nothing, can_coexist, has_all_standing, is_lean, needs_nothing, stands,
+  Plan, a_goal_bars_it, can_coexist, has_all_protected, is_lean, needs_nothing,
   unbought_is_affordable,
 }
 import ./price { Currency, Price }
@@ -60,7 +60,7 @@ pub fn convert(update: Update, character: Character) -> Conversion {
   claim if succeeds { result.gifts_bar_nothing(update, character.history) }
   claim if succeeds { result.blames_no_gift(update, character.history) }
   claim if succeeds { result.gives_all_it_can(update, character.history) }
-  claim if succeeds { result.keeps_what_stands(update, character) }
+  claim if succeeds { result.keeps_what_is_protected(update, character) }
   claim if succeeds { result.yields_to_no_lower_rank(update, character) }
   claim if succeeds { result.survives_repricing(update, character.history) }
   claim if succeeds { result.records_what_steps_cost() }

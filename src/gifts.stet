@@ -4,7 +4,7 @@ part proofs/gifts
 
 import ./build { Build, barred_goal_has_a_rival, is_needed_for, odds_pass_to_goal, rival_bars_goal }
 import ./holdings { Holdings }
-import ./plan { Plan, adds_only_for, has_all_affordable, has_all_standing, is_balanced, is_lean }
+import ./plan { Plan, adds_only_for, has_all_affordable, has_all_protected, is_balanced, is_lean }
 import ./price { Currency }
 import ./tree { SchoolId, TechniqueId, Tree }
 

@@ -61,7 +61,7 @@ pub spec fn Conversion.charges_fairly(self, update: Update, history: [Purchase])
 
 // A technique that would need nothing bought even without gifts is kept, unless it's for sale or
 // its schools clash with the build.
-pub spec fn Conversion.keeps_what_stands(self, update: Update, character: Character) -> Bool {
+pub spec fn Conversion.keeps_what_is_protected(self, update: Update, character: Character) -> Bool {
   history = character.history
   every ids: Set<TechniqueId> {
     if needs_nothing_bought_or_given(update, history, ids)

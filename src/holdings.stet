@@ -302,13 +302,31 @@ pub spec fn Holdings.total_charge_in(
 
 // Whether having the technique in the new build takes a purchase.
 pub fn Holdings.must_buy(self, tree: Tree, id: TechniqueId) -> Bool {
-  @must_buy_but_for_gifts(tree, id) and not tree.gifts.has(id)
+  @must_buy_without_gifts(tree, id) and not tree.gifts.has(id)
 }
 
-pub fn Holdings.must_buy_but_for_gifts(self, tree: Tree, id: TechniqueId) -> Bool {
+pub fn Holdings.must_buy_without_gifts(self, tree: Tree, id: TechniqueId) -> Bool {
   not @learned.has(id)
     and not @skipped.has(id)
     and not (tree.techniques.get(id) is some(technique) and technique.cost.is_free())
+}
+
+// Whether each of these is learned, skipped, a gift or free.
+pub spec fn Holdings.buys_nothing(self, tree: Tree, ids: Set<TechniqueId>) -> Bool {
+  every id in ids { not @must_buy(tree, id) }
+}
+
+// Whether each of these is learned, skipped or free.
+pub spec fn Holdings.buys_nothing_without_gifts(self, tree: Tree, ids: Set<TechniqueId>) -> Bool {
+  every id in ids { not @must_buy_without_gifts(tree, id) }
+}
+
+// Whether the technique is protected: it isn't for sale, and would need nothing bought even without
+// gifts. If a gift could protect it, its refund could no longer pay for a higher priority.
+pub spec fn Holdings.protects(self, tree: Tree, id: TechniqueId) -> Bool {
+  not @for_sale.has(id) and any ids: Set<TechniqueId> {
+    tree.is_complete(ids) and ids.has(id) and @buys_nothing_without_gifts(tree, ids)
+  }
 }
 
 pub spec fn Holdings.can_afford(self, tree: Tree, ids: Set<TechniqueId>) -> Bool {

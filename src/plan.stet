@@ -20,11 +20,11 @@ pub fn Plan.choose(tree: Tree, holdings: Holdings, ranked: [TechniqueId], ranks:
   claim respects_ranks(result.build, holdings, ranked, ranks)
   claim if can_coexist(tree, ranked) { spends_in_order(result.build, holdings, ranked) }
 
-  standing = find_standing(tree, holdings, ranked)
-  var best = Plan.around([], tree, holdings, ranked, ranks, standing)
+  protected = find_protected(tree, holdings, ranked)
+  var best = Plan.around([], tree, holdings, ranked, ranks, protected)
     else panic("a learned technique is never charged more than was paid for it")
 
-  // That plan favors the standing techniques. One that needs steps bought may still
+  // That plan favors the protected techniques. One that needs steps bought may still
   // win its school's place from lower priorities, but only if it can then be paid for. Otherwise
   // the player would lose both sides.
   var winners = List<TechniqueId>()
@@ -38,11 +38,11 @@ pub fn Plan.choose(tree: Tree, holdings: Holdings, ranked: [TechniqueId], ranks:
     if not best.build.rules_out(id) { continue }
     proof clash_is_real(best.build, ranked, id)
     kept_above = ranked[..at].filter(other => best.keeps(other))
-    best = Plan.around(kept_above + [id], tree, holdings, ranked, ranks, standing) else continue
+    best = Plan.around(kept_above + [id], tree, holdings, ranked, ranks, protected) else continue
 
     // The losers' refunds may now pay for a higher priority in place of one that was kept above.
     winners.push(id)
-    respent = Plan.around(winners, tree, holdings, ranked, ranks, standing) else continue
+    respent = Plan.around(winners, tree, holdings, ranked, ranks, protected) else continue
     if respent.keeps_higher_than(best, ranked) { best = respent }
   }
 
@@ -67,17 +67,17 @@ pub fn Plan.following(
     result is some(plan) and spends_in_order(plan.build, holdings, ranked)
   }
 
-  standing = find_standing(tree, holdings, ranked)
-  in_order = try Plan.around([], tree, holdings, ranked, ranks, standing)
+  protected = find_protected(tree, holdings, ranked)
+  in_order = try Plan.around([], tree, holdings, ranked, ranks, protected)
   loser = ranked.first_where(id => in_order.build.rules_out(id)) else return in_order
   proof clash_is_real(in_order.build, ranked, loser)
-  Plan.around(ranked.filter(id => proposed.has(id)), tree, holdings, ranked, ranks, standing)
+  Plan.around(ranked.filter(id => proposed.has(id)), tree, holdings, ranked, ranks, protected)
 }
 
 // Adds the savings to a plan that was made without them, and then all else that fits.
 pub fn Plan.with_savings(take self, holdings: Holdings, ranked: [TechniqueId]) -> Plan {
   proved require @build.tree.has_all(ranked) and @lacks_savings(holdings)
-  proved require is_lean(@build, ranked) and has_all_standing(@build, holdings, ranked)
+  proved require is_lean(@build, ranked) and has_all_protected(@build, holdings, ranked)
   claim never panics
   claim result.is_fair(old @build.tree, holdings, ranked)
   claim result.build.techniques.has_all(old @build.techniques)
@@ -96,21 +96,20 @@ fn Plan.keeps_higher_than(self, other: Plan, ranked: [TechniqueId]) -> Bool {
 pub fn Plan.keeps(self, id: TechniqueId) -> Bool { @build.techniques.has(id) }
 
 // The plan that has the `fixed` techniques, and all else that fits. It's none if they clash, or if
-// the budget can't cover them along with the standing techniques, since those are never sold to pay
-// for others. It's also none if it loses a standing technique to lower ranks alone.
+// the budget can't cover them along with the protected techniques, since those are never sold to
+// pay for others. It's also none if it loses a protected technique to lower ranks alone.
 fn Plan.around(
   fixed: [TechniqueId],
   tree: Tree,
   holdings: Holdings,
   ranked: [TechniqueId],
   ranks: Ranks,
-  standing: [TechniqueId],
+  protected: [TechniqueId],
 ) -> Plan? {
   from tree
   proved require tree.has_all(ranked) and every id in fixed { ranked.has(id) }
-  proved require lists_standing(standing, tree, holdings, ranked)
-  proved require every id in standing { stands(tree, holdings, id) }
-  proved require is_learnable(tree) and ranks.allow_order(standing)
+  proved require lists_protected(protected, tree, holdings, ranked)
+  proved require is_learnable(tree) and ranks.allow_order(protected)
   claim never panics
   claim if fixed.is_empty() { result is not none }
   claim if result is some(plan) { plan.is_fair(tree, holdings, ranked) }
@@ -129,10 +128,10 @@ fn Plan.around(
   }
 
   spec for_fixed = build.techniques
-  keep_standing(edit build, standing)
+  keep_protected(edit build, protected)
   spent = holdings.total_charge(tree, build.techniques)
   prove if fixed.is_empty() { holdings.can_afford(tree, build.techniques) } by {
-    standing_is_affordable(build, for_fixed, holdings, standing)
+    protected_are_affordable(build, for_fixed, holdings, protected)
   }
 
   if not holdings.budget.covers(spent) { return none }
@@ -140,20 +139,20 @@ fn Plan.around(
   var unspent = holdings.budget.excess_over(spent)
   spec base = build
   buy_steps(edit build, edit unspent, holdings, ranked)
-  proof base_is_what_stands(build, base, holdings, ranked, standing)
+  proof protected_base_spends_in_order(build, base, holdings, ranked, protected)
 
-  // With nothing fixed, a standing technique is only lost to an earlier one.
-  if not fixed.is_empty() and not keeps_or_beats_all(build, ranks, standing) { return none }
-  proof standing_is_respected(build, base, holdings, ranked, ranks, standing)
+  // With nothing fixed, a protected technique is only lost to an earlier one.
+  if not fixed.is_empty() and not keeps_or_beats_all(build, ranks, protected) { return none }
+  proof protected_are_respected(build, base, holdings, ranked, ranks, protected)
   Plan { build, unspent }
 }
 
-fn keeps_or_beats_all(build: Build, ranks: Ranks, standing: [TechniqueId]) -> Bool {
-  proved require build.tree.has_all(standing)
+fn keeps_or_beats_all(build: Build, ranks: Ranks, protected: [TechniqueId]) -> Bool {
+  proved require build.tree.has_all(protected)
   claim never panics
-  claim if result { are_kept_or_beaten(standing, build, ranks) }
+  claim if result { are_kept_or_beaten(protected, build, ranks) }
 
-  standing.all(id => build.techniques.has(id) or beats(build, ranks, id))
+  protected.all(id => build.techniques.has(id) or beats(build, ranks, id))
 }
 
 fn beats(build: Build, ranks: Ranks, id: TechniqueId) -> Bool {
@@ -171,32 +170,29 @@ fn beats(build: Build, ranks: Ranks, id: TechniqueId) -> Bool {
   false
 }
 
-// The techniques that aren't for sale, and would need nothing bought even if there were no gifts.
-// If a gift made one stand, its refund could no longer pay for a higher priority.
-pub fn find_standing(tree: Tree, holdings: Holdings, ranked: [TechniqueId]) -> List<TechniqueId> {
+pub fn find_protected(tree: Tree, holdings: Holdings, ranked: [TechniqueId]) -> List<TechniqueId> {
   proved require tree.has_all(ranked)
   claim never panics
-  claim lists_standing(result, tree, holdings, ranked)
-  claim every id in result { stands(tree, holdings, id) }
+  claim lists_protected(result, tree, holdings, ranked)
   claim every ranks: Ranks { ranks.allow_order(result) or not ranks.allow_order(ranked) }
 
-  var standing = List<TechniqueId>()
+  var protected = List<TechniqueId>()
   for id in ranked {
-    if is_standing(tree, holdings, id) { standing.push(id) }
+    if is_protected(tree, holdings, id) { protected.push(id) }
   }
 
-  standing
+  protected
 }
 
 // This looks at all of the technique's prerequisites, and not just those that some build lacks,
-// since sharing another's new step doesn't make it stand.
-fn is_standing(tree: Tree, holdings: Holdings, id: TechniqueId) -> Bool {
+// since sharing another's new step doesn't protect it.
+fn is_protected(tree: Tree, holdings: Holdings, id: TechniqueId) -> Bool {
   proved require tree.techniques.has(id)
   claim never panics
-  claim result == stands(tree, holdings, id)
+  claim result == holdings.protects(tree, id)
 
   not holdings.for_sale.has(id)
-    and not Build.empty(tree).route_to(id).any(step => holdings.must_buy_but_for_gifts(tree, step))
+    and not Build.empty(tree).route_to(id).any(step => holdings.must_buy_without_gifts(tree, step))
 }
 
 pub fn needs_a_purchase(tree: Tree, holdings: Holdings, id: TechniqueId) -> Bool {
@@ -207,40 +203,40 @@ pub fn needs_a_purchase(tree: Tree, holdings: Holdings, id: TechniqueId) -> Bool
   Build.empty(tree).route_to(id).any(step => holdings.must_buy(tree, step))
 }
 
-// Adds each standing technique, unless its schools clash with the build.
-fn keep_standing(edit build: Build, standing: [TechniqueId]) {
-  proved require build.tree.has_all(standing) and is_learnable(build.tree)
+// Adds each protected technique, unless its schools clash with the build.
+fn keep_protected(edit build: Build, protected: [TechniqueId]) {
+  proved require build.tree.has_all(protected) and is_learnable(build.tree)
   claim never panics
   claim identical(build.tree, (old build).tree)
   claim every goals: List<TechniqueId> {
-    if is_lean(old build, goals) and (every id in standing { goals.has(id) }) {
+    if is_lean(old build, goals) and (every id in protected { goals.has(id) }) {
       is_lean(build, goals)
     }
   }
 
-  claim has_all_admitted(build, standing)
-  claim adds_only_routes(build, (old build).techniques, standing)
-  claim if (old build).techniques.is_empty() { is_lean(build, standing) }
+  claim has_all_admitted(build, protected)
+  claim adds_only_routes(build, (old build).techniques, protected)
+  claim if (old build).techniques.is_empty() { is_lean(build, protected) }
   claim if (old build).techniques.is_empty() {
-    every turn in 0..standing.size { yields_only_to_earlier(build, standing, turn) }
+    every turn in 0..protected.size { yields_only_to_earlier(build, protected, turn) }
   }
 
-  for at, id in standing {
+  for at, id in protected {
     invariant identical(build.tree, (old build).tree)
     invariant every goals: List<TechniqueId> {
-      if is_lean(old build, goals) and (every each in standing { goals.has(each) }) {
+      if is_lean(old build, goals) and (every each in protected { goals.has(each) }) {
         is_lean(build, goals)
       }
     }
 
-    invariant has_all_admitted(build, standing[..at])
-    invariant adds_only_routes(build, (old build).techniques, standing)
-    invariant if (old build).techniques.is_empty() { is_lean(build, standing[..at]) }
+    invariant has_all_admitted(build, protected[..at])
+    invariant adds_only_routes(build, (old build).techniques, protected)
+    invariant if (old build).techniques.is_empty() { is_lean(build, protected[..at]) }
     invariant if (old build).techniques.is_empty() {
-      every turn in 0..at { yields_only_to_earlier(build, standing, turn) }
+      every turn in 0..at { yields_only_to_earlier(build, protected, turn) }
     }
 
-    proof barred_by_an_earlier(build, standing, at)
+    proof barred_by_an_earlier(build, protected, at)
     if build.techniques.has(id) or build.rules_out(id) { continue }
     route = build.route_to(id)
     proof unbarred_is_admitted(build, id, route)
@@ -286,7 +282,7 @@ pub spec fn Plan.is_fair(self, tree: Tree, holdings: Holdings, ranked: [Techniqu
   identical(@build.tree, tree)
     and is_balanced(@build, @unspent, holdings)
     and is_lean(@build, ranked)
-    and has_all_standing(@build, holdings, ranked)
+    and has_all_protected(@build, holdings, ranked)
     and has_all_affordable(@build, holdings, ranked)
 }
 
@@ -318,12 +314,12 @@ pub spec fn is_lean(build: Build, goals: [TechniqueId]) -> Bool {
   }
 }
 
-// Whether the build has each goal that stands, unless a school clashes with it.
-pub spec fn has_all_standing(build: Build, holdings: Holdings, goals: [TechniqueId]) -> Bool {
+// Whether the build has each protected goal, unless a school clashes with it.
+pub spec fn has_all_protected(build: Build, holdings: Holdings, goals: [TechniqueId]) -> Bool {
   every other: Set<TechniqueId> {
     if build.tree.is_complete(other)
         and build.admits(other)
-        and (every id in other { not holdings.must_buy_but_for_gifts(build.tree, id) }) {
+        and holdings.buys_nothing_without_gifts(build.tree, other) {
       every id in goals {
         build.techniques.has(id) or holdings.for_sale.has(id) or not other.has(id)
       }
@@ -331,7 +327,7 @@ pub spec fn has_all_standing(build: Build, holdings: Holdings, goals: [Technique
   }
 }
 
-// Whether each goal that stands is kept, or lost to a kept technique that ranks as high.
+// Whether each protected goal is kept, or lost to a kept technique that ranks as high.
 pub spec fn respects_ranks(
   build: Build,
   holdings: Holdings,
@@ -339,7 +335,7 @@ pub spec fn respects_ranks(
   ranks: Ranks,
 ) -> Bool {
   every id in goals {
-    build.techniques.has(id) or not stands(build.tree, holdings, id) or is_beaten(id, build, ranks)
+    build.techniques.has(id) or not holdings.protects(build.tree, id) or is_beaten(id, build, ranks)
   }
 }
 
@@ -365,13 +361,13 @@ pub spec fn can_coexist(tree: Tree, goals: [TechniqueId]) -> Bool {
   }
 }
 
-// Whether no goal could be added by giving up only later ones that don't stand.
+// Whether no goal could be added by giving up only later ones that aren't protected.
 pub spec fn spends_in_order(build: Build, holdings: Holdings, goals: [TechniqueId]) -> Bool {
   every other: Set<TechniqueId> {
     if build.tree.is_legal(other)
         and holdings.can_afford(build.tree, other)
         and (every id in goals {
-          if build.techniques.has(id) and stands(build.tree, holdings, id) { other.has(id) }
+          if build.techniques.has(id) and holdings.protects(build.tree, id) { other.has(id) }
         }) {
       every at, id in goals {
         if other.has(id) and shares_kept(other, build, goals[..at]) { build.techniques.has(id) }
@@ -385,19 +381,9 @@ pub spec fn shares_kept(other: Set<TechniqueId>, build: Build, goals: [Technique
   every id in goals { other.has(id) or not build.techniques.has(id) }
 }
 
-// Whether the technique isn't for sale, and it and its prerequisites are all learned, skipped or
-// free.
-pub spec fn stands(tree: Tree, holdings: Holdings, goal: TechniqueId) -> Bool {
-  not holdings.for_sale.has(goal) and any ids: Set<TechniqueId> {
-    tree.is_complete(ids)
-      and ids.has(goal)
-      and every id in ids { not holdings.must_buy_but_for_gifts(tree, id) }
-  }
-}
-
 // Whether the technique and its prerequisites are all learned, skipped, gifts or free.
 pub spec fn needs_nothing(tree: Tree, holdings: Holdings, goal: TechniqueId) -> Bool {
   any ids: Set<TechniqueId> {
-    tree.is_complete(ids) and ids.has(goal) and every id in ids { not holdings.must_buy(tree, id) }
+    tree.is_complete(ids) and ids.has(goal) and holdings.buys_nothing(tree, ids)
   }
 }

@@ -5,9 +5,8 @@ import ./build { Build }
 import ./character { Character, Priority, Purchase }
 import ./holdings { Holdings, has_learned, is_for_sale, learned_are_in_tree, total_of }
 import ./plan {
-  Plan, all_standing_are_kept, can_coexist, coexist_in_any_order, fair_in_any_order,
-  has_all_standing, is_larger_or_identical, is_lean, respects_ranks, shares_kept, spends_in_order,
-  stands,
+  Plan, all_protected_are_kept, can_coexist, coexist_in_any_order, fair_in_any_order,
+  has_all_protected, is_larger_or_identical, is_lean, respects_ranks, shares_kept, spends_in_order,
 }
 import ./price { Amount }
 import ./ranks as ranking { Ranks }
@@ -405,7 +404,7 @@ pub spec fn names(priority: Priority, old_tree: Tree, old_id: TechniqueId) -> Bo
 }
 
 // Where no schools clash, whether no learned technique could be added by giving up only those that
-// it outranks and that don't stand.
+// it outranks and that aren't protected.
 pub spec fn spends_by_priority(
   build: Build,
   update: Update,
@@ -421,7 +420,7 @@ pub spec fn spends_by_priority(
   }
 }
 
-// Whether each standing technique that's lost is at odds with a kept one that may beat it.
+// Whether each protected technique that's lost is at odds with a kept one that may beat it.
 pub spec fn yields_by_priority(
   build: Build,
   update: Update,
@@ -430,7 +429,7 @@ pub spec fn yields_by_priority(
 ) -> Bool {
   every lost: TechniqueId {
     if holdings.learned.has(lost)
-        and stands(build.tree, holdings, lost)
+        and holdings.protects(build.tree, lost)
         and not build.techniques.has(lost) {
       any kept in build.techniques {
         has_learned(update, character.history, kept)
@@ -454,7 +453,7 @@ pub spec fn is_trade_up(
     and holdings.learned.has(wanted)
     and every id in build.techniques {
       if holdings.learned.has(id) and not other.has(id) {
-        outranks(update, character, wanted, id) and not stands(build.tree, holdings, id)
+        outranks(update, character, wanted, id) and not holdings.protects(build.tree, id)
       }
     }
 }

@@ -1,4 +1,4 @@
-// Which learned techniques rank high enough to take a standing one's place in a clash.
+// Which learned techniques rank high enough to take a protected one's place in a clash.
 import ./tree { TechniqueId }
 
 // Each learned technique's tier, where lower is better.

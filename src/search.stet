@@ -4,7 +4,7 @@
 import bitset { BitSet }
 import ./build { Build }
 import ./holdings { Holdings }
-import ./plan { Plan, find_standing }
+import ./plan { Plan, find_protected }
 import ./price { Price }
 import ./ranks as ranking { Ranks }
 import ./tree { SchoolId, TechniqueId, Tree }
@@ -25,11 +25,11 @@ type Item {
 type Search {
   items: List<Item>,    // Each comes after its prerequisites.
   tiers: List<BitSet>,  // The learned techniques of each priority, starting with the highest.
-  standing: BitSet,
+  protected: BitSet,
   victors: List<BitSet>,  // For each item, the learned rivals that rank as high.
   to_beat: Losses,
 }
-  claim are_below(@standing, @victors.size)
+  claim are_below(@protected, @victors.size)
   claim every item in @items { item.is_within(@items.size) }
 
 // How many techniques are lost in each tier. Lower is better, in the first tier that differs.
@@ -55,17 +55,17 @@ pub fn find_better(
   proved require tree.has_all(ranked)
   claim never panics
 
-  standing = find_standing(tree, holdings, ranked)
+  protected = find_protected(tree, holdings, ranked)
 
-  // What stands is paid for first, so that a draft that can't be paid for is dropped early.
-  ids = with_prerequisites(tree, standing + ranked)
+  // What's protected is paid for first, so that a draft that can't be paid for is dropped early.
+  ids = with_prerequisites(tree, protected + ranked)
   tier_positions = tiers.map(tier => positions_in(ids, tier))
   items = list_items(tree, holdings, ids.keys())
   victors = list_victors(items, ids.keys(), ranks)
   search = Search {
     items,
     tiers: tier_positions,
-    standing: positions_in(ids, standing),
+    protected: positions_in(ids, protected),
     victors,
     to_beat: count_losses(
       tier_positions,
@@ -227,7 +227,7 @@ fn Search.give_up(self, draft: Draft, lost: BitSet) -> Draft? {
   var given_up = copy draft.given_up
   given_up.add_all(lost)
   losses = count_losses(@tiers, given_up)
-  if losses >= @to_beat or @sells_what_stands(given_up) { return none }
+  if losses >= @to_beat or @loses_protected_unfairly(given_up) { return none }
 
   var shortfall = copy draft.shortfall
   for at in lost.iter() {
@@ -237,12 +237,12 @@ fn Search.give_up(self, draft: Draft, lost: BitSet) -> Draft? {
   Draft { given_up, losses, unspent: draft.unspent, shortfall }
 }
 
-// A standing technique may only be lost to a rival that the player keeps, and that ranks as high.
-fn Search.sells_what_stands(self, given_up: BitSet) -> Bool {
+// A protected technique may only be lost to a rival that the player keeps, and that ranks as high.
+fn Search.loses_protected_unfairly(self, given_up: BitSet) -> Bool {
   claim never panics
 
-  if not given_up.has_any(@standing) { return false }
-  for at in @standing.iter() {
+  if not given_up.has_any(@protected) { return false }
+  for at in @protected.iter() {
     if given_up.has(at) and given_up.has_all(@victors[at]) { return true }
   }
 

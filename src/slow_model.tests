@@ -137,7 +137,7 @@ pub fn World.kept_counts(self, build: [Text]) -> List<Int> {
   List.filled_by(@character.priorities.size + 2, tier => tiers.count(each => each == tier))
 }
 
-fn World.stands(self, id: Text) -> Bool {
+fn World.is_protected(self, id: Text) -> Bool {
   @without_gifts().needs_nothing_bought(id) and not @is_for_sale(id)
 }
 
@@ -152,10 +152,10 @@ fn World.is_beaten(self, build: [Text], id: Text) -> Bool {
 
 // The builds to choose from, and the one that's chosen.
 
-// Every build that is legal and paid for, and has all that stands and isn't beaten. One that keeps
-// a higher priority comes before one that doesn't.
+// Every build that is legal and paid for, and has all that's protected and isn't beaten. One that
+// keeps a higher priority comes before one that doesn't.
 pub fn World.fair_builds(self, ranked: [Text]) -> List<List<Text>> {
-  standing = ranked.filter(id => @stands(id))
+  protected = ranked.filter(id => @is_protected(id))
   var builds = List<List<Text>>()
   for choice in reverse 0..1 << ranked.size {
     var goals = List<Text>()
@@ -165,7 +165,7 @@ pub fn World.fair_builds(self, ranked: [Text]) -> List<List<Text>> {
 
     build = @with_prerequisites(goals)
     if @has_clash(build) or @refund(build) is none { continue }
-    if standing.all(id => build.has(id) or @is_beaten(build, id)) { builds.push_unique(build) }
+    if protected.all(id => build.has(id) or @is_beaten(build, id)) { builds.push_unique(build) }
   }
 
   builds

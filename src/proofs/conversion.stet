@@ -26,10 +26,10 @@ proof fn stands_the_same(
   spec history = character.history
 
   require holdings.has_offer_of(update, character) and identical(build.tree, update.new_tree)
-  require has_all_standing(build, holdings, holdings.learned.keys())
+  require has_all_protected(build, holdings, holdings.learned.keys())
   require lists_once(conversion.build, build.techniques)
 
-  claim conversion.keeps_what_stands(update, character)
+  claim conversion.keeps_what_is_protected(update, character)
 
   prove every id: TechniqueId {
     holdings.learned.keys().has(id) == has_learned(update, history, id)
@@ -38,7 +38,7 @@ proof fn stands_the_same(
   prove every id: TechniqueId { conversion.has(id) == build.techniques.has(id) }
   prove every ids: Set<TechniqueId> {
     if needs_nothing_bought_or_given(update, history, ids) {
-      every id in ids { not holdings.must_buy_but_for_gifts(update.new_tree, id) }
+      holdings.buys_nothing_without_gifts(update.new_tree, ids)
     }
   }
 
@@ -236,7 +236,7 @@ proof fn follows_the_same(
   (tree, history) = (update.new_tree, character.history)
   charges_agree(update, history, holdings)
   prove every id: TechniqueId {
-    if stands(tree, holdings, id) { is_protected(update, character, id) }
+    if holdings.protects(tree, id) { is_protected(update, character, id) }
   }
 
   prove every ids: Set<TechniqueId> {
@@ -258,7 +258,7 @@ proof fn yields_the_same(
 
   prove every id: TechniqueId { conversion.has(id) == build.techniques.has(id) }
   prove every id: TechniqueId {
-    if is_protected(update, character, id) { stands(update.new_tree, holdings, id) }
+    if is_protected(update, character, id) { holdings.protects(update.new_tree, id) }
   }
 }
 
@@ -290,7 +290,7 @@ proof fn repricing_needs_no_step(
   prove needs_nothing_bought(update, history, required)
   prove conversion.keeps_only(update, history, required)
   prove update.new_tree.is_compatible(required)
-  prove buys_nothing(update.new_tree, holdings, required)
+  prove holdings.buys_nothing(update.new_tree, required)
   unbought_is_affordable(update.new_tree, holdings, required)
   affordable_either_way(update, character, holdings, required)
   prove conversion.has_all_learned(update, history, required)
@@ -366,7 +366,7 @@ proof fn sells_the_same(
 
   prove every ids: Set<TechniqueId> {
     needs_nothing_bought(update, character.history, ids)
-      == (update.new_tree.is_complete(ids) and buys_nothing(update.new_tree, holdings, ids))
+      == (update.new_tree.is_complete(ids) and holdings.buys_nothing(update.new_tree, ids))
   }
 }
 

@@ -33,7 +33,7 @@ pub proof fn stays_fair(plan: Plan, planned: Plan, tree: Tree, holdings: Holding
     and identical(plan.unspent, planned.unspent)
   require shuts_nothing_out(plan.build, planned.build, holdings)
   claim is_fair_with_gifts(plan, planned.build, tree, holdings)
-  claim has_all_standing(plan.build, holdings, holdings.learned.keys())
+  claim has_all_protected(plan.build, holdings, holdings.learned.keys())
 }
 
 // Whether these are just the schools needed by those of `ids` that could rejoin the plan.

@@ -5,7 +5,7 @@ spec fn awaits_offer(plan: Plan, tree: Tree, holdings: Holdings) -> Bool {
   identical(plan.build.tree, tree)
     and plan.lacks_savings(holdings)
     and is_lean(plan.build, holdings.learned.keys())
-    and has_all_standing(plan.build, holdings, holdings.learned.keys())
+    and has_all_protected(plan.build, holdings, holdings.learned.keys())
 }
 
 proof fn usual_awaits_offer(usual: Plan, tree: Tree, paid: Holdings, holdings: Holdings) {
@@ -34,7 +34,7 @@ proof fn empty_offer_changes_nothing(
   }
 
   prove every ids: Set<TechniqueId> { holdings.can_afford(tree, ids) == paid.can_afford(tree, ids) }
-  prove every id: TechniqueId { stands(tree, holdings, id) == stands(tree, paid, id) }
+  prove every id: TechniqueId { holdings.protects(tree, id) == paid.protects(tree, id) }
   prove every first: TechniqueId {
     every second: TechniqueId {
       if outranks(update, character, first, second) { outranks(update, plain, first, second) }
@@ -170,7 +170,7 @@ proof fn gains_or_confirms(
   prove every id: TechniqueId { ids.has(id) == holdings.learned.has(id) }
   coexist_in_any_order(update.new_tree, holdings.learned.keys(), ids)
   if ids.find_where(id => build.techniques.has(id) and not kept.has(id)) is some(at) {
-    all_standing_are_kept(usual.build, holdings, holdings.learned.keys())
+    all_protected_are_kept(usual.build, holdings, holdings.learned.keys())
     keeps_all_before(build, kept, holdings, ids, at)
     first_gain_is_better(build, usual.build, update, character, holdings, ranked, at)
   } else {
@@ -189,7 +189,7 @@ proof fn keeps_all_before(
 ) {
   require 0 <= gain < ids.size and spends_in_order(build, holdings, ids)
   require build.tree.is_legal(kept) and holdings.can_afford(build.tree, kept)
-  require every id in ids { kept.has(id) or not stands(build.tree, holdings, id) }
+  require every id in ids { kept.has(id) or not holdings.protects(build.tree, id) }
   require every at in 0..gain { kept.has(ids[at]) or not build.techniques.has(ids[at]) }
   claim every at in 0..gain { build.techniques.has(ids[at]) or not kept.has(ids[at]) }
 }

@@ -59,21 +59,15 @@ proof fn unspent_covers_route(
   }
 }
 
-// Whether `standing` has only goals, and has each one that stands.
-spec fn lists_standing(
-  standing: [TechniqueId],
+// Whether `protected` has just those of the goals that are protected.
+spec fn lists_protected(
+  protected: [TechniqueId],
   tree: Tree,
   holdings: Holdings,
   goals: [TechniqueId],
 ) -> Bool {
-  (every id in standing { goals.has(id) }) and every other: Set<TechniqueId> {
-    if tree.is_complete(other)
-        and (every id in other { not holdings.must_buy_but_for_gifts(tree, id) }) {
-      every id in goals {
-        standing.has(id) or holdings.for_sale.has(id) or not other.has(id)
-      }
-    }
-  }
+  (every id in protected { goals.has(id) and holdings.protects(tree, id) })
+    and every id in goals { protected.has(id) or not holdings.protects(tree, id) }
 }
 
 // Whether the build has each goal whose schools don't clash with it.
@@ -173,20 +167,20 @@ spec fn had_its_turn(
   }
 }
 
-proof fn base_is_what_stands(
+proof fn protected_base_spends_in_order(
   build: Build,
   base: Build,
   holdings: Holdings,
   goals: [TechniqueId],
-  standing: [TechniqueId],
+  protected: [TechniqueId],
 ) {
   require identical(build.tree, base.tree) and build.techniques.has_all(base.techniques)
-  require every id in standing { goals.has(id) and stands(build.tree, holdings, id) }
+  require every id in protected { goals.has(id) and holdings.protects(build.tree, id) }
   require every turn in 0..goals.size {
     had_its_turn(build, base.techniques, holdings, goals, turn)
   }
 
-  claim if is_lean(base, standing) { spends_in_order(build, holdings, goals) }
+  claim if is_lean(base, protected) { spends_in_order(build, holdings, goals) }
 }
 
 proof fn clash_is_real(build: Build, goals: [TechniqueId], goal: TechniqueId) {
@@ -198,22 +192,22 @@ proof fn clash_is_real(build: Build, goals: [TechniqueId], goal: TechniqueId) {
   claim not can_coexist(build.tree, goals)
 }
 
-// A build with only standing techniques takes no more than was paid for them.
-proof fn standing_is_affordable(
+// A build with only protected techniques takes no more than was paid for them.
+proof fn protected_are_affordable(
   build: Build,
   base: Set<TechniqueId>,
   holdings: Holdings,
-  standing: [TechniqueId],
+  protected: [TechniqueId],
 ) {
-  require every id in standing { stands(build.tree, holdings, id) }
-  require base.is_empty() and adds_only_routes(build, base, standing)
+  require every id in protected { holdings.protects(build.tree, id) }
+  require base.is_empty() and adds_only_routes(build, base, protected)
   claim holdings.can_afford(build.tree, build.techniques)
 
   unbought_is_affordable(build.tree, holdings, build.techniques)
 }
 
 pub proof fn unbought_is_affordable(tree: Tree, holdings: Holdings, ids: Set<TechniqueId>) {
-  require buys_nothing(tree, holdings, ids)
+  require holdings.buys_nothing(tree, ids)
   claim holdings.can_afford(tree, ids)
 
   learned = ids.keys().filter(id => holdings.learned.has(id))
@@ -226,18 +220,6 @@ pub proof fn unbought_is_affordable(tree: Tree, holdings: Holdings, ids: Set<Tec
     prove holdings.total_charge_in(tree, holdings.learned.keys(), currency)
       <= total_of(holdings.learned, currency)
   }
-}
-
-pub spec fn buys_nothing(tree: Tree, holdings: Holdings, ids: Set<TechniqueId>) -> Bool {
-  every id in ids { not holdings.must_buy(tree, id) }
-}
-
-pub spec fn buys_nothing_without_gifts(
-  tree: Tree,
-  holdings: Holdings,
-  ids: Set<TechniqueId>,
-) -> Bool {
-  every id in ids { not holdings.must_buy_but_for_gifts(tree, id) }
 }
 
 // Whether each technique that the build has beyond `base` is needed for one of the goals.
@@ -258,36 +240,36 @@ pub proof fn coexist_in_any_order(tree: Tree, goals: [TechniqueId], others: [Tec
   claim can_coexist(tree, goals) == can_coexist(tree, others)
 }
 
-// With no clash among the goals, a standing one has no rival to be lost to.
-pub proof fn all_standing_are_kept(build: Build, holdings: Holdings, goals: [TechniqueId]) {
+// With no clash among the goals, a protected one has no rival to be lost to.
+pub proof fn all_protected_are_kept(build: Build, holdings: Holdings, goals: [TechniqueId]) {
   require can_coexist(build.tree, goals)
-  require is_lean(build, goals) and has_all_standing(build, holdings, goals)
+  require is_lean(build, goals) and has_all_protected(build, holdings, goals)
   claim every id in goals {
-    build.techniques.has(id) or not stands(build.tree, holdings, id)
+    build.techniques.has(id) or not holdings.protects(build.tree, id)
   }
 
   prove every all: Set<TechniqueId> {
     if build.tree.is_legal(all) and (every id in goals { all.has(id) }) {
       every id in goals {
-        build.techniques.has(id) or not stands(build.tree, holdings, id)
+        build.techniques.has(id) or not holdings.protects(build.tree, id)
       }
     }
   } by {
-    standing_within_are_kept(build, holdings, goals, all)
+    protected_within_are_kept(build, holdings, goals, all)
   }
 }
 
-proof fn standing_within_are_kept(
+proof fn protected_within_are_kept(
   build: Build,
   holdings: Holdings,
   goals: [TechniqueId],
   all: Set<TechniqueId>,
 ) {
   require build.tree.is_legal(all) and every id in goals { all.has(id) }
-  require is_lean(build, goals) and has_all_standing(build, holdings, goals)
+  require is_lean(build, goals) and has_all_protected(build, holdings, goals)
   claim every unbought: Set<TechniqueId> {
     if build.tree.is_complete(unbought)
-        and buys_nothing_without_gifts(build.tree, holdings, unbought) {
+        and holdings.buys_nothing_without_gifts(build.tree, unbought) {
       every id in goals {
         build.techniques.has(id) or holdings.for_sale.has(id) or not unbought.has(id)
       }
@@ -299,7 +281,7 @@ proof fn standing_within_are_kept(
     prove all.has_all(build.techniques)
     prove build.tree.is_complete(both)
     prove build.admits(both)
-    prove buys_nothing_without_gifts(build.tree, holdings, both)
+    prove holdings.buys_nothing_without_gifts(build.tree, both)
     prove every id in goals {
       build.techniques.has(id) or holdings.for_sale.has(id) or not both.has(id)
     }
@@ -362,24 +344,24 @@ spec fn are_kept_or_beaten(ids: [TechniqueId], build: Build, ranks: Ranks) -> Bo
   every id in ids { build.techniques.has(id) or is_beaten(id, build, ranks) }
 }
 
-proof fn standing_is_respected(
+proof fn protected_are_respected(
   build: Build,
   base: Build,
   holdings: Holdings,
   goals: [TechniqueId],
   ranks: Ranks,
-  standing: [TechniqueId],
+  protected: [TechniqueId],
 ) {
   require identical(build.tree, base.tree) and build.techniques.has_all(base.techniques)
-  require lists_standing(standing, build.tree, holdings, goals) and ranks.allow_order(standing)
-  require are_kept_or_beaten(standing, build, ranks)
-    or every turn in 0..standing.size { yields_only_to_earlier(base, standing, turn) }
+  require lists_protected(protected, build.tree, holdings, goals) and ranks.allow_order(protected)
+  require are_kept_or_beaten(protected, build, ranks)
+    or every turn in 0..protected.size { yields_only_to_earlier(base, protected, turn) }
 
   claim respects_ranks(build, holdings, goals, ranks)
 
-  prove every turn in 0..standing.size {
-    if yields_only_to_earlier(base, standing, turn) {
-      build.techniques.has(standing[turn]) or is_beaten(standing[turn], build, ranks)
+  prove every turn in 0..protected.size {
+    if yields_only_to_earlier(base, protected, turn) {
+      build.techniques.has(protected[turn]) or is_beaten(protected[turn], build, ranks)
     }
   }
 }
