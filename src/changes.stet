@@ -70,7 +70,10 @@ pub fn list_changes(
     has_true_reason(change, update, history, build, plan.unspent)
   }
 
-  claim every change in result { reports_sale(change, update.new_tree, holdings, takes_offer) }
+  claim every change in result {
+    has_right_kind_of_reason(change, update.new_tree, holdings, takes_offer)
+  }
+
   claim every change in result { blames_only(change, before_gifts.techniques) }
   claim lists_every_loss(result, update, history, build)
   claim lists_every_gain(result, update, history, build)
@@ -297,7 +300,7 @@ fn Outcome.describe_removed(self, id: TechniqueId) -> Change {
   claim is_true(result, @update, @history, @build())
   claim has_true_reason(result, @update, @history, @build(), @plan.unspent)
   claim blames_only(result, @before_gifts.techniques)
-  claim reports_sale(result, @update.new_tree, @holdings, @takes_offer)
+  claim has_right_kind_of_reason(result, @update.new_tree, @holdings, @takes_offer)
 
   proof parts_are_distinct(@update, @history, id)
   route = @plan.build.route_to(id)

@@ -7,7 +7,7 @@ import ./account {
   lists_every_loss, net_refund,
 }
 import ./build { Build }
-import ./changes { Change, list_changes, reports_sale }
+import ./changes { Change, list_changes, has_right_kind_of_reason }
 import ./character { Character, Purchase, has_bought, is_history_in }
 import ./gifts {
   adds_gifts_to, comes_free, could_rejoin, has_all_givable, offer_changes_no_gift,
@@ -69,7 +69,7 @@ pub fn convert(update: Update, character: Character) -> Conversion {
   claim if succeeds { result.buys_only_what_is_needed(update, character.history) }
   claim if succeeds { result.lists_what_changed(update, character.history) }
   claim if succeeds { result.gives_true_reasons(update, character) }
-  claim if succeeds { result.sells_only_what_was_offered(update, character) }
+  claim if succeeds { result.gives_the_right_kind_of_reason(update, character) }
   claim if succeeds { result.explains_its_refund() }
   claim if succeeds { result.tells_the_player(update) }
 

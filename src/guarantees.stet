@@ -158,7 +158,7 @@ pub spec fn Conversion.charges_for_no_gift(self, update: Update, history: [Purch
 pub spec fn Conversion.gifts_bar_nothing(self, update: Update, history: [Purchase]) -> Bool {
   every lost: TechniqueId {
     if has_learned(update, history, lost) and not @has(lost) and @bars(update.new_tree, lost) {
-      @keeps_a_rival_of(lost, update, history)
+      @keeps_one_at_odds_with(lost, update, history)
     }
   }
 }
@@ -220,7 +220,7 @@ pub spec fn Conversion.leaves(self, unspent: Price, savings: Price) -> Bool {
 
 // A removed technique is reported as sold or given up just if it needed nothing bought and isn't
 // blamed on a clash, and as sold only if it was for sale.
-pub spec fn Conversion.sells_only_what_was_offered(
+pub spec fn Conversion.gives_the_right_kind_of_reason(
   self,
   update: Update,
   character: Character,
@@ -345,7 +345,7 @@ pub spec fn Conversion.bars(self, tree: Tree, id: TechniqueId) -> Bool {
 }
 
 // Whether the technique clashes with one that the player had learned, and keeps.
-pub spec fn Conversion.keeps_a_rival_of(
+pub spec fn Conversion.keeps_one_at_odds_with(
   self,
   id: TechniqueId,
   update: Update,

@@ -154,24 +154,28 @@ fn find_for_sale(update: Update, character: Character) -> Set<TechniqueId> {
   claim every id: TechniqueId { result.has(id) == is_for_sale(update, character, id) }
 
   listed = Set.of(character.for_sale)
-  var offered = Set<TechniqueId>(), withheld = Set<TechniqueId>()
+  var with_listed_part = Set<TechniqueId>(), with_unlisted_part = Set<TechniqueId>()
   for at, purchase in character.history {
     invariant every each: TechniqueId {
-      (offered.has(each) or withheld.has(each))
+      (with_listed_part.has(each) or with_unlisted_part.has(each))
         == has_learned(update, character.history[..at], each)
     }
 
     invariant every each: TechniqueId {
-      withheld.has(each) == any done in character.history[..at] {
+      with_unlisted_part.has(each) == any done in character.history[..at] {
         update.successor(done.technique) == each and not character.for_sale.has(done.technique)
       }
     }
 
     id = update.successor(purchase.technique) else continue
-    if listed.has(purchase.technique) { offered.add(id) } else { withheld.add(id) }
+    if listed.has(purchase.technique) {
+      with_listed_part.add(id)
+    } else {
+      with_unlisted_part.add(id)
+    }
   }
 
-  offered.difference(withheld)
+  with_listed_part.difference(with_unlisted_part)
 }
 
 fn find_skipped(

@@ -18,15 +18,15 @@ const max_drafts = 256
 type Item {
   charge: Price,
   is_gift: Bool,
-  dependents: BitSet,  // What's lost if it's given up, including itself.
-  rivals: BitSet,      // What's lost if it's kept.
+  dependents: BitSet,  // What's lost if it's left out, including itself.
+  at_odds: BitSet,     // What's lost if it's kept.
 }
 
 type Search {
   items: List<Item>,    // Each comes after its prerequisites.
   tiers: List<BitSet>,  // The learned techniques of each priority, starting with the highest.
   protected: BitSet,
-  victors: List<BitSet>,  // For each item, the learned rivals that rank as high.
+  victors: List<BitSet>,  // For each item, the learned ones that clash with it and rank as high.
   to_beat: Losses,
 }
   claim are_below(@protected, @victors.size)
@@ -36,10 +36,10 @@ type Search {
 type Losses = List<Size>
 
 type Draft {
-  given_up: BitSet,
+  left_out: BitSet,
   losses: Losses,
   unspent: Price,    // What's left of the budget after the items that have been kept so far.
-  shortfall: Price,  // What would be lacking if nothing more were given up.
+  shortfall: Price,  // What would be lacking if nothing more were left out.
 }
 
 // The learned techniques to keep, or none if it finds no choice with lower losses than the plan's.
@@ -74,18 +74,18 @@ pub fn find_better(
   }
 
   drafts = search.complete(Draft {
-    given_up: BitSet(),
+    left_out: BitSet(),
     losses: count_losses(tier_positions, BitSet()),
     unspent: holdings.budget,
     shortfall: holdings.total_charge(tree, ids).excess_over(holdings.budget),
   })
 
-  best = try drafts.min_by(draft => (draft.losses, ranked.map(id => draft.gives_up(ids, id))))
-  Set.of(ranked.filter(id => not best.gives_up(ids, id)))
+  best = try drafts.min_by(draft => (draft.losses, ranked.map(id => draft.leaves_out(ids, id))))
+  Set.of(ranked.filter(id => not best.leaves_out(ids, id)))
 }
 
-fn Draft.gives_up(self, ids: Set<TechniqueId>, id: TechniqueId) -> Bool {
-  ids.position(id) is some(at) and @given_up.has(at)
+fn Draft.leaves_out(self, ids: Set<TechniqueId>, id: TechniqueId) -> Bool {
+  ids.position(id) is some(at) and @left_out.has(at)
 }
 
 // The goals in order, each preceded by those of its prerequisites that haven't come yet.
@@ -126,7 +126,7 @@ fn list_items(tree: Tree, holdings: Holdings, ids: [TechniqueId]) -> List<Item> 
     charge: holdings.charge(tree, id),
     is_gift: tree.gifts.has(id) and not holdings.learned.has(id),
     dependents: needing_technique[id],
-    rivals: find_rivals(tree, tree.schools_needed[id], needing_school),
+    at_odds: find_at_odds(tree, tree.schools_needed[id], needing_school),
   })
 }
 
@@ -143,7 +143,7 @@ fn add_to_each(edit sets: Map<Text, BitSet>, keys: [Text], more: BitSet) {
   for key in keys { sets.get_or_insert(key, BitSet()).add_all(more) }
 }
 
-fn find_rivals(
+fn find_at_odds(
   tree: Tree,
   schools: Set<SchoolId>,
   needing_school: Map<SchoolId, BitSet>,
@@ -154,12 +154,12 @@ fn find_rivals(
     }
   }
 
-  var rivals = BitSet()
+  var at_odds = BitSet()
   for other, positions in needing_school {
-    if schools.any(school => tree.excludes(school, other)) { rivals.add_all(positions) }
+    if schools.any(school => tree.excludes(school, other)) { at_odds.add_all(positions) }
   }
 
-  rivals
+  at_odds
 }
 
 fn list_victors(items: [Item], ids: [TechniqueId], ranks: Ranks) -> List<BitSet> {
@@ -171,8 +171,8 @@ fn list_victors(items: [Item], ids: [TechniqueId], ranks: Ranks) -> List<BitSet>
   winning_tiers = ids.map(id => copy ranks.tiers_with_no_sale.get(id))
   List.filled_by(ids.size, at => {
     tier = ranks.tiers.get(ids[at]) else return BitSet()
-    rivals = items[at].rivals.iter()
-    BitSet.of(rivals.filter(rival => winning_tiers[rival] is some(own) and own <= tier))
+    at_odds = items[at].at_odds.iter()
+    BitSet.of(at_odds.filter(rival => winning_tiers[rival] is some(own) and own <= tier))
   })
 }
 
@@ -182,8 +182,8 @@ fn positions_in(ids: Set<TechniqueId>, wanted: [TechniqueId]) -> BitSet {
   BitSet.of(wanted.filter_map(id => ids.position(id)))
 }
 
-fn count_losses(tiers: [BitSet], given_up: BitSet) -> Losses {
-  tiers.map(tier => tier.count_shared(given_up))
+fn count_losses(tiers: [BitSet], left_out: BitSet) -> Losses {
+  tiers.map(tier => tier.count_shared(left_out))
 }
 
 // Decides on every item. The drafts that are left are legal, paid for and better than `to_beat`.
@@ -194,13 +194,13 @@ fn Search.complete(self, take start: Draft) -> List<Draft> {
   for at, item in @items {
     var next = List<Draft>()
     for draft in take drafts {
-      // Keeping a gift that has no rival left costs nothing, so there's nothing to decide.
-      if draft.given_up.has(at) or (item.is_gift and draft.given_up.has_all(item.rivals)) {
+      // Keeping a gift that has no clash left costs nothing, so there's nothing to decide.
+      if draft.left_out.has(at) or (item.is_gift and draft.left_out.has_all(item.at_odds)) {
         next.push(draft)
         continue
       }
 
-      if @give_up(draft, item.dependents) is some(without) { next.push(without) }
+      if @leave_out(draft, item.dependents) is some(without) { next.push(without) }
       if @keep(draft, item) is some(kept) { next.push(kept) }
     }
 
@@ -216,34 +216,34 @@ fn Search.keep(self, take draft: Draft, item: Item) -> Draft? {
 
   if not draft.unspent.covers(item.charge) { return none }
   draft.unspent = draft.unspent.excess_over(item.charge)
-  if draft.given_up.has_all(item.rivals) { draft } else { @give_up(draft, item.rivals) }
+  if draft.left_out.has_all(item.at_odds) { draft } else { @leave_out(draft, item.at_odds) }
 }
 
-// Returns none if that leads nowhere, since giving up more never mends either fault.
-fn Search.give_up(self, draft: Draft, lost: BitSet) -> Draft? {
+// Returns none if that leads nowhere, since leaving out more never mends either fault.
+fn Search.leave_out(self, draft: Draft, lost: BitSet) -> Draft? {
   proved require are_below(lost, @items.size)
   claim never panics
 
-  var given_up = copy draft.given_up
-  given_up.add_all(lost)
-  losses = count_losses(@tiers, given_up)
-  if losses >= @to_beat or @loses_protected_unfairly(given_up) { return none }
+  var left_out = copy draft.left_out
+  left_out.add_all(lost)
+  losses = count_losses(@tiers, left_out)
+  if losses >= @to_beat or @loses_protected_unfairly(left_out) { return none }
 
   var shortfall = copy draft.shortfall
   for at in lost.iter() {
-    if not draft.given_up.has(at) { shortfall = shortfall.excess_over(@items[at].charge) }
+    if not draft.left_out.has(at) { shortfall = shortfall.excess_over(@items[at].charge) }
   }
 
-  Draft { given_up, losses, unspent: draft.unspent, shortfall }
+  Draft { left_out, losses, unspent: draft.unspent, shortfall }
 }
 
-// A protected technique may only be lost to a rival that the player keeps, and that ranks as high.
-fn Search.loses_protected_unfairly(self, given_up: BitSet) -> Bool {
+// A protected technique may only be lost in a clash with a kept one that ranks as high.
+fn Search.loses_protected_unfairly(self, left_out: BitSet) -> Bool {
   claim never panics
 
-  if not given_up.has_any(@protected) { return false }
+  if not left_out.has_any(@protected) { return false }
   for at in @protected.iter() {
-    if given_up.has(at) and given_up.has_all(@victors[at]) { return true }
+    if left_out.has(at) and left_out.has_all(@victors[at]) { return true }
   }
 
   false
@@ -279,7 +279,7 @@ fn rough_total(price: Price) -> F64 {
 }
 
 spec fn Item.is_within(self, size: Int) -> Bool {
-  are_below(@dependents, size) and are_below(@rivals, size)
+  are_below(@dependents, size) and are_below(@at_odds, size)
 }
 
 spec fn are_below(positions: BitSet, size: Int) -> Bool {

@@ -343,13 +343,25 @@ pub spec fn Tree.is_compatible(self, ids: Set<TechniqueId>) -> Bool {
   }
 }
 
+pub spec fn Tree.is_legal(self, ids: Set<TechniqueId>) -> Bool {
+  @is_complete(ids) and @is_compatible(ids)
+}
+
+// Every clash comes from two schools that exclude each other. These are the words for one:
+// - `are_rivals` is about two techniques, by their own schools alone.
+// - `are_at_odds` is about two techniques, counting the prerequisites of both. That's what
+//   README.md calls a clash. Rivals are always at odds.
+// - `bars` is about a set and a technique, which is at odds with something in the set.
+// - `Build.rules_out` is the code that works out `bars` for a build's techniques.
+// - `shuts_out`, in gifts.stet, is about a gift that's at odds with a lost technique which the
+//   build doesn't bar. Receiving the gift would stop the player from buying that one back.
+
 pub spec fn Tree.are_rivals(self, first: TechniqueId, second: TechniqueId) -> Bool {
   @techniques.get(first) is some(a)
     and @techniques.get(second) is some(b)
     and @excludes(a.school, b.school)
 }
 
-// Whether the two need schools that exclude each other, counting the prerequisites of both.
 pub spec fn Tree.are_at_odds(self, first: TechniqueId, second: TechniqueId) -> Bool {
   @schools_needed.get(first) is some(these)
     and @schools_needed.get(second) is some(those)
@@ -358,11 +370,6 @@ pub spec fn Tree.are_at_odds(self, first: TechniqueId, second: TechniqueId) -> B
     }
 }
 
-// Whether the goal is at odds with any of these.
 pub spec fn Tree.bars(self, ids: Set<TechniqueId>, goal: TechniqueId) -> Bool {
   any id in ids { @are_at_odds(goal, id) }
-}
-
-pub spec fn Tree.is_legal(self, ids: Set<TechniqueId>) -> Bool {
-  @is_complete(ids) and @is_compatible(ids)
 }

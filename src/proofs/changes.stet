@@ -19,11 +19,11 @@ spec fn Outcome.are_true(self, changes: [Change]) -> Bool {
       and is_true(change, @update, @history, @build())
       and has_true_reason(change, @update, @history, @build(), @plan.unspent)
       and blames_only(change, @before_gifts.techniques)
-      and reports_sale(change, @update.new_tree, @holdings, @takes_offer)
+      and has_right_kind_of_reason(change, @update.new_tree, @holdings, @takes_offer)
   }
 }
 
-pub spec fn reports_sale(
+pub spec fn has_right_kind_of_reason(
   change: Change,
   tree: Tree,
   holdings: Holdings,

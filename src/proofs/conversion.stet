@@ -137,7 +137,9 @@ proof fn bars_the_same(
   }
 
   prove every lost: TechniqueId {
-    if tree.bars(planned.techniques, lost) { conversion.keeps_a_rival_of(lost, update, history) }
+    if tree.bars(planned.techniques, lost) {
+      conversion.keeps_one_at_odds_with(lost, update, history)
+    }
   } by {
     a_goal_bars_it(planned, holdings.learned.keys(), lost)
   }
@@ -354,10 +356,10 @@ proof fn sells_the_same(
 ) {
   require holdings.has_offer_of(update, character)
   require every change in conversion.changes {
-    reports_sale(change, update.new_tree, holdings, takes_offer)
+    has_right_kind_of_reason(change, update.new_tree, holdings, takes_offer)
   }
 
-  claim conversion.sells_only_what_was_offered(update, character)
+  claim conversion.gives_the_right_kind_of_reason(update, character)
   claim if takes_offer {
     conversion.hides_no_sale(update, character)
   } else {
