@@ -32,13 +32,13 @@ fn World.expect_to_keep_the_most(self) {
 
 test "with no exclusions, the build is the best that the priorities allow" (seed: u64) {
   world = worlds.fully_ranked(seed, has_exclusions: false)
-  expect world.converted() == world.fair_builds(world.ranked())[0]
+  expect world.converted() == world.fair_builds(world.stated_order())[0]
 }
 
 test "with refunds to spare, the build is the best that the priorities allow" (seed: u64) {
   var world = worlds.fully_ranked(seed)
   if edit world.character.history.first() is some(purchase) { purchase.paid = price(100, 100) }
-  expect world.converted() == world.fair_builds(world.ranked())[0]
+  expect world.converted() == world.fair_builds(world.stated_order())[0]
 }
 
 test "with both in play, the build is a fair one, however few priorities are stated" (
@@ -52,7 +52,7 @@ test "with both in play, the build is a fair one, however few priorities are sta
 
 test "with both in play, the first 3,000 worlds get the best build" {
   world = worlds.fully_ranked(u64(each(0..3_000)))
-  expect world.converted() == world.fair_builds(world.ranked())[0]
+  expect world.converted() == world.fair_builds(world.stated_order())[0]
 }
 
 test "with few priorities and no exclusions, the build is the promised one" (seed: u64) {

@@ -67,31 +67,31 @@ fn build_on(take usual: Plan, update: Update, character: Character, holdings: Ho
   claim is_better_or_same(result.build, old usual.build, update, character)
 
   spec before = usual.build
-  ranked = rank_around(usual, update, character, holdings)
+  order = order_around(usual, update, character, holdings)
   unsold = usual.build.techniques.difference(holdings.for_sale)
   ranks = find_ranks(update, character)
-  proof order_is_allowed(ranked, ranks, update, character, holdings)
-  if plan_following(unsold, update.new_tree, holdings, ranked, ranks) is some(plan) {
-    proof order_follows_priorities(plan.build, update, character, holdings, ranked)
+  proof order_is_allowed(order, ranks, update, character, holdings)
+  if plan_following(unsold, update.new_tree, holdings, order, ranks) is some(plan) {
+    proof order_follows_priorities(plan.build, update, character, holdings, order)
     proof ranks_follow_priorities(plan.build, ranks, update, character, holdings)
-    proof gains_or_confirms(plan.build, usual, update, character, holdings, ranked)
+    proof gains_or_confirms(plan.build, usual, update, character, holdings, order)
     if keeps_more(plan, usual, update, character) { return plan }
   }
 
   // In a clash, that can fail for leaving out a winner that's for sale. Savings may still help.
-  ids = ranked.map(each => each.id)
+  ids = order.map(each => each.id)
   prove every id: TechniqueId { ids.has(id) == holdings.learned.keys().has(id) }
   proof coexist_in_any_order(update.new_tree, holdings.learned.keys(), ids)
   topped_up = usual.with_savings(holdings, ids)
   proof fair_in_any_order(topped_up, holdings, ids, holdings.learned.keys())
   proof keeping_more_follows_priorities(topped_up.build, before, update, character, holdings)
   proof keeping_more_yields_no_more(topped_up.build, before, update, character, holdings)
-  proof adding_is_no_worse(topped_up.build, before, update, character, holdings, ranked)
+  proof adding_is_no_worse(topped_up.build, before, update, character, holdings, order)
   topped_up
 }
 
 // Within each tier, what the plan keeps comes first.
-fn rank_around(
+fn order_around(
   plan: Plan,
   update: Update,
   character: Character,
@@ -103,7 +103,7 @@ fn rank_around(
   claim favors(result, plan.build)
 
   list_candidates(update, character, holdings)
-    .sorted_by(each => (each.tier, not plan.keeps(each.id), each.school_rank, each.points))
+    .sorted_by(each => (each.tier, not plan.keeps(each.id), each.school_place, each.points))
 }
 
 // Listing one part of a merged technique counts, since that may lower its rank.

@@ -11,86 +11,86 @@ import ./update { is_learnable, route_is_compatible }
 // `unspent` is what's left of the budget after the build.
 pub data Plan { build: Build, unspent: Price }
 
-// `ranked` has the learned techniques, with the most wanted first.
-pub fn Plan.choose(tree: Tree, holdings: Holdings, ranked: [TechniqueId], ranks: Ranks) -> Plan {
+// `order` has the learned techniques, with the most wanted first.
+pub fn Plan.choose(tree: Tree, holdings: Holdings, order: [TechniqueId], ranks: Ranks) -> Plan {
   from tree
-  proved require tree.has_all(ranked) and is_learnable(tree) and ranks.allow_order(ranked)
+  proved require tree.has_all(order) and is_learnable(tree) and ranks.allow_order(order)
   claim never panics
-  claim result.is_fair(tree, holdings, ranked)
-  claim respects_ranks(result.build, holdings, ranked, ranks)
-  claim if can_coexist(tree, ranked) { spends_in_order(result.build, holdings, ranked) }
+  claim result.is_fair(tree, holdings, order)
+  claim respects_ranks(result.build, holdings, order, ranks)
+  claim if can_coexist(tree, order) { spends_in_order(result.build, holdings, order) }
 
-  protected = find_protected(tree, holdings, ranked)
-  var best = Plan.around([], tree, holdings, ranked, ranks, protected)
+  protected = find_protected(tree, holdings, order)
+  var best = Plan.around([], tree, holdings, order, ranks, protected)
     else panic("a learned technique is never charged more than was paid for it")
 
   // That plan favors the protected techniques. One that needs steps bought may still
   // win its school's place from lower priorities, but only if it can then be paid for. Otherwise
   // the player would lose both sides.
   var winners = List<TechniqueId>()
-  for at, id in ranked {
+  for at, id in order {
     // The search only picks among plans that are each fair, so it can change without a new proof.
-    invariant best.is_fair(tree, holdings, ranked)
+    invariant best.is_fair(tree, holdings, order)
 
     // With no clash, nothing is ruled out, so the first plan is the answer.
-    invariant if can_coexist(tree, ranked) { spends_in_order(best.build, holdings, ranked) }
+    invariant if can_coexist(tree, order) { spends_in_order(best.build, holdings, order) }
 
     if not best.build.rules_out(id) { continue }
-    proof clash_is_real(best.build, ranked, id)
-    kept_above = ranked[..at].filter(other => best.keeps(other))
-    best = Plan.around(kept_above + [id], tree, holdings, ranked, ranks, protected) else continue
+    proof clash_is_real(best.build, order, id)
+    kept_above = order[..at].filter(other => best.keeps(other))
+    best = Plan.around(kept_above + [id], tree, holdings, order, ranks, protected) else continue
 
     // The losers' refunds may now pay for a higher priority in place of one that was kept above.
     winners.push(id)
-    respent = Plan.around(winners, tree, holdings, ranked, ranks, protected) else continue
-    if respent.keeps_higher_than(best, ranked) { best = respent }
+    respent = Plan.around(winners, tree, holdings, order, ranks, protected) else continue
+    if respent.keeps_higher_than(best, order) { best = respent }
   }
 
   best
 }
 
 // The plan that settles any clash in favor of the `proposed` techniques. It's none if they can't
-// all be had. Otherwise the refunds are spent in order, so `ranked` has to favor them too.
+// all be had. Otherwise the refunds are spent in order, so `order` has to favor them too.
 pub fn Plan.following(
   proposed: Set<TechniqueId>,
   tree: Tree,
   holdings: Holdings,
-  ranked: [TechniqueId],
+  order: [TechniqueId],
   ranks: Ranks,
 ) -> Plan? {
   from tree
-  proved require tree.has_all(ranked) and is_learnable(tree) and ranks.allow_order(ranked)
+  proved require tree.has_all(order) and is_learnable(tree) and ranks.allow_order(order)
   claim never panics
-  claim if result is some(plan) { plan.is_fair(tree, holdings, ranked) }
-  claim if result is some(plan) { respects_ranks(plan.build, holdings, ranked, ranks) }
-  claim if can_coexist(tree, ranked) {
-    result is some(plan) and spends_in_order(plan.build, holdings, ranked)
+  claim if result is some(plan) { plan.is_fair(tree, holdings, order) }
+  claim if result is some(plan) { respects_ranks(plan.build, holdings, order, ranks) }
+  claim if can_coexist(tree, order) {
+    result is some(plan) and spends_in_order(plan.build, holdings, order)
   }
 
-  protected = find_protected(tree, holdings, ranked)
-  in_order = try Plan.around([], tree, holdings, ranked, ranks, protected)
-  loser = ranked.first_where(id => in_order.build.rules_out(id)) else return in_order
-  proof clash_is_real(in_order.build, ranked, loser)
-  Plan.around(ranked.filter(id => proposed.has(id)), tree, holdings, ranked, ranks, protected)
+  protected = find_protected(tree, holdings, order)
+  in_order = try Plan.around([], tree, holdings, order, ranks, protected)
+  loser = order.first_where(id => in_order.build.rules_out(id)) else return in_order
+  proof clash_is_real(in_order.build, order, loser)
+  Plan.around(order.filter(id => proposed.has(id)), tree, holdings, order, ranks, protected)
 }
 
 // Adds the savings to a plan that was made without them, and then all else that fits.
-pub fn Plan.with_savings(take self, holdings: Holdings, ranked: [TechniqueId]) -> Plan {
-  proved require @build.tree.has_all(ranked) and @lacks_savings(holdings)
-  proved require is_lean(@build, ranked) and has_all_protected(@build, holdings, ranked)
+pub fn Plan.with_savings(take self, holdings: Holdings, order: [TechniqueId]) -> Plan {
+  proved require @build.tree.has_all(order) and @lacks_savings(holdings)
+  proved require is_lean(@build, order) and has_all_protected(@build, holdings, order)
   claim never panics
-  claim result.is_fair(old @build.tree, holdings, ranked)
+  claim result.is_fair(old @build.tree, holdings, order)
   claim result.build.techniques.has_all(old @build.techniques)
   claim is_larger_or_identical(result.build, old @build)
 
   var build = take @build, unspent = @unspent.plus(holdings.savings)
-  buy_steps(edit build, edit unspent, holdings, ranked)
+  buy_steps(edit build, edit unspent, holdings, order)
   Plan { build, unspent }
 }
 
 // Whether the highest priority that only one of the two plans keeps is in this one.
-fn Plan.keeps_higher_than(self, other: Plan, ranked: [TechniqueId]) -> Bool {
-  ranked.first_where(id => @keeps(id) != other.keeps(id)) is some(id) and @keeps(id)
+fn Plan.keeps_higher_than(self, other: Plan, order: [TechniqueId]) -> Bool {
+  order.first_where(id => @keeps(id) != other.keeps(id)) is some(id) and @keeps(id)
 }
 
 pub fn Plan.keeps(self, id: TechniqueId) -> Bool { @build.techniques.has(id) }
@@ -102,25 +102,25 @@ fn Plan.around(
   fixed: [TechniqueId],
   tree: Tree,
   holdings: Holdings,
-  ranked: [TechniqueId],
+  order: [TechniqueId],
   ranks: Ranks,
   protected: [TechniqueId],
 ) -> Plan? {
   from tree
-  proved require tree.has_all(ranked) and every id in fixed { ranked.has(id) }
-  proved require lists_protected(protected, tree, holdings, ranked)
+  proved require tree.has_all(order) and every id in fixed { order.has(id) }
+  proved require lists_protected(protected, tree, holdings, order)
   proved require is_learnable(tree) and ranks.allow_order(protected)
   claim never panics
   claim if fixed.is_empty() { result is not none }
-  claim if result is some(plan) { plan.is_fair(tree, holdings, ranked) }
-  claim if result is some(plan) { respects_ranks(plan.build, holdings, ranked, ranks) }
+  claim if result is some(plan) { plan.is_fair(tree, holdings, order) }
+  claim if result is some(plan) { respects_ranks(plan.build, holdings, order, ranks) }
   claim if result is some(plan) and fixed.is_empty() {
-    spends_in_order(plan.build, holdings, ranked)
+    spends_in_order(plan.build, holdings, order)
   }
 
   var build = Build.empty(tree)
   for id in fixed {
-    invariant identical(build.tree, tree) and is_lean(build, ranked)
+    invariant identical(build.tree, tree) and is_lean(build, order)
 
     route = build.route_to(id)
     if build.find_clash(route) is not none { return none }
@@ -138,12 +138,12 @@ fn Plan.around(
 
   var unspent = holdings.budget.excess_over(spent)
   spec base = build
-  buy_steps(edit build, edit unspent, holdings, ranked)
-  proof protected_base_spends_in_order(build, base, holdings, ranked, protected)
+  buy_steps(edit build, edit unspent, holdings, order)
+  proof protected_base_spends_in_order(build, base, holdings, order, protected)
 
   // With nothing fixed, a protected technique is only lost to an earlier one.
   if not fixed.is_empty() and not keeps_or_beats_all(build, ranks, protected) { return none }
-  proof protected_are_respected(build, base, holdings, ranked, ranks, protected)
+  proof protected_are_respected(build, base, holdings, order, ranks, protected)
   Plan { build, unspent }
 }
 
@@ -170,14 +170,14 @@ fn beats(build: Build, ranks: Ranks, id: TechniqueId) -> Bool {
   false
 }
 
-pub fn find_protected(tree: Tree, holdings: Holdings, ranked: [TechniqueId]) -> List<TechniqueId> {
-  proved require tree.has_all(ranked)
+pub fn find_protected(tree: Tree, holdings: Holdings, order: [TechniqueId]) -> List<TechniqueId> {
+  proved require tree.has_all(order)
   claim never panics
-  claim lists_protected(result, tree, holdings, ranked)
-  claim every ranks: Ranks { ranks.allow_order(result) or not ranks.allow_order(ranked) }
+  claim lists_protected(result, tree, holdings, order)
+  claim every ranks: Ranks { ranks.allow_order(result) or not ranks.allow_order(order) }
 
   var protected = List<TechniqueId>()
-  for id in ranked {
+  for id in order {
     if is_protected(tree, holdings, id) { protected.push(id) }
   }
 
@@ -245,26 +245,26 @@ fn keep_protected(edit build: Build, protected: [TechniqueId]) {
 }
 
 // Adds each technique whose missing steps fit the build, while what's unspent can pay for them.
-fn buy_steps(edit build: Build, edit unspent: Price, holdings: Holdings, ranked: [TechniqueId]) {
-  proved require is_lean(build, ranked) and is_balanced(build, unspent, holdings)
-  proved require build.tree.has_all(ranked)
+fn buy_steps(edit build: Build, edit unspent: Price, holdings: Holdings, order: [TechniqueId]) {
+  proved require is_lean(build, order) and is_balanced(build, unspent, holdings)
+  proved require build.tree.has_all(order)
   claim never panics
   claim identical(build.tree, (old build).tree) and build.techniques.has_all((old build).techniques)
-  claim is_lean(build, ranked) and is_balanced(build, unspent, holdings)
-  claim has_all_affordable(build, holdings, ranked) and is_larger_or_identical(build, old build)
-  claim every turn in 0..ranked.size {
-    had_its_turn(build, (old build).techniques, holdings, ranked, turn)
+  claim is_lean(build, order) and is_balanced(build, unspent, holdings)
+  claim has_all_affordable(build, holdings, order) and is_larger_or_identical(build, old build)
+  claim every turn in 0..order.size {
+    had_its_turn(build, (old build).techniques, holdings, order, turn)
   }
 
-  for at, id in ranked {
-    invariant has_all_affordable(build, holdings, ranked[..at])
+  for at, id in order {
+    invariant has_all_affordable(build, holdings, order[..at])
     invariant identical(build.tree, (old build).tree)
       and build.techniques.has_all((old build).techniques)
-    invariant is_lean(build, ranked) and is_balanced(build, unspent, holdings)
+    invariant is_lean(build, order) and is_balanced(build, unspent, holdings)
     invariant is_larger_or_identical(build, old build)
-    invariant adds_only_for(build, (old build).techniques, ranked[..at])
+    invariant adds_only_for(build, (old build).techniques, order[..at])
     invariant every turn in 0..at {
-      had_its_turn(build, (old build).techniques, holdings, ranked, turn)
+      had_its_turn(build, (old build).techniques, holdings, order, turn)
     }
 
     if build.techniques.has(id) or build.rules_out(id) { continue }
@@ -278,12 +278,12 @@ fn buy_steps(edit build: Build, edit unspent: Price, holdings: Holdings, ranked:
   }
 }
 
-pub spec fn Plan.is_fair(self, tree: Tree, holdings: Holdings, ranked: [TechniqueId]) -> Bool {
+pub spec fn Plan.is_fair(self, tree: Tree, holdings: Holdings, order: [TechniqueId]) -> Bool {
   identical(@build.tree, tree)
     and is_balanced(@build, @unspent, holdings)
-    and is_lean(@build, ranked)
-    and has_all_protected(@build, holdings, ranked)
-    and has_all_affordable(@build, holdings, ranked)
+    and is_lean(@build, order)
+    and has_all_protected(@build, holdings, order)
+    and has_all_affordable(@build, holdings, order)
 }
 
 // Whether all of the budget is in the build or unspent.

@@ -9,10 +9,9 @@ fn plan(after: Design, history: [Purchase]) -> (Text, Price) {
   retired = before.techniques.keys().filter(id => not after.techniques.has(id))
   change = update(before, after, retired.map(id => "{id}>").join(" "))
   holdings = Holdings.of(change, history)
-  ranked = holdings.learned.keys()
-  tiers = Map.of_pairs(List.filled_by(ranked.size, at => (ranked[at], Int(at))))
-  chosen =
-    Plan.choose(change.new_tree, holdings, ranked, Ranks { tiers, tiers_with_no_sale: tiers })
+  order = holdings.learned.keys()
+  tiers = Map.of_pairs(List.filled_by(order.size, at => (order[at], Int(at))))
+  chosen = Plan.choose(change.new_tree, holdings, order, Ranks { tiers, tiers_with_no_sale: tiers })
   (chosen.build.techniques.keys().sorted().join(" "), chosen.unspent)
 }
 

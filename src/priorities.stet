@@ -19,7 +19,7 @@ type Candidate {
   id: TechniqueId,
   // The first priority that covers it. Those that none covers come next, and those for sale last.
   tier: Int,
-  school_rank: Int,
+  school_place: Int,
   points: Amount,  // What it takes to keep it, with all of its prerequisites.
 }
 
@@ -38,14 +38,14 @@ pub fn best_plan(update: Update, character: Character, holdings: Holdings) -> Pl
 
   candidates = list_candidates(update, character, holdings)
   ranks = find_ranks(update, character)
-  by_school = candidates.sorted_by(each => (each.tier, each.school_rank, each.points))
+  by_school = candidates.sorted_by(each => (each.tier, each.school_place, each.points))
   proof order_is_allowed(by_school, ranks, update, character, holdings)
   main_style_first = plan_for(update.new_tree, holdings, by_school, ranks)
   proof order_follows_priorities(main_style_first.build, update, character, holdings, by_school)
   proof ranks_follow_priorities(main_style_first.build, ranks, update, character, holdings)
   if candidates.all(each => main_style_first.keeps(each.id)) { return main_style_first }
 
-  by_price = candidates.sorted_by(each => (each.tier, each.points, each.school_rank))
+  by_price = candidates.sorted_by(each => (each.tier, each.points, each.school_place))
   proof order_is_allowed(by_price, ranks, update, character, holdings)
   cheapest_first = plan_for(update.new_tree, holdings, by_price, ranks)
 
@@ -83,9 +83,9 @@ fn improved(
   claim if result is some(plan) { spends_by_priority(plan.build, update, character, holdings) }
   claim if result is some(plan) { yields_by_priority(plan.build, update, character, holdings) }
 
-  ranked = by_school.map(each => each.id)
+  order = by_school.map(each => each.id)
   tiers = by_school.chunks_by(each => each.tier).map(tier => tier.map(each => each.id))
-  proposed = try find_better(quick, update.new_tree, holdings, ranked, tiers, ranks)
+  proposed = try find_better(quick, update.new_tree, holdings, order, tiers, ranks)
   by_proposal = by_school.sorted_by(each => (each.tier, not proposed.has(each.id)))
   proof order_is_allowed(by_proposal, ranks, update, character, holdings)
   plan = try plan_following(proposed, update.new_tree, holdings, by_proposal, ranks)
@@ -125,38 +125,38 @@ fn count_by_tier(plan: Plan, tiers: Map<TechniqueId, Int>, tier_count: Size) -> 
   counts
 }
 
-fn plan_for(tree: Tree, holdings: Holdings, ranked: [Candidate], ranks: Ranks) -> Plan {
+fn plan_for(tree: Tree, holdings: Holdings, order: [Candidate], ranks: Ranks) -> Plan {
   from tree
-  proved require are_the_learned(ranked, holdings) and tree.has_all(holdings.learned.keys())
-  proved require is_learnable(tree) and ranks.allow_order(ranked.map(each => each.id))
+  proved require are_the_learned(order, holdings) and tree.has_all(holdings.learned.keys())
+  proved require is_learnable(tree) and ranks.allow_order(order.map(each => each.id))
   claim never panics
   claim result.is_fair(tree, holdings, holdings.learned.keys())
   claim respects_ranks(result.build, holdings, holdings.learned.keys(), ranks)
-  claim spends_as_ranked(result.build, holdings, ranked)
+  claim spends_as_ranked(result.build, holdings, order)
 
-  Plan.choose(tree, holdings, ranked.map(each => each.id), ranks)
+  Plan.choose(tree, holdings, order.map(each => each.id), ranks)
 }
 
 fn plan_following(
   proposed: Set<TechniqueId>,
   tree: Tree,
   holdings: Holdings,
-  ranked: [Candidate],
+  order: [Candidate],
   ranks: Ranks,
 ) -> Plan? {
   from tree
-  proved require are_the_learned(ranked, holdings) and tree.has_all(holdings.learned.keys())
-  proved require is_learnable(tree) and ranks.allow_order(ranked.map(each => each.id))
+  proved require are_the_learned(order, holdings) and tree.has_all(holdings.learned.keys())
+  proved require is_learnable(tree) and ranks.allow_order(order.map(each => each.id))
   claim never panics
   claim if result is some(plan) { plan.is_fair(tree, holdings, holdings.learned.keys()) }
   claim if result is some(plan) {
     respects_ranks(plan.build, holdings, holdings.learned.keys(), ranks)
   }
 
-  claim if result is some(plan) { spends_as_ranked(plan.build, holdings, ranked) }
-  claim result is not none or not can_coexist(tree, ranked.map(each => each.id))
+  claim if result is some(plan) { spends_as_ranked(plan.build, holdings, order) }
+  claim result is not none or not can_coexist(tree, order.map(each => each.id))
 
-  ids = ranked.map(each => each.id)
+  ids = order.map(each => each.id)
   prove every id: TechniqueId { ids.has(id) == holdings.learned.keys().has(id) }
   plan = try Plan.following(proposed, tree, holdings, ids, ranks)
   proof fair_in_any_order(plan, holdings, ids, holdings.learned.keys())
@@ -172,12 +172,12 @@ fn list_candidates(update: Update, character: Character, holdings: Holdings) -> 
   proof learned_are_in_tree(update, character.history, holdings)
   tree = update.new_tree
   tiers = find_tiers(update, character)
-  schools = rank_schools(tree, holdings)
+  schools = place_schools(tree, holdings)
   nothing = Build.empty(tree)
   holdings.learned.keys().map(id => Candidate {
     id,
     tier: tiers[id],
-    school_rank: schools[tree.techniques[id].school],
+    school_place: schools[tree.techniques[id].school],
     points: holdings.total_charge(tree, nothing.route_to(id)).points,
   })
 }
@@ -255,7 +255,7 @@ fn first_positions(priorities: [Priority]) -> Map<Priority, Int> {
 // The player's main style comes first: the school where they know the most techniques, and then the
 // one where they paid the most points. These are the new tree's schools, so that one technique that
 // has moved to a rival school doesn't outrank all those that it left behind.
-fn rank_schools(tree: Tree, holdings: Holdings) -> Map<SchoolId, Int> {
+fn place_schools(tree: Tree, holdings: Holdings) -> Map<SchoolId, Int> {
   proved require tree.has_all(holdings.learned.keys())
   claim never panics
   claim every id, _ in holdings.learned { result.has(tree.techniques[id].school) }
@@ -275,15 +275,15 @@ fn rank_schools(tree: Tree, holdings: Holdings) -> Map<SchoolId, Int> {
     style.points += holdings.learned[id].points
   }
 
-  var ranks = Map<SchoolId, Int>()
-  ranked = styles.keys().sorted_by(id => (-styles[id].known, -styles[id].points))
-  for rank, school in ranked {
-    invariant every done in ranked[..rank] { ranks.has(done) }
+  var places = Map<SchoolId, Int>()
+  schools = styles.keys().sorted_by(id => (-styles[id].known, -styles[id].points))
+  for place, school in schools {
+    invariant every done in schools[..place] { places.has(done) }
 
-    ranks[school] = rank
+    places[school] = place
   }
 
-  ranks
+  places
 }
 
 // Whether the build has more learned techniques of some tier than the other, and no fewer of any

@@ -43,22 +43,22 @@ type Draft {
 }
 
 // The learned techniques to keep, or none if it finds no choice with lower losses than the plan's.
-// `tiers` is `ranked`, split by priority. Of equally good choices, it favors what's ranked first.
+// `tiers` is `order`, split by priority. Of equally good choices, it favors what's ranked first.
 pub fn find_better(
   plan: Plan,
   tree: Tree,
   holdings: Holdings,
-  ranked: [TechniqueId],
+  order: [TechniqueId],
   tiers: [List<TechniqueId>],
   ranks: Ranks,
 ) -> Set<TechniqueId>? {
-  proved require tree.has_all(ranked)
+  proved require tree.has_all(order)
   claim never panics
 
-  protected = find_protected(tree, holdings, ranked)
+  protected = find_protected(tree, holdings, order)
 
   // What's protected is paid for first, so that a draft that can't be paid for is dropped early.
-  ids = with_prerequisites(tree, protected + ranked)
+  ids = with_prerequisites(tree, protected + order)
   tier_positions = tiers.map(tier => positions_in(ids, tier))
   items = list_items(tree, holdings, ids.keys())
   victors = list_victors(items, ids.keys(), ranks)
@@ -69,7 +69,7 @@ pub fn find_better(
     victors,
     to_beat: count_losses(
       tier_positions,
-      positions_in(ids, ranked.filter(id => not plan.keeps(id))),
+      positions_in(ids, order.filter(id => not plan.keeps(id))),
     ),
   }
 
@@ -80,8 +80,8 @@ pub fn find_better(
     shortfall: holdings.total_charge(tree, ids).excess_over(holdings.budget),
   })
 
-  best = try drafts.min_by(draft => (draft.losses, ranked.map(id => draft.leaves_out(ids, id))))
-  Set.of(ranked.filter(id => not best.leaves_out(ids, id)))
+  best = try drafts.min_by(draft => (draft.losses, order.map(id => draft.leaves_out(ids, id))))
+  Set.of(order.filter(id => not best.leaves_out(ids, id)))
 }
 
 fn Draft.leaves_out(self, ids: Set<TechniqueId>, id: TechniqueId) -> Bool {

@@ -110,7 +110,7 @@ pub fn World.refund(self, build: [Text]) -> prices.Price? {
 
 // The first priority that names an unlisted part of the technique, or that part's old school. The
 // unranked come next, and those for sale last.
-fn World.tier(self, id: Text) -> Int {
+fn World.rank(self, id: Text) -> Int {
   if @is_for_sale(id) { return @character.priorities.size + 1 }
   old_ids = @unlisted_parts(id)
   first = @character.priorities.find_where(priority => match priority {
@@ -122,19 +122,19 @@ fn World.tier(self, id: Text) -> Int {
 }
 
 // The learned techniques, with the most wanted first.
-pub fn World.ranked(self) -> List<Text> {
-  var ranked = List<Text>()
+pub fn World.stated_order(self) -> List<Text> {
+  var order = List<Text>()
   for priority in @character.priorities {
-    if priority is :technique(old_id) and @mapping[old_id] is some(id) { ranked.push_unique(id) }
+    if priority is :technique(old_id) and @mapping[old_id] is some(id) { order.push_unique(id) }
   }
 
-  ranked
+  order
 }
 
 // How many learned techniques the build keeps at each priority, starting with the highest.
 pub fn World.kept_counts(self, build: [Text]) -> List<Int> {
-  tiers = build.filter(id => @has_learned(id)).map(id => @tier(id))
-  List.filled_by(@character.priorities.size + 2, tier => tiers.count(each => each == tier))
+  ranks = build.filter(id => @has_learned(id)).map(id => @rank(id))
+  List.filled_by(@character.priorities.size + 2, rank => ranks.count(each => each == rank))
 }
 
 fn World.is_protected(self, id: Text) -> Bool {
@@ -146,7 +146,7 @@ fn World.is_beaten(self, build: [Text], id: Text) -> Bool {
   build.any(kept => {
     @has_learned(kept)
       and @has_clash(@with_prerequisites([kept, id]))
-      and @without_offer().tier(kept) <= @tier(id)
+      and @without_offer().rank(kept) <= @rank(id)
   })
 }
 
@@ -154,13 +154,13 @@ fn World.is_beaten(self, build: [Text], id: Text) -> Bool {
 
 // Every build that is legal and paid for, and has all that's protected and isn't beaten. One that
 // keeps a higher priority comes before one that doesn't.
-pub fn World.fair_builds(self, ranked: [Text]) -> List<List<Text>> {
-  protected = ranked.filter(id => @is_protected(id))
+pub fn World.fair_builds(self, order: [Text]) -> List<List<Text>> {
+  protected = order.filter(id => @is_protected(id))
   var builds = List<List<Text>>()
-  for choice in reverse 0..1 << ranked.size {
+  for choice in reverse 0..1 << order.size {
     var goals = List<Text>()
-    for at, id in ranked {
-      if (choice >> (ranked.size - 1 - at)) % 2 == 1 { goals.push(id) }
+    for at, id in order {
+      if (choice >> (order.size - 1 - at)) % 2 == 1 { goals.push(id) }
     }
 
     build = @with_prerequisites(goals)
@@ -178,7 +178,7 @@ pub fn World.builds_better_than(self, build: [Text]) -> List<List<Text>> {
   @fair_builds(learned).filter(other => {
     gained = learned.filter(id => other.has(id) and not build.has(id))
     lost = learned.filter(id => build.has(id) and not other.has(id))
-    gained.any(gain => lost.all(loss => @tier(loss) > @tier(gain)))
+    gained.any(gain => lost.all(loss => @rank(loss) > @rank(gain)))
   })
 }
 
@@ -197,8 +197,8 @@ fn World.points_to_keep(self, id: Text) -> Int {
 // The build that NOTES.md promises when some techniques have equal priority.
 pub fn World.promised_build(self) -> List<Text> {
   learned = @learned()
-  by_style = learned.sorted_by(id => (@tier(id), @style(id), @points_to_keep(id)))
-  by_points = learned.sorted_by(id => (@tier(id), @points_to_keep(id), @style(id)))
+  by_style = learned.sorted_by(id => (@rank(id), @style(id), @points_to_keep(id)))
+  by_points = learned.sorted_by(id => (@rank(id), @points_to_keep(id), @style(id)))
   builds = @fair_builds(by_style)
   preferred: List<List<Text>> = [builds[0], @fair_builds(by_points)[0]]
   most = builds.map(build => @kept_counts(build)).max()

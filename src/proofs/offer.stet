@@ -63,15 +63,15 @@ proof fn adding_is_no_worse(
   update: Update,
   character: Character,
   holdings: Holdings,
-  ranked: [Candidate],
+  order: [Candidate],
 ) {
   require holdings.agrees_with(update, character.history)
-  require are_the_learned(ranked, holdings) and have_their_tiers(ranked, update, character)
+  require are_the_learned(order, holdings) and have_their_tiers(order, update, character)
   require identical(build.tree, usual.tree) and build.techniques.has_all(usual.techniques)
   require is_lean(build, holdings.learned.keys()) and is_larger_or_identical(build, usual)
   claim is_better_or_same(build, usual, update, character)
 
-  if ranked.first_where(each => build.techniques.has(each.id) and not usual.techniques.has(each.id))
+  if order.first_where(each => build.techniques.has(each.id) and not usual.techniques.has(each.id))
       is some(gain) {
     gain_is_better(build.techniques, usual.techniques, update, character, gain.id, gain.tier)
   } else {
@@ -138,12 +138,12 @@ pub proof fn part_counts_no_more(
 }
 
 // Whether the candidates are in order of tier, and within each, those in the build come first.
-spec fn favors(ranked: [Candidate], build: Build) -> Bool {
-  every later in 0..ranked.size {
+spec fn favors(order: [Candidate], build: Build) -> Bool {
+  every later in 0..order.size {
     every at in 0..later {
-      ranked[at].tier < ranked[later].tier
-        or (ranked[at].tier == ranked[later].tier
-          and (build.techniques.has(ranked[at].id) or not build.techniques.has(ranked[later].id)))
+      order[at].tier < order[later].tier
+        or (order[at].tier == order[later].tier
+          and (build.techniques.has(order[at].id) or not build.techniques.has(order[later].id)))
     }
   }
 }
@@ -156,25 +156,25 @@ proof fn gains_or_confirms(
   update: Update,
   character: Character,
   holdings: Holdings,
-  ranked: [Candidate],
+  order: [Candidate],
 ) {
   require holdings.agrees_with(update, character.history) and identical(build.tree, update.new_tree)
-  require are_the_learned(ranked, holdings) and have_their_tiers(ranked, update, character)
-  require awaits_offer(usual, update.new_tree, holdings) and favors(ranked, usual.build)
-  require spends_as_ranked(build, holdings, ranked)
+  require are_the_learned(order, holdings) and have_their_tiers(order, update, character)
+  require awaits_offer(usual, update.new_tree, holdings) and favors(order, usual.build)
+  require spends_as_ranked(build, holdings, order)
   claim is_better(build.techniques.keys(), usual.build.techniques.keys(), update, character)
     or spends_by_priority(usual.build, update, character, holdings)
 
   if not can_coexist(update.new_tree, holdings.learned.keys()) { return }
-  (ids, kept) = (ranked.map(each => each.id), usual.build.techniques)
+  (ids, kept) = (order.map(each => each.id), usual.build.techniques)
   prove every id: TechniqueId { ids.has(id) == holdings.learned.has(id) }
   coexist_in_any_order(update.new_tree, holdings.learned.keys(), ids)
   if ids.find_where(id => build.techniques.has(id) and not kept.has(id)) is some(at) {
     all_protected_are_kept(usual.build, holdings, holdings.learned.keys())
     keeps_all_before(build, kept, holdings, ids, at)
-    first_gain_is_better(build, usual.build, update, character, holdings, ranked, at)
+    first_gain_is_better(build, usual.build, update, character, holdings, order, at)
   } else {
-    order_follows_priorities(build, update, character, holdings, ranked)
+    order_follows_priorities(build, update, character, holdings, order)
     keeping_more_follows_priorities(usual.build, build, update, character, holdings)
   }
 }
@@ -200,24 +200,24 @@ proof fn first_gain_is_better(
   update: Update,
   character: Character,
   holdings: Holdings,
-  ranked: [Candidate],
+  order: [Candidate],
   gain: Int,
 ) {
-  require holdings.agrees_with(update, character.history) and favors(ranked, usual)
-  require are_the_learned(ranked, holdings) and have_their_tiers(ranked, update, character)
-  require 0 <= gain < ranked.size
-  require build.techniques.has(ranked[gain].id) and not usual.techniques.has(ranked[gain].id)
+  require holdings.agrees_with(update, character.history) and favors(order, usual)
+  require are_the_learned(order, holdings) and have_their_tiers(order, update, character)
+  require 0 <= gain < order.size
+  require build.techniques.has(order[gain].id) and not usual.techniques.has(order[gain].id)
   require every at in 0..gain {
-    build.techniques.has(ranked[at].id) or not usual.techniques.has(ranked[at].id)
+    build.techniques.has(order[at].id) or not usual.techniques.has(order[at].id)
   }
 
   claim is_better(build.techniques.keys(), usual.techniques.keys(), update, character)
 
-  prove every at, each in ranked {
-    if usual.techniques.has(each.id) and each.tier <= ranked[gain].tier { at < gain }
+  prove every at, each in order {
+    if usual.techniques.has(each.id) and each.tier <= order[gain].tier { at < gain }
   }
 
-  prove every each in ranked {
+  prove every each in order {
     every tier: Int {
       if is_in_tier(update, character, each.id, tier) { tier == each.tier }
     }
@@ -228,8 +228,8 @@ proof fn first_gain_is_better(
     usual.techniques,
     update,
     character,
-    ranked[gain].id,
-    ranked[gain].tier,
+    order[gain].id,
+    order[gain].tier,
   )
 }
 

@@ -6,8 +6,8 @@ spec fn have_their_tiers(candidates: [Candidate], update: Update, character: Cha
   }
 }
 
-spec fn spends_as_ranked(build: Build, holdings: Holdings, ranked: [Candidate]) -> Bool {
-  ids = ranked.map(each => each.id)
+spec fn spends_as_ranked(build: Build, holdings: Holdings, order: [Candidate]) -> Bool {
+  ids = order.map(each => each.id)
   not can_coexist(build.tree, ids) or spends_in_order(build, holdings, ids)
 }
 
@@ -16,17 +16,17 @@ proof fn order_follows_priorities(
   update: Update,
   character: Character,
   holdings: Holdings,
-  ranked: [Candidate],
+  order: [Candidate],
 ) {
-  require are_the_learned(ranked, holdings) and have_their_tiers(ranked, update, character)
-  require every later in 0..ranked.size {
-    every at in 0..later { ranked[at].tier <= ranked[later].tier }
+  require are_the_learned(order, holdings) and have_their_tiers(order, update, character)
+  require every later in 0..order.size {
+    every at in 0..later { order[at].tier <= order[later].tier }
   }
 
-  require spends_as_ranked(build, holdings, ranked)
+  require spends_as_ranked(build, holdings, order)
   claim spends_by_priority(build, update, character, holdings)
 
-  ids = ranked.map(each => each.id)
+  ids = order.map(each => each.id)
 
   no_trade_up(build, update, character, holdings, ids)
 }
@@ -132,24 +132,24 @@ proof fn tiers_decide(
 }
 
 proof fn order_is_allowed(
-  ranked: [Candidate],
+  order: [Candidate],
   ranks: Ranks,
   update: Update,
   character: Character,
   holdings: Holdings,
 ) {
   require holdings.agrees_with(update, character.history) and are_ranks_of(ranks, update, character)
-  require are_the_learned(ranked, holdings) and have_their_tiers(ranked, update, character)
-  require every later in 0..ranked.size {
-    every at in 0..later { ranked[at].tier <= ranked[later].tier }
+  require are_the_learned(order, holdings) and have_their_tiers(order, update, character)
+  require every later in 0..order.size {
+    every at in 0..later { order[at].tier <= order[later].tier }
   }
 
-  claim ranks.allow_order(ranked.map(each => each.id))
+  claim ranks.allow_order(order.map(each => each.id))
 
-  prove every later in 0..ranked.size {
-    every at in 0..later { may_beat(update, character, ranked[at].id, ranked[later].id) }
+  prove every later in 0..order.size {
+    every at in 0..later { may_beat(update, character, order[at].id, order[later].id) }
   } by {
-    higher_may_beat(update, character, ranked[at], ranked[later])
+    higher_may_beat(update, character, order[at], order[later])
   }
 }
 
