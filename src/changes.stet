@@ -11,9 +11,7 @@ import ./account {
 import ./build { Build, is_needed_for }
 import ./character { Purchase, is_history_in }
 import ./gifts { gifts_admit_route, is_fair_with_gifts }
-import ./holdings {
-  Holdings, charges_agree, fair_charge, has_learned, learned_are_in_tree, paid_toward, total_paid,
-}
+import ./holdings { Holdings, has_learned, paid_toward, total_paid }
 import ./plan { Plan, needs_a_purchase, needs_nothing, part_costs_no_more, route_is_over_budget }
 import ./price { Currency, Price }
 import ./tree { TechniqueId, Tree, costs_fit, total_cost }

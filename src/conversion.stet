@@ -3,11 +3,11 @@ part guarantees, proofs/conversion, proofs/guarantees
 
 import json { Json }
 import ./account {
-  blames_only, cost_of_steps, has_true_reason, is_lacking, is_true, lists_every_gain,
-  lists_every_loss, net_refund,
+  blames_only, cost_of_steps, has_true_reason, is_true, lists_every_gain, lists_every_loss,
+  net_refund,
 }
 import ./build { Build }
-import ./changes { Change, list_changes, has_right_kind_of_reason }
+import ./changes { Change, has_right_kind_of_reason, list_changes }
 import ./character { Character, Purchase, has_bought, is_history_in }
 import ./gifts {
   adds_gifts_to, comes_free, could_rejoin, has_all_givable, offer_changes_no_gift,
@@ -15,21 +15,20 @@ import ./gifts {
 }
 import ./holdings {
   Holdings, charges_agree, fair_charge, has_learned, is_countable_with_savings, is_for_sale,
-  is_gift, is_waived, learned_are_in_tree, paid_toward, total_paid, was_required, was_skipped,
+  is_gift, is_waived, learned_are_in_tree, total_paid, was_required, was_skipped,
 }
 import ./notice { Savings, tells_all, write_notice }
 import ./plan {
-  Plan, a_goal_bars_it, can_coexist, has_all_protected, is_lean, needs_nothing,
-  unbought_is_affordable,
+  Plan, a_goal_bars_it, has_all_protected, is_lean, respects_ranks, unbought_is_affordable,
 }
 import ./price { Currency, Price }
 import ./priorities {
-  Decision, best_plan, count_in_tier, is_better, is_trade_up, keeping_more_follows_priorities,
-  keeping_more_yields_no_more, may_beat, offers_nothing, outranks, part_counts_no_more,
-  plan_with_offer, spends_by_priority, yields_by_priority,
+  Decision, count_with_rank, is_better, keeping_more_respects_ranks, keeping_more_spends_by_rank,
+  may_beat, offers_nothing, outranks, plan_with_offer, spends_by_rank, usual_plan,
 }
+import ./ranks { Ranks, counts_agree, part_counts_no_more, what_outranks_is_above }
 import ./tree { TechniqueId, Tree, part_sums_to_no_more, prerequisites_are_in }
-import ./update { Update, route_is_compatible }
+import ./update { Update }
 
 pub data Conversion is Json {
   character: Text,
@@ -86,15 +85,16 @@ pub fn convert(update: Update, character: Character) -> Conversion {
   character.check_against(update.old_tree)
   paid = Holdings.of(update, character.history)
   holdings = paid.with_offer(update, character)
-  decision = plan_with_offer(update, character, paid, holdings)
-  planned = decision.plan
+  ranks = Ranks.of(update, character)
   proof learned_are_in_tree(update, character.history, paid)
+  decision = plan_with_offer(update, character, paid, holdings, ranks)
+  planned = decision.plan
   plan = Plan { build: with_gifts(planned.build, paid), unspent: copy planned.unspent }
   spec chosen = plan
   proof offer_changes_no_gift(plan.build, planned.build, paid, holdings)
   proof stays_fair(plan, planned, update.new_tree, holdings)
-  proof keeping_more_follows_priorities(plan.build, planned.build, update, character, holdings)
-  proof keeping_more_yields_no_more(plan.build, planned.build, update, character, holdings)
+  proof keeping_more_spends_by_rank(plan.build, planned.build, holdings, ranks)
+  proof keeping_more_respects_ranks(plan.build, planned.build, holdings, ranks)
   build = new_history(plan.build, holdings)
   changes =
     list_changes(update, character.history, holdings, plan, planned.build, decision.takes_offer)
@@ -107,8 +107,8 @@ pub fn convert(update: Update, character: Character) -> Conversion {
   conversion = Conversion { character: character.id, build, refund, from_savings, changes, notice }
   proof is_legal_too(conversion, chosen.build)
   proof lists_the_same(conversion, update, character, chosen.build.techniques, chosen.unspent)
-  proof follows_the_same(conversion, update, character, holdings, chosen.build)
-  proof yields_the_same(conversion, update, character, holdings, chosen.build)
+  proof follows_the_same(conversion, update, character, holdings, ranks, chosen.build)
+  proof yields_the_same(conversion, update, character, holdings, ranks, chosen.build)
   proof stands_the_same(conversion, update, character, holdings, chosen.build)
   proof keeps_the_same(conversion, update, character, holdings, planned)
   proof bars_the_same(conversion, update, character.history, holdings, planned.build, chosen.build)
@@ -121,6 +121,7 @@ pub fn convert(update: Update, character: Character) -> Conversion {
     update,
     character,
     paid,
+    ranks,
     decision,
     usual_build(update, character, paid),
   )

@@ -2,7 +2,7 @@
 import ./build { Build }
 import ./character { Character, CharacterError, Purchase, is_history_in }
 import ./price { Currency, Price }
-import ./tree { TechniqueId, Tree, costs_fit, total_cost }
+import ./tree { TechniqueId, Tree, costs_fit }
 import ./update { Update }
 
 pub spec fn total_paid(purchases: [Purchase], currency: Currency) -> Int {

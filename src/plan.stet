@@ -4,7 +4,7 @@ part proofs/plan
 import ./build { Build, is_needed_for, rival_bars_goal }
 import ./holdings { Holdings, total_of }
 import ./price { Currency, Price }
-import ./ranks as ranking { Ranks }
+import ./ranks { Ranks }
 import ./tree { TechniqueId, Tree, part_sums_to_no_more, peace_is_complete }
 import ./update { is_learnable, route_is_compatible }
 

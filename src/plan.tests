@@ -1,5 +1,5 @@
-import ./character { Purchase }
-import ./samples { bought, design, ids, price, technique, update }
+import ./character { Priority, Purchase }
+import ./samples { bought, design, ids, player, price, technique, update }
 import ./tree { Design }
 
 // Returns the new build's ids in alphabetical order, and the refund. The history is in order of
@@ -10,8 +10,9 @@ fn plan(after: Design, history: [Purchase]) -> (Text, Price) {
   change = update(before, after, retired.map(id => "{id}>").join(" "))
   holdings = Holdings.of(change, history)
   order = holdings.learned.keys()
-  tiers = Map.of_pairs(List.filled_by(order.size, at => (order[at], Int(at))))
-  chosen = Plan.choose(change.new_tree, holdings, order, Ranks { tiers, tiers_with_no_sale: tiers })
+  priorities = history.map(purchase => Priority.technique(purchase.technique))
+  ranks = Ranks.of(change, player(history, priorities))
+  chosen = Plan.choose(change.new_tree, holdings, order, ranks)
   (chosen.build.techniques.keys().sorted().join(" "), chosen.unspent)
 }
 

@@ -3,22 +3,20 @@ part offer, proofs/offer, proofs/priorities
 
 import ./build { Build }
 import ./character { Character, Priority, Purchase }
-import ./holdings { Holdings, has_learned, is_for_sale, learned_are_in_tree, total_of }
+import ./holdings { Holdings, has_learned, is_for_sale, total_of }
 import ./plan {
   Plan, all_protected_are_kept, can_coexist, coexist_in_any_order, fair_in_any_order,
   has_all_protected, is_larger_or_identical, is_lean, respects_ranks, shares_kept, spends_in_order,
 }
 import ./price { Amount }
-import ./ranks as ranking { Ranks }
+import ./ranks { Ranks, gain_is_better, keeps_more }
 import ./search { find_better }
 import ./tree { SchoolId, TechniqueId, Tree }
 import ./update { Update, is_learnable }
 
-// A learned technique, with what decides its place. In each number, lower is better.
+// A learned technique, with what decides its place among those of its rank. Lower is better.
 type Candidate {
   id: TechniqueId,
-  // The first priority that covers it. Those that none covers come next, and those for sale last.
-  tier: Int,
   school_place: Int,
   points: Amount,  // What it takes to keep it, with all of its prerequisites.
 }
@@ -26,230 +24,147 @@ type Candidate {
 // How many techniques the player knows in one school, and the points that they paid for those.
 type Style { known: Size = 0, points: Amount = 0 }
 
-// The plan that best serves the character's priorities. Within a tier, the main style goes first,
-// unless another choice would keep more techniques.
-pub fn best_plan(update: Update, character: Character, holdings: Holdings) -> Plan {
-  from update
-  proved require character.fits(update.old_tree) and holdings.agrees_with(update, character.history)
+// The plan that best serves the ranks. Within a rank, the main style goes first, unless another
+// choice would keep more techniques.
+pub fn best_plan(tree: Tree, holdings: Holdings, ranks: Ranks) -> Plan {
+  from tree
+  proved require can_plan(tree, holdings, ranks)
   claim never panics
-  claim result.is_fair(update.new_tree, holdings, holdings.learned.keys())
-  claim spends_by_priority(result.build, update, character, holdings)
-  claim yields_by_priority(result.build, update, character, holdings)
+  claim serves_ranks(result, tree, holdings, ranks)
 
-  candidates = list_candidates(update, character, holdings)
-  ranks = find_ranks(update, character)
-  by_school = candidates.sorted_by(each => (each.tier, each.school_place, each.points))
-  proof order_is_allowed(by_school, ranks, update, character, holdings)
-  main_style_first = plan_for(update.new_tree, holdings, by_school, ranks)
-  proof order_follows_priorities(main_style_first.build, update, character, holdings, by_school)
-  proof ranks_follow_priorities(main_style_first.build, ranks, update, character, holdings)
-  if candidates.all(each => main_style_first.keeps(each.id)) { return main_style_first }
+  candidates = list_candidates(tree, holdings)
+  by_style = main_style_first(candidates, ranks)
+  for_style = plan_in_order(tree, holdings, by_style, ranks)
+  if by_style.all(id => for_style.keeps(id)) { return for_style }
 
-  by_price = candidates.sorted_by(each => (each.tier, each.points, each.school_place))
-  proof order_is_allowed(by_price, ranks, update, character, holdings)
-  cheapest_first = plan_for(update.new_tree, holdings, by_price, ranks)
-
-  // Any order that goes by tier first has the same guarantees.
-  proof order_follows_priorities(cheapest_first.build, update, character, holdings, by_price)
-  proof ranks_follow_priorities(cheapest_first.build, ranks, update, character, holdings)
-  is_cheapest_better = keeps_more(cheapest_first, main_style_first, update, character)
-  quick = if is_cheapest_better { cheapest_first } else { main_style_first }
+  for_price = plan_in_order(tree, holdings, cheapest_first(candidates, ranks), ranks)
+  quick = if keeps_more(for_price.build, for_style.build, ranks) { for_price } else { for_style }
 
   // Those orders look at one technique at a time, so they miss what several have in common.
-  improved(quick, update, character, holdings, by_school, ranks) else quick
+  proposed = find_better(quick, tree, holdings, by_style, ranks) else return quick
+
+  // That a proposal can be built is only tested. If one can't, the player still gets a build.
+  plan_following(proposed, tree, holdings, favoring(proposed, by_style, ranks), ranks) else quick
 }
 
-// A plan that keeps more than the quick one, if the search finds one. That its proposal can be
-// built is only tested, so one that can't is dropped, and the player still gets a build.
-fn improved(
-  quick: Plan,
-  update: Update,
-  character: Character,
-  holdings: Holdings,
-  by_school: [Candidate],
-  ranks: Ranks,
-) -> Plan? {
-  from update
-  proved require are_the_learned(by_school, holdings)
-    and have_their_tiers(by_school, update, character)
-  proved require update.new_tree.has_all(holdings.learned.keys())
-  proved require holdings.agrees_with(update, character.history)
-    and are_ranks_of(ranks, update, character)
-  claim never panics
-  claim if result is some(plan) {
-    plan.is_fair(update.new_tree, holdings, holdings.learned.keys())
-  }
-
-  claim if result is some(plan) { spends_by_priority(plan.build, update, character, holdings) }
-  claim if result is some(plan) { yields_by_priority(plan.build, update, character, holdings) }
-
-  order = by_school.map(each => each.id)
-  tiers = by_school.chunks_by(each => each.tier).map(tier => tier.map(each => each.id))
-  proposed = try find_better(quick, update.new_tree, holdings, order, tiers, ranks)
-  by_proposal = by_school.sorted_by(each => (each.tier, not proposed.has(each.id)))
-  proof order_is_allowed(by_proposal, ranks, update, character, holdings)
-  plan = try plan_following(proposed, update.new_tree, holdings, by_proposal, ranks)
-  proof order_follows_priorities(plan.build, update, character, holdings, by_proposal)
-  proof ranks_follow_priorities(plan.build, ranks, update, character, holdings)
-  plan
-}
-
-// Whether the plan keeps more than the other, in the best tier where they differ.
-fn keeps_more(plan: Plan, other: Plan, update: Update, character: Character) -> Bool {
-  proved require character.fits(update.old_tree)
-  claim never panics
-  claim result
-    == is_better(plan.build.techniques.keys(), other.build.techniques.keys(), update, character)
-
-  tiers = find_tiers(update, character)
-  tier_count = character.priorities.size + 2
-  (counts, others) =
-    (count_by_tier(plan, tiers, tier_count), count_by_tier(other, tiers, tier_count))
-  proof counts_are_true(counts, plan.build.techniques.keys(), tiers, update, character)
-  proof counts_are_true(others, other.build.techniques.keys(), tiers, update, character)
-  counts > others
-}
-
-// How many techniques the plan keeps in each tier, starting with the best.
-fn count_by_tier(plan: Plan, tiers: Map<TechniqueId, Int>, tier_count: Size) -> List<Int> {
-  proved require every _, tier in tiers { 0 <= tier < tier_count }
-  claim never panics
-  claim result.size == tier_count and are_counts(result, plan.build.techniques.keys(), tiers)
-
-  ids = plan.build.techniques
-  var counts = List.filled(tier_count, 0)
-  for at in 0..ids.size {
-    if tiers.get(ids.key_at(at)) is some(tier) { counts[tier] += 1 }
-  }
-
-  counts
-}
-
-fn plan_for(tree: Tree, holdings: Holdings, order: [Candidate], ranks: Ranks) -> Plan {
+fn plan_in_order(tree: Tree, holdings: Holdings, order: [TechniqueId], ranks: Ranks) -> Plan {
   from tree
-  proved require are_the_learned(order, holdings) and tree.has_all(holdings.learned.keys())
-  proved require is_learnable(tree) and ranks.allow_order(order.map(each => each.id))
+  proved require can_plan(tree, holdings, ranks) and goes_by_rank(order, ranks)
   claim never panics
-  claim result.is_fair(tree, holdings, holdings.learned.keys())
-  claim respects_ranks(result.build, holdings, holdings.learned.keys(), ranks)
-  claim spends_as_ranked(result.build, holdings, order)
+  claim serves_ranks(result, tree, holdings, ranks)
 
-  Plan.choose(tree, holdings, order.map(each => each.id), ranks)
+  plan = Plan.choose(tree, holdings, order, ranks)
+  proof any_order_serves_ranks(plan, tree, holdings, order, ranks)
+  plan
 }
 
 fn plan_following(
   proposed: Set<TechniqueId>,
   tree: Tree,
   holdings: Holdings,
-  order: [Candidate],
+  order: [TechniqueId],
   ranks: Ranks,
 ) -> Plan? {
   from tree
-  proved require are_the_learned(order, holdings) and tree.has_all(holdings.learned.keys())
-  proved require is_learnable(tree) and ranks.allow_order(order.map(each => each.id))
+  proved require can_plan(tree, holdings, ranks) and goes_by_rank(order, ranks)
   claim never panics
-  claim if result is some(plan) { plan.is_fair(tree, holdings, holdings.learned.keys()) }
-  claim if result is some(plan) {
-    respects_ranks(plan.build, holdings, holdings.learned.keys(), ranks)
+  claim if result is some(plan) { serves_ranks(plan, tree, holdings, ranks) }
+  claim if can_coexist(tree, order) {
+    result is some(plan) and spends_in_order(plan.build, holdings, order)
   }
 
-  claim if result is some(plan) { spends_as_ranked(plan.build, holdings, order) }
-  claim result is not none or not can_coexist(tree, order.map(each => each.id))
-
-  ids = order.map(each => each.id)
-  prove every id: TechniqueId { ids.has(id) == holdings.learned.keys().has(id) }
-  plan = try Plan.following(proposed, tree, holdings, ids, ranks)
-  proof fair_in_any_order(plan, holdings, ids, holdings.learned.keys())
+  plan = try Plan.following(proposed, tree, holdings, order, ranks)
+  proof any_order_serves_ranks(plan, tree, holdings, order, ranks)
   plan
 }
 
-// The candidates are in order of purchase, which a stable sort keeps as the last tie-breaker.
-fn list_candidates(update: Update, character: Character, holdings: Holdings) -> List<Candidate> {
-  proved require character.fits(update.old_tree) and holdings.agrees_with(update, character.history)
-  claim never panics
-  claim are_the_learned(result, holdings) and have_their_tiers(result, update, character)
+pub spec fn can_plan(tree: Tree, holdings: Holdings, ranks: Ranks) -> Bool {
+  is_learnable(tree) and tree.has_all(holdings.learned.keys()) and ranks.cover(holdings)
+}
 
-  proof learned_are_in_tree(update, character.history, holdings)
-  tree = update.new_tree
-  tiers = find_tiers(update, character)
-  schools = place_schools(tree, holdings)
+// What holds of the plan for any order that goes by rank, however its ties are broken.
+pub spec fn serves_ranks(plan: Plan, tree: Tree, holdings: Holdings, ranks: Ranks) -> Bool {
+  plan.is_fair(tree, holdings, holdings.learned.keys())
+    and respects_ranks(plan.build, holdings, holdings.learned.keys(), ranks)
+    and spends_by_rank(plan.build, holdings, ranks)
+}
+
+// The candidates are in order of purchase, which a stable sort keeps as the last tie-breaker.
+fn list_candidates(tree: Tree, holdings: Holdings) -> List<Candidate> {
+  proved require tree.has_all(holdings.learned.keys())
+  claim never panics
+  claim are_candidates_for(result, holdings.learned.keys())
+
+  places = place_schools(tree, holdings)
   nothing = Build.empty(tree)
   holdings.learned.keys().map(id => Candidate {
     id,
-    tier: tiers[id],
-    school_place: schools[tree.techniques[id].school],
+    school_place: places[tree.techniques[id].school],
     points: holdings.total_charge(tree, nothing.route_to(id)).points,
   })
 }
 
-spec fn are_the_learned(candidates: [Candidate], holdings: Holdings) -> Bool {
-  (every each in candidates { holdings.learned.has(each.id) }) and every id, _ in holdings.learned {
+fn main_style_first(candidates: [Candidate], ranks: Ranks) -> List<TechniqueId> {
+  proved require are_candidates_for(candidates, ranks.by_id.keys())
+  claim never panics
+  claim goes_by_rank(result, ranks)
+
+  by_rank(candidates.sorted_by(each => (each.school_place, each.points)), ranks)
+}
+
+fn cheapest_first(candidates: [Candidate], ranks: Ranks) -> List<TechniqueId> {
+  proved require are_candidates_for(candidates, ranks.by_id.keys())
+  claim never panics
+  claim goes_by_rank(result, ranks)
+
+  by_rank(candidates.sorted_by(each => (each.points, each.school_place)), ranks)
+}
+
+// Those of equal rank stay in the order that they're given.
+fn by_rank(candidates: [Candidate], ranks: Ranks) -> List<TechniqueId> {
+  proved require are_candidates_for(candidates, ranks.by_id.keys())
+  claim never panics
+  claim goes_by_rank(result, ranks)
+
+  var order = candidates.map(each => each.id)
+  prove every id: TechniqueId { order.has(id) == ranks.by_id.has(id) }
+  order.sort_by(id => ranks.by_id[id])
+  order
+}
+
+// The same order, but with the favored techniques first within each rank.
+fn favoring(favored: Set<TechniqueId>, order: [TechniqueId], ranks: Ranks) -> List<TechniqueId> {
+  proved require goes_by_rank(order, ranks)
+  claim never panics
+  claim goes_by_rank(result, ranks) and favors(result, favored, ranks)
+
+  order.sorted_by(id => (ranks.by_id[id], not favored.has(id)))
+}
+
+spec fn are_candidates_for(candidates: [Candidate], ids: [TechniqueId]) -> Bool {
+  (every each in candidates { ids.has(each.id) }) and every id in ids {
     any each in candidates { each.id == id }
   }
 }
 
-fn find_ranks(update: Update, character: Character) -> Ranks {
-  proved require character.fits(update.old_tree)
-  claim never panics
-  claim are_ranks_of(result, update, character)
-
-  plain = character.without_offer()
-  ranks = Ranks {
-    tiers: find_tiers(update, character),
-    tiers_with_no_sale: find_tiers(update, plain),
-  }
-
-  proof tiers_make_ranks(ranks, update, character, plain)
-  ranks
+// Whether the order has just the techniques that have ranks, with the best ranks first.
+spec fn goes_by_rank(order: [TechniqueId], ranks: Ranks) -> Bool {
+  (every id: TechniqueId { order.has(id) == ranks.by_id.has(id) })
+    and ranks.allow_order(order)
+    and every later in 0..order.size {
+      every at in 0..later { not ranks.put_above(order[later], order[at]) }
+    }
 }
 
-// A merged technique gets the best tier of its learned parts, so one unlisted part keeps it off
-// sale.
-fn find_tiers(update: Update, character: Character) -> Map<TechniqueId, Int> {
-  proved require character.fits(update.old_tree)
-  claim never panics
-  claim every id: TechniqueId { result.has(id) == has_learned(update, character.history, id) }
-  claim every id, tier in result { is_tier(tier, update, character, character.history, id) }
-
-  positions = first_positions(character.priorities)
-  listed = Set.of(character.for_sale)
-  unranked = character.priorities.size
-  for_sale = unranked + 1
-
-  var tiers = Map<TechniqueId, Int>()
-  for at, purchase in character.history {
-    invariant every each: TechniqueId {
-      tiers.has(each) == has_learned(update, character.history[..at], each)
+// Whether all that comes before a favored technique is favored too, or ranks above it.
+spec fn favors(order: [TechniqueId], favored: Set<TechniqueId>, ranks: Ranks) -> Bool {
+  every later in 0..order.size {
+    every at in 0..later {
+      favored.has(order[at])
+        or not favored.has(order[later])
+        or ranks.put_above(order[at], order[later])
     }
-
-    invariant every each: TechniqueId {
-      is_tier(tiers.get(each) else for_sale, update, character, character.history[..at], each)
-    }
-
-    id = update.successor(purchase.technique) else continue
-    edit tier = tiers.get_or_insert(id, for_sale)
-    if listed.has(purchase.technique) { continue }
-
-    school = update.old_tree.techniques[purchase.technique].school
-    own_tier = positions.get(:technique(purchase.technique)) else unranked
-    school_tier = positions.get(:school(school)) else unranked
-    tier = min(tier, min(own_tier, school_tier))
   }
-
-  tiers
-}
-
-fn first_positions(priorities: [Priority]) -> Map<Priority, Int> {
-  claim every priority: Priority { result.get(priority) == priorities.find(priority) }
-
-  var positions = Map<Priority, Int>()
-  for position, priority in priorities {
-    invariant every each: Priority { positions.get(each) == priorities[..position].find(each) }
-
-    _ = positions.get_or_insert(priority, position)
-  }
-
-  positions
 }
 
 // The player's main style comes first: the school where they know the most techniques, and then the
@@ -286,7 +201,7 @@ fn place_schools(tree: Tree, holdings: Holdings) -> Map<SchoolId, Int> {
   places
 }
 
-// Whether the build has more learned techniques of some tier than the other, and no fewer of any
+// Whether the build has more learned techniques of some rank than the other, and no fewer of any
 // higher one.
 pub spec fn is_better(
   build: [TechniqueId],
@@ -294,33 +209,34 @@ pub spec fn is_better(
   update: Update,
   character: Character,
 ) -> Bool {
-  any tier in 0..character.priorities.size + 2 {
-    count_in_tier(build, update, character, tier) > count_in_tier(other, update, character, tier)
-      and every higher in 0..tier {
-        count_in_tier(build, update, character, higher)
-          >= count_in_tier(other, update, character, higher)
+  any rank in 0..character.priorities.size + 2 {
+    count_with_rank(build, update, character, rank)
+        > count_with_rank(other, update, character, rank)
+      and every higher in 0..rank {
+        count_with_rank(build, update, character, higher)
+          >= count_with_rank(other, update, character, higher)
       }
   }
 }
 
-pub spec fn count_in_tier(
+pub spec fn count_with_rank(
   ids: [TechniqueId],
   update: Update,
   character: Character,
-  tier: Int,
+  rank: Int,
 ) -> Int {
-  ids.filter(id => is_in_tier(update, character, id, tier)).size
+  ids.filter(id => has_rank(update, character, id, rank)).size
 }
 
-pub spec fn is_in_tier(update: Update, character: Character, id: TechniqueId, tier: Int) -> Bool {
+pub spec fn has_rank(update: Update, character: Character, id: TechniqueId, rank: Int) -> Bool {
   has_learned(update, character.history, id)
-    and is_tier(tier, update, character, character.history, id)
+    and is_rank(rank, update, character, character.history, id)
 }
 
-// Whether `tier` is where the first priority that covers the technique is, or else past them all,
+// Whether `rank` is where the first priority that covers the technique is, or else past them all,
 // and one further if all of its parts are listed for sale.
-pub spec fn is_tier(
-  tier: Int,
+pub spec fn is_rank(
+  rank: Int,
   update: Update,
   character: Character,
   history: [Purchase],
@@ -330,12 +246,12 @@ pub spec fn is_tier(
   if (every purchase in history {
     update.successor(purchase.technique) != id or listed.has(purchase.technique)
   }) {
-    return tier == priorities.size + 1
+    return rank == priorities.size + 1
   }
 
-  0 <= tier <= priorities.size
-    and (tier == priorities.size or covers(priorities[tier], update, history, listed, id))
-    and every earlier in 0..tier { not covers(priorities[earlier], update, history, listed, id) }
+  0 <= rank <= priorities.size
+    and (rank == priorities.size or covers(priorities[rank], update, history, listed, id))
+    and every earlier in 0..rank { not covers(priorities[earlier], update, history, listed, id) }
 }
 
 // Whether some priority covers the first technique before any covers the second, or only the
@@ -404,38 +320,11 @@ pub spec fn names(priority: Priority, old_tree: Tree, old_id: TechniqueId) -> Bo
 }
 
 // Where no schools clash, whether no learned technique could be added by giving up only those that
-// it outranks and that aren't protected.
-pub spec fn spends_by_priority(
-  build: Build,
-  update: Update,
-  character: Character,
-  holdings: Holdings,
-) -> Bool {
+// rank below it and aren't protected.
+pub spec fn spends_by_rank(build: Build, holdings: Holdings, ranks: Ranks) -> Bool {
   not can_coexist(build.tree, holdings.learned.keys()) or every other: Set<TechniqueId> {
     every wanted in other {
-      if is_trade_up(other, wanted, build, update, character, holdings) {
-        build.techniques.has(wanted)
-      }
-    }
-  }
-}
-
-// Whether each protected technique that's lost is at odds with a kept one that may beat it.
-pub spec fn yields_by_priority(
-  build: Build,
-  update: Update,
-  character: Character,
-  holdings: Holdings,
-) -> Bool {
-  every lost: TechniqueId {
-    if holdings.learned.has(lost)
-        and holdings.protects(build.tree, lost)
-        and not build.techniques.has(lost) {
-      any kept in build.techniques {
-        has_learned(update, character.history, kept)
-          and build.tree.are_at_odds(lost, kept)
-          and may_beat(update, character, kept, lost)
-      }
+      if is_trade_up(other, wanted, build, holdings, ranks) { build.techniques.has(wanted) }
     }
   }
 }
@@ -444,16 +333,22 @@ pub spec fn is_trade_up(
   other: Set<TechniqueId>,
   wanted: TechniqueId,
   build: Build,
-  update: Update,
-  character: Character,
   holdings: Holdings,
+  ranks: Ranks,
 ) -> Bool {
   build.tree.is_legal(other)
     and holdings.can_afford(build.tree, other)
     and holdings.learned.has(wanted)
     and every id in build.techniques {
       if holdings.learned.has(id) and not other.has(id) {
-        outranks(update, character, wanted, id) and not holdings.protects(build.tree, id)
+        ranks.put_above(wanted, id) and not holdings.protects(build.tree, id)
       }
     }
+}
+
+// Whether all that's listed for sale is retired or was never learned.
+pub spec fn lists_nothing(update: Update, character: Character) -> Bool {
+  every purchase in character.history {
+    not character.for_sale.has(purchase.technique) or update.successor(purchase.technique) is none
+  }
 }

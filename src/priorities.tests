@@ -9,7 +9,8 @@ fn kept(
   take priorities: List<Priority> = [],
 ) -> Text {
   character = player(history, priorities)
-  plan = best_plan(change, character, Holdings.of(change, character.history))
+  holdings = Holdings.of(change, character.history)
+  plan = best_plan(change.new_tree, holdings, Ranks.of(change, character))
   plan.build.techniques.keys().sorted().join(" ")
 }
 

@@ -6,7 +6,7 @@ import ./build { Build }
 import ./holdings { Holdings }
 import ./plan { Plan, find_protected }
 import ./price { Price }
-import ./ranks as ranking { Ranks }
+import ./ranks { Ranks }
 import ./tree { SchoolId, TechniqueId, Tree }
 
 // Each decision can double the drafts, so only this many are carried along. That's all of them if
@@ -23,8 +23,8 @@ type Item {
 }
 
 type Search {
-  items: List<Item>,    // Each comes after its prerequisites.
-  tiers: List<BitSet>,  // The learned techniques of each priority, starting with the highest.
+  items: List<Item>,      // Each comes after its prerequisites.
+  by_rank: List<BitSet>,  // The learned techniques of each rank, starting with the highest.
   protected: BitSet,
   victors: List<BitSet>,  // For each item, the learned ones that clash with it and rank as high.
   to_beat: Losses,
@@ -32,7 +32,7 @@ type Search {
   claim are_below(@protected, @victors.size)
   claim every item in @items { item.is_within(@items.size) }
 
-// How many techniques are lost in each tier. Lower is better, in the first tier that differs.
+// How many techniques are lost at each rank. Lower is better, at the first rank that differs.
 type Losses = List<Size>
 
 type Draft {
@@ -43,13 +43,12 @@ type Draft {
 }
 
 // The learned techniques to keep, or none if it finds no choice with lower losses than the plan's.
-// `tiers` is `order`, split by priority. Of equally good choices, it favors what's ranked first.
+// Of equally good choices, it favors what comes first in `order`.
 pub fn find_better(
   plan: Plan,
   tree: Tree,
   holdings: Holdings,
   order: [TechniqueId],
-  tiers: [List<TechniqueId>],
   ranks: Ranks,
 ) -> Set<TechniqueId>? {
   proved require tree.has_all(order)
@@ -59,23 +58,20 @@ pub fn find_better(
 
   // What's protected is paid for first, so that a draft that can't be paid for is dropped early.
   ids = with_prerequisites(tree, protected + order)
-  tier_positions = tiers.map(tier => positions_in(ids, tier))
+  by_rank = order.chunks_by(id => copy ranks.by_id.get(id)).map(equals => positions_in(ids, equals))
   items = list_items(tree, holdings, ids.keys())
   victors = list_victors(items, ids.keys(), ranks)
   search = Search {
     items,
-    tiers: tier_positions,
+    by_rank,
     protected: positions_in(ids, protected),
     victors,
-    to_beat: count_losses(
-      tier_positions,
-      positions_in(ids, order.filter(id => not plan.keeps(id))),
-    ),
+    to_beat: count_losses(by_rank, positions_in(ids, order.filter(id => not plan.keeps(id)))),
   }
 
   drafts = search.complete(Draft {
     left_out: BitSet(),
-    losses: count_losses(tier_positions, BitSet()),
+    losses: count_losses(by_rank, BitSet()),
     unspent: holdings.budget,
     shortfall: holdings.total_charge(tree, ids).excess_over(holdings.budget),
   })
@@ -167,12 +163,12 @@ fn list_victors(items: [Item], ids: [TechniqueId], ranks: Ranks) -> List<BitSet>
   claim never panics
   claim result.size == ids.size
 
-  // `Ranks.allow` would look both tiers up again for every pair.
-  winning_tiers = ids.map(id => copy ranks.tiers_with_no_sale.get(id))
+  // `Ranks.allow` would look both ranks up again for every pair.
+  winning_ranks = ids.map(id => copy ranks.with_no_sale.get(id))
   List.filled_by(ids.size, at => {
-    tier = ranks.tiers.get(ids[at]) else return BitSet()
+    rank = ranks.by_id.get(ids[at]) else return BitSet()
     at_odds = items[at].at_odds.iter()
-    BitSet.of(at_odds.filter(rival => winning_tiers[rival] is some(own) and own <= tier))
+    BitSet.of(at_odds.filter(rival => winning_ranks[rival] is some(own) and own <= rank))
   })
 }
 
@@ -182,8 +178,8 @@ fn positions_in(ids: Set<TechniqueId>, wanted: [TechniqueId]) -> BitSet {
   BitSet.of(wanted.filter_map(id => ids.position(id)))
 }
 
-fn count_losses(tiers: [BitSet], left_out: BitSet) -> Losses {
-  tiers.map(tier => tier.count_shared(left_out))
+fn count_losses(by_rank: [BitSet], left_out: BitSet) -> Losses {
+  by_rank.map(equals => equals.count_shared(left_out))
 }
 
 // Decides on every item. The drafts that are left are legal, paid for and better than `to_beat`.
@@ -226,7 +222,7 @@ fn Search.leave_out(self, draft: Draft, lost: BitSet) -> Draft? {
 
   var left_out = copy draft.left_out
   left_out.add_all(lost)
-  losses = count_losses(@tiers, left_out)
+  losses = count_losses(@by_rank, left_out)
   if losses >= @to_beat or @loses_protected_unfairly(left_out) { return none }
 
   var shortfall = copy draft.shortfall

@@ -228,14 +228,16 @@ proof fn follows_the_same(
   update: Update,
   character: Character,
   holdings: Holdings,
+  ranks: Ranks,
   build: Build,
 ) {
   require holdings.has_offer_of(update, character) and identical(build.tree, update.new_tree)
   require lists_once(conversion.build, build.techniques)
-  require spends_by_priority(build, update, character, holdings)
+  require ranks.agree_with(update, character) and spends_by_rank(build, holdings, ranks)
   claim conversion.follows_priorities(update, character)
 
   (tree, history) = (update.new_tree, character.history)
+  what_outranks_is_above(ranks, update, character)
   charges_agree(update, history, holdings)
   prove every id: TechniqueId {
     if holdings.protects(tree, id) { is_protected(update, character, id) }
@@ -251,11 +253,13 @@ proof fn yields_the_same(
   update: Update,
   character: Character,
   holdings: Holdings,
+  ranks: Ranks,
   build: Build,
 ) {
   require holdings.has_offer_of(update, character) and identical(build.tree, update.new_tree)
   require lists_once(conversion.build, build.techniques)
-  require yields_by_priority(build, update, character, holdings)
+  require ranks.agree_with(update, character)
+  require respects_ranks(build, holdings, holdings.learned.keys(), ranks)
   claim conversion.yields_to_no_lower_rank(update, character)
 
   prove every id: TechniqueId { conversion.has(id) == build.techniques.has(id) }
@@ -377,7 +381,8 @@ fn usual_build(update: Update, character: Character, paid: Holdings) -> Build {
   from update
   proved require character.fits(update.old_tree) and paid.agrees_with(update, character.history)
 
-  best_plan(update, character.without_offer(), paid).build
+  proof learned_are_in_tree(update, character.history, paid)
+  usual_plan(update.new_tree, paid, Ranks.of(update, character)).build
 }
 
 spec fn Conversion.is_made_from(self, planned: Build, paid: Holdings) -> Bool {
@@ -404,14 +409,16 @@ proof fn improves_the_same(
   update: Update,
   character: Character,
   paid: Holdings,
+  ranks: Ranks,
   decision: Decision,
   usual: Build,
 ) {
   spec planned = decision.plan.build
 
   require paid.agrees_with(update, character.history) and conversion.is_made_from(planned, paid)
+  require ranks.agree_with(update, character)
   require if decision.takes_offer {
-    is_better(planned.techniques.keys(), usual.techniques.keys(), update, character)
+    ranks.prefer(planned.techniques.keys(), usual.techniques.keys())
       and not offers_nothing(update, character)
       and conversion.hides_no_sale(update, character)
   } else {
@@ -420,7 +427,9 @@ proof fn improves_the_same(
 
   claim conversion.improves_on(usual, paid, update, character)
 
-  counts_the_same(conversion, update, character, paid, planned)
+  counts_the_same(conversion, update, character, paid, ranks, planned)
+  counts_agree(planned.techniques.keys(), ranks, update, character)
+  counts_agree(usual.techniques.keys(), ranks, update, character)
 }
 
 // Gifts aren't counted among the techniques kept.
@@ -429,20 +438,24 @@ proof fn counts_the_same(
   update: Update,
   character: Character,
   paid: Holdings,
+  ranks: Ranks,
   planned: Build,
 ) {
   spec ids = planned.techniques.keys()
 
   require paid.agrees_with(update, character.history) and conversion.is_made_from(planned, paid)
+  require ranks.agree_with(update, character)
 
-  claim every tier: Int {
-    count_in_tier(conversion.ids(), update, character, tier)
-      == count_in_tier(ids, update, character, tier)
+  claim every rank: Int {
+    count_with_rank(conversion.ids(), update, character, rank)
+      == count_with_rank(ids, update, character, rank)
   } by {
-    part_counts_no_more(conversion.ids(), ids, update, character, tier)
-    part_counts_no_more(ids, conversion.ids(), update, character, tier)
+    part_counts_no_more(conversion.ids(), ids, ranks, rank)
+    part_counts_no_more(ids, conversion.ids(), ranks, rank)
   }
 
+  counts_agree(conversion.ids(), ranks, update, character)
+  counts_agree(ids, ranks, update, character)
   build = with_gifts(planned, paid)
   prove adds_gifts_to(build, planned, paid)
   prove lists_once(conversion.build, build.techniques)

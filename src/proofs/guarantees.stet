@@ -9,7 +9,7 @@ proof fn better_or_same_build(
   paid: Holdings,
   planned: Build,
 ) {
-  require paid.agrees_with(update, character.history)
+  require character.fits(update.old_tree) and paid.agrees_with(update, character.history)
   require offered.improves_on(planned, paid, update, character)
     and usual.is_made_from(planned, paid)
 
@@ -17,7 +17,7 @@ proof fn better_or_same_build(
       and offered.hides_no_sale(update, character))
     or (offered.is_made_from(planned, paid) and offered.sells_nothing())
 
-  counts_the_same(usual, update, character, paid, planned)
+  counts_the_same(usual, update, character, paid, Ranks.of(update, character), planned)
 }
 
 proof fn same_build_costs_the_same(

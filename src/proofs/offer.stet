@@ -1,150 +1,68 @@
 part of priorities
 
 // Whether the plan is fair but for the savings, which it has yet to be given.
-spec fn awaits_offer(plan: Plan, tree: Tree, holdings: Holdings) -> Bool {
+spec fn awaits_offer(plan: Plan, tree: Tree, holdings: Holdings, ranks: Ranks) -> Bool {
   identical(plan.build.tree, tree)
     and plan.lacks_savings(holdings)
     and is_lean(plan.build, holdings.learned.keys())
     and has_all_protected(plan.build, holdings, holdings.learned.keys())
+    and respects_ranks(plan.build, holdings, holdings.learned.keys(), ranks)
 }
 
-proof fn usual_awaits_offer(usual: Plan, tree: Tree, paid: Holdings, holdings: Holdings) {
-  require holdings.adds_offer_to(paid) and usual.is_fair(tree, paid, paid.learned.keys())
-  claim awaits_offer(usual, tree, holdings)
+// An offer can only lower a loser's rank, and a winner's is taken without it.
+proof fn usual_awaits_offer(
+  usual: Plan,
+  tree: Tree,
+  paid: Holdings,
+  holdings: Holdings,
+  ranks: Ranks,
+) {
+  require holdings.adds_offer_to(paid) and serves_ranks(usual, tree, paid, ranks.without_sale())
+  claim awaits_offer(usual, tree, holdings, ranks)
 }
 
 proof fn empty_offer_changes_nothing(
   usual: Plan,
-  update: Update,
-  character: Character,
-  plain: Character,
+  tree: Tree,
   paid: Holdings,
   holdings: Holdings,
+  ranks: Ranks,
 ) {
-  require holdings.adds_offer_to(paid) and holdings.has_offer_of(update, character)
-  require offers_nothing(update, character) and character.is_the_same_but_for_offer(plain)
-  require usual.is_fair(update.new_tree, paid, paid.learned.keys())
-  require spends_by_priority(usual.build, update, plain, paid)
-  claim usual.is_fair(update.new_tree, holdings, holdings.learned.keys())
-  claim spends_by_priority(usual.build, update, character, holdings)
-
-  tree = update.new_tree
-  prove every id: TechniqueId {
-    not is_for_sale(update, character, id) and not is_for_sale(update, plain, id)
-  }
+  require holdings.adds_offer_to(paid) and holdings.has_no_offer() and ranks.ignore_sale()
+  require serves_ranks(usual, tree, paid, ranks.without_sale())
+  claim usual.is_fair(tree, holdings, holdings.learned.keys())
+  claim spends_by_rank(usual.build, holdings, ranks)
 
   prove every ids: Set<TechniqueId> { holdings.can_afford(tree, ids) == paid.can_afford(tree, ids) }
   prove every id: TechniqueId { holdings.protects(tree, id) == paid.protects(tree, id) }
-  prove every first: TechniqueId {
-    every second: TechniqueId {
-      if outranks(update, character, first, second) { outranks(update, plain, first, second) }
-    }
-  }
 }
 
-proof fn nothing_is_left_to_gain(
-  build: Build,
-  usual: Build,
-  update: Update,
-  character: Character,
-  holdings: Holdings,
-) {
+proof fn nothing_is_left_to_gain(build: Build, usual: Build, holdings: Holdings, ranks: Ranks) {
   require identical(build.tree, usual.tree) and build.techniques.has_all(usual.techniques)
   require is_lean(build, holdings.learned.keys()) and is_larger_or_identical(build, usual)
   require every id in holdings.learned.keys() { usual.techniques.has(id) }
-  claim spends_by_priority(build, update, character, holdings)
-  claim is_better_or_same(build, usual, update, character)
+  claim spends_by_rank(build, holdings, ranks) and identical(build, usual)
 }
 
 // A build that only adds to a lean one has gained a learned technique, or is the same.
-proof fn adding_is_no_worse(
-  build: Build,
-  usual: Build,
-  update: Update,
-  character: Character,
-  holdings: Holdings,
-  order: [Candidate],
-) {
-  require holdings.agrees_with(update, character.history)
-  require are_the_learned(order, holdings) and have_their_tiers(order, update, character)
-  require identical(build.tree, usual.tree) and build.techniques.has_all(usual.techniques)
-  require is_lean(build, holdings.learned.keys()) and is_larger_or_identical(build, usual)
-  claim is_better_or_same(build, usual, update, character)
+proof fn adding_is_no_worse(build: Build, usual: Build, holdings: Holdings, ranks: Ranks) {
+  spec learned = holdings.learned.keys()
 
-  if order.first_where(each => build.techniques.has(each.id) and not usual.techniques.has(each.id))
+  require ranks.cover(holdings) and identical(build.tree, usual.tree)
+  require build.techniques.has_all(usual.techniques)
+  require is_lean(build, learned) and is_larger_or_identical(build, usual)
+  require respects_ranks(usual, holdings, learned, ranks) and spends_by_rank(usual, holdings, ranks)
+
+  claim is_better_or_same(build, usual, ranks)
+  claim respects_ranks(build, holdings, learned, ranks) and spends_by_rank(build, holdings, ranks)
+
+  keeping_more_respects_ranks(build, usual, holdings, ranks)
+  keeping_more_spends_by_rank(build, usual, holdings, ranks)
+  if learned.first_where(id => build.techniques.has(id) and not usual.techniques.has(id))
       is some(gain) {
-    gain_is_better(build.techniques, usual.techniques, update, character, gain.id, gain.tier)
+    gain_is_better(build.techniques, usual.techniques, ranks, gain)
   } else {
     prove usual.techniques.has_all(build.techniques)
-  }
-}
-
-// A build is better if it gains a technique, and loses nothing of that tier or a higher one.
-proof fn gain_is_better(
-  build: Set<TechniqueId>,
-  other: Set<TechniqueId>,
-  update: Update,
-  character: Character,
-  gain: TechniqueId,
-  tier: Int,
-) {
-  require build.has(gain) and not other.has(gain) and is_in_tier(update, character, gain, tier)
-  require every id in other {
-    every each in 0..=tier {
-      if is_in_tier(update, character, id, each) { build.has(id) }
-    }
-  }
-
-  claim is_better(build.keys(), other.keys(), update, character)
-
-  prove every higher in 0..tier {
-    count_in_tier(build.keys(), update, character, higher)
-      >= count_in_tier(other.keys(), update, character, higher)
-  } by {
-    part_counts_no_more(other.keys(), build.keys(), update, character, higher)
-  }
-
-  part_counts_no_more(other.keys(), build.keys(), update, character, tier)
-  prove count_in_tier(build.keys(), update, character, tier)
-    > count_in_tier(other.keys(), update, character, tier)
-}
-
-pub proof fn part_counts_no_more(
-  part: [TechniqueId],
-  whole: [TechniqueId],
-  update: Update,
-  character: Character,
-  tier: Int,
-) {
-  require part.all_distinct(id => id)
-  require every id in part {
-    if is_in_tier(update, character, id, tier) { whole.has(id) }
-  }
-
-  claim count_in_tier(part, update, character, tier)
-    <= count_in_tier(whole, update, character, tier)
-  claim if count_in_tier(part, update, character, tier)
-      == count_in_tier(whole, update, character, tier) {
-    every id in whole {
-      if is_in_tier(update, character, id, tier) { part.has(id) }
-    }
-  }
-
-  pigeonhole(
-    part.filter(id => is_in_tier(update, character, id, tier)),
-    id => id,
-    whole.filter(id => is_in_tier(update, character, id, tier)),
-  )
-}
-
-// Whether the candidates are in order of tier, and within each, those in the build come first.
-spec fn favors(order: [Candidate], build: Build) -> Bool {
-  every later in 0..order.size {
-    every at in 0..later {
-      order[at].tier < order[later].tier
-        or (order[at].tier == order[later].tier
-          and (build.techniques.has(order[at].id) or not build.techniques.has(order[later].id)))
-    }
   }
 }
 
@@ -153,29 +71,29 @@ spec fn favors(order: [Candidate], build: Build) -> Bool {
 proof fn gains_or_confirms(
   build: Build,
   usual: Plan,
-  update: Update,
-  character: Character,
   holdings: Holdings,
-  order: [Candidate],
+  order: [TechniqueId],
+  ranks: Ranks,
 ) {
-  require holdings.agrees_with(update, character.history) and identical(build.tree, update.new_tree)
-  require are_the_learned(order, holdings) and have_their_tiers(order, update, character)
-  require awaits_offer(usual, update.new_tree, holdings) and favors(order, usual.build)
-  require spends_as_ranked(build, holdings, order)
-  claim is_better(build.techniques.keys(), usual.build.techniques.keys(), update, character)
-    or spends_by_priority(usual.build, update, character, holdings)
+  spec kept = usual.build.techniques
 
-  if not can_coexist(update.new_tree, holdings.learned.keys()) { return }
-  (ids, kept) = (order.map(each => each.id), usual.build.techniques)
-  prove every id: TechniqueId { ids.has(id) == holdings.learned.has(id) }
-  coexist_in_any_order(update.new_tree, holdings.learned.keys(), ids)
-  if ids.find_where(id => build.techniques.has(id) and not kept.has(id)) is some(at) {
+  require ranks.cover(holdings) and goes_by_rank(order, ranks) and favors(order, kept, ranks)
+  require awaits_offer(usual, build.tree, holdings, ranks)
+    and spends_by_rank(build, holdings, ranks)
+  require not can_coexist(build.tree, order) or spends_in_order(build, holdings, order)
+
+  claim ranks.prefer(build.techniques.keys(), kept.keys())
+    or spends_by_rank(usual.build, holdings, ranks)
+
+  if not can_coexist(build.tree, holdings.learned.keys()) { return }
+  prove every id: TechniqueId { order.has(id) == holdings.learned.has(id) }
+  coexist_in_any_order(build.tree, holdings.learned.keys(), order)
+  if order.find_where(id => build.techniques.has(id) and not kept.has(id)) is some(at) {
     all_protected_are_kept(usual.build, holdings, holdings.learned.keys())
-    keeps_all_before(build, kept, holdings, ids, at)
-    first_gain_is_better(build, usual.build, update, character, holdings, order, at)
+    keeps_all_before(build, kept, holdings, order, at)
+    first_gain_is_better(build.techniques, kept, order, ranks, at)
   } else {
-    order_follows_priorities(build, update, character, holdings, order)
-    keeping_more_follows_priorities(usual.build, build, update, character, holdings)
+    keeping_more_spends_by_rank(usual.build, build, holdings, ranks)
   }
 }
 
@@ -195,78 +113,20 @@ proof fn keeps_all_before(
 }
 
 proof fn first_gain_is_better(
-  build: Build,
-  usual: Build,
-  update: Update,
-  character: Character,
-  holdings: Holdings,
-  order: [Candidate],
+  build: Set<TechniqueId>,
+  usual: Set<TechniqueId>,
+  order: [TechniqueId],
+  ranks: Ranks,
   gain: Int,
 ) {
-  require holdings.agrees_with(update, character.history) and favors(order, usual)
-  require are_the_learned(order, holdings) and have_their_tiers(order, update, character)
-  require 0 <= gain < order.size
-  require build.techniques.has(order[gain].id) and not usual.techniques.has(order[gain].id)
-  require every at in 0..gain {
-    build.techniques.has(order[at].id) or not usual.techniques.has(order[at].id)
+  require goes_by_rank(order, ranks) and favors(order, usual, ranks)
+  require 0 <= gain < order.size and build.has(order[gain]) and not usual.has(order[gain])
+  require every at in 0..gain { build.has(order[at]) or not usual.has(order[at]) }
+  claim ranks.prefer(build.keys(), usual.keys())
+
+  prove every at, id in order {
+    if usual.has(id) and not ranks.put_above(order[gain], id) { at < gain }
   }
 
-  claim is_better(build.techniques.keys(), usual.techniques.keys(), update, character)
-
-  prove every at, each in order {
-    if usual.techniques.has(each.id) and each.tier <= order[gain].tier { at < gain }
-  }
-
-  prove every each in order {
-    every tier: Int {
-      if is_in_tier(update, character, each.id, tier) { tier == each.tier }
-    }
-  }
-
-  gain_is_better(
-    build.techniques,
-    usual.techniques,
-    update,
-    character,
-    order[gain].id,
-    order[gain].tier,
-  )
-}
-
-// A trade that's open to a build is open to one that keeps less, since that has less to give up.
-pub proof fn keeping_more_follows_priorities(
-  build: Build,
-  smaller: Build,
-  update: Update,
-  character: Character,
-  holdings: Holdings,
-) {
-  require identical(build.tree, smaller.tree)
-  require every id in smaller.techniques {
-    build.techniques.has(id) or not holdings.learned.has(id)
-  }
-
-  claim if spends_by_priority(smaller, update, character, holdings) {
-    spends_by_priority(build, update, character, holdings)
-  }
-}
-
-// An offer can only lower a loser's rank, and a winner's is taken without it.
-proof fn offer_allows_usual(
-  usual: Build,
-  update: Update,
-  character: Character,
-  plain: Character,
-  paid: Holdings,
-  holdings: Holdings,
-) {
-  require holdings.adds_offer_to(paid) and character.is_the_same_but_for_offer(plain)
-  require yields_by_priority(usual, update, plain, paid)
-  claim yields_by_priority(usual, update, character, holdings)
-
-  prove every winner: TechniqueId {
-    every loser: TechniqueId {
-      if may_beat(update, plain, winner, loser) { may_beat(update, character, winner, loser) }
-    }
-  }
+  gain_is_better(build, usual, ranks, order[gain])
 }
