@@ -9,6 +9,7 @@ import ./account {
 import ./build { Build }
 import ./changes { Change, has_right_kind_of_reason, list_changes }
 import ./character { Character, Purchase, has_bought, is_history_in }
+import ./choice { keeping_more_respects_ranks, keeping_more_spends_by_rank, spends_by_rank }
 import ./gifts {
   adds_gifts_to, comes_free, could_rejoin, has_all_givable, offer_changes_no_gift,
   shuts_nothing_out, shuts_out, stays_fair, with_gifts,
@@ -18,14 +19,12 @@ import ./holdings {
   is_gift, is_waived, learned_are_in_tree, total_paid, was_required, was_skipped,
 }
 import ./notice { Savings, tells_all, write_notice }
+import ./offer { Decision, offers_nothing, plan_with_offer, usual_plan }
 import ./plan {
   Plan, a_goal_bars_it, has_all_protected, is_lean, respects_ranks, unbought_is_affordable,
 }
 import ./price { Currency, Price }
-import ./priorities {
-  Decision, count_with_rank, is_better, keeping_more_respects_ranks, keeping_more_spends_by_rank,
-  may_beat, offers_nothing, outranks, plan_with_offer, spends_by_rank, usual_plan,
-}
+import ./priorities { count_with_rank, is_better, may_beat, outranks }
 import ./ranks { Ranks, counts_agree, part_counts_no_more, what_outranks_is_above }
 import ./tree { TechniqueId, Tree, part_sums_to_no_more, prerequisites_are_in }
 import ./update { Update }

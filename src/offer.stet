@@ -1,5 +1,22 @@
 // Decides whether to take up a player's offer, which is only done if it gives them a better build.
-part of priorities
+part proofs/offer
+
+import ./build { Build }
+import ./character { Character }
+import ./choice {
+  best_plan, can_plan, keeping_more_respects_ranks, keeping_more_spends_by_rank, plan_following,
+  serves_ranks, spends_by_rank,
+}
+import ./holdings { Holdings }
+import ./order { favoring, favors, goes_by_rank, list_candidates, main_style_first }
+import ./plan {
+  Plan, all_protected_are_kept, can_coexist, coexist_in_any_order, fair_in_any_order,
+  has_all_protected, is_larger_or_identical, is_lean, respects_ranks, spends_in_order,
+}
+import ./priorities { lists_nothing }
+import ./ranks { Ranks, gain_is_better, keeps_more }
+import ./tree { TechniqueId, Tree }
+import ./update { Update }
 
 // The plan to follow, and whether it's better than the one with no offer.
 pub data Decision { plan: Plan, takes_offer: Bool }

@@ -1,4 +1,4 @@
-// Chooses the new build, and spends the refunds on the steps that it needs.
+// Makes the build for one order of the techniques, and spends the refunds on its steps.
 part proofs/plan
 
 import ./build { Build, is_needed_for, rival_bars_goal }

@@ -1,6 +1,9 @@
 import ./samples { adding_prerequisites, bought, design, ids, player, price, technique, update }
-import ./character { Purchase }
+import ./choice { best_plan }
 import ./conversion { convert }
+import ./holdings { Holdings }
+import ./price as prices { Amount }
+import ./ranks { Ranks }
 
 // The ids in the new build, in alphabetical order.
 fn kept(

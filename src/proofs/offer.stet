@@ -1,4 +1,4 @@
-part of priorities
+part of offer
 
 // Whether the plan is fair but for the savings, which it has yet to be given.
 spec fn awaits_offer(plan: Plan, tree: Tree, holdings: Holdings, ranks: Ranks) -> Bool {

@@ -1,4 +1,4 @@
-part of priorities
+part of choice
 
 proof fn any_order_serves_ranks(
   plan: Plan,
@@ -58,8 +58,4 @@ pub proof fn keeping_more_respects_ranks(
   require identical(build.tree, smaller.tree) and build.techniques.has_all(smaller.techniques)
   require respects_ranks(smaller, holdings, holdings.learned.keys(), ranks)
   claim respects_ranks(build, holdings, holdings.learned.keys(), ranks)
-}
-
-spec fn points_paid(holdings: Holdings, ids: [TechniqueId]) -> Int {
-  ids.sum(id => holdings.learned.get(id)?.points else 0)
 }
