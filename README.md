@@ -110,7 +110,7 @@ old tree has, buys nothing twice, and has payments and savings that add up to le
 currency. The call always ends and never panics, provided that memory lasts and that Stet's own
 libraries work as they say.
 
-The rules below hold for every result, and src/guarantees.stet states them. A *step* is a
+The rules below hold for every result, and src/guarantees/ states them. A *step* is a
 prerequisite that the player hadn't learned. A *gift* is a technique in the new tree's list of gifts
 that they hadn't learned. *What's left* is the refund plus the offered savings that weren't taken.
 

@@ -1,5 +1,6 @@
 // The library's main call, which converts one character.
-part guarantees, proofs/conversion, proofs/guarantees
+part guarantees/build, guarantees/gifts, guarantees/money, guarantees/notice, guarantees/offers
+part guarantees/priorities, guarantees/terms, proofs/conversion, proofs/guarantees
 
 import json { Json }
 import ./account {
@@ -40,6 +41,7 @@ pub data Conversion is Json {
   notice: Text,  // The same changes, in English, for the player.
 }
 
+// The claims are grouped as in README.md, and guarantees/ has a file that defines each group.
 pub fn convert(update: Update, character: Character) -> Conversion {
   // A sound character is always converted, and any other is refused.
   claim never panics
@@ -47,31 +49,26 @@ pub fn convert(update: Update, character: Character) -> Conversion {
   claim succeeds == is_sound(update, character)
   claim if succeeds { result.character == character.id }
 
-  // guarantees.stet says what each of these means.
+  // The build.
   claim if succeeds { result.is_legal(update.new_tree) }
+  claim if succeeds { result.keeps_what_is_protected(update, character) }
+  claim if succeeds { result.keeps_all_it_can(update, character) }
+  claim if succeeds { result.buys_only_what_is_needed(update, character.history) }
+  claim if succeeds { result.survives_repricing(update, character.history) }
+
+  // Priorities.
+  claim if succeeds { result.yields_to_no_lower_rank(update, character) }
+  claim if succeeds { result.follows_priorities(update, character) }
+
+  // The money.
   claim if succeeds { result.accounts_for(character.history) }
-  claim if succeeds { result.takes_no_more_than(character.savings) }
-  claim if succeeds { result.takes_only_for_steps() }
   claim if succeeds { result.refunds_no_more_than(character.history) }
   claim if succeeds { result.charges_fairly(update, character.history) }
-  claim if succeeds { result.charges_for_no_gift(update, character.history) }
-  claim if succeeds { result.gifts_bar_nothing(update, character.history) }
-  claim if succeeds { result.blames_no_gift(update, character.history) }
-  claim if succeeds { result.gives_all_it_can(update, character.history) }
-  claim if succeeds { result.keeps_what_is_protected(update, character) }
-  claim if succeeds { result.yields_to_no_lower_rank(update, character) }
-  claim if succeeds { result.survives_repricing(update, character.history) }
   claim if succeeds { result.records_what_steps_cost() }
-  claim if succeeds { result.keeps_all_it_can(update, character) }
-  claim if succeeds { result.follows_priorities(update, character) }
-  claim if succeeds { result.buys_only_what_is_needed(update, character.history) }
-  claim if succeeds { result.lists_what_changed(update, character.history) }
-  claim if succeeds { result.gives_true_reasons(update, character) }
-  claim if succeeds { result.gives_the_right_kind_of_reason(update, character) }
-  claim if succeeds { result.explains_its_refund() }
-  claim if succeeds { result.tells_the_player(update) }
 
-  // `an_offer_never_hurts` rests on this.
+  // Offers. `an_offer_never_hurts` rests on the last of these.
+  claim if succeeds { result.takes_no_more_than(character.savings) }
+  claim if succeeds { result.takes_only_for_steps() }
   claim if succeeds {
     result.improves_on(
       usual_build(update, character, Holdings.of(update, character.history)),
@@ -80,6 +77,19 @@ pub fn convert(update: Update, character: Character) -> Conversion {
       character,
     )
   }
+
+  // Gifts.
+  claim if succeeds { result.charges_for_no_gift(update, character.history) }
+  claim if succeeds { result.blames_no_gift(update, character.history) }
+  claim if succeeds { result.gifts_bar_nothing(update, character.history) }
+  claim if succeeds { result.gives_all_it_can(update, character.history) }
+
+  // What the player is told.
+  claim if succeeds { result.lists_what_changed(update, character.history) }
+  claim if succeeds { result.explains_its_refund() }
+  claim if succeeds { result.gives_true_reasons(update, character) }
+  claim if succeeds { result.gives_the_right_kind_of_reason(update, character) }
+  claim if succeeds { result.tells_the_player(update) }
 
   character.check_against(update.old_tree)
   paid = Holdings.of(update, character.history)
