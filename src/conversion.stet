@@ -10,14 +10,16 @@ import ./account {
 import ./build { Build }
 import ./changes { Change, has_right_kind_of_reason, list_changes }
 import ./character { Character, Purchase, has_bought, is_history_in }
-import ./choice { keeping_more_respects_ranks, keeping_more_spends_by_rank, spends_by_rank }
+import ./choice {
+  keeping_more_respects_ranks, keeping_more_spends_by_rank, serves_ranks, spends_by_rank,
+}
 import ./gifts {
-  adds_gifts_to, comes_free, could_rejoin, has_all_givable, offer_changes_no_gift,
-  shuts_nothing_out, shuts_out, stays_fair, with_gifts,
+  adds_gifts_to, comes_free, could_rejoin, gifts_leave_it_fair, has_all_givable, is_fair_with_gifts,
+  shuts_nothing_out, shuts_out, with_gifts,
 }
 import ./holdings {
   Holdings, charges_agree, fair_charge, has_learned, is_countable_with_savings, is_for_sale,
-  is_gift, is_waived, learned_are_in_tree, total_paid, was_required, was_skipped,
+  is_gift, is_waived, total_paid, was_required, was_skipped,
 }
 import ./notice { Savings, tells_all, write_notice }
 import ./offer { Decision, offers_nothing, plan_with_offer, usual_plan }
@@ -25,8 +27,8 @@ import ./plan {
   Plan, a_goal_bars_it, has_all_protected, is_lean, respects_ranks, unbought_is_affordable,
 }
 import ./price { Currency, Price }
-import ./priorities { count_with_rank, is_better, may_beat, outranks }
-import ./ranks { Ranks, counts_agree, part_counts_no_more, what_outranks_is_above }
+import ./priorities { count_with_rank, has_rank, is_better, may_beat, outranks }
+import ./ranks { Ranks, counts_agree, what_outranks_is_above }
 import ./tree { TechniqueId, Tree, part_sums_to_no_more, prerequisites_are_in }
 import ./update { Update }
 
@@ -92,49 +94,30 @@ pub fn convert(update: Update, character: Character) -> Conversion {
   claim if succeeds { result.tells_the_player(update) }
 
   character.check_against(update.old_tree)
-  paid = Holdings.of(update, character.history)
-  holdings = paid.with_offer(update, character)
+  before_offer = Holdings.of(update, character.history)
+  holdings = before_offer.with_offer(update, character)
   ranks = Ranks.of(update, character)
-  proof learned_are_in_tree(update, character.history, paid)
-  decision = plan_with_offer(update, character, paid, holdings, ranks)
-  planned = decision.plan
-  plan = Plan { build: with_gifts(planned.build, paid), unspent: copy planned.unspent }
-  spec chosen = plan
-  proof offer_changes_no_gift(plan.build, planned.build, paid, holdings)
-  proof stays_fair(plan, planned, update.new_tree, holdings)
-  proof keeping_more_spends_by_rank(plan.build, planned.build, holdings, ranks)
-  proof keeping_more_respects_ranks(plan.build, planned.build, holdings, ranks)
-  build = new_history(plan.build, holdings)
-  changes =
-    list_changes(update, character.history, holdings, plan, planned.build, decision.takes_offer)
+  decision = plan_with_offer(update, character, before_offer, holdings, ranks)
+
+  // `holdings` would give the same gifts. With `before_offer` it's plain that an offer can't affect
+  // them except through the build, which `an_offer_never_hurts` relies on.
+  before_gifts = decision.plan.build
+  plan = Plan { build: with_gifts(before_gifts, before_offer), unspent: copy decision.plan.unspent }
+  proof gifts_leave_it_fair(plan, decision.plan, update.new_tree, before_offer, holdings)
 
   // Refunds are spent first, so what's unspent counts as savings before any of it is a refund.
   refund = plan.unspent.excess_over(character.savings)
   from_savings = character.savings.excess_over(plan.unspent)
+
+  build = new_history(plan.build, holdings)
+  changes =
+    list_changes(update, character.history, holdings, plan, before_gifts, decision.takes_offer)
   savings = Savings { offered: character.savings, taken: from_savings }
   notice = write_notice(update, changes, refund, savings)
   conversion = Conversion { character: character.id, build, refund, from_savings, changes, notice }
-  proof is_legal_too(conversion, chosen.build)
-  proof lists_the_same(conversion, update, character, chosen.build.techniques, chosen.unspent)
-  proof follows_the_same(conversion, update, character, holdings, ranks, chosen.build)
-  proof yields_the_same(conversion, update, character, holdings, ranks, chosen.build)
-  proof stands_the_same(conversion, update, character, holdings, chosen.build)
-  proof keeps_the_same(conversion, update, character, holdings, planned)
-  proof bars_the_same(conversion, update, character.history, holdings, planned.build, chosen.build)
-  proof blames_the_same(conversion, update, character.history, holdings, planned.build)
-  proof gives_the_same(conversion, update, character.history, holdings, planned.build, chosen.build)
-  proof steps_cost_the_same(conversion, update, character.history)
-  proof sells_the_same(conversion, update, character, holdings, decision.takes_offer)
-  proof improves_the_same(
-    conversion,
-    update,
-    character,
-    paid,
-    ranks,
-    decision,
-    usual_build(update, character, paid),
-  )
-  proof repricing_needs_no_step(conversion, update, character, holdings)
+  proof guarantees_follow(conversion, update, character, holdings, ranks, decision, plan)
+  spec usual = usual_build(update, character, before_offer)
+  proof offer_is_no_worse(conversion, update, character, before_offer, ranks, decision, usual)
   conversion
 }
 

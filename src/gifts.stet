@@ -10,28 +10,28 @@ import ./tree { SchoolId, TechniqueId, Tree }
 
 // Adds each gift, in the order that they're listed, if all that the build lacks for it comes free,
 // and it clashes neither with the build nor with what the player could buy back.
-pub fn with_gifts(take planned: Build, holdings: Holdings) -> Build {
-  proved require planned.tree.has_all(holdings.learned.keys())
+pub fn with_gifts(take before_gifts: Build, holdings: Holdings) -> Build {
+  proved require before_gifts.tree.has_all(holdings.learned.keys())
   claim never panics
-  claim adds_gifts_to(result, old planned, holdings)
-  claim has_all_givable(result, old planned, holdings, result.tree.gifts.keys())
-  claim shuts_nothing_out(result, old planned, holdings)
+  claim adds_gifts_to(result, old before_gifts, holdings)
+  claim has_all_givable(result, old before_gifts, holdings, result.tree.gifts.keys())
+  claim shuts_nothing_out(result, old before_gifts, holdings)
 
-  var build = planned
+  var build = before_gifts
   tree = build.tree
   left_open = schools_to_leave_open(build, holdings)
   gifts = tree.gifts.keys()
   for at, gift in gifts {
-    invariant adds_gifts_to(build, old planned, holdings)
-    invariant has_all_givable(build, old planned, holdings, gifts[..at])
-    invariant shuts_nothing_out(build, old planned, holdings)
+    invariant adds_gifts_to(build, old before_gifts, holdings)
+    invariant has_all_givable(build, old before_gifts, holdings, gifts[..at])
+    invariant shuts_nothing_out(build, old before_gifts, holdings)
 
     if build.techniques.has(gift) or build.rules_out(gift) { continue }
-    proof clash_shuts_out(left_open, old planned, holdings, gift)
+    proof clash_shuts_out(left_open, old before_gifts, holdings, gift)
     if tree.find_clash(left_open, tree.schools_needed[gift]) is not none { continue }
     route = build.route_to(gift)
     if route.all(id => comes_free(tree, holdings, id)) and build.find_clash(route) is none {
-      proof route_shuts_nothing_out(old planned, holdings, gift, route)
+      proof route_shuts_nothing_out(old before_gifts, holdings, gift, route)
       build.add(route)
     }
   }
@@ -40,18 +40,18 @@ pub fn with_gifts(take planned: Build, holdings: Holdings) -> Build {
 }
 
 // The schools that the lost techniques need, but for those techniques that the plan rules out.
-fn schools_to_leave_open(planned: Build, holdings: Holdings) -> Set<SchoolId> {
-  proved require planned.tree.has_all(holdings.learned.keys())
+fn schools_to_leave_open(before_gifts: Build, holdings: Holdings) -> Set<SchoolId> {
+  proved require before_gifts.tree.has_all(holdings.learned.keys())
   claim never panics
-  claim are_left_open(result, planned, holdings.learned.keys())
+  claim are_left_open(result, before_gifts, holdings.learned.keys())
 
   var schools = Set<SchoolId>()
   for at in 0..holdings.learned.size {
-    invariant are_left_open(schools, planned, holdings.learned.keys()[..at])
+    invariant are_left_open(schools, before_gifts, holdings.learned.keys()[..at])
 
     id = holdings.learned.key_at(at)
-    if planned.techniques.has(id) or planned.rules_out(id) { continue }
-    schools.add_all(planned.tree.schools_needed[id])
+    if before_gifts.techniques.has(id) or before_gifts.rules_out(id) { continue }
+    schools.add_all(before_gifts.tree.schools_needed[id])
   }
 
   schools
@@ -62,44 +62,44 @@ pub fn comes_free(tree: Tree, holdings: Holdings, id: TechniqueId) -> Bool {
   not holdings.learned.has(id) and not holdings.must_buy(tree, id)
 }
 
-// Whether the build is the planned one, plus only gifts and what they need, all of it for nothing.
-pub spec fn adds_gifts_to(build: Build, planned: Build, holdings: Holdings) -> Bool {
-  tree = planned.tree
+// Whether the build is `before_gifts`, plus only gifts and what they need, all of it for nothing.
+pub spec fn adds_gifts_to(build: Build, before_gifts: Build, holdings: Holdings) -> Bool {
+  tree = before_gifts.tree
   identical(build.tree, tree)
-    and build.techniques.has_all(planned.techniques)
-    and adds_only_for(build, planned.techniques, tree.gifts.keys())
+    and build.techniques.has_all(before_gifts.techniques)
+    and adds_only_for(build, before_gifts.techniques, tree.gifts.keys())
     and (every id in build.techniques {
-      planned.techniques.has(id) or comes_free(tree, holdings, id)
+      before_gifts.techniques.has(id) or comes_free(tree, holdings, id)
     })
     and every currency: Currency {
       holdings.total_charge_in(tree, build.techniques.keys(), currency)
-        == holdings.total_charge_in(tree, planned.techniques.keys(), currency)
+        == holdings.total_charge_in(tree, before_gifts.techniques.keys(), currency)
     }
 }
 
 // Whether the plan lacks the technique, but has no clash with it.
-pub spec fn could_rejoin(planned: Build, id: TechniqueId) -> Bool {
-  not planned.techniques.has(id) and not planned.tree.bars(planned.techniques, id)
+pub spec fn could_rejoin(before_gifts: Build, id: TechniqueId) -> Bool {
+  not before_gifts.techniques.has(id) and not before_gifts.tree.bars(before_gifts.techniques, id)
 }
 
 // Whether the technique clashes with a lost one that the player could otherwise buy back.
-pub spec fn shuts_out(planned: Build, holdings: Holdings, id: TechniqueId) -> Bool {
+pub spec fn shuts_out(before_gifts: Build, holdings: Holdings, id: TechniqueId) -> Bool {
   any lost: TechniqueId {
     holdings.learned.has(lost)
-      and could_rejoin(planned, lost)
-      and planned.tree.are_at_odds(lost, id)
+      and could_rejoin(before_gifts, lost)
+      and before_gifts.tree.are_at_odds(lost, id)
   }
 }
 
-pub spec fn shuts_nothing_out(build: Build, planned: Build, holdings: Holdings) -> Bool {
-  every id in build.techniques { not shuts_out(planned, holdings, id) }
+pub spec fn shuts_nothing_out(build: Build, before_gifts: Build, holdings: Holdings) -> Bool {
+  every id in build.techniques { not shuts_out(before_gifts, holdings, id) }
 }
 
 // Whether the build has each of the gifts that it could have, legally and for nothing, but for
 // those that would shut something out.
 pub spec fn has_all_givable(
   build: Build,
-  planned: Build,
+  before_gifts: Build,
   holdings: Holdings,
   gifts: [TechniqueId],
 ) -> Bool {
@@ -110,7 +110,7 @@ pub spec fn has_all_givable(
           build.techniques.has(id) or comes_free(build.tree, holdings, id)
         }) {
       every id in gifts {
-        build.techniques.has(id) or not other.has(id) or shuts_out(planned, holdings, id)
+        build.techniques.has(id) or not other.has(id) or shuts_out(before_gifts, holdings, id)
       }
     }
   }

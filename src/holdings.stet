@@ -116,6 +116,8 @@ pub fn Holdings.of(update: Update, history: [Purchase]) -> Holdings {
     result.agrees_with(update, history) and result.has_no_offer()
   }
 
+  claim if succeeds { update.new_tree.has_all(result.learned.keys()) }
+
   var learned = Map<TechniqueId, Price>(), budget = Price {}
   for at, purchase in history {
     invariant every currency: Currency { total_of(learned, currency) <= budget.amount(currency) }
@@ -227,12 +229,12 @@ pub spec fn Holdings.has_offer_of(self, update: Update, character: Character) ->
     }
 }
 
-pub spec fn Holdings.adds_offer_to(self, paid: Holdings) -> Bool {
-  identical(@learned, paid.learned)
-    and identical(@skipped, paid.skipped)
-    and paid.has_no_offer()
+pub spec fn Holdings.adds_offer_to(self, before_offer: Holdings) -> Bool {
+  identical(@learned, before_offer.learned)
+    and identical(@skipped, before_offer.skipped)
+    and before_offer.has_no_offer()
     and every currency: Currency {
-      @budget.amount(currency) == paid.budget.amount(currency) + @savings.amount(currency)
+      @budget.amount(currency) == before_offer.budget.amount(currency) + @savings.amount(currency)
     }
 }
 
@@ -356,9 +358,4 @@ proof fn charges_fit(holdings: Holdings, tree: Tree, ids: [TechniqueId]) {
   }
 
   costs_fit(tree, ids)
-}
-
-pub proof fn learned_are_in_tree(update: Update, history: [Purchase], holdings: Holdings) {
-  require is_history_in(update.old_tree, history) and holdings.agrees_with(update, history)
-  claim update.new_tree.has_all(holdings.learned.keys())
 }

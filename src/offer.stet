@@ -21,17 +21,18 @@ import ./update { Update }
 // The plan to follow, and whether it's better than the one with no offer.
 pub data Decision { plan: Plan, takes_offer: Bool }
 
-// `paid` is what the player has with no offer, and `holdings` is what they have with theirs.
+// `before_offer` is what the player has with no offer, and `holdings` is what they have with
+// theirs.
 pub fn plan_with_offer(
   update: Update,
   character: Character,
-  paid: Holdings,
+  before_offer: Holdings,
   holdings: Holdings,
   ranks: Ranks,
 ) -> Decision {
   proved require can_plan(update.new_tree, holdings, ranks) and ranks.agree_with(update, character)
-  proved require holdings.has_offer_of(update, character) and holdings.adds_offer_to(paid)
-  spec usual_build = usual_plan(update.new_tree, paid, ranks).build
+  proved require holdings.has_offer_of(update, character) and holdings.adds_offer_to(before_offer)
+  spec usual_build = usual_plan(update.new_tree, before_offer, ranks).build
   claim never panics
   claim serves_ranks(result.plan, update.new_tree, holdings, ranks)
   claim if result.takes_offer {
@@ -43,10 +44,10 @@ pub fn plan_with_offer(
   claim if offers_nothing(update, character) { not result.takes_offer }
 
   tree = update.new_tree
-  usual = usual_plan(tree, paid, ranks)
-  proof usual_awaits_offer(usual, tree, paid, holdings, ranks)
+  usual = usual_plan(tree, before_offer, ranks)
+  proof usual_awaits_offer(usual, tree, before_offer, holdings, ranks)
   if not makes_an_offer(update, character) {
-    proof empty_offer_changes_nothing(usual, tree, paid, holdings, ranks)
+    proof empty_offer_changes_nothing(usual, tree, before_offer, holdings, ranks)
     return Decision { plan: usual, takes_offer: false }
   }
 
@@ -68,13 +69,13 @@ pub fn plan_with_offer(
 }
 
 // The plan that the player would get with no offer.
-pub fn usual_plan(tree: Tree, paid: Holdings, ranks: Ranks) -> Plan {
+pub fn usual_plan(tree: Tree, before_offer: Holdings, ranks: Ranks) -> Plan {
   from tree
-  proved require can_plan(tree, paid, ranks)
+  proved require can_plan(tree, before_offer, ranks)
   claim never panics
-  claim serves_ranks(result, tree, paid, ranks.without_sale())
+  claim serves_ranks(result, tree, before_offer, ranks.without_sale())
 
-  best_plan(tree, paid, ranks.without_sale())
+  best_plan(tree, before_offer, ranks.without_sale())
 }
 
 // The search has a limit, so with the offer it may miss a choice that it found without one. This

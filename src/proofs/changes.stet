@@ -225,12 +225,12 @@ proof fn step_has_a_dependent(outcome: Outcome, step: TechniqueId) {
     outcome.update.new_tree.techniques[id].requires.has(step) and outcome.is_step_toward(step, id)
   }
 
-  (tree, planned) = (outcome.update.new_tree, outcome.before_gifts.techniques)
-  whole = if planned.has(step) { planned } else { outcome.plan.build.techniques }
+  (tree, before_gifts) = (outcome.update.new_tree, outcome.before_gifts.techniques)
+  whole = if before_gifts.has(step) { before_gifts } else { outcome.plan.build.techniques }
   prove every id in whole { tree.learning_order.has(id) }
   rest = tree.ids_where(id => whole.has(id) and id != step)
   prove every id: TechniqueId { rest.has(id) == (whole.has(id) and id != step) }
-  prove not tree.is_complete(rest) by { cases planned.has(step) }
+  prove not tree.is_complete(rest) by { cases before_gifts.has(step) }
   gap_has_a_dependent(tree, whole, rest, step)
 }
 

@@ -1,6 +1,81 @@
 // Carries what is proved of a plan over to the conversion that is made from it.
 part of conversion
 
+// `plan` is the decision's plan, with the gifts added.
+proof fn guarantees_follow(
+  conversion: Conversion,
+  update: Update,
+  character: Character,
+  holdings: Holdings,
+  ranks: Ranks,
+  decision: Decision,
+  plan: Plan,
+) {
+  spec history = character.history
+  spec before_gifts = decision.plan.build
+
+  require is_history_in(update.old_tree, history)
+  require holdings.has_offer_of(update, character) and ranks.agree_with(update, character)
+  require serves_ranks(decision.plan, update.new_tree, holdings, ranks)
+  require is_fair_with_gifts(plan, before_gifts, update.new_tree, holdings)
+  require has_all_givable(plan.build, before_gifts, holdings, update.new_tree.gifts.keys())
+  require has_all_protected(plan.build, holdings, holdings.learned.keys())
+  require lists_once(conversion.build, plan.build.techniques)
+  require conversion.charges_fairly(update, history)
+    and conversion.leaves(plan.unspent, character.savings)
+  require gives_account(
+    conversion.changes,
+    update,
+    history,
+    plan.build.techniques.keys(),
+    plan.unspent,
+  )
+  require every change in conversion.changes { blames_only(change, before_gifts.techniques) }
+  require every change in conversion.changes {
+    has_right_kind_of_reason(change, update.new_tree, holdings, decision.takes_offer)
+  }
+
+  claim conversion.is_legal(update.new_tree)
+  claim conversion.keeps_what_is_protected(update, character)
+  claim conversion.keeps_all_it_can(update, character)
+  claim conversion.buys_only_what_is_needed(update, history)
+  claim conversion.survives_repricing(update, history)
+  claim conversion.yields_to_no_lower_rank(update, character)
+  claim conversion.follows_priorities(update, character)
+  claim conversion.records_what_steps_cost()
+  claim conversion.charges_for_no_gift(update, history)
+  claim conversion.blames_no_gift(update, history)
+  claim conversion.gifts_bar_nothing(update, history)
+  claim conversion.gives_all_it_can(update, history)
+  claim conversion.lists_what_changed(update, history)
+  claim conversion.gives_true_reasons(update, character)
+  claim conversion.gives_the_right_kind_of_reason(update, character)
+  claim if decision.takes_offer {
+    conversion.hides_no_sale(update, character)
+  } else {
+    conversion.sells_nothing()
+  }
+
+  build = plan.build
+  listed_build_is_legal(conversion, build)
+  protected_are_kept(conversion, update, character, holdings, build)
+  nothing_could_be_put_back(conversion, update, character, holdings, decision.plan)
+
+  keeping_more_respects_ranks(build, before_gifts, holdings, ranks)
+  no_lower_rank_wins(conversion, update, character, holdings, ranks, build)
+  keeping_more_spends_by_rank(build, before_gifts, holdings, ranks)
+  no_trade_up_is_missed(conversion, update, character, holdings, ranks, build)
+
+  no_gift_is_blamed(conversion, update, history, holdings, before_gifts)
+  no_gift_bars_buying_back(conversion, update, history, holdings, before_gifts, build)
+  adds_just_steps_and_gifts(conversion, update, history, holdings, before_gifts, build)
+  repricing_needs_no_step(conversion, update, character, holdings)
+
+  changes_are_true(conversion, update, character, build.techniques, plan.unspent)
+  steps_count_as_told(conversion, update, history)
+  reasons_are_of_the_right_kind(conversion, update, character, holdings, decision.takes_offer)
+}
+
 spec fn lists_once(purchases: [Purchase], ids: Set<TechniqueId>) -> Bool {
   (every purchase in purchases { ids.has(purchase.technique) })
     and (every id in ids {
@@ -11,12 +86,12 @@ spec fn lists_once(purchases: [Purchase], ids: Set<TechniqueId>) -> Bool {
     }
 }
 
-proof fn is_legal_too(conversion: Conversion, build: Build) {
+proof fn listed_build_is_legal(conversion: Conversion, build: Build) {
   require lists_once(conversion.build, build.techniques)
   claim conversion.is_legal(build.tree)
 }
 
-proof fn stands_the_same(
+proof fn protected_are_kept(
   conversion: Conversion,
   update: Update,
   character: Character,
@@ -47,18 +122,18 @@ proof fn stands_the_same(
   }
 }
 
-proof fn keeps_the_same(
+proof fn nothing_could_be_put_back(
   conversion: Conversion,
   update: Update,
   character: Character,
   holdings: Holdings,
-  planned: Plan,
+  chosen: Plan,
 ) {
   spec history = character.history
 
   require holdings.has_offer_of(update, character)
-    and planned.is_fair(update.new_tree, holdings, holdings.learned.keys())
-  require every id in planned.build.techniques { conversion.has(id) }
+    and chosen.is_fair(update.new_tree, holdings, holdings.learned.keys())
+  require every id in chosen.build.techniques { conversion.has(id) }
 
   claim conversion.keeps_all_it_can(update, character)
 
@@ -67,17 +142,15 @@ proof fn keeps_the_same(
     if is_affordable(update, character, ids) { holdings.can_afford(update.new_tree, ids) }
   }
 
-  kept_need_the_plan(conversion, update, history, holdings, planned.build)
+  kept_need_the_plan(conversion, update, history, holdings, chosen.build)
   prove every ids: Set<TechniqueId> {
     if update.new_tree.is_legal(ids)
-        and ids.has_all(planned.build.techniques)
+        and ids.has_all(chosen.build.techniques)
         and holdings.can_afford(update.new_tree, ids) {
       conversion.has_all_learned(update, history, ids)
     }
   } by {
-    prove every id in holdings.learned.keys() {
-      planned.build.techniques.has(id) or not ids.has(id)
-    }
+    prove every id in holdings.learned.keys() { chosen.build.techniques.has(id) or not ids.has(id) }
 
     prove every id: TechniqueId {
       holdings.learned.keys().has(id) == has_learned(update, history, id)
@@ -91,139 +164,40 @@ proof fn kept_need_the_plan(
   update: Update,
   history: [Purchase],
   holdings: Holdings,
-  planned: Build,
+  before_gifts: Build,
 ) {
   require every id: TechniqueId { holdings.learned.has(id) == has_learned(update, history, id) }
-  require identical(planned.tree, update.new_tree) and is_lean(planned, holdings.learned.keys())
-  require every id in planned.techniques { conversion.has(id) }
+  require identical(before_gifts.tree, update.new_tree)
+    and is_lean(before_gifts, holdings.learned.keys())
+  require every id in before_gifts.techniques { conversion.has(id) }
   claim every ids: Set<TechniqueId> {
     if update.new_tree.is_complete(ids) and conversion.keeps_only(update, history, ids) {
-      ids.has_all(planned.techniques)
+      ids.has_all(before_gifts.techniques)
     }
   }
 }
 
-proof fn steps_cost_the_same(conversion: Conversion, update: Update, history: [Purchase]) {
-  require conversion.charges_fairly(update, history)
-    and conversion.lists_what_changed(update, history)
-  claim conversion.records_what_steps_cost()
-}
-
-proof fn bars_the_same(
-  conversion: Conversion,
-  update: Update,
-  history: [Purchase],
-  holdings: Holdings,
-  planned: Build,
-  build: Build,
-) {
-  spec tree = update.new_tree
-
-  require every id: TechniqueId { holdings.learned.has(id) == has_learned(update, history, id) }
-  require identical(planned.tree, tree) and is_lean(planned, holdings.learned.keys())
-  require adds_gifts_to(build, planned, holdings) and shuts_nothing_out(build, planned, holdings)
-  require lists_once(conversion.build, build.techniques)
-
-  claim conversion.gifts_bar_nothing(update, history)
-  claim every id: TechniqueId {
-    if shuts_out(planned, holdings, id) { conversion.would_be_shut_out_by(id, update, history) }
-  }
-
-  prove every id: TechniqueId { conversion.has(id) == build.techniques.has(id) }
-  prove every lost: TechniqueId {
-    if holdings.learned.has(lost) and could_rejoin(planned, lost) {
-      not conversion.has(lost) and not conversion.bars(tree, lost)
-    }
-  }
-
-  prove every lost: TechniqueId {
-    if tree.bars(planned.techniques, lost) {
-      conversion.keeps_one_at_odds_with(lost, update, history)
-    }
-  } by {
-    a_goal_bars_it(planned, holdings.learned.keys(), lost)
-  }
-}
-
-proof fn blames_the_same(
-  conversion: Conversion,
-  update: Update,
-  history: [Purchase],
-  holdings: Holdings,
-  planned: Build,
-) {
-  require every id: TechniqueId { holdings.learned.has(id) == has_learned(update, history, id) }
-  require identical(planned.tree, update.new_tree) and is_lean(planned, holdings.learned.keys())
-  require every id in planned.techniques { conversion.has(id) }
-  require every change in conversion.changes { blames_only(change, planned.techniques) }
-  claim conversion.blames_no_gift(update, history)
-
-  kept_need_the_plan(conversion, update, history, holdings, planned)
-}
-
-proof fn gives_the_same(
-  conversion: Conversion,
-  update: Update,
-  history: [Purchase],
-  holdings: Holdings,
-  planned: Build,
-  build: Build,
-) {
-  require holdings.agrees_with(update, history) and identical(build.tree, update.new_tree)
-  require is_lean(planned, holdings.learned.keys()) and adds_gifts_to(build, planned, holdings)
-  require has_all_givable(build, planned, holdings, build.tree.gifts.keys())
-  require every id: TechniqueId {
-    if shuts_out(planned, holdings, id) { conversion.would_be_shut_out_by(id, update, history) }
-  }
-
-  require lists_once(conversion.build, build.techniques)
-    and conversion.charges_fairly(update, history)
-
-  claim conversion.charges_for_no_gift(update, history)
-  claim conversion.gives_all_it_can(update, history)
-  claim conversion.buys_only_what_is_needed(update, history)
-
-  prove every id: TechniqueId { conversion.has(id) == build.techniques.has(id) }
-  prove every id: TechniqueId {
-    comes_free(update.new_tree, holdings, id) == is_free_step(update, history, id)
-  }
-
-  prove every purchase in conversion.build {
-    if is_free_step(update, history, purchase.technique) { purchase.paid.is_free() }
-  }
-
-  prove every ids: Set<TechniqueId> { conversion.is_within(ids) == ids.has_all(build.techniques) }
-
-  kept_need_the_plan(conversion, update, history, holdings, planned)
-}
-
-proof fn lists_the_same(
+proof fn no_lower_rank_wins(
   conversion: Conversion,
   update: Update,
   character: Character,
-  build: Set<TechniqueId>,
-  unspent: Price,
+  holdings: Holdings,
+  ranks: Ranks,
+  build: Build,
 ) {
-  spec history = character.history
+  require holdings.has_offer_of(update, character) and identical(build.tree, update.new_tree)
+  require lists_once(conversion.build, build.techniques)
+  require ranks.agree_with(update, character)
+  require respects_ranks(build, holdings, holdings.learned.keys(), ranks)
+  claim conversion.yields_to_no_lower_rank(update, character)
 
-  require lists_once(conversion.build, build) and conversion.leaves(unspent, character.savings)
-  require every change in conversion.changes { is_true(change, update, history, build.keys()) }
-  require lists_every_loss(conversion.changes, update, history, build.keys())
-  require lists_every_gain(conversion.changes, update, history, build.keys())
-  require every change in conversion.changes {
-    has_true_reason(change, update, history, build.keys(), unspent)
-  }
-
-  claim conversion.lists_what_changed(update, history)
-  claim conversion.gives_true_reasons(update, character)
-
-  prove every id: TechniqueId { conversion.ids().has(id) == build.keys().has(id) }
-  prove every change in conversion.changes {
-    has_true_reason(change, update, history, conversion.ids(), unspent)
+  prove every id: TechniqueId { conversion.has(id) == build.techniques.has(id) }
+  prove every id: TechniqueId {
+    if is_protected(update, character, id) { holdings.protects(update.new_tree, id) }
   }
 }
 
-proof fn follows_the_same(
+proof fn no_trade_up_is_missed(
   conversion: Conversion,
   update: Update,
   character: Character,
@@ -248,24 +222,99 @@ proof fn follows_the_same(
   }
 }
 
-proof fn yields_the_same(
+proof fn no_gift_is_blamed(
   conversion: Conversion,
   update: Update,
-  character: Character,
+  history: [Purchase],
   holdings: Holdings,
-  ranks: Ranks,
+  before_gifts: Build,
+) {
+  require every id: TechniqueId { holdings.learned.has(id) == has_learned(update, history, id) }
+  require identical(before_gifts.tree, update.new_tree)
+    and is_lean(before_gifts, holdings.learned.keys())
+  require every id in before_gifts.techniques { conversion.has(id) }
+  require every change in conversion.changes { blames_only(change, before_gifts.techniques) }
+  claim conversion.blames_no_gift(update, history)
+
+  kept_need_the_plan(conversion, update, history, holdings, before_gifts)
+}
+
+proof fn no_gift_bars_buying_back(
+  conversion: Conversion,
+  update: Update,
+  history: [Purchase],
+  holdings: Holdings,
+  before_gifts: Build,
   build: Build,
 ) {
-  require holdings.has_offer_of(update, character) and identical(build.tree, update.new_tree)
+  spec tree = update.new_tree
+
+  require every id: TechniqueId { holdings.learned.has(id) == has_learned(update, history, id) }
+  require identical(before_gifts.tree, tree) and is_lean(before_gifts, holdings.learned.keys())
+  require adds_gifts_to(build, before_gifts, holdings)
+    and shuts_nothing_out(build, before_gifts, holdings)
   require lists_once(conversion.build, build.techniques)
-  require ranks.agree_with(update, character)
-  require respects_ranks(build, holdings, holdings.learned.keys(), ranks)
-  claim conversion.yields_to_no_lower_rank(update, character)
+
+  claim conversion.gifts_bar_nothing(update, history)
+  claim every id: TechniqueId {
+    if shuts_out(before_gifts, holdings, id) {
+      conversion.would_be_shut_out_by(id, update, history)
+    }
+  }
+
+  prove every id: TechniqueId { conversion.has(id) == build.techniques.has(id) }
+  prove every lost: TechniqueId {
+    if holdings.learned.has(lost) and could_rejoin(before_gifts, lost) {
+      not conversion.has(lost) and not conversion.bars(tree, lost)
+    }
+  }
+
+  prove every lost: TechniqueId {
+    if tree.bars(before_gifts.techniques, lost) {
+      conversion.keeps_one_at_odds_with(lost, update, history)
+    }
+  } by {
+    a_goal_bars_it(before_gifts, holdings.learned.keys(), lost)
+  }
+}
+
+proof fn adds_just_steps_and_gifts(
+  conversion: Conversion,
+  update: Update,
+  history: [Purchase],
+  holdings: Holdings,
+  before_gifts: Build,
+  build: Build,
+) {
+  require holdings.agrees_with(update, history) and identical(build.tree, update.new_tree)
+  require is_lean(before_gifts, holdings.learned.keys())
+    and adds_gifts_to(build, before_gifts, holdings)
+  require has_all_givable(build, before_gifts, holdings, build.tree.gifts.keys())
+  require every id: TechniqueId {
+    if shuts_out(before_gifts, holdings, id) {
+      conversion.would_be_shut_out_by(id, update, history)
+    }
+  }
+
+  require lists_once(conversion.build, build.techniques)
+    and conversion.charges_fairly(update, history)
+
+  claim conversion.charges_for_no_gift(update, history)
+  claim conversion.gives_all_it_can(update, history)
+  claim conversion.buys_only_what_is_needed(update, history)
 
   prove every id: TechniqueId { conversion.has(id) == build.techniques.has(id) }
   prove every id: TechniqueId {
-    if is_protected(update, character, id) { holdings.protects(update.new_tree, id) }
+    comes_free(update.new_tree, holdings, id) == is_free_step(update, history, id)
   }
+
+  prove every purchase in conversion.build {
+    if is_free_step(update, history, purchase.technique) { purchase.paid.is_free() }
+  }
+
+  prove every ids: Set<TechniqueId> { conversion.is_within(ids) == ids.has_all(build.techniques) }
+
+  kept_need_the_plan(conversion, update, history, holdings, before_gifts)
 }
 
 // With the same prerequisites as before, all that the history needs was either bought or skipped.
@@ -351,7 +400,62 @@ proof fn required_is_least(update: Update, history: [Purchase], required: Set<Te
   }
 }
 
-proof fn sells_the_same(
+spec fn gives_account(
+  changes: [Change],
+  update: Update,
+  history: [Purchase],
+  build: [TechniqueId],
+  unspent: Price,
+) -> Bool {
+  lists_every_loss(changes, update, history, build)
+    and lists_every_gain(changes, update, history, build)
+    and (every change in changes { is_true(change, update, history, build) })
+    and every change in changes { has_true_reason(change, update, history, build, unspent) }
+}
+
+proof fn changes_are_true(
+  conversion: Conversion,
+  update: Update,
+  character: Character,
+  build: Set<TechniqueId>,
+  unspent: Price,
+) {
+  spec history = character.history
+
+  require lists_once(conversion.build, build) and conversion.leaves(unspent, character.savings)
+  require gives_account(conversion.changes, update, history, build.keys(), unspent)
+
+  claim conversion.lists_what_changed(update, history)
+  claim conversion.gives_true_reasons(update, character)
+
+  prove every id: TechniqueId { conversion.ids().has(id) == build.keys().has(id) }
+  prove every change in conversion.changes {
+    has_true_reason(change, update, history, conversion.ids(), unspent)
+  } by {
+    reason_holds_in_any_order(change, update, history, build.keys(), conversion.ids(), unspent)
+  }
+}
+
+proof fn reason_holds_in_any_order(
+  change: Change,
+  update: Update,
+  history: [Purchase],
+  build: [TechniqueId],
+  reordered: [TechniqueId],
+  unspent: Price,
+) {
+  require every id: TechniqueId { reordered.has(id) == build.has(id) }
+  require has_true_reason(change, update, history, build, unspent)
+  claim has_true_reason(change, update, history, reordered, unspent)
+}
+
+proof fn steps_count_as_told(conversion: Conversion, update: Update, history: [Purchase]) {
+  require conversion.charges_fairly(update, history)
+    and conversion.lists_what_changed(update, history)
+  claim conversion.records_what_steps_cost()
+}
+
+proof fn reasons_are_of_the_right_kind(
   conversion: Conversion,
   update: Update,
   character: Character,
@@ -373,94 +477,5 @@ proof fn sells_the_same(
   prove every ids: Set<TechniqueId> {
     needs_nothing_bought(update, character.history, ids)
       == (update.new_tree.is_complete(ids) and holdings.buys_nothing(update.new_tree, ids))
-  }
-}
-
-// The build that `convert` plans before it looks at the offer, or hands out gifts.
-fn usual_build(update: Update, character: Character, paid: Holdings) -> Build {
-  from update
-  proved require character.fits(update.old_tree) and paid.agrees_with(update, character.history)
-
-  proof learned_are_in_tree(update, character.history, paid)
-  usual_plan(update.new_tree, paid, Ranks.of(update, character)).build
-}
-
-spec fn Conversion.is_made_from(self, planned: Build, paid: Holdings) -> Bool {
-  planned.tree.has_all(paid.learned.keys())
-    and with_gifts(planned, paid) returns _
-    and lists_once(@build, with_gifts(planned, paid).techniques)
-}
-
-spec fn Conversion.improves_on(
-  self,
-  usual: Build,
-  paid: Holdings,
-  update: Update,
-  character: Character,
-) -> Bool {
-  (@is_made_from(usual, paid) and @sells_nothing())
-    or (not offers_nothing(update, character)
-      and @hides_no_sale(update, character)
-      and is_better(@ids(), usual.techniques.keys(), update, character))
-}
-
-proof fn improves_the_same(
-  conversion: Conversion,
-  update: Update,
-  character: Character,
-  paid: Holdings,
-  ranks: Ranks,
-  decision: Decision,
-  usual: Build,
-) {
-  spec planned = decision.plan.build
-
-  require paid.agrees_with(update, character.history) and conversion.is_made_from(planned, paid)
-  require ranks.agree_with(update, character)
-  require if decision.takes_offer {
-    ranks.prefer(planned.techniques.keys(), usual.techniques.keys())
-      and not offers_nothing(update, character)
-      and conversion.hides_no_sale(update, character)
-  } else {
-    identical(planned, usual) and conversion.sells_nothing()
-  }
-
-  claim conversion.improves_on(usual, paid, update, character)
-
-  counts_the_same(conversion, update, character, paid, ranks, planned)
-  counts_agree(planned.techniques.keys(), ranks, update, character)
-  counts_agree(usual.techniques.keys(), ranks, update, character)
-}
-
-// Gifts aren't counted among the techniques kept.
-proof fn counts_the_same(
-  conversion: Conversion,
-  update: Update,
-  character: Character,
-  paid: Holdings,
-  ranks: Ranks,
-  planned: Build,
-) {
-  spec ids = planned.techniques.keys()
-
-  require paid.agrees_with(update, character.history) and conversion.is_made_from(planned, paid)
-  require ranks.agree_with(update, character)
-
-  claim every rank: Int {
-    count_with_rank(conversion.ids(), update, character, rank)
-      == count_with_rank(ids, update, character, rank)
-  } by {
-    part_counts_no_more(conversion.ids(), ids, ranks, rank)
-    part_counts_no_more(ids, conversion.ids(), ranks, rank)
-  }
-
-  counts_agree(conversion.ids(), ranks, update, character)
-  counts_agree(ids, ranks, update, character)
-  build = with_gifts(planned, paid)
-  prove adds_gifts_to(build, planned, paid)
-  prove lists_once(conversion.build, build.techniques)
-  prove conversion.ids().all_distinct(id => id)
-  prove every id: TechniqueId {
-    if paid.learned.has(id) { conversion.ids().has(id) == ids.has(id) }
   }
 }

@@ -1,47 +1,47 @@
 part of gifts
 
-// An offer changes no charge, so the gifts are the same with it.
-pub proof fn offer_changes_no_gift(
-  build: Build,
-  planned: Build,
-  paid: Holdings,
-  holdings: Holdings,
-) {
-  spec gifts = build.tree.gifts.keys()
-
-  require holdings.adds_offer_to(paid)
-  require adds_gifts_to(build, planned, paid) and has_all_givable(build, planned, paid, gifts)
-  require shuts_nothing_out(build, planned, paid)
-
-  claim adds_gifts_to(build, planned, holdings) and has_all_givable(build, planned, holdings, gifts)
-  claim shuts_nothing_out(build, planned, holdings)
-}
-
 // Whether the plan is a fair one with gifts added. Those may leave it less than lean.
-pub spec fn is_fair_with_gifts(plan: Plan, planned: Build, tree: Tree, holdings: Holdings) -> Bool {
+pub spec fn is_fair_with_gifts(
+  plan: Plan,
+  before_gifts: Build,
+  tree: Tree,
+  holdings: Holdings,
+) -> Bool {
   identical(plan.build.tree, tree)
-    and adds_gifts_to(plan.build, planned, holdings)
-    and shuts_nothing_out(plan.build, planned, holdings)
-    and is_lean(planned, holdings.learned.keys())
+    and adds_gifts_to(plan.build, before_gifts, holdings)
+    and shuts_nothing_out(plan.build, before_gifts, holdings)
+    and is_lean(before_gifts, holdings.learned.keys())
     and is_balanced(plan.build, plan.unspent, holdings)
     and has_all_affordable(plan.build, holdings, holdings.learned.keys())
 }
 
-pub proof fn stays_fair(plan: Plan, planned: Plan, tree: Tree, holdings: Holdings) {
-  require planned.is_fair(tree, holdings, holdings.learned.keys())
-  require adds_gifts_to(plan.build, planned.build, holdings)
-    and identical(plan.unspent, planned.unspent)
-  require shuts_nothing_out(plan.build, planned.build, holdings)
-  claim is_fair_with_gifts(plan, planned.build, tree, holdings)
+// An offer changes no charge, so what holds of the gifts without it holds with it too.
+pub proof fn gifts_leave_it_fair(
+  plan: Plan,
+  chosen: Plan,
+  tree: Tree,
+  before_offer: Holdings,
+  holdings: Holdings,
+) {
+  require holdings.adds_offer_to(before_offer) and identical(plan.unspent, chosen.unspent)
+  require chosen.is_fair(tree, holdings, holdings.learned.keys())
+  require adds_gifts_to(plan.build, chosen.build, before_offer)
+  require has_all_givable(plan.build, chosen.build, before_offer, tree.gifts.keys())
+  require shuts_nothing_out(plan.build, chosen.build, before_offer)
+  claim is_fair_with_gifts(plan, chosen.build, tree, holdings)
+  claim has_all_givable(plan.build, chosen.build, holdings, tree.gifts.keys())
   claim has_all_protected(plan.build, holdings, holdings.learned.keys())
+
+  prove adds_gifts_to(plan.build, chosen.build, holdings)
+  prove shuts_nothing_out(plan.build, chosen.build, holdings)
 }
 
 // Whether these are just the schools needed by those of `ids` that could rejoin the plan.
-spec fn are_left_open(schools: Set<SchoolId>, planned: Build, ids: [TechniqueId]) -> Bool {
+spec fn are_left_open(schools: Set<SchoolId>, before_gifts: Build, ids: [TechniqueId]) -> Bool {
   every school: SchoolId {
     schools.has(school) == any id in ids {
-      could_rejoin(planned, id)
-        and planned.tree.schools_needed.get(id) is some(needed)
+      could_rejoin(before_gifts, id)
+        and before_gifts.tree.schools_needed.get(id) is some(needed)
         and needed.has(school)
     }
   }
@@ -49,47 +49,48 @@ spec fn are_left_open(schools: Set<SchoolId>, planned: Build, ids: [TechniqueId]
 
 proof fn clash_shuts_out(
   left_open: Set<SchoolId>,
-  planned: Build,
+  before_gifts: Build,
   holdings: Holdings,
   gift: TechniqueId,
 ) {
-  require are_left_open(left_open, planned, holdings.learned.keys())
-    and planned.tree.techniques.has(gift)
-  claim shuts_out(planned, holdings, gift) == any school in left_open {
-    any own in planned.tree.schools_needed[gift] { planned.tree.excludes(school, own) }
+  require are_left_open(left_open, before_gifts, holdings.learned.keys())
+    and before_gifts.tree.techniques.has(gift)
+  claim shuts_out(before_gifts, holdings, gift) == any school in left_open {
+    any own in before_gifts.tree.schools_needed[gift] { before_gifts.tree.excludes(school, own) }
   }
 
   prove every id: TechniqueId { holdings.learned.keys().has(id) == holdings.learned.has(id) }
 }
 
 proof fn route_shuts_nothing_out(
-  planned: Build,
+  before_gifts: Build,
   holdings: Holdings,
   gift: TechniqueId,
   route: Set<TechniqueId>,
 ) {
-  require planned.tree.techniques.has(gift) and is_needed_for(planned.tree, gift, route)
-  require not shuts_out(planned, holdings, gift)
-  claim every id in route { not shuts_out(planned, holdings, id) }
+  require before_gifts.tree.techniques.has(gift) and is_needed_for(before_gifts.tree, gift, route)
+  require not shuts_out(before_gifts, holdings, gift)
+  claim every id in route { not shuts_out(before_gifts, holdings, id) }
 
-  odds_pass_to_goal(planned.tree, gift, route)
+  odds_pass_to_goal(before_gifts.tree, gift, route)
 }
 
 // If the plan has no clash with a lost technique, nor have the gifts.
 pub proof fn gifts_admit_route(
   build: Build,
-  planned: Build,
+  before_gifts: Build,
   holdings: Holdings,
   lost: TechniqueId,
   route: Set<TechniqueId>,
 ) {
-  require identical(build.tree, planned.tree) and build.techniques.has_all(planned.techniques)
-  require shuts_nothing_out(build, planned, holdings) and holdings.learned.has(lost)
+  require identical(build.tree, before_gifts.tree)
+    and build.techniques.has_all(before_gifts.techniques)
+  require shuts_nothing_out(build, before_gifts, holdings) and holdings.learned.has(lost)
   require route.has(lost) and build.can_complete(route) and is_needed_for(build.tree, lost, route)
-  require planned.admits(route)
+  require before_gifts.admits(route)
   claim build.admits(route)
 
-  barred_goal_has_a_rival(planned, build, lost, route)
-  prove could_rejoin(planned, lost)
+  barred_goal_has_a_rival(before_gifts, build, lost, route)
+  prove could_rejoin(before_gifts, lost)
   rival_bars_goal(build, lost, route)
 }

@@ -13,28 +13,35 @@ spec fn awaits_offer(plan: Plan, tree: Tree, holdings: Holdings, ranks: Ranks) -
 proof fn usual_awaits_offer(
   usual: Plan,
   tree: Tree,
-  paid: Holdings,
+  before_offer: Holdings,
   holdings: Holdings,
   ranks: Ranks,
 ) {
-  require holdings.adds_offer_to(paid) and serves_ranks(usual, tree, paid, ranks.without_sale())
+  require holdings.adds_offer_to(before_offer)
+    and serves_ranks(usual, tree, before_offer, ranks.without_sale())
   claim awaits_offer(usual, tree, holdings, ranks)
 }
 
 proof fn empty_offer_changes_nothing(
   usual: Plan,
   tree: Tree,
-  paid: Holdings,
+  before_offer: Holdings,
   holdings: Holdings,
   ranks: Ranks,
 ) {
-  require holdings.adds_offer_to(paid) and holdings.has_no_offer() and ranks.ignore_sale()
-  require serves_ranks(usual, tree, paid, ranks.without_sale())
+  require holdings.adds_offer_to(before_offer) and ranks.ignore_sale()
+  require holdings.savings.is_free() and every id: TechniqueId { not holdings.for_sale.has(id) }
+  require serves_ranks(usual, tree, before_offer, ranks.without_sale())
   claim usual.is_fair(tree, holdings, holdings.learned.keys())
   claim spends_by_rank(usual.build, holdings, ranks)
 
-  prove every ids: Set<TechniqueId> { holdings.can_afford(tree, ids) == paid.can_afford(tree, ids) }
-  prove every id: TechniqueId { holdings.protects(tree, id) == paid.protects(tree, id) }
+  prove every ids: Set<TechniqueId> {
+    holdings.can_afford(tree, ids) == before_offer.can_afford(tree, ids)
+  }
+
+  prove every id: TechniqueId {
+    holdings.protects(tree, id) == before_offer.protects(tree, id)
+  }
 }
 
 proof fn nothing_is_left_to_gain(build: Build, usual: Build, holdings: Holdings, ranks: Ranks) {
