@@ -56,13 +56,15 @@ README.md explains the words that are used here, such as *step*, *clash* and *pr
   against its new price.
 - A step's points and manuals come from the refunds, and then from any savings that were offered.
   Nothing else is taken from the player's points or inventory.
+- A step that's neither skipped nor a gift costs its listed price, even where a skipped one or a
+  gift requires it.
 - Steps are bought whenever refunds and savings can pay for them, even for a technique that's for
   sale. A player can't ask for the points instead.
 
 **Skipped steps**
 - An old technique was skipped if it isn't in the history, and the old tree requires it, directly or
   not, for one that is. What it becomes is free in points and manuals, whatever its new price, even
-  if it was merged, and whichever kept technique now needs it. Its own new prerequisites aren't.
+  if it was merged, and whichever kept technique now needs it.
 - A skipped step is like any other free one. It's added only if a kept technique or a received gift
   needs it, obeys the exclusions and is reported as free. It isn't ranked or counted among the
   techniques kept, and adds nothing to a shortfall.
