@@ -55,8 +55,8 @@ bought from the player's refunds. If their history *skipped* one of the old tree
 a quest may allow, whatever that becomes is a free step for them.
 
 Two techniques *clash* if they need schools that exclude each other, counting the prerequisites of
-both. A player loses a technique if it clashes with one that they keep, or if they can't pay for all
-that they know and its steps. What they paid for it goes into their refunds.
+both. A player loses a technique if it's retired, if it clashes with one that they keep, or if they
+can't pay for all of their steps. What they paid for it goes into their refunds.
 
 The player's priorities decide which techniques stay. A technique's *rank* is the first priority
 that names it or its old school. Those that no priority names share the next rank. One build is

@@ -24,12 +24,12 @@ pub fn Plan.choose(tree: Tree, holdings: Holdings, order: [TechniqueId], ranks: 
   var best = Plan.around([], tree, holdings, order, ranks, protected)
     else panic("a learned technique is never charged more than was paid for it")
 
-  // That plan favors the protected techniques. One that needs steps bought may still
-  // win its school's place from lower priorities, but only if it can then be paid for. Otherwise
-  // the player would lose both sides.
+  // That plan favors the protected techniques. One that needs steps bought may still win its
+  // school's place from lower priorities, but only if it can then be paid for. Otherwise the player
+  // would lose both sides.
   var winners = List<TechniqueId>()
   for at, id in order {
-    // The search only picks among plans that are each fair, so it can change without a new proof.
+    // This loop only picks among plans that are each fair, so it can change without a new proof.
     invariant best.is_fair(tree, holdings, order)
 
     // With no clash, nothing is ruled out, so the first plan is the answer.

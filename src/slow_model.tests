@@ -220,10 +220,10 @@ pub fn World.open_to(self, build: [Text]) -> List<Text> {
 
 // The build with each gift that it can legally have for nothing, without getting anything back or
 // clashing with what could be bought back.
-pub fn World.adding_gifts(self, planned: [Text]) -> List<Text> {
-  var build = copy planned
+pub fn World.adding_gifts(self, before_gifts: [Text]) -> List<Text> {
+  var build = copy before_gifts
   for gift in @after.gifts {
-    if @open_to(planned).any(id => @has_clash(@with_prerequisites([id, gift]))) { continue }
+    if @open_to(before_gifts).any(id => @has_clash(@with_prerequisites([id, gift]))) { continue }
     larger = @with_prerequisites(build + [gift])
     is_free = larger.all(id => build.has(id) or (not @has_learned(id) and @charge(id) == price(0)))
     if is_free and not @has_clash(larger) { build = larger }
