@@ -88,7 +88,6 @@ fn by_rank(candidates: [Candidate], ranks: Ranks) -> List<TechniqueId> {
   claim goes_by_rank(result, ranks)
 
   var order = candidates.map(each => each.id)
-  prove every id: TechniqueId { order.has(id) == ranks.by_id.has(id) }
   order.sort_by(id => ranks.by_id[id])
   order
 }

@@ -150,8 +150,6 @@ proof fn nothing_could_be_put_back(
       conversion.has_all_learned(update, history, ids)
     }
   } by {
-    prove every id in holdings.learned.keys() { chosen.build.techniques.has(id) or not ids.has(id) }
-
     prove every id: TechniqueId {
       holdings.learned.keys().has(id) == has_learned(update, history, id)
     }

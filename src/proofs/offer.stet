@@ -69,6 +69,7 @@ proof fn adding_is_no_worse(build: Build, usual: Build, holdings: Holdings, rank
       is some(gain) {
     gain_is_better(build.techniques, usual.techniques, ranks, gain)
   } else {
+    // With no learned technique gained, a lean build has gained no step either.
     prove usual.techniques.has_all(build.techniques)
   }
 }
@@ -93,7 +94,6 @@ proof fn gains_or_confirms(
     or spends_by_rank(usual.build, holdings, ranks)
 
   if not can_coexist(build.tree, holdings.learned.keys()) { return }
-  prove every id: TechniqueId { order.has(id) == holdings.learned.has(id) }
   coexist_in_any_order(build.tree, holdings.learned.keys(), order)
   if order.find_where(id => build.techniques.has(id) and not kept.has(id)) is some(at) {
     all_protected_are_kept(usual.build, holdings, holdings.learned.keys())
@@ -130,10 +130,6 @@ proof fn first_gain_is_better(
   require 0 <= gain < order.size and build.has(order[gain]) and not usual.has(order[gain])
   require every at in 0..gain { build.has(order[at]) or not usual.has(order[at]) }
   claim ranks.prefer(build.keys(), usual.keys())
-
-  prove every at, id in order {
-    if usual.has(id) and not ranks.put_above(order[gain], id) { at < gain }
-  }
 
   gain_is_better(build, usual, ranks, order[gain])
 }
